@@ -1,0 +1,60 @@
+// Everything about a day that the desk has to plan around, and what that forbids.
+import json { Json }
+import ./clock { half_hour }
+import ./draw { Draw }
+import ./players { Name }
+import ./sessions { Court, CourtKind, Match, Session, Slot }
+
+// A warm-up ends at least this long before the player's match.
+pub const rest_before_match = half_hour
+
+pub data Conditions is Json {
+  courts: List<Court>,
+  draw: Draw,
+  matches: List<Match> = [],
+  closures: List<Slot> = [],
+}
+
+// Why a session can't go on the sheet, or be changed.
+pub type Objection =
+  | outside_hours
+  | wet
+  | match_on_court
+  | court_taken
+  | already_begun
+  | already_booked(Name)
+  | too_near_match(Name)
+  | opponents(Name, Name)
+
+pub fn Conditions.kind_of(self, court: Str) -> CourtKind? {
+  @courts.first_where(it => it.name == court)?.kind
+}
+
+pub fn Conditions.match_of(self, name: Str) -> Match? { @matches.first_where(it => it.has(name)) }
+
+pub fn Conditions.is_wet(self, slot: Slot) -> Bool {
+  @closures.any(closure => closure.overlaps(slot))
+}
+
+pub fn Conditions.slot_objection(self, slot: Slot) -> Objection? {
+  is_open = @courts.any(court => court.name == slot.court and court.hours.covers(slot.span))
+  if not is_open { return :outside_hours }
+  if @matches.any(it => it.slot().overlaps(slot)) { return :match_on_court }
+  if @is_wet(slot) { :wet } else { none }
+}
+
+pub fn Conditions.is_in_time(self, name: Str, slot: Slot) -> Bool {
+  @matches.all(it => not it.has(name) or slot.span.until + rest_before_match <= it.start)
+}
+
+// What's wrong with a session by itself, whatever else is on the sheet.
+pub fn Conditions.objection(self, session: Session) -> Objection? {
+  if not @is_in_time(session.first, session.slot) { return :too_near_match(session.first) }
+  if session.second is some(second) {
+    if second == session.first { return :already_booked(second) }
+    if not @is_in_time(second, session.slot) { return :too_near_match(second) }
+    if @draw.may_meet_next(session.first, second) { return :opponents(session.first, second) }
+  }
+
+  @slot_objection(session.slot)
+}

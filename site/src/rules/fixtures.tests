@@ -1,0 +1,42 @@
+// A small tournament for the rules' tests.
+import ./clock { Span, read_time }
+import ./conditions { Conditions }
+import ./draw { Draw }
+import ./players { Name }
+import ./sessions { Court, CourtKind, Match, Session, Slot }
+
+pub fn at(time: Str) -> Int { read_time(time) else panic("not a time") }
+
+// Reads "9-10:30".
+pub fn span(times: Str) -> Span {
+  (from, until) = times.cut('-')
+  Span { from: at(from), until: at(until else "") }
+}
+
+pub fn slot(court: Str, times: Str) -> Slot { Slot { court, span: span(times) } }
+
+pub fn court(name: Str, kind: CourtKind, times: Str) -> Court {
+  Court { name, kind, hours: span(times) }
+}
+
+pub fn hit(first: Str, second: Name?, court: Str, times: Str) -> Session {
+  Session { slot: slot(court, times), first, second }
+}
+
+pub fn pinned(session: Session) -> Session { Session { ..session, is_pinned: true } }
+
+pub fn game(first: Str, second: Str, start: Str) -> Match {
+  Match { first, second, court: "Center", start: at(start) }
+}
+
+// Ada plays Bea, Cat plays Dee, and so on.
+pub fn small_conditions() -> Conditions {
+  Conditions {
+    courts: [
+      court("Center", :match_court, "9-10"),
+      court("Near", :nearby, "7-13"),
+      court("Far", :distant, "9-13"),
+    ],
+    draw: Draw.of(["Ada", "Bea", "Cat", "Dee", "Eve", "Fay", "Gil", "Hal"]),
+  }
+}

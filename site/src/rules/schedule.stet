@@ -1,0 +1,130 @@
+// One day's sheet. The planner and the desk only propose sessions, and this file decides. No other
+// can write a Schedule's fields, so its claims hold whatever they do.
+import json { Json }
+import ./conditions { Conditions, Objection }
+import ./draw { Draw }
+import ./sessions { Match, Session, Slot }
+
+pub type Schedule {
+  pub readonly conditions: Conditions,
+  pub readonly sessions: List<Session> = [],
+  // The desk's clock, which stays at 0 through the evening before.
+  pub readonly now: Int = 0,
+}
+  // Nobody is in two sessions, and no two sessions are on one court at once.
+  // allow(slow-guard): A day has a few dozen sessions.
+  claim every later in 0..@sessions.size {
+    every earlier in 0..later { are_apart(@sessions[earlier], @sessions[later]) }
+  }
+  // A player's session ends before their match starts.
+  // allow(slow-guard): A day has a few dozen sessions.
+  claim every session in @sessions {
+    every game in @conditions.matches {
+      if session.has(game.first) or session.has(game.second) {
+        session.slot.span.until <= game.start
+      }
+    }
+  }
+  // Nobody is still to hit with a player they could meet next, or on a court that's closed.
+  claim every session in @sessions {
+    if session.slot.span.until > @now {
+      not pairs_opponents(session, @conditions.draw) and not @conditions.is_wet(session.slot)
+    }
+  }
+
+pub Schedule is Json
+
+// This and `pairs_opponents` state the rules for the claims. The code has checks of its own.
+fn are_apart(a: Session, b: Session) -> Bool {
+  shares_player = b.has(a.first) or (a.second is some(second) and b.has(second))
+  is_at_other_time = a.slot.span.until <= b.slot.span.from or b.slot.span.until <= a.slot.span.from
+  not shares_player and (a.slot.court != b.slot.court or is_at_other_time)
+}
+
+fn pairs_opponents(session: Session, draw: Draw) -> Bool {
+  second = session.second else return false
+  draw.next_opponents(session.first).has(second) or draw.next_opponents(second).has(session.first)
+}
+
+pub fn Schedule.new(take conditions: Conditions) -> Schedule { Schedule { conditions } }
+
+pub fn Schedule.is_evening_before(self) -> Bool { @now == 0 }
+
+pub fn Schedule.has_begun(self, session: Session) -> Bool { session.slot.span.from < @now }
+
+pub fn Schedule.is_finished(self, session: Session) -> Bool { session.slot.span.until <= @now }
+
+// Whether the planner has to leave this session where it is.
+pub fn Schedule.is_fixed(self, session: Session) -> Bool {
+  session.is_pinned or @has_begun(session) or @is_finished(session)
+}
+
+pub fn Schedule.is_placed(self, name: Str) -> Bool { @sessions.any(session => session.has(name)) }
+
+pub fn Schedule.session_of(self, name: Str) -> Session? {
+  @sessions.first_where(session => session.has(name))
+}
+
+pub fn Schedule.objection(self, session: Session) -> Objection? {
+  if @has_begun(session) { return :already_begun }
+  if @conditions.objection(session) is some(objection) { return objection }
+  if @is_placed(session.first) { return :already_booked(session.first) }
+  if session.second is some(second) and @is_placed(second) { return :already_booked(second) }
+  if @sessions.any(other => other.slot.overlaps(session.slot)) { :court_taken } else { none }
+}
+
+pub fn Schedule.book(edit self, session: Session) {
+  claim succeeds == (old @objection(session) is none)
+  claim @sessions == if succeeds { old @sessions + [session] } else { old @sessions }
+  claim identical(@conditions, old @conditions) and @now == old @now
+
+  if @objection(session) is some(objection) { fail objection }
+  @sessions.push(session)
+}
+
+// Takes a player's session off the sheet, unless it has begun.
+pub fn Schedule.cancel(edit self, name: Str) {
+  if @sessions.any(it => it.has(name) and @has_begun(it)) { fail Objection.already_begun }
+  @sessions.retain(session => not session.has(name))
+}
+
+// Puts a new plan in place of everything that isn't fixed. A proposal that breaks a rule is left
+// out.
+pub fn Schedule.adopt(edit self, proposals: [Session]) {
+  claim every session in old @sessions {
+    if (old self).is_fixed(session) { @sessions.has(session) }
+  }
+
+  claim identical(@conditions, old @conditions) and @now == old @now
+
+  @sessions = @sessions.filter(session => @is_fixed(session))
+  for proposal in proposals {
+    @book(proposal) catch _ { continue }
+  }
+}
+
+// The clock never goes back.
+pub fn Schedule.advance(edit self, time: Int) { @now = max(@now, time) }
+
+// Lists a match, in place of any that either player had. One can't be listed in the past.
+pub fn Schedule.list_match(edit self, game: Match) {
+  if game.start < @now { fail Objection.already_begun }
+  var matches = @conditions.matches.filter(it => not it.has(game.first) and not it.has(game.second))
+  matches.push(game)
+  @conditions.matches = matches
+  @sessions = still_possible(@sessions, @conditions, @now)
+}
+
+pub fn Schedule.unlist_match(edit self, name: Str) {
+  @conditions.matches.retain(game => not game.has(name))
+}
+
+// A result can turn partners into opponents, and then their session goes, even if it was pinned.
+pub fn Schedule.set_draw(edit self, take draw: Draw) {
+  @conditions.draw = draw
+  @sessions = still_possible(@sessions, @conditions, @now)
+}
+
+fn still_possible(sessions: [Session], conditions: Conditions, now: Int) -> List<Session> {
+  sessions.filter(it => it.slot.span.until <= now or conditions.objection(it) is none)
+}

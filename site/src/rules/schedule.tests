@@ -1,0 +1,56 @@
+import ./fixtures { at, game, hit, pinned, small_conditions }
+
+test "a player or a court can't be booked twice" {
+  var schedule = Schedule(small_conditions())
+  schedule.book(hit("Ada", "Cat", "Near", "9-10"))
+  expect schedule.book(hit("Eve", "Cat", "Far", "9-10")) fails :already_booked("Cat")
+  expect schedule.book(hit("Eve", "Eve", "Far", "9-10")) fails :already_booked("Eve")
+  expect schedule.book(hit("Eve", "Gil", "Near", "9:30-10:30")) fails :court_taken
+  expect schedule.book(hit("Eve", "Gil", "Far", "8:30-9:30")) fails :outside_hours
+  schedule.book(hit("Eve", "Gil", "Near", "10-11"))
+  expect schedule.sessions.size == 2
+}
+
+test "a warm-up ends half an hour before the match" {
+  var schedule = Schedule(small_conditions())
+  schedule.list_match(game("Ada", "Bea", "11"))
+  expect schedule.book(hit("Cat", "Bea", "Near", "10:30-11")) fails :too_near_match("Bea")
+  schedule.book(pinned(hit("Cat", "Bea", "Near", "10-10:30")))
+
+  schedule.list_match(game("Bea", "Ada", "9:30"))
+  expect schedule.sessions.is_empty() and schedule.conditions.matches.size == 1
+  expect schedule.book(hit("Cat", "Eve", "Center", "9-10")) fails :match_on_court
+}
+
+test "results part a pinned pair who have become opponents, unless they've already hit" {
+  var schedule = Schedule(small_conditions())
+  expect schedule.book(hit("Ada", "Bea", "Near", "9-10")) fails :opponents("Ada", "Bea")
+  schedule.book(hit("Eve", "Gil", "Near", "8-9"))
+  schedule.book(pinned(hit("Ada", "Cat", "Near", "12-13")))
+  schedule.advance(at("9"))
+
+  var draw = schedule.conditions.draw
+  draw.record("Ada", "Bea")
+  draw.record("Eve", "Fay")
+  schedule.set_draw(draw)
+  expect schedule.sessions == [hit("Eve", "Gil", "Near", "8-9")]
+}
+
+test "the past can't be changed" {
+  var schedule = Schedule(small_conditions())
+  schedule.book(hit("Ada", "Cat", "Near", "9-10"))
+  schedule.advance(at("9:30"))
+  schedule.advance(at("8"))
+  expect schedule.cancel("Cat") fails :already_begun
+  expect schedule.book(hit("Eve", "Gil", "Far", "9-10")) fails :already_begun
+  expect schedule.list_match(game("Ada", "Bea", "9")) fails :already_begun
+}
+
+test "a new plan keeps the pins, and leaves out what clashes with them" {
+  var schedule = Schedule(small_conditions())
+  pin = pinned(hit("Ada", "Cat", "Near", "9-10"))
+  schedule.book(pin)
+  schedule.book(hit("Eve", "Gil", "Near", "10-11"))
+  schedule.adopt([hit("Ada", "Eve", "Far", "9-10"), hit("Bea", "Gil", "Far", "9-10")])
+  expect schedule.sessions == [pin, hit("Bea", "Gil", "Far", "9-10")]
+}

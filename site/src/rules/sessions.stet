@@ -1,0 +1,56 @@
+// Courts, and the sessions and matches that take place on them.
+import json { Json }
+import ./clock { Span, half_hour }
+import ./players { Name }
+
+pub table CourtKind | label: Str {
+  match_court       | "Match court"
+  nearby            | "Practice court"
+  distant           | "Distant court"
+}
+
+CourtKind is Json
+
+// `hours` is when the court is open for practice.
+pub data Court is Json { key name: Text, kind: CourtKind, hours: Span }
+
+pub data Slot is Json { court: Text, span: Span }
+
+// The planner goes down the queue three times, in this order.
+pub type Round = match_courts | warm_ups | practice
+Round is Json
+
+// How a session got on the sheet. The day's turns are numbered in the order they were taken.
+pub type Origin = by_hand | picked(by: Name, round: Round, turn: Int)
+Origin is Json
+
+pub data Session is Json {
+  key slot: Slot,
+  first: Name,
+  second: Name? = none,
+  origin: Origin = :by_hand,
+  is_pinned: Bool = false,
+}
+
+pub fn Session.has(self, name: Str) -> Bool { @first == name or @second == name }
+
+pub fn Session.players(self) -> List<Name> {
+  if @second is some(second) { [@first, second] } else { [@first] }
+}
+
+pub fn Session.partner_of(self, name: Str) -> Name? {
+  if @first == name { @second } else { @first }
+}
+
+pub fn Slot.overlaps(self, other: Slot) -> Bool {
+  @court == other.court and @span.overlaps(other.span)
+}
+
+pub data Match is Json { key first: Name, second: Name, court: Text, start: Int }
+
+pub fn Match.has(self, name: Str) -> Bool { @first == name or @second == name }
+
+// The desk keeps a court clear for an hour and a half from the start of a match.
+pub fn Match.slot(self) -> Slot {
+  Slot { court: @court, span: Span { from: @start, until: @start + 3 * half_hour } }
+}
