@@ -1,8 +1,10 @@
 // One day's sheet. The planner and the desk only propose sessions, and this file decides. No other
 // can write a Schedule's fields, so its claims hold whatever they do.
 import json { Json }
+import ./clock { Span }
 import ./conditions { Conditions, Objection }
 import ./draw { Draw }
+import ./players { Name }
 import ./sessions { Match, Session, Slot }
 
 pub type Schedule {
@@ -10,6 +12,9 @@ pub type Schedule {
   pub readonly sessions: List<Session> = [],
   // The desk's clock, which stays at 0 through the evening before.
   pub readonly now: Int = 0,
+  // The session that each player lost to rain. They have one a day, so if the rain follows it to
+  // another court, that's still the same loss.
+  pub readonly washouts: Map<Name, Session> = Map(),
 }
   // Nobody is in two sessions, and no two sessions are on one court at once.
   // allow(slow-guard): A day has a few dozen sessions.
@@ -127,4 +132,42 @@ pub fn Schedule.set_draw(edit self, take draw: Draw) {
 
 fn still_possible(sessions: [Session], conditions: Conditions, now: Int) -> List<Session> {
   sessions.filter(it => it.slot.span.until <= now or conditions.objection(it) is none)
+}
+
+// Closes a wet court from now until the given time.
+pub fn Schedule.close_court(edit self, court: Str, until: Int) {
+  require until > @now
+
+  spec closed = Slot { court, span: Span { from: old @now, until } }
+
+  // Just the sessions that the closure cuts into are lost, and just their players are noted.
+  claim @sessions == (old @sessions).filter(session => not session.slot.overlaps(closed))
+  claim every name: Name {
+    has_lost = (old @sessions).any(session => session.has(name) and session.slot.overlaps(closed))
+    @washouts.has(name) == ((old @washouts).has(name) or has_lost)
+  }
+
+  claim @now == old @now
+
+  closure = Slot { court, span: Span { from: @now, until } }
+  for session in @sessions {
+    if not session.slot.overlaps(closure) { continue }
+    if not @washouts.has(session.first) { @washouts[session.first] = session }
+    if session.second is some(second) and not @washouts.has(second) { @washouts[second] = session }
+  }
+
+  @sessions.retain(session => not session.slot.overlaps(closure))
+  @conditions.closures.push(closure)
+}
+
+// Ends a court's closures now.
+pub fn Schedule.reopen_court(edit self, court: Str) {
+  @conditions.closures = @conditions.closures.filter_map(it => cut_short(it, court, @now))
+  @sessions = still_possible(@sessions, @conditions, @now)
+}
+
+fn cut_short(closure: Slot, court: Str, now: Int) -> Slot? {
+  if closure.court != court or closure.span.until <= now { return closure }
+  if closure.span.from >= now { return none }
+  Slot { court, span: Span { from: closure.span.from, until: now } }
 }

@@ -54,3 +54,20 @@ test "a new plan keeps the pins, and leaves out what clashes with them" {
   schedule.adopt([hit("Ada", "Eve", "Far", "9-10"), hit("Bea", "Gil", "Far", "9-10")])
   expect schedule.sessions == [pin, hit("Bea", "Gil", "Far", "9-10")]
 }
+
+test "rain takes a session under way, but not one that's finished or comes after it" {
+  var schedule = Schedule(small_conditions())
+  (finished, later) = (hit("Ada", "Cat", "Near", "8-9"), hit("Bea", "Dee", "Near", "11-12"))
+  for session in [finished, hit("Eve", "Gil", "Near", "9-10"), later] { schedule.book(session) }
+  schedule.advance(at("9:30"))
+  schedule.close_court("Near", at("11"))
+  expect schedule.sessions == [finished, later]
+  expect schedule.washouts.keys() == ["Eve", "Gil"]
+  expect schedule.book(hit("Eve", "Gil", "Near", "10-11")) fails :wet
+
+  schedule.advance(at("10"))
+  schedule.reopen_court("Near")
+  schedule.book(hit("Eve", "Gil", "Near", "10-11"))
+  schedule.close_court("Near", at("11"))
+  expect schedule.washouts.get("Eve") == hit("Eve", "Gil", "Near", "9-10")
+}
