@@ -1,0 +1,93 @@
+// What a day earns or costs a player. Credit is worked out from the sheet as it stands, and not
+// added up as things happen, so no amount of replanning can award anything twice.
+import ./clock { Span, hour }
+import ./players { Name }
+import ./requests { Request }
+import ./sessions { CourtKind }
+
+pub const dawn_ends = 8 * hour
+pub const match_court_price = 4
+
+pub table Hardship | credit: Int | label: Str {
+  rained_off       | 5           | "Session lost to rain"
+  unplaced         | 5           | "No court"
+  dawn             | 3           | "Dawn slot"
+  distant          | 2           | "Distant court"
+  wrong_time       | 2           | "Outside the hours asked for"
+  no_left_hander   | 2           | "No left-hander"
+  wrong_partner    | 1           | "Not the partner asked for"
+  no_match_court   | 1           | "No match court"
+  cut_short        | 1           | "Only half an hour"
+  alone            | 1           | "No hitting partner"
+}
+
+// A session as one of its players sees it.
+pub data Outing {
+  span: Span,
+  court: CourtKind?,
+  partner: Name? = none,
+  has_left_hander: Bool = false,
+}
+
+pub fn hardships_of(request: Request, outing: Outing) -> List<Hardship> {
+  slot_hardships(request, outing.span, outing.court)
+    + partner_hardships(request, outing.partner, outing.has_left_hander)
+}
+
+pub fn slot_hardships(request: Request, span: Span, court: CourtKind?) -> List<Hardship> {
+  var found = List<Hardship>()
+  if span.from < dawn_ends { found.push(:dawn) }
+  if court == :distant { found.push(:distant) }
+  if not request.wish.allows(span) { found.push(:wrong_time) }
+  if request.wish.wants_match_court and court != :match_court { found.push(:no_match_court) }
+  if span.length() < request.length() { found.push(:cut_short) }
+  found
+}
+
+// Someone who got the partner they asked for has turned down the offer of a left-hander.
+pub fn partner_hardships(request: Request, partner: Name?, is_left_handed: Bool) -> List<Hardship> {
+  if partner is not none and partner == request.wish.partner { return [] }
+  var found = List<Hardship>()
+  if request.needs_left_hander() and not is_left_handed { found.push(:no_left_hander) }
+  if request.wish.partner is not none { found.push(:wrong_partner) }
+  if partner is none { found.push(:alone) }
+  found
+}
+
+pub fn credit_for(hardships: [Hardship]) -> Int { hardships.sum(hardship => hardship.credit) }
+
+// One day of a player's account.
+pub data Statement { opening: Int, hardships: List<Hardship> = [], spent: Int = 0 }
+
+pub fn Statement.change(self) -> Int { credit_for(@hardships) - @spent }
+
+pub fn Statement.closing(self) -> Int { @opening + @change() }
+
+pub fn statement(
+  opening: Int,
+  request: Request?,
+  outing: Outing?,
+  was_rained_off: Bool,
+) -> Statement {
+  // A lost session is credited once, and not again as a day without a court.
+  claim result.hardships.count(it => it == :rained_off) == if was_rained_off { 1 } else { 0 }
+  claim result.hardships.has(:unplaced)
+    == (request is not none and outing is none and not was_rained_off)
+
+  // Nobody goes into debt, or loses credit except for a match court that they asked for and got.
+  claim result.opening == opening and (opening < 0 or result.closing() >= 0)
+  claim if result.closing() < opening {
+    request is some(asked)
+      and asked.wish.wants_match_court
+      and outing is some(got)
+      and got.court == :match_court
+  }
+
+  lost: List<Hardship> = if was_rained_off { [:rained_off] } else { [] }
+  wanted = request else return Statement { opening, hardships: lost }
+  given = outing
+    else return Statement { opening, hardships: if was_rained_off { lost } else { [:unplaced] } }
+  has_bought = wanted.wish.wants_match_court and given.court == :match_court
+  spent = if has_bought { min(opening, match_court_price) } else { 0 }
+  Statement { opening, hardships: lost + hardships_of(wanted, given), spent }
+}
