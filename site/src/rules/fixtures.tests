@@ -40,3 +40,7 @@ pub fn small_conditions() -> Conditions {
     draw: Draw.of(["Ada", "Bea", "Cat", "Dee", "Eve", "Fay", "Gil", "Hal"]),
   }
 }
+
+pub fn describe(sessions: [Session]) -> List<Text> {
+  sessions.map(session => "{session.players().join(" & ")}: {session.slot.text()}")
+}

@@ -42,6 +42,12 @@ pub fn Session.partner_of(self, name: Str) -> Name? {
   if @first == name { @second } else { @first }
 }
 
+pub fn Session.turn(self) -> Int? {
+  if @origin is :picked(_, _, turn) { turn } else { none }
+}
+
+pub fn Slot.text(self) -> Text { "{@court}, {@span.text()}" }
+
 pub fn Slot.overlaps(self, other: Slot) -> Bool {
   @court == other.court and @span.overlaps(other.span)
 }

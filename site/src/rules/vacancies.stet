@@ -1,0 +1,46 @@
+// The court time that's there to be handed out.
+import ./clock { Span, half_hour, half_hours, hour }
+import ./conditions { Conditions }
+import ./sessions { Court, CourtKind, Session, Slot }
+
+// `offcuts` counts the odd half hours that taking the slot would leave on either side of it.
+pub data Vacancy { slot: Slot, kind: CourtKind?, offcuts: Int }
+
+// Every half hour and hour in the courts' opening times, whether or not it can be used.
+pub fn all_slots(courts: [Court]) -> List<Slot> {
+  var slots = List<Slot>()
+  for court in courts {
+    for length in [hour, half_hour] {
+      for from in half_hours(court.hours.from, court.hours.until - length) {
+        slots.push(Slot { court: court.name, span: Span { from, until: from + length } })
+      }
+    }
+  }
+
+  slots
+}
+
+pub fn free_slots(conditions: Conditions, now: Int, sessions: [Session]) -> List<Slot> {
+  all_slots(conditions.courts).filter(slot => {
+    slot.span.from >= now
+      and not sessions.any(session => session.slot.overlaps(slot))
+      and conditions.slot_objection(slot) is none
+  })
+}
+
+pub fn vacancies(conditions: Conditions, now: Int, sessions: [Session]) -> List<Vacancy> {
+  free = free_slots(conditions, now, sessions)
+  halves = Set.of(free.map(slot => (slot.court, slot.span.from)))
+  free.map(slot => Vacancy {
+    slot,
+    kind: conditions.kind_of(slot.court),
+    offcuts: offcuts(slot, halves),
+  })
+}
+
+fn offcuts(slot: Slot, free_halves: Set<(Text, Int)>) -> Int {
+  var before = 0, after = 0
+  while free_halves.has((slot.court, slot.span.from - (before + 1) * half_hour)) { before += 1 }
+  while free_halves.has((slot.court, slot.span.until + after * half_hour)) { after += 1 }
+  before % 2 + after % 2
+}
