@@ -1,8 +1,10 @@
 // A small tournament for the rules' tests.
 import ./clock { Span, read_time }
 import ./conditions { Conditions }
+import ./day { Day, Entry }
 import ./draw { Draw }
-import ./players { Name }
+import ./players { Name, Player }
+import ./requests { Wish }
 import ./sessions { Court, CourtKind, Match, Session, Slot }
 
 pub fn at(time: Str) -> Int { read_time(time) else panic("not a time") }
@@ -43,4 +45,27 @@ pub fn small_conditions() -> Conditions {
 
 pub fn describe(sessions: [Session]) -> List<Text> {
   sessions.map(session => "{session.players().join(" & ")}: {session.slot.text()}")
+}
+
+pub const names: List<Name> = ["Ada", "Bea", "Cat", "Dee", "Eve", "Fay", "Gil", "Hal", "Ivy", "Joy"]
+
+// Bea and Ivy are left-handed. Ivy and Joy aren't in the draw.
+pub fn day_on(courts: [Court]) -> Day {
+  players = names.map(name => Player { name, is_left_handed: name is "Bea" | "Ivy" })
+  Day.first(players, courts, small_conditions().draw)
+}
+
+pub fn small_day() -> Day { day_on(small_conditions().courts) }
+
+pub fn any_time(players: [Name]) -> List<Entry> { players.map(name => Entry.wish(name, Wish {})) }
+
+// A day on which just these sessions were asked for and booked.
+pub fn day_with(sessions: [Session]) -> Day {
+  var day = small_day()
+  for session in sessions {
+    for name in session.players() { day.wishes[name] = Wish {} }
+    day.schedule.book(session)
+  }
+
+  day
 }

@@ -81,7 +81,7 @@ pub fn Schedule.objection(self, session: Session) -> Objection? {
 pub fn Schedule.book(edit self, session: Session) {
   claim succeeds == (old @objection(session) is none)
   claim @sessions == if succeeds { old @sessions + [session] } else { old @sessions }
-  claim identical(@conditions, old @conditions) and @now == old @now
+  claim identical(self, Schedule { ..old self, sessions: @sessions })
 
   if @objection(session) is some(objection) { fail objection }
   @sessions.push(session)
@@ -100,7 +100,7 @@ pub fn Schedule.adopt(edit self, proposals: [Session]) {
     if (old self).is_fixed(session) { @sessions.has(session) }
   }
 
-  claim identical(@conditions, old @conditions) and @now == old @now
+  claim identical(self, Schedule { ..old self, sessions: @sessions })
 
   @sessions = @sessions.filter(session => @is_fixed(session))
   for proposal in proposals {

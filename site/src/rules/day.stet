@@ -1,0 +1,229 @@
+// One day at the desk: who wants what, the sheet, and the changes that call for a new plan.
+import json { Json }
+import ./conditions { Conditions, Objection }
+import ./credit { Outing, Statement, statement }
+import ./draw { Draw }
+import ./planner
+import ./players { Name, Player, is_left_handed }
+import ./requests { Request, Wish, in_queue_order }
+import ./schedule { Schedule }
+import ./sessions { Court, Match, Session }
+
+pub data Day is Json {
+  // Monday is 0.
+  key number: Size,
+  players: List<Player>,
+  schedule: Schedule,
+  // Who needs a left-hander goes by the draw as it stood when the day began, so that an afternoon's
+  // result can't change what the morning earned.
+  morning_draw: Draw,
+  opening_credit: Map<Name, Int> = Map(),
+  wishes: Map<Name, Wish> = Map(),
+}
+
+// Something that the desk types or pastes.
+pub type Entry = listing(Match) | wish(Name, Wish)
+
+pub fn Day.first(take players: List<Player>, take courts: List<Court>, draw: Draw) -> Day {
+  Day { number: 0, players, schedule: Schedule(Conditions { courts, draw }), morning_draw: draw }
+}
+
+// A blank sheet for the day after this one.
+pub fn Day.next(self) -> Day {
+  claim every player in @players {
+    result.opening_credit.get(player.name) == @statement_of(player.name).closing()
+  }
+
+  var next = Day.first(@players, @schedule.conditions.courts, @schedule.conditions.draw)
+  next.number = @number + 1
+  for player in @players {
+    next.opening_credit[player.name] = @statement_of(player.name).closing()
+  }
+
+  next
+}
+
+pub fn Day.credit_of(self, name: Str) -> Int { @opening_credit.get(name) else 0 }
+
+pub fn Day.opponents_of(self, name: Str) -> List<Name> {
+  game = @schedule.conditions.match_of(name) else return @morning_draw.next_opponents(name)
+  [if game.first == name { game.second } else { game.first }]
+}
+
+// A player with a match is down for a warm-up without having to ask.
+pub fn Day.request_of(self, name: Str) -> Request? {
+  match_start = @schedule.conditions.match_of(name)?.start
+  if not @wishes.has(name) and match_start is none and not @has_hit(name) { return none }
+  wish = @wishes.get(name) else Wish {}
+  if wish.is_resting { return none }
+  opponents = @opponents_of(name)
+  Request {
+    name,
+    wish,
+    credit: @credit_of(name),
+    is_left_handed: is_left_handed(@players, name),
+    faces_left_hander: not opponents.is_empty()
+      and opponents.all(it => is_left_handed(@players, it)),
+    match_start,
+  }
+}
+
+pub fn Day.has_hit(self, name: Str) -> Bool {
+  @schedule.sessions.any(session => session.has(name) and @schedule.has_begun(session))
+}
+
+pub fn Day.queue(self) -> List<Request> {
+  in_queue_order(@players.filter_map(player => @request_of(player.name)), @number)
+}
+
+pub fn Day.statement_of(self, name: Str) -> Statement {
+  claim result.hardships.count(it => it == :rained_off)
+    == if @schedule.washouts.has(name) { 1 } else { 0 }
+
+  statement(@credit_of(name), @request_of(name), @outing_of(name), @schedule.washouts.has(name))
+}
+
+fn Day.outing_of(self, name: Str) -> Outing? {
+  session = try @schedule.session_of(name)
+  partner = session.partner_of(name)
+  Outing {
+    span: session.slot.span,
+    court: @schedule.conditions.kind_of(session.slot.court),
+    partner,
+    has_left_hander: partner is some(other) and is_left_handed(@players, other),
+  }
+}
+
+// Finds places for whoever has none. Nobody else is moved, except to make room for a warm-up.
+pub fn Day.fill_gaps(edit self) {
+  claim keeps_fixed(old @schedule, @schedule)
+
+  proposals = planner.propose(@schedule, @queue())
+  @schedule.adopt(proposals)
+}
+
+// Plans afresh, around the pins and the sessions that have begun.
+pub fn Day.replan(edit self) {
+  claim keeps_fixed(old @schedule, @schedule)
+
+  @schedule.adopt([])
+  @fill_gaps()
+}
+
+spec fn keeps_fixed(before: Schedule, after: Schedule) -> Bool {
+  after.now == before.now
+    and identical(after.washouts, before.washouts)
+    and every session in before.sessions {
+      if session.is_pinned
+          or session.slot.span.from < before.now
+          or session.slot.span.until <= before.now {
+        after.sessions.has(session)
+      }
+    }
+}
+
+// The evening's sheet is a draft, so any change redoes it. Once the day has begun, people have
+// made plans by it.
+fn Day.settle(edit self) {
+  for name in @schedule.sessions.flat_map(session => session.players()) {
+    if @request_of(name) is none { @vacate(name) }
+  }
+
+  if @schedule.is_evening_before() {
+    @morning_draw = @schedule.conditions.draw
+    @replan()
+  } else {
+    @fill_gaps()
+  }
+}
+
+// Takes one player out of their session. Their partner keeps the court.
+pub fn Day.vacate(edit self, name: Str) {
+  session = @schedule.session_of(name) else return
+  @schedule.cancel(name)
+  partner = session.partner_of(name) else return
+  @schedule.book(Session { ..session, first: partner, second: none, is_pinned: false })
+}
+
+pub fn Day.enter(edit self, entries: [Entry]) {
+  for entry in entries {
+    match entry {
+      :listing(game) => @schedule.list_match(game)
+      :wish(name, wish) => @set_wish(name, wish)
+    }
+  }
+
+  @settle()
+}
+
+// A player whose wish changes goes back into the queue, unless they're pinned.
+fn Day.set_wish(edit self, name: Str, wish: Wish) {
+  if @wishes.get(name) == wish { return }
+  if @has_hit(name) { fail Objection.already_begun }
+  @wishes[name] = wish
+  if @schedule.session_of(name)?.is_pinned == false { @vacate(name) }
+}
+
+pub fn Day.withdraw_wish(edit self, name: Str) {
+  if @has_hit(name) { fail Objection.already_begun }
+  @wishes.retain((other, _) => other != name)
+  @settle()
+}
+
+pub fn Day.unlist_match(edit self, name: Str) {
+  @schedule.unlist_match(name)
+  @settle()
+}
+
+// A result shows that its match has started, so the clock catches up. Otherwise a desk that hadn't
+// touched the clock would see the morning's sessions replanned after they were played.
+pub fn Day.record_result(edit self, winner: Str, loser: Str) {
+  var draw = @schedule.conditions.draw
+  if not draw.is_due(winner, loser) { return }
+  if @schedule.conditions.match_of(loser) is some(game) { @schedule.advance(game.start) }
+  draw.record(winner, loser)
+  @schedule.set_draw(draw)
+  @settle()
+}
+
+// This also unlists a match that the result had led to.
+pub fn Day.take_back_result(edit self, loser: Str) {
+  var draw = @schedule.conditions.draw
+  draw.take_back(loser)
+  for game in copy @schedule.conditions.matches {
+    is_in_draw =
+      draw.is_due(game.first, game.second) or draw.winner_of(game.first, game.second) is not none
+    if not is_in_draw { @schedule.unlist_match(game.first) }
+  }
+
+  @schedule.set_draw(draw)
+  @settle()
+}
+
+pub fn Day.set_pinned(edit self, name: Str, is_pinned: Bool) {
+  session = @schedule.session_of(name) else return
+  @schedule.cancel(name)
+  @schedule.book(Session { ..session, is_pinned })
+  @fill_gaps()
+}
+
+// Closes courts from now until the given time, and finds what it can for those who lose out.
+pub fn Day.close_courts(edit self, courts: [Text], until: Int) {
+  require until > @schedule.now
+
+  // Finished sessions are left as they were, and so are pins on other courts or after the rain.
+  claim every session in old @schedule.sessions {
+    is_unaffected = not courts.has(session.slot.court) or session.slot.span.from >= until
+    if session.slot.span.until <= old @schedule.now or (session.is_pinned and is_unaffected) {
+      @schedule.sessions.has(session)
+    }
+  }
+
+  for court in courts { @schedule.close_court(court, until) }
+  @fill_gaps()
+}
+
+pub fn Day.reopen_court(edit self, court: Str) {
+  @schedule.reopen_court(court)
+  @fill_gaps()
+}

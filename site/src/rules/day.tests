@@ -1,0 +1,67 @@
+import ./fixtures {
+  any_time, at, court, day_on, day_with, describe, game, hit, names, pinned, small_day, span,
+}
+
+test "someone about to face a left-hander warms up with another" {
+  var day = small_day()
+  day.enter(any_time(names) + [:listing(game("Ada", "Bea", "12"))])
+  expect day.schedule.session_of("Ada")?.partner_of("Ada") == "Ivy"
+}
+
+test "today's dawn slot buys tomorrow's match court" {
+  var day = day_with([hit("Cat", "Eve", "Near", "7-8"), hit("Gil", "Joy", "Near", "9-10")]).next()
+  expect day.credit_of("Cat") == 3 and day.credit_of("Gil") == 0
+  day.enter(["Gil", "Joy", "Cat", "Eve"].map(name => Entry.wish(name, Wish {
+    wants_match_court: true,
+  })))
+
+  for name in ["Cat", "Eve"] { expect day.schedule.session_of(name)?.slot.court == "Center" }
+  expect day.next().credit_of("Cat") == 0 and day.next().credit_of("Gil") == 1
+}
+
+test "rain that chases a pair from court to court credits them once" {
+  finished = hit("Cat", "Eve", "Near", "8-9")
+  pin = pinned(hit("Dee", "Fay", "Near", "12-13"))
+  var day = day_with([finished, pin, hit("Gil", "Joy", "Near", "10-11")])
+  day.schedule.advance(at("10"))
+  day.close_courts(["Near"], at("12"))
+  expect day.statement_of("Gil").hardships == [:rained_off, :distant]
+
+  day.close_courts(["Far"], at("13"))
+  day.close_courts(["Near", "Far"], at("12"))
+  day.replan()
+  expect day.schedule.sessions == [finished, pin]
+  expect names.map(name => day.next().credit_of(name)) == [0, 0, 0, 0, 0, 0, 5, 0, 0, 5]
+}
+
+test "a player who rests leaves even a pinned session, and their partner keeps the court" {
+  var day = day_with([pinned(hit("Cat", "Eve", "Near", "11-12"))])
+  day.schedule.advance(at("8"))
+  day.enter([:wish("Cat", Wish { is_resting: true })])
+  expect describe(day.schedule.sessions) == ["Eve: Near, 11:00–12:00"]
+}
+
+test "a wish can't be changed after the session, to earn credit for it" {
+  var day = day_with([hit("Cat", "Eve", "Near", "8-9")])
+  day.schedule.advance(at("9"))
+  expect day.enter([:wish("Cat", Wish { hours: span("11-13") })]) fails :already_begun
+}
+
+test "a result doesn't replan the morning before its match, or change what that earned" {
+  var day = small_day()
+  day.record_result("Cat", "Dee")
+  day.enter(any_time(["Cat", "Joy"]) + [:listing(game("Ada", "Bea", "13"))])
+  before = copy day
+  day.record_result("Bea", "Ada")
+  expect day.schedule.sessions == before.schedule.sessions and day.schedule.now == at("13")
+  expect day.statement_of("Cat") == before.statement_of("Cat")
+}
+
+test "taking back a result unlists the match that it led to" {
+  var day = small_day()
+  day.record_result("Ada", "Bea")
+  day.record_result("Cat", "Dee")
+  day.enter([:listing(game("Ada", "Cat", "13"))])
+  day.take_back_result("Dee")
+  expect day.schedule.conditions.matches.is_empty() and day.schedule.sessions.is_empty()
+}
