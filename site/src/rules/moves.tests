@@ -1,0 +1,44 @@
+import ./fixtures { any_time, at, court, day_on, day_with, describe, hit }
+
+fn two_pairs() -> Day {
+  day_with([hit("Cat", "Eve", "Near", "7-8"), hit("Dee", "Gil", "Near", "9-10")])
+}
+
+fn sheet_after(move: Move) -> List<Text> {
+  describe(after_move(two_pairs(), move).schedule.sessions)
+}
+
+test "swapping sessions moves the credit for dawn too, and pins both" {
+  after = after_move(two_pairs(), :swap_sessions("Eve", "Dee"))
+  expect describe(after.schedule.sessions)
+    == ["Cat & Eve: Near, 09:00–10:00", "Dee & Gil: Near, 07:00–08:00"]
+  expect after.schedule.sessions.all(session => session.is_pinned)
+  expect effects(two_pairs(), after).map(it => "{it.name} {it.credit}")
+    == ["Cat -3", "Dee 3", "Eve -3", "Gil 3"]
+}
+
+test "players can be swapped, but not into a pair of opponents" {
+  expect sheet_after(:swap_players("Eve", "Gil"))
+    == ["Cat & Gil: Near, 07:00–08:00", "Dee & Eve: Near, 09:00–10:00"]
+  expect sheet_after(:swap_players("Eve", "Dee")) fails :opponents("Cat", "Dee")
+}
+
+test "a session that's moved into a short gap is cut to fit" {
+  expect sheet_after(:move_session("Cat", "Near", at("7:30")))[0] == "Cat & Eve: Near, 07:30–08:30"
+  expect sheet_after(:move_session("Cat", "Near", at("8:30")))[0] == "Cat & Eve: Near, 08:30–09:00"
+}
+
+test "a new pair is made by moving one player, and having another join them" {
+  alone = after_move(two_pairs(), :move_player("Cat", "Far", at("11")))
+  expect describe(after_move(alone, :join("Gil", "Cat")).schedule.sessions)
+    == ["Cat & Gil: Far, 11:00–12:00", "Eve: Near, 07:00–08:00", "Dee: Near, 09:00–10:00"]
+}
+
+test "a player without a court can take someone's place" {
+  var day = day_on([court("Near", :nearby, "9-10")])
+  day.enter(any_time(["Cat", "Eve", "Gil"]))
+  [first, _, last] = day.queue() else panic("three asked")
+  after = after_move(day, :swap_players(last.name, first.name))
+  expect after.statement_of(first.name).hardships == [:unplaced]
+    and after.schedule.is_placed(last.name)
+}
