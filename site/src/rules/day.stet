@@ -72,8 +72,12 @@ pub fn Day.has_hit(self, name: Str) -> Bool {
   @schedule.sessions.any(session => session.has(name) and @schedule.has_begun(session))
 }
 
-pub fn Day.queue(self) -> List<Request> {
-  in_queue_order(@players.filter_map(player => @request_of(player.name)), @number)
+pub fn Day.queue(self) -> List<Request> { in_queue_order(@requests_of(@names()), @number) }
+
+pub fn Day.names(self) -> List<Name> { @players.map(player => player.name) }
+
+fn Day.requests_of(self, names: [Name]) -> List<Request> {
+  names.filter_map(name => @request_of(name))
 }
 
 pub fn Day.statement_of(self, name: Str) -> Statement {
@@ -226,4 +230,32 @@ pub fn Day.close_courts(edit self, courts: [Text], until: Int) {
 pub fn Day.reopen_court(edit self, court: Str) {
   @schedule.reopen_court(court)
   @fill_gaps()
+}
+
+// Two days that differ only in their seeds have the same queue, which is all that the planner is
+// told about the players.
+pub proof fn seeding_never_affects_the_queue(day: Day, reseeded: Day) {
+  require identical(reseeded, Day { ..day, players: reseeded.players })
+  require reseeded.players.size == day.players.size
+  require every i in 0..day.players.size {
+    identical(reseeded.players[i], Player { ..day.players[i], seed: reseeded.players[i].seed })
+  }
+
+  claim reseeded.queue() == day.queue()
+
+  prove every name: Name {
+    is_left_handed(reseeded.players, name) == is_left_handed(day.players, name)
+  }
+
+  prove every name: Name { identical(reseeded.request_of(name), day.request_of(name)) }
+  prove identical(reseeded.names(), day.names())
+
+  same_requests(day, reseeded, day.names())
+}
+
+proof fn same_requests(a: Day, b: Day, names: [Name]) {
+  require every name: Name { identical(a.request_of(name), b.request_of(name)) }
+  claim identical(a.requests_of(names), b.requests_of(names))
+
+  if names.size > 0 { same_requests(a, b, names[..names.size - 1]) }
 }
