@@ -1,0 +1,179 @@
+// Reads matches and wishes as the desk would jot them down, one to a line.
+//
+//     11:00 Center Court: Okafor v Lindqvist
+//     Brandt: 9-11, match court, with Sato
+import text_search { fold }
+import unicode
+import ./clock { Span, end_of_day, half_hour, hour, read_time, time_text }
+import ./day { Day, Entry }
+import ./players { Name }
+import ./requests { Wish }
+import ./sessions { Match }
+
+pub data Unreadable { why: Text }
+
+pub type Reading = understood(Entry) | refused(Text)
+pub data Line { key number: Int, text: Text, reading: Reading }
+
+pub fn read_lines(day: Day, text: Str) -> List<Line> {
+  var lines = List<Line>()
+  for index, line in text.lines() {
+    if line.is_blank() { continue }
+    reading = Reading.understood(read_entry(day, line)) catch problem {
+      Reading.refused(problem.why)
+    }
+
+    lines.push(Line { number: index + 1, text: line, reading })
+  }
+
+  lines
+}
+
+// Cells from a spreadsheet come with tabs between them, and an email may have any kind of dash.
+pub fn tidied(line: Str) -> Text {
+  unicode.trim(
+    line
+      .replace("\t", ", ")
+      .replace(";", ",")
+      .replace("–", "-")
+      .replace("—", "-")
+      .replace("\u{a0}", " ")
+  )
+}
+
+fn read_entry(day: Day, written: Str) -> Entry {
+  line = tidied(written)
+  for versus in [" v ", " vs ", " vs. ", " v. ", " V ", " VS ", " v, "] {
+    if line.cut_text(versus) is (before, some(after)) {
+      return :listing(read_match(day, before, after))
+    }
+  }
+
+  is_colon_first = line.cut(',').0.has(':')
+  (who, details) = if is_colon_first { line.cut(':') } else { line.cut(',') }
+  name = find_player(day, who)
+  wish = read_wish(day, name, details else "")
+  if day.has_hit(name) and day.wishes.get(name) != wish {
+    fail Unreadable { why: "{name} has already been on court." }
+  }
+
+  :wish(name, wish)
+}
+
+fn read_match(day: Day, before: Str, after: Str) -> Match {
+  (time, rest) = before.cut(' ')
+  start = read_time(bare(time))
+    else fail Unreadable { why: "Begin a match with its time, such as 11:00." }
+  place_and_name = fold(bare(rest else ""))
+  named =
+    day.schedule.conditions.courts.filter(court => place_and_name.starts_with(fold(court.name)))
+  court = named.max_by(it => it.name.size)
+    else fail Unreadable { why: "Name one of the courts after the time." }
+  first = find_player(day, place_and_name[fold(court.name).size..])
+  second = find_player(day, after)
+  game = Match { first, second, court: court.name, start }
+  check_match(day, game)
+  game
+}
+
+pub fn check_match(day: Day, game: Match) {
+  if not day.schedule.conditions.draw.is_due(game.first, game.second) {
+    fail Unreadable { why: "The draw doesn't have {game.first} playing {game.second} next." }
+  }
+
+  if game.start < day.schedule.now {
+    fail Unreadable { why: "It's already {time_text(day.schedule.now)}." }
+  }
+}
+
+fn read_wish(day: Day, name: Str, details: Str) -> Wish {
+  var wish = Wish {}
+  for detail in details.split(',') {
+    words = fold(detail.trim())
+    match words[..] {
+      "" | "any time" | "anytime" | "practice" | "warm-up" => {}
+      "match court" | "show court" => wish.wants_match_court = true
+      "left-hander" | "left hander" | "lefty" => wish.wants_left_hander = true
+      "rest" | "resting" | "no warm-up" => wish.is_resting = true
+      else => if words.strip_prefix("with ") is some(partner) {
+        wish.partner = find_player(day, partner)
+      } else {
+        wish.hours = read_hours(words)
+          else fail Unreadable { why: "“{detail.trim()}” isn't a wish that the desk knows." }
+      }
+    }
+  }
+
+  if wish.partner == name {
+    fail Unreadable { why: "{name} can't be their own partner." }
+  }
+
+  wish
+}
+
+pub fn read_hours(words: Str) -> Span? {
+  if words == "morning" { return Span { from: 0, until: 12 * hour } }
+  if words == "afternoon" { return Span { from: 12 * hour, until: end_of_day } }
+  if words.strip_prefix("after ") is some(time) {
+    return hours_between(try read_time(time), end_of_day)
+  }
+
+  if words.strip_prefix("before ") is some(time) { return hours_between(0, try read_time(time)) }
+  if words.replace(" to ", "-").cut('-') is (from, some(until)) {
+    return hours_between(try read_time(from), try read_time(until))
+  }
+
+  start = try read_time(words.strip_prefix("at ") else words)
+  hours_between(start, min(start + hour, end_of_day))
+}
+
+// It's none unless there's room for a session.
+pub fn hours_between(from: Int, until: Int) -> Span? {
+  if until - from >= half_hour { Span { from, until } } else { none }
+}
+
+// Takes a full name or the end of one, with or without its accents. It never guesses between two.
+fn find_player(day: Day, written: Str) -> Name {
+  wanted = fold(bare(written))
+  if day.names().first_where(name => fold(name) == wanted) is some(name) { return name }
+  found = day.names().filter(name => fold(name).ends_with(" {wanted}"))
+  if found.size > 1 {
+    fail Unreadable { why: "That could be {found.join(" or ")}." }
+  }
+
+  found.first() else fail Unreadable { why: "No player is called “{bare(written)}”." }
+}
+
+// Strips the punctuation that may stand between a line's parts.
+fn bare(text: Str) -> Text {
+  var rest = text.trim()
+  for mark in [",", ":", "-"] {
+    rest = (rest.strip_prefix(mark) else rest).trim()
+    rest = (rest.strip_suffix(mark) else rest).trim()
+  }
+
+  rest
+}
+
+// This is how the page shows a wish, and it reads back as the same wish.
+pub fn wish_text(wish: Wish) -> Text {
+  var details = List<Text>()
+  if wish.hours is some(hours) { details.push(hours_text(hours)) }
+  if wish.wants_match_court { details.push("match court") }
+  if wish.partner is some(partner) { details.push("with {partner}") }
+  if wish.wants_left_hander { details.push("left-hander") }
+  if wish.is_resting { details.push("resting") }
+  if details.is_empty() { "any time" } else { details.join(", ") }
+}
+
+fn hours_text(hours: Span) -> Text {
+  if hours.until == end_of_day { return "after {time_text(hours.from)}" }
+  if hours.from == 0 { "before {time_text(hours.until)}" } else { hours.text() }
+}
+
+pub fn entry_text(entry: Entry) -> Text {
+  match entry {
+    :listing(game) => "{time_text(game.start)} {game.court}: {game.first} v {game.second}"
+    :wish(name, wish) => "{name}: {wish_text(wish)}"
+  }
+}

@@ -1,0 +1,55 @@
+import ./fixtures { at, small_day }
+import ./players { Player }
+
+fn read(line: Str, now: Int = 0) -> Text {
+  var day = small_day()
+  day.players += ["Ana Ruiz", "Eva Ruiz", "Zoë van Daël"].map(name => Player { name })
+  day.schedule.advance(now)
+  entry_text(read_entry(day, line)) catch problem { problem.why }
+}
+
+test "a match is read with any punctuation" {
+  line = each(
+    "11:00 Center: Ada v Bea",
+    "11am center ada vs bea",
+    "11.00\tCenter\tAda\tv\tBea",
+    "11 – Center – Ada v Bea",
+  )
+  expect read(line) == "11:00 Center: Ada v Bea"
+}
+
+test "a wish is read in any order, and a name without its accents" {
+  expect read("van dael: Lefty; with ADA, 11 to 1")
+    == "Zoë van Daël: 11:00–13:00, with Ada, left-hander"
+  expect read("Ada\t9:30\tmatch court") == "Ada: 09:30–10:30, match court"
+  expect read("Ada: morning") == "Ada: before 12:00"
+  expect read("Eva Ruiz") == "Eva Ruiz: any time"
+}
+
+test "a line that can't be used says why" {
+  expect read("Ruiz: 9-11") == "That could be Ana Ruiz or Eva Ruiz."
+  expect read("Zed: 9-11") == "No player is called “Zed”."
+  expect read("Ada: 11-9") == "“11-9” isn't a wish that the desk knows."
+  expect read("Ada: with Ada") == "Ada can't be their own partner."
+  expect read("Ada v Bea") == "Begin a match with its time, such as 11:00."
+  expect read("11 Ada v Bea") == "Name one of the courts after the time."
+  expect read("11 Center Ada v Cat") == "The draw doesn't have Ada playing Cat next."
+  expect read("11 Center Ada v Bea", now: at("12")) == "It's already 12:00."
+}
+
+test "a wish reads back as it's shown" (from: u8, until: u8, flags: [Bool; 4]) {
+  wish = Wish {
+    hours: hours_between(Int(from) % 49 * 30, Int(until) % 49 * 30),
+    partner: if flags[0] { "Ana Ruiz" } else { none },
+    wants_match_court: flags[1],
+    wants_left_hander: flags[2],
+    is_resting: flags[3],
+  }
+
+  shown = entry_text(:wish("Ada", wish))
+  expect read(shown) == shown
+}
+
+test "every line gets an answer" (text: Text) {
+  expect read_lines(small_day(), text).size == text.lines().count(line => not line.is_blank())
+}
