@@ -1,0 +1,95 @@
+// Reads a new tournament's players and courts.
+import text_search { fold }
+import ./day { Day }
+import ./draw { Draw }
+import ./paste { Unreadable, read_hours, tidied }
+import ./players { Name, Player }
+import ./sessions { Court, CourtKind }
+import ./week { Week }
+
+pub data Setup { title: Text = "", draw: Text = "", others: Text = "", courts: Text = "" }
+
+pub fn read_week(setup: Setup) -> Week {
+  if setup.title.is_blank() { fail Unreadable { why: "Give the tournament a name." } }
+  var players = List<Player>()
+  draw = read_draw(setup.draw, edit players)
+  for line in lines_of(setup.others) { _ = add_player(edit players, line) }
+  Week { title: setup.title.trim(), today: Day.first(players, read_courts(setup.courts), draw) }
+}
+
+fn lines_of(text: Str) -> List<Text> {
+  text.lines().filter(line => not line.is_blank()).map(line => tidied(line))
+}
+
+fn read_draw(text: Str, edit players: List<Player>) -> Draw {
+  var lines = List<Name?>()
+  for line in lines_of(text) {
+    lines.push(if fold(line) == "bye" { none } else { add_player(edit players, line) })
+  }
+
+  if lines.size is not (2 | 4 | 8 | 16 | 32 | 64 | 128) {
+    fail Unreadable {
+      why: "The draw has {lines.size.with_noun("line", "lines")}. Fill it with byes to 2, 4, 8, 16, 32, 64 or 128.",
+    }
+  }
+
+  Draw.of(lines)
+}
+
+// Reads a line such as "Ines Okafor, L, 3", which is a left-hander who is seeded third.
+pub fn add_player(edit players: List<Player>, line: Str) -> Name {
+  (written, details) = line.cut(',')
+  var player = Player { name: written.words().list().join(" ") }
+  if player.name.is_empty() or player.name.has(':') {
+    fail Unreadable { why: "“{line}” doesn't begin with a name." }
+  }
+
+  for detail in (details else "").split(',') {
+    match fold(detail.trim())[..] {
+      "l" | "left" => player.is_left_handed = true
+      "" | "r" | "right" => {}
+      else => player.seed = detail.trim().parse_digits(10)
+        else fail Unreadable { why: "In “{line}”, only an L or a seed can follow the comma." }
+    }
+  }
+
+  if players.any(other => fold(other.name) == fold(player.name)) {
+    fail Unreadable { why: "{player.name} is listed twice." }
+  }
+
+  players.push(player)
+  player.name
+}
+
+fn read_courts(text: Str) -> List<Court> {
+  var courts = List<Court>()
+  for line in lines_of(text) {
+    court = read_court(line)
+      else fail Unreadable { why: "Write “{line}” like “Court 3, practice, 7:00-16:00”." }
+    if courts.any(other => fold(other.name) == fold(court.name)) {
+      fail Unreadable { why: "{court.name} is listed twice." }
+    }
+
+    courts.push(court)
+  }
+
+  if courts.is_empty() { fail Unreadable { why: "List at least one court." } }
+  courts
+}
+
+fn read_court(line: Str) -> Court? {
+  [name, kind, hours] = line.split(',').list() else return none
+  if name.is_blank() or not hours.has('-') { return none }
+  Court {
+    name: name.trim(),
+    kind: try kind_called(fold(kind.trim())),
+    hours: try read_hours(hours.trim()),
+  }
+}
+
+table kind_called(word: Str) -> CourtKind? {
+  "match"    => :match_court
+  "practice" => :nearby
+  "distant"  => :distant
+  else       => none
+}

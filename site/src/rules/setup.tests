@@ -1,0 +1,36 @@
+import ./fixtures { court }
+
+const club = Setup {
+  title: "Club Cup",
+  draw: "Ada  Ash, 1\nBye\n\nBea Bly\tL\nCat Coe",
+  others: "Dee Dunn, left",
+  courts: "Lawn, match, 9–11\nPark, distant, 7am-2pm",
+}
+
+fn problem(setup: Setup) -> Text {
+  read_week(setup).title catch unreadable { unreadable.why }
+}
+
+test "a tournament is read with its byes, hands, seeds and courts" {
+  day = read_week(club).today
+  expect day.players[0] == Player { name: "Ada Ash", seed: 1 }
+  expect day.players.map(player => player.is_left_handed) == [false, true, false, true]
+  expect day.schedule.conditions.draw.due_matches() == [("Bea Bly", "Cat Coe")]
+  expect day.schedule.conditions.courts
+    == [court("Lawn", :match_court, "9-11"), court("Park", :distant, "7-14")]
+}
+
+test "each mistake is named" {
+  expect problem(Setup { ..club, title: " " }) == "Give the tournament a name."
+  expect problem(Setup { ..club, draw: "A\nB\nC" }).starts_with("The draw has 3 lines.")
+  expect problem(Setup { ..club, others: "cat coe" }) == "cat coe is listed twice."
+  expect problem(Setup { ..club, others: "Dunn, Dee" }).starts_with("In “Dunn, Dee”")
+  expect problem(Setup { ..club, courts: "Lawn, 9-11" }).starts_with("Write “Lawn, 9-11” like")
+  expect problem(Setup { ..club, courts: "" }) == "List at least one court."
+}
+
+test "the week ends on Sunday" {
+  var week = read_week(club)
+  for _ in 0..9 { week.close_day() }
+  expect week.past.size == 6 and week.today.number == 6 and week.day(2).number == 2
+}
