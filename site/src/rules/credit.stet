@@ -12,12 +12,12 @@ pub table Hardship | credit: Int | label: Str {
   rained_off       | 5           | "Session lost to rain"
   unplaced         | 5           | "No court"
   dawn             | 3           | "Dawn slot"
+  cut_short        | 3           | "Only half an hour"
   distant          | 2           | "Distant court"
   wrong_time       | 2           | "Outside the hours asked for"
   no_left_hander   | 2           | "No left-hander"
   wrong_partner    | 1           | "Not the partner asked for"
   no_match_court   | 1           | "No match court"
-  cut_short        | 1           | "Only half an hour"
   alone            | 1           | "No hitting partner"
 }
 

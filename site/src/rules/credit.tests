@@ -18,7 +18,7 @@ test "each unmet wish earns credit" {
   ada = Request { name: "Ada", wish, faces_left_hander: true }
   missed = hardships_of(ada, outing("10-10:30", :nearby))
   expect missed == [:wrong_time, :no_match_court, :cut_short, :no_left_hander, :wrong_partner]
-  expect credit_for(missed) == 7
+  expect credit_for(missed) == 9
   expect hardships_of(ada, Outing { ..outing("9-10", :match_court), partner: "Eve" }).is_empty()
 }
 
