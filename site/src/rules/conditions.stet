@@ -1,6 +1,6 @@
 // Everything about a day that the desk has to plan around, and what that forbids.
 import json { Json }
-import ./clock { half_hour }
+import ./clock { Span, half_hour, hour }
 import ./draw { Draw }
 import ./players { Name }
 import ./sessions { Court, CourtKind, Match, Session, Slot }
@@ -23,6 +23,7 @@ pub type Objection =
   | court_taken
   | already_begun
   | already_booked(Name)
+  | not_asking(Name)
   | too_near_match(Name)
   | opponents(Name, Name)
 
@@ -57,4 +58,12 @@ pub fn Conditions.objection(self, session: Session) -> Objection? {
   }
 
   @slot_objection(session.slot)
+}
+
+// The whole hours that the day sheet has to show.
+pub fn Conditions.extent(self) -> Span {
+  spans = @courts.map(court => court.hours) + @matches.map(game => game.slot().span)
+  from = spans.map(span => span.from).min() else 0
+  until = spans.map(span => span.until).max() else hour
+  Span { from: from / hour * hour, until: until.ceil_div(hour) * hour }
 }

@@ -74,6 +74,11 @@ pub fn Day.has_hit(self, name: Str) -> Bool {
 
 pub fn Day.queue(self) -> List<Request> { in_queue_order(@requests_of(@names()), @number) }
 
+// The front of the queue is place 1.
+pub fn Day.place_of(self, name: Str) -> Int? {
+  @queue().find_where(it => it.name == name).map(position => position + 1)
+}
+
 pub fn Day.names(self) -> List<Name> { @players.map(player => player.name) }
 
 fn Day.requests_of(self, names: [Name]) -> List<Request> {
@@ -130,7 +135,10 @@ spec fn keeps_fixed(before: Schedule, after: Schedule) -> Bool {
 // made plans by it.
 fn Day.settle(edit self) {
   for name in @schedule.sessions.flat_map(session => session.players()) {
-    if @request_of(name) is none { @vacate(name) }
+    if @request_of(name) is not none { continue }
+    @vacate(name) catch _ {
+      panic("a player whose session has begun still has a request")
+    }
   }
 
   if @schedule.is_evening_before() {

@@ -1,6 +1,7 @@
 // Changes that the desk makes to the sheet by hand. Each is tried on a copy of the day, so that she
 // can see what it would do before she keeps it.
 import ./clock { Span, half_hour }
+import ./conditions { Objection }
 import ./day { Day }
 import ./players { Name }
 import ./sessions { Session, Slot }
@@ -15,6 +16,10 @@ pub type Move =
 
 // Whatever was moved is pinned, or the next plan would move it back.
 pub fn after_move(take day: Day, move: Move) -> Day {
+  for name in players_named(move) {
+    if day.request_of(name) is none { fail Objection.not_asking(name) }
+  }
+
   match move {
     :move_session(name, court, from) => move_session(edit day, name, court, from)
     :swap_sessions(a, b) => swap_sessions(edit day, a, b)
@@ -25,6 +30,13 @@ pub fn after_move(take day: Day, move: Move) -> Day {
 
   day.fill_gaps()
   day
+}
+
+fn players_named(move: Move) -> List<Name> {
+  match move {
+    :move_session(name, _, _) | :move_player(name, _, _) => [name]
+    :swap_sessions(a, b) | :swap_players(a, b) | :join(a, b) => [a, b]
+  }
 }
 
 fn lift(edit day: Day, name: Str) -> Session? {

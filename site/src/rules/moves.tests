@@ -1,4 +1,5 @@
 import ./fixtures { any_time, at, court, day_on, day_with, describe, hit }
+import ./requests { Wish }
 
 fn two_pairs() -> Day {
   day_with([hit("Cat", "Eve", "Near", "7-8"), hit("Dee", "Gil", "Near", "9-10")])
@@ -41,4 +42,10 @@ test "a player without a court can take someone's place" {
   after = after_move(day, :swap_players(last.name, first.name))
   expect after.statement_of(first.name).hardships == [:unplaced]
     and after.schedule.is_placed(last.name)
+}
+
+test "a player who is resting can't be put on the sheet" {
+  var day = two_pairs()
+  day.enter([:wish("Ada", Wish { is_resting: true })])
+  expect after_move(day, :swap_players("Cat", "Ada")) fails :not_asking("Ada")
 }

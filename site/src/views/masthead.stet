@@ -1,0 +1,24 @@
+import ../desk
+import ../rules/week { weekdays }
+
+pub view Masthead() {
+  <header class="screen-only">
+    <hgroup>
+      <p class="eyebrow">"Practice desk"</p>
+      <h1>{desk.week.title}</h1>
+    </hgroup>
+    <nav aria-label="Days">
+      for number, name in weekdays key number {
+        <button
+          class="plain"
+          aria-label={name}
+          aria-pressed={number == desk.day.number}
+          disabled={number > desk.week.today.number}
+          on.click={desk.show_day(number)}
+        >
+          {name.first_bytes(3)}
+        </button>
+      }
+    </nav>
+  </header>
+}

@@ -1,0 +1,40 @@
+.sheet { --minute: 0.086rem; --head: 3.1rem; }
+.sheet > header { display: flex; flex-wrap: wrap; align-items: baseline; justify-content: space-between; column-gap: 1rem; }
+h2 { margin: 0 0 0.5rem; font-size: 1.8rem; }
+.tally { margin: 0 0 0.5rem; font: italic 1rem var(--font-heading); color: var(--faded); }
+
+.courts { display: flex; overflow: auto hidden; border-block: 2px solid var(--ink); }
+.courts header { height: var(--head); padding: 0.45rem 0.5rem 0; border-bottom: 1px solid var(--ink); }
+h3 { margin: 0; font-size: 1.02rem; font-weight: 700; line-height: 1.2; white-space: nowrap; overflow: hidden; text-overflow: ellipsis; }
+
+.hours { position: sticky; left: 0; z-index: 3; flex: 0 0 2.8rem; background: var(--paper); }
+.hours div { height: calc(60 * var(--minute)); padding-top: 0.15rem; font-size: 0.75rem; color: var(--faded); border-bottom: 1px solid var(--rule); }
+
+.court { flex: 1 0 10rem; min-width: 0; border-left: 1px solid var(--rule); }
+.lane { position: relative; height: calc(var(--minutes) * var(--minute)); background: var(--shade); }
+.lane > div { position: absolute; inset-inline: 0; top: calc(var(--from) * var(--minute)); height: calc(var(--minutes) * var(--minute)); }
+
+.open {
+  background: linear-gradient(to top, var(--shade) 1px, var(--paper) 1px) 0 0 / 100% calc(30 * var(--minute));
+}
+
+.session { background: var(--paper); border-bottom: 1px solid var(--rule); box-shadow: 0 -1px var(--rule); }
+
+.match {
+  display: grid;
+  place-content: center;
+  padding: 0.4rem;
+  text-align: center;
+  font-family: var(--font-heading);
+  color: var(--green);
+  background: var(--pale-green);
+  border-bottom: 1px solid var(--paper);
+}
+
+footer { display: flex; flex-wrap: wrap; gap: 0.2rem 1.5rem; padding-top: 0.6rem; font-size: 0.78rem; color: var(--faded); }
+
+@media print {
+  .sheet { --minute: 0.068rem; }
+  .courts { overflow: visible; break-inside: avoid; }
+  .court { flex-basis: 0; }
+}

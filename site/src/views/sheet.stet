@@ -1,0 +1,88 @@
+// The day sheet, with a column for each court and the hours running down the page.
+import ../rules/clock { Span, hour, time_text }
+import ../rules/day { Day }
+import ../rules/players { short_name }
+import ../rules/sessions { Court, Match }
+import ../rules/week { weekday }
+import ./booking { Booking }
+
+pub view Sheet(day: Day) {
+  live extent = day.schedule.conditions.extent()
+  live placed = day.schedule.sessions.sum(session => session.players().size)
+
+  <article class="sheet paper">
+    <header>
+      <h2>"{weekday(day)}’s practice"</h2>
+      <p class="tally">"{@placed} of {day.queue().size.with_noun("request", "requests")} placed"</p>
+    </header>
+    <div class="courts">
+      <Hours extent={@extent}/>
+      for court in day.schedule.conditions.courts {
+        <CourtColumn day={day} court={court} extent={@extent}/>
+      }
+    </div>
+    <footer>
+      <span><b class="hand">"L"</b>" left-hander"</span>
+      <span><i>"11:00"</i>" warming up for a match then"</span>
+      <span><b class="gain">"+3"</b>" credit earned"</span>
+      <span><b class="spend">"−4"</b>" credit spent"</span>
+    </footer>
+  </article>
+}
+
+view Hours(extent: Span) {
+  <div class="hours" aria-hidden="true">
+    <header></header>
+    for time in extent.from / hour..extent.until / hour { <div>{time_text(time * hour)}</div> }
+  </div>
+}
+
+view CourtColumn(day: Day, court: Court, extent: Span) {
+  live sessions = day.schedule.sessions
+    .filter(it => it.slot.court == court.name)
+    .sorted_by(it => it.slot.span.from)
+
+  <section class="court" aria-label={court.name}>
+    <header>
+      <h3>{court.name}</h3>
+      <p class="eyebrow">{court.kind.label}</p>
+    </header>
+    <div class="lane" style.--minutes={extent.length()}>
+      <Band class="open" span={court.hours} extent={extent}/>
+      for game in day.schedule.conditions.matches.filter(it => it.court == court.name) {
+        <Band class="match" span={game.slot().span} extent={extent}>
+          <MatchCard day={day} game={game}/>
+        </Band>
+      }
+      for session in @sessions {
+        <Band class="session" span={session.slot.span} extent={extent}>
+          <Booking day={day} session={session}/>
+        </Band>
+      }
+    </div>
+  </section>
+}
+
+// A box that covers a span of time in a court's column.
+view Band(span: Span, extent: Span, children: view(), ...div) {
+  <div style.--from={span.from - extent.from} style.--minutes={span.length()} ...>children()</div>
+}
+
+view MatchCard(day: Day, game: Match) {
+  live winner = day.schedule.conditions.draw.winner_of(game.first, game.second)
+
+  (upper, lower) = if @winner == game.second {
+    (game.second, game.first)
+  } else {
+    (game.first, game.second)
+  }
+
+  <span class="eyebrow">"Match, {time_text(game.start)}"</span>
+  <span>
+    {short_name(day.players, upper)}
+    <i>
+      if @winner is none { " v " } else { " beat " }
+    </i>
+    {short_name(day.players, lower)}
+  </span>
+}
