@@ -4,7 +4,7 @@ import ./conditions { Conditions, Objection }
 import ./credit { Outing, Statement, statement }
 import ./draw { Draw }
 import ./planner
-import ./players { Name, Player, is_left_handed }
+import ./players { Name, Player, is_left_handed, short_name }
 import ./requests { Request, Wish, in_queue_order }
 import ./schedule { Schedule }
 import ./sessions { Court, Match, Session }
@@ -78,6 +78,8 @@ pub fn Day.queue(self) -> List<Request> { in_queue_order(@requests_of(@names()),
 pub fn Day.place_of(self, name: Str) -> Int? {
   @queue().find_where(it => it.name == name).map(position => position + 1)
 }
+
+pub fn Day.short_name(self, name: Str) -> Text { short_name(@players, name) }
 
 pub fn Day.names(self) -> List<Name> { @players.map(player => player.name) }
 

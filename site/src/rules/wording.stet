@@ -1,5 +1,9 @@
 // The desk's reasons, in sentences that she can read out to a coach.
 import ./conditions { Objection }
+import ./contest { Verdict }
+import ./day { Day }
+import ./players { is_left_handed }
+import ./sessions { Round, Session }
 import ./unplaced { Reason }
 
 pub fn objection_text(objection: Objection) -> Text {
@@ -23,6 +27,85 @@ pub table reason_text(reason: Reason) -> Str {
   :free_time_has_passed => "The only free slots that would do had already passed."
   :taken_or_wet         => "Every slot that would do was taken or wet."
   :all_taken            => "Every slot that would do was taken."
+}
+
+pub fn verdict_text(day: Day, name: Str, verdict: Verdict) -> Text {
+  (player, credit) = (day.short_name(name), day.credit_of(name))
+  match verdict {
+    :placed_by_desk => "The desk put them there by hand."
+    :pinned_by_desk => "The desk pinned them there."
+    :own_session_pinned => "The desk fixed {player}’s session by hand."
+    :stayed_dry => "It wasn't free when {player} was rained off."
+    :booked_later => "{player} had already been paired and placed when it was taken."
+    :asked_for_match_court(rival) =>
+      "{day.short_name(rival)} asked for a match court, and {player} didn't."
+    :warming_up(rival) => "{day.short_name(rival)} had a match, and warm-ups come before practice."
+    :more_credit(rival) =>
+      "{day.short_name(rival)} had more credit, {day.credit_of(rival)} to {credit}."
+    :won_the_lot(rival) =>
+      "Both had {credit} credit, and {day.short_name(rival)} won the day’s lot."
+    :not_on_offer =>
+      "{player} was ahead in the queue, but it was already booked or didn't suit the pair."
+  }
+}
+
+// How a session came to be on the sheet.
+pub fn origin_text(day: Day, session: Session) -> Text {
+  :picked(picker, round, _) = session.origin else return "The desk placed this by hand."
+  picked =
+    "{day.short_name(picker)} picked this {round_text(round)}, with {day.credit_of(picker)} credit."
+  if company_text(day, session) is some(company) { "{picked} {company}" } else { picked }
+}
+
+table round_text(round: Round) -> Str {
+  :match_courts => "in the round for match courts"
+  :warm_ups     => "in the round for warm-ups"
+  :practice     => "in the round for practice"
+}
+
+// Why the player who didn't pick a session is in it.
+fn company_text(day: Day, session: Session) -> Text? {
+  :picked(name, _, _) = session.origin else return none
+  if not session.has(name) { return none }
+  (picker, guest) = (try day.request_of(name), try day.request_of(try session.partner_of(name)))
+  (host, partner) = (day.short_name(name), day.short_name(guest.name))
+  if picker.wish.partner == guest.name { return "{host} asked for {partner}." }
+  if guest.wish.partner == name { return "{partner} asked for {host}." }
+  if picker.needs_left_hander() and guest.is_left_handed {
+    return "{host} needed a left-hander, and {partner} is one."
+  }
+
+  if guest.needs_left_hander() and picker.is_left_handed {
+    return "{partner} needed a left-hander, and {host} is one."
+  }
+
+  "{partner} was the best fit of those waiting."
+}
+
+// What became of a player's wish for a particular partner, if it wasn't met.
+pub fn missed_partner_text(day: Day, name: Str) -> Text? {
+  wanted = try (try day.request_of(name)).wish.partner
+  (short, theirs) = (day.short_name(wanted), day.schedule.session_of(wanted))
+  if theirs?.has(name) == true { return none }
+  if day.morning_draw.may_meet_next(name, wanted)
+      or day.schedule.conditions.draw.may_meet_next(name, wanted) {
+    return "{short} could be the next opponent, so they can't hit together."
+  }
+
+  if day.request_of(wanted) is none { return "{short} didn't ask for a court." }
+  session = theirs else return "{short} got no court."
+  other = session.partner_of(wanted) else return "{short} is hitting alone."
+  why = company_text(day, session) else origin_text(day, session)
+  "{short} is with {day.short_name(other)}. {why}"
+}
+
+pub fn left_hander_text(day: Day, name: Str) -> Text? {
+  if day.request_of(name)?.faces_left_hander != true { return none }
+  opponents = day.opponents_of(name).map(it => day.short_name(it)).join(" or ")
+  partner = day.schedule.session_of(name)?.partner_of(name)
+  has_one = partner is some(other) and is_left_handed(day.players, other)
+  outcome = if has_one { "and hits with one" } else { "but isn't hitting with one" }
+  "Faces a left-hander next ({opponents}), {outcome}."
 }
 
 // A change in credit, with a true minus sign.

@@ -2,7 +2,6 @@
 import icons { Icon }
 import ../rules/clock { half_hour, time_text }
 import ../rules/day { Day }
-import ../rules/players { short_name }
 import ../rules/sessions { Session }
 import ./marks { Change, Hand }
 
@@ -30,7 +29,7 @@ view Times(session: Session) {
 view Seat(day: Day, name: Str) {
   live change = day.statement_of(name).change()
 
-  <span class="name">{short_name(day.players, name)}</span>
+  <span class="name">{day.short_name(name)}</span>
   <Hand day={day} name={name}/>
   if day.schedule.conditions.match_of(name) is some(game) { <i>" {time_text(game.start)}"</i> }
   if @change != 0 { <span class="change">" "<Change credit={@change}/></span> }

@@ -1,7 +1,6 @@
 // The day sheet, with a column for each court and the hours running down the page.
 import ../rules/clock { Span, hour, time_text }
 import ../rules/day { Day }
-import ../rules/players { short_name }
 import ../rules/sessions { Court, Match }
 import ../rules/week { weekday }
 import ./booking { Booking }
@@ -79,10 +78,10 @@ view MatchCard(day: Day, game: Match) {
 
   <span class="eyebrow">"Match, {time_text(game.start)}"</span>
   <span>
-    {short_name(day.players, upper)}
+    {day.short_name(upper)}
     <i>
       if @winner is none { " v " } else { " beat " }
     </i>
-    {short_name(day.players, lower)}
+    {day.short_name(lower)}
   </span>
 }

@@ -1,0 +1,69 @@
+// Answers the coach's question: who got the slot that my player wanted, and why?
+import ./credit { credit_for, slot_hardships }
+import ./day { Day }
+import ./players { Name }
+import ./requests { Request }
+import ./sessions { Session }
+
+// Why someone else has the slot. Each name is that of the player who picked it.
+pub type Verdict =
+  | placed_by_desk
+  | pinned_by_desk
+  | own_session_pinned
+  | stayed_dry
+  | booked_later
+  | asked_for_match_court(Name)
+  | warming_up(Name)
+  | more_credit(Name)
+  | won_the_lot(Name)
+  | not_on_offer
+
+pub data Rival { session: Session, verdict: Verdict }
+
+// The sessions in the slots that would have suited this player best, if their own is worse. The
+// desk's decisions come first, and then the narrowest misses.
+pub fn rivals(day: Day, name: Str) -> List<Rival> {
+  request = day.request_of(name) else return []
+  usable = day.schedule.sessions.filter(it => day.schedule.conditions.is_in_time(name, it.slot))
+  best = usable.map(session => cost(day, request, session)).min() else return []
+  if day.schedule.session_of(name) is some(own) and cost(day, request, own) <= best { return [] }
+
+  queue = day.queue()
+  usable
+    .filter(session => cost(day, request, session) == best)
+    .sorted_by(session => (not session.is_pinned, -(session.turn() else Int.max_value())))
+    .map(session => Rival { session, verdict: verdict(day, queue, request, session) })
+}
+
+fn cost(day: Day, request: Request, session: Session) -> Int {
+  kind = day.schedule.conditions.kind_of(session.slot.court)
+  credit_for(slot_hardships(request, session.slot.span, kind))
+}
+
+fn verdict(day: Day, queue: [Request], request: Request, session: Session) -> Verdict {
+  // A coach is never told that someone had more credit, or the same, unless they did.
+  claim if result is :more_credit(rival) { day.credit_of(rival) > request.credit }
+  claim if result is :won_the_lot(rival) { day.credit_of(rival) == request.credit }
+
+  :picked(picker, round, turn) = session.origin else return :placed_by_desk
+  if session.is_pinned { return :pinned_by_desk }
+  own = day.schedule.session_of(request.name)
+  if own is some(it) and (it.is_pinned or it.origin == :by_hand) { return :own_session_pinned }
+  if own?.turn() is some(own_turn) and own_turn < turn { return :booked_later }
+
+  washouts = day.schedule.washouts
+  if washouts.has(request.name) and not washouts.has(picker) { return :stayed_dry }
+  if round == :match_courts and not request.wish.wants_match_court {
+    return :asked_for_match_court(picker)
+  }
+
+  if round == :warm_ups and not request.is_warm_up() { return :warming_up(picker) }
+  if day.credit_of(picker) > request.credit { return :more_credit(picker) }
+
+  is_ahead = queue.first_where(it => it.name == picker or it.name == request.name)?.name == picker
+  if is_ahead and day.credit_of(picker) == request.credit {
+    :won_the_lot(picker)
+  } else {
+    :not_on_offer
+  }
+}

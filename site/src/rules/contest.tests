@@ -1,0 +1,44 @@
+import ./fixtures { any_time, at, court, day_on, game }
+import ./moves { after_move }
+
+// Cat has the most credit and then Eve, so they take the good hour, and leave Gil the dawn.
+fn contested() -> Day {
+  var day = day_on([court("Near", :nearby, "7-9")])
+  day.opening_credit["Cat"] = 4
+  day.opening_credit["Eve"] = 2
+  day.enter(any_time(["Cat", "Eve", "Gil"]))
+  day
+}
+
+fn verdicts(day: Day, name: Str) -> List<Verdict> { rivals(day, name).map(rival => rival.verdict) }
+
+test "a player with the best slot has no rivals, and one at dawn is told who had more credit" {
+  expect verdicts(contested(), "Eve").is_empty()
+  expect verdicts(contested(), "Gil") == [:more_credit("Cat")]
+}
+
+test "the desk's own hand is owned up to" {
+  expect verdicts(after_move(contested(), :swap_sessions("Cat", "Gil")), "Cat") == [:placed_by_desk]
+}
+
+test "players who are level are parted by the lot" {
+  var day = day_on([court("Near", :nearby, "8-9")])
+  day.enter(any_time(["Cat", "Eve", "Gil"]))
+  expect verdicts(day, day.queue()[2].name) == [:won_the_lot(day.queue()[0].name)]
+}
+
+test "a warm-up beats any amount of credit" {
+  var day = day_on([court("Near", :nearby, "9-10")])
+  day.opening_credit["Joy"] = 9
+  day.enter(
+    any_time(["Joy"]) + [:listing(game("Cat", "Dee", "11")), :listing(game("Eve", "Fay", "13"))]
+  )
+  expect verdicts(day, "Joy") is [:warming_up(_), :warming_up(_)]
+}
+
+test "a player who's rained off doesn't displace one who stayed dry" {
+  var day = contested()
+  day.schedule.advance(at("7"))
+  day.close_courts(["Near"], at("8"))
+  expect verdicts(day, "Gil") == [:stayed_dry]
+}
