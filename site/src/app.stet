@@ -1,4 +1,5 @@
 import ./desk
+import ./views/account { AccountDrawer }
 import ./views/masthead { Masthead }
 import ./views/sheet { Sheet }
 import ./views/waiting { Waiting }
@@ -12,5 +13,6 @@ view Page() {
         <aside><Waiting day={desk.day}/></aside>
       </div>
     </main>
+    <AccountDrawer/>
   </div>
 }

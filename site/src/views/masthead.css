@@ -17,3 +17,5 @@ nav button:hover:enabled { background: #ffffff22; }
 nav button:disabled { opacity: 0.45; }
 nav button[aria-pressed="true"]:enabled { background: var(--ball); color: var(--green); font-weight: 700; }
 header :global(button:focus-visible) { outline-color: var(--ball); }
+.tools { display: flex; align-items: center; gap: 0.25rem; margin-inline-start: auto; }
+.tools :global(input) { width: 13.5rem; margin-inline-end: 0.5rem; background: var(--paper); color: var(--ink); }

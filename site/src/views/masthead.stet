@@ -1,5 +1,6 @@
 import ../desk
 import ../rules/week { weekdays }
+import ./account { AccountSearch }
 
 pub view Masthead() {
   <header class="screen-only">
@@ -20,5 +21,6 @@ pub view Masthead() {
         </button>
       }
     </nav>
+    <div class="tools"><AccountSearch/></div>
   </header>
 }

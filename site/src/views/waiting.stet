@@ -2,6 +2,7 @@ import ../rules/clock { time_text }
 import ../rules/day { Day }
 import ../rules/unplaced { unplaced }
 import ../rules/wording { ordinal, reason_text }
+import ./account { PlayerLink }
 import ./marks { Change }
 
 // The players who have no court, each with the reason.
@@ -15,7 +16,7 @@ pub view Waiting(day: Day) {
       for player in @players {
         <li>
           <div class="spread">
-            <span>{player.name}</span>
+            <PlayerLink name={player.name}/>
             <Change credit={day.statement_of(player.name).change()}/>
           </div>
           <p class="note">"{reason_text(player.reason)} {standing(day, player.name)}"</p>

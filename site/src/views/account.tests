@@ -1,0 +1,38 @@
+import test_tabs { css }
+import ../club { open_on, two_pairs }
+import ../rules/day { Entry }
+import ../rules/requests { Wish }
+
+with test_tabs
+
+// Cat and Eve had Monday's dawn slot, and now all four want Center.
+fn tuesday() -> Day {
+  var day = two_pairs().next()
+  wish = Wish { wants_match_court: true }
+  day.enter(["Cat", "Eve", "Dee", "Gil"].map(name => Entry.wish(name, wish)))
+  day
+}
+
+test "an account shows credit being earned one day and spent the next" {
+  tab = open_on(tuesday(), past: [two_pairs()])
+  tab.type("Open a player’s account", "cat")
+  tab.press("enter")
+  expect tab.texts(css(".ledger li")) == [
+    "Brought forward 3", "Time on a match court −3", "Carried forward 0",
+    "Brought forward 0", "Dawn slot +3", "Carried forward 3",
+  ]
+
+  expect tab.count(css("[aria-label=Tuesday] .rival")) == 0
+  tab.click("Close")
+  expect tab.count(css(".ledger")) == 0
+}
+
+test "an account says who got the slot that was wanted, and why" {
+  tab = open_on(tuesday(), past: [two_pairs()])
+  tab.type("Open a player’s account", "Gil")
+  tab.press("enter")
+  (first, second) = (tuesday().queue()[0].name, tuesday().queue()[1].name)
+  expect [first, second].sorted() == ["Cat", "Eve"]
+  expect tab.texts(css("[aria-label=Tuesday] .rival"))
+    == ["{first} & {second} Center, 09:00–10:00 {first} had more credit, 3 to 0."]
+}
