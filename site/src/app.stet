@@ -1,18 +1,46 @@
+import widgets/shortcuts { Command }
+import widgets/toasts
+import widgets/tooltips
 import ./desk
+import ./selection
 import ./views/account { AccountDrawer }
 import ./views/masthead { Masthead }
+import ./views/panel { Panel }
 import ./views/sheet { Sheet }
 import ./views/waiting { Waiting }
 
+type Shortcut = undo | redo | let_go
+
+const commands = [
+  Command { id: Shortcut.undo, label: "Undo", keys: "mod+z" },
+  Command { id: Shortcut.redo, label: "Redo", keys: "mod+shift+z" },
+  Command { id: Shortcut.let_go, label: "Deselect", keys: "escape" },
+]
+
+fn run(shortcut: Shortcut) {
+  match shortcut {
+    :undo => desk.undo()
+    :redo => desk.redo()
+    :let_go => selection.select(none)
+  }
+}
+
 view Page() {
-  <div class="page light">
+  var listener = shortcuts.Listener()
+
+  <div class="page light" on.keydown={if @listener.press(event, commands) is some(id) { run(id) }}>
     <Masthead/>
     <main>
+      if desk.is_unreadable {
+        <p class="alert warning">"The saved week couldn't be read, so this is the invented one."</p>
+      }
       <div class="desk">
         <Sheet day={desk.day}/>
-        <aside><Waiting day={desk.day}/></aside>
+        <aside><Panel/><Waiting day={desk.day}/></aside>
       </div>
     </main>
     <AccountDrawer/>
+    <toasts.ToastList/>
+    <tooltips.Tooltips/>
   </div>
 }

@@ -37,3 +37,32 @@ test "a player without a court is shown with the reason" {
   expect tab.texts(css(".waiting .spread > *")) == ["Gil", "+5"]
   expect tab.is_visible("Every slot that would do was taken. 3rd in the queue, with 0 credit.")
 }
+
+test "a pin is saved, and can be undone and redone" {
+  tab = open_on(two_pairs())
+  tab.click("Cat and Eve, Near, 07:00–08:00")
+  tab.click("Pin")
+  expect tab.count(css(".pinned")) == 1
+  tab.press("ctrl+z")
+  expect tab.count(css(".pinned")) == 0 and tab.is_disabled("Undo")
+  tab.click("Redo")
+  tab.reload()
+  expect tab.is_visible("Cat and Eve, Near, 07:00–08:00, pinned")
+}
+
+test "two tabs share the week, and neither can undo the other's work" {
+  (first, second) = (open_on(two_pairs()), open_tab("/"))
+  first.click("Cat and Eve, Near, 07:00–08:00")
+  second.click("Dee and Gil, Near, 09:00–10:00")
+  first.click("Pin")
+  second.click("Pin")
+  expect first.count(css(".pinned")) == 2 and first.is_disabled("Undo")
+}
+
+test "a saved week that double-books someone is turned away" {
+  tab = open_on(two_pairs())
+  saved = tab.stored(:local, "week") else panic("it was saved")
+  tab.store(:local, "week", saved.replace(`"second":"Gil"`, `"second":"Eve"`))
+  tab.reload()
+  expect tab.is_visible("The saved week couldn't be read, so this is the invented one.")
+}

@@ -12,6 +12,9 @@
   text-align: start;
 }
 
+button:hover { background: var(--pale-ball); }
+button:focus-visible { outline-offset: -2px; }
+button[aria-pressed="true"] { background: var(--ball); }
 .finished .name { color: var(--faded); }
 .pinned { box-shadow: inset 3px 0 var(--green); }
 .times { display: flex; justify-content: space-between; align-items: center; font-size: 0.68rem; color: var(--faded); }

@@ -1,3 +1,4 @@
+import icons { Icon }
 import ../desk
 import ../rules/week { weekdays }
 import ./account { AccountSearch }
@@ -21,6 +22,26 @@ pub view Masthead() {
         </button>
       }
     </nav>
-    <div class="tools"><AccountSearch/></div>
+    <div class="tools">
+      <AccountSearch/>
+      <button
+        class="icon ghost"
+        aria-label="Undo"
+        data-tip="Undo"
+        disabled={not desk.can_undo}
+        on.click={desk.undo()}
+      >
+        <Icon name={icons.undo_2}/>
+      </button>
+      <button
+        class="icon ghost"
+        aria-label="Redo"
+        data-tip="Redo"
+        disabled={not desk.can_redo}
+        on.click={desk.redo()}
+      >
+        <Icon name={icons.redo_2}/>
+      </button>
+    </div>
   </header>
 }

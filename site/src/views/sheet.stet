@@ -25,6 +25,7 @@ pub view Sheet(day: Day) {
       <span><i>"11:00"</i>" warming up for a match then"</span>
       <span><b class="gain">"+3"</b>" credit earned"</span>
       <span><b class="spend">"−4"</b>" credit spent"</span>
+      <span class="pin-mark">"pinned"</span>
     </footer>
   </article>
 }

@@ -1,0 +1,62 @@
+// The card beside the sheet, for the session that's selected.
+import icons { Icon }
+import ../desk
+import ../selection
+import ../rules/paste { wish_text }
+import ../rules/sessions { Session }
+import ../rules/wording { left_hander_text, origin_text }
+import ./account { PlayerLink }
+import ./marks { Change, Hand }
+
+pub view Panel() {
+  if selection.session is some(session) {
+    <section class="panel paper screen-only" aria-label="Session">
+      <Details session={session}/>
+    </section>
+  } else if desk.is_open {
+    <p class="hint screen-only">
+      "A poor slot today earns credit, and credit picks first tomorrow. Choose any session to see why it’s there, pin it or try a swap."
+    </p>
+  } else {
+    <p class="hint screen-only">
+      "This day is closed. Choose any session to see why it was there."
+    </p>
+  }
+}
+
+view Details(session: Session) {
+  <header class="spread">
+    <h2>{session.slot.text()}</h2>
+    <button class="icon ghost small" aria-label="Deselect" on.click={selection.select(none)}>
+      <Icon name={icons.x}/>
+    </button>
+  </header>
+  <p class="note">{origin_text(desk.day, session)}</p>
+  <ul class="ruled">
+    for name in session.players() { <li><Hitter name={name}/></li> }
+  </ul>
+  if desk.day.schedule.has_begun(session) {
+    <p class="note">"This session has begun, so it stays as it is."</p>
+  } else {
+    <div class="row">
+      <button on.click={desk.change(day => day.set_pinned(session.first, not session.is_pinned))}>
+        <Icon name={icons.pin}/>
+        if session.is_pinned { "Unpin" } else { "Pin" }
+      </button>
+    </div>
+  }
+}
+
+view Hitter(name: Str) {
+  live statement = desk.day.statement_of(name)
+
+  <div class="spread">
+    <span><PlayerLink name={name}/><Hand day={desk.day} name={name}/></span>
+    <Change credit={@statement.change()}/>
+  </div>
+  <p class="note">
+    if desk.day.request_of(name) is some(request) { "Wish: {wish_text(request.wish)}. " }
+    if left_hander_text(desk.day, name) is some(text) { "{text} " }
+    for hardship in @statement.hardships { <span class="gain">"{hardship.label}. "</span> }
+  </p>
+}
