@@ -35,8 +35,8 @@ view Page() {
         <p class="alert warning">"The saved week couldn't be read, so this is the invented one."</p>
       }
       <div class="desk">
-        <Sheet day={desk.day}/>
-        <aside><Panel/><Waiting day={desk.day}/></aside>
+        <Sheet day={selection.trial else desk.day}/>
+        <aside><Panel/><Waiting day={selection.trial else desk.day}/></aside>
       </div>
     </main>
     <AccountDrawer/>

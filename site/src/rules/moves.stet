@@ -14,8 +14,29 @@ pub type Move =
   | swap_players(Name, Name)
   | join(Name, host: Name)
 
+// What the desk has picked up.
+pub type Held = session(Name) | player(Name)
+
+pub fn Held.onto_time(self, court: Str, from: Int) -> Move {
+  match self {
+    :session(name) => :move_session(name, court, from)
+    :player(name) => :move_player(name, court, from)
+  }
+}
+
 // Whatever was moved is pinned, or the next plan would move it back.
 pub fn after_move(take day: Day, move: Move) -> Day {
+  make(edit day, move)
+  day.fill_gaps()
+  day
+}
+
+pub fn objection_to(take day: Day, move: Move) -> Objection? {
+  make(edit day, move) catch objection { return objection }
+  none
+}
+
+fn make(edit day: Day, move: Move) {
   for name in players_named(move) {
     if day.request_of(name) is none { fail Objection.not_asking(name) }
   }
@@ -27,9 +48,6 @@ pub fn after_move(take day: Day, move: Move) -> Day {
     :swap_players(a, b) => swap_players(edit day, a, b)
     :join(name, host) => join(edit day, name, host)
   }
-
-  day.fill_gaps()
-  day
 }
 
 fn players_named(move: Move) -> List<Name> {

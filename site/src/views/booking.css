@@ -14,7 +14,9 @@
 
 button:hover { background: var(--pale-ball); }
 button:focus-visible { outline-offset: -2px; }
-button[aria-pressed="true"] { background: var(--ball); }
+.barred { opacity: 0.35; }
+.empty-seat { min-height: 0; font-size: 0.75rem; font-style: italic; text-align: start; color: var(--green); }
+.held, button[aria-pressed="true"] { background: var(--ball); }
 .finished .name { color: var(--faded); }
 .pinned { box-shadow: inset 3px 0 var(--green); }
 .times { display: flex; justify-content: space-between; align-items: center; font-size: 0.68rem; color: var(--faded); }

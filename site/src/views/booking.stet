@@ -1,12 +1,32 @@
 // One session on the day sheet.
 import icons { Icon }
+import ../desk
 import ../selection
 import ../rules/clock { half_hour, time_text }
 import ../rules/day { Day }
+import ../rules/moves { Move, objection_to }
 import ../rules/sessions { Session }
 import ./marks { Change, Hand }
 
 pub view Booking(day: Day, session: Session) {
+  if selection.trial is not none {
+    <div
+      class="booking"
+      class.pinned={session.is_pinned}
+      class.held={not desk.day.schedule.sessions.has(session)}
+    >
+      <Seats day={day} session={session}/>
+    </div>
+  } else {
+    match selection.held {
+      none => <Selectable day={day} session={session}/>
+      some(:session(name)) => <SessionTarget day={day} session={session} held={name}/>
+      some(:player(name)) => <PlayerTargets day={day} session={session} held={name}/>
+    }
+  }
+}
+
+view Selectable(day: Day, session: Session) {
   live is_selected = selection.session?.slot == session.slot
 
   <button
@@ -17,9 +37,59 @@ pub view Booking(day: Day, session: Session) {
     aria-pressed={@is_selected}
     on.click={selection.select(if @is_selected { none } else { session.first })}
   >
-    <Times session={session}/>
-    for name in session.players() { <span class="seat"><Seat day={day} name={name}/></span> }
+    <Seats day={day} session={session}/>
   </button>
+}
+
+view SessionTarget(day: Day, session: Session, held: Str) {
+  if session.has(held) {
+    <div class="booking held"><Seats day={day} session={session}/></div>
+  } else {
+    <Target
+      class="booking"
+      move={:swap_sessions(held, session.first)}
+      aria-label="Swap with {session.players().join(" and ")}"
+    >
+      <Seats day={day} session={session}/>
+    </Target>
+  }
+}
+
+view PlayerTargets(day: Day, session: Session, held: Str) {
+  <div class="booking">
+    <Times session={session}/>
+    for name in session.players() {
+      if session.has(held) {
+        <span class="seat" class.held={name == held}><Seat day={day} name={name}/></span>
+      } else {
+        <Target class="seat" move={:swap_players(held, name)} aria-label="Swap with {name}">
+          <Seat day={day} name={name}/>
+        </Target>
+      }
+    }
+    if session.second is none and session.first != held {
+      <Target class="empty-seat" move={:join(held, session.first)}>
+        "Join {day.short_name(session.first)}"
+      </Target>
+    }
+  </div>
+}
+
+// A move that would be refused is dimmed, and not disabled, so that pressing it can say why.
+pub view Target(move: Move, children: view(), ...button) {
+  <button
+    class="plain target"
+    class.barred={objection_to(desk.day, move) is not none}
+    on.click={selection.try_move(move)}
+    ...
+  >
+    children()
+  </button>
+}
+
+view Seats(day: Day, session: Session) {
+  <Times session={session}/>
+  for name in session.players() { <span class="seat"><Seat day={day} name={name}/></span> }
 }
 
 fn label(session: Session) -> Text {

@@ -7,9 +7,12 @@ import ../rules/sessions { Session }
 import ../rules/wording { left_hander_text, origin_text }
 import ./account { PlayerLink }
 import ./marks { Change, Hand }
+import ./trial { Trial }
 
 pub view Panel() {
-  if selection.session is some(session) {
+  if selection.held is some(held) {
+    <section class="panel paper screen-only" aria-label="Move"><Trial held={held}/></section>
+  } else if selection.session is some(session) {
     <section class="panel paper screen-only" aria-label="Session">
       <Details session={session}/>
     </section>
@@ -43,6 +46,14 @@ view Details(session: Session) {
         <Icon name={icons.pin}/>
         if session.is_pinned { "Unpin" } else { "Pin" }
       </button>
+      <button on.click={selection.pick_up(:session(session.first))}>
+        <Icon name={icons.arrow_left_right}/>"Move or swap"
+      </button>
+      for name in session.players() {
+        <button on.click={selection.pick_up(:player(name))}>
+          "Swap {desk.day.short_name(name)}"
+        </button>
+      }
     </div>
   }
 }

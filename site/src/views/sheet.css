@@ -20,6 +20,8 @@ h3 { margin: 0; font-size: 1.02rem; font-weight: 700; line-height: 1.2; white-sp
 
 .session { background: var(--paper); border-bottom: 1px solid var(--rule); box-shadow: 0 -1px var(--rule); }
 
+.free { width: 100%; height: 100%; padding: 0 0.5rem; border-radius: 0; font-size: 0.75rem; font-style: italic; text-align: start; color: var(--green); }
+
 .match {
   display: grid;
   place-content: center;

@@ -1,9 +1,11 @@
 // The day sheet, with a column for each court and the hours running down the page.
-import ../rules/clock { Span, hour, time_text }
+import ../selection
+import ../rules/clock { Span, half_hour, hour, time_text }
 import ../rules/day { Day }
 import ../rules/sessions { Court, Match }
+import ../rules/vacancies { free_slots }
 import ../rules/week { weekday }
-import ./booking { Booking }
+import ./booking { Booking, Target }
 
 pub view Sheet(day: Day) {
   live extent = day.schedule.conditions.extent()
@@ -54,6 +56,9 @@ view CourtColumn(day: Day, court: Court, extent: Span) {
           <MatchCard day={day} game={game}/>
         </Band>
       }
+      if selection.trial is none {
+        <FreeTimes day={day} court={court.name} extent={extent}/>
+      }
       for session in @sessions {
         <Band class="session" span={session.slot.span} extent={extent}>
           <Booking day={day} session={session}/>
@@ -61,6 +66,24 @@ view CourtColumn(day: Day, court: Court, extent: Span) {
       }
     </div>
   </section>
+}
+
+// The places where whatever has been picked up could be put down.
+view FreeTimes(day: Day, court: Str, extent: Span) {
+  held = selection.held else return
+  free = free_slots(day.schedule.conditions, day.schedule.now, day.schedule.sessions)
+
+  for slot in free.filter(it => it.court == court and it.span.length() == half_hour) key slot {
+    <Band span={slot.span} extent={extent}>
+      <Target
+        class="free"
+        move={held.onto_time(court, slot.span.from)}
+        aria-label="Move to {court} at {time_text(slot.span.from)}"
+      >
+        "Free at {time_text(slot.span.from)}"
+      </Target>
+    </Band>
+  }
 }
 
 // A box that covers a span of time in a court's column.

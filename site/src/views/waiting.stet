@@ -1,3 +1,5 @@
+import ../desk
+import ../selection
 import ../rules/clock { time_text }
 import ../rules/day { Day }
 import ../rules/unplaced { unplaced }
@@ -20,6 +22,15 @@ pub view Waiting(day: Day) {
             <Change credit={day.statement_of(player.name).change()}/>
           </div>
           <p class="note">"{reason_text(player.reason)} {standing(day, player.name)}"</p>
+          if desk.is_open and selection.held is none {
+            <button
+              class="link note screen-only"
+              aria-label="Find a place for {player.name}"
+              on.click={selection.pick_up(:player(player.name))}
+            >
+              "Find a place"
+            </button>
+          }
         </li>
       }
     </ul>
