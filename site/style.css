@@ -27,6 +27,11 @@ h1, h2, h3 { font-family: var(--font-heading); font-weight: 400; letter-spacing:
 .paper { min-width: 0; padding: 1.25rem 1.5rem; background: var(--paper); box-shadow: 0 1px 3px #4a402033; }
 .desk { display: grid; grid-template-columns: minmax(0, 1fr) 18.5rem; gap: 1.5rem; align-items: start; }
 .desk > aside { display: grid; gap: 1.5rem; }
+.bar { display: flex; flex-wrap: wrap; align-items: center; justify-content: space-between; gap: 0.5rem 1rem; margin: 0.3rem 0 0.8rem; }
+.toolbar { --gap: 0.25rem; }
+.toolbar select { width: auto; }
+.pair { display: grid; grid-template-columns: 1fr 1fr; gap: 0.6rem 1rem; }
+dialog h2 { font-size: 1.5rem; }
 
 .eyebrow { margin: 0; font: 600 0.66rem/1.5 var(--font-sans); letter-spacing: 0.09em; text-transform: uppercase; color: var(--faded); }
 h2.eyebrow, h3.eyebrow { padding-bottom: 0.3rem; border-bottom: 1px solid var(--ink); font-size: 0.72rem; color: var(--ink); }

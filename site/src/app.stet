@@ -7,6 +7,7 @@ import ./views/account { AccountDrawer }
 import ./views/masthead { Masthead }
 import ./views/panel { Panel }
 import ./views/sheet { Sheet }
+import ./views/toolbar { Toolbar }
 import ./views/waiting { Waiting }
 
 type Shortcut = undo | redo | let_go
@@ -34,6 +35,7 @@ view Page() {
       if desk.is_unreadable {
         <p class="alert warning">"The saved week couldn't be read, so this is the invented one."</p>
       }
+      <div class="bar screen-only"><Toolbar/></div>
       <div class="desk">
         <Sheet day={selection.trial else desk.day}/>
         <aside><Panel/><Waiting day={selection.trial else desk.day}/></aside>

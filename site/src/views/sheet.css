@@ -22,6 +22,19 @@ h3 { margin: 0; font-size: 1.02rem; font-weight: 700; line-height: 1.2; white-sp
 
 .free { width: 100%; height: 100%; padding: 0 0.5rem; border-radius: 0; font-size: 0.75rem; font-style: italic; text-align: start; color: var(--green); }
 
+.wet {
+  display: flex;
+  align-items: baseline;
+  justify-content: space-between;
+  padding: 0.5rem;
+  font-size: 0.75rem;
+  color: var(--rain);
+  background: repeating-linear-gradient(115deg, #e8f0f5 0 7px, #d0e0eb 7px 8px);
+}
+
+.wet button { z-index: 1; font-size: inherit; color: inherit; text-decoration: underline; }
+.past { border-bottom: 2px solid var(--clay); pointer-events: none; }
+
 .match {
   display: grid;
   place-content: center;

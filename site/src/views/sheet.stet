@@ -1,8 +1,9 @@
 // The day sheet, with a column for each court and the hours running down the page.
+import ../desk
 import ../selection
 import ../rules/clock { Span, half_hour, hour, time_text }
 import ../rules/day { Day }
-import ../rules/sessions { Court, Match }
+import ../rules/sessions { Court, Match, Slot }
 import ../rules/vacancies { free_slots }
 import ../rules/week { weekday }
 import ./booking { Booking, Target }
@@ -51,6 +52,12 @@ view CourtColumn(day: Day, court: Court, extent: Span) {
     </header>
     <div class="lane" style.--minutes={extent.length()}>
       <Band class="open" span={court.hours} extent={extent}/>
+      for i, closure in day.schedule.conditions.closures.filter(it => it.court == court.name)
+          key i {
+        <Band class="wet" span={closure.span} extent={extent}>
+          <Closure closure={closure} now={day.schedule.now}/>
+        </Band>
+      }
       for game in day.schedule.conditions.matches.filter(it => it.court == court.name) {
         <Band class="match" span={game.slot().span} extent={extent}>
           <MatchCard day={day} game={game}/>
@@ -63,6 +70,13 @@ view CourtColumn(day: Day, court: Court, extent: Span) {
         <Band class="session" span={session.slot.span} extent={extent}>
           <Booking day={day} session={session}/>
         </Band>
+      }
+      if extent.from < day.schedule.now < extent.until {
+        <Band
+          class="past"
+          span={Span { from: extent.from, until: day.schedule.now }}
+          extent={extent}
+        />
       }
     </div>
   </section>
@@ -89,6 +103,19 @@ view FreeTimes(day: Day, court: Str, extent: Span) {
 // A box that covers a span of time in a court's column.
 view Band(span: Span, extent: Span, children: view(), ...div) {
   <div style.--from={span.from - extent.from} style.--minutes={span.length()} ...>children()</div>
+}
+
+view Closure(closure: Slot, now: Int) {
+  <span>"Wet until {time_text(closure.span.until)}"</span>
+  if closure.span.until > now {
+    <button
+      class="link screen-only"
+      aria-label="Reopen {closure.court}"
+      on.click={desk.change(day => day.reopen_court(closure.court))}
+    >
+      "Reopen"
+    </button>
+  }
 }
 
 view MatchCard(day: Day, game: Match) {

@@ -1,0 +1,102 @@
+import widgets/dialog
+import widgets/toasts
+import ../desk
+import ../rules/clock { Span, half_hour, half_hours, hour, time_text }
+import ../rules/day { Day }
+
+pub view RainDialog(on.close) {
+  live schedule = desk.week.today.schedule
+  live earliest = max(max(@schedule.now, half_hour), @schedule.conditions.extent().from)
+  live times = [@earliest]
+    + half_hours(@earliest + 1, max(@schedule.conditions.extent().until, @earliest + 2 * hour))
+
+  var courts = List<Text>()
+  var span = Span { from: @earliest, until: @earliest + 2 * hour }
+
+  live problem = problem_with(@courts, @span, @schedule.now)
+
+  fn close_courts() {
+    if @problem is not none { return }
+    before = copy desk.week.today
+    after = after_rain(before, @courts, @span)
+    desk.change(day => day = copy after)
+    toasts.show(forecast(before, after))
+    on.close()
+  }
+
+  <dialog.Dialog aria-label="Close wet courts" on.close={on.close()}>
+    <form on.submit={close_courts()}>
+      <h2>"Close wet courts"</h2>
+      <CourtChoices chosen={edit @courts}/>
+      <div class="pair">
+        <TimeChoice label="From" times={@times} time={edit @span.from}/>
+        <TimeChoice label="Until" times={@times} time={edit @span.until}/>
+      </div>
+      <p class="note">
+        "This sets the clock to {time_text(@span.from)}. Sessions that are over by then stay as they are, and so do pins on dry courts."
+      </p>
+      <p class="alert forecast" role="status">
+        {@problem else forecast(desk.week.today, after_rain(desk.week.today, @courts, @span))}
+      </p>
+      <footer>
+        <button type="button" on.click={on.close()}>"Cancel"</button>
+        <button class="primary" disabled={@problem is not none}>"Close and replan"</button>
+      </footer>
+    </form>
+  </dialog.Dialog>
+}
+
+view CourtChoices(edit chosen: List<Text>) {
+  live all = desk.week.today.schedule.conditions.courts.map(court => court.name)
+
+  <fieldset class="pair">
+    <legend class="sr-only">"Courts"</legend>
+    <label>
+      <input
+        type="checkbox"
+        checked={@chosen.size == @all.size}
+        on.change={@chosen = if checked { @all } else { [] }}
+      />
+      "Every court"
+    </label>
+    for court in @all {
+      <label>
+        <input
+          type="checkbox"
+          checked={@chosen.has(court)}
+          on.change={if checked { @chosen.push(court) } else { @chosen.retain(it => it != court) }}
+        />
+        {court}
+      </label>
+    }
+  </fieldset>
+}
+
+view TimeChoice(label: Str, times: [Int], edit time: Int) {
+  <label>
+    {label}
+    <select value={edit @time}>
+      for choice in times { <option value="{choice}">{time_text(choice)}</option> }
+    </select>
+  </label>
+}
+
+fn problem_with(courts: [Text], span: Span, now: Int) -> Text? {
+  if courts.is_empty() { return "Tick the courts that are wet." }
+  if span.from < now { return "It's already {time_text(now)}." }
+  if span.length() <= 0 { "The courts have to reopen after they close." } else { none }
+}
+
+fn after_rain(take day: Day, courts: [Text], span: Span) -> Day {
+  day.schedule.advance(span.from)
+  day.close_courts(courts, span.until)
+  day
+}
+
+fn forecast(before: Day, after: Day) -> Text {
+  lost = before.schedule.sessions.filter(session => after.schedule.conditions.is_wet(session.slot))
+  if lost.is_empty() { return "No session is lost." }
+  players = lost.flat_map(session => session.players())
+  placed = players.count(name => after.schedule.is_placed(name))
+  "{lost.size.with_noun("session is", "sessions are")} lost, with a new slot for {placed} of {players.size.with_noun("player", "players")}."
+}

@@ -1,0 +1,47 @@
+import test_tabs { BrowserTab, css }
+import ../club { open_on, seats, two_pairs }
+
+with test_tabs
+
+fn fill_in(tab: BrowserTab, court: Str, from: Str, until: Str) {
+  tab.click("Rain")
+  tab.click(css("dialog label", text: court))
+  tab.type("From", from)
+  tab.type("Until", until)
+}
+
+test "two showers leave the finished session, and credit the lost one once" {
+  tab = open_on(two_pairs())
+  fill_in(tab, "Near", "08:30", "13:00")
+  expect tab.texts(css(".forecast")) == ["1 session is lost, with a new slot for 2 of 2 players."]
+  tab.click("Close and replan")
+  expect seats(tab).sorted() == ["Cat +3", "Dee +5", "Eve +3", "Gil +5"]  // Center was free.
+
+  fill_in(tab, "Every court", "08:30", "13:00")
+  tab.click("Close and replan")
+  tab.click("Replan")
+  expect seats(tab) == ["Cat +3", "Eve +3"]
+  expect tab.texts(css(".waiting b")) == ["+5", "+5"]
+  expect tab.has_text(css(".waiting"), "Rained off, and no dry slot was left.")
+
+  tab.click("Reopen Far")
+  expect seats(tab).sorted() == ["Cat +3", "Dee +7", "Eve +3", "Gil +7"]
+}
+
+test "rain that ends before it starts isn't accepted" {
+  tab = open_on(two_pairs())
+  fill_in(tab, "Near", "11:00", "10:00")
+  expect tab.is_disabled("Close and replan")
+  tab.click("Cancel")
+  expect tab.is_disabled("Undo")
+}
+
+test "once the clock passes a session, it can't be moved, and Replan leaves it" {
+  tab = open_on(two_pairs())
+  tab.click("Cat and Eve, Near, 07:00–08:00")
+  expect tab.is_visible("Move or swap")
+  tab.type("Time now", "It’s 07:30")
+  expect not tab.is_visible("Move or swap")
+  tab.click("Replan")
+  expect tab.is_visible("Cat and Eve, Near, 07:00–08:00")
+}
