@@ -6,6 +6,7 @@ import ./selection
 import ./views/account { AccountDrawer }
 import ./views/masthead { Masthead }
 import ./views/panel { Panel }
+import ./views/paste_dialog { PasteDialog }
 import ./views/sheet { Sheet }
 import ./views/toolbar { Toolbar }
 import ./views/waiting { Waiting }
@@ -42,6 +43,7 @@ view Page() {
       </div>
     </main>
     <AccountDrawer/>
+    <PasteDialog/>
     <toasts.ToastList/>
     <tooltips.Tooltips/>
   </div>

@@ -2,6 +2,7 @@
 import storage
 import extra/undo { History }
 import widgets/toasts
+import ./rules/clock { end_of_day }
 import ./rules/conditions { Objection }
 import ./rules/day { Day }
 import ./rules/week { Week }
@@ -18,7 +19,7 @@ var earlier_day: Int? = none
 
 pub live week: Week = @saved.value
 pub live day = @week.day(@earlier_day else @week.today.number)
-pub live is_open = @day.number == @week.today.number
+pub live is_open = @day.schedule.now < end_of_day
 pub live is_unreadable = @saved.is_unreadable
 pub live can_undo = @history.can_undo()
 pub live can_redo = @history.can_redo()

@@ -15,6 +15,10 @@ pub data Unreadable { why: Text }
 pub type Reading = understood(Entry) | refused(Text)
 pub data Line { key number: Int, text: Text, reading: Reading }
 
+pub fn Line.entry(self) -> Entry? {
+  if @reading is :understood(entry) { entry } else { none }
+}
+
 pub fn read_lines(day: Day, text: Str) -> List<Line> {
   var lines = List<Line>()
   for index, line in text.lines() {

@@ -7,6 +7,7 @@ import ../rules/sessions { Session }
 import ../rules/wording { left_hander_text, origin_text }
 import ./account { PlayerLink }
 import ./marks { Change, Hand }
+import ./paste_dialog
 import ./trial { Trial }
 
 pub view Panel() {
@@ -15,6 +16,12 @@ pub view Panel() {
   } else if selection.session is some(session) {
     <section class="panel paper screen-only" aria-label="Session">
       <Details session={session}/>
+    </section>
+  } else if desk.is_open and desk.day.queue().is_empty() {
+    <section class="panel paper screen-only">
+      <h2>"A blank sheet"</h2>
+      <p class="note">"Enter the day’s matches and the players’ wishes, and it fills itself in."</p>
+      <button class="primary" on.click={paste_dialog.open()}>"Paste matches and wishes"</button>
     </section>
   } else if desk.is_open {
     <p class="hint screen-only">

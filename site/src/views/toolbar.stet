@@ -4,14 +4,18 @@ import widgets/toasts
 import ../desk
 import ../rules/clock { end_of_day, half_hours, time_text }
 import ../rules/moves { effects }
+import ./paste_dialog
 import ./rain { RainDialog }
 
 pub view Toolbar() {
   var is_raining = false
 
   <div class="row toolbar">
-    if desk.day.schedule.now < end_of_day {
+    if desk.is_open {
       <DeskClock/>
+      <button class="ghost" on.click={paste_dialog.open()}>
+        <Icon name={icons.clipboard_paste}/>"Paste"
+      </button>
       <button class="ghost" on.click={@is_raining = true}>
         <Icon name={icons.cloud_rain}/>"Rain"
       </button>
