@@ -31,6 +31,10 @@ h1, h2, h3 { font-family: var(--font-heading); font-weight: 400; letter-spacing:
 .toolbar { --gap: 0.25rem; }
 .toolbar select { width: auto; }
 .pair { display: grid; grid-template-columns: 1fr 1fr; gap: 0.6rem 1rem; }
+article h2 { margin: 0; font-size: 1.8rem; }
+footer > .apart { margin-inline-end: auto; }
+.bar [role="tablist"] { border: 0; box-shadow: none; }
+[role="tabpanel"] { margin: 0; padding: 0; }
 dialog h2 { font-size: 1.5rem; }
 
 .eyebrow { margin: 0; font: 600 0.66rem/1.5 var(--font-sans); letter-spacing: 0.09em; text-transform: uppercase; color: var(--faded); }

@@ -1,4 +1,5 @@
 import widgets/shortcuts { Command }
+import widgets/tabs
 import widgets/toasts
 import widgets/tooltips
 import ./desk
@@ -7,9 +8,17 @@ import ./views/account { AccountDrawer }
 import ./views/masthead { Masthead }
 import ./views/panel { Panel }
 import ./views/paste_dialog { PasteDialog }
+import ./views/roster { Roster }
 import ./views/sheet { Sheet }
 import ./views/toolbar { Toolbar }
 import ./views/waiting { Waiting }
+
+table Part | label: Str {
+  sheet    | "Day sheet"
+  players  | "Wishes and credit"
+}
+
+var part = Part.sheet
 
 type Shortcut = undo | redo | let_go
 
@@ -36,15 +45,37 @@ view Page() {
       if desk.is_unreadable {
         <p class="alert warning">"The saved week couldn't be read, so this is the invented one."</p>
       }
-      <div class="bar screen-only"><Toolbar/></div>
-      <div class="desk">
-        <Sheet day={selection.trial else desk.day}/>
-        <aside><Panel/><Waiting day={selection.trial else desk.day}/></aside>
+      <div class="bar screen-only">
+        <tabs.Tabs
+          id="parts"
+          aria-label="Parts of the desk"
+          items={Part.all}
+          selected={@part}
+          on.select={@part = value}
+        >
+          view label(item) { {item.label} }
+        </tabs.Tabs>
+        <Toolbar/>
       </div>
+      <tabs.Panel id="parts">
+        match @part {
+          :sheet => <DaySheet/>
+          :players => <Roster/>
+        }
+      </tabs.Panel>
     </main>
     <AccountDrawer/>
     <PasteDialog/>
     <toasts.ToastList/>
     <tooltips.Tooltips/>
+  </div>
+}
+
+view DaySheet() {
+  live day = selection.trial else desk.day
+
+  <div class="desk">
+    <Sheet day={@day}/>
+    <aside><Panel/><Waiting day={@day}/></aside>
   </div>
 }

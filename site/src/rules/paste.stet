@@ -170,7 +170,7 @@ pub fn wish_text(wish: Wish) -> Text {
   if details.is_empty() { "any time" } else { details.join(", ") }
 }
 
-fn hours_text(hours: Span) -> Text {
+pub fn hours_text(hours: Span) -> Text {
   if hours.until == end_of_day { return "after {time_text(hours.from)}" }
   if hours.from == 0 { "before {time_text(hours.until)}" } else { hours.text() }
 }

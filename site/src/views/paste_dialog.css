@@ -3,4 +3,3 @@
 textarea, .readings { height: min(21rem, 36dvh); max-height: none; overflow: auto; font-size: 0.85rem; }
 textarea { field-sizing: fixed; resize: none; line-height: 1.7; }
 .readings > li { padding: 0.2rem 0; }
-.invent { margin-inline-end: auto; color: var(--green); text-decoration: underline; }

@@ -58,7 +58,7 @@ pub view PasteDialog() {
       </div>
       <footer>
         if desk.week.is_invented {
-          <button type="button" class="ghost invent" on.click={paste_invented()}>
+          <button type="button" class="apart" on.click={paste_invented()}>
             "Paste an invented evening"
           </button>
         }
