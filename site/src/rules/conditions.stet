@@ -31,7 +31,12 @@ pub fn Conditions.kind_of(self, court: Str) -> CourtKind? {
   @courts.first_where(it => it.name == court)?.kind
 }
 
+// A player's first match of the day. After rain, a winner may be given a second.
 pub fn Conditions.match_of(self, name: Str) -> Match? { @matches.first_where(it => it.has(name)) }
+
+pub fn Conditions.match_between(self, a: Str, b: Str) -> Match? {
+  @matches.first_where(it => it.is_between(a, b))
+}
 
 pub fn Conditions.is_wet(self, slot: Slot) -> Bool {
   @closures.any(closure => closure.overlaps(slot))

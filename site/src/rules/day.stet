@@ -184,8 +184,8 @@ pub fn Day.withdraw_wish(edit self, name: Str) {
   @settle()
 }
 
-pub fn Day.unlist_match(edit self, name: Str) {
-  @schedule.unlist_match(name)
+pub fn Day.unlist_match(edit self, a: Str, b: Str) {
+  @schedule.unlist_match(a, b)
   @settle()
 }
 
@@ -194,7 +194,10 @@ pub fn Day.unlist_match(edit self, name: Str) {
 pub fn Day.record_result(edit self, winner: Str, loser: Str) {
   var draw = @schedule.conditions.draw
   if not draw.is_due(winner, loser) { return }
-  if @schedule.conditions.match_of(loser) is some(game) { @schedule.advance(game.start) }
+  if @schedule.conditions.match_between(winner, loser) is some(game) {
+    @schedule.advance(game.start)
+  }
+
   draw.record(winner, loser)
   @schedule.set_draw(draw)
   @settle()
@@ -207,7 +210,7 @@ pub fn Day.take_back_result(edit self, loser: Str) {
   for game in copy @schedule.conditions.matches {
     is_in_draw =
       draw.is_due(game.first, game.second) or draw.winner_of(game.first, game.second) is not none
-    if not is_in_draw { @schedule.unlist_match(game.first) }
+    if not is_in_draw { @schedule.unlist_match(game.first, game.second) }
   }
 
   @schedule.set_draw(draw)

@@ -65,3 +65,13 @@ test "taking back a result unlists the match that it led to" {
   day.take_back_result("Dee")
   expect day.schedule.conditions.matches.is_empty() and day.schedule.sessions.is_empty()
 }
+
+test "a winner's second match of the day leaves the first one listed" {
+  var day = small_day()
+  day.record_result("Cat", "Dee")
+  day.enter([:listing(game("Ada", "Bea", "11"))])
+  day.record_result("Ada", "Bea")
+  before = day.statement_of("Bea")
+  day.enter([:listing(game("Ada", "Cat", "16"))])
+  expect day.schedule.conditions.matches.size == 2 and day.statement_of("Bea") == before
+}

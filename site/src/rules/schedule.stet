@@ -111,17 +111,17 @@ pub fn Schedule.adopt(edit self, proposals: [Session]) {
 // The clock never goes back.
 pub fn Schedule.advance(edit self, time: Int) { @now = max(@now, time) }
 
-// Lists a match, in place of any that either player had. One can't be listed in the past.
+// Lists a match, or moves it if it's listed already. One can't be listed in the past.
 pub fn Schedule.list_match(edit self, game: Match) {
   if game.start < @now { fail Objection.already_begun }
-  var matches = @conditions.matches.filter(it => not it.has(game.first) and not it.has(game.second))
+  var matches = @conditions.matches.filter(it => not it.is_between(game.first, game.second))
   matches.push(game)
   @conditions.matches = matches
   @sessions = still_possible(@sessions, @conditions, @now)
 }
 
-pub fn Schedule.unlist_match(edit self, name: Str) {
-  @conditions.matches.retain(game => not game.has(name))
+pub fn Schedule.unlist_match(edit self, a: Str, b: Str) {
+  @conditions.matches.retain(game => not game.is_between(a, b))
 }
 
 // A result can turn partners into opponents, and then their session goes, even if it was pinned.

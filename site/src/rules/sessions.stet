@@ -52,9 +52,11 @@ pub fn Slot.overlaps(self, other: Slot) -> Bool {
   @court == other.court and @span.overlaps(other.span)
 }
 
-pub data Match is Json { key first: Name, second: Name, court: Text, start: Int }
+pub data Match is Json { first: Name, second: Name, court: Text, start: Int }
 
 pub fn Match.has(self, name: Str) -> Bool { @first == name or @second == name }
+
+pub fn Match.is_between(self, a: Str, b: Str) -> Bool { @has(a) and @has(b) }
 
 // The desk keeps a court clear for an hour and a half from the start of a match.
 pub fn Match.slot(self) -> Slot {

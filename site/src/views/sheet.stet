@@ -58,7 +58,7 @@ view CourtColumn(day: Day, court: Court, extent: Span) {
           <Closure closure={closure} now={day.schedule.now}/>
         </Band>
       }
-      for game in day.schedule.conditions.matches.filter(it => it.court == court.name) {
+      for game in day.schedule.conditions.matches.filter(it => it.court == court.name) key game {
         <Band class="match" span={game.slot().span} extent={extent}>
           <MatchCard day={day} game={game}/>
         </Band>
