@@ -5,7 +5,9 @@ import widgets/tooltips
 import ./desk
 import ./selection
 import ./views/account { AccountDrawer }
+import ./views/draw_sheet { DrawSheet }
 import ./views/masthead { Masthead }
+import ./views/match_dialog { MatchDialog }
 import ./views/panel { Panel }
 import ./views/paste_dialog { PasteDialog }
 import ./views/roster { Roster }
@@ -16,6 +18,7 @@ import ./views/waiting { Waiting }
 table Part | label: Str {
   sheet    | "Day sheet"
   players  | "Wishes and credit"
+  draw     | "Draw and results"
 }
 
 var part = Part.sheet
@@ -61,10 +64,12 @@ view Page() {
         match @part {
           :sheet => <DaySheet/>
           :players => <Roster/>
+          :draw => <DrawSheet/>
         }
       </tabs.Panel>
     </main>
     <AccountDrawer/>
+    <MatchDialog/>
     <PasteDialog/>
     <toasts.ToastList/>
     <tooltips.Tooltips/>

@@ -36,8 +36,22 @@ pub fn change(make_change: fn(edit Day) fails Objection) -> ignorable Bool {
     return false
   }
 
+  warn_of_lost_pins(@week.today, changed.today)
   set_week(changed)
   true
+}
+
+// A pin is a promise that the desk has made to someone, so she's told if the rules break one.
+fn warn_of_lost_pins(before: Day, after: Day) {
+  for pin in before.schedule.sessions {
+    if not pin.is_pinned or after.schedule.sessions.has(pin) { continue }
+    why = objection_text(after.schedule.conditions.objection(pin) else continue)
+    toasts.show(
+      "The pin for {pin.players().join(" and ")} is gone. {why}",
+      kind: :warning,
+      duration: 15s,
+    )
+  }
 }
 
 pub fn set_week(changed: Week) {

@@ -35,7 +35,12 @@ h3 { margin: 0; font-size: 1.02rem; font-weight: 700; line-height: 1.2; white-sp
 .wet button { z-index: 1; font-size: inherit; color: inherit; text-decoration: underline; }
 .past { border-bottom: 2px solid var(--clay); pointer-events: none; }
 
-.match {
+.match button {
+  width: 100%;
+  height: 100%;
+  gap: 0;
+  border-radius: 0;
+  opacity: 1;
   display: grid;
   place-content: center;
   padding: 0.4rem;
@@ -45,6 +50,8 @@ h3 { margin: 0; font-size: 1.02rem; font-weight: 700; line-height: 1.2; white-sp
   background: var(--pale-green);
   border-bottom: 1px solid var(--paper);
 }
+
+.match button:hover:enabled { background: var(--pale-ball); }
 
 footer { display: flex; flex-wrap: wrap; gap: 0.2rem 1.5rem; padding-top: 0.6rem; font-size: 0.78rem; color: var(--faded); }
 .pin-mark { padding-left: 0.5rem; box-shadow: inset 3px 0 var(--green); }

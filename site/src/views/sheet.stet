@@ -7,6 +7,7 @@ import ../rules/sessions { Court, Match, Slot }
 import ../rules/vacancies { free_slots }
 import ../rules/week { weekday }
 import ./booking { Booking, Target }
+import ./match_dialog
 
 pub view Sheet(day: Day) {
   live extent = day.schedule.conditions.extent()
@@ -127,12 +128,18 @@ view MatchCard(day: Day, game: Match) {
     (game.first, game.second)
   }
 
-  <span class="eyebrow">"Match, {time_text(game.start)}"</span>
-  <span>
-    {day.short_name(upper)}
-    <i>
-      if @winner is none { " v " } else { " beat " }
-    </i>
-    {day.short_name(lower)}
-  </span>
+  <button
+    class="plain"
+    disabled={not desk.is_open}
+    on.click={match_dialog.open(game.first, game.second)}
+  >
+    <span class="eyebrow">"Match, {time_text(game.start)}"</span>
+    <span>
+      {day.short_name(upper)}
+      <i>
+        if @winner is none { " v " } else { " beat " }
+      </i>
+      {day.short_name(lower)}
+    </span>
+  </button>
 }

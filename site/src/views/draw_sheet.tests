@@ -1,0 +1,40 @@
+import test_tabs { BrowserTab, css }
+import ../club { open_on, seats }
+import ../rules/fixtures { day_with, hit, pinned, small_day }
+
+with test_tabs
+
+test "a match is listed from the draw, and taken off from the sheet" {
+  tab = open_on(small_day())
+  for button in ["Draw and results", "Cat v Dee"] { tab.click(button) }
+  tab.type("Not before", "lunch")
+  tab.click("List the match")
+  expect tab.is_visible("Write the time like 11:00.")
+  tab.type("Not before", "1")
+  for button in ["List the match", "Day sheet"] { tab.click(button) }
+  expect seats(tab).sorted() == ["Cat 13:00 +1", "Dee 13:00 +1"]
+  tab.click(css(".match button"))
+  tab.click("Take it off")
+  expect seats(tab).is_empty()
+}
+
+fn semifinalists(tab: BrowserTab) -> List<Text> {
+  tab.texts(css("[aria-label=Semifinals] .line")).filter(line => line != "")
+}
+
+test "a result moves the winner along the draw, and can be taken back" {
+  tab = open_on(small_day())
+  for button in ["Draw and results", "Ada v Bea", "Bea won"] { tab.click(button) }
+  expect semifinalists(tab) == ["Bea L"] and tab.texts(css(".lost")) == ["Ada"]
+  for button in ["Ada v Bea", "Take back the result", "Close"] { tab.click(button) }
+  expect semifinalists(tab).is_empty()
+}
+
+test "a result parts a pinned pair who could now meet" {
+  tab = open_on(day_with([pinned(hit("Eve", "Gil", "Near", "9-10"))]))
+  for button in ["Draw and results", "Eve v Fay", "Eve won", "Day sheet"] { tab.click(button) }
+  expect tab.count(css(".session")) == 2 and tab.count(css(".pinned")) == 0
+  expect tab.is_visible(
+    "The pin for Eve and Gil is gone. Eve and Gil could meet in their next match."
+  )
+}
