@@ -5,6 +5,7 @@ import widgets/tooltips
 import ./desk
 import ./selection
 import ./views/account { AccountDrawer }
+import ./views/closing { Creditors }
 import ./views/draw_sheet { DrawSheet }
 import ./views/masthead { Masthead }
 import ./views/match_dialog { MatchDialog }
@@ -39,6 +40,11 @@ fn run(shortcut: Shortcut) {
   }
 }
 
+fn show_sheet() {
+  @part = :sheet
+  selection.select(none)
+}
+
 view Page() {
   var listener = shortcuts.Listener()
 
@@ -58,7 +64,7 @@ view Page() {
         >
           view label(item) { {item.label} }
         </tabs.Tabs>
-        <Toolbar/>
+        <Toolbar key={desk.day.number} on.new_day={show_sheet()}/>
       </div>
       <tabs.Panel id="parts">
         match @part {
@@ -81,6 +87,6 @@ view DaySheet() {
 
   <div class="desk">
     <Sheet day={@day}/>
-    <aside><Panel/><Waiting day={@day}/></aside>
+    <aside><Panel/><Waiting day={@day}/><Creditors day={@day}/></aside>
   </div>
 }

@@ -47,7 +47,7 @@ pub fn Day.credit_of(self, name: Str) -> Int { @opening_credit.get(name) else 0 
 
 pub fn Day.opponents_of(self, name: Str) -> List<Name> {
   game = @schedule.conditions.match_of(name) else return @morning_draw.next_opponents(name)
-  [if game.first == name { game.second } else { game.first }]
+  [game.opponent_of(name)]
 }
 
 // A player with a match is down for a warm-up without having to ask.

@@ -56,6 +56,10 @@ pub data Match is Json { first: Name, second: Name, court: Text, start: Int }
 
 pub fn Match.has(self, name: Str) -> Bool { @first == name or @second == name }
 
+pub fn Match.opponent_of(self, name: Str) -> Name {
+  if @first == name { @second } else { @first }
+}
+
 pub fn Match.is_between(self, a: Str, b: Str) -> Bool { @has(a) and @has(b) }
 
 // The desk keeps a court clear for an hour and a half from the start of a match.

@@ -4,10 +4,13 @@ import widgets/toasts
 import ../desk
 import ../rules/clock { end_of_day, half_hours, time_text }
 import ../rules/moves { effects }
+import ../rules/week { weekday }
+import ./closing { ClosingDialog }
 import ./paste_dialog
 import ./rain { RainDialog }
 
-pub view Toolbar() {
+pub view Toolbar(on.new_day) {
+  var is_closing = false
   var is_raining = false
 
   <div class="row toolbar">
@@ -22,7 +25,19 @@ pub view Toolbar() {
       <button class="ghost" on.click={replan()}><Icon name={icons.refresh_cw}/>"Replan"</button>
     }
     <button class="ghost" on.click={Window.print()}><Icon name={icons.printer}/>"Print"</button>
+    if desk.is_open {
+      <button class="primary" on.click={@is_closing = true}>"Close {weekday(desk.day)}"</button>
+    }
   </div>
+  if @is_closing {
+    <ClosingDialog
+      on.close={@is_closing = false}
+      on.finish={
+        @is_closing = false
+        on.new_day()
+      }
+    />
+  }
   if @is_raining { <RainDialog on.close={@is_raining = false}/> }
 }
 
