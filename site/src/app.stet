@@ -14,6 +14,7 @@ import ./views/paste_dialog { PasteDialog }
 import ./views/roster { Roster }
 import ./views/sheet { Sheet }
 import ./views/toolbar { Toolbar }
+import ./views/tournament { TournamentDialogs }
 import ./views/waiting { Waiting }
 
 table Part | label: Str {
@@ -77,6 +78,7 @@ view Page() {
     <AccountDrawer/>
     <MatchDialog/>
     <PasteDialog/>
+    <TournamentDialogs/>
     <toasts.ToastList/>
     <tooltips.Tooltips/>
   </div>

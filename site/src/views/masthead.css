@@ -19,5 +19,5 @@ nav button[aria-pressed="true"]:enabled { background: var(--ball); color: var(--
 header :global(button:focus-visible) { outline-color: var(--ball); }
 .tools { display: flex; align-items: center; gap: 0.25rem; margin-inline-start: auto; }
 .tools :global(input) { width: 13.5rem; margin-inline-end: 0.5rem; background: var(--paper); color: var(--ink); }
-.tools > button { color: inherit; }
-.tools > button:hover:enabled { background: #ffffff22; }
+.tools > :global(button) { color: inherit; }
+.tools > :global(button:is(:hover:enabled, [aria-expanded="true"])) { background: #ffffff22; }

@@ -2,6 +2,7 @@ import icons { Icon }
 import ../desk
 import ../rules/week { weekdays }
 import ./account { AccountSearch }
+import ./tournament { TournamentMenu }
 
 pub view Masthead() {
   <header class="screen-only">
@@ -42,6 +43,7 @@ pub view Masthead() {
       >
         <Icon name={icons.redo_2}/>
       </button>
+      <TournamentMenu/>
     </div>
   </header>
 }

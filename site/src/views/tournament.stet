@@ -1,0 +1,120 @@
+// The menu for the tournament as a whole.
+import icons { Icon }
+import widgets/dialog
+import widgets/menus
+import widgets/toasts
+import ../desk
+import ../rules/paste { tidied }
+import ../rules/setup { Setup, add_player, read_week }
+import ../sample/sample { invented_setup, invented_week }
+
+type Form = new_tournament | late_player
+
+var form: Form? = none
+var problem = ""
+
+// This outlasts its dialog, so that a stray Escape doesn't lose a whole draw.
+var draft = Setup { courts: invented_setup.courts.trim() }
+
+fn show(wanted: Form?) { (@form, @problem) = (wanted, "") }
+
+pub view TournamentMenu() {
+  <menus.Menu class="icon ghost" aria-label="Tournament">
+    view label() { <Icon name={icons.ellipsis}/> }
+    <menus.MenuItem on.click={show(:late_player)}>"Add a player…"</menus.MenuItem>
+    <menus.MenuItem on.click={show(:new_tournament)}>"Start your own tournament…"</menus.MenuItem>
+    <menus.MenuItem on.click={restart()}>"Restart the invented one…"</menus.MenuItem>
+  </menus.Menu>
+}
+
+action restart() {
+  skip if running
+
+  if await dialog.confirm(
+    "Restart the invented tournament?",
+    detail: "It replaces the week that’s on the desk.",
+    accept: "Restart",
+    is_destructive: true,
+  ) {
+    desk.set_week(invented_week())
+  }
+}
+
+pub view TournamentDialogs() {
+  <dialog.ConfirmDialog/>
+  if @form == :new_tournament { <NewTournament/> }
+  if @form == :late_player { <LatePlayer/> }
+}
+
+fn start_week() {
+  desk.set_week(read_week(@draft))
+  show(none)
+}
+
+view NewTournament() {
+  <dialog.Dialog class="setup" aria-label="New tournament" on.close={show(none)}>
+    <form on.submit={start_week() catch unreadable { @problem = unreadable.why }}>
+      <h2>"Your own tournament"</h2>
+      <label>"Name" <input value={edit @draft.title}/></label>
+      <div class="pair">
+        <Lines
+          label="The draw, from the top"
+          example="Ines Okafor, 1\nBye\nNoor Haddad, L\nMika Sato"
+          text={edit @draft.draw}
+        >
+          "After a name, L marks a left-hander, and a number is a seed."
+        </Lines>
+        <Lines label="Other players" example="Anouk Delisle, L" text={edit @draft.others}>
+          "Doubles players, alternates and anyone else who may practice."
+        </Lines>
+      </div>
+      <Lines label="Courts" example="Court 3, practice, 7-16" text={edit @draft.courts}>
+        "Give each a name, then match, practice or distant, and then its practice hours."
+      </Lines>
+      <p class="note">"This replaces the week that’s on the desk."</p>
+      <Buttons action="Start the week"/>
+    </form>
+  </dialog.Dialog>
+}
+
+view Lines(label: Str, example: Str, edit text: Text, children: view()) {
+  <label>
+    {label}
+    <textarea
+      aria-label={label}
+      placeholder={example}
+      spellcheck="false"
+      value={edit @text}
+    ></textarea>
+    <small>children()</small>
+  </label>
+}
+
+view LatePlayer() {
+  var line = ""
+
+  fn add() {
+    var week = copy desk.week
+    name = add_player(edit week.today.players, tidied(@line))
+    desk.set_week(week)
+    toasts.show("{name} can now ask for a court.")
+    show(none)
+  }
+
+  <dialog.Dialog aria-label="Add a player" on.close={show(none)}>
+    <form on.submit={add() catch unreadable { @problem = unreadable.why }}>
+      <h2>"Add a player from outside the draw"</h2>
+      <label>"Name" <input placeholder="Anouk Delisle, L" value={edit @line}/></label>
+      <p class="note">"For a left-hander, add a comma and an L."</p>
+      <Buttons action="Add"/>
+    </form>
+  </dialog.Dialog>
+}
+
+view Buttons(action: Str) {
+  if @problem != "" { <p class="alert warning" role="alert">{@problem}</p> }
+  <footer>
+    <button type="button" on.click={show(none)}>"Cancel"</button>
+    <button class="primary">{action}</button>
+  </footer>
+}

@@ -1,0 +1,32 @@
+import test_tabs { css, open_tab }
+import ../club { open_on, seats, two_pairs }
+
+with test_tabs
+
+test "a tournament of one's own is set up, joined late and planned" {
+  tab = open_tab("/")
+  for button in ["Tournament", "Start your own tournament…"] { tab.click(button) }
+  tab.type("Name", "Village Cup")
+  tab.type("The draw, from the top", "Ada Ash\nBea Bly, L\nCat Coe")
+  tab.click("Start the week")
+  expect tab.has_text(css("dialog .alert"), "The draw has 3 lines.")
+  tab.type("The draw, from the top", "Ada Ash\nBea Bly, L")
+  tab.click("Start the week")
+  expect tab.texts(css("h1")) == ["Village Cup"] and tab.is_visible("Monday’s practice")
+
+  for button in ["Tournament", "Add a player…"] { tab.click(button) }
+  tab.type("Name", "Cat Coe, L")
+  for button in ["Add", "Paste"] { tab.click(button) }
+  expect not tab.is_visible("Paste an invented evening")
+  tab.type("Matches and wishes", "Ash\nCoe")
+  tab.click("Enter 2 lines")
+  expect seats(tab).sorted() == ["Ash", "Coe L"]
+}
+
+test "restarting asks first, and can be undone" {
+  tab = open_on(two_pairs())
+  for button in ["Tournament", "Restart the invented one…", "Restart"] { tab.click(button) }
+  expect tab.texts(css("h1")) == ["Port Ellery Open"]
+  tab.click("Undo")
+  expect tab.texts(css("h1")) == ["Club Cup"]
+}
