@@ -7,6 +7,7 @@ import ./selection
 import ./views/account { AccountDrawer }
 import ./views/closing { Creditors }
 import ./views/draw_sheet { DrawSheet }
+import ./views/house_rules { HouseRules }
 import ./views/masthead { Masthead }
 import ./views/match_dialog { MatchDialog }
 import ./views/panel { Panel }
@@ -21,6 +22,7 @@ table Part | label: Str {
   sheet    | "Day sheet"
   players  | "Wishes and credit"
   draw     | "Draw and results"
+  rules    | "House rules"
 }
 
 var part = Part.sheet
@@ -72,6 +74,7 @@ view Page() {
           :sheet => <DaySheet/>
           :players => <Roster/>
           :draw => <DrawSheet/>
+          :rules => <HouseRules/>
         }
       </tabs.Panel>
     </main>

@@ -66,3 +66,15 @@ test "a saved week that double-books someone is turned away" {
   tab.reload()
   expect tab.is_visible("The saved week couldn't be read, so this is the invented one.")
 }
+
+test "the house rules give the prices that the sheet uses" {
+  tab = open_on(two_pairs())
+  tab.click("House rules")
+  prices = tab.texts(css(".tariff li"))
+  expect prices.has("Dawn slot +3") and prices.has("A match court, if asked for −4")
+}
+
+test "nothing that can be pressed or typed breaks the page" {
+  set_time_limit(5m)
+  open_on(two_pairs()).run_random_steps(150)
+}

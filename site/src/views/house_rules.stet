@@ -1,0 +1,64 @@
+// The notice that the desk prints for the coaches.
+import ../rules/clock { time_text }
+import ../rules/credit { Hardship, dawn_ends, match_court_price }
+import ./marks { Change }
+
+pub view HouseRules() {
+  <article class="paper">
+    <h2>"How the courts are shared"</h2>
+    <Method/>
+    <Tariff/>
+    <Guarantees/>
+  </article>
+}
+
+view Method() {
+  <section>
+    <h3 class="eyebrow">"The method"</h3>
+    <p>
+      "Each player gets one session a day: half an hour to warm up for a match, or else an hour of practice."
+    </p>
+    <p>
+      <b>"The queue"</b>
+      " is in order of the credit that players bring from earlier days. Ties go by a lot, which changes daily."
+    </p>
+    <p>
+      <b>"Some pairs are settled first:"</b>
+      " players who ask for each other, then a left-hander for anyone about to face one, then other requests whose hours agree. Such a pair picks at the earlier of its two turns."
+    </p>
+    <p>
+      <b>"Then there are three rounds,"</b>
+      " for match courts, warm-ups and practice. In each, players go in queue order, and take the best slot that’s left, with the partner whom it suits best."
+    </p>
+  </section>
+}
+
+view Tariff() {
+  <section>
+    <h3 class="eyebrow">"Credit"</h3>
+    <ul class="ruled tariff">
+      for hardship in Hardship.all {
+        <li class="spread">"{hardship.label} " <Change credit={hardship.credit}/></li>
+      }
+      <li class="spread">"A match court, if asked for " <Change credit={-match_court_price}/></li>
+    </ul>
+    <p class="note">
+      "Dawn is any start before {time_text(dawn_ends)}. Nobody pays more than they have."
+    </p>
+  </section>
+}
+
+view Guarantees() {
+  <section>
+    <h3 class="eyebrow">"What always holds"</h3>
+    <p>"Seeding counts for nothing."</p>
+    <p>
+      "No player or court is booked twice, and nobody is paired with a player whom they could meet next."
+    </p>
+    <p>"A warm-up is booked to end at least half an hour before the match."</p>
+    <p>
+      "Rain leaves finished sessions and dry pins alone. A lost session is credited once, however often it’s moved. Other practice moves only to make room for a warm-up."
+    </p>
+    <p>"The desk can overrule the queue by hand, and the accounts then say so."</p>
+  </section>
+}
