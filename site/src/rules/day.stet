@@ -236,7 +236,30 @@ pub fn Day.close_courts(edit self, courts: [Text], until: Int) {
     }
   }
 
-  for court in courts { @schedule.close_court(court, until) }
+  // Everyone in a session that the rain cuts into is noted as having lost it.
+  claim every session in old @schedule.sessions {
+    span = session.slot.span
+    if courts.has(session.slot.court) and span.from < until and span.until > old @schedule.now {
+      every name: Name {
+        if session.has(name) { @schedule.washouts.has(name) }
+      }
+    }
+  }
+
+  for done, court in courts {
+    invariant @schedule.now == old @schedule.now
+    invariant every session in old @schedule.sessions {
+      span = session.slot.span
+      is_lost =
+        courts[..done].has(session.slot.court) and span.from < until and span.until > @schedule.now
+      (not is_lost and @schedule.sessions.has(session)) or every name: Name {
+        if session.has(name) { @schedule.washouts.has(name) }
+      }
+    }
+
+    @schedule.close_court(court, until)
+  }
+
   @fill_gaps()
 }
 

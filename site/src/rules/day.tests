@@ -75,3 +75,10 @@ test "a winner's second match of the day leaves the first one listed" {
   day.enter([:listing(game("Ada", "Cat", "16"))])
   expect day.schedule.conditions.matches.size == 2 and day.statement_of("Bea") == before
 }
+
+test "after rain, the one dry slot goes to the two with the most credit" {
+  var day = day_with([hit("Cat", "Eve", "Near", "9-10"), hit("Gil", "Joy", "Far", "9-10")])
+  for name in ["Eve", "Joy"] { day.opening_credit[name] = 1 }
+  day.close_courts(["Near", "Far"], at("13"))
+  expect day.schedule.sessions.flat_map(it => it.players()).sorted() == ["Eve", "Joy"]
+}

@@ -13,14 +13,17 @@ pub type Pairing {
   promises: Map<Name, Name> = Map(),
 }
 
-// Pairs that were rained off stay together. Then come players who asked for each other, then those
-// who need a left-hander, and last those who asked for someone who didn't ask for them.
+// A pinned pair that was rained off stays together. Then come players who asked for each other,
+// then those who need a left-hander, and last those who asked for someone who didn't ask for them.
 pub fn Pairing.new(waiting: [Request], draw: Draw, washouts: Map<Name, Session>) -> Pairing {
   var pairing = Pairing {
     opponents: Map.of(waiting, it => (it.name, draw.next_opponents(it.name))),
   }
 
-  pairing.promise_where(waiting, (a, b) => washouts.get(a.name) is some(lost) and lost.has(b.name))
+  pairing.promise_where(
+    waiting,
+    (a, b) => washouts.get(a.name) is some(lost) and lost.is_pinned and lost.has(b.name),
+  )
   pairing.promise_where(waiting, (a, b) => a.wish.partner == b.name and b.wish.partner == a.name)
 
   unpromised = waiting.filter(request => pairing.is_free(request.name))
@@ -114,7 +117,7 @@ fn misfit(seeker: Request, left_hander: Request) -> (Bool, Bool, Bool) {
   )
 }
 
-fn hours_agree(a: Request, b: Request) -> Bool {
+pub fn hours_agree(a: Request, b: Request) -> Bool {
   (first, second) = (free_hours(a), free_hours(b))
   min(first.until, second.until) - max(first.from, second.from) >= max(a.length(), b.length())
 }

@@ -1,4 +1,4 @@
-import ./fixtures { hit, small_conditions, span }
+import ./fixtures { hit, pinned, small_conditions, span }
 import ./requests { Wish }
 
 fn left(name: Str) -> Request { Request { name, is_left_handed: true } }
@@ -41,8 +41,8 @@ test "nobody is dragged out of their hours by someone they didn't ask for" {
   expect paired([ada, Request { name: "Cat" }]).partner_of("Cat") == "Ada"
 }
 
-test "a pair that was rained off stays together" {
-  lost = hit("Ada", "Eve", "Near", "9-10")
+test "a pinned pair that was rained off stays together" {
+  lost = pinned(hit("Ada", "Eve", "Near", "9-10"))
   waiting = ["Ada", "Cat", "Eve"].map(name => Request { name })
   pairing = Pairing(waiting, small_conditions().draw, Map.of(lost.players(), name => (name, lost)))
   expect pairing.partner_of("Ada") == "Eve"

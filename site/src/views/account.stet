@@ -99,6 +99,10 @@ view Outcome(day: Day, request: Request) {
       if wording.left_hander_text(day, name) is some(text) { <p class="note">{text}</p> }
       if wording.missed_partner_text(day, name) is some(text) { <p class="note">{text}</p> }
     </dd>
+    if day.schedule.washouts.get(name) is some(lost) {
+      <dt>"Rained off"</dt>
+      <dd class="washout">{lost.slot.text()}</dd>
+    }
     <dt>"Got"</dt>
     <dd><Given day={day} name={name}/></dd>
     if not @others.is_empty() {

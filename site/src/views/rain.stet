@@ -1,8 +1,9 @@
 import widgets/dialog
 import widgets/toasts
 import ../desk
-import ../rules/clock { Span, half_hour, half_hours, hour, time_text }
+import ../rules/clock { Span, end_of_day, half_hour, half_hours, hour, time_text }
 import ../rules/day { Day }
+import ../rules/moves { effects }
 
 pub view RainDialog(on.close) {
   live schedule = desk.week.today.schedule
@@ -11,7 +12,7 @@ pub view RainDialog(on.close) {
     + half_hours(@earliest + 1, max(@schedule.conditions.extent().until, @earliest + 2 * hour))
 
   var courts = List<Text>()
-  var span = Span { from: @earliest, until: @earliest + 2 * hour }
+  var span = Span { from: @earliest, until: (@earliest / hour + 2) * hour }
 
   live problem = problem_with(@courts, @span, @schedule.now)
 
@@ -29,7 +30,11 @@ pub view RainDialog(on.close) {
       <h2>"Close wet courts"</h2>
       <CourtChoices chosen={edit @courts}/>
       <div class="pair">
-        <TimeChoice label="From" times={@times} time={edit @span.from}/>
+        <TimeChoice
+          label="From"
+          times={@times.filter(time => time < end_of_day)}
+          time={edit @span.from}
+        />
         <TimeChoice label="Until" times={@times} time={edit @span.until}/>
       </div>
       <p class="note">
@@ -98,5 +103,11 @@ fn forecast(before: Day, after: Day) -> Text {
   if lost.is_empty() { return "No session is lost." }
   players = lost.flat_map(session => session.players())
   placed = players.count(name => after.schedule.is_placed(name))
-  "{lost.size.with_noun("session is", "sessions are")} lost, with a new slot for {placed} of {players.size.with_noun("player", "players")}."
+  losses = "{lost.size.with_noun("session is", "sessions are")} lost"
+  summary =
+    "{losses}, with a new slot for {placed} of {players.size.with_noun("player", "players")}."
+  displaced = effects(before, after)
+    .count(it => before.schedule.is_placed(it.name) and not players.has(it.name))
+  if displaced == 0 { return summary }
+  "{summary} That changes the plans of {displaced.with_noun("other", "others")}."
 }

@@ -1,5 +1,7 @@
 import test_tabs { BrowserTab, css }
 import ../club { open_on, seats, two_pairs }
+import ../rules/fixtures { day_with, game, hit }
+import ../rules/requests { Wish }
 
 with test_tabs
 
@@ -44,4 +46,19 @@ test "once the clock passes a session, it can't be moved, and Replan leaves it" 
   expect not tab.is_visible("Move or swap")
   tab.click("Replan")
   expect tab.is_visible("Cat and Eve, Near, 07:00–08:00")
+}
+
+test "a warm-up that's rained off takes a dry practice slot, and she's told beforehand" {
+  var day = day_with([hit("Cat", "Eve", "Near", "9-9:30"), hit("Gil", "Joy", "Center", "9-10")])
+  for it in [game("Cat", "Dee", "11"), game("Eve", "Fay", "12:30")] { day.schedule.list_match(it) }
+  for name in ["Dee", "Fay"] { day.wishes[name] = Wish { is_resting: true } }
+  tab = open_on(day)
+  fill_in(tab, "Near", "09:00", "13:00")
+  tab.click(css("dialog label", text: "Far"))
+  expect tab.has_text(css(".forecast"), "That changes the plans of 2 others.")
+  tab.click("Close and replan")
+  expect seats(tab).sorted() == ["Cat 11:00 +5", "Eve 12:30 +5", "Gil +3", "Joy +3"]
+  tab.type("Open a player’s account", "Cat")
+  tab.press("enter")
+  expect tab.texts(css(".washout")) == ["Near, 09:00–09:30"]
 }
