@@ -217,6 +217,11 @@ pub fn Day.take_back_result(edit self, loser: Str) {
   @settle()
 }
 
+pub fn Day.set_courts(edit self, take courts: List<Court>) {
+  @schedule.set_courts(courts)
+  @settle()
+}
+
 pub fn Day.set_pinned(edit self, name: Str, is_pinned: Bool) {
   session = @schedule.session_of(name) else return
   @schedule.cancel(name)

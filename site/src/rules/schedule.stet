@@ -5,7 +5,7 @@ import ./clock { Span }
 import ./conditions { Conditions, Objection }
 import ./draw { Draw }
 import ./players { Name }
-import ./sessions { Match, Session, Slot }
+import ./sessions { Court, Match, Session, Slot }
 
 pub type Schedule {
   pub readonly conditions: Conditions,
@@ -127,6 +127,11 @@ pub fn Schedule.unlist_match(edit self, a: Str, b: Str) {
 // A result can turn partners into opponents, and then their session goes, even if it was pinned.
 pub fn Schedule.set_draw(edit self, take draw: Draw) {
   @conditions.draw = draw
+  @sessions = still_possible(@sessions, @conditions, @now)
+}
+
+pub fn Schedule.set_courts(edit self, take courts: List<Court>) {
+  @conditions.courts = courts
   @sessions = still_possible(@sessions, @conditions, @now)
 }
 

@@ -3,10 +3,10 @@ import json { Json }
 import ./clock { Span, half_hour }
 import ./players { Name }
 
-pub table CourtKind | label: Str {
-  match_court       | "Match court"
-  nearby            | "Practice court"
-  distant           | "Distant court"
+pub table CourtKind | label: Str       | word: Str {
+  match_court       | "Match court"    | "match"
+  nearby            | "Practice court" | "practice"
+  distant           | "Distant court"  | "distant"
 }
 
 CourtKind is Json

@@ -1,4 +1,4 @@
-// Reads a new tournament's players and courts.
+// Reads a tournament's players and courts.
 import text_search { fold }
 import ./day { Day }
 import ./draw { Draw }
@@ -82,14 +82,25 @@ fn read_court(line: Str) -> Court? {
   if name.is_blank() or not hours.has('-') { return none }
   Court {
     name: name.trim(),
-    kind: try kind_called(fold(kind.trim())),
+    kind: try CourtKind.all.first_where(it => it.word == fold(kind.trim())),
     hours: try read_hours(hours.trim()),
   }
 }
 
-table kind_called(word: Str) -> CourtKind? {
-  "match"    => :match_court
-  "practice" => :nearby
-  "distant"  => :distant
-  else       => none
+pub fn courts_text(courts: [Court]) -> Text {
+  courts.map(court => "{court.name}, {court.kind.word}, {court.hours.text()}").join("\n")
+}
+
+pub fn change_courts(edit day: Day, text: Str) {
+  courts = read_courts(text)
+  for session in day.schedule.sessions.filter(it => day.schedule.has_begun(it)) {
+    (slot, kind) = (session.slot, day.schedule.conditions.kind_of(session.slot.court))
+    if not courts.any(
+      it => it.name == slot.court and it.kind == kind and it.hours.covers(slot.span)
+    ) {
+      fail Unreadable { why: "That would change a session that has begun: {slot.text()}." }
+    }
+  }
+
+  day.set_courts(courts)
 }

@@ -5,10 +5,10 @@ import widgets/menus
 import widgets/toasts
 import ../desk
 import ../rules/paste { tidied }
-import ../rules/setup { Setup, add_player, read_week }
+import ../rules/setup { Setup, add_player, change_courts, courts_text, read_week }
 import ../sample/sample { invented_setup, invented_week }
 
-type Form = new_tournament | late_player
+type Form = new_tournament | late_player | courts
 
 var form: Form? = none
 var problem = ""
@@ -22,6 +22,7 @@ pub view TournamentMenu() {
   <menus.Menu class="icon ghost" aria-label="Tournament">
     view label() { <Icon name={icons.ellipsis}/> }
     <menus.MenuItem on.click={show(:late_player)}>"Add a player…"</menus.MenuItem>
+    <menus.MenuItem on.click={show(:courts)}>"Change the courts…"</menus.MenuItem>
     <menus.MenuItem on.click={show(:new_tournament)}>"Start your own tournament…"</menus.MenuItem>
     <menus.MenuItem on.click={restart()}>"Restart the invented one…"</menus.MenuItem>
   </menus.Menu>
@@ -44,6 +45,7 @@ pub view TournamentDialogs() {
   <dialog.ConfirmDialog/>
   if @form == :new_tournament { <NewTournament/> }
   if @form == :late_player { <LatePlayer/> }
+  if @form == :courts { <CourtHours/> }
 }
 
 fn start_week() {
@@ -68,13 +70,36 @@ view NewTournament() {
           "Doubles players, alternates and anyone else who may practice."
         </Lines>
       </div>
-      <Lines label="Courts" example="Court 3, practice, 7-16" text={edit @draft.courts}>
-        "Give each a name, then match, practice or distant, and then its practice hours."
-      </Lines>
+      <CourtLines text={edit @draft.courts}/>
       <p class="note">"This replaces the week that’s on the desk."</p>
       <Buttons action="Start the week"/>
     </form>
   </dialog.Dialog>
+}
+
+view CourtHours() {
+  var text = courts_text(desk.week.today.schedule.conditions.courts)
+
+  fn save() {
+    var today = copy desk.week.today
+    change_courts(edit today, @text)
+    desk.change(day => day = copy today)
+    show(none)
+  }
+
+  <dialog.Dialog aria-label="Change the courts" on.close={show(none)}>
+    <form on.submit={save() catch unreadable { @problem = unreadable.why }}>
+      <h2>"The courts, from now on"</h2>
+      <CourtLines text={edit @text}/>
+      <Buttons action="Save"/>
+    </form>
+  </dialog.Dialog>
+}
+
+view CourtLines(edit text: Text) {
+  <Lines label="Courts" example="Court 3, practice, 7-16" text={edit @text}>
+    "Give each a name, then match, practice or distant, and then its practice hours."
+  </Lines>
 }
 
 view Lines(label: Str, example: Str, edit text: Text, children: view()) {

@@ -30,3 +30,16 @@ test "restarting asks first, and can be undone" {
   tab.click("Undo")
   expect tab.texts(css("h1")) == ["Club Cup"]
 }
+
+test "courts can be changed, but not from under a session that has begun" {
+  tab = open_on(two_pairs())
+  tab.type("Time now", "It’s 08:00")
+  for button in ["Tournament", "Change the courts…"] { tab.click(button) }
+  expect tab.value("Courts").lines()[1] == "Near, practice, 07:00–13:00"
+  tab.type("Courts", "Near, distant, 7-8")
+  tab.click("Save")
+  expect tab.is_visible("That would change a session that has begun: Near, 07:00–08:00.")
+  tab.type("Courts", "Near, practice, 7-8\nPark, distant, 14-15")
+  tab.click("Save")
+  expect seats(tab).sorted() == ["Cat +3", "Dee +2", "Eve +3", "Gil +2"]
+}
