@@ -82,3 +82,17 @@ test "after rain, the one dry slot goes to the two with the most credit" {
   day.close_courts(["Near", "Far"], at("13"))
   expect day.schedule.sessions.flat_map(it => it.players()).sorted() == ["Eve", "Joy"]
 }
+
+test "nobody gets a match court over someone with more credit and the same wish" (
+  credits: [u8; 6],
+) {
+  askers = ["Bea", "Cat", "Eve", "Gil", "Ivy", "Joy"]
+  var day = small_day()
+  for i, name in askers { day.opening_credit[name] = credits[i] }
+  day.enter(askers.map(name => Entry.wish(name, Wish { wants_match_court: true })))
+  winners = askers.filter(name => day.schedule.session_of(name)?.slot.court == "Center")
+  expect winners.size == 2
+  for loser in askers.filter(name => not winners.has(name)) {
+    expect winners.all(winner => day.credit_of(winner) >= day.credit_of(loser))
+  }
+}

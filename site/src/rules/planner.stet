@@ -86,6 +86,9 @@ type Score {
   own_hardship: Int,
   // How much worse this is for the partner than the best slot that they could still get.
   partners_loss: Int = 0,
+  // This comes after the partner's loss, so a wish for someone doesn't drag them out of their
+  // hours.
+  wrong_company: Int = 0,
   is_odd_couple: Bool = false,
   hours_cooling: Int,
   partners_place: Int = 0,
@@ -140,8 +143,7 @@ fn pair_score(picker: Request, partner: Request, vacancy: Vacancy, partners_best
   own = lone_score(picker, vacancy)
   Score {
     ..own,
-    own_hardship: own.own_hardship
-      + credit_for(partner_hardships(picker, partner.name, partner.is_left_handed)),
+    wrong_company: credit_for(partner_hardships(picker, partner.name, partner.is_left_handed)),
     partners_loss: slot_cost(partner, vacancy) - partners_best,
     hours_cooling: own.hours_cooling + hours_cooling(partner, vacancy),
   }

@@ -2,6 +2,7 @@
 import ./conditions { Objection }
 import ./contest { Verdict }
 import ./day { Day }
+import ./pairing { hours_agree }
 import ./players { is_left_handed }
 import ./sessions { Round, Session }
 import ./unplaced { Reason }
@@ -84,7 +85,8 @@ fn company_text(day: Day, session: Session) -> Text? {
 
 // What became of a player's wish for a particular partner, if it wasn't met.
 pub fn missed_partner_text(day: Day, name: Str) -> Text? {
-  wanted = try (try day.request_of(name)).wish.partner
+  request = try day.request_of(name)
+  wanted = try request.wish.partner
   (short, theirs) = (day.short_name(wanted), day.schedule.session_of(wanted))
   if theirs?.has(name) == true { return none }
   if day.morning_draw.may_meet_next(name, wanted)
@@ -92,7 +94,11 @@ pub fn missed_partner_text(day: Day, name: Str) -> Text? {
     return "{short} could be the next opponent, so they can't hit together."
   }
 
-  if day.request_of(wanted) is none { return "{short} didn't ask for a court." }
+  their_request = day.request_of(wanted) else return "{short} didn't ask for a court."
+  if their_request.wish.partner != name and not hours_agree(request, their_request) {
+    return "{short} isn't free in those hours."
+  }
+
   session = theirs else return "{short} got no court."
   other = session.partner_of(wanted) else return "{short} is hitting alone."
   why = company_text(day, session) else origin_text(day, session)

@@ -1,4 +1,4 @@
-import ./fixtures { any_time, small_day }
+import ./fixtures { any_time, small_day, span }
 import ./requests { Wish }
 
 fn cat_asking_for(partner: Str) -> Text? {
@@ -21,4 +21,12 @@ test "a player who faces a left-hander is told whether they got one" {
   day.enter(any_time(["Ivy"]))
   expect left_hander_text(day, "Ada") == "Faces a left-hander next (Bea), and hits with one."
   expect left_hander_text(day, "Cat") is none
+}
+
+test "even the front of the queue can't have a partner who wants other hours" {
+  var day = small_day()
+  day.opening_credit["Cat"] = 9
+  (early, late) = (Wish { partner: "Gil", hours: span("9-11") }, Wish { hours: span("12-13") })
+  day.enter(any_time(["Eve"]) + [:wish("Cat", early), :wish("Gil", late)])
+  expect missed_partner_text(day, "Cat") == "Gil isn't free in those hours."
 }
