@@ -24,7 +24,7 @@
 main { padding: 0.5rem var(--gutter) 3rem; }
 h1, h2, h3 { font-family: var(--font-heading); font-weight: 400; letter-spacing: 0; }
 
-.paper { min-width: 0; padding: 1.25rem 1.5rem; background: var(--paper); box-shadow: 0 1px 3px #4a402033; }
+.paper { --background: var(--paper); min-width: 0; padding: 1.25rem 1.5rem; background: var(--paper); box-shadow: 0 1px 3px #4a402033; }
 .desk { display: grid; grid-template-columns: minmax(0, 1fr) 18.5rem; gap: 1.5rem; align-items: start; }
 .desk > aside { display: grid; gap: 1.5rem; }
 .bar { display: flex; flex-wrap: wrap; align-items: center; justify-content: space-between; gap: 0.5rem 1rem; margin: 0.3rem 0 0.8rem; }
@@ -46,7 +46,7 @@ h2.eyebrow, h3.eyebrow { padding-bottom: 0.3rem; border-bottom: 1px solid var(--
 
 .link.player { font: 1.02rem/1.3 var(--font-heading); color: inherit; text-align: start; text-decoration: underline 1px #b5ad94; text-underline-offset: 0.18em; }
 .link.player:hover { text-decoration-color: currentColor; }
-.hand { font: 700 0.62rem/1 var(--font-sans); color: var(--rain); text-decoration: none; }
+.hand { margin-inline-start: 0.1rem; font: 700 0.62rem/1 var(--font-sans); color: var(--rain); text-decoration: none; }
 .gain { color: var(--clay); }
 .spend { color: var(--green); }
 .nil { font-weight: 400; color: var(--faded); }
@@ -54,14 +54,23 @@ h2.eyebrow, h3.eyebrow { padding-bottom: 0.3rem; border-bottom: 1px solid var(--
 @media screen and (max-width: 60rem) {
   .desk { grid-template-columns: minmax(0, 1fr); }
   .paper { padding: 1rem 0.75rem; }
+
+  /* The panel covers the foot of the window, so leave room to scroll past it. */
+  .desk:has(.panel) { padding-bottom: 50dvh; }
+}
+
+@media screen and (max-width: 40rem) {
+  .bar [role="tablist"] { width: 100%; justify-content: space-between; gap: 0.5rem; }
+  .bar [role="tab"] { font-size: 0.78rem; }
 }
 
 @media print {
-  .page { min-height: 0; background: none; print-color-adjust: exact; }
+  .page { min-height: 0; background: white; print-color-adjust: exact; }
   :root { --paper: white; }
   main, .paper { padding: 0; box-shadow: none; }
   .desk { grid-template-columns: 1fr; }
   .waiting ul { columns: 2; }
-  .waiting li { break-inside: avoid; }
+  .waiting li { padding: 0.2rem 0; break-inside: avoid; }
+  .waiting .note { font-size: 0.64rem; }
   .screen-only { display: none !important; }
 }

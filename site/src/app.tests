@@ -78,3 +78,12 @@ test "nothing that can be pressed or typed breaks the page" {
   set_time_limit(5m)
   open_on(two_pairs()).run_random_steps(150)
 }
+
+test "every part of the desk fits a phone" {
+  tab = open_tab("/")
+  tab.resize(390, 800)
+  for shown in Part.all {
+    tab.click(shown.label)
+    expect not tab.overflows_horizontally(css("html"))
+  }
+}

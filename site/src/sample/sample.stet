@@ -74,7 +74,7 @@ fn invented_matches(day: Day) -> List<Match> {
 
 // Most people want the middle of the morning, which is the desk's whole problem.
 fn invented_wish(edit rng: random.Rng, is_playing: Bool, others: [Name]) -> Wish {
-  var wish = Wish { wants_match_court: rng.below(100) < if is_playing { 50 } else { 20 } }
+  var wish = Wish { wants_match_court: rng.below(100) < if is_playing { 50 } else { 35 } }
   if is_playing { return wish }
   if rng.below(100) < 55 {
     from = hour * if wish.wants_match_court { 8 } else { [8, 9, 9, 10, 10, 13][rng.below(6)] }

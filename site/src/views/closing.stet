@@ -30,7 +30,7 @@ pub view ClosingDialog(on.close, on.finish) {
       "Every session on the sheet counts as played, and its credit is carried forward."
       if @has_undecided { " A match with no result stays in the draw." }
     </p>
-    <ul class="ruled">
+    <ul class="ruled results">
       for game in @matches key game { <li><Outcome game={game}/></li> }
     </ul>
     <footer>

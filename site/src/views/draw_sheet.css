@@ -1,6 +1,7 @@
 .bracket { display: flex; overflow-x: auto; }
 section { display: flex; flex: 1 0 14rem; flex-direction: column; }
-h3 { margin-bottom: 0.5rem; }
+h3.eyebrow { margin-bottom: 0.5rem; }
+section + section h3 { padding-inline-start: 1.5rem; }
 .branch { position: relative; display: flex; flex: 1 0 3.4rem; align-items: center; }
 
 /* The fork that joins a tie to the two that feed it. */

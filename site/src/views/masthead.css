@@ -21,3 +21,8 @@ header :global(button:focus-visible) { outline-color: var(--ball); }
 .tools :global(input) { width: 13.5rem; margin-inline-end: 0.5rem; background: var(--paper); color: var(--ink); }
 .tools > :global(button) { color: inherit; }
 .tools > :global(button:is(:hover:enabled, [aria-expanded="true"])) { background: #ffffff22; }
+
+@media (max-width: 40rem) {
+  nav, .tools { flex: 1 0 100%; justify-content: space-between; }
+  .tools :global(input) { flex: 1; width: 0; }
+}

@@ -7,7 +7,9 @@ import ./tournament { TournamentMenu }
 pub view Masthead() {
   <header class="screen-only">
     <hgroup>
-      <p class="eyebrow">"Practice desk"</p>
+      <p class="eyebrow">
+        "Practice desk" if desk.week.is_invented { " · invented week" }
+      </p>
       <h1>{desk.week.title}</h1>
     </hgroup>
     <nav aria-label="Days">

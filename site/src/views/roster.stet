@@ -53,20 +53,15 @@ pub view Roster() {
     column("name", "Player"),
     column("place", "Queue"),
     column("credit", "Credit"),
-    column("wish", "Wish", cell_class: "wrap"),
+    column("wish", "Wish"),
     column("session", "Session"),
     column("change", "This day"),
     column("closing", "Carried forward"),
     data_table.actions_column("Edit"),
   ]
   live rows = rows_of(desk.day)
-  live table = data_table.table(
-    @rows,
-    row => row.name,
-    @columns,
-    default_sort: "place,-credit",
-    is_paged: false,
-  )
+  live table =
+    data_table.table(@rows, row => row.name, @columns, default_sort: "place", is_paged: false)
 
   <article class="paper stack roster">
     <header class="row spread">

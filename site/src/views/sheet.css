@@ -56,6 +56,10 @@ h3 { margin: 0; font-size: 1.02rem; font-weight: 700; line-height: 1.2; white-sp
 footer { display: flex; flex-wrap: wrap; gap: 0.2rem 1.5rem; padding-top: 0.6rem; font-size: 0.78rem; color: var(--faded); }
 .pin-mark { padding-left: 0.5rem; box-shadow: inset 3px 0 var(--green); }
 
+@media screen {
+  .imprint { display: none; }
+}
+
 @media print {
   .sheet { --minute: 0.068rem; }
   .courts { overflow: visible; break-inside: avoid; }

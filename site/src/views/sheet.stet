@@ -14,6 +14,7 @@ pub view Sheet(day: Day) {
   live placed = day.schedule.sessions.sum(session => session.players().size)
 
   <article class="sheet paper">
+    <p class="eyebrow imprint">{desk.week.title}</p>
     <header>
       <h2>"{weekday(day)}’s practice"</h2>
       <p class="tally">"{@placed} of {day.queue().size.with_noun("request", "requests")} placed"</p>
