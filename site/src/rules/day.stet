@@ -252,7 +252,6 @@ pub fn Day.close_courts(edit self, courts: [Text], until: Int) {
   }
 
   for done, court in courts {
-    invariant @schedule.now == old @schedule.now
     invariant every session in old @schedule.sessions {
       span = session.slot.span
       is_lost =
@@ -287,9 +286,6 @@ pub proof fn seeding_never_affects_the_queue(day: Day, reseeded: Day) {
   prove every name: Name {
     is_left_handed(reseeded.players, name) == is_left_handed(day.players, name)
   }
-
-  prove every name: Name { identical(reseeded.request_of(name), day.request_of(name)) }
-  prove identical(reseeded.names(), day.names())
 
   same_requests(day, reseeded, day.names())
 }
