@@ -36,3 +36,17 @@ test "an account says who got the slot that was wanted, and why" {
   expect tab.texts(css("[aria-label=Tuesday] .rival"))
     == ["{first} & {second} Center, 09:00–10:00 {first} had more credit, 3 to 0."]
 }
+
+test "a session's card says who picked it, and leads to their place in the queue" {
+  var day = two_pairs().next()
+  day.enter([:wish("Cat", Wish { partner: "Gil" }), :wish("Gil", Wish { wants_left_hander: true })])
+  tab = open_on(day, past: [two_pairs()])
+  tab.click(css(".booking"))
+  expect tab.is_visible(
+    "Cat picked this in the round for practice, with 3 credit. Cat asked for Gil."
+  )
+  expect tab.texts(css(".panel li"))
+    == ["Cat 0 Wish: with Gil.", "Gil +2 Wish: left-hander. No left-hander."]
+  tab.click(css(".panel .player", text: "Gil"))
+  expect tab.texts(css("[aria-label=Tuesday] h3")) == ["Tuesday 2nd of 2 in the queue"]
+}

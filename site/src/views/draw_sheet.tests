@@ -1,6 +1,6 @@
 import test_tabs { BrowserTab, css }
 import ../club { open_on, seats }
-import ../rules/fixtures { day_with, hit, pinned, small_day }
+import ../rules/fixtures { day_with, game, hit, pinned, small_day }
 
 with test_tabs
 
@@ -37,4 +37,15 @@ test "a result parts a pinned pair who could now meet" {
   expect tab.is_visible(
     "The pin for Eve and Gil is gone. Eve and Gil could meet in their next match."
   )
+}
+
+test "a match's time shows in the draw, and its winner comes first on the sheet" {
+  var day = small_day()
+  day.players[3].seed = 2
+  day.enter([:listing(game("Cat", "Dee", "12:30"))])
+  tab = open_on(day)
+  tab.click("Draw and results")
+  expect tab.texts(css(".tie", showing: "Cat")) == ["Cat Dee [2] 12:30"]
+  for button in ["Cat v Dee", "Dee won", "Day sheet"] { tab.click(button) }
+  expect tab.is_visible("Dee beat Cat") and tab.count(css(".finished")) == 2
 }

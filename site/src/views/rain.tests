@@ -62,3 +62,13 @@ test "a warm-up that's rained off takes a dry practice slot, and she's told befo
   tab.press("enter")
   expect tab.texts(css(".washout")) == ["Near, 09:00–09:30"]
 }
+
+test "a closure is drawn over its own hours, and leaves a later pin on that court" {
+  tab = open_on(two_pairs())
+  for button in ["Dee and Gil, Near, 09:00–10:00", "Pin"] { tab.click(button) }
+  fill_in(tab, "Near", "08:00", "09:00")
+  tab.click("Close and replan")
+  expect tab.is_visible("Dee and Gil, Near, 09:00–10:00, pinned")
+  (wet, eight) = (tab.bounding_box(css(".wet")), tab.bounding_box(css(".hours div", text: "08:00")))
+  expect (wet.y - eight.y).abs() < 1.0 and (wet.height - eight.height).abs() < 1.0
+}
