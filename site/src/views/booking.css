@@ -15,12 +15,12 @@
 button:hover { background: var(--pale-ball); }
 button:focus-visible { outline-offset: -2px; }
 .barred { opacity: 0.35; }
-.empty-seat { min-height: 0; font-size: 0.75rem; font-style: italic; text-align: start; color: var(--green); }
+.empty-seat { justify-content: start; min-height: 0; font-size: 0.75rem; font-style: italic; text-align: start; color: var(--green); }
 .held, button[aria-pressed="true"] { background: var(--ball); }
 .finished .name { color: var(--faded); }
 .pinned { box-shadow: inset 3px 0 var(--green); }
 .times { display: flex; justify-content: space-between; align-items: center; font-size: 0.68rem; color: var(--faded); }
-.seat { display: flex; align-items: baseline; gap: 0.3rem; min-height: 0; line-height: 1.02rem; white-space: nowrap; }
+.seat { display: flex; align-items: baseline; justify-content: start; gap: 0.3rem; min-height: 0; line-height: 1.02rem; white-space: nowrap; }
 .name { overflow: hidden; text-overflow: ellipsis; font: 0.98rem/1.06rem var(--font-heading); }
 i { font-size: 0.7rem; line-height: 1; color: var(--faded); }
 .change { margin-inline-start: auto; font-size: 0.75rem; line-height: 1; }
