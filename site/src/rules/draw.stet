@@ -8,14 +8,51 @@ pub data Entrant is Json { name: Name, line: u8, lost_in: Int? = none }
 pub data Draw is Json { entrants: List<Entrant> = [] }
 
 // Two lines meet in the round given by the highest bit in which they differ.
-pub fn meeting_round(a: u8, b: u8) -> Int { 8 - Int((a ^ b).leading_zeros()) }
+pub fn meeting_round(a: u8, b: u8) -> Int {
+  claim 0 <= result <= 8
+  claim every round in 0..=8 { share_section(a, b, round) == (round >= result) }
+
+  8 - Int((a ^ b).leading_zeros())
+}
+
+// A match in round 1 is fed by a section of 2 lines, one in round 2 by a section of 4, and so on.
+pub spec fn share_section(a: u8, b: u8, round: Int) -> Bool {
+  0 <= round <= 8 and (u16(a) >> round) == (u16(b) >> round)
+}
+
+// Every section that has both `own` and `other` in it has `line` too.
+pub spec fn is_as_near(own: u8, line: u8, other: u8) -> Bool {
+  opaque
+
+  claim result == (meeting_round(own, line) <= meeting_round(own, other))
+
+  every round in 0..=8 {
+    if share_section(own, other, round) { share_section(own, line, round) }
+  }
+}
+
+// What the claims mean by a next opponent: both are still in, and so is nobody nearer to `a`.
+pub spec fn Draw.could_play_next(self, a: Entrant, b: Entrant) -> Bool {
+  a.lost_in is none and b.lost_in is none and a.name != b.name and every other in @entrants {
+    if other.lost_in is none and other.name != a.name { is_as_near(a.line, b.line, other.line) }
+  }
+}
 
 pub fn Draw.entrant(self, name: Str) -> Entrant? {
+  claim (result is none) == @entrants.all(it => it.name != name)
+  claim if result is some(found) { found.name == name and @entrants.has(found) }
+
   @entrants.first_where(entrant => entrant.name == name)
 }
 
 // Everyone whom this player could face next. There are several while a result is awaited.
 pub fn Draw.next_opponents(self, name: Str) -> List<Name> {
+  claim every opponent: Name {
+    result.has(opponent)
+      == (@entrant(name) is some(own)
+        and any other in @entrants { other.name == opponent and @could_play_next(own, other) })
+  }
+
   player = @entrant(name) else return []
   if player.lost_in is not none { return [] }
   others = @entrants.filter(other => other.lost_in is none and other.name != name)
@@ -47,6 +84,17 @@ pub fn Draw.due_matches(self) -> List<(Name, Name)> {
 
 // Does nothing unless the two are due to play.
 pub fn Draw.record(edit self, winner: Str, loser: Str) {
+  // The loser is out, and nobody else's standing changes.
+  claim @entrants.size == old @entrants.size
+  claim every i in 0..@entrants.size {
+    (was, entrant) = ((old @entrants)[i], @entrants[i])
+    if was.name == loser and (old self).is_due(winner, loser) {
+      entrant.name == was.name and entrant.line == was.line and entrant.lost_in is not none
+    } else {
+      entrant == was
+    }
+  }
+
   if @is_due(winner, loser) { @set_loss(loser, @round_between(winner, loser)) }
 }
 
@@ -73,6 +121,13 @@ pub fn Draw.can_take_back(self, loser: Str) -> Bool {
 }
 
 pub fn Draw.take_back(edit self, loser: Str) {
+  claim @entrants.size == old @entrants.size
+  claim every i in 0..@entrants.size {
+    was = (old @entrants)[i]
+    is_back = was.name == loser and (old self).can_take_back(loser)
+    @entrants[i] == if is_back { Entrant { ..was, lost_in: none } } else { was }
+  }
+
   if @can_take_back(loser) { @set_loss(loser, none) }
 }
 
@@ -85,6 +140,15 @@ fn Draw.set_loss(edit self, name: Str, round: Int?) {
 // Makes a draw from its lines, top to bottom, with none for a bye.
 pub fn Draw.of(lines: [Name?]) -> Draw {
   require lines.size <= 256
+
+  // Everyone starts on their own line, and nobody else is in the draw.
+  claim every line in 0..lines.size {
+    if lines[line] is some(name) { result.entrants.has(Entrant { name, line: u8(line) }) }
+  }
+
+  claim every it in result.entrants {
+    it.line < lines.size and lines[it.line] == it.name and it.lost_in is none
+  }
 
   var entrants = List<Entrant>()
   for line, holder in lines {

@@ -51,3 +51,56 @@ test "the matches that are due are those of a bracket played round by round" (up
     }
   }
 }
+
+// The draw as it's filled in on paper. Box 1 is the champion's, box n is fed by boxes 2n and 2n +
+// 1, and the eight lines are boxes 8 to 15.
+type Paper { boxes: List<Name?> }
+
+fn Paper.contenders(self, box: Int) -> List<Name> {
+  if @boxes[box] is some(name) { return [name] }
+  if box >= 8 { [] } else { @contenders(2 * box) + @contenders(2 * box + 1) }
+}
+
+// The box that a player's next match is for, and who could come to it from the other side.
+fn Paper.next_match(self, name: Str) -> (Int, List<Name>)? {
+  var box = try @boxes.find_where(it => it == name)
+  while box > 1 and @boxes[box / 2] is none {
+    others = @contenders(box ^ 1)
+    box /= 2
+    if not others.is_empty() { return (box, others) }
+  }
+
+  none
+}
+
+fn Paper.opponents(self, name: Str) -> List<Name> { @next_match(name).map(it => it.1) else [] }
+
+type Line = Int where 0 <= it < 8
+type News = won(Line) | taken_back
+
+test "next opponents are those on paper, with any byes and results in any order" (
+  byes: [Line?; 4],
+  news: List<News>,
+) {
+  names = List.filled_by(8, line => "Player {line}")
+  lines = List.filled_by(8, line => if byes.has(Line(line)) { none } else { some(names[line]) })
+  var draw = Draw.of(lines), paper = Paper { boxes: List<Name?>.filled(8, none) + lines }
+  var results = List<(Int, Name)>()
+  for item in news {
+    match item {
+      :won(line) => if paper.next_match(names[line]) is some((box, others)) {
+        draw.record(names[line], others[0])
+        if others.size == 1 and paper.opponents(others[0]) == [names[line]] {
+          paper.boxes[box] = names[line]
+          results.push((box, others[0]))
+        }
+      }
+      :taken_back => if results.pop() is some((box, loser)) {
+        draw.take_back(loser)
+        paper.boxes[box] = none
+      }
+    }
+
+    for name in names { expect draw.next_opponents(name) == paper.opponents(name) }
+  }
+}

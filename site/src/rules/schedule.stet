@@ -51,6 +51,19 @@ fn pairs_opponents(session: Session, draw: Draw) -> Bool {
   draw.next_opponents(session.first).has(second) or draw.next_opponents(second).has(session.first)
 }
 
+// The same rule, read straight off the bracket. It would be false if `next_opponents` missed
+// anyone.
+pub proof fn nobody_hits_with_a_next_opponent(schedule: Schedule, a: Name, b: Name) {
+  spec draw = schedule.conditions.draw
+  claim if draw.entrant(a) is some(one)
+      and draw.entrant(b) is some(other)
+      and draw.could_play_next(one, other) {
+    every session in schedule.sessions {
+      if session.has(a) and session.has(b) { session.slot.span.until <= schedule.now }
+    }
+  }
+}
+
 pub fn Schedule.new(take conditions: Conditions) -> Schedule { Schedule { conditions } }
 
 pub fn Schedule.is_evening_before(self) -> Bool { @now == 0 }
