@@ -22,6 +22,7 @@ pub type Objection =
   | match_on_court
   | court_taken
   | already_begun
+  | under_way(Session)
   | already_booked(Name)
   | not_asking(Name)
   | too_near_match(Name)

@@ -36,8 +36,20 @@ pub type Schedule {
       not pairs_opponents(session, @conditions.draw) and not @conditions.is_wet(session.slot)
     }
   }
+  // Only rain can take a session that has begun, or note one as lost.
+  claim every method except [close_court] { keeps_the_past(old self, self) }
 
 pub Schedule is Json
+
+// The clock hasn't gone back, every session that had begun is as it was, and so is the list of
+// those who were rained off.
+pub spec fn keeps_the_past(before: Schedule, after: Schedule) -> Bool {
+  after.now >= before.now
+    and identical(after.washouts, before.washouts)
+    and every session in before.sessions {
+      if session.slot.span.from < before.now { after.sessions.has(session) }
+    }
+}
 
 // This and `pairs_opponents` state the rules for the claims. The code has checks of its own.
 fn are_apart(a: Session, b: Session) -> Bool {
@@ -124,13 +136,23 @@ pub fn Schedule.adopt(edit self, proposals: [Session]) {
 // The clock never goes back.
 pub fn Schedule.advance(edit self, time: Int) { @now = max(@now, time) }
 
-// Lists a match, or moves it if it's listed already. One can't be listed in the past.
+// Lists a match, or moves it if it's listed already. One can't be listed in the past, or while one
+// of its players or its court is busy with a session that has begun.
 pub fn Schedule.list_match(edit self, game: Match) {
   if game.start < @now { fail Objection.already_begun }
+  if @sessions.first_where(it => @has_begun(it) and holds_up(it, game)) is some(session) {
+    fail Objection.under_way(session)
+  }
+
   var matches = @conditions.matches.filter(it => not it.is_between(game.first, game.second))
   matches.push(game)
   @conditions.matches = matches
   @sessions = still_possible(@sessions, @conditions, @now)
+}
+
+fn holds_up(session: Session, game: Match) -> Bool {
+  has_player = session.has(game.first) or session.has(game.second)
+  (has_player and session.slot.span.until > game.start) or game.slot().overlaps(session.slot)
 }
 
 pub fn Schedule.unlist_match(edit self, a: Str, b: Str) {
@@ -138,7 +160,15 @@ pub fn Schedule.unlist_match(edit self, a: Str, b: Str) {
 }
 
 // A result can turn partners into opponents, and then their session goes, even if it was pinned.
+// If they're on court already, the result has to wait until they finish.
 pub fn Schedule.set_draw(edit self, take draw: Draw) {
+  for session in @sessions {
+    if not @has_begun(session) or @is_finished(session) { continue }
+    if session.second is some(second) and draw.may_meet_next(session.first, second) {
+      fail Objection.under_way(session)
+    }
+  }
+
   @conditions.draw = draw
   @sessions = still_possible(@sessions, @conditions, @now)
 }
@@ -149,7 +179,7 @@ pub fn Schedule.set_courts(edit self, take courts: List<Court>) {
 }
 
 fn still_possible(sessions: [Session], conditions: Conditions, now: Int) -> List<Session> {
-  sessions.filter(it => it.slot.span.until <= now or conditions.objection(it) is none)
+  sessions.filter(it => it.slot.span.from < now or conditions.objection(it) is none)
 }
 
 // Closes a wet court from now until the given time.

@@ -1,4 +1,5 @@
 // The desk's reasons, in sentences that she can read out to a coach.
+import ./clock { time_text }
 import ./conditions { Objection }
 import ./contest { Verdict }
 import ./day { Day }
@@ -14,11 +15,22 @@ pub fn objection_text(objection: Objection) -> Text {
     :match_on_court => "There's a match on that court then."
     :court_taken => "That court is taken then."
     :already_begun => "That has already begun, so it can't be changed."
+    :under_way(session) => "{on_court_text(session)}, so that has to wait until then."
     :already_booked(name) => "{name} already has a session."
     :not_asking(name) => "{name} hasn't asked for a court."
     :too_near_match(name) => "{name} has to be off court half an hour before the match."
     :opponents(a, b) => "{a} and {b} could meet in their next match."
   }
+}
+
+fn on_court_text(session: Session) -> Text {
+  who = if session.second is some(second) {
+    "{session.first} and {second} are"
+  } else {
+    "{session.first} is"
+  }
+
+  "{who} hitting on {session.slot.court} until {time_text(session.slot.span.until)}"
 }
 
 pub table reason_text(reason: Reason) -> Str {

@@ -30,7 +30,7 @@ pub fn invented_week() -> Week {
   enter_invented(edit week.today)
   week.today.schedule.advance(11 * hour)
   week.today.close_courts(["Court 4", "Harbor Park"], 12 * hour)
-  invent_results(edit week.today)
+  invent_results(edit week.today) catch _ { panic("nobody is hitting once their match has begun") }
   week.close_day()
   enter_invented(edit week.today)
   week

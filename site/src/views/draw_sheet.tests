@@ -49,3 +49,20 @@ test "a match's time shows in the draw, and its winner comes first on the sheet"
   for button in ["Cat v Dee", "Dee won", "Day sheet"] { tab.click(button) }
   expect tab.is_visible("Dee beat Cat") and tab.count(css(".finished")) == 2
 }
+
+test "a match can be brought forward to the end of a session under way, and no further" {
+  var day = day_with([hit("Cat", "Joy", "Near", "10-11"), hit("Dee", "Eve", "Near", "9-10")])
+  day.schedule.list_match(game("Cat", "Dee", "12"))
+  tab = open_on(day)
+  tab.type("Time now", "It’s 10:30")
+  for button in ["Draw and results", "Cat v Dee"] { tab.click(button) }
+  tab.type("Not before", "10:45")
+  tab.click("Move the match")
+  expect tab.is_visible(
+    "Cat and Joy are hitting on Near until 11:00, so that has to wait until then."
+  )
+  tab.type("Not before", "11:15")
+  for button in ["Move the match", "Day sheet"] { tab.click(button) }
+  expect seats(tab) == ["Dee 11:15", "Eve", "Cat 11:15", "Joy"]
+  expect tab.is_visible("Cat and Joy, Near, 10:00–11:00")
+}
