@@ -30,6 +30,14 @@ pub type Schedule {
       }
     }
   }
+  // One that's still to begin is within its court's hours, and clear of every match.
+  // allow(slow-guard): A day has a few dozen sessions.
+  claim every session in @sessions {
+    if session.slot.span.from >= @now {
+      is_in_hours(session, @conditions.courts)
+        and every game in @conditions.matches { is_clear_of(session, game) }
+    }
+  }
   // Nobody is still to hit with a player they could meet next, or on a court that's closed.
   claim every session in @sessions {
     if session.slot.span.until > @now {
@@ -51,11 +59,28 @@ pub spec fn keeps_the_past(before: Schedule, after: Schedule) -> Bool {
     }
 }
 
-// This and `pairs_opponents` state the rules for the claims. The code has checks of its own.
+// This and the next three state the rules for the claims. The code has checks of its own.
 fn are_apart(a: Session, b: Session) -> Bool {
   shares_player = b.has(a.first) or (a.second is some(second) and b.has(second))
   is_at_other_time = a.slot.span.until <= b.slot.span.from or b.slot.span.until <= a.slot.span.from
   not shares_player and (a.slot.court != b.slot.court or is_at_other_time)
+}
+
+pub fn is_in_hours(session: Session, courts: [Court]) -> Bool {
+  span = session.slot.span
+  courts.any(
+    it => it.name == session.slot.court
+      and it.hours.from <= span.from
+      and span.until <= it.hours.until
+  )
+}
+
+// The match's players get 30 minutes' rest before it, and its court is kept for 90.
+pub fn is_clear_of(session: Session, game: Match) -> Bool {
+  (span, start) = (session.slot.span, i128(game.start))
+  has_player = session.has(game.first) or session.has(game.second)
+  (not has_player or span.until <= start - 30)
+    and (session.slot.court != game.court or span.until <= start or span.from >= start + 90)
 }
 
 fn pairs_opponents(session: Session, draw: Draw) -> Bool {
