@@ -45,7 +45,7 @@ pub fn Conditions.is_wet(self, slot: Slot) -> Bool {
 
 pub fn Conditions.slot_objection(self, slot: Slot) -> Objection? {
   is_open = @courts.any(court => court.name == slot.court and court.hours.covers(slot.span))
-  if not is_open { return :outside_hours }
+  if not is_open or slot.span.until <= slot.span.from { return :outside_hours }
   if @matches.any(it => it.slot().overlaps(slot)) { return :match_on_court }
   if @is_wet(slot) { :wet } else { none }
 }

@@ -6,7 +6,7 @@ import ./draw { Draw }
 import ./planner
 import ./players { Name, Player, is_left_handed, short_name }
 import ./requests { Request, Wish, in_queue_order }
-import ./schedule { Schedule }
+import ./schedule { Schedule, is_clear_of, is_in_hours, keeps_the_past, pairs_opponents }
 import ./sessions { Court, Match, Session }
 
 pub data Day is Json {
@@ -133,10 +133,34 @@ spec fn keeps_fixed(before: Schedule, after: Schedule) -> Bool {
     }
 }
 
+// A player wants a court if they have a wish or a match, unless the wish is to rest.
+pub spec fn Day.wants_court(self, name: Str) -> Bool {
+  if @wishes.get(name) is some(wish) { return not wish.is_resting }
+  any game in @schedule.conditions.matches { game.first == name or game.second == name }
+}
+
+// A pin lapses when one of its players no longer wants a court.
+spec fn Day.is_live_pin(self, session: Session) -> Bool {
+  session.is_pinned
+    and @wants_court(session.first)
+    and @wants_court(session.second else session.first)
+}
+
 // The evening's sheet is a draft, so any change redoes it. Once the day has begun, people have
 // made plans by it.
 fn Day.settle(edit self) {
+  claim keeps_the_past(old @schedule, @schedule)
+  claim every pin in old @schedule.sessions {
+    if @is_live_pin(pin) { @schedule.sessions.has(pin) }
+  }
+
   for name in @schedule.sessions.flat_map(session => session.players()) {
+    invariant identical(@wishes, old @wishes)
+      and identical(@schedule.conditions, old @schedule.conditions)
+    invariant every pin in old @schedule.sessions {
+      if (old self).is_live_pin(pin) { @schedule.sessions.has(pin) }
+    }
+
     if @request_of(name) is not none { continue }
     @vacate(name) catch _ {
       panic("a player whose session has begun still has a request")
@@ -153,6 +177,9 @@ fn Day.settle(edit self) {
 
 // Takes one player out of their session. Their partner keeps the court.
 pub fn Day.vacate(edit self, name: Str) {
+  claim keeps_the_past(old @schedule, @schedule)
+  claim every other in old @schedule.sessions { other.has(name) or @schedule.sessions.has(other) }
+
   session = @schedule.session_of(name) else return
   @schedule.cancel(name)
   partner = session.partner_of(name) else return
@@ -160,7 +187,16 @@ pub fn Day.vacate(edit self, name: Str) {
 }
 
 pub fn Day.enter(edit self, entries: [Entry]) {
+  claim keeps_the_past(old @schedule, @schedule)
+  claim every pin in old @schedule.sessions {
+    if @is_live_pin(pin) and is_clear_of_listings(pin, entries) { @schedule.sessions.has(pin) }
+  }
+
   for entry in entries {
+    invariant every pin in old @schedule.sessions {
+      if pin.is_pinned and is_clear_of_listings(pin, entries) { @schedule.sessions.has(pin) }
+    }
+
     match entry {
       :listing(game) => @schedule.list_match(game)
       :wish(name, wish) => @set_wish(name, wish)
@@ -168,6 +204,12 @@ pub fn Day.enter(edit self, entries: [Entry]) {
   }
 
   @settle()
+}
+
+spec fn is_clear_of_listings(session: Session, entries: [Entry]) -> Bool {
+  every entry in entries {
+    if entry is :listing(game) { is_clear_of(session, game) }
+  }
 }
 
 // A player whose wish changes goes back into the queue, unless they're pinned.
@@ -179,12 +221,22 @@ fn Day.set_wish(edit self, name: Str, wish: Wish) {
 }
 
 pub fn Day.withdraw_wish(edit self, name: Str) {
+  claim keeps_the_past(old @schedule, @schedule)
+  claim every pin in old @schedule.sessions {
+    if @is_live_pin(pin) { @schedule.sessions.has(pin) }
+  }
+
   if @has_hit(name) { fail Objection.already_begun }
   @wishes.retain((other, _) => other != name)
   @settle()
 }
 
 pub fn Day.unlist_match(edit self, a: Str, b: Str) {
+  claim keeps_the_past(old @schedule, @schedule)
+  claim every pin in old @schedule.sessions {
+    if @is_live_pin(pin) { @schedule.sessions.has(pin) }
+  }
+
   @schedule.unlist_match(a, b)
   @settle()
 }
@@ -192,6 +244,13 @@ pub fn Day.unlist_match(edit self, a: Str, b: Str) {
 // A result shows that its match has started, so the clock catches up. Otherwise a desk that hadn't
 // touched the clock would see the morning's sessions replanned after they were played.
 pub fn Day.record_result(edit self, winner: Str, loser: Str) {
+  claim keeps_the_past(old @schedule, @schedule)
+  claim every pin in old @schedule.sessions {
+    if @is_live_pin(pin) and not pairs_opponents(pin, @schedule.conditions.draw) {
+      @schedule.sessions.has(pin)
+    }
+  }
+
   var draw = @schedule.conditions.draw
   if not draw.is_due(winner, loser) { return }
   if @schedule.conditions.match_between(winner, loser) is some(game) {
@@ -205,6 +264,13 @@ pub fn Day.record_result(edit self, winner: Str, loser: Str) {
 
 // This also unlists a match that the result had led to.
 pub fn Day.take_back_result(edit self, loser: Str) {
+  claim keeps_the_past(old @schedule, @schedule)
+  claim every pin in old @schedule.sessions {
+    if @is_live_pin(pin) and not pairs_opponents(pin, @schedule.conditions.draw) {
+      @schedule.sessions.has(pin)
+    }
+  }
+
   var draw = @schedule.conditions.draw
   draw.take_back(loser)
   for game in copy @schedule.conditions.matches {
@@ -218,11 +284,21 @@ pub fn Day.take_back_result(edit self, loser: Str) {
 }
 
 pub fn Day.set_courts(edit self, take courts: List<Court>) {
+  claim keeps_the_past(old @schedule, @schedule)
+  claim every pin in old @schedule.sessions {
+    if @is_live_pin(pin) and is_in_hours(pin, courts) { @schedule.sessions.has(pin) }
+  }
+
   @schedule.set_courts(courts)
   @settle()
 }
 
 pub fn Day.set_pinned(edit self, name: Str, is_pinned: Bool) {
+  claim keeps_the_past(old @schedule, @schedule)
+  claim every pin in old @schedule.sessions {
+    if pin.is_pinned and not pin.has(name) { @schedule.sessions.has(pin) }
+  }
+
   session = @schedule.session_of(name) else return
   @schedule.cancel(name)
   @schedule.book(Session { ..session, is_pinned })
@@ -233,10 +309,12 @@ pub fn Day.set_pinned(edit self, name: Str, is_pinned: Bool) {
 pub fn Day.close_courts(edit self, courts: [Text], until: Int) {
   require until > @schedule.now
 
-  // Finished sessions are left as they were, and so are pins on other courts or after the rain.
+  // Finished sessions are left as they were. So are pins on other courts or after the rain, and
+  // sessions that are under way on other courts.
   claim every session in old @schedule.sessions {
     is_unaffected = not courts.has(session.slot.court) or session.slot.span.from >= until
-    if session.slot.span.until <= old @schedule.now or (session.is_pinned and is_unaffected) {
+    is_fixed = session.is_pinned or session.slot.span.from < old @schedule.now
+    if session.slot.span.until <= old @schedule.now or (is_fixed and is_unaffected) {
       @schedule.sessions.has(session)
     }
   }
@@ -268,6 +346,8 @@ pub fn Day.close_courts(edit self, courts: [Text], until: Int) {
 }
 
 pub fn Day.reopen_court(edit self, court: Str) {
+  claim keeps_fixed(old @schedule, @schedule)
+
   @schedule.reopen_court(court)
   @fill_gaps()
 }

@@ -4,6 +4,7 @@ import ./clock { Span, half_hour }
 import ./conditions { Objection }
 import ./day { Day }
 import ./players { Name }
+import ./schedule { Schedule, keeps_the_past }
 import ./sessions { Session, Slot }
 
 // A session is named by either of its players.
@@ -26,9 +27,25 @@ pub fn Held.onto_time(self, court: Str, from: Int) -> Move {
 
 // Whatever was moved is pinned, or the next plan would move it back.
 pub fn after_move(take day: Day, move: Move) -> Day {
+  claim if succeeds { moves_only(move, old day.schedule, result.schedule) }
+
   make(edit day, move)
   day.fill_gaps()
   day
+}
+
+// A move leaves whatever has begun, and every pin but those of the players that it names.
+spec fn moves_only(move: Move, before: Schedule, after: Schedule) -> Bool {
+  keeps_the_past(before, after) and every session in before.sessions {
+    if session.is_pinned and not is_about(move, session) { after.sessions.has(session) }
+  }
+}
+
+spec fn is_about(move: Move, session: Session) -> Bool {
+  match move {
+    :move_session(name, _, _) | :move_player(name, _, _) => session.has(name)
+    :swap_sessions(a, b) | :swap_players(a, b) | :join(a, b) => session.has(a) or session.has(b)
+  }
 }
 
 pub fn objection_to(take day: Day, move: Move) -> Objection? {
@@ -37,6 +54,8 @@ pub fn objection_to(take day: Day, move: Move) -> Objection? {
 }
 
 fn make(edit day: Day, move: Move) {
+  claim moves_only(move, old day.schedule, day.schedule)
+
   for name in players_named(move) {
     if day.request_of(name) is none { fail Objection.not_asking(name) }
   }
@@ -68,12 +87,16 @@ fn pin(edit day: Day, session: Session) {
 }
 
 fn move_session(edit day: Day, name: Str, court: Str, from: Int) {
+  claim moves_only(:move_session(name, court, from), old day.schedule, day.schedule)
+
   session = lift(edit day, name) else return
   slot = longest_slot(day, session.players(), court, from)
   pin(edit day, Session { ..session, slot })
 }
 
 fn swap_sessions(edit day: Day, a: Str, b: Str) {
+  claim moves_only(:swap_sessions(a, b), old day.schedule, day.schedule)
+
   if day.schedule.session_of(a) == day.schedule.session_of(b) { return }
   if not (day.schedule.is_placed(a) and day.schedule.is_placed(b)) { return }
   (some(first), some(second)) = (lift(edit day, a), lift(edit day, b)) else panic("both are placed")
@@ -83,6 +106,8 @@ fn swap_sessions(edit day: Day, a: Str, b: Str) {
 
 // The session is pinned only after someone who's waiting has had the chance to join it.
 fn move_player(edit day: Day, name: Str, court: Str, from: Int) {
+  claim moves_only(:move_player(name, court, from), old day.schedule, day.schedule)
+
   day.vacate(name)
   slot = longest_slot(day, [name], court, from)
   day.schedule.book(Session { slot, first: name })
@@ -92,6 +117,8 @@ fn move_player(edit day: Day, name: Str, court: Str, from: Int) {
 
 // Either player may be without a court, and then the other gives theirs up.
 fn swap_players(edit day: Day, a: Str, b: Str) {
+  claim moves_only(:swap_players(a, b), old day.schedule, day.schedule)
+
   if day.schedule.session_of(a) == day.schedule.session_of(b) { return }
   (of_a, of_b) = (lift(edit day, a), lift(edit day, b))
   if of_a is some(session) { pin(edit day, with_stand_in(session, a, b)) }
@@ -107,6 +134,8 @@ fn with_stand_in(session: Session, leaving: Str, coming: Str) -> Session {
 }
 
 fn join(edit day: Day, name: Str, host: Str) {
+  claim moves_only(:join(name, host), old day.schedule, day.schedule)
+
   if name == host or not day.schedule.sessions.any(it => it.first == host and it.second is none) {
     return
   }

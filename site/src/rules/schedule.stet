@@ -21,6 +21,10 @@ pub type Schedule {
   claim every later in 0..@sessions.size {
     every earlier in 0..later { are_apart(@sessions[earlier], @sessions[later]) }
   }
+  // Nobody is their own partner, and a session takes some time, so one that's finished has begun.
+  claim every session in @sessions {
+    session.second != session.first and session.slot.span.from < session.slot.span.until
+  }
   // A player's session ends before their match starts.
   // allow(slow-guard): A day has a few dozen sessions.
   claim every session in @sessions {
@@ -83,7 +87,7 @@ pub fn is_clear_of(session: Session, game: Match) -> Bool {
     and (session.slot.court != game.court or span.until <= start or span.from >= start + 90)
 }
 
-fn pairs_opponents(session: Session, draw: Draw) -> Bool {
+pub fn pairs_opponents(session: Session, draw: Draw) -> Bool {
   second = session.second else return false
   draw.next_opponents(session.first).has(second) or draw.next_opponents(second).has(session.first)
 }
@@ -164,6 +168,10 @@ pub fn Schedule.advance(edit self, time: Int) { @now = max(@now, time) }
 // Lists a match, or moves it if it's listed already. One can't be listed in the past, or while one
 // of its players or its court is busy with a session that has begun.
 pub fn Schedule.list_match(edit self, game: Match) {
+  claim every session in old @sessions {
+    if is_clear_of(session, game) { @sessions.has(session) }
+  }
+
   if game.start < @now { fail Objection.already_begun }
   if @sessions.first_where(it => @has_begun(it) and holds_up(it, game)) is some(session) {
     fail Objection.under_way(session)
@@ -187,6 +195,11 @@ pub fn Schedule.unlist_match(edit self, a: Str, b: Str) {
 // A result can turn partners into opponents, and then their session goes, even if it was pinned.
 // If they're on court already, the result has to wait until they finish.
 pub fn Schedule.set_draw(edit self, take draw: Draw) {
+  claim @conditions.draw == if succeeds { draw } else { old @conditions.draw }
+  claim every session in old @sessions {
+    if not pairs_opponents(session, @conditions.draw) { @sessions.has(session) }
+  }
+
   for session in @sessions {
     if not @has_begun(session) or @is_finished(session) { continue }
     if session.second is some(second) and draw.may_meet_next(session.first, second) {
@@ -199,6 +212,10 @@ pub fn Schedule.set_draw(edit self, take draw: Draw) {
 }
 
 pub fn Schedule.set_courts(edit self, take courts: List<Court>) {
+  claim every session in old @sessions {
+    if is_in_hours(session, courts) { @sessions.has(session) }
+  }
+
   @conditions.courts = courts
   @sessions = still_possible(@sessions, @conditions, @now)
 }
@@ -235,6 +252,8 @@ pub fn Schedule.close_court(edit self, court: Str, until: Int) {
 
 // Ends a court's closures now.
 pub fn Schedule.reopen_court(edit self, court: Str) {
+  claim every session in old @sessions { @sessions.has(session) }
+
   @conditions.closures = @conditions.closures.filter_map(it => cut_short(it, court, @now))
   @sessions = still_possible(@sessions, @conditions, @now)
 }
