@@ -192,18 +192,24 @@ pub fn Day.enter(edit self, entries: [Entry]) {
     if @is_live_pin(pin) and is_clear_of_listings(pin, entries) { @schedule.sessions.has(pin) }
   }
 
-  for entry in entries {
+  for index, entry in entries {
     invariant every pin in old @schedule.sessions {
       if pin.is_pinned and is_clear_of_listings(pin, entries) { @schedule.sessions.has(pin) }
     }
 
     match entry {
+      :listing(game) if entries[index + 1..].any(later => corrects(later, game)) => {}
       :listing(game) => @schedule.list_match(game)
       :wish(name, wish) => @set_wish(name, wish)
     }
   }
 
   @settle()
+}
+
+// Only a match's last line counts, so that a time which is corrected further down breaks no pin.
+fn corrects(entry: Entry, game: Match) -> Bool {
+  entry is :listing(other) and other.is_between(game.first, game.second)
 }
 
 spec fn is_clear_of_listings(session: Session, entries: [Entry]) -> Bool {

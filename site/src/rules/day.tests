@@ -130,3 +130,11 @@ test "a result that would make opponents of a pair on court waits until they fin
   expect day.schedule.conditions.draw.winner_of("Cat", "Dee") == "Cat"
   expect day.schedule.sessions == half_way().schedule.sessions
 }
+
+test "a match's time that's corrected further down a paste costs nobody a pin" {
+  pin = pinned(hit("Cat", "Eve", "Near", "10-11"))
+  var day = day_with([pin])
+  day.enter([:listing(game("Cat", "Dee", "11")), :listing(game("Dee", "Cat", "13"))])
+  expect day.schedule.sessions.has(pin)
+  expect day.schedule.conditions.matches == [game("Dee", "Cat", "13")]
+}

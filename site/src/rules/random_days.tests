@@ -1,92 +1,12 @@
 // Plays generated days at the desk, and checks the brief's rules after every step. The checks are
 // written out here, and don't call the schedule's own.
-import ./clock { Span }
 import ./day { Day }
-import ./fixtures { any_time, court, day_on, names }
-import ./moves { after_move }
+import ./desk_steps { Morning, Step, after, crowded_day, rains_on }
+import ./fixtures { names }
 import ./planner
-import ./requests { Wish }
-import ./sessions { Match }
+import ./sessions { Session }
 import ./unplaced { unplaced }
 import ./vacancies { free_slots }
-
-const courts = [
-  court("Center", :match_court, "8-9"), court("Near", :nearby, "7-9:30"),
-  court("Far", :distant, "9-10:30"),
-]
-
-type Who = Int where 0 <= it < 10
-type Where = Int where 0 <= it < 3
-type When = Int where 0 <= it < 9
-
-type Step =
-  | wish(Who, from: When?, partner: Who?, wants_match_court: Bool, wants_left_hander: Bool)
-  | rest(Who)
-  | list(Who, Where, When)
-  | win(Who)
-  | take_back(Who)
-  | pin(Who, Bool)
-  | swap_players(Who, Who)
-  | swap_sessions(Who, Who)
-  | move_player(Who, Where, When)
-  | rain(Where, When)
-  | reopen(Where)
-  | tick
-  | replan
-  | next_day
-
-fn time(when: When) -> Int { 420 + 30 * when }
-
-fn play(edit day: Day, step: Step) {
-  draw = copy day.schedule.conditions.draw
-  match step {
-    :wish(who, from, partner, wants_match_court, wants_left_hander) => {
-      hours = from.map(when => Span { from: time(when), until: time(when) + 90 })
-      wish = Wish {
-        hours,
-        partner: partner.map(it => names[it]),
-        wants_match_court,
-        wants_left_hander,
-      }
-
-      day.enter([:wish(names[who], wish)])
-    }
-    :rest(who) => day.enter([:wish(names[who], Wish { is_resting: true })])
-    :list(who, place, when) => {
-      (first, second) = draw.due_matches().get(who % 4) else return
-      day.enter([:listing(Match { first, second, court: courts[place].name, start: time(when) })])
-    }
-    :win(who) => day.record_result(names[who], draw.next_opponents(names[who]).first() else return)
-    :take_back(who) => day.take_back_result(names[who])
-    :pin(who, is_pinned) => day.set_pinned(names[who], is_pinned)
-    :swap_players(a, b) => day = after_move(day, :swap_players(names[a], names[b]))
-    :swap_sessions(a, b) => day = after_move(day, :swap_sessions(names[a], names[b]))
-    :move_player(who, place, when) =>
-      day = after_move(day, :move_player(names[who], courts[place].name, time(when)))
-    :rain(place, when) =>
-      day.close_courts([courts[place].name], max(time(when), day.schedule.now + 30))
-    :reopen(place) => day.reopen_court(courts[place].name)
-    :tick => day.schedule.advance(max(420, day.schedule.now) + 30)
-    :replan => day.replan()
-    :next_day => {
-      day = day.next()
-      day.enter(any_time(names))
-    }
-  }
-}
-
-// As on the page, a step that's refused changes nothing.
-fn after(day: Day, step: Step) -> Day {
-  var changed = day
-  play(edit changed, step) catch _ { return day }
-  changed
-}
-
-fn crowded_day() -> Day {
-  var day = day_on(courts)
-  day.enter(any_time(names))
-  day
-}
 
 fn expect_a_sound_sheet(day: Day) {
   (sessions, conditions) = (day.schedule.sessions, day.schedule.conditions)
@@ -118,15 +38,69 @@ fn expect_no_court_wasted(day: Day) {
   }
 }
 
-test "whatever the desk does, the sheet is sound and the past stays put" (steps: List<Step>) {
+test "whatever the desk does, the sheet is sound and the past stays put" (
+  morning: Morning,
+  steps: List<Step>,
+) {
   set_time_limit(120s)
-  var day = crowded_day()
+  var day = each(crowded_day(), morning.day())
   for step in steps {
     finished = day.schedule.sessions.filter(it => it.slot.span.until <= day.schedule.now)
     day = after(day, step)
     expect_a_sound_sheet(day)
     expect_no_court_wasted(day)
     expect step == :next_day or finished.all(session => day.schedule.sessions.has(session))
+  }
+}
+
+// Whether the desk asked for this session to change, or the step has made it break a rule.
+fn undoes_pin(step: Step, pin: Session, then: Day) -> Bool {
+  (conditions, span) = (then.schedule.conditions, pin.slot.span)
+  match step {
+    :rest(who) | :pin(who, _) | :move_player(who, _, _) | :move_session(who, _, _) =>
+      pin.has(names[who])
+    :swap_players(a, b) | :swap_sessions(a, b) | :join(a, b) =>
+      pin.has(names[a]) or pin.has(names[b])
+    :withdraw(_) | :unlist(_) => has_lapsed(pin, then)
+    :list(_, _) => conditions.matches.any(game => {
+      is_too_late = (pin.has(game.first) or pin.has(game.second)) and span.until + 30 > game.start
+      is_too_late
+        or (game.court == pin.slot.court
+          and game.start < span.until
+          and span.from < game.start + 90)
+    })
+    :win(_) | :take_back(_) => has_lapsed(pin, then)
+      or (pin.second is some(second) and conditions.draw.may_meet_next(pin.first, second))
+    :shorten_hours(_) =>
+      conditions.courts.any(it => it.name == pin.slot.court and it.hours.until < span.until)
+    else => false
+  }
+}
+
+fn has_lapsed(pin: Session, day: Day) -> Bool {
+  pin.players().any(
+    name => not day.wishes.has(name) and not day.schedule.conditions.matches.any(it => it.has(name))
+  )
+}
+
+test "only rain stops a session under way, and a pin goes only for a cause" (
+  morning: Morning,
+  steps: List<Step>,
+) {
+  set_time_limit(120s)
+  var day = morning.day()
+  for step in steps {
+    then = after(day, step)
+    for session in day.schedule.sessions {
+      if step == :next_day or rains_on(step, session, day) { continue }
+      if session.slot.span.from < day.schedule.now {
+        expect then.schedule.sessions.has(session)
+      } else if session.is_pinned {
+        expect then.schedule.sessions.has(session) or undoes_pin(step, session, then)
+      }
+    }
+
+    day = then
   }
 }
 
