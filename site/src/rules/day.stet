@@ -52,6 +52,9 @@ pub fn Day.opponents_of(self, name: Str) -> List<Name> {
 
 // A player with a match is down for a warm-up without having to ask.
 pub fn Day.request_of(self, name: Str) -> Request? {
+  claim (result is not none) == @is_in_queue(name)
+  claim if result is some(request) { request.name == name and @is_as_asked(request) }
+
   match_start = @schedule.conditions.match_of(name)?.start
   if not @wishes.has(name) and match_start is none and not @has_hit(name) { return none }
   wish = @wishes.get(name) else Wish {}
@@ -68,11 +71,36 @@ pub fn Day.request_of(self, name: Str) -> Request? {
   }
 }
 
+// Someone who has been on court stays in the queue, even if their match is then taken off.
+spec fn Day.is_in_queue(self, name: Str) -> Bool {
+  @wants_court(name)
+    or (not @wishes.has(name) and any session in @schedule.sessions {
+      session.has(name) and session.slot.span.from < @schedule.now
+    })
+}
+
+spec fn Day.is_as_asked(self, request: Request) -> Bool {
+  name = request.name
+  request.wish == (@wishes.get(name) else Wish {})
+    and request.credit == (@opening_credit.get(name) else 0)
+    and request.match_start == @schedule.conditions.matches.first_where(it => it.has(name))?.start
+}
+
 pub fn Day.has_hit(self, name: Str) -> Bool {
   @schedule.sessions.any(session => session.has(name) and @schedule.has_begun(session))
 }
 
-pub fn Day.queue(self) -> List<Request> { in_queue_order(@requests_of(@names()), @number) }
+pub fn Day.queue(self) -> List<Request> {
+  // Every player with a wish or a match is in it, with their own wish and credit, and nobody else.
+  claim every player in @players {
+    if @is_in_queue(player.name) { result.any(it => it.name == player.name) }
+  }
+
+  claim every request in result { @is_in_queue(request.name) and @is_as_asked(request) }
+  claim every i in 1..result.size { result[i - 1].credit >= result[i].credit }
+
+  in_queue_order(@requests_of(@names()), @number)
+}
 
 // The front of the queue is place 1.
 pub fn Day.place_of(self, name: Str) -> Int? {
@@ -149,6 +177,8 @@ spec fn Day.is_live_pin(self, session: Session) -> Bool {
 // The evening's sheet is a draft, so any change redoes it. Once the day has begun, people have
 // made plans by it.
 fn Day.settle(edit self) {
+  claim identical(@wishes, old @wishes)
+    and identical(@schedule.conditions, old @schedule.conditions)
   claim keeps_the_past(old @schedule, @schedule)
   claim every pin in old @schedule.sessions {
     if @is_live_pin(pin) { @schedule.sessions.has(pin) }
@@ -187,12 +217,38 @@ pub fn Day.vacate(edit self, name: Str) {
 }
 
 pub fn Day.enter(edit self, entries: [Entry]) {
+  // Nothing is dropped: each player is left with their latest wish, and each match is listed.
+  claim if succeeds {
+    every name: Name {
+      @wishes.get(name) == (latest_wish(entries, name) else (old @wishes).get(name))
+    }
+  }
+
+  claim if succeeds {
+    every entry in entries {
+      if entry is :listing(game) { @schedule.lists(game) }
+    }
+  }
+
+  claim every game in old @schedule.conditions.matches { @schedule.lists(game) }
+
   claim keeps_the_past(old @schedule, @schedule)
   claim every pin in old @schedule.sessions {
     if @is_live_pin(pin) and is_clear_of_listings(pin, entries) { @schedule.sessions.has(pin) }
   }
 
   for index, entry in entries {
+    invariant every name: Name {
+      @wishes.get(name) == (latest_wish(entries[..index], name) else (old @wishes).get(name))
+    }
+
+    invariant every game in old @schedule.conditions.matches { @schedule.lists(game) }
+    invariant every i in 0..index {
+      if entries[i] is :listing(game) {
+        @schedule.lists(game) or any j in index..entries.size { corrects(entries[j], game) }
+      }
+    }
+
     invariant every pin in old @schedule.sessions {
       if pin.is_pinned and is_clear_of_listings(pin, entries) { @schedule.sessions.has(pin) }
     }
@@ -210,6 +266,11 @@ pub fn Day.enter(edit self, entries: [Entry]) {
 // Only a match's last line counts, so that a time which is corrected further down breaks no pin.
 fn corrects(entry: Entry, game: Match) -> Bool {
   entry is :listing(other) and other.is_between(game.first, game.second)
+}
+
+spec fn latest_wish(entries: [Entry], name: Str) -> Wish? {
+  if (try entries.last()) is :wish(who, wish) and who == name { return wish }
+  latest_wish(entries[..entries.size - 1], name)
 }
 
 spec fn is_clear_of_listings(session: Session, entries: [Entry]) -> Bool {

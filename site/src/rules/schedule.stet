@@ -165,9 +165,16 @@ pub fn Schedule.adopt(edit self, proposals: [Session]) {
 // The clock never goes back.
 pub fn Schedule.advance(edit self, time: Int) { @now = max(@now, time) }
 
+// Whether these two have a match listed, at whatever time.
+pub spec fn Schedule.lists(self, game: Match) -> Bool {
+  any listed in @conditions.matches { listed.is_between(game.first, game.second) }
+}
+
 // Lists a match, or moves it if it's listed already. One can't be listed in the past, or while one
 // of its players or its court is busy with a session that has begun.
 pub fn Schedule.list_match(edit self, game: Match) {
+  claim if succeeds { @conditions.matches.has(game) }
+  claim every other in old @conditions.matches { @lists(other) }
   claim every session in old @sessions {
     if is_clear_of(session, game) { @sessions.has(session) }
   }

@@ -60,7 +60,9 @@ pub fn Match.opponent_of(self, name: Str) -> Name {
   if @first == name { @second } else { @first }
 }
 
-pub fn Match.is_between(self, a: Str, b: Str) -> Bool { @has(a) and @has(b) }
+pub fn Match.is_between(self, a: Str, b: Str) -> Bool {
+  (@first == a and @second == b) or (@first == b and @second == a)
+}
 
 // The desk keeps a court clear for an hour and a half from the start of a match.
 pub fn Match.slot(self) -> Slot {

@@ -10,6 +10,13 @@ import ./week { Week }
 pub data Setup { title: Text = "", draw: Text = "", others: Text = "", courts: Text = "" }
 
 pub fn read_week(setup: Setup) -> Week {
+  // Everyone in the draw is a player, and so can be in the queue.
+  claim if succeeds {
+    every entrant in result.today.schedule.conditions.draw.entrants {
+      result.today.players.any(player => player.name == entrant.name)
+    }
+  }
+
   if setup.title.is_blank() { fail Unreadable { why: "Give the tournament a name." } }
   var players = List<Player>()
   draw = read_draw(setup.draw, edit players)
@@ -38,6 +45,9 @@ fn read_draw(text: Str, edit players: List<Player>) -> Draw {
 
 // Reads a line such as "Ines Okafor, L, 3", which is a left-hander who is seeded third.
 pub fn add_player(edit players: List<Player>, line: Str) -> Name {
+  claim every player in old players { players.has(player) }
+  claim if succeeds { players.any(player => player.name == result) }
+
   (written, details) = line.cut(',')
   var player = Player { name: written.words().list().join(" ") }
   if player.name.is_empty() or player.name.has(':') {

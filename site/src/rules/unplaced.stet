@@ -19,6 +19,14 @@ pub fn unplaced(day: Day) -> List<Unplaced> {
     day.schedule.is_placed(request.name) != result.any(it => it.name == request.name)
   }
 
+  // Whatever the queue says, nobody with a wish or a match is left off both.
+  claim every player in day.players {
+    if day.wants_court(player.name) {
+      day.schedule.sessions.any(it => it.first == player.name or it.second == player.name)
+        != result.any(it => it.name == player.name)
+    }
+  }
+
   day.queue()
     .filter(request => not day.schedule.is_placed(request.name))
     .map(request => Unplaced { name: request.name, reason: reason_for(day, request.name) })
