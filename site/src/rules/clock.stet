@@ -20,8 +20,19 @@ pub fn time_text(time: Int) -> Text { "{(time / hour).zero_pad(2)}:{(time % hour
 
 // Every hour and half hour from `from` to `last`, both included.
 pub fn half_hours(from: Int, last: Int) -> List<Int> {
+  claim every time: Int {
+    result.has(time) == (time % 30 == 0 and from <= time <= last)
+  }
+
   var times = List<Int>()
-  for step in from.ceil_div(half_hour)..=last / half_hour { times.push(step * half_hour) }
+  for step in from.ceil_div(half_hour)..last.floor_div(half_hour) + 1 {
+    invariant every time: Int {
+      times.has(time) == (time % 30 == 0 and from <= time < step * 30 and time <= last)
+    }
+
+    times.push(step * half_hour)
+  }
+
   times
 }
 

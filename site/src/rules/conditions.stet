@@ -43,10 +43,14 @@ pub fn Conditions.is_wet(self, slot: Slot) -> Bool {
   @closures.any(closure => closure.overlaps(slot))
 }
 
+pub fn Conditions.has_match_in(self, slot: Slot) -> Bool {
+  @matches.any(it => it.slot().overlaps(slot))
+}
+
 pub fn Conditions.slot_objection(self, slot: Slot) -> Objection? {
   is_open = @courts.any(court => court.name == slot.court and court.hours.covers(slot.span))
   if not is_open or slot.span.until <= slot.span.from { return :outside_hours }
-  if @matches.any(it => it.slot().overlaps(slot)) { return :match_on_court }
+  if @has_match_in(slot) { return :match_on_court }
   if @is_wet(slot) { :wet } else { none }
 }
 

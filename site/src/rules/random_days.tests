@@ -35,6 +35,7 @@ fn expect_no_court_wasted(day: Day) {
   free = free_slots(conditions, day.schedule.now, day.schedule.sessions)
   for player in unplaced(day) {
     expect not free.any(slot => conditions.is_in_time(player.name, slot))
+    expect player.reason != :still_free
   }
 }
 

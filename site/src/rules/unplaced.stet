@@ -1,15 +1,21 @@
 // Who is left without a court, and why.
 import ./day { Day }
 import ./players { Name }
-import ./vacancies { all_slots, free_slots }
+import ./schedule { Schedule }
+import ./sessions { Slot }
+import ./vacancies { all_slots, is_slot }
 
 pub type Reason =
   | rained_off
+  | nothing_open
   | nothing_open_in_time
+  | kept_for_matches
   | all_wet
   | free_time_has_passed
   | taken_or_wet
   | all_taken
+  // The planner leaves nobody like this. If it ever did, the other reasons would be untrue.
+  | still_free
 
 pub data Unplaced { key name: Name, reason: Reason }
 
@@ -27,23 +33,82 @@ pub fn unplaced(day: Day) -> List<Unplaced> {
     }
   }
 
+  claim every player in result { is_true(player.reason, day.schedule, player.name) }
+
   day.queue()
     .filter(request => not day.schedule.is_placed(request.name))
-    .map(request => Unplaced { name: request.name, reason: reason_for(day, request.name) })
+    .map(request => Unplaced { name: request.name, reason: reason_for(day.schedule, request.name) })
 }
 
-fn reason_for(day: Day, name: Str) -> Reason {
-  if day.schedule.washouts.has(name) { return :rained_off }
-  conditions = day.schedule.conditions
-  usable = all_slots(conditions.courts).filter(slot => {
-    conditions.is_in_time(name, slot) and conditions.slot_objection(slot) != :match_on_court
-  })
+fn reason_for(schedule: Schedule, name: Str) -> Reason {
+  claim is_true(result, schedule, name)
 
-  if usable.is_empty() { return :nothing_open_in_time }
-  if usable.all(slot => conditions.is_wet(slot)) { return :all_wet }
-  if free_slots(conditions, 0, day.schedule.sessions).any(slot => usable.has(slot)) {
-    return :free_time_has_passed
+  conditions = schedule.conditions
+  open = all_slots(conditions.courts)
+  in_time = open.filter(slot => conditions.is_in_time(name, slot))
+  usable = in_time.filter(slot => not conditions.has_match_in(slot))
+  dry = usable.filter(slot => not conditions.is_wet(slot))
+  free = dry.filter(slot => not schedule.sessions.any(it => it.slot.overlaps(slot)))
+
+  prove every slot: Slot {
+    state = state_of(slot, schedule, name)
+    (state == :too_late) == (open.has(slot) and not in_time.has(slot))
+      and (state == :match_on) == (in_time.has(slot) and not usable.has(slot))
+      and (state == :wet) == (usable.has(slot) and conditions.is_wet(slot))
+      and (state == :taken) == (dry.has(slot) and not free.has(slot))
+      and (state == :passed) == (free.has(slot) and slot.span.from < schedule.now)
+      and (state == :free) == (free.has(slot) and slot.span.from >= schedule.now)
   }
 
+  if free.any(slot => slot.span.from >= schedule.now) { return :still_free }
+  if schedule.washouts.has(name) { return :rained_off }
+  if open.is_empty() { return :nothing_open }
+  if in_time.is_empty() { return :nothing_open_in_time }
+  if usable.is_empty() { return :kept_for_matches }
+  if dry.is_empty() { return :all_wet }
+  if not free.is_empty() { return :free_time_has_passed }
   if usable.any(slot => conditions.is_wet(slot)) { :taken_or_wet } else { :all_taken }
+}
+
+// What each reason tells a coach, in the words of `wording.reason_text`.
+spec fn is_true(reason: Reason, schedule: Schedule, name: Str) -> Bool {
+  has_match = any game in schedule.conditions.matches { game.first == name or game.second == name }
+  too_late = any slot: Slot { state_of(slot, schedule, name) == :too_late }
+  match_on = any slot: Slot { state_of(slot, schedule, name) == :match_on }
+  wet = any slot: Slot { state_of(slot, schedule, name) == :wet }
+  taken = any slot: Slot { state_of(slot, schedule, name) == :taken }
+  passed = any slot: Slot { state_of(slot, schedule, name) == :passed }
+  free = any slot: Slot { state_of(slot, schedule, name) == :free }
+  match reason {
+    :rained_off => schedule.washouts.has(name) and not free
+    :nothing_open => not (too_late or match_on or wet or taken or passed or free)
+    :nothing_open_in_time =>
+      has_match and too_late and not (match_on or wet or taken or passed or free)
+    :kept_for_matches => match_on and not (wet or taken or passed or free)
+    :all_wet => wet and not (taken or passed or free)
+    :free_time_has_passed => passed and not free
+    :taken_or_wet => taken and wet and not (passed or free)
+    :all_taken => taken and not (wet or passed or free)
+    :still_free => free
+  }
+}
+
+// The first thing that keeps a player out of a slot.
+type SlotState = not_offered | too_late | match_on | wet | taken | passed | free
+
+spec fn state_of(slot: Slot, schedule: Schedule, name: Str) -> SlotState {
+  opaque
+
+  (matches, span) = (schedule.conditions.matches, slot.span)
+  if not is_slot(slot, schedule.conditions.courts) { return :not_offered }
+  if any game in matches { game.has(name) and span.until + 30 > game.start } { return :too_late }
+  if any game in matches {
+    game.court == slot.court and game.start < span.until and span.from < game.start + 90
+  } {
+    return :match_on
+  }
+
+  if any closure in schedule.conditions.closures { closure.overlaps(slot) } { return :wet }
+  if any session in schedule.sessions { session.slot.overlaps(slot) } { return :taken }
+  if span.from < schedule.now { :passed } else { :free }
 }

@@ -22,3 +22,33 @@ test "a request can come too late" {
   day.enter(any_time(["Cat"]))
   expect reasons(day) == [:free_time_has_passed]
 }
+
+test "a court that's kept for a match isn't said to open too late" {
+  var day = day_on([court("Center", :match_court, "9-10")])
+  day.enter(
+    any_time(["Joy"]) + [:listing(game("Ada", "Bea", "9")), :listing(game("Cat", "Dee", "13"))]
+  )
+  expect unplaced(day).sorted_by(it => it.name).map(it => it.reason) == [
+    :nothing_open_in_time, :nothing_open_in_time, :kept_for_matches, :kept_for_matches,
+    :kept_for_matches,
+  ]
+}
+
+test "a court's hours can be too short for any slot" {
+  var day = day_on([court("Near", :nearby, each("9:15-9:45", "00:00-00:15"))])
+  day.enter(any_time(["Joy"]))
+  expect reasons(day) == [:nothing_open]
+}
+
+test "some slots can be taken, and the rest wet" {
+  var day = day_on([court("Near", :nearby, "9-10"), court("Far", :distant, "9-10")])
+  day.close_courts(["Far"], at("10"))
+  day.enter(any_time(["Cat", "Eve", "Gil"]))
+  expect reasons(day) == [:taken_or_wet]
+}
+
+test "a player whom the planner had missed wouldn't be told that the courts were full" {
+  var day = day_on([court("Near", :nearby, "9-10")])
+  day.schedule.list_match(game("Cat", "Dee", "13"))
+  expect reasons(day) == [:still_free, :still_free]
+}

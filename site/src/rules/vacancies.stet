@@ -6,18 +6,36 @@ import ./sessions { Court, CourtKind, Session, Slot }
 // `offcuts` counts the odd half hours that taking the slot would leave on either side of it.
 pub data Vacancy { slot: Slot, kind: CourtKind?, offcuts: Int }
 
+// A slot starts on the hour or the half hour, and lasts 30 or 60 minutes of its court's hours.
+pub spec fn is_slot(slot: Slot, courts: [Court]) -> Bool {
+  any court in courts { is_slot_of(slot, court, 30) or is_slot_of(slot, court, 60) }
+}
+
+spec fn is_slot_of(slot: Slot, court: Court, length: Int) -> Bool {
+  (from, until) = (slot.span.from, slot.span.until)
+  slot.court == court.name
+    and from % 30 == 0
+    and until == from + length
+    and court.hours.from <= from
+    and until <= court.hours.until
+}
+
 // Every half hour and hour in the courts' opening times, whether or not it can be used.
 pub fn all_slots(courts: [Court]) -> List<Slot> {
-  var slots = List<Slot>()
-  for court in courts {
-    for length in [hour, half_hour] {
-      for from in half_hours(court.hours.from, court.hours.until - length) {
-        slots.push(Slot { court: court.name, span: Span { from, until: from + length } })
-      }
-    }
+  claim every slot: Slot { result.has(slot) == is_slot(slot, courts) }
+
+  courts.flat_map(court => slots_of(court, hour) + slots_of(court, half_hour))
+}
+
+fn slots_of(court: Court, length: Int) -> List<Slot> {
+  claim every slot: Slot { result.has(slot) == is_slot_of(slot, court, length) }
+
+  starts = half_hours(court.hours.from, court.hours.until - length)
+  prove every slot: Slot {
+    if is_slot_of(slot, court, length) { starts.has(slot.span.from) }
   }
 
-  slots
+  starts.map(from => Slot { court: court.name, span: Span { from, until: from + length } })
 }
 
 pub fn free_slots(conditions: Conditions, now: Int, sessions: [Session]) -> List<Slot> {

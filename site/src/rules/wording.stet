@@ -35,11 +35,14 @@ fn on_court_text(session: Session) -> Text {
 
 pub table reason_text(reason: Reason) -> Str {
   :rained_off           => "Rained off, and no dry slot was left."
+  :nothing_open         => "No court is open for a whole slot."
   :nothing_open_in_time => "No court is open early enough before the match."
+  :kept_for_matches     => "Every slot that would do is kept clear for a match."
   :all_wet              => "Every court that would do is closed for rain."
   :free_time_has_passed => "The only free slots that would do had already passed."
   :taken_or_wet         => "Every slot that would do was taken or wet."
   :all_taken            => "Every slot that would do was taken."
+  :still_free           => "A slot that would do is still free."
 }
 
 pub fn verdict_text(day: Day, name: Str, verdict: Verdict) -> Text {
