@@ -21,6 +21,9 @@ pub table Hardship | credit: Int | label: Str {
   alone            | 1           | "No hitting partner"
 }
 
+// Whatever the weights become, every hardship earns something.
+claim every hardship: Hardship { hardship.credit > 0 }
+
 // A session as one of its players sees it.
 pub data Outing {
   span: Span,
@@ -29,7 +32,42 @@ pub data Outing {
   has_left_hander: Bool = false,
 }
 
+// What a session earns, with the house rules' figures written out again for the claims.
+spec fn earned(request: Request, outing: Outing) -> Int {
+  (wish, from, until) = (request.wish, outing.span.from, outing.span.until)
+  has_chosen_partner = wish.partner is not none and outing.partner == wish.partner
+  needs_left_hander =
+    (request.faces_left_hander or wish.wants_left_hander) and not has_chosen_partner
+  owed(3, from < 8 * 60)
+    + owed(3, until - from < if request.match_start is none { 60 } else { 30 })
+    + owed(2, outing.court == :distant)
+    + owed(2, wish.hours is some(hours) and (from < hours.from or until > hours.until))
+    + owed(2, needs_left_hander and not outing.has_left_hander)
+    + owed(1, wish.partner is not none and not has_chosen_partner)
+    + owed(1, wish.wants_match_court and outing.court != :match_court)
+    + owed(1, outing.partner is none)
+}
+
+spec fn owed(credit: Int, is_due: Bool) -> Int {
+  if is_due { credit } else { 0 }
+}
+
+// The balance that a day should close with.
+pub spec fn balance_due(
+  opening: Int,
+  request: Request?,
+  outing: Outing?,
+  was_rained_off: Bool,
+) -> Int {
+  (some(asked), some(got)) =
+    (request, outing) else return opening + owed(5, was_rained_off or request is not none)
+  price = owed(min(opening, 4), asked.wish.wants_match_court and got.court == :match_court)
+  opening + owed(5, was_rained_off) + earned(asked, got) - price
+}
+
 pub fn hardships_of(request: Request, outing: Outing) -> List<Hardship> {
+  claim result.sum(hardship => hardship.credit) == earned(request, outing)
+
   slot_hardships(request, outing.span, outing.court)
     + partner_hardships(request, outing.partner, outing.has_left_hander)
 }
@@ -69,6 +107,9 @@ pub fn statement(
   outing: Outing?,
   was_rained_off: Bool,
 ) -> Statement {
+  claim opening + result.hardships.sum(hardship => hardship.credit) - result.spent
+    == balance_due(opening, request, outing, was_rained_off)
+
   // A lost session is credited once, and not again as a day without a court.
   claim result.hardships.count(it => it == :rained_off) == if was_rained_off { 1 } else { 0 }
   claim result.hardships.has(:unplaced)

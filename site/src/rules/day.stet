@@ -1,7 +1,7 @@
 // One day at the desk: who wants what, the sheet, and the changes that call for a new plan.
 import json { Json }
 import ./conditions { Conditions, Objection }
-import ./credit { Outing, Statement, statement }
+import ./credit { Outing, Statement, balance_due, statement }
 import ./draw { Draw }
 import ./planner
 import ./players { Name, Player, is_left_handed, short_name }
@@ -54,6 +54,7 @@ pub fn Day.opponents_of(self, name: Str) -> List<Name> {
 pub fn Day.request_of(self, name: Str) -> Request? {
   claim (result is not none) == @is_in_queue(name)
   claim if result is some(request) { request.name == name and @is_as_asked(request) }
+  claim if result is some(request) { request.faces_left_hander == @faces_left_hander(name) }
 
   match_start = @schedule.conditions.match_of(name)?.start
   if not @wishes.has(name) and match_start is none and not @has_hit(name) { return none }
@@ -86,6 +87,16 @@ spec fn Day.is_as_asked(self, request: Request) -> Bool {
     and request.match_start == @schedule.conditions.matches.first_where(it => it.has(name))?.start
 }
 
+// Today's opponent is left-handed, or else all of those who could be next are.
+spec fn Day.faces_left_hander(self, name: Str) -> Bool {
+  if @schedule.conditions.matches.first_where(it => it.has(name)) is some(game) {
+    return is_left_handed(@players, if game.first == name { game.second } else { game.first })
+  }
+
+  next = @morning_draw.next_opponents(name)
+  next.size > 0 and every opponent in next { is_left_handed(@players, opponent) }
+}
+
 pub fn Day.has_hit(self, name: Str) -> Bool {
   @schedule.sessions.any(session => session.has(name) and @schedule.has_begun(session))
 }
@@ -116,6 +127,12 @@ fn Day.requests_of(self, names: [Name]) -> List<Request> {
 }
 
 pub fn Day.statement_of(self, name: Str) -> Statement {
+  claim result.closing() == balance_due(
+    @opening_credit.get(name) else 0,
+    @request_of(name),
+    @outing_of(name),
+    @schedule.washouts.has(name),
+  )
   claim result.hardships.count(it => it == :rained_off)
     == if @schedule.washouts.has(name) { 1 } else { 0 }
 
@@ -123,6 +140,22 @@ pub fn Day.statement_of(self, name: Str) -> Statement {
 }
 
 fn Day.outing_of(self, name: Str) -> Outing? {
+  // It's the player's own session on the sheet, with that court's kind and that partner's hand.
+  claim (result is none) == @schedule.sessions.all(it => it.first != name and it.second != name)
+  claim if result is some(got) {
+    any held in @schedule.sessions {
+      (held.first == name or held.second == name)
+        and got.span == held.slot.span
+        and got.court
+          == @schedule.conditions.courts.first_where(it => it.name == held.slot.court)?.kind
+        and got.partner == if held.first == name { held.second } else { some(held.first) }
+    }
+  }
+
+  claim if result is some(got) {
+    got.has_left_hander == @players.any(it => got.partner == it.name and it.is_left_handed)
+  }
+
   session = try @schedule.session_of(name)
   partner = session.partner_of(name)
   Outing {
