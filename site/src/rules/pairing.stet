@@ -20,10 +20,7 @@ pub fn Pairing.new(waiting: [Request], draw: Draw, washouts: Map<Name, Session>)
     opponents: Map.of(waiting, it => (it.name, draw.next_opponents(it.name))),
   }
 
-  pairing.promise_where(
-    waiting,
-    (a, b) => washouts.get(a.name) is some(lost) and lost.is_pinned and lost.has(b.name),
-  )
+  pairing.promise_where(waiting, (a, b) => were_pinned(washouts, a.name, b.name))
   pairing.promise_where(waiting, (a, b) => a.wish.partner == b.name and b.wish.partner == a.name)
 
   unpromised = waiting.filter(request => pairing.is_free(request.name))
@@ -36,6 +33,10 @@ pub fn Pairing.new(waiting: [Request], draw: Draw, washouts: Map<Name, Session>)
 
   pairing.promise_where(waiting, (a, b) => a.wish.partner == b.name and hours_agree(a, b))
   pairing
+}
+
+pub fn were_pinned(washouts: Map<Name, Session>, a: Str, b: Str) -> Bool {
+  washouts.get(a) is some(lost) and lost.is_pinned and lost.has(b)
 }
 
 pub fn Pairing.partner_of(self, name: Str) -> Name? { @promises.get(name) }

@@ -3,10 +3,10 @@
 // smaller, but the desk couldn't explain it to a coach, and this it can: "she was ahead of you".
 import ./clock { half_hour, hour }
 import ./credit { credit_for, partner_hardships, slot_hardships }
-import ./pairing { Pairing }
+import ./pairing { Pairing, were_pinned }
 import ./requests { Request }
 import ./schedule { Schedule }
-import ./sessions { Round, Session }
+import ./sessions { Round, Session, Slot }
 import ./vacancies { Vacancy, free_slots, vacancies }
 
 type Planner {
@@ -44,11 +44,12 @@ fn has_turn(request: Request, round: Round) -> Bool {
 fn Planner.is_waiting(self, name: Str) -> Bool { not @sessions.any(session => session.has(name)) }
 
 fn Planner.take_turn(edit self, picker: Request, round: Round) {
+  if round == :match_courts and @vacancies_for(picker, round).is_empty() { return }
   if @book_pair(picker, round) { return }
 
-  // Missing a match court breaks no promise, since the player has another turn to come.
+  // A player who is tied to their partner passes up a match court, and has another turn to come.
   if not @pairing.is_free(picker.name) {
-    if round == :match_courts { return }
+    if round == :match_courts and @is_tied(picker, @first_to_end()) { return }
     @pairing.release(picker.name)
     if @book_pair(picker, round) { return }
   }
@@ -61,23 +62,49 @@ fn Planner.take_turn(edit self, picker: Request, round: Round) {
 // In the round for match courts, a player only takes one that's all they asked for.
 fn Planner.vacancies_for(self, picker: Request, round: Round) -> List<Vacancy> {
   vacancies(@schedule.conditions, @schedule.now, @sessions).filter(vacancy => {
-    span = vacancy.slot.span
-    is_as_asked =
-      vacancy.kind == :match_court and picker.wish.allows(span) and span.length() >= picker.length()
-    (round != :match_courts or is_as_asked)
+    (round != :match_courts or is_as_asked(picker, vacancy))
       and @schedule.conditions.is_in_time(picker.name, vacancy.slot)
   })
 }
 
-fn Planner.partners_for(self, picker: Request) -> List<Request> {
+fn is_as_asked(player: Request, vacancy: Vacancy) -> Bool {
+  span = vacancy.slot.span
+  vacancy.kind == :match_court and player.wish.allows(span) and span.length() >= player.length()
+}
+
+// Whether a promise may cost this player a match court. It mayn't if it's only the other's wish, if
+// the other may yet leave for a match court, or if the two have no time left to hit in.
+fn Planner.is_tied(self, player: Request, first_to_end: Slot?) -> Bool {
+  promised = @pairing.partner_of(player.name) else return false
+  partner = @queue.first_where(it => it.name == promised) else panic("a partner is in the queue")
+  slot = first_to_end else return false
+  @stays_for(player, partner)
+    and (@stays_for(partner, player) or not partner.wish.wants_match_court)
+    and [player.name, promised].all(name => @schedule.conditions.is_in_time(name, slot))
+}
+
+fn Planner.stays_for(self, player: Request, partner: Request) -> Bool {
+  player.wish.partner == partner.name
+    or (player.needs_left_hander() and partner.is_left_handed)
+    or (partner.faces_left_hander and player.is_left_handed)
+    or were_pinned(@schedule.washouts, player.name, partner.name)
+}
+
+fn Planner.first_to_end(self) -> Slot? {
+  free_slots(@schedule.conditions, @schedule.now, @sessions).min_by(slot => slot.span.until)
+}
+
+fn Planner.partners_for(self, picker: Request, round: Round) -> List<Request> {
   if @pairing.partner_of(picker.name) is some(promised) {
     return @queue.filter(it => it.name == promised)
   }
 
-  @queue.filter(
-    it => @is_waiting(it.name)
-      and @pairing.is_free(it.name)
-      and @pairing.may_pair(picker.name, it.name)
+  waiting = @queue.filter(it => @is_waiting(it.name) and @pairing.may_pair(picker.name, it.name))
+  if round != :match_courts { return waiting.filter(it => @pairing.is_free(it.name)) }
+  first_to_end = @first_to_end()
+  waiting.filter(
+    it => @pairing.is_free(it.name)
+      or (it.wish.wants_match_court and not @is_tied(it, first_to_end))
   )
 }
 
@@ -104,8 +131,13 @@ type Choice { score: Score, session: Session }
 fn Planner.book_pair(edit self, picker: Request, round: Round) -> Bool {
   open = @vacancies_for(picker, round)
   var choices = List<Choice>()
-  for place, partner in @partners_for(picker) {
-    usable = open.filter(it => @schedule.conditions.is_in_time(partner.name, it.slot))
+  for place, partner in @partners_for(picker, round) {
+    // A player leaves the one who asked for them only for a match court that suits them.
+    is_sought = @pairing.is_free(picker.name) and not @pairing.is_free(partner.name)
+    usable = open.filter(
+      it => @schedule.conditions.is_in_time(partner.name, it.slot)
+        and (not is_sought or is_as_asked(partner, it))
+    )
     best_left = usable.map(it => slot_cost(partner, it)).min() else continue
     floor = if round == :match_courts { 0 } else { best_left }
     vacancy = usable.min_by(it => pair_score(picker, partner, it, floor)) else continue
@@ -123,6 +155,10 @@ fn Planner.book_pair(edit self, picker: Request, round: Round) -> Bool {
   }
 
   best = choices.min_by(choice => choice.score) else return false
+  if best.session.second is some(partner) and @pairing.is_free(picker.name) {
+    @pairing.release(partner)
+  }
+
   @add(best.session, round)
   true
 }

@@ -1,0 +1,205 @@
+// Credit wins the match courts, on generated evenings with every kind of wish mixed in. The checks
+// read only the finished sheet, as a coach would.
+import ./clock { Span }
+import ./day { Day, Entry }
+import ./fixtures { court, day_on, describe, game, names }
+import ./requests { Request, Wish }
+import ./sessions { Match, Session }
+import ./vacancies { free_slots }
+
+type Who = Int where 0 <= it < 10
+type When = Int where 0 <= it < 8
+type Credit = Int where 0 <= it < 12
+
+data Profile {
+  credit: Credit,
+  is_left_handed: Bool,
+  is_happy_anywhere: Bool,
+  wants_left_hander: Bool,
+  partner: Who?,
+  from: When?,
+}
+
+data Evening { players: [Profile; 10], matches: [When?; 4], last_on_center: When }
+
+fn time(when: Int) -> Int { 480 + 30 * when }
+
+fn Evening.planned(self, practice_courts: Int) -> Day {
+  var center = court("Center", :match_court, "8-9")
+  center.hours.until += 30 * (@last_on_center % 5)
+  var day =
+    day_on([center] + List.filled_by(practice_courts, i => court("Court {i}", :nearby, "8-12")))
+  var entries = List<Entry>()
+  for i, player in @players {
+    day.opening_credit[names[i]] = player.credit
+    day.players[i].is_left_handed = player.is_left_handed
+    entries.push(:wish(names[i], Wish {
+      hours: player.from.map(when => Span { from: time(when), until: time(when) + 120 }),
+      partner: player.partner.map(who => names[(i + 1 + who % 9) % 10]),
+      wants_match_court: not player.is_happy_anywhere,
+      wants_left_hander: player.wants_left_hander,
+    }))
+  }
+
+  for i, when in @matches {
+    start = time(when else continue) + 30
+    entries.push(:listing(Match {
+      first: names[2 * i],
+      second: names[2 * i + 1],
+      court: "Arena",
+      start,
+    }))
+  }
+
+  day.enter(entries)
+  day
+}
+
+fn on_center(day: Day) -> List<Session> {
+  day.schedule.sessions.filter(it => it.slot.court == "Center")
+}
+
+// Those who asked for a match court, and didn't get one.
+fn losers(day: Day) -> List<Request> {
+  day.queue()
+    .filter(it => it.wish.wants_match_court and not on_center(day).any(s => s.has(it.name)))
+}
+
+fn players_in(day: Day, session: Session) -> List<Request> {
+  session.players().filter_map(name => day.request_of(name))
+}
+
+fn is_in_time(player: Request, span: Span) -> Bool {
+  span.until + 30 <= (player.match_start else 1440)
+}
+
+fn suits(player: Request, span: Span) -> Bool {
+  is_in_time(player, span) and player.wish.allows(span) and span.length() >= player.length()
+}
+
+fn wants(player: Request, other: Request) -> Bool {
+  player.wish.partner == other.name or (player.needs_left_hander() and other.is_left_handed)
+}
+
+// The partners who may cost a player a match court: one that they want, or one who is about to face
+// a left-hander and needs them. With courts to spare, it has to be the partner that they got. With
+// none, a pair that waited for each other may have been parted after all.
+fn ties(day: Day, player: Request, has_courts_to_spare: Bool) -> List<Request> {
+  day.queue().filter(other => {
+    is_partner = day.schedule.session_of(player.name)?.partner_of(player.name) == other.name
+    has_cause = wants(player, other) or (other.faces_left_hander and player.is_left_handed)
+    other.name != player.name and has_cause and (is_partner or not has_courts_to_spare)
+  })
+}
+
+// Each slot that would have suited a loser went to someone who asked, with at least as much credit.
+fn expect_slots_to_go_by_credit(day: Day, has_courts_to_spare: Bool) {
+  hours = day.schedule.conditions.courts[0].hours
+  for loser in losers(day) {
+    for from in hours.from..=hours.until - loser.length() by 30 {
+      span = Span { from, until: from + loser.length() }
+      if not suits(loser, span) { continue }
+      if ties(day, loser, has_courts_to_spare).any(it => not is_in_time(it, span)) { continue }
+      holders =
+        on_center(day).filter(it => it.slot.span.overlaps(span)).flat_map(it => players_in(day, it))
+      expect holders.any(it => it.wish.wants_match_court and it.credit >= loser.credit)
+    }
+  }
+}
+
+// So did the place beside them, unless one of the two wanted the other.
+fn expect_second_places_to_go_by_credit(day: Day, has_courts_to_spare: Bool) {
+  for session in on_center(day) {
+    players = players_in(day, session)
+    (picker, guest) = (players[0], players.get(1))
+    if guest is some(it) and (wants(picker, it) or wants(it, picker)) { continue }
+    for loser in losers(day) {
+      if not suits(loser, session.slot.span)
+          or not ties(day, loser, has_courts_to_spare).is_empty() {
+        continue
+      }
+
+      if day.schedule.conditions.draw.may_meet_next(picker.name, loser.name) { continue }
+      expect guest is some(it) and it.wish.wants_match_court and it.credit >= loser.credit
+    }
+  }
+}
+
+test "credit wins the match courts, whoever wants a partner or a left-hander" (evening: Evening) {
+  day = evening.planned(10)
+  expect_slots_to_go_by_credit(day, true)
+  expect_second_places_to_go_by_credit(day, true)
+}
+
+// Whether a warm-up came to the match court because the practice court was full until its match.
+fn has_forced_warm_up(day: Day) -> Bool {
+  free =
+    free_slots(day.schedule.conditions, 0, day.schedule.sessions).filter(it => it.court != "Center")
+  on_center(day).any(session => {
+    session.origin is :picked(picker, :warm_ups, _)
+      and not free.any(slot => day.schedule.conditions.is_in_time(picker, slot))
+  })
+}
+
+test "it does on a crowded day too, unless a warm-up has nowhere else to go" (evening: Evening) {
+  day = evening.planned(1)
+  if has_forced_warm_up(day) { return }
+  expect_slots_to_go_by_credit(day, false)
+  expect_second_places_to_go_by_credit(day, false)
+}
+
+// Ivy, who is left-handed, has the most credit, and then come Joy and Gil. All three want Center.
+fn center_after(entries: [Entry], practice_hours: Str = "8-12") -> List<Text> {
+  var day = day_on([court("Center", :match_court, "9-10"), court("Near", :nearby, practice_hours)])
+  for place, name in ["Ivy", "Joy", "Gil"] {
+    day.opening_credit[name] = 9 - place
+    day.wishes[name] = Wish { wants_match_court: true }
+  }
+
+  day.enter(entries)
+  describe(on_center(day))
+}
+
+fn plays(first: Str, second: Str, start: Str) -> Entry {
+  :listing(Match { ..game(first, second, start), court: "Arena" })
+}
+
+test "someone else's wish doesn't cost a player the match court" {
+  wish = each(Wish { partner: "Ivy" }, Wish { partner: "Joy" }, Wish { wants_left_hander: true })
+  expect center_after([plays("Cat", "Dee", "9:30"), :wish("Cat", wish)])
+    == ["Ivy & Joy: Center, 09:00–10:00"]
+}
+
+test "nor does a wish for a partner whose match is too early for any warm-up" {
+  wish = Wish { wants_match_court: true, partner: "Cat" }
+  expect center_after([
+    plays("Cat", "Dee", "8:30"),
+    :wish("Ivy", wish),
+    :wish("Cat", Wish { partner: "Ivy" }),
+  ]) == ["Ivy & Joy: Center, 09:00–10:00"]
+}
+
+test "nor does a wish for a partner who then leaves for a match court" {
+  var day = day_on([court("Center", :match_court, "8-9:30"), court("Near", :nearby, "8-12")])
+  for place, name in ["Cat", "Eve", "Ivy"] {
+    day.opening_credit[name] = 9 - place
+    day.wishes[name] = Wish { wants_match_court: true, wants_left_hander: name == "Eve" }
+  }
+
+  day.enter([plays("Cat", "Dee", "9"), plays("Eve", "Fay", "9")])
+  expect describe(on_center(day)) == ["Cat & Eve: Center, 08:00–08:30", "Ivy: Center, 08:30–09:30"]
+}
+
+test "a player passes it up for a partner whom they asked for, or who faces a left-hander" {
+  asked = [
+    plays("Cat", "Dee", "9:30"),
+    :wish("Ivy", Wish { wants_match_court: true, partner: "Cat" }),
+  ]
+  expect center_after(asked) == ["Joy & Gil: Center, 09:00–10:00"]
+  expect center_after([plays("Ada", "Bea", "9:30")]) == ["Joy & Gil: Center, 09:00–10:00"]
+}
+
+test "a warm-up with nowhere else to go takes the match court, whatever the credit" {
+  entries = [plays("Cat", "Dee", "10"), :wish("Dee", Wish { is_resting: true })]
+  expect center_after(entries, practice_hours: "10-12") == ["Cat & Ivy: Center, 09:00–09:30"]
+}
