@@ -21,6 +21,8 @@ pub data Day is Json {
   wishes: Map<Name, Wish> = Map(),
 }
 
+type Wishes = Map<Name, Wish>
+
 // Something that the desk types or pastes.
 pub type Entry = listing(Match) | wish(Name, Wish)
 
@@ -56,25 +58,27 @@ pub fn Day.request_of(self, name: Str) -> Request? {
   claim if result is some(request) { request.name == name and @is_as_asked(request) }
   claim if result is some(request) { request.faces_left_hander == @faces_left_hander(name) }
 
-  match_start = @schedule.conditions.match_of(name)?.start
-  if not @wishes.has(name) and match_start is none and not @has_hit(name) { return none }
-  wish = @wishes.get(name) else Wish {}
-  if wish.is_resting { return none }
+  if not has_request(name, @wishes, @schedule) { return none }
   opponents = @opponents_of(name)
   Request {
     name,
-    wish,
+    wish: @wishes.get(name) else Wish {},
     credit: @credit_of(name),
     is_left_handed: is_left_handed(@players, name),
     faces_left_hander: not opponents.is_empty()
       and opponents.all(it => is_left_handed(@players, it)),
-    match_start,
+    match_start: @schedule.conditions.match_of(name)?.start,
   }
+}
+
+fn has_request(name: Str, wishes: Wishes, schedule: Schedule) -> Bool {
+  if wishes.get(name) is some(wish) { return not wish.is_resting }
+  schedule.conditions.match_of(name) is not none or schedule.has_hit(name)
 }
 
 // Someone who has been on court stays in the queue, even if their match is then taken off.
 spec fn Day.is_in_queue(self, name: Str) -> Bool {
-  @wants_court(name)
+  wants_court(name, @wishes, @schedule.conditions.matches)
     or (not @wishes.has(name) and any session in @schedule.sessions {
       session.has(name) and session.slot.span.from < @schedule.now
     })
@@ -97,9 +101,7 @@ spec fn Day.faces_left_hander(self, name: Str) -> Bool {
   next.size > 0 and every opponent in next { is_left_handed(@players, opponent) }
 }
 
-pub fn Day.has_hit(self, name: Str) -> Bool {
-  @schedule.sessions.any(session => session.has(name) and @schedule.has_begun(session))
-}
+pub fn Day.has_hit(self, name: Str) -> Bool { @schedule.has_hit(name) }
 
 pub fn Day.queue(self) -> List<Request> {
   // Every player with a wish or a match is in it, with their own wish and credit, and nobody else.
@@ -195,16 +197,19 @@ spec fn keeps_fixed(before: Schedule, after: Schedule) -> Bool {
 }
 
 // A player wants a court if they have a wish or a match, unless the wish is to rest.
-pub spec fn Day.wants_court(self, name: Str) -> Bool {
-  if @wishes.get(name) is some(wish) { return not wish.is_resting }
-  any game in @schedule.conditions.matches { game.first == name or game.second == name }
+pub spec fn wants_court(name: Str, wishes: Map<Name, Wish>, matches: [Match]) -> Bool {
+  if wishes.get(name) is some(wish) { return not wish.is_resting }
+  any game in matches { game.first == name or game.second == name }
+}
+
+spec fn is_wanted(session: Session, wishes: Wishes, matches: [Match]) -> Bool {
+  wants_court(session.first, wishes, matches)
+    and wants_court(session.second else session.first, wishes, matches)
 }
 
 // A pin lapses when one of its players no longer wants a court.
 spec fn Day.is_live_pin(self, session: Session) -> Bool {
-  session.is_pinned
-    and @wants_court(session.first)
-    and @wants_court(session.second else session.first)
+  session.is_pinned and is_wanted(session, @wishes, @schedule.conditions.matches)
 }
 
 // The evening's sheet is a draft, so any change redoes it. Once the day has begun, people have
@@ -217,19 +222,7 @@ fn Day.settle(edit self) {
     if @is_live_pin(pin) { @schedule.sessions.has(pin) }
   }
 
-  for name in @schedule.sessions.flat_map(session => session.players()) {
-    invariant identical(@wishes, old @wishes)
-      and identical(@schedule.conditions, old @schedule.conditions)
-    invariant every pin in old @schedule.sessions {
-      if (old self).is_live_pin(pin) { @schedule.sessions.has(pin) }
-    }
-
-    if @request_of(name) is not none { continue }
-    @vacate(name) catch _ {
-      panic("a player whose session has begun still has a request")
-    }
-  }
-
+  vacate_unwanted(edit @schedule, @wishes)
   if @schedule.is_evening_before() {
     @morning_draw = @schedule.conditions.draw
     @replan()
@@ -238,62 +231,83 @@ fn Day.settle(edit self) {
   }
 }
 
-// Takes one player out of their session. Their partner keeps the court.
-pub fn Day.vacate(edit self, name: Str) {
-  claim keeps_the_past(old @schedule, @schedule)
-  claim every other in old @schedule.sessions { other.has(name) or @schedule.sessions.has(other) }
+fn vacate_unwanted(edit schedule: Schedule, wishes: Wishes) {
+  claim identical(schedule.conditions, old schedule.conditions)
+  claim keeps_the_past(old schedule, schedule)
+  claim every session in old schedule.sessions {
+    if is_wanted(session, wishes, schedule.conditions.matches) { schedule.sessions.has(session) }
+  }
 
-  session = @schedule.session_of(name) else return
-  @schedule.cancel(name)
-  partner = session.partner_of(name) else return
-  @schedule.book(Session { ..session, first: partner, second: none, is_pinned: false })
+  for name in schedule.sessions.flat_map(session => session.players()) {
+    invariant identical(schedule.conditions, old schedule.conditions)
+    invariant every session in old schedule.sessions {
+      if is_wanted(session, wishes, schedule.conditions.matches) { schedule.sessions.has(session) }
+    }
+
+    if has_request(name, wishes, schedule) { continue }
+    schedule.vacate(name) catch _ {
+      panic("a player whose session has begun still has a request")
+    }
+  }
 }
 
 pub fn Day.enter(edit self, entries: [Entry]) {
-  // Nothing is dropped: each player is left with their latest wish, and each match is listed.
-  claim if succeeds {
-    every name: Name {
-      @wishes.get(name) == (latest_wish(entries, name) else (old @wishes).get(name))
-    }
-  }
-
-  claim if succeeds {
-    every entry in entries {
-      if entry is :listing(game) { @schedule.lists(game) }
-    }
-  }
-
-  claim every game in old @schedule.conditions.matches { @schedule.lists(game) }
-
+  claim if succeeds { has_wishes(entries, old @wishes, @wishes) }
+  claim if succeeds { has_matches(entries, old @schedule, @schedule) }
   claim keeps_the_past(old @schedule, @schedule)
   claim every pin in old @schedule.sessions {
     if @is_live_pin(pin) and is_clear_of_listings(pin, entries) { @schedule.sessions.has(pin) }
   }
 
+  note_entries(entries, edit @wishes, edit @schedule)
+  @settle()
+}
+
+// Nothing that's entered is dropped. Each player is left with their latest wish.
+spec fn has_wishes(entries: [Entry], before: Wishes, after: Wishes) -> Bool {
+  every name: Name {
+    after.get(name) == (latest_wish(entries, name) else before.get(name))
+  }
+}
+
+// Each match that's entered is listed, and so are those that were before.
+spec fn has_matches(entries: [Entry], before: Schedule, after: Schedule) -> Bool {
+  has_earlier = every game in before.conditions.matches { after.lists(game) }
+  has_earlier and every entry in entries {
+    if entry is :listing(game) { after.lists(game) }
+  }
+}
+
+fn note_entries(entries: [Entry], edit wishes: Wishes, edit schedule: Schedule) {
+  claim if succeeds { has_wishes(entries, old wishes, wishes) }
+  claim if succeeds { has_matches(entries, old schedule, schedule) }
+  claim keeps_the_past(old schedule, schedule)
+  claim every pin in old schedule.sessions {
+    if pin.is_pinned and is_clear_of_listings(pin, entries) { schedule.sessions.has(pin) }
+  }
+
   for index, entry in entries {
     invariant every name: Name {
-      @wishes.get(name) == (latest_wish(entries[..index], name) else (old @wishes).get(name))
+      wishes.get(name) == (latest_wish(entries[..index], name) else (old wishes).get(name))
     }
 
-    invariant every game in old @schedule.conditions.matches { @schedule.lists(game) }
+    invariant every game in old schedule.conditions.matches { schedule.lists(game) }
     invariant every i in 0..index {
       if entries[i] is :listing(game) {
-        @schedule.lists(game) or any j in index..entries.size { corrects(entries[j], game) }
+        schedule.lists(game) or any j in index..entries.size { corrects(entries[j], game) }
       }
     }
 
-    invariant every pin in old @schedule.sessions {
-      if pin.is_pinned and is_clear_of_listings(pin, entries) { @schedule.sessions.has(pin) }
+    invariant every pin in old schedule.sessions {
+      if pin.is_pinned and is_clear_of_listings(pin, entries) { schedule.sessions.has(pin) }
     }
 
     match entry {
       :listing(game) if entries[index + 1..].any(later => corrects(later, game)) => {}
-      :listing(game) => @schedule.list_match(game)
-      :wish(name, wish) => @set_wish(name, wish)
+      :listing(game) => schedule.list_match(game)
+      :wish(name, wish) => set_wish(name, wish, edit wishes, edit schedule)
     }
   }
-
-  @settle()
 }
 
 // Only a match's last line counts, so that a time which is corrected further down breaks no pin.
@@ -313,11 +327,11 @@ spec fn is_clear_of_listings(session: Session, entries: [Entry]) -> Bool {
 }
 
 // A player whose wish changes goes back into the queue, unless they're pinned.
-fn Day.set_wish(edit self, name: Str, wish: Wish) {
-  if @wishes.get(name) == wish { return }
-  if @has_hit(name) { fail Objection.already_begun }
-  @wishes[name] = wish
-  if @schedule.session_of(name)?.is_pinned == false { @vacate(name) }
+fn set_wish(name: Str, wish: Wish, edit wishes: Wishes, edit schedule: Schedule) {
+  if wishes.get(name) == wish { return }
+  if schedule.has_hit(name) { fail Objection.already_begun }
+  wishes[name] = wish
+  if schedule.session_of(name)?.is_pinned == false { schedule.vacate(name) }
 }
 
 pub fn Day.withdraw_wish(edit self, name: Str) {
@@ -373,14 +387,17 @@ pub fn Day.take_back_result(edit self, loser: Str) {
 
   var draw = @schedule.conditions.draw
   draw.take_back(loser)
-  for game in copy @schedule.conditions.matches {
-    is_in_draw =
-      draw.is_due(game.first, game.second) or draw.winner_of(game.first, game.second) is not none
-    if not is_in_draw { @schedule.unlist_match(game.first, game.second) }
-  }
-
+  unlist_undrawn(edit @schedule, draw)
   @schedule.set_draw(draw)
   @settle()
+}
+
+fn unlist_undrawn(edit schedule: Schedule, draw: Draw) {
+  for game in copy schedule.conditions.matches {
+    is_in_draw =
+      draw.is_due(game.first, game.second) or draw.winner_of(game.first, game.second) is not none
+    if not is_in_draw { schedule.unlist_match(game.first, game.second) }
+  }
 }
 
 pub fn Day.set_courts(edit self, take courts: List<Court>) {
@@ -409,40 +426,59 @@ pub fn Day.set_pinned(edit self, name: Str, is_pinned: Bool) {
 pub fn Day.close_courts(edit self, courts: [Text], until: Int) {
   require until > @schedule.now
 
-  // Finished sessions are left as they were. So are pins on other courts or after the rain, and
-  // sessions that are under way on other courts.
-  claim every session in old @schedule.sessions {
-    is_unaffected = not courts.has(session.slot.court) or session.slot.span.from >= until
-    is_fixed = session.is_pinned or session.slot.span.from < old @schedule.now
-    if session.slot.span.until <= old @schedule.now or (is_fixed and is_unaffected) {
-      @schedule.sessions.has(session)
-    }
-  }
+  claim keeps_dry_sessions(old @schedule, @schedule, courts, until)
+  claim notes_washouts(old @schedule, @schedule, courts, until)
 
-  // Everyone in a session that the rain cuts into is noted as having lost it.
-  claim every session in old @schedule.sessions {
-    span = session.slot.span
-    if courts.has(session.slot.court) and span.from < until and span.until > old @schedule.now {
-      every name: Name {
-        if session.has(name) { @schedule.washouts.has(name) }
-      }
+  close_each(edit @schedule, courts, until)
+  @fill_gaps()
+}
+
+spec fn is_rained_on(session: Session, courts: [Text], from: Int, until: Int) -> Bool {
+  courts.has(session.slot.court)
+    and session.slot.span.from < until
+    and session.slot.span.until > from
+}
+
+// Pins and sessions that have begun are as they were, unless the rain cuts into them. It starts
+// now, so it can't cut into one that's finished.
+spec fn keeps_dry_sessions(before: Schedule, after: Schedule, courts: [Text], until: Int) -> Bool {
+  every session in before.sessions {
+    is_fixed = session.is_pinned or session.slot.span.from < before.now
+    is_finished = session.slot.span.until <= before.now
+    if is_finished or (is_fixed and not is_rained_on(session, courts, before.now, until)) {
+      after.sessions.has(session)
     }
   }
+}
+
+// Everyone in a session that the rain cuts into is noted as having lost it, and nobody else is.
+spec fn notes_washouts(before: Schedule, after: Schedule, courts: [Text], until: Int) -> Bool {
+  every name: Name {
+    has_lost = any session in before.sessions {
+      session.has(name) and is_rained_on(session, courts, before.now, until)
+    }
+
+    after.washouts.has(name) == (before.washouts.has(name) or has_lost)
+  }
+}
+
+fn close_each(edit schedule: Schedule, courts: [Text], until: Int) {
+  require until > schedule.now
+
+  claim schedule.now == old schedule.now
+  claim keeps_dry_sessions(old schedule, schedule, courts, until)
+  claim notes_washouts(old schedule, schedule, courts, until)
 
   for done, court in courts {
-    invariant every session in old @schedule.sessions {
-      span = session.slot.span
-      is_lost =
-        courts[..done].has(session.slot.court) and span.from < until and span.until > @schedule.now
-      (not is_lost and @schedule.sessions.has(session)) or every name: Name {
-        if session.has(name) { @schedule.washouts.has(name) }
-      }
+    invariant notes_washouts(old schedule, schedule, courts[..done], until)
+    invariant every session: Session {
+      schedule.sessions.has(session)
+        == ((old schedule).sessions.has(session)
+          and not is_rained_on(session, courts[..done], schedule.now, until))
     }
 
-    @schedule.close_court(court, until)
+    schedule.close_court(court, until)
   }
-
-  @fill_gaps()
 }
 
 pub fn Day.reopen_court(edit self, court: Str) {

@@ -108,7 +108,7 @@ fn swap_sessions(edit day: Day, a: Str, b: Str) {
 fn move_player(edit day: Day, name: Str, court: Str, from: Int) {
   claim moves_only(:move_player(name, court, from), old day.schedule, day.schedule)
 
-  day.vacate(name)
+  day.schedule.vacate(name)
   slot = longest_slot(day, [name], court, from)
   day.schedule.book(Session { slot, first: name })
   day.fill_gaps()
@@ -140,7 +140,7 @@ fn join(edit day: Day, name: Str, host: Str) {
     return
   }
 
-  day.vacate(name)
+  day.schedule.vacate(name)
   session = lift(edit day, host) else panic("the host is placed")
   pin(edit day, Session { ..session, second: name })
 }

@@ -120,6 +120,10 @@ pub fn Schedule.is_fixed(self, session: Session) -> Bool {
 
 pub fn Schedule.is_placed(self, name: Str) -> Bool { @sessions.any(session => session.has(name)) }
 
+pub fn Schedule.has_hit(self, name: Str) -> Bool {
+  @sessions.any(session => session.has(name) and @has_begun(session))
+}
+
 pub fn Schedule.session_of(self, name: Str) -> Session? {
   @sessions.first_where(session => session.has(name))
 }
@@ -143,8 +147,18 @@ pub fn Schedule.book(edit self, session: Session) {
 
 // Takes a player's session off the sheet, unless it has begun.
 pub fn Schedule.cancel(edit self, name: Str) {
-  if @sessions.any(it => it.has(name) and @has_begun(it)) { fail Objection.already_begun }
+  if @has_hit(name) { fail Objection.already_begun }
   @sessions.retain(session => not session.has(name))
+}
+
+// Takes one player out of their session. Their partner keeps the court.
+pub fn Schedule.vacate(edit self, name: Str) {
+  claim every other in old @sessions { other.has(name) or @sessions.has(other) }
+
+  session = @session_of(name) else return
+  @cancel(name)
+  partner = session.partner_of(name) else return
+  @book(Session { ..session, first: partner, second: none, is_pinned: false })
 }
 
 // Puts a new plan in place of everything that isn't fixed. A proposal that breaks a rule is left

@@ -1,5 +1,5 @@
 // Who is left without a court, and why.
-import ./day { Day }
+import ./day { Day, wants_court }
 import ./players { Name }
 import ./schedule { Schedule }
 import ./sessions { Slot }
@@ -27,7 +27,7 @@ pub fn unplaced(day: Day) -> List<Unplaced> {
 
   // Whatever the queue says, nobody with a wish or a match is left off both.
   claim every player in day.players {
-    if day.wants_court(player.name) {
+    if wants_court(player.name, day.wishes, day.schedule.conditions.matches) {
       day.schedule.sessions.any(it => it.first == player.name or it.second == player.name)
         != result.any(it => it.name == player.name)
     }
