@@ -9,6 +9,8 @@ import ./requests { Request, Wish, in_queue_order }
 import ./schedule { Schedule, is_clear_of, is_in_hours, keeps_the_past, pairs_opponents }
 import ./sessions { Court, Match, Session }
 
+part seeding
+
 pub data Day is Json {
   // Monday is 0.
   key number: Size,
@@ -21,7 +23,7 @@ pub data Day is Json {
   wishes: Map<Name, Wish> = Map(),
 }
 
-type Wishes = Map<Name, Wish>
+pub type Wishes = Map<Name, Wish>
 
 // Something that the desk types or pastes.
 pub type Entry = listing(Match) | wish(Name, Wish)
@@ -35,6 +37,19 @@ pub fn Day.next(self) -> Day {
   claim every player in @players {
     result.opening_credit.get(player.name) == @statement_of(player.name).closing()
   }
+
+  claim every player in @players {
+    result.opening_credit.get(player.name) is some(credit) and credit == @balance_due(player.name)
+  }
+
+  claim every name, _ in result.opening_credit { @players.any(player => player.name == name) }
+  claim identical(result, Day {
+    ..Day.first(@players, @schedule.conditions.courts, @schedule.conditions.draw),
+    number: result.number,
+    opening_credit: result.opening_credit,
+  })
+
+  claim result.number == @number + 1
 
   var next = Day.first(@players, @schedule.conditions.courts, @schedule.conditions.draw)
   next.number = @number + 1
@@ -71,7 +86,7 @@ pub fn Day.request_of(self, name: Str) -> Request? {
   }
 }
 
-fn has_request(name: Str, wishes: Wishes, schedule: Schedule) -> Bool {
+pub fn has_request(name: Str, wishes: Wishes, schedule: Schedule) -> Bool {
   if wishes.get(name) is some(wish) { return not wish.is_resting }
   schedule.conditions.match_of(name) is not none or schedule.has_hit(name)
 }
@@ -129,16 +144,16 @@ fn Day.requests_of(self, names: [Name]) -> List<Request> {
 }
 
 pub fn Day.statement_of(self, name: Str) -> Statement {
-  claim result.closing() == balance_due(
-    @opening_credit.get(name) else 0,
-    @request_of(name),
-    @outing_of(name),
-    @schedule.washouts.has(name),
-  )
+  claim result.closing() == @balance_due(name)
   claim result.hardships.count(it => it == :rained_off)
     == if @schedule.washouts.has(name) { 1 } else { 0 }
 
   statement(@credit_of(name), @request_of(name), @outing_of(name), @schedule.washouts.has(name))
+}
+
+spec fn Day.balance_due(self, name: Str) -> Int {
+  opening = @opening_credit.get(name) else 0
+  balance_due(opening, @request_of(name), @outing_of(name), @schedule.washouts.has(name))
 }
 
 fn Day.outing_of(self, name: Str) -> Outing? {
@@ -197,7 +212,7 @@ spec fn keeps_fixed(before: Schedule, after: Schedule) -> Bool {
 }
 
 // A player wants a court if they have a wish or a match, unless the wish is to rest.
-pub spec fn wants_court(name: Str, wishes: Map<Name, Wish>, matches: [Match]) -> Bool {
+pub spec fn wants_court(name: Str, wishes: Wishes, matches: [Match]) -> Bool {
   if wishes.get(name) is some(wish) { return not wish.is_resting }
   any game in matches { game.first == name or game.second == name }
 }
@@ -385,19 +400,25 @@ pub fn Day.take_back_result(edit self, loser: Str) {
     }
   }
 
-  var draw = @schedule.conditions.draw
-  draw.take_back(loser)
-  unlist_undrawn(edit @schedule, draw)
-  @schedule.set_draw(draw)
+  take_back(edit @schedule, loser)
   @settle()
 }
 
-fn unlist_undrawn(edit schedule: Schedule, draw: Draw) {
+fn take_back(edit schedule: Schedule, loser: Str) {
+  claim keeps_the_past(old schedule, schedule)
+  claim every session in old schedule.sessions {
+    if not pairs_opponents(session, schedule.conditions.draw) { schedule.sessions.has(session) }
+  }
+
+  var draw = schedule.conditions.draw
+  draw.take_back(loser)
   for game in copy schedule.conditions.matches {
     is_in_draw =
       draw.is_due(game.first, game.second) or draw.winner_of(game.first, game.second) is not none
     if not is_in_draw { schedule.unlist_match(game.first, game.second) }
   }
+
+  schedule.set_draw(draw)
 }
 
 pub fn Day.set_courts(edit self, take courts: List<Court>) {
@@ -486,29 +507,4 @@ pub fn Day.reopen_court(edit self, court: Str) {
 
   @schedule.reopen_court(court)
   @fill_gaps()
-}
-
-// Two days that differ only in their seeds have the same queue, which is all that the planner is
-// told about the players.
-pub proof fn seeding_never_affects_the_queue(day: Day, reseeded: Day) {
-  require identical(reseeded, Day { ..day, players: reseeded.players })
-  require reseeded.players.size == day.players.size
-  require every i in 0..day.players.size {
-    identical(reseeded.players[i], Player { ..day.players[i], seed: reseeded.players[i].seed })
-  }
-
-  claim reseeded.queue() == day.queue()
-
-  prove every name: Name {
-    is_left_handed(reseeded.players, name) == is_left_handed(day.players, name)
-  }
-
-  same_requests(day, reseeded, day.names())
-}
-
-proof fn same_requests(a: Day, b: Day, names: [Name]) {
-  require every name: Name { identical(a.request_of(name), b.request_of(name)) }
-  claim identical(a.requests_of(names), b.requests_of(names))
-
-  if names.size > 0 { same_requests(a, b, names[..names.size - 1]) }
 }

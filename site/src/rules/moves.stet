@@ -2,8 +2,9 @@
 // can see what it would do before she keeps it.
 import ./clock { Span, half_hour }
 import ./conditions { Objection }
-import ./day { Day }
+import ./day { Day, Wishes, has_request }
 import ./players { Name }
+import ./requests { session_length }
 import ./schedule { Schedule, keeps_the_past }
 import ./sessions { Session, Slot }
 
@@ -56,16 +57,28 @@ pub fn objection_to(take day: Day, move: Move) -> Objection? {
 fn make(edit day: Day, move: Move) {
   claim moves_only(move, old day.schedule, day.schedule)
 
+  rearrange(edit day.schedule, day.wishes, move)
+
+  // A player's new session is pinned only after someone who's waiting has had the chance to join.
+  if move is :move_player(name, _, _) {
+    day.fill_gaps()
+    day.set_pinned(name, true)
+  }
+}
+
+fn rearrange(edit schedule: Schedule, wishes: Wishes, move: Move) {
+  claim moves_only(move, old schedule, schedule)
+
   for name in players_named(move) {
-    if day.request_of(name) is none { fail Objection.not_asking(name) }
+    if not has_request(name, wishes, schedule) { fail Objection.not_asking(name) }
   }
 
   match move {
-    :move_session(name, court, from) => move_session(edit day, name, court, from)
-    :swap_sessions(a, b) => swap_sessions(edit day, a, b)
-    :move_player(name, court, from) => move_player(edit day, name, court, from)
-    :swap_players(a, b) => swap_players(edit day, a, b)
-    :join(name, host) => join(edit day, name, host)
+    :move_session(name, court, from) => move_session(edit schedule, name, court, from)
+    :swap_sessions(a, b) => swap_sessions(edit schedule, a, b)
+    :move_player(name, court, from) => move_player(edit schedule, name, court, from)
+    :swap_players(a, b) => swap_players(edit schedule, a, b)
+    :join(name, host) => join(edit schedule, name, host)
   }
 }
 
@@ -76,53 +89,51 @@ fn players_named(move: Move) -> List<Name> {
   }
 }
 
-fn lift(edit day: Day, name: Str) -> Session? {
-  session = copy day.schedule.session_of(name)
-  day.schedule.cancel(name)
+fn lift(edit schedule: Schedule, name: Str) -> Session? {
+  session = copy schedule.session_of(name)
+  schedule.cancel(name)
   session
 }
 
-fn pin(edit day: Day, session: Session) {
-  day.schedule.book(Session { ..session, origin: :by_hand, is_pinned: true })
+fn pin(edit schedule: Schedule, session: Session) {
+  schedule.book(Session { ..session, origin: :by_hand, is_pinned: true })
 }
 
-fn move_session(edit day: Day, name: Str, court: Str, from: Int) {
-  claim moves_only(:move_session(name, court, from), old day.schedule, day.schedule)
+fn move_session(edit schedule: Schedule, name: Str, court: Str, from: Int) {
+  claim moves_only(:move_session(name, court, from), old schedule, schedule)
 
-  session = lift(edit day, name) else return
-  slot = longest_slot(day, session.players(), court, from)
-  pin(edit day, Session { ..session, slot })
+  session = lift(edit schedule, name) else return
+  slot = longest_slot(schedule, session.players(), court, from)
+  pin(edit schedule, Session { ..session, slot })
 }
 
-fn swap_sessions(edit day: Day, a: Str, b: Str) {
-  claim moves_only(:swap_sessions(a, b), old day.schedule, day.schedule)
+fn swap_sessions(edit schedule: Schedule, a: Str, b: Str) {
+  claim moves_only(:swap_sessions(a, b), old schedule, schedule)
 
-  if day.schedule.session_of(a) == day.schedule.session_of(b) { return }
-  if not (day.schedule.is_placed(a) and day.schedule.is_placed(b)) { return }
-  (some(first), some(second)) = (lift(edit day, a), lift(edit day, b)) else panic("both are placed")
-  pin(edit day, Session { ..first, slot: second.slot })
-  pin(edit day, Session { ..second, slot: first.slot })
+  if schedule.session_of(a) == schedule.session_of(b) { return }
+  if not (schedule.is_placed(a) and schedule.is_placed(b)) { return }
+  (some(first), some(second)) =
+    (lift(edit schedule, a), lift(edit schedule, b)) else panic("both are placed")
+  pin(edit schedule, Session { ..first, slot: second.slot })
+  pin(edit schedule, Session { ..second, slot: first.slot })
 }
 
-// The session is pinned only after someone who's waiting has had the chance to join it.
-fn move_player(edit day: Day, name: Str, court: Str, from: Int) {
-  claim moves_only(:move_player(name, court, from), old day.schedule, day.schedule)
+fn move_player(edit schedule: Schedule, name: Str, court: Str, from: Int) {
+  claim moves_only(:move_player(name, court, from), old schedule, schedule)
 
-  day.schedule.vacate(name)
-  slot = longest_slot(day, [name], court, from)
-  day.schedule.book(Session { slot, first: name })
-  day.fill_gaps()
-  day.set_pinned(name, true)
+  schedule.vacate(name)
+  slot = longest_slot(schedule, [name], court, from)
+  schedule.book(Session { slot, first: name })
 }
 
 // Either player may be without a court, and then the other gives theirs up.
-fn swap_players(edit day: Day, a: Str, b: Str) {
-  claim moves_only(:swap_players(a, b), old day.schedule, day.schedule)
+fn swap_players(edit schedule: Schedule, a: Str, b: Str) {
+  claim moves_only(:swap_players(a, b), old schedule, schedule)
 
-  if day.schedule.session_of(a) == day.schedule.session_of(b) { return }
-  (of_a, of_b) = (lift(edit day, a), lift(edit day, b))
-  if of_a is some(session) { pin(edit day, with_stand_in(session, a, b)) }
-  if of_b is some(session) { pin(edit day, with_stand_in(session, b, a)) }
+  if schedule.session_of(a) == schedule.session_of(b) { return }
+  (of_a, of_b) = (lift(edit schedule, a), lift(edit schedule, b))
+  if of_a is some(session) { pin(edit schedule, with_stand_in(session, a, b)) }
+  if of_b is some(session) { pin(edit schedule, with_stand_in(session, b, a)) }
 }
 
 fn with_stand_in(session: Session, leaving: Str, coming: Str) -> Session {
@@ -133,25 +144,23 @@ fn with_stand_in(session: Session, leaving: Str, coming: Str) -> Session {
   }
 }
 
-fn join(edit day: Day, name: Str, host: Str) {
-  claim moves_only(:join(name, host), old day.schedule, day.schedule)
+fn join(edit schedule: Schedule, name: Str, host: Str) {
+  claim moves_only(:join(name, host), old schedule, schedule)
 
-  if name == host or not day.schedule.sessions.any(it => it.first == host and it.second is none) {
+  if name == host or not schedule.sessions.any(it => it.first == host and it.second is none) {
     return
   }
 
-  day.schedule.vacate(name)
-  session = lift(edit day, host) else panic("the host is placed")
-  pin(edit day, Session { ..session, second: name })
+  schedule.vacate(name)
+  session = lift(edit schedule, host) else panic("the host is placed")
+  pin(edit schedule, Session { ..session, second: name })
 }
 
 // As long as the players want, if that fits, and otherwise half an hour.
-fn longest_slot(day: Day, players: [Name], court: Str, from: Int) -> Slot {
-  wanted = players.filter_map(name => day.request_of(name)?.length()).max() else half_hour
+fn longest_slot(schedule: Schedule, players: [Name], court: Str, from: Int) -> Slot {
+  wanted = session_length(players.all(name => schedule.conditions.match_of(name) is not none))
   slot = Slot { court, span: Span { from, until: from + wanted } }
-  if players.all(name => day.schedule.objection(Session { slot, first: name }) is none) {
-    return slot
-  }
+  if players.all(name => schedule.objection(Session { slot, first: name }) is none) { return slot }
 
   Slot { court, span: Span { from, until: from + half_hour } }
 }

@@ -24,8 +24,10 @@ pub data Request {
 
 pub fn Request.is_warm_up(self) -> Bool { @match_start is not none }
 
-pub fn Request.length(self) -> Int {
-  if @is_warm_up() { half_hour } else { hour }
+pub fn Request.length(self) -> Int { session_length(@is_warm_up()) }
+
+pub fn session_length(is_warm_up: Bool) -> Int {
+  if is_warm_up { half_hour } else { hour }
 }
 
 pub fn Request.needs_left_hander(self) -> Bool { @faces_left_hander or @wish.wants_left_hander }
