@@ -370,9 +370,12 @@ pub fn Day.unlist_match(edit self, a: Str, b: Str) {
   @settle()
 }
 
-// A result shows that its match has started, so the clock catches up. Otherwise a desk that hadn't
-// touched the clock would see the morning's sessions replanned after they were played.
 pub fn Day.record_result(edit self, winner: Str, loser: Str) {
+  // The result reaches the draw that the sheet is checked against.
+  claim if succeeds {
+    @schedule.conditions.draw == with_result(old @schedule.conditions.draw, winner, loser)
+  }
+
   claim keeps_the_past(old @schedule, @schedule)
   claim every pin in old @schedule.sessions {
     if @is_live_pin(pin) and not pairs_opponents(pin, @schedule.conditions.draw) {
@@ -380,15 +383,33 @@ pub fn Day.record_result(edit self, winner: Str, loser: Str) {
     }
   }
 
-  var draw = @schedule.conditions.draw
-  if not draw.is_due(winner, loser) { return }
-  if @schedule.conditions.match_between(winner, loser) is some(game) {
-    @schedule.advance(game.start)
+  if not @schedule.conditions.draw.is_due(winner, loser) { return }
+  note_result(edit @schedule, winner, loser)
+  @settle()
+}
+
+// A result shows that its match has started, so the clock catches up. Otherwise a desk that hadn't
+// touched the clock would see the morning's sessions replanned after they were played.
+fn note_result(edit schedule: Schedule, winner: Str, loser: Str) {
+  claim if succeeds {
+    schedule.conditions.draw == with_result(old schedule.conditions.draw, winner, loser)
   }
 
+  claim parts_only_opponents(old schedule, schedule)
+
+  if schedule.conditions.match_between(winner, loser) is some(game) { schedule.advance(game.start) }
+  schedule.set_draw(with_result(schedule.conditions.draw, winner, loser))
+}
+
+spec fn parts_only_opponents(before: Schedule, after: Schedule) -> Bool {
+  keeps_the_past(before, after) and every session in before.sessions {
+    if not pairs_opponents(session, after.conditions.draw) { after.sessions.has(session) }
+  }
+}
+
+fn with_result(take draw: Draw, winner: Str, loser: Str) -> Draw {
   draw.record(winner, loser)
-  @schedule.set_draw(draw)
-  @settle()
+  draw
 }
 
 // This also unlists a match that the result had led to.
@@ -405,10 +426,7 @@ pub fn Day.take_back_result(edit self, loser: Str) {
 }
 
 fn take_back(edit schedule: Schedule, loser: Str) {
-  claim keeps_the_past(old schedule, schedule)
-  claim every session in old schedule.sessions {
-    if not pairs_opponents(session, schedule.conditions.draw) { schedule.sessions.has(session) }
-  }
+  claim parts_only_opponents(old schedule, schedule)
 
   var draw = schedule.conditions.draw
   draw.take_back(loser)

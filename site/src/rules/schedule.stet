@@ -187,7 +187,14 @@ pub spec fn Schedule.lists(self, game: Match) -> Bool {
 // Lists a match, or moves it if it's listed already. One can't be listed in the past, or while one
 // of its players or its court is busy with a session that has begun.
 pub fn Schedule.list_match(edit self, game: Match) {
-  claim if succeeds { @conditions.matches.has(game) }
+  spec is_held_up = any session in old @sessions {
+    is_involved =
+      session.has(game.first) or session.has(game.second) or session.slot.court == game.court
+    is_involved and session.slot.span.from < old @now and session.slot.span.until > game.start
+  }
+
+  claim succeeds == (game.start >= old @now and not is_held_up)
+  claim if succeeds { @conditions.matches.has(game) } else { identical(self, old self) }
   claim every other in old @conditions.matches { @lists(other) }
   claim every session in old @sessions {
     if is_clear_of(session, game) { @sessions.has(session) }
@@ -216,6 +223,10 @@ pub fn Schedule.unlist_match(edit self, a: Str, b: Str) {
 // A result can turn partners into opponents, and then their session goes, even if it was pinned.
 // If they're on court already, the result has to wait until they finish.
 pub fn Schedule.set_draw(edit self, take draw: Draw) {
+  claim fails == any session in old @sessions {
+    session.slot.span.from < old @now < session.slot.span.until and pairs_opponents(session, draw)
+  }
+
   claim @conditions.draw == if succeeds { draw } else { old @conditions.draw }
   claim every session in old @sessions {
     if not pairs_opponents(session, @conditions.draw) { @sessions.has(session) }

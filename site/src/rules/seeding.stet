@@ -90,6 +90,13 @@ pub fn Twins.unlist_match(edit self, first: Str, second: Str) {
 
 pub fn Twins.record_result(edit self, winner: Str, loser: Str) {
   proof queues_ignore_seeds()
+  proof {
+    unfold Day.record_result
+    unfold Day.settle
+    unfold Day.replan
+    unfold Day.fill_gaps
+  }
+
   @a.record_result(winner, loser) catch why { @a_refusal = why }
   @b.record_result(winner, loser) catch why { @b_refusal = why }
 }
