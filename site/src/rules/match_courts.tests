@@ -2,7 +2,7 @@
 // read only the finished sheet, as a coach would.
 import ./clock { Span }
 import ./day { Day, Entry }
-import ./fixtures { court, day_on, describe, game, names }
+import ./fixtures { at, court, day_on, describe, game, hit, names, pinned, span }
 import ./requests { Request, Wish }
 import ./sessions { Match, Session }
 import ./vacancies { free_slots }
@@ -202,4 +202,32 @@ test "a player passes it up for a partner whom they asked for, or who faces a le
 test "a warm-up with nowhere else to go takes the match court, whatever the credit" {
   entries = [plays("Cat", "Dee", "10"), :wish("Dee", Wish { is_resting: true })]
   expect center_after(entries, practice_hours: "10-12") == ["Cat & Ivy: Center, 09:00–09:30"]
+}
+
+test "nobody is taken from a partner for a match court outside their hours" {
+  var day = day_on([court("Center", :match_court, "9-10"), court("Near", :nearby, "10-11")])
+  day.enter([
+    :wish("Ivy", Wish { wants_match_court: true }),
+    :wish("Joy", Wish { wants_match_court: true, hours: span("10-12") }),
+    :wish("Gil", Wish { partner: "Joy" }),
+  ])
+
+  expect describe(on_center(day)) == ["Ivy: Center, 09:00–10:00"]
+  expect day.schedule.session_of("Joy")?.partner_of("Joy") == "Gil"
+}
+
+test "a pinned pair that's rained off isn't parted for a match court" {
+  var day = day_on([
+    court("Center", :match_court, "9-10"), court("Near", :nearby, "8-9"),
+    court("Far", :distant, "8-9"),
+  ])
+  day.schedule.book(pinned(hit("Cat", "Ivy", "Near", "8-9")))
+  day.enter([
+    plays("Cat", "Dee", "9:30"),
+    :wish("Dee", Wish { is_resting: true }),
+    :wish("Ivy", Wish { wants_match_court: true }),
+  ])
+
+  day.close_courts(["Near"], at("12"))
+  expect describe(day.schedule.sessions) == ["Cat & Ivy: Far, 08:00–09:00"]
 }
