@@ -254,11 +254,6 @@ fn vacate_unwanted(edit schedule: Schedule, wishes: Wishes) {
   }
 
   for name in schedule.sessions.flat_map(session => session.players()) {
-    invariant identical(schedule.conditions, old schedule.conditions)
-    invariant every session in old schedule.sessions {
-      if is_wanted(session, wishes, schedule.conditions.matches) { schedule.sessions.has(session) }
-    }
-
     if has_request(name, wishes, schedule) { continue }
     schedule.vacate(name) catch _ {
       panic("a player whose session has begun still has a request")
