@@ -7,7 +7,7 @@ import ./pairing { Pairing, were_pinned }
 import ./requests { Request }
 import ./schedule { Schedule }
 import ./sessions { Round, Session, Slot }
-import ./vacancies { Vacancy, free_slots, vacancies }
+import ./vacancies { Vacancy, earliest_free_slot, vacancies }
 
 type Planner {
   // This gives the conditions and the clock. The plan so far is in `sessions`.
@@ -44,18 +44,19 @@ fn has_turn(request: Request, round: Round) -> Bool {
 fn Planner.is_waiting(self, name: Str) -> Bool { not @sessions.any(session => session.has(name)) }
 
 fn Planner.take_turn(edit self, picker: Request, round: Round) {
-  if round == :match_courts and @vacancies_for(picker, round).is_empty() { return }
-  if @book_pair(picker, round) { return }
+  open = @vacancies_for(picker, round)
+  if round == :match_courts and open.is_empty() { return }
+  if @book_pair(picker, open, round) { return }
 
   // A player who is tied to their partner passes up a match court, and has another turn to come.
   if not @pairing.is_free(picker.name) {
     if round == :match_courts and @is_tied(picker, @first_to_end()) { return }
     @pairing.release(picker.name)
-    if @book_pair(picker, round) { return }
+    if @book_pair(picker, open, round) { return }
   }
 
   if round != :match_courts and @join_lone_player(picker) { return }
-  if @book_alone(picker, round) { return }
+  if @book_alone(picker, open, round) { return }
   if round == :warm_ups and @make_room_for(picker) { @take_turn(picker, round) }
 }
 
@@ -91,7 +92,7 @@ fn Planner.stays_for(self, player: Request, partner: Request) -> Bool {
 }
 
 fn Planner.first_to_end(self) -> Slot? {
-  free_slots(@schedule.conditions, @schedule.now, @sessions).min_by(slot => slot.span.until)
+  earliest_free_slot(@schedule.conditions, @schedule.now, @sessions)
 }
 
 fn Planner.partners_for(self, picker: Request, round: Round) -> List<Request> {
@@ -99,13 +100,13 @@ fn Planner.partners_for(self, picker: Request, round: Round) -> List<Request> {
     return @queue.filter(it => it.name == promised)
   }
 
-  waiting = @queue.filter(it => @is_waiting(it.name) and @pairing.may_pair(picker.name, it.name))
-  if round != :match_courts { return waiting.filter(it => @pairing.is_free(it.name)) }
-  first_to_end = @first_to_end()
-  waiting.filter(
-    it => @pairing.is_free(it.name)
-      or (it.wish.wants_match_court and not @is_tied(it, first_to_end))
-  )
+  first_to_end = if round == :match_courts { @first_to_end() } else { none }
+  @queue.filter(it => {
+    may_leave = round == :match_courts and it.wish.wants_match_court
+    @is_waiting(it.name)
+      and (@pairing.is_free(it.name) or (may_leave and not @is_tied(it, first_to_end)))
+      and @pairing.may_pair(picker.name, it.name)
+  })
 }
 
 // How good a choice is. The fields are compared in order, and less is better.
@@ -128,8 +129,7 @@ Score is Ordered
 
 type Choice { score: Score, session: Session }
 
-fn Planner.book_pair(edit self, picker: Request, round: Round) -> Bool {
-  open = @vacancies_for(picker, round)
+fn Planner.book_pair(edit self, picker: Request, open: [Vacancy], round: Round) -> Bool {
   var choices = List<Choice>()
   for place, partner in @partners_for(picker, round) {
     // A player leaves the one who asked for them only for a match court that suits them.
@@ -138,8 +138,12 @@ fn Planner.book_pair(edit self, picker: Request, round: Round) -> Bool {
       it => @schedule.conditions.is_in_time(partner.name, it.slot)
         and (not is_sought or is_as_asked(partner, it))
     )
-    best_left = usable.map(it => slot_cost(partner, it)).min() else continue
-    floor = if round == :match_courts { 0 } else { best_left }
+    floor = if round == :match_courts {
+      0
+    } else {
+      usable.map(it => slot_cost(partner, it)).min() else continue
+    }
+
     vacancy = usable.min_by(it => pair_score(picker, partner, it, floor)) else continue
     score = Score {
       ..pair_score(picker, partner, vacancy, floor),
@@ -217,8 +221,7 @@ fn Planner.join_lone_player(edit self, picker: Request) -> Bool {
   true
 }
 
-fn Planner.book_alone(edit self, picker: Request, round: Round) -> Bool {
-  open = @vacancies_for(picker, round)
+fn Planner.book_alone(edit self, picker: Request, open: [Vacancy], round: Round) -> Bool {
   best = open.min_by(vacancy => lone_score(picker, vacancy)) else return false
   @add(Session { slot: best.slot, first: picker.name }, round)
   true

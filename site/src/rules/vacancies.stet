@@ -39,11 +39,24 @@ fn slots_of(court: Court, length: Int) -> List<Slot> {
 }
 
 pub fn free_slots(conditions: Conditions, now: Int, sessions: [Session]) -> List<Slot> {
-  all_slots(conditions.courts).filter(slot => {
-    slot.span.from >= now
-      and not sessions.any(session => session.slot.overlaps(slot))
-      and conditions.slot_objection(slot) is none
-  })
+  all_slots(conditions.courts).filter(slot => is_free(slot, conditions, now, sessions))
+}
+
+// The free slot that ends first.
+pub fn earliest_free_slot(conditions: Conditions, now: Int, sessions: [Session]) -> Slot? {
+  var earliest: Slot? = none
+  for slot in all_slots(conditions.courts) {
+    if earliest is some(best) and best.span.until <= slot.span.until { continue }
+    if is_free(slot, conditions, now, sessions) { earliest = slot }
+  }
+
+  earliest
+}
+
+fn is_free(slot: Slot, conditions: Conditions, now: Int, sessions: [Session]) -> Bool {
+  slot.span.from >= now
+    and not sessions.any(session => session.slot.overlaps(slot))
+    and conditions.slot_objection(slot) is none
 }
 
 pub fn vacancies(conditions: Conditions, now: Int, sessions: [Session]) -> List<Vacancy> {
