@@ -1,5 +1,6 @@
 // One day at the desk: who wants what, the sheet, and the changes that call for a new plan.
 import json { Json }
+import ./clock { Span }
 import ./conditions { Conditions, Objection }
 import ./credit { Outing, Statement, balance_due, statement }
 import ./draw { Draw }
@@ -7,7 +8,7 @@ import ./planner
 import ./players { Name, Player, is_left_handed, short_name }
 import ./requests { Request, Wish, in_queue_order }
 import ./schedule { Schedule, is_clear_of, is_in_hours, keeps_the_past, pairs_opponents }
-import ./sessions { Court, Match, Session }
+import ./sessions { Court, Match, Session, Slot }
 
 part seeding
 
@@ -462,6 +463,9 @@ pub fn Day.close_courts(edit self, courts: [Text], until: Int) {
 
   claim keeps_dry_sessions(old @schedule, @schedule, courts, until)
   claim notes_washouts(old @schedule, @schedule, courts, until)
+  claim every session in @schedule.sessions {
+    not is_rained_on(session, courts, @schedule.now, until)
+  }
 
   close_each(edit @schedule, courts, until)
   @fill_gaps()
@@ -502,6 +506,9 @@ fn close_each(edit schedule: Schedule, courts: [Text], until: Int) {
   claim schedule.now == old schedule.now
   claim keeps_dry_sessions(old schedule, schedule, courts, until)
   claim notes_washouts(old schedule, schedule, courts, until)
+  claim every court in courts {
+    schedule.conditions.closures.has(Slot { court, span: Span { from: schedule.now, until } })
+  }
 
   for done, court in courts {
     invariant notes_washouts(old schedule, schedule, courts[..done], until)

@@ -269,7 +269,7 @@ pub fn Schedule.close_court(edit self, court: Str, until: Int) {
     @washouts.has(name) == ((old @washouts).has(name) or has_lost)
   }
 
-  claim @now == old @now
+  claim @now == old @now and @conditions.closures == old @conditions.closures + [closed]
 
   closure = Slot { court, span: Span { from: @now, until } }
   for session in @sessions {
