@@ -138,3 +138,10 @@ test "a match's time that's corrected further down a paste costs nobody a pin" {
   expect day.schedule.sessions.has(pin)
   expect day.schedule.conditions.matches == [game("Dee", "Cat", "13")]
 }
+
+test "a wish for a left-hander doesn't take the only one from a player who is about to face one" {
+  var day = small_day()
+  day.opening_credit["Gil"] = 1
+  day.enter(any_time(["Ada", "Ivy", "Joy"]) + [:wish("Gil", Wish { wants_left_hander: true })])
+  expect day.schedule.session_of("Ada")?.partner_of("Ada") == "Ivy"
+}
