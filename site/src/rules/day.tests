@@ -145,3 +145,11 @@ test "a wish for a left-hander doesn't take the only one from a player who is ab
   day.enter(any_time(["Ada", "Ivy", "Joy"]) + [:wish("Gil", Wish { wants_left_hander: true })])
   expect day.schedule.session_of("Ada")?.partner_of("Ada") == "Ivy"
 }
+
+test "a left-hander isn't kept for a player whose match is too early for any warm-up" {
+  var day = small_day()
+  day.players[3].is_left_handed = true  // Cat faces Dee.
+  for place, name in ["Ada", "Ivy", "Joy"] { day.opening_credit[name] = 9 - place }
+  day.enter(any_time(["Cat", "Ivy", "Joy"]) + [:listing(game("Ada", "Bea", "7:30"))])
+  expect day.schedule.session_of("Cat")?.partner_of("Cat") == "Ivy"
+}
