@@ -14,7 +14,8 @@ pub type Pairing {
 }
 
 // A pinned pair that was rained off stays together. Then come players who asked for each other,
-// then those who need a left-hander, and last those who asked for someone who didn't ask for them.
+// those who face a left-hander, those who only asked for one, and last those who asked for someone
+// who didn't ask for them.
 pub fn Pairing.new(waiting: [Request], draw: Draw, washouts: Map<Name, Session>) -> Pairing {
   var pairing = Pairing {
     opponents: Map.of(waiting, it => (it.name, draw.next_opponents(it.name))),
@@ -22,15 +23,8 @@ pub fn Pairing.new(waiting: [Request], draw: Draw, washouts: Map<Name, Session>)
 
   pairing.promise_where(waiting, (a, b) => were_pinned(washouts, a.name, b.name))
   pairing.promise_where(waiting, (a, b) => a.wish.partner == b.name and b.wish.partner == a.name)
-
-  unpromised = waiting.filter(request => pairing.is_free(request.name))
-  for request in unpromised {
-    if request.needs_left_hander() and pairing.is_free(request.name) {
-      var asked = Set<Name>()
-      _ = pairing.find_left_hander(request, unpromised, edit asked)
-    }
-  }
-
+  pairing.promise_left_handers(waiting, it => it.faces_left_hander)
+  pairing.promise_left_handers(waiting, it => it.wish.wants_left_hander)
   pairing.promise_where(waiting, (a, b) => a.wish.partner == b.name and hours_agree(a, b))
   pairing
 }
@@ -73,6 +67,16 @@ fn Pairing.promise_where(edit self, waiting: [Request], suits: fn(Request, Reque
       if suits(a, b) and @is_free(a.name) and @is_free(b.name) and @may_pair(a.name, b.name) {
         @promise(a.name, b.name)
       }
+    }
+  }
+}
+
+fn Pairing.promise_left_handers(edit self, waiting: [Request], is_seeker: fn(Request) -> Bool) {
+  unpromised = waiting.filter(request => @is_free(request.name))
+  for request in unpromised {
+    if is_seeker(request) and @is_free(request.name) {
+      var asked = Set<Name>()
+      _ = @find_left_hander(request, unpromised, edit asked)
     }
   }
 }

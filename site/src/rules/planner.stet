@@ -19,8 +19,7 @@ type Planner {
 
 // Proposes a whole sheet, which adds to the sessions that the schedule already has.
 pub fn propose(schedule: Schedule, queue: [Request]) -> List<Session> {
-  waiting = queue.filter(request => not schedule.is_placed(request.name))
-  pairing = Pairing(waiting, schedule.conditions.draw, schedule.washouts)
+  pairing = Pairing(hopefuls(schedule, queue), schedule.conditions.draw, schedule.washouts)
   var planner = Planner { schedule, queue, pairing, sessions: schedule.sessions }
   for round in Round.all {
     for request in queue {
@@ -31,6 +30,20 @@ pub fn propose(schedule: Schedule, queue: [Request]) -> List<Session> {
   }
 
   planner.sessions
+}
+
+// Those who are waiting, less any whose match leaves no time to hit. A promise would be wasted on
+// them.
+fn hopefuls(schedule: Schedule, queue: [Request]) -> List<Request> {
+  staying = schedule.sessions.filter(session => has_to_stay(session, schedule, queue))
+  slot = earliest_free_slot(schedule.conditions, schedule.now, staying) else return []
+  queue.filter(
+    it => not schedule.is_placed(it.name) and schedule.conditions.is_in_time(it.name, slot)
+  )
+}
+
+fn has_to_stay(session: Session, schedule: Schedule, queue: [Request]) -> Bool {
+  schedule.is_fixed(session) or queue.any(it => it.is_warm_up() and session.has(it.name))
 }
 
 fn has_turn(request: Request, round: Round) -> Bool {
@@ -236,8 +249,7 @@ fn Planner.make_room_for(edit self, picker: Request) -> Bool {
 }
 
 fn Planner.can_give_way(self, session: Session, picker: Request) -> Bool {
-  if @schedule.is_fixed(session) { return false }
-  if @queue.any(request => request.is_warm_up() and session.has(request.name)) { return false }
+  if has_to_stay(session, @schedule, @queue) { return false }
   var first_half = session.slot
   first_half.span.until = first_half.span.from + half_hour
   @schedule.conditions.is_in_time(picker.name, first_half)
