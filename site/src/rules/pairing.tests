@@ -47,3 +47,8 @@ test "a pinned pair that was rained off stays together" {
   pairing = Pairing(waiting, small_conditions().draw, Map.of(lost.players(), name => (name, lost)))
   expect pairing.partner_of("Ada") == "Eve"
 }
+
+test "a player who needs a left-hander gets the one that she asked for by name" {
+  ada = Request { ..asking("Ada", "Joy"), faces_left_hander: true }
+  expect paired([left("Ivy"), left("Joy"), ada]).partner_of("Ada") == "Joy"
+}
