@@ -1,3 +1,4 @@
+import ./evenings { Evening }
 import ./fixtures { hit, pinned, small_conditions, span }
 import ./requests { Wish }
 
@@ -51,4 +52,26 @@ test "a pinned pair that was rained off stays together" {
 test "a player who needs a left-hander gets the one that she asked for by name" {
   ada = Request { ..asking("Ada", "Joy"), faces_left_hander: true }
   expect paired([left("Ivy"), left("Joy"), ada]).partner_of("Ada") == "Joy"
+}
+
+test "nobody is promised a stand-in while the partner she named is free and would do" (
+  evening: Evening,
+) {
+  queue = evening.planned(0).queue()
+  pairing = paired(queue)
+  for place, player in queue {
+    named = queue.first_where(it => it.name == player.wish.partner) else continue
+    if not pairing.may_pair(player.name, named.name) or not hours_agree(player, named) { continue }
+
+    // Someone who's ahead of her in the queue may have asked for her first.
+    partner = queue.first_where(it => it.name == pairing.partner_of(player.name))
+    if queue[..place].any(it => it == partner and it.wish.partner == player.name) { continue }
+
+    // Left-handers are shared out before wishes that only one of the two has.
+    is_needed = player.is_left_handed and partner?.needs_left_hander() == true
+    needs_another = player.needs_left_hander() and not named.is_left_handed
+    saves_one =
+      player.needs_left_hander() and named.needs_left_hander() and not player.is_left_handed
+    expect not pairing.is_free(named.name) or is_needed or needs_another or saves_one
+  }
 }
