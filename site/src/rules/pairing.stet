@@ -113,11 +113,12 @@ fn Pairing.find_left_hander(
 }
 
 // The ways in which a left-hander may not suit, with the worst first.
-fn misfit(seeker: Request, left_hander: Request) -> (Bool, Bool, Bool) {
+fn misfit(seeker: Request, left_hander: Request) -> (Bool, Bool, Bool, Bool) {
   wastes_a_left_hander = left_hander.needs_left_hander() != seeker.is_left_handed
   (
     wastes_a_left_hander,
     not hours_agree(seeker, left_hander),
+    seeker.wish.partner != left_hander.name,
     seeker.length() != left_hander.length(),
   )
 }
