@@ -153,3 +153,18 @@ test "a left-hander isn't kept for a player whose match is too early for any war
   day.enter(any_time(["Cat", "Ivy", "Joy"]) + [:listing(game("Ada", "Bea", "7:30"))])
   expect day.schedule.session_of("Cat")?.partner_of("Cat") == "Ivy"
 }
+
+test "a player who changes her hours on the day isn't put back in the session that she left" {
+  var day = day_with([hit("Cat", "Eve", "Near", "9-10")])
+  day.schedule.advance(at("8"))
+  day.enter([:wish("Cat", Wish { hours: span("11-13") })])
+  expect describe(day.schedule.sessions) == ["Eve: Near, 09:00–10:00", "Cat: Near, 11:00–12:00"]
+}
+
+test "a latecomer who faces a left-hander joins the one who is hitting alone" {
+  var day = day_with([hit("Gil", none, "Near", "9-10"), hit("Ivy", none, "Near", "10-11")])
+  day.schedule.advance(at("8"))
+  day.opening_credit["Ada"] = 1
+  day.enter(any_time(if each(false, true) { ["Ada", "Cat"] } else { ["Ada"] }))
+  expect day.schedule.session_of("Ada")?.partner_of("Ada") == "Ivy"
+}
