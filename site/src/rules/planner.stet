@@ -59,18 +59,23 @@ fn Planner.is_waiting(self, name: Str) -> Bool { not @sessions.any(session => se
 fn Planner.take_turn(edit self, picker: Request, round: Round) {
   open = @vacancies_for(picker, round)
   if round == :match_courts and open.is_empty() { return }
-  if @book_pair(picker, open, round) { return }
+  var pair = @best_pair(picker, open, round)
 
   // A player who is tied to their partner passes up a match court, and has another turn to come.
-  if not @pairing.is_free(picker.name) {
+  if pair is none and not @pairing.is_free(picker.name) {
     if round == :match_courts and @is_tied(picker, @first_to_end()) { return }
     @pairing.release(picker.name)
-    if @book_pair(picker, open, round) { return }
+    pair = @best_pair(picker, open, round)
   }
 
-  if round != :match_courts and @join_lone_player(picker) { return }
-  if @book_alone(picker, open, round) { return }
-  if round == :warm_ups and @make_room_for(picker) { @take_turn(picker, round) }
+  best = if pair is none { best_alone(picker, open) } else { pair }
+  may_join = round != :match_courts and @pairing.is_free(picker.name)
+  if may_join and @join_lone_player(picker, best) { return }
+  if best is some(choice) {
+    @add(choice.session, round)
+  } else if round == :warm_ups and @make_room_for(picker) {
+    @take_turn(picker, round)
+  }
 }
 
 // In the round for match courts, a player only takes one that's all they asked for.
@@ -142,7 +147,7 @@ Score is Ordered
 
 type Choice { score: Score, session: Session }
 
-fn Planner.book_pair(edit self, picker: Request, open: [Vacancy], round: Round) -> Bool {
+fn Planner.best_pair(self, picker: Request, open: [Vacancy], round: Round) -> Choice? {
   var choices = List<Choice>()
   for place, partner in @partners_for(picker, round) {
     // A player leaves the one who asked for them only for a match court that suits them.
@@ -171,13 +176,15 @@ fn Planner.book_pair(edit self, picker: Request, open: [Vacancy], round: Round) 
     })
   }
 
-  best = choices.min_by(choice => choice.score) else return false
-  if best.session.second is some(partner) and @pairing.is_free(picker.name) {
-    @pairing.release(partner)
-  }
+  choices.min_by(choice => choice.score)
+}
 
-  @add(best.session, round)
-  true
+fn best_alone(picker: Request, open: [Vacancy]) -> Choice? {
+  best = try open.min_by(vacancy => lone_score(picker, vacancy))
+  Choice {
+    score: Score { ..lone_score(picker, best), wrong_company: lone_cost(picker) },
+    session: Session { slot: best.slot, first: picker.name },
+  }
 }
 
 // The other place on a match court goes to the next in the queue who wants it and whom it suits,
@@ -196,7 +203,7 @@ fn pair_score(picker: Request, partner: Request, vacancy: Vacancy, partners_best
   own = lone_score(picker, vacancy)
   Score {
     ..own,
-    wrong_company: credit_for(partner_hardships(picker, partner.name, partner.is_left_handed)),
+    wrong_company: company_cost(picker, partner),
     partners_loss: slot_cost(partner, vacancy) - partners_best,
     hours_cooling: own.hours_cooling + hours_cooling(partner, vacancy),
   }
@@ -216,28 +223,47 @@ fn slot_cost(request: Request, vacancy: Vacancy) -> Int {
   credit_for(slot_hardships(request, vacancy.slot.span, vacancy.kind))
 }
 
+fn company_cost(request: Request, partner: Request) -> Int {
+  credit_for(partner_hardships(request, partner.name, partner.is_left_handed))
+}
+
+fn lone_cost(request: Request) -> Int { credit_for(partner_hardships(request, none, false)) }
+
 // A warm-up is best within two hours of the match.
 fn hours_cooling(request: Request, vacancy: Vacancy) -> Int {
   start = request.match_start else return 0
   max(0, start - vacancy.slot.span.until - 2 * hour).ceil_div(hour)
 }
 
-fn Planner.join_lone_player(edit self, picker: Request) -> Bool {
-  found = @sessions.find_where(session => {
-    session.second is none
-      and not @schedule.is_fixed(session)
-      and @schedule.conditions.objection(Session { ..session, second: picker.name }) is none
-  })
+// Takes the best place beside someone who would have hit alone, unless a new session is better. If
+// they're level, a new pair wins, but a new court for one doesn't.
+fn Planner.join_lone_player(edit self, picker: Request, fresh: Choice?) -> Bool {
+  var places = List<(Int, Int, Int)>()
+  for position, session in @sessions {
+    if not @can_join(picker, session) { continue }
+    host = @queue.first_where(it => it.name == session.first) else panic("a host is in the queue")
+    kind = @schedule.conditions.kind_of(session.slot.court)
+    cost = credit_for(slot_hardships(picker, session.slot.span, kind)) + company_cost(picker, host)
+    hosts_change = company_cost(host, picker) - lone_cost(host)
+    places.push((cost, hosts_change, position))
+  }
 
-  position = found else return false
+  (cost, _, position) = places.min() else return false
+  if fresh is some(choice) {
+    fresh_cost = choice.score.own_hardship + choice.score.wrong_company
+    if fresh_cost < cost or (fresh_cost == cost and choice.session.second is not none) {
+      return false
+    }
+  }
+
   @sessions[position].second = picker.name
   true
 }
 
-fn Planner.book_alone(edit self, picker: Request, open: [Vacancy], round: Round) -> Bool {
-  best = open.min_by(vacancy => lone_score(picker, vacancy)) else return false
-  @add(Session { slot: best.slot, first: picker.name }, round)
-  true
+fn Planner.can_join(self, picker: Request, session: Session) -> Bool {
+  session.second is none
+    and not @schedule.is_fixed(session)
+    and @schedule.conditions.objection(Session { ..session, second: picker.name }) is none
 }
 
 // A warm-up can't wait, so the last practice to be booked in a slot that it could use gives way.
@@ -256,6 +282,11 @@ fn Planner.can_give_way(self, session: Session, picker: Request) -> Bool {
 }
 
 fn Planner.add(edit self, session: Session, round: Round) {
+  // The partner may be leaving someone else for a match court.
+  if session.second is some(partner) and @pairing.is_free(session.first) {
+    @pairing.release(partner)
+  }
+
   turn = (@sessions.filter_map(it => it.turn()).max() else 0) + 1
   @sessions.push(Session { ..session, origin: :picked(session.first, round, turn) })
 }
