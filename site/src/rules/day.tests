@@ -168,3 +168,13 @@ test "a latecomer who faces a left-hander joins the one who is hitting alone" {
   day.enter(any_time(if each(false, true) { ["Ada", "Cat"] } else { ["Ada"] }))
   expect day.schedule.session_of("Ada")?.partner_of("Ada") == "Ivy"
 }
+
+test "a result during the day gets a left-hander for the player who now faces one" {
+  var day = small_day()
+  day.record_result("Cat", "Dee")
+  day.enter([:listing(game("Ada", "Bea", "8"))])
+  day.record_result("Bea", "Ada")
+  for place, name in ["Cat", "Joy"] { day.opening_credit[name] = 9 - place }
+  day.enter(any_time(["Cat", "Gil", "Ivy", "Joy"]))
+  expect day.schedule.session_of("Cat")?.partner_of("Cat") == "Ivy"
+}
