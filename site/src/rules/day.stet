@@ -17,8 +17,8 @@ pub data Day is Json {
   key number: Size,
   players: List<Player>,
   schedule: Schedule,
-  // Who needs a left-hander goes by the draw as it stood when the day began, so that an afternoon's
-  // result can't change what the morning earned.
+  // Credit for missing a left-hander goes by the draw as it stood when the day began, so that an
+  // afternoon's result can't change what the morning earned.
   morning_draw: Draw,
   opening_credit: Map<Name, Int> = Map(),
   wishes: Map<Name, Wish> = Map(),
@@ -75,16 +75,18 @@ pub fn Day.request_of(self, name: Str) -> Request? {
   claim if result is some(request) { request.faces_left_hander == @faces_left_hander(name) }
 
   if not has_request(name, @wishes, @schedule) { return none }
-  opponents = @opponents_of(name)
   Request {
     name,
     wish: @wishes.get(name) else Wish {},
     credit: @credit_of(name),
     is_left_handed: is_left_handed(@players, name),
-    faces_left_hander: not opponents.is_empty()
-      and opponents.all(it => is_left_handed(@players, it)),
+    faces_left_hander: @are_left_handed(@opponents_of(name)),
     match_start: @schedule.conditions.match_of(name)?.start,
   }
+}
+
+fn Day.are_left_handed(self, opponents: [Name]) -> Bool {
+  not opponents.is_empty() and opponents.all(it => is_left_handed(@players, it))
 }
 
 pub fn has_request(name: Str, wishes: Wishes, schedule: Schedule) -> Bool {
@@ -188,8 +190,18 @@ fn Day.outing_of(self, name: Str) -> Outing? {
 pub fn Day.fill_gaps(edit self) {
   claim keeps_fixed(old @schedule, @schedule)
 
-  proposals = planner.propose(@schedule, @queue())
+  proposals = planner.propose(@schedule, @queue_for_planner())
   @schedule.adopt(proposals)
+}
+
+// A player whom today's results have left facing a left-hander is offered one too.
+fn Day.queue_for_planner(self) -> List<Request> {
+  draw = @schedule.conditions.draw
+  @queue().map(it => Request {
+    ..it,
+    faces_left_hander: it.faces_left_hander
+      or (not it.is_warm_up() and @are_left_handed(draw.next_opponents(it.name))),
+  })
 }
 
 // Plans afresh, around the pins and the sessions that have begun.

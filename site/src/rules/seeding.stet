@@ -20,6 +20,7 @@ spec fn are_reseeded(a: [Player], b: [Player]) -> Bool {
 pub proof fn seeding_never_affects_the_queue(a: Day, b: Day) {
   require differ_only_in_seeds(a, b)
   claim identical(a.queue(), b.queue())
+  claim identical(a.queue_for_planner(), b.queue_for_planner())
 
   prove every name: Name { a.opening_credit.get(name) == b.opening_credit.get(name) }
   prove every name: Name {
@@ -58,7 +59,7 @@ pub proof fn seeding_never_affects_a_reason(a: Day, b: Day) {
 proof fn queues_ignore_seeds() {
   claim every a: Day {
     every b: Day {
-      if differ_only_in_seeds(a, b) { identical(a.queue(), b.queue()) }
+      if differ_only_in_seeds(a, b) { identical(a.queue_for_planner(), b.queue_for_planner()) }
     }
   } by {
     seeding_never_affects_the_queue(a, b)
@@ -103,6 +104,13 @@ pub fn Twins.record_result(edit self, winner: Str, loser: Str) {
 
 pub fn Twins.take_back_result(edit self, loser: Str) {
   proof queues_ignore_seeds()
+  proof {
+    unfold Day.take_back_result
+    unfold Day.settle
+    unfold Day.replan
+    unfold Day.fill_gaps
+  }
+
   @a.take_back_result(loser) catch why { @a_refusal = why }
   @b.take_back_result(loser) catch why { @b_refusal = why }
 }
