@@ -184,3 +184,19 @@ test "a pinned pair that's rained off isn't parted for a match court" {
   day.close_courts(["Near"], at("12"))
   expect describe(day.schedule.sessions) == ["Cat & Ivy: Far, 08:00–09:00"]
 }
+
+test "a warm-up that takes a match court costs those with the least credit theirs" {
+  var day = day_on([court("Center", :match_court, "9-11"), court("Near", :nearby, "10-12")])
+  for place, name in ["Ivy", "Joy", "Gil", "Eve"] {
+    day.opening_credit[name] = 9 - place
+    day.wishes[name] = Wish { wants_match_court: true }
+  }
+
+  day.enter([
+    plays("Cat", "Dee", "10"),
+    :wish("Cat", Wish { partner: "Hal" }),
+    :wish("Hal", Wish {}),
+  ])
+  expect describe(on_center(day))
+    == ["Cat & Hal: Center, 09:00–09:30", "Ivy & Joy: Center, 09:30–10:30"]
+}
