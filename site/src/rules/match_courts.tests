@@ -200,3 +200,19 @@ test "a warm-up that takes a match court costs those with the least credit their
   expect describe(on_center(day))
     == ["Cat & Hal: Center, 09:00–09:30", "Ivy & Joy: Center, 09:30–10:30"]
 }
+
+test "what the warm-ups leave of the match courts still goes by credit" (evening: Evening) {
+  day = evening.planned(each(0, 1))
+  for session in on_center(day) {
+    holders = players_in(day, session)
+    if holders.any(it => it.is_warm_up()) { continue }
+    for loser in losers(day).filter(it => suits(it, session.slot.span)) {
+      if ties(day, loser, false).any(it => not is_in_time(it, session.slot.span)) { continue }
+
+      // A warm-up that has been placed doesn't pick again when a slot comes free later.
+      own = day.schedule.session_of(loser.name)?.origin
+      if own is some(:picked(_, :warm_ups, turn)) and turn < (session.turn() else 0) { continue }
+      expect holders.any(it => it.wish.wants_match_court and it.credit >= loser.credit)
+    }
+  }
+}
