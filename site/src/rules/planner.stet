@@ -21,15 +21,14 @@ type Planner {
 pub fn propose(schedule: Schedule, queue: [Request]) -> List<Session> {
   pairing = Pairing(hopefuls(schedule, queue), schedule.conditions.draw, schedule.washouts)
   var planner = Planner { schedule, queue, pairing, sessions: schedule.sessions }
-  for round in Round.all {
-    for request in queue {
-      if has_turn(request, round) and planner.is_waiting(request.name) {
-        planner.take_turn(request, round)
-      }
-    }
-  }
-
+  for round in Round.all { planner.deal(round) }
   planner.sessions
+}
+
+fn Planner.deal(edit self, round: Round) {
+  for request in copy @queue {
+    if has_turn(request, round) and @is_waiting(request.name) { @take_turn(request, round) }
+  }
 }
 
 // Those who are waiting, less any whose match leaves no time to hit. A promise would be wasted on
@@ -75,6 +74,7 @@ fn Planner.take_turn(edit self, picker: Request, round: Round) {
     @add(choice.session, round)
   } else if round == :warm_ups and @make_room_for(picker) {
     @take_turn(picker, round)
+    @redeal_match_courts()
   }
 }
 
@@ -272,6 +272,14 @@ fn Planner.make_room_for(edit self, picker: Request) -> Bool {
   bumped = @sessions.remove(found else return false)
   for name in bumped.players() { @pairing.admit(name, @schedule.conditions.draw) }
   true
+}
+
+// Those who gave way may have had the most credit, so the practice that this plan has put on the
+// match courts is dealt again. What was on the sheet before stays.
+fn Planner.redeal_match_courts(edit self) {
+  @sessions =
+    @sessions.filter(it => @schedule.sessions.has(it) or has_to_stay(it, @schedule, @queue))
+  @deal(:match_courts)
 }
 
 fn Planner.can_give_way(self, session: Session, picker: Request) -> Bool {
