@@ -1,5 +1,6 @@
-import ./fixtures { any_time, at, court, day_on, game }
+import ./fixtures { any_time, at, court, day_on, game, small_day }
 import ./moves { after_move }
+import ./requests { Wish }
 
 // Cat has the most credit and then Eve, so they take the good hour, and leave Gil the dawn.
 fn contested() -> Day {
@@ -41,4 +42,16 @@ test "a player who's rained off doesn't displace one who stayed dry" {
   day.schedule.advance(at("7"))
   day.close_courts(["Near"], at("8"))
   expect verdicts(day, "Gil") == [:stayed_dry]
+}
+
+test "a player whose hour went to two warm-ups is told who they were" {
+  var day = small_day()
+  for name in ["Cat", "Dee", "Eve", "Fay", "Joy"] {
+    day.opening_credit[name] = if name == "Joy" { 0 } else { 1 }
+    day.wishes[name] = Wish { wants_match_court: true }
+  }
+
+  day.enter([:listing(game("Cat", "Dee", "11")), :listing(game("Eve", "Fay", "12:30"))])
+  expect day.statement_of("Joy").hardships.has(:no_match_court)
+  expect verdicts(day, "Joy") is [:more_credit(_), :more_credit(_)]
 }
