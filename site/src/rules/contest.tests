@@ -1,6 +1,9 @@
+import ./evenings { Evening }
 import ./fixtures { any_time, at, court, day_on, game, small_day }
 import ./moves { after_move }
 import ./requests { Wish }
+import ./sessions { Slot }
+import ./vacancies { free_slots }
 
 // Cat has the most credit and then Eve, so they take the good hour, and leave Gil the dawn.
 fn contested() -> Day {
@@ -54,4 +57,30 @@ test "a player whose hour went to two warm-ups is told who they were" {
   day.enter([:listing(game("Cat", "Dee", "11")), :listing(game("Eve", "Fay", "12:30"))])
   expect day.statement_of("Joy").hardships.has(:no_match_court)
   expect verdicts(day, "Joy") is [:more_credit(_), :more_credit(_)]
+}
+
+fn earns(day: Day, player: Request, slot: Slot) -> Int {
+  credit_for(slot_hardships(player, slot.span, day.schedule.conditions.kind_of(slot.court)))
+}
+
+test "an account names just those who are in the way of the slot that was wanted" (
+  evening: Evening,
+) {
+  day = evening.planned(1)
+  for player in day.queue() {
+    conditions = day.schedule.conditions
+    slots = free_slots(conditions, 0, []).filter(it => conditions.is_in_time(player.name, it))
+    least = slots.map(it => earns(day, player, it)).min() else continue
+    wanted = slots.filter(it => earns(day, player, it) == least)
+    in_the_way = day.schedule.sessions.filter(
+      it => not it.has(player.name) and wanted.any(slot => slot.overlaps(it.slot))
+    )
+
+    named = rivals(day, player.name).map(it => it.session)
+    if day.schedule.session_of(player.name) is some(own) and wanted.has(own.slot) {
+      expect named.is_empty()
+    } else if not in_the_way.is_empty() {
+      expect named.size == in_the_way.size and in_the_way.all(it => named.has(it))
+    }
+  }
 }
