@@ -3,7 +3,8 @@ import ./credit { credit_for, slot_hardships }
 import ./day { Day }
 import ./players { Name }
 import ./requests { Request }
-import ./sessions { Session }
+import ./sessions { Session, Slot }
+import ./vacancies { free_slots }
 
 // Why someone else has the slot. Each name is that of the player who picked it.
 pub type Verdict =
@@ -20,24 +21,28 @@ pub type Verdict =
 
 pub data Rival { session: Session, verdict: Verdict }
 
-// The sessions in the slots that would have suited this player best, if their own is worse. The
-// desk's decisions come first, and then the narrowest misses.
+// The sessions in the way of the slots that would have suited this player best, if their own is
+// worse. The desk's decisions come first, and then the narrowest misses.
 pub fn rivals(day: Day, name: Str) -> List<Rival> {
   request = day.request_of(name) else return []
-  usable = day.schedule.sessions.filter(it => day.schedule.conditions.is_in_time(name, it.slot))
-  best = usable.map(session => cost(day, request, session)).min() else return []
-  if day.schedule.session_of(name) is some(own) and cost(day, request, own) <= best { return [] }
+  (conditions, others) =
+    (day.schedule.conditions, day.schedule.sessions.filter(it => not it.has(name)))
+  taken = free_slots(conditions, 0, [])
+    .filter(slot => conditions.is_in_time(name, slot) and others.any(it => it.slot.overlaps(slot)))
+  best = taken.map(slot => cost(day, request, slot)).min() else return []
+  if day.schedule.session_of(name) is some(own) and cost(day, request, own.slot) <= best {
+    return []
+  }
 
-  queue = day.queue()
-  usable
-    .filter(session => cost(day, request, session) == best)
+  (queue, wanted) = (day.queue(), taken.filter(slot => cost(day, request, slot) == best))
+  others
+    .filter(session => wanted.any(slot => slot.overlaps(session.slot)))
     .sorted_by(session => (not session.is_pinned, -(session.turn() else Int.max_value())))
     .map(session => Rival { session, verdict: verdict(day, queue, request, session) })
 }
 
-fn cost(day: Day, request: Request, session: Session) -> Int {
-  kind = day.schedule.conditions.kind_of(session.slot.court)
-  credit_for(slot_hardships(request, session.slot.span, kind))
+fn cost(day: Day, request: Request, slot: Slot) -> Int {
+  credit_for(slot_hardships(request, slot.span, day.schedule.conditions.kind_of(slot.court)))
 }
 
 fn verdict(day: Day, queue: [Request], request: Request, session: Session) -> Verdict {

@@ -2,8 +2,6 @@ import ./evenings { Evening }
 import ./fixtures { any_time, at, court, day_on, game, small_day }
 import ./moves { after_move }
 import ./requests { Wish }
-import ./sessions { Slot }
-import ./vacancies { free_slots }
 
 // Cat has the most credit and then Eve, so they take the good hour, and leave Gil the dawn.
 fn contested() -> Day {
