@@ -2,6 +2,7 @@ import ./evenings { Evening }
 import ./fixtures { any_time, at, court, day_on, game, small_day }
 import ./moves { after_move }
 import ./requests { Wish }
+import ./wording { verdict_text }
 
 // Cat has the most credit and then Eve, so they take the good hour, and leave Gil the dawn.
 fn contested() -> Day {
@@ -81,4 +82,15 @@ test "an account names just those who are in the way of the slot that was wanted
       expect named.size == in_the_way.size and in_the_way.all(it => named.has(it))
     }
   }
+}
+
+test "a slot isn't put down to the credit of a player who has left it" {
+  var day = day_on([court("Near", :nearby, "9-10")])
+  for place, name in ["Cat", "Eve", "Gil"] { day.opening_credit[name] = 9 - place }
+  day.enter(any_time(["Cat", "Eve", "Gil", "Joy"]))
+  day.schedule.advance(at("8"))
+  day.enter([:wish("Cat", Wish { is_resting: true })])
+  expect day.schedule.sessions[0].players() == ["Eve", "Gil"]
+  expect verdicts(day, "Joy").map(it => verdict_text(day, "Joy", it))
+    == ["Cat picked it and later dropped out, and a partner keeps the court."]
 }
