@@ -50,6 +50,15 @@ fn verdict(day: Day, queue: [Request], request: Request, session: Session) -> Ve
   claim if result is :more_credit(rival) { day.credit_of(rival) > request.credit }
   claim if result is :won_the_lot(rival) { day.credit_of(rival) == request.credit }
 
+  // Whoever is said to have won the slot is in it.
+  claim match result {
+    :asked_for_match_court(rival)
+      | :warming_up(rival)
+      | :more_credit(rival)
+      | :won_the_lot(rival) => session.has(rival)
+    else => true
+  }
+
   :picked(picker, round, turn) = session.origin else return :placed_by_desk
   if session.is_pinned { return :pinned_by_desk }
   own = day.schedule.session_of(request.name)
