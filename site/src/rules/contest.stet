@@ -13,6 +13,7 @@ pub type Verdict =
   | own_session_pinned
   | stayed_dry
   | booked_later
+  | left_behind(Name)
   | asked_for_match_court(Name)
   | warming_up(Name)
   | more_credit(Name)
@@ -64,6 +65,7 @@ fn verdict(day: Day, queue: [Request], request: Request, session: Session) -> Ve
   own = day.schedule.session_of(request.name)
   if own is some(it) and (it.is_pinned or it.origin == :by_hand) { return :own_session_pinned }
   if own?.turn() is some(own_turn) and own_turn < turn { return :booked_later }
+  if not session.has(picker) { return :left_behind(picker) }
 
   washouts = day.schedule.washouts
   if washouts.has(request.name) and not washouts.has(picker) { return :stayed_dry }

@@ -53,6 +53,8 @@ pub fn verdict_text(day: Day, name: Str, verdict: Verdict) -> Text {
     :own_session_pinned => "The desk fixed {player}’s session by hand."
     :stayed_dry => "It wasn't free when {player} was rained off."
     :booked_later => "{player} had already been paired and placed when it was taken."
+    :left_behind(picker) =>
+      "{day.short_name(picker)} picked it and later dropped out, and a partner keeps the court."
     :asked_for_match_court(rival) =>
       "{day.short_name(rival)} asked for a match court, and {player} didn't."
     :warming_up(rival) => "{day.short_name(rival)} had a match, and warm-ups come before practice."
@@ -70,6 +72,7 @@ pub fn origin_text(day: Day, session: Session) -> Text {
   :picked(picker, round, _) = session.origin else return "The desk placed this by hand."
   picked =
     "{day.short_name(picker)} picked this {round_text(round)}, with {day.credit_of(picker)} credit."
+  if not session.has(picker) { return "{picked} {day.short_name(picker)} later dropped out of it." }
   if company_text(day, session) is some(company) { "{picked} {company}" } else { picked }
 }
 
