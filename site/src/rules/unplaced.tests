@@ -1,4 +1,5 @@
 import ./fixtures { any_time, at, court, day_on, game }
+import ./wording { reason_text }
 
 fn reasons(day: Day) -> List<Reason> { unplaced(day).map(it => it.reason) }
 
@@ -51,4 +52,12 @@ test "a player whom the planner had missed wouldn't be told that the courts were
   var day = day_on([court("Near", :nearby, "9-10")])
   day.schedule.list_match(game("Cat", "Dee", "13"))
   expect reasons(day) == [:still_free, :still_free]
+}
+
+test "a court that was in use until the rain came isn't said to have been free" {
+  var day = day_on([court("Near", :nearby, "9-10")])
+  day.enter(any_time(["Cat", "Eve", "Gil"]))
+  day.schedule.advance(at("9:30"))
+  day.close_courts(["Near"], at("12"))
+  expect reason_text(reasons(day)[2]) == "Every slot that would do has passed, or is taken or wet."
 }
