@@ -1,3 +1,4 @@
+import ./desk_steps { Step, after, crowded_day }
 import ./fixtures { any_time, at, court, day_on, game }
 import ./wording { reason_text }
 
@@ -60,4 +61,17 @@ test "a court that was in use until the rain came isn't said to have been free" 
   day.schedule.advance(at("9:30"))
   day.close_courts(["Near"], at("12"))
   expect reason_text(reasons(day)[2]) == "Every slot that would do has passed, or is taken or wet."
+}
+
+test "nobody who has waited all day is told that a slot was free" (steps: List<Step>) {
+  set_time_limit(120s)
+  var day = crowded_day()
+  day.set_courts([court("Near", :nearby, "7-10")])
+  var waiting = unplaced(day).map(it => it.name)
+  for step in steps.filter(it => it != :next_day) {
+    day = after(day, step)
+    still = unplaced(day).filter(it => waiting.has(it.name))
+    expect not still.any(it => reason_text(it.reason).contains("free"))
+    waiting = still.map(it => it.name)
+  }
 }
