@@ -39,7 +39,7 @@ pub table reason_text(reason: Reason) -> Str {
   :nothing_open_in_time => "No court is open early enough before the match."
   :kept_for_matches     => "Every slot that would do is kept clear for a match."
   :all_wet              => "Every court that would do is closed for rain."
-  :free_time_has_passed => "The only free slots that would do had already passed."
+  :free_time_has_passed => "Every slot that would do has passed, or is taken or wet."
   :taken_or_wet         => "Every slot that would do was taken or wet."
   :all_taken            => "Every slot that would do was taken."
   :still_free           => "A slot that would do is still free."
