@@ -1,4 +1,4 @@
-import ./fixtures { court }
+import ./fixtures { at, court, game, small_day }
 
 const club = Setup {
   title: "Club Cup",
@@ -33,4 +33,21 @@ test "the week ends on Sunday" {
   var week = read_week(club)
   for _ in 0..9 { week.close_day() }
   expect week.past.size == 6 and week.today.number == 6 and week.day(2).number == 2
+}
+
+test "a court can't be renamed from under a match or the rain" {
+  var day = small_day()
+  day.enter([:listing(game("Ada", "Bea", "9"))])
+  day.close_courts(["Far"], at("12"))
+  text = courts_text(day.schedule.conditions.courts)
+  expect change_courts(edit day, text.replace("Center", "Centre")) fails Unreadable {
+    why: "Center has a match today, so it has to stay in the list.",
+  }
+
+  expect change_courts(edit day, text.replace("Far", "Park")) fails Unreadable {
+    why: "Far is closed for rain, so it has to stay in the list until it reopens.",
+  }
+
+  day.schedule.advance(at("12"))
+  expect change_courts(edit day, text.replace("Far", "Park")) succeeds
 }
