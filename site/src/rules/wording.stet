@@ -72,7 +72,10 @@ pub fn origin_text(day: Day, session: Session) -> Text {
   :picked(picker, round, _) = session.origin else return "The desk placed this by hand."
   picked =
     "{day.short_name(picker)} picked this {round_text(round)}, with {day.credit_of(picker)} credit."
-  if not session.has(picker) { return "{picked} {day.short_name(picker)} later dropped out of it." }
+  if not session.has(picker) {
+    return "{picked} {day.short_name(picker)} later dropped out of it."
+  }
+
   if company_text(day, session) is some(company) { "{picked} {company}" } else { picked }
 }
 
