@@ -102,6 +102,18 @@ pub fn courts_text(courts: [Court]) -> Text {
 }
 
 pub fn change_courts(edit day: Day, text: Str) {
+  // No match is left without its court, and no wet court escapes its closure.
+  spec was = old day.schedule.conditions
+  claim every game in was.matches {
+    if has_court(was.courts, game.court) { has_court(day.schedule.conditions.courts, game.court) }
+  }
+
+  claim every closure in was.closures {
+    if has_court(was.courts, closure.court) and closure.span.until > old day.schedule.now {
+      has_court(day.schedule.conditions.courts, closure.court)
+    }
+  }
+
   courts = read_courts(text)
   for session in day.schedule.sessions.filter(it => day.schedule.has_begun(it)) {
     (slot, kind) = (session.slot, day.schedule.conditions.kind_of(session.slot.court))
@@ -114,3 +126,5 @@ pub fn change_courts(edit day: Day, text: Str) {
 
   day.set_courts(courts)
 }
+
+fn has_court(courts: [Court], name: Str) -> Bool { courts.any(court => court.name == name) }
