@@ -124,7 +124,25 @@ pub fn change_courts(edit day: Day, text: Str) {
     }
   }
 
+  for court in day.schedule.conditions.courts {
+    if not has_court(courts, court.name) { check_can_go(day, court.name) }
+  }
+
   day.set_courts(courts)
+}
+
+// Matches and closures know a court by its name, so a new name would leave them behind.
+fn check_can_go(day: Day, court: Str) {
+  conditions = day.schedule.conditions
+  if conditions.matches.any(game => game.court == court) {
+    fail Unreadable { why: "{court} has a match today, so it has to stay in the list." }
+  }
+
+  if conditions.closures.any(it => it.court == court and it.span.until > day.schedule.now) {
+    fail Unreadable {
+      why: "{court} is closed for rain, so it has to stay in the list until it reopens.",
+    }
+  }
 }
 
 fn has_court(courts: [Court], name: Str) -> Bool { courts.any(court => court.name == name) }
