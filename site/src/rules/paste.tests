@@ -53,3 +53,10 @@ test "a wish reads back as it's shown" (from: u8, until: u8, flags: [Bool; 4]) {
 test "every line gets an answer" (text: Text) {
   expect read_lines(small_day(), text).size == text.lines().count(line => not line.is_blank())
 }
+
+test "the end of a range settles which half of the day it starts in" {
+  expect read("Ada: 7-9pm") == "Ada: 19:00–21:00"
+  expect read("Ada: 11-1pm") == "Ada: 11:00–13:00"
+  expect read("Ada: 6:30-19:00") == "Ada: 06:30–19:00"
+  expect read("Ada: 2-16") == "Ada: 14:00–16:00"
+}
