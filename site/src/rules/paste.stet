@@ -124,11 +124,30 @@ pub fn read_hours(words: Str) -> Span? {
 
   if words.strip_prefix("before ") is some(time) { return hours_between(0, try read_time(time)) }
   if words.replace(" to ", "-").cut('-') is (from, some(until)) {
-    return hours_between(try read_time(from), try read_time(until))
+    return read_range(from.trim(), until.trim().lower_ascii())
   }
 
   start = try read_time(words.strip_prefix("at ") else words)
   hours_between(start, min(start + hour, end_of_day))
+}
+
+// The end can settle the start: "7-9pm" is in the evening, and "6-20" begins at dawn.
+fn read_range(from: Str, until: Str) -> Span? {
+  end = try read_time(until)
+  for half in ["am", "pm"] {
+    if until.ends_with(half) and read_time("{from}{half}") is some(start) and start < end {
+      return hours_between(start, end)
+    }
+  }
+
+  // A leading zero makes `read_time` take a time as it's written.
+  is_on_24_hour_clock =
+    end >= 13 * hour and read_time("0{until}") == end and not until.ends_with("pm")
+  if is_on_24_hour_clock and read_time("0{from}") is some(start) and start >= 5 * hour {
+    return hours_between(start, end)
+  }
+
+  hours_between(try read_time(from), end)
 }
 
 // It's none unless there's room for a session.
