@@ -75,3 +75,7 @@ test "a range reads the same on either clock" {
     }
   }
 }
+
+test "a second range of hours doesn't quietly replace the first" {
+  expect read("Ada: 9-10, 2-3") == "A wish can have only one range of hours."
+}
