@@ -79,3 +79,12 @@ test "a range reads the same on either clock" {
 test "a second range of hours doesn't quietly replace the first" {
   expect read("Ada: 9-10, 2-3") == "A wish can have only one range of hours."
 }
+
+test "a wish that's accepted keeps each of its parts" {
+  parts = ["9-10", "after 2", "morning", "with Cat", "with Eve", "match court", "lefty", "rest"]
+  (first, second) = (each(parts), each(parts))
+  whole = read("Ada: {first}, {second}").strip_prefix("Ada: ") else return
+  for part in [first, second] {
+    expect whole.contains(read("Ada: {part}").replace("Ada: ", ""))
+  }
+}
