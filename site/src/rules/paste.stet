@@ -100,10 +100,16 @@ fn read_wish(day: Day, name: Str, details: Str) -> Wish {
       "left-hander" | "left hander" | "lefty" => wish.wants_left_hander = true
       "rest" | "resting" | "no warm-up" => wish.is_resting = true
       else => if words.strip_prefix("with ") is some(partner) {
+        if wish.partner is not none { fail Unreadable { why: "A wish can name only one partner." } }
         wish.partner = find_player(day, partner)
       } else {
-        wish.hours = read_hours(words)
+        hours = read_hours(words)
           else fail Unreadable { why: "“{detail.trim()}” isn't a wish that the desk knows." }
+        if wish.hours is not none {
+          fail Unreadable { why: "A wish can have only one range of hours." }
+        }
+
+        wish.hours = hours
       }
     }
   }
