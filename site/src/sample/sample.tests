@@ -1,4 +1,5 @@
 import json
+import ../rules/setup { change_courts }
 import ../rules/unplaced { unplaced }
 
 test "the page opens on a day with more requests than courts" {
@@ -28,4 +29,10 @@ test "nobody who went without a court on Monday does on Tuesday" {
   week = invented_week()
   expect not unplaced(week.day(0)).is_empty()
   for player in unplaced(week.day(0)) { expect week.today.schedule.is_placed(player.name) }
+}
+
+test "an evening can be invented when only one court is left" {
+  var day = read_week(invented_setup).today
+  change_courts(edit day, "Lawn, practice, 7-18")
+  expect invented_matches(day).size == 8
 }
