@@ -36,3 +36,14 @@ test "an evening can be invented when only one court is left" {
   change_courts(edit day, "Lawn, practice, 7-18")
   expect invented_matches(day).size == 8
 }
+
+test "on any number of courts, the invented matches fit in the day without a clash" {
+  var day = read_week(invented_setup).today
+  day.set_courts(copy day.schedule.conditions.courts[..each(1..=5)])
+  day.number = each(0..7)
+  matches = invented_matches(day)
+  for i, game in matches {
+    expect game.slot().span.until <= 24 * hour
+    expect not matches[..i].any(it => it.slot().overlaps(game.slot()))
+  }
+}
