@@ -64,11 +64,12 @@ fn invented_matches(day: Day) -> List<Match> {
   var due = draw.due_matches().sorted_by(((a, b)) => draw.round_between(a, b) else 0)
   due.truncate(matches_each_day[day.number])
   first_start = if due.size > 4 { 11 * hour } else { 12 * hour + half_hour }
+  courts_used = min(courts.size, 2)
   List.filled_by(due.size, i => Match {
     first: due[i].0,
     second: due[i].1,
-    court: courts[i % 2].name,
-    start: first_start + i / 2 * 3 * half_hour,
+    court: courts[i % courts_used].name,
+    start: first_start + i / courts_used * 3 * half_hour,
   })
 }
 
