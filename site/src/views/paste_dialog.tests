@@ -1,6 +1,6 @@
 import test_tabs { css }
 import ../club { open_on, seats }
-import ../rules/fixtures { small_day }
+import ../rules/fixtures { day_with, hit, pinned, small_day }
 
 with test_tabs
 
@@ -25,4 +25,12 @@ test "what was typed survives closing the dialog" {
   tab.press("escape")
   tab.click("Paste")
   expect tab.value("Matches and wishes") == "Ada: 9-11"
+}
+
+test "she's told when a pasted rest day undoes a pin" {
+  tab = open_on(day_with([pinned(hit("Cat", "Eve", "Near", "11-12"))]))
+  tab.click("Paste")
+  tab.type("Matches and wishes", "Cat: rest")
+  tab.click("Enter 1 line")
+  expect tab.is_visible("The pin for Cat and Eve is gone. Cat hasn't asked for a court.")
 }
