@@ -5,6 +5,7 @@ import widgets/toasts
 import ./rules/clock { end_of_day }
 import ./rules/conditions { Objection }
 import ./rules/day { Day }
+import ./rules/moves { broken_pins }
 import ./rules/week { Week }
 import ./rules/wording { objection_text }
 import ./sample/sample { invented_week }
@@ -43,11 +44,9 @@ pub fn change(make_change: fn(edit Day) fails Objection) -> ignorable Bool {
 
 // A pin is a promise that the desk has made to someone, so she's told if the rules break one.
 fn warn_of_lost_pins(before: Day, after: Day) {
-  for pin in before.schedule.sessions {
-    if not pin.is_pinned or after.schedule.sessions.has(pin) { continue }
-    why = objection_text(after.schedule.conditions.objection(pin) else continue)
+  for (pin, objection) in broken_pins(before, after) {
     toasts.show(
-      "The pin for {pin.players().join(" and ")} is gone. {why}",
+      "The pin for {pin.players().join(" and ")} is gone. {objection_text(objection)}",
       kind: :warning,
       duration: 15s,
     )

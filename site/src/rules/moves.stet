@@ -183,3 +183,10 @@ pub fn effects(before: Day, after: Day) -> List<Effect> {
 
   found
 }
+
+// The pins that a change has lost to the rules, each with its cause.
+pub fn broken_pins(before: Day, after: Day) -> List<(Session, Objection)> {
+  before.schedule.sessions
+    .filter(it => it.is_pinned and not after.schedule.sessions.has(it))
+    .filter_map(pin => (pin, try after.schedule.conditions.objection(pin)))
+}

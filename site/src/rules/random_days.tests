@@ -3,6 +3,7 @@
 import ./day { Day }
 import ./desk_steps { Morning, Step, after, crowded_day, rains_on }
 import ./fixtures { names }
+import ./moves { broken_pins }
 import ./planner
 import ./sessions { Session }
 import ./unplaced { unplaced }
@@ -99,6 +100,26 @@ test "only rain stops a session under way, and a pin goes only for a cause" (
       } else if session.is_pinned {
         expect then.schedule.sessions.has(session) or undoes_pin(step, session, then)
       }
+    }
+
+    day = then
+  }
+}
+
+test "the desk is told of just the pins that she didn't move or unpin herself" (
+  morning: Morning,
+  steps: List<Step>,
+) {
+  set_time_limit(120s)
+  var day = morning.day()
+  for step in steps.filter(it => it != :next_day) {
+    then = after(day, step)
+    gone = day.schedule.sessions.filter(it => it.is_pinned and not then.schedule.sessions.has(it))
+    told = broken_pins(day, then).map(it => it.0)
+    match step {
+      :pin(_, _) | :move_player(_, _, _) | :move_session(_, _, _) => expect told.is_empty()
+      :swap_players(_, _) | :swap_sessions(_, _) | :join(_, _) => expect told.is_empty()
+      else => expect told == gone
     }
 
     day = then
