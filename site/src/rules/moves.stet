@@ -188,5 +188,10 @@ pub fn effects(before: Day, after: Day) -> List<Effect> {
 pub fn broken_pins(before: Day, after: Day) -> List<(Session, Objection)> {
   before.schedule.sessions
     .filter(it => it.is_pinned and not after.schedule.sessions.has(it))
-    .filter_map(pin => (pin, try after.schedule.conditions.objection(pin)))
+    .filter_map(pin => (pin, try objection_to_pin(after, pin)))
+}
+
+fn objection_to_pin(day: Day, pin: Session) -> Objection? {
+  if day.schedule.conditions.objection(pin) is some(objection) { return objection }
+  :not_asking(try pin.players().first_where(it => not has_request(it, day.wishes, day.schedule)))
 }
