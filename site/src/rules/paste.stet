@@ -140,6 +140,7 @@ pub fn read_hours(words: Str) -> Span? {
 // The end can settle the start: "7-9pm" is in the evening, and "6-20" begins at dawn.
 fn read_range(from: Str, until: Str) -> Span? {
   end = try read_time(until)
+  if from.starts_with("0") { return hours_between(try read_time(from), end) }
   for half in ["am", "pm"] {
     if until.ends_with(half) and read_time("{from}{half}") is some(start) and start < end {
       return hours_between(start, end)

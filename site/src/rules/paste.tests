@@ -58,6 +58,7 @@ test "the end of a range settles which half of the day it starts in" {
   expect read("Ada: 7-9pm") == "Ada: 19:00–21:00"
   expect read("Ada: 11-1pm") == "Ada: 11:00–13:00"
   expect read("Ada: 6:30-19:00") == "Ada: 06:30–19:00"
+  expect read("Ada: 07:00-9pm") == "Ada: 07:00–21:00"
   expect read("Ada: 2-16") == "Ada: 14:00–16:00"
 }
 
