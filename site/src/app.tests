@@ -87,3 +87,10 @@ test "every part of the desk fits a phone" {
     expect not tab.overflows_horizontally(css("html"))
   }
 }
+
+test "two matches that are listed for one court and time can both be seen" {
+  var day = two_pairs()
+  day.enter([:listing(game("Ada", "Bea", "11")), :listing(game("Cat", "Dee", "11"))])
+  [upper, lower] = open_on(day).bounding_boxes(css(".match button")) else panic("there are two")
+  expect upper.y + upper.height <= lower.y + 1.0
+}
