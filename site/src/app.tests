@@ -94,3 +94,21 @@ test "two matches that are listed for one court and time can both be seen" {
   [upper, lower] = open_on(day).bounding_boxes(css(".match button")) else panic("there are two")
   expect upper.y + upper.height <= lower.y + 1.0
 }
+
+test "no match covers another, in whatever order and at whatever times they're listed" {
+  set_time_limit(120s)
+  var day = two_pairs()
+  day.enter([
+    :listing(game("Ada", "Bea", "12")),
+    :listing(game("Cat", "Dee", each("11", "12", "13:30"))),
+    :listing(game("Eve", "Fay", each("11:45", "12", "14"))),
+  ])
+
+  cards = open_on(day).bounding_boxes(css(".match button"))
+  expect cards.size == 3 and cards.all(it => it.height >= 40.0)
+  for i, card in cards {
+    expect cards[..i].all(
+      it => it.y + it.height <= card.y + 1.0 or card.y + card.height <= it.y + 1.0
+    )
+  }
+}
