@@ -70,6 +70,25 @@ pub fn Conditions.objection(self, session: Session) -> Objection? {
   @slot_objection(session.slot)
 }
 
+// A stretch of time for which a court is kept. Matches whose times overlap share one.
+pub data Spell { key span: Span, matches: List<Match> }
+
+pub fn Conditions.spells_on(self, court: Str) -> List<Spell> {
+  var spells = List<Spell>()
+  for game in @matches.filter(it => it.court == court).sorted_by(it => it.start) {
+    span = game.slot().span
+    if spells.last() is some(last) and span.from < last.span.until {
+      edit spell = spells[spells.size - 1]
+      spell.span.until = span.until
+      spell.matches.push(game)
+    } else {
+      spells.push(Spell { span, matches: [game] })
+    }
+  }
+
+  spells
+}
+
 // The whole hours that the day sheet has to show.
 pub fn Conditions.extent(self) -> Span {
   spans = @courts.map(court => court.hours) + @matches.map(game => game.slot().span)

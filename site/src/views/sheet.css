@@ -35,6 +35,8 @@ h3 { margin: 0; font-size: 1.02rem; font-weight: 700; line-height: 1.2; white-sp
 .wet button { z-index: 1; font-size: inherit; color: inherit; text-decoration: underline; }
 .past { border-bottom: 2px solid var(--clay); pointer-events: none; }
 
+.match { display: grid; grid-template-columns: 100%; overflow: hidden auto; }
+
 .match button {
   width: 100%;
   height: 100%;
@@ -43,7 +45,7 @@ h3 { margin: 0; font-size: 1.02rem; font-weight: 700; line-height: 1.2; white-sp
   opacity: 1;
   display: grid;
   place-content: center;
-  padding: 0.4rem;
+  padding: 0 0.4rem;
   text-align: center;
   font-family: var(--font-heading);
   color: var(--green);

@@ -60,9 +60,9 @@ view CourtColumn(day: Day, court: Court, extent: Span) {
           <Closure closure={closure} now={day.schedule.now}/>
         </Band>
       }
-      for game in day.schedule.conditions.matches.filter(it => it.court == court.name) key game {
-        <Band class="match" span={game.slot().span} extent={extent}>
-          <MatchCard day={day} game={game}/>
+      for spell in day.schedule.conditions.spells_on(court.name) {
+        <Band class="match" span={spell.span} extent={extent}>
+          for game in spell.matches key game { <MatchCard day={day} game={game}/> }
         </Band>
       }
       if selection.trial is none {
