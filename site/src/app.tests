@@ -1,6 +1,7 @@
 import test_tabs { css, open_tab }
 import ./club { open_on, seats, two_pairs }
 import ./rules/fixtures { any_time, court, day_on, game, hit }
+import ./rules/players { Player }
 
 with test_tabs
 
@@ -110,5 +111,17 @@ test "no match covers another, in whatever order and at whatever times they're l
     expect cards[..i].all(
       it => it.y + it.height <= card.y + 1.0 or card.y + card.height <= it.y + 1.0
     )
+  }
+}
+
+test "the names can be read on a printed sheet of ten courts" {
+  var day = day_on(List.filled_by(10, i => court("Court {i + 1}", :nearby, "7-8")))
+  day.players.push(Player { name: "Esme Thackeray", is_left_handed: true })
+  day.enter(any_time(["Esme Thackeray"]) + [:listing(game("Ada", "Bea", "11"))])
+  tab = open_on(day)
+  tab.resize(720, 1000)
+  tab.set_printing(true)
+  for name in ["Ada", "Bea", "Thackeray"] {
+    expect not tab.overflows_horizontally(css(".name", text: name))
   }
 }
