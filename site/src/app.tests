@@ -114,8 +114,10 @@ test "no match covers another, in whatever order and at whatever times they're l
   }
 }
 
-test "the names can be read on a printed sheet of ten courts" {
-  var day = day_on(List.filled_by(10, i => court("Court {i + 1}", :nearby, "7-8")))
+test "the names can be read on a printed sheet, however many courts there are" {
+  set_time_limit(120s)
+  courts = each(1, 5, 6, 8, 10, 11, 24)
+  var day = day_on(List.filled_by(courts, i => court("Court {i + 1}", :nearby, "7-8")))
   day.players.push(Player { name: "Esme Thackeray", is_left_handed: true })
   day.enter(any_time(["Esme Thackeray"]) + [:listing(game("Ada", "Bea", "11"))])
   tab = open_on(day)
