@@ -60,10 +60,16 @@ footer { display: flex; flex-wrap: wrap; gap: 0.2rem 1.5rem; padding-top: 0.6rem
 
 @media screen {
   .imprint { display: none; }
+
+  /* On a screen the courts are one row that scrolls. */
+  .leaf { display: contents; }
+  .leaf + .leaf .hours { display: none; }
 }
 
 @media print {
   .sheet { --minute: 0.068rem; }
-  .courts { overflow: visible; break-inside: avoid; }
+  .courts { display: block; overflow: visible; }
+  .leaf { display: flex; break-inside: avoid; }
+  .leaf + .leaf { border-top: 2px solid var(--ink); }
   .court { flex-basis: 0; }
 }

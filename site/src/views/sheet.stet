@@ -9,6 +9,8 @@ import ../rules/week { weekday }
 import ./booking { Booking, Target }
 import ./match_dialog
 
+const courts_across_a_page = 5
+
 pub view Sheet(day: Day) {
   live extent = day.schedule.conditions.extent()
   live placed = day.schedule.sessions.sum(session => session.players().size)
@@ -20,9 +22,11 @@ pub view Sheet(day: Day) {
       <p class="tally">"{@placed} of {day.queue().size.with_noun("request", "requests")} placed"</p>
     </header>
     <div class="courts">
-      <Hours extent={@extent}/>
-      for court in day.schedule.conditions.courts {
-        <CourtColumn day={day} court={court} extent={@extent}/>
+      for i, courts in day.schedule.conditions.courts.chunks(courts_across_a_page) key i {
+        <div class="leaf">
+          <Hours extent={@extent}/>
+          for court in courts { <CourtColumn day={day} court={court} extent={@extent}/> }
+        </div>
       }
     </div>
     <footer>
