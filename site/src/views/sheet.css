@@ -53,6 +53,7 @@ h3 { margin: 0; font-size: 1.02rem; font-weight: 700; line-height: 1.2; white-sp
   border-bottom: 1px solid var(--paper);
 }
 
+.match button:focus-visible { outline-offset: -2px; }
 .match button:hover:enabled { background: var(--pale-ball); }
 
 footer { display: flex; flex-wrap: wrap; gap: 0.2rem 1.5rem; padding-top: 0.6rem; font-size: 0.78rem; color: var(--faded); }
