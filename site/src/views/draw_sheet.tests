@@ -1,6 +1,6 @@
 import test_tabs { BrowserTab, css }
 import ../club { open_on, seats }
-import ../rules/fixtures { day_with, game, hit, pinned, small_day }
+import ../rules/fixtures { at, day_with, game, hit, pinned, small_day }
 
 with test_tabs
 
@@ -65,4 +65,13 @@ test "a match can be brought forward to the end of a session under way, and no f
   for button in ["Move the match", "Day sheet"] { tab.click(button) }
   expect seats(tab) == ["Dee 11:15", "Eve", "Cat 11:15", "Joy"]
   expect tab.is_visible("Cat and Joy, Near, 10:00–11:00")
+}
+
+test "she isn't told to take off a match that can't be taken off" {
+  var day = day_with([hit("Cat", "Eve", "Near", "8-8:30")])
+  day.schedule.list_match(game("Cat", "Dee", "16"))
+  day.schedule.advance(at("9"))
+  tab = open_on(day)
+  tab.click(css(".match button"))
+  expect tab.is_visible("A result sets the clock to 16:00. For a walkover, wait until then.")
 }
