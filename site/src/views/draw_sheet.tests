@@ -75,3 +75,12 @@ test "she isn't told to take off a match that can't be taken off" {
   tab.click(css(".match button"))
   expect tab.is_visible("A result sets the clock to 16:00. For a walkover, wait until then.")
 }
+
+test "the advice for a walkover fits the buttons, whoever has been on court" {
+  var day = day_with([hit(each("Cat", "Dee", "Joy"), "Eve", "Near", "8-9")])
+  day.schedule.list_match(game("Cat", "Dee", "16"))
+  day.schedule.advance(each(0, at("8"), at("8:30"), at("9")))
+  tab = open_on(day)
+  tab.click(css(".match button"))
+  expect tab.has_text(css("dialog"), "take the match off") == tab.is_visible("Take it off")
+}
