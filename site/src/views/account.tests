@@ -1,6 +1,7 @@
 import test_tabs { css }
 import ../club { open_on, two_pairs }
 import ../rules/day { Entry }
+import ../rules/fixtures { at, game, small_day }
 import ../rules/requests { Wish }
 
 with test_tabs
@@ -49,4 +50,19 @@ test "a session's card says who picked it, and leads to their place in the queue
     == ["Cat 0 Wish: with Gil.", "Gil +2 Wish: left-hander. No left-hander."]
   tab.click(css(".panel .player", text: "Gil"))
   expect tab.texts(css("[aria-label=Tuesday] h3")) == ["Tuesday 2nd of 2 in the queue"]
+}
+
+fn washed_out() -> Day {
+  var day = small_day()
+  day.enter([:listing(game("Cat", "Dee", "12"))])
+  day.close_courts(["Center", "Near", "Far"], at("13"))
+  day
+}
+
+test "an account still shows a lost warm-up once its match is put off" {
+  var day = washed_out()
+  day.unlist_match("Cat", "Dee")
+  tab = open_on(day)
+  tab.click(css(".creditors .player", text: "Cat"))
+  expect tab.count(css(".washout")) == 1 and not tab.is_visible("Didn't ask for a court.")
 }
