@@ -66,3 +66,18 @@ test "an account still shows a lost warm-up once its match is put off" {
   tab.click(css(".creditors .player", text: "Cat"))
   expect tab.count(css(".washout")) == 1 and not tab.is_visible("Didn't ask for a court.")
 }
+
+test "rain credit is always shown with the session that was lost" {
+  var day = washed_out()
+  if each(false, true) { day.reopen_court("Near") }
+  if each(false, true) {
+    day.enter([:wish("Cat", Wish { is_resting: each(false, true) })])
+  }
+
+  if each(false, true) { day.unlist_match("Cat", "Dee") }
+  lost = day.schedule.washouts["Cat"].slot.text()
+  tab = open_on(day)
+  tab.click(css(".creditors .player", text: "Cat"))
+  expect tab.has_text(css(".ledger"), "Session lost to rain")
+    and tab.texts(css(".washout")) == [lost]
+}
