@@ -79,6 +79,11 @@ view DayEntry(day: Day, name: Str) {
     </h3>
     if day.request_of(name) is some(request) {
       <Outcome day={day} request={request}/>
+    } else if day.schedule.washouts.get(name) is some(lost) {
+      <p class="note">
+        "Rained off at " <span class="washout">{lost.slot.text()}</span>
+        ", and then no longer needed a court."
+      </p>
     } else {
       <p class="note">"Didn't ask for a court."</p>
     }
