@@ -25,7 +25,9 @@ pub view Sheet(day: Day) {
       for i, courts in day.schedule.conditions.courts.chunks(courts_across_a_page) key i {
         <div class="leaf">
           <Hours extent={@extent}/>
-          for court in courts { <CourtColumn day={day} court={court} extent={@extent}/> }
+          for court in courts {
+            <CourtColumn day={day} court={court} extent={@extent}/>
+          }
         </div>
       }
     </div>
