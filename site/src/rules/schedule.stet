@@ -50,6 +50,10 @@ pub type Schedule {
   }
   // Only rain can take a session that has begun, or note one as lost.
   claim every method except [close_court] { keeps_the_past(old self, self) }
+  // A wet court stays closed until the desk reopens it.
+  claim every method except [reopen_court] {
+    every closure in old @conditions.closures { @conditions.closures.has(closure) }
+  }
 
 pub Schedule is Json
 
@@ -285,6 +289,13 @@ pub fn Schedule.close_court(edit self, court: Str, until: Int) {
 // Ends a court's closures now.
 pub fn Schedule.reopen_court(edit self, court: Str) {
   claim every session in old @sessions { @sessions.has(session) }
+  claim every closure in old @conditions.closures {
+    closure.court == court or @conditions.closures.has(closure)
+  }
+
+  claim every closure in @conditions.closures {
+    closure.court != court or closure.span.until <= @now
+  }
 
   @conditions.closures = @conditions.closures.filter_map(it => cut_short(it, court, @now))
   @sessions = still_possible(@sessions, @conditions, @now)
