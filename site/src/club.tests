@@ -17,3 +17,41 @@ pub fn two_pairs() -> Day {
 
 // Each player on the sheet with their marks, court by court and from the top down.
 pub fn seats(tab: BrowserTab) -> List<Text> { tab.texts(css(".seat")) }
+
+// Starts a tournament on these courts, as the desk would. Ash plays Bly, Coe plays Day, and so on.
+pub fn start_on(courts: [Text]) -> BrowserTab {
+  tab = open_on(day_with([]))
+  for button in ["Tournament", "Start your own tournament…"] { tab.click(button) }
+  tab.type("Name", "Club Cup")
+  tab.type(
+    "The draw, from the top",
+    "Ada Ash\nBea Bly, L\nCat Coe\nDee Day\nEve Elm\nFay Fox\nGil Gow\nHal Hay",
+  )
+  tab.type("Other players", "Ivy Ince, L\nJoy Jay")
+  tab.type("Courts", courts.join("\n"))
+  tab.click("Start the week")
+  tab
+}
+
+pub fn paste(tab: BrowserTab, lines: [Text]) {
+  tab.click("Paste")
+  tab.type("Matches and wishes", lines.join("\n"))
+  tab.click("Enter {lines.size.with_noun("line", "lines")}")
+}
+
+// Reads the parts of a player's account that a selector picks out.
+pub fn account(tab: BrowserTab, name: Str, selector: Str) -> List<Text> {
+  tab.type("Open a player’s account", name)
+  tab.press("enter")
+  texts = tab.texts(css(".account {selector}"))
+  tab.click("Close")
+  texts
+}
+
+// What each of these players carries forward from the open day.
+pub fn carried(tab: BrowserTab, names: [Text]) -> List<Int> {
+  names.map(name => {
+    total = account(tab, name, ".total")[0].replace("Carried forward ", "")
+    total.to_int() else panic("an account ends with its total")
+  })
+}
