@@ -1,7 +1,7 @@
 // Plays generated days at the desk, and checks the brief's rules after every step. The checks are
 // written out here, and don't call the schedule's own.
 import ./day { Day }
-import ./desk_steps { Morning, Step, after, crowded_day, rains_on }
+import ./desk_steps { Listing, Morning, Step, When, after, crowded_day, rains_on, time }
 import ./fixtures { names }
 import ./moves { broken_pins }
 import ./planner
@@ -143,5 +143,26 @@ test "seeding makes no difference to any sheet or account" (steps: List<Step>, s
   for step in [Step.replan] + steps {
     (unseeded, seeded) = (after(unseeded, step), after(seeded, step))
     expect seeded.schedule == unseeded.schedule and seeded.opening_credit == unseeded.opening_credit
+  }
+}
+
+test "only rain changes the account of a player whose session has begun" (
+  evening: [Step; 6],
+  listings: [Listing; 2],
+  now: When,
+  steps: List<Step>,
+) {
+  set_time_limit(120s)
+  var day = crowded_day()
+  for step in evening[..] + [Step.list(listings[0], listings[1])] { day = after(day, step) }
+  day.schedule.advance(time(now))
+  for step in steps.filter(it => it != :next_day) {
+    then = after(day, step)
+    for session in day.schedule.sessions {
+      if session.slot.span.from >= day.schedule.now or rains_on(step, session, day) { continue }
+      for name in session.players() { expect then.statement_of(name) == day.statement_of(name) }
+    }
+
+    day = then
   }
 }
