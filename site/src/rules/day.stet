@@ -63,8 +63,13 @@ pub fn Day.next(self) -> Day {
 
 pub fn Day.credit_of(self, name: Str) -> Int { @opening_credit.get(name) else 0 }
 
+// The match that a player's session is a warm-up for, or was when it began.
+fn Day.match_for(self, name: Str) -> Match? {
+  @schedule.matches_for(name).first_where(it => it.has(name))
+}
+
 pub fn Day.opponents_of(self, name: Str) -> List<Name> {
-  game = @schedule.conditions.match_of(name) else return @morning_draw.next_opponents(name)
+  game = @match_for(name) else return @morning_draw.next_opponents(name)
   [game.opponent_of(name)]
 }
 
@@ -81,7 +86,7 @@ pub fn Day.request_of(self, name: Str) -> Request? {
     credit: @credit_of(name),
     is_left_handed: is_left_handed(@players, name),
     faces_left_hander: @are_left_handed(@opponents_of(name)),
-    match_start: @schedule.conditions.match_of(name)?.start,
+    match_start: @match_for(name)?.start,
   }
 }
 
@@ -106,12 +111,12 @@ spec fn Day.is_as_asked(self, request: Request) -> Bool {
   name = request.name
   request.wish == (@wishes.get(name) else Wish {})
     and request.credit == (@opening_credit.get(name) else 0)
-    and request.match_start == @schedule.conditions.matches.first_where(it => it.has(name))?.start
+    and request.match_start == @schedule.matches_for(name).first_where(it => it.has(name))?.start
 }
 
 // Today's opponent is left-handed, or else all of those who could be next are.
 spec fn Day.faces_left_hander(self, name: Str) -> Bool {
-  if @schedule.conditions.matches.first_where(it => it.has(name)) is some(game) {
+  if @schedule.matches_for(name).first_where(it => it.has(name)) is some(game) {
     return is_left_handed(@players, if game.first == name { game.second } else { game.first })
   }
 
@@ -167,7 +172,7 @@ fn Day.outing_of(self, name: Str) -> Outing? {
       (held.first == name or held.second == name)
         and got.span == held.slot.span
         and got.court
-          == @schedule.conditions.courts.first_where(it => it.name == held.slot.court)?.kind
+          == @schedule.courts_for(name).first_where(it => it.name == held.slot.court)?.kind
         and got.partner == if held.first == name { held.second } else { some(held.first) }
     }
   }
@@ -180,7 +185,7 @@ fn Day.outing_of(self, name: Str) -> Outing? {
   partner = session.partner_of(name)
   Outing {
     span: session.slot.span,
-    court: @schedule.conditions.kind_of(session.slot.court),
+    court: @schedule.courts_for(name).first_where(it => it.name == session.slot.court)?.kind,
     partner,
     has_left_hander: partner is some(other) and is_left_handed(@players, other),
   }

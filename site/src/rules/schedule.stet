@@ -7,6 +7,9 @@ import ./draw { Draw }
 import ./players { Name }
 import ./sessions { Court, Match, Session, Slot }
 
+// The courts and matches as they stood until the desk changed them.
+pub data Bygone is Json { until: Int, courts: List<Court>, matches: List<Match> }
+
 pub type Schedule {
   pub readonly conditions: Conditions,
   pub readonly sessions: List<Session> = [],
@@ -15,6 +18,8 @@ pub type Schedule {
   // The session that each player lost to rain. They have one a day, so if the rain follows it to
   // another court, that's still the same loss.
   pub readonly washouts: Map<Name, Session> = Map(),
+  // What the sessions that have begun were played under, oldest first.
+  bygones: List<Bygone> = [],
 }
   // Nobody is in two sessions, and no two sessions are on one court at once.
   // allow(slow-guard): A day has a few dozen sessions.
@@ -132,6 +137,25 @@ pub fn Schedule.session_of(self, name: Str) -> Session? {
   @sessions.first_where(session => session.has(name))
 }
 
+// A player's account goes by the matches and courts as they stood when her session began.
+pub fn Schedule.matches_for(self, name: Str) -> [Match] {
+  if @bygone_for(name) is some(then) { then.matches } else { @conditions.matches }
+}
+
+pub fn Schedule.courts_for(self, name: Str) -> [Court] {
+  if @bygone_for(name) is some(then) { then.courts } else { @conditions.courts }
+}
+
+fn Schedule.bygone_for(self, name: Str) -> read Bygone? {
+  @bygones.first_where(then => @sessions.any(it => it.has(name) and it.slot.span.from < then.until))
+}
+
+// This comes before any change to the courts or the matches.
+fn Schedule.keep_bygone(edit self) {
+  if not @sessions.any(it => @has_begun(it)) or @bygones.any(it => it.until >= @now) { return }
+  @bygones.push(Bygone { until: @now, courts: @conditions.courts, matches: @conditions.matches })
+}
+
 pub fn Schedule.objection(self, session: Session) -> Objection? {
   if @has_begun(session) { return :already_begun }
   if @conditions.objection(session) is some(objection) { return objection }
@@ -209,6 +233,7 @@ pub fn Schedule.list_match(edit self, game: Match) {
     fail Objection.under_way(session)
   }
 
+  @keep_bygone()
   var matches = @conditions.matches.filter(it => not it.is_between(game.first, game.second))
   matches.push(game)
   @conditions.matches = matches
@@ -221,6 +246,7 @@ fn holds_up(session: Session, game: Match) -> Bool {
 }
 
 pub fn Schedule.unlist_match(edit self, a: Str, b: Str) {
+  @keep_bygone()
   @conditions.matches.retain(game => not game.is_between(a, b))
 }
 
@@ -252,6 +278,7 @@ pub fn Schedule.set_courts(edit self, take courts: List<Court>) {
     if is_in_hours(session, courts) { @sessions.has(session) }
   }
 
+  @keep_bygone()
   @conditions.courts = courts
   @sessions = still_possible(@sessions, @conditions, @now)
 }

@@ -7,7 +7,13 @@ import ./players { Name }
 import ./requests { Wish }
 import ./sessions { Session }
 
-type Books { brought_forward: Map<Name, Int>, morning_draw: Draw, rained_off: Set<Name> = Set() }
+type Books {
+  brought_forward: Map<Name, Int>,
+  morning_draw: Draw,
+  rained_off: Set<Name> = Set(),
+  // A session's lines are written in ink as it begins.
+  inked: Map<Name, List<(Text, Int)>> = Map(),
+}
 
 fn is_left(name: Str) -> Bool { name is "Bea" | "Ivy" }
 
@@ -16,7 +22,7 @@ fn Books.lines(self, day: Day, name: Str) -> List<(Text, Int)> {
   var lines = List<(Text, Int)>()
   if @rained_off.has(name) { lines.push(("Session lost to rain", 5)) }
   if day.schedule.sessions.first_where(it => it.players().has(name)) is some(session) {
-    return lines + @session_lines(day, name, session)
+    return lines + (@inked.get(name) else @session_lines(day, name, session))
   }
 
   has_match = day.schedule.conditions.matches.any(it => it.has(name))
@@ -59,6 +65,14 @@ fn Books.session_lines(self, day: Day, name: Str, session: Session) -> List<(Tex
   lines
 }
 
+fn Books.ink(edit self, day: Day) {
+  for session in day.schedule.sessions.filter(it => it.slot.span.from < day.schedule.now) {
+    for name in session.players() {
+      if not @inked.has(name) { @inked[name] = @session_lines(day, name, session) }
+    }
+  }
+}
+
 fn Books.balance(self, day: Day, name: Str) -> Int {
   @brought_forward[name] + @lines(day, name).sum(line => line.1)
 }
@@ -99,11 +113,15 @@ test "every account agrees with a second set of books, through three wet days" (
 
     for step in script.steps() {
       for session in week.today.schedule.sessions.filter(it => rains_on(step, it, week.today)) {
-        for name in session.players() { books.rained_off.add(name) }
+        for name in session.players() {
+          books.rained_off.add(name)
+          _ = books.inked.swap_remove(name)
+        }
       }
 
       week.today = after(week.today, step)
       if week.today.schedule.now == 0 { books.morning_draw = week.today.schedule.conditions.draw }
+      books.ink(week.today)
       books.expect_to_match(week.today)
     }
 

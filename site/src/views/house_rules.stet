@@ -59,6 +59,9 @@ view Guarantees() {
     <p>
       "Rain leaves finished sessions and dry pins alone. A lost session is credited once, however often it’s moved. Other practice moves only to make room for a warm-up."
     </p>
+    <p>
+      "Once a session has begun, what it earns and costs is fixed. Only rain that cuts into it changes that."
+    </p>
     <p>"The desk can overrule the queue by hand, and the accounts then say so."</p>
   </section>
 }
