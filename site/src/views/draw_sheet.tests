@@ -1,5 +1,5 @@
 import test_tabs { BrowserTab, css }
-import ../club { open_on, seats }
+import ../club { carried, open_on, paste, seats, start_on }
 import ../rules/fixtures { at, day_with, game, hit, pinned, small_day }
 
 with test_tabs
@@ -67,20 +67,31 @@ test "a match can be brought forward to the end of a session under way, and no f
   expect tab.is_visible("Cat and Joy, Near, 10:00–11:00")
 }
 
-test "she isn't told to take off a match that can't be taken off" {
-  var day = day_with([hit("Cat", "Eve", "Near", "8-8:30")])
-  day.schedule.list_match(game("Cat", "Dee", "16"))
-  day.schedule.advance(at("9"))
-  tab = open_on(day)
-  tab.click(css(".match button"))
-  expect tab.is_visible("A result sets the clock to 16:00. For a walkover, wait until then.")
-}
-
 test "the advice for a walkover fits the buttons, whoever has been on court" {
   var day = day_with([hit(each("Cat", "Dee", "Joy"), "Eve", "Near", "8-9")])
   day.schedule.list_match(game("Cat", "Dee", "16"))
   day.schedule.advance(each(0, at("8"), at("8:30"), at("9")))
   tab = open_on(day)
   tab.click(css(".match button"))
-  expect tab.has_text(css("dialog"), "take the match off") == tab.is_visible("Take it off")
+  expect tab.is_visible(
+    "A result sets the clock to 16:00. For a walkover, take the match off first."
+  )
+  for button in ["Take it off", "Draw and results", "Cat v Dee"] { tab.click(button) }
+  expect not tab.has_text(css("dialog"), "sets the clock")
+}
+
+test "a walkover after the warm-ups leaves the clock, the sessions and their credit" {
+  tab = start_on(["Near, practice, 8-18"])
+  paste(tab, ["15:00 Near: Coe v Day", "Coe: 9-10", "Day: 9-10"])
+  expect seats(tab).sorted() == ["Coe 15:00 +1", "Day 15:00 +1"]
+  tab.type("Time now", "It’s 10:00")
+  tab.click(css(".match button"))
+  for button in ["Take it off", "Draw and results", "Cat Coe v Dee Day", "Coe won"] {
+    tab.click(button)
+  }
+
+  expect semifinalists(tab) == ["Cat Coe"]
+  tab.click("Day sheet")
+  expect tab.value("Time now") == "{at("10")}"
+  expect seats(tab).sorted() == ["Coe +1", "Day +1"] and carried(tab, ["Coe", "Day"]) == [1, 1]
 }

@@ -15,9 +15,6 @@ pub fn open(a: Str, b: Str) { @opened = (a, b) }
 
 fn close() { @opened = none }
 
-// Without its match, a warm-up that has been played would be credited as a short practice.
-fn can_take_off(a: Str, b: Str) -> Bool { not desk.day.has_hit(a) and not desk.day.has_hit(b) }
-
 pub view MatchDialog() {
   (a, b) = @opened else return
 
@@ -71,7 +68,7 @@ view Listing(a: Str, b: Str) {
       <button class="primary">
         if @listed is none { "List the match" } else { "Move the match" }
       </button>
-      if @listed is not none and can_take_off(a, b) {
+      if @listed is not none {
         <button type="button" on.click={if desk.change(day => day.unlist_match(a, b)) { close() }}>
           "Take it off"
         </button>
@@ -86,8 +83,7 @@ view Result(a: Str, b: Str) {
     <div class="pair"><WinnerButtons a={a} b={b} on.decide={close()}/></div>
     if @conditions.match_between(a, b) is some(game) and game.start > desk.day.schedule.now {
       <p class="note">
-        "A result sets the clock to {time_text(game.start)}. For a walkover, "
-        if can_take_off(a, b) { "take the match off first." } else { "wait until then." }
+        "A result sets the clock to {time_text(game.start)}. For a walkover, take the match off first."
       </p>
     }
   </section>
