@@ -55,3 +55,10 @@ pub fn carried(tab: BrowserTab, names: [Text]) -> List<Int> {
     total.to_int() else panic("an account ends with its total")
   })
 }
+
+// A player's session, with the pair in alphabetical order, whichever of them picked it.
+pub fn booking(tab: BrowserTab, name: Str) -> Text {
+  label = tab.attribute(css(".booking", showing: name), "aria-label") else panic("it's labeled")
+  (players, place) = label.cut(',')
+  "{players.split_text(" and ").list().sorted().join(" and ")},{place else ""}"
+}
