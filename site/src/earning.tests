@@ -1,6 +1,6 @@
 // What earns credit, on days that are entered and read back through the page.
-import test_tabs
-import ./club { booking, carried, paste, seats, start_on }
+import test_tabs { open_tab }
+import ./club { account, booking, carried, paste, seats, start_on }
 
 with test_tabs
 
@@ -20,12 +20,46 @@ test "a wish that can't be met is accepted, and earns nothing" {
   paste(tab, ["Coe: 22-23, with Day", "Jay"])
   expect booking(tab, "Coe") == "Cat Coe and Joy Jay, Near, 08:00–09:00"
   expect carried(tab, ["Coe"]) == [0]
+  expect account(tab, "Coe", "dd .note")[..3] == [
+    "Day could be the next opponent, so they can't hit together.",
+    "Those hours earn nothing, since no court is open in them for a whole hour’s slot.",
+    "Asking for Day earns nothing, since the morning’s draw ruled it out.",
+  ]
+
   paste(tab, ["11:00 Near: Elm v Fox", "Elm: 15-16"])
   expect seats(tab).has("Elm 11:00") and carried(tab, ["Elm"]) == [0]
+  expect account(tab, "Elm", "dd .note")[0]
+    == "Those hours earn nothing, since no court is open in them for a slot in time for the match."
 }
 
 test "hours that are merely taken still earn" {
   tab = start_on(["Near, practice, 8-18"])
   paste(tab, ["Coe: 8-9", "Elm: 8-9", "Gow: 8-9", "Jay: 8-9"])
   expect carried(tab, ["Coe", "Elm", "Gow", "Jay"]).sorted() == [0, 0, 2, 2]
+}
+
+test "opening a court for those hours earns nothing once the session has begun" {
+  tab = start_on(["Near, practice, 8-18"])
+  paste(tab, ["Coe: 22-23", "Jay"])
+  tab.type("Time now", "It’s 08:30")
+  for button in ["Tournament", "Change the courts…"] { tab.click(button) }
+  tab.type("Courts", "Near, practice, 8-23")
+  tab.click("Save")
+  expect carried(tab, ["Coe"]) == [0]
+}
+
+// On both days Coe asked for "22-23, with Day". It's 08:30 on Tuesday, and she is on court. Elm
+// asked for 22-23 too, and hits at 09:00.
+const first_version_week: Str = embed "first_version_week.json"
+
+test "a week from before that rule keeps what was earned, and follows it from now on" {
+  tab = open_tab("/")
+  tab.store(:local, "week", first_version_week)
+  for time in ["It’s 09:00", "It’s 09:30", "It’s 10:00"] {
+    tab.reload()
+    expect account(tab, "Coe", ".total") == ["Carried forward 6", "Carried forward 3"]
+    expect account(tab, "Coe", ".ledger li")[0] == "Brought forward 3"
+    expect carried(tab, ["Elm"]) == [0]
+    tab.type("Time now", time)
+  }
 }

@@ -38,12 +38,14 @@ spec fn earned(request: Request, outing: Outing) -> Int {
   has_chosen_partner = wish.partner is not none and outing.partner == wish.partner
   needs_left_hander =
     (request.faces_left_hander or wish.wants_left_hander) and not has_chosen_partner
+  is_outside_hours = wish.hours is some(hours) and (from < hours.from or until > hours.until)
+  misses_partner = wish.partner is not none and not has_chosen_partner
   owed(3, from < 8 * 60)
     + owed(3, until - from < if request.match_start is none { 60 } else { 30 })
     + owed(2, outing.court == :distant)
-    + owed(2, wish.hours is some(hours) and (from < hours.from or until > hours.until))
+    + owed(2, is_outside_hours and not request.has_impossible_hours)
     + owed(2, needs_left_hander and not outing.has_left_hander)
-    + owed(1, wish.partner is not none and not has_chosen_partner)
+    + owed(1, misses_partner and not request.has_impossible_partner)
     + owed(1, wish.wants_match_court and outing.court != :match_court)
     + owed(1, outing.partner is none)
 }
@@ -68,8 +70,16 @@ pub spec fn balance_due(
 pub fn hardships_of(request: Request, outing: Outing) -> List<Hardship> {
   claim result.sum(hardship => hardship.credit) == earned(request, outing)
 
-  slot_hardships(request, outing.span, outing.court)
-    + partner_hardships(request, outing.partner, outing.has_left_hander)
+  var counted = request
+  if request.has_impossible_hours { counted.wish.hours = none }
+
+  // A result may have freed that partner since the morning, and then the wish was met after all.
+  if request.has_impossible_partner and outing.partner != request.wish.partner {
+    counted.wish.partner = none
+  }
+
+  slot_hardships(counted, outing.span, outing.court)
+    + partner_hardships(counted, outing.partner, outing.has_left_hander)
 }
 
 pub fn slot_hardships(request: Request, span: Span, court: CourtKind?) -> List<Hardship> {

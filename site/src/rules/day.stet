@@ -1,14 +1,15 @@
 // One day at the desk: who wants what, the sheet, and the changes that call for a new plan.
 import json { Json }
 import ./clock { Span }
-import ./conditions { Conditions, Objection }
+import ./conditions { Conditions, Objection, rest_before_match }
 import ./credit { Outing, Statement, balance_due, statement }
 import ./draw { Draw }
 import ./planner
 import ./players { Name, Player, is_left_handed, short_name }
-import ./requests { Request, Wish, in_queue_order }
+import ./requests { Request, Wish, in_queue_order, session_length }
 import ./schedule { Schedule, is_clear_of, is_in_hours, keeps_the_past, pairs_opponents }
 import ./sessions { Court, Match, Session, Slot }
+import ./vacancies { has_slot_within }
 
 part seeding
 
@@ -17,11 +18,13 @@ pub data Day is Json {
   key number: Size,
   players: List<Player>,
   schedule: Schedule,
-  // Credit for missing a left-hander goes by the draw as it stood when the day began, so that an
-  // afternoon's result can't change what the morning earned.
+  // Credit for missing a left-hander or a partner goes by the draw as it stood when the day began,
+  // so that an afternoon's result can't change what the morning earned.
   morning_draw: Draw,
   opening_credit: Map<Name, Int> = Map(),
   wishes: Map<Name, Wish> = Map(),
+  // A session that began before this was played when every unmet wish earned credit, and keeps it.
+  old_rules_until: Int = 0,
 }
 
 pub type Wishes = Map<Name, Wish>
@@ -80,14 +83,30 @@ pub fn Day.request_of(self, name: Str) -> Request? {
   claim if result is some(request) { request.faces_left_hander == @faces_left_hander(name) }
 
   if not has_request(name, @wishes, @schedule) { return none }
+  wish = @wishes.get(name) else Wish {}
+  is_exempt = @schedule.sessions.any(it => it.slot.span.from < @old_rules_until and it.has(name))
   Request {
     name,
-    wish: @wishes.get(name) else Wish {},
+    wish,
     credit: @credit_of(name),
     is_left_handed: is_left_handed(@players, name),
     faces_left_hander: @are_left_handed(@opponents_of(name)),
     match_start: @match_for(name)?.start,
+    has_impossible_hours: not is_exempt
+      and wish.hours is some(hours)
+      and not @could_hit_in(name, hours),
+    has_impossible_partner: not is_exempt
+      and wish.partner is some(partner)
+      and @morning_draw.may_meet_next(name, partner),
   }
+}
+
+// It goes by the opening hours alone, so a slot that's taken, wet or kept for a match counts.
+fn Day.could_hit_in(self, name: Str, hours: Span) -> Bool {
+  game = @match_for(name)
+  var usable = hours
+  if game is some(it) { usable.until = min(hours.until, it.start - rest_before_match) }
+  has_slot_within(@schedule.courts_for(name), usable, session_length(game is not none))
 }
 
 fn Day.are_left_handed(self, opponents: [Name]) -> Bool {

@@ -178,3 +178,11 @@ test "a result during the day gets a left-hander for the player who now faces on
   day.enter(any_time(["Cat", "Gil", "Ivy", "Joy"]))
   expect day.schedule.session_of("Cat")?.partner_of("Cat") == "Ivy"
 }
+
+test "a partner who's lost to one of the day's results still earns" {
+  var day = small_day()
+  day.enter(any_time(["Ada", "Gil"]) + [:wish("Cat", Wish { partner: "Ada" })])
+  day.schedule.advance(at("7"))
+  day.record_result("Ada", "Bea")
+  expect day.statement_of("Cat").hardships.has(:wrong_partner)
+}

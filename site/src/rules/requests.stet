@@ -20,6 +20,9 @@ pub data Request {
   is_left_handed: Bool = false,
   faces_left_hander: Bool = false,
   match_start: Int? = none,
+  // A wish that can't be met is planned for like any other, but earns nothing.
+  has_impossible_hours: Bool = false,
+  has_impossible_partner: Bool = false,
 }
 
 pub fn Request.is_warm_up(self) -> Bool { @match_start is not none }

@@ -9,7 +9,27 @@ pub const weekdays: List<Text> = [
   "Monday", "Tuesday", "Wednesday", "Thursday", "Friday", "Saturday", "Sunday",
 ]
 
-pub data Week is Json { title: Text, past: List<Day> = [], today: Day, is_invented: Bool = false }
+pub data Week { title: Text, past: List<Day> = [], today: Day, is_invented: Bool = false }
+
+pub Week is Json {
+  is_saved = true
+  version = 2
+
+  fn upgrade(take old: WeekV1) -> Week {
+    Week {
+      title: old.title,
+      past: old.past.map(day => with_credit_kept(day)),
+      today: with_credit_kept(old.today),
+      is_invented: old.is_invented,
+    }
+  }
+}
+
+// A week that was saved when even a wish that couldn't be met earned credit.
+data WeekV1 { title: Text, past: List<Day> = [], today: Day, is_invented: Bool = false }
+pub WeekV1 is Json
+
+fn with_credit_kept(day: Day) -> Day { Day { ..day, old_rules_until: day.schedule.now } }
 
 pub fn weekday(day: Day) -> Text { weekdays[day.number] }
 

@@ -1,5 +1,6 @@
 // Keeps a second set of books through generated weeks. They go by the house rules, and call nothing
 // in credit.stet, and they note who was rained off from the rain itself.
+import ./clock { Span }
 import ./desk_steps { Step, When, Where, after, crowded_day, rains_on }
 import ./draw { Draw }
 import ./fixtures { any_time, names }
@@ -39,7 +40,9 @@ fn Books.session_lines(self, day: Day, name: Str, session: Session) -> List<(Tex
   if from < 480 { lines.push(("Dawn slot", 3)) }
   if game is none and until - from == 30 { lines.push(("Only half an hour", 3)) }
   if court == "Far" { lines.push(("Distant court", 2)) }
-  if wish.hours is some(hours) and not hours.from <= from < until <= hours.until {
+  if wish.hours is some(hours)
+      and not hours.from <= from < until <= hours.until
+      and holds_a_session(day, hours, game?.start) {
     lines.push(("Outside the hours asked for", 2))
   }
 
@@ -52,7 +55,9 @@ fn Books.session_lines(self, day: Day, name: Str, session: Session) -> List<(Tex
   if partner is none { lines.push(("No hitting partner", 1)) }
   if wish.partner is some(wanted) {
     if partner == wanted { return lines }
-    lines.push(("Not the partner asked for", 1))
+    if not @morning_draw.may_meet_next(name, wanted) {
+      lines.push(("Not the partner asked for", 1))
+    }
   }
 
   var opponents = @morning_draw.next_opponents(name)
@@ -63,6 +68,18 @@ fn Books.session_lines(self, day: Day, name: Str, session: Session) -> List<(Tex
   needs_left = wish.wants_left_hander or (opponents.size > 0 and opponents.all(it => is_left(it)))
   if needs_left and not is_left(partner else "") { lines.push(("No left-hander", 2)) }
   lines
+}
+
+// The generated courts and wishes all begin on the hour or the half hour.
+fn holds_a_session(day: Day, hours: Span, match_start: Int?) -> Bool {
+  day.schedule.conditions.courts.any(court => {
+    (from, until) = (max(hours.from, court.hours.from), min(hours.until, court.hours.until))
+    if match_start is some(start) {
+      min(until, start - 30) - from >= 30
+    } else {
+      until - from >= 60
+    }
+  })
 }
 
 fn Books.ink(edit self, day: Day) {

@@ -5,6 +5,7 @@ import ./contest { Verdict }
 import ./day { Day }
 import ./pairing { hours_agree }
 import ./players { is_left_handed }
+import ./requests { Request }
 import ./sessions { Round, Session }
 import ./unplaced { Reason }
 
@@ -124,6 +125,25 @@ pub fn missed_partner_text(day: Day, name: Str) -> Text? {
   other = session.partner_of(wanted) else return "{short} is hitting alone."
   why = company_text(day, session) else origin_text(day, session)
   "{short} is with {day.short_name(other)}. {why}"
+}
+
+// Why each wish that couldn't be met earns nothing.
+pub fn impossible_wish_texts(day: Day, request: Request) -> List<Text> {
+  var texts = List<Text>()
+  if request.has_impossible_hours {
+    slot = if request.is_warm_up() { "a slot in time for the match" } else { "a whole hour’s slot" }
+    texts.push("Those hours earn nothing, since no court is open in them for {slot}.")
+  }
+
+  if request.has_impossible_partner
+      and request.wish.partner is some(wanted)
+      and day.schedule.session_of(request.name)?.has(wanted) != true {
+    texts.push(
+      "Asking for {day.short_name(wanted)} earns nothing, since the morning’s draw ruled it out."
+    )
+  }
+
+  texts
 }
 
 pub fn left_hander_text(day: Day, name: Str) -> Text? {

@@ -103,6 +103,7 @@ view Outcome(day: Day, request: Request) {
       ", {wish_text(request.wish)}"
       if wording.left_hander_text(day, name) is some(text) { <p class="note">{text}</p> }
       if wording.missed_partner_text(day, name) is some(text) { <p class="note">{text}</p> }
+      for text in wording.impossible_wish_texts(day, request) { <p class="note">{text}</p> }
     </dd>
     if day.schedule.washouts.get(name) is some(lost) {
       <dt>"Rained off"</dt>

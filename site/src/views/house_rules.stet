@@ -45,6 +45,9 @@ view Tariff() {
     <p class="note">
       "Dawn is any start before {time_text(dawn_ends)}. Nobody pays more than they have."
     </p>
+    <p class="note">
+      "Two kinds of wish earn nothing: hours in which no court is open for a whole session that the player could use, and a partner who could be her next opponent by the morning’s draw. Hours that are only taken or wet still earn."
+    </p>
   </section>
 }
 
