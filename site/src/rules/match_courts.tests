@@ -2,8 +2,8 @@
 // read only the finished sheet, as a coach would.
 import ./clock { Span }
 import ./day { Day, Entry }
-import ./evenings { Evening }
-import ./fixtures { at, court, day_on, describe, game, hit, pinned, span }
+import ./evenings { Credit, Evening, Who }
+import ./fixtures { at, court, day_on, describe, game, hit, names, pinned, span }
 import ./requests { Request, Wish }
 import ./sessions { Match, Session }
 import ./vacancies { free_slots }
@@ -30,8 +30,10 @@ fn suits(player: Request, span: Span) -> Bool {
   is_in_time(player, span) and player.wish.allows(span) and span.length() >= player.length()
 }
 
-fn wants(player: Request, other: Request) -> Bool {
-  player.wish.partner == other.name or (player.needs_left_hander() and other.is_left_handed)
+fn has_cause(player: Request, other: Request) -> Bool {
+  player.wish.partner == other.name
+    or (player.needs_left_hander() and other.is_left_handed)
+    or (other.faces_left_hander and player.is_left_handed)
 }
 
 // The partners who may cost a player a match court: one that they want, or one who is about to face
@@ -40,8 +42,9 @@ fn wants(player: Request, other: Request) -> Bool {
 fn ties(day: Day, player: Request, has_courts_to_spare: Bool) -> List<Request> {
   day.queue().filter(other => {
     is_partner = day.schedule.session_of(player.name)?.partner_of(player.name) == other.name
-    has_cause = wants(player, other) or (other.faces_left_hander and player.is_left_handed)
-    other.name != player.name and has_cause and (is_partner or not has_courts_to_spare)
+    other.name != player.name
+      and has_cause(player, other)
+      and (is_partner or not has_courts_to_spare)
   })
 }
 
@@ -60,12 +63,12 @@ fn expect_slots_to_go_by_credit(day: Day, has_courts_to_spare: Bool) {
   }
 }
 
-// So did the place beside them, unless one of the two wanted the other.
+// So did the place beside them, unless they wanted their partner, or she faces a left-hander.
 fn expect_second_places_to_go_by_credit(day: Day, has_courts_to_spare: Bool) {
   for session in on_center(day) {
     players = players_in(day, session)
     (picker, guest) = (players[0], players.get(1))
-    if guest is some(it) and (wants(picker, it) or wants(it, picker)) { continue }
+    if guest is some(it) and has_cause(picker, it) { continue }
     for loser in losers(day) {
       if not suits(loser, session.slot.span)
           or not ties(day, loser, has_courts_to_spare).is_empty() {
@@ -214,5 +217,38 @@ test "what the warm-ups leave of the match courts still goes by credit" (evening
       if own is some(:picked(_, :warm_ups, turn)) and turn < (session.turn() else 0) { continue }
       expect holders.any(it => it.wish.wants_match_court and it.credit >= loser.credit)
     }
+  }
+}
+
+// Mixed evenings seldom have a wish for the first picker, so these have several. She's Ivy, who is
+// left-handed and wants only a match court.
+type Angle = no_wish | by_name | as_left_hander | someone_else(Who)
+data Angler { angle: Angle, credit: Credit, wants_match_court: Bool }
+
+test "no wish for the picker wins the place beside her, in the evening or on the day" (
+  anglers: [Angler; 6],
+) {
+  var day = day_on([court("Center", :match_court, "9-10"), court("Near", :nearby, "8-16")])
+  day.opening_credit["Ivy"] = 12
+  var entries = List<Entry>()
+  for i, angler in anglers {
+    var wish = Wish { wants_match_court: angler.wants_match_court }
+    match angler.angle {
+      :no_wish => {}
+      :by_name => wish.partner = "Ivy"
+      :as_left_hander => wish.wants_left_hander = true
+      :someone_else(who) => wish.partner = names[2 + (i + 1 + who % 5) % 6]
+    }
+
+    day.opening_credit[names[2 + i]] = angler.credit
+    entries.push(:wish(names[2 + i], wish))
+  }
+
+  day.enter([:wish("Ivy", Wish { wants_match_court: true })])
+  day.schedule.advance(each(0, at("8")))
+  day.enter(entries)
+  guest = players_in(day, on_center(day)[0]).get(1) else return
+  if guest.wish.partner == "Ivy" or guest.wish.wants_left_hander {
+    expect_second_places_to_go_by_credit(day, true)
   }
 }
