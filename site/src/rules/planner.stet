@@ -6,7 +6,7 @@ import ./credit { credit_for, partner_hardships, slot_hardships }
 import ./pairing { Pairing, were_pinned }
 import ./requests { Request }
 import ./schedule { Schedule }
-import ./sessions { Round, Session, Slot }
+import ./sessions { CourtKind, Round, Session, Slot }
 import ./vacancies { Vacancy, earliest_free_slot, vacancies }
 
 type Planner {
@@ -21,7 +21,10 @@ type Planner {
 pub fn propose(schedule: Schedule, queue: [Request]) -> List<Session> {
   pairing = Pairing(hopefuls(schedule, queue), schedule.conditions.draw, schedule.washouts)
   var planner = Planner { schedule, queue, pairing, sessions: schedule.sessions }
-  for round in Round.all { planner.deal(round) }
+  planner.deal(:match_courts)
+  planner.fill_sought_places()
+  planner.deal(:warm_ups)
+  planner.deal(:practice)
   planner.sessions
 }
 
@@ -55,13 +58,24 @@ fn has_turn(request: Request, round: Round) -> Bool {
 
 fn Planner.is_waiting(self, name: Str) -> Bool { not @sessions.any(session => session.has(name)) }
 
+fn Planner.request(self, name: Str) -> read Request {
+  @queue.first_where(it => it.name == name) else panic("everyone in a plan is in the queue")
+}
+
 fn Planner.take_turn(edit self, picker: Request, round: Round) {
   open = @vacancies_for(picker, round)
   if round == :match_courts and open.is_empty() { return }
   var pair = @best_pair(picker, open, round)
+  is_promised = not @pairing.is_free(picker.name)
+  if is_promised
+      and round == :match_courts
+      and pair is some(choice)
+      and @jumps_queue(choice.session) {
+    pair = none
+  }
 
   // A player who is tied to their partner passes up a match court, and has another turn to come.
-  if pair is none and not @pairing.is_free(picker.name) {
+  if pair is none and is_promised {
     if round == :match_courts and @is_tied(picker, @first_to_end()) { return }
     @pairing.release(picker.name)
     pair = @best_pair(picker, open, round)
@@ -81,21 +95,60 @@ fn Planner.take_turn(edit self, picker: Request, round: Round) {
 // In the round for match courts, a player only takes one that's all they asked for.
 fn Planner.vacancies_for(self, picker: Request, round: Round) -> List<Vacancy> {
   vacancies(@schedule.conditions, @schedule.now, @sessions).filter(vacancy => {
-    (round != :match_courts or is_as_asked(picker, vacancy))
+    (round != :match_courts or is_as_asked(picker, vacancy.slot, vacancy.kind))
       and @schedule.conditions.is_in_time(picker.name, vacancy.slot)
   })
 }
 
-fn is_as_asked(player: Request, vacancy: Vacancy) -> Bool {
-  span = vacancy.slot.span
-  vacancy.kind == :match_court and player.wish.allows(span) and span.length() >= player.length()
+fn is_as_asked(player: Request, slot: Slot, kind: CourtKind?) -> Bool {
+  kind == :match_court and player.wish.allows(slot.span) and slot.span.length() >= player.length()
+}
+
+// Those who asked for a match court and could have this session's second place, in queue order.
+fn Planner.claimants(self, session: Session) -> List<Request> {
+  (kind, first_to_end) = (@schedule.conditions.kind_of(session.slot.court), @first_to_end())
+  @queue.filter(it => {
+    it.wish.wants_match_court
+      and is_as_asked(it, session.slot, kind)
+      and @is_waiting(it.name)
+      and (session.has(it.name) or not @is_tied(it, first_to_end))
+      and @schedule.conditions.objection(Session { ..session, second: it.name }) is none
+  })
+}
+
+// Whether a wish that the picker doesn't return would keep the place from a claimant.
+fn Planner.jumps_queue(self, session: Session) -> Bool {
+  guest = @request(session.second else return false)
+  @is_unreturned(guest, @request(session.first))
+    and @claimants(session).first() is some(next)
+    and next.name != guest.name
+}
+
+fn Planner.is_unreturned(self, wisher: Request, picker: Request) -> Bool {
+  @stays_for(wisher, picker) and not @stays_for(picker, wisher)
+}
+
+// A place beside someone who's alone is taken in the later rounds. If it's on a match court and
+// such a wish could win it there, it goes to its first claimant now.
+fn Planner.fill_sought_places(edit self) {
+  for position, session in copy @sessions {
+    if session.second is not none or @schedule.is_fixed(session) { continue }
+    host = @request(session.first)
+    is_sought =
+      @queue.any(it => @is_unreturned(it, host) and @is_waiting(it.name) and @can_join(it, session))
+
+    if is_sought and @claimants(session).first() is some(next) {
+      @pairing.release(next.name)
+      @sessions[position].second = next.name
+    }
+  }
 }
 
 // Whether a promise may cost this player a match court. It mayn't if it's only the other's wish, if
 // the other may yet leave for a match court, or if the two have no time left to hit in.
 fn Planner.is_tied(self, player: Request, first_to_end: Slot?) -> Bool {
   promised = @pairing.partner_of(player.name) else return false
-  partner = @queue.first_where(it => it.name == promised) else panic("a partner is in the queue")
+  partner = @request(promised)
   slot = first_to_end else return false
   @stays_for(player, partner)
     and (@stays_for(partner, player) or not partner.wish.wants_match_court)
@@ -154,7 +207,7 @@ fn Planner.best_pair(self, picker: Request, open: [Vacancy], round: Round) -> Ch
     is_sought = @pairing.is_free(picker.name) and not @pairing.is_free(partner.name)
     usable = open.filter(
       it => @schedule.conditions.is_in_time(partner.name, it.slot)
-        and (not is_sought or is_as_asked(partner, it))
+        and (not is_sought or is_as_asked(partner, it.slot, it.kind))
     )
     floor = if round == :match_courts {
       0
@@ -241,7 +294,7 @@ fn Planner.join_lone_player(edit self, picker: Request, fresh: Choice?) -> Bool 
   var places = List<(Int, Int, Int)>()
   for position, session in @sessions {
     if not @can_join(picker, session) { continue }
-    host = @queue.first_where(it => it.name == session.first) else panic("a host is in the queue")
+    host = @request(session.first)
     kind = @schedule.conditions.kind_of(session.slot.court)
     cost = credit_for(slot_hardships(picker, session.slot.span, kind)) + company_cost(picker, host)
     hosts_change = company_cost(host, picker) - lone_cost(host)

@@ -24,7 +24,7 @@ view Method() {
     </p>
     <p>
       <b>"Some pairs are settled first:"</b>
-      " players who ask for each other, then a left-hander for anyone about to face one, then for anyone who asks for one, then other requests whose hours agree. Such a pair picks at the earlier of its two turns. A player passes up a match court only for a partner whom they want, or who is about to face a left-hander."
+      " players who ask for each other, then a left-hander for anyone about to face one, then for anyone who asks for one, then other requests whose hours agree. Such a pair picks at the earlier of its two turns. A player passes up a match court only for a partner whom they want, or who is about to face a left-hander. A wish that the picker doesn’t return keeps nobody who asked for a match court from the place beside her."
     </p>
     <p>
       <b>"Then there are three rounds,"</b>
