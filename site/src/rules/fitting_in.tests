@@ -1,0 +1,108 @@
+// The sheet holds every warm-up that could fit, on generated days. The checks read only the
+// finished sheet, as a coach would.
+import ./day { Day }
+import ./desk_steps { Step, When, Who, after, time }
+import ./fixtures { names }
+import ./players { Name }
+import ./sessions { Session }
+import ./tight_days { TightDay, could_fit, is_fixed, playing }
+
+fn warmed_up(day: Day) -> List<Name> { playing(day).filter(it => day.schedule.is_placed(it)) }
+
+fn could_add(day: Day, name: Name, others: [Name]) -> Bool {
+  could_fit(day, others + [name], day.schedule.sessions.filter(it => is_fixed(day, it)))
+}
+
+test "the evening's warm-ups go to all who fit beside those ahead in the queue" (tight: TightDay) {
+  day = tight.planned()
+  var expected = List<Name>()
+  for name in playing(day) {
+    if could_add(day, name, expected) { expected.push(name) }
+  }
+
+  expect warmed_up(day) == expected
+}
+
+type Steps = List<Step> where it.size <= 12
+
+test "whatever the desk does, nobody goes without a warm-up that could be fitted in" (
+  tight: TightDay,
+  pinned: Who,
+  steps: Steps,
+) {
+  set_time_limit(120s)
+  var day = tight.planned()
+  for step in [Step.pin(pinned, true)] + steps {
+    day = after(day, step)
+    for name in playing(day) {
+      expect day.schedule.is_placed(name) or not could_add(day, name, warmed_up(day))
+    }
+  }
+}
+
+fn is_desks_own_plan(step: Step) -> Bool {
+  match step {
+    :replan | :swap_players(_, _) | :swap_sessions(_, _) => true
+    :move_player(_, _, _) | :move_session(_, _, _) | :join(_, _) => true
+    else => false
+  }
+}
+
+// Whether the change itself left this session alone.
+fn could_stay(session: Session, before: Day, then: Day) -> Bool {
+  then.schedule.conditions.objection(session) is none and session.players().all(name => {
+    then.request_of(name) is not none and then.wishes.get(name) == before.wishes.get(name)
+  })
+}
+
+// If the change took her slot, her warm-up still isn't given to someone who had none.
+fn expect_warm_ups_to_be_kept(before: Day, then: Day) {
+  others = warmed_up(then).filter(it => before.schedule.is_placed(it))
+  for name in warmed_up(before).filter(it => playing(then).has(it) and not others.has(it)) {
+    expect before.schedule.session_of(name) is some(lost) and not could_stay(lost, before, then)
+    expect not could_add(then, name, others)
+  }
+}
+
+fn expect_no_needless_move(before: Day, then: Day) {
+  var stayed = then.schedule.sessions.filter(it => is_fixed(then, it)), moved = List<Session>()
+  for session in before.schedule.sessions {
+    if stayed.any(it => it.slot == session.slot) { continue }
+    unpinned = Session { ..session, is_pinned: false }
+    now_there = then.schedule.sessions.first_where(it => it.slot == session.slot)
+    still_there = session.players().filter(name => now_there?.has(name) == true)
+    if could_stay(session, before, then) {
+      if still_there == session.players() { stayed.push(unpinned) } else { moved.push(unpinned) }
+    } else {
+      // One player may have left, and the other kept the court.
+      left_alone = still_there.map(name => Session { slot: session.slot, first: name })
+      stayed += left_alone.filter(it => could_stay(it, before, then))
+    }
+  }
+
+  for session in moved {
+    expect not could_fit(then, warmed_up(then), stayed + [session])
+  }
+}
+
+test "on the day, warm-ups are kept, and a session moves only to fit in another" (
+  tight: TightDay,
+  now: When,
+  steps: Steps,
+) {
+  set_time_limit(120s)
+  var day = tight.planned()
+  day.schedule.advance(time(now % 3) - 30)
+
+  // A match that's listed late can leave a player waiting behind others who have less credit.
+  for name in names { day.opening_credit[name] = 3 - day.credit_of(name) }
+  for step in steps.filter(it => it != :next_day) {
+    then = after(day, step)
+    if not is_desks_own_plan(step) {
+      expect_warm_ups_to_be_kept(day, then)
+      expect_no_needless_move(day, then)
+    }
+
+    day = then
+  }
+}

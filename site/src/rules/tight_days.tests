@@ -1,0 +1,76 @@
+// Days with more warm-ups than room, for the tests to generate, and a slow search for what could
+// fit on them, which shares nothing with the planner.
+import ./clock { Span }
+import ./day { Day, Entry }
+import ./desk_steps { When, Who, courts, time }
+import ./fixtures { day_on, names }
+import ./players { Name }
+import ./requests { Wish }
+import ./sessions { Match, Session, Slot }
+
+pub type Few = Int where 0 <= it < 4
+pub data Opening { from: Few, length: Few }
+pub data Asking { credit: Few, from: When?, partner: Who?, wants_match_court: Bool }
+pub data TightDay { openings: [Opening; 3], matches: [When; 4], unlisted: Who, players: [Asking; 10] }
+
+pub fn TightDay.planned(self) -> Day {
+  var open = courts
+  for i, opening in @openings {
+    from = time(opening.from) + 30 * i
+    open[i].hours = Span { from, until: from + 30 * max(1, opening.length) }
+  }
+
+  var day = day_on(open), entries = List<Entry>()
+  for i, player in @players {
+    day.opening_credit[names[i]] = player.credit
+    entries.push(:wish(names[i], Wish {
+      hours: player.from.map(when => Span { from: time(when), until: time(when) + 60 }),
+      partner: player.partner.map(who => names[(i + 1 + who % 9) % 10]),
+      wants_match_court: player.wants_match_court,
+    }))
+  }
+
+  for i, when in @matches {
+    if i == @unlisted { continue }
+    (first, second) = (names[2 * i], names[2 * i + 1])
+    entries.push(:listing(Match { first, second, court: "Arena", start: time(when) + 60 }))
+  }
+
+  day.enter(entries)
+  day
+}
+
+// Those who have a match and want a court, in queue order.
+pub fn playing(day: Day) -> List<Name> {
+  day.queue().map(it => it.name).filter(name => day.schedule.conditions.match_of(name) is not none)
+}
+
+pub fn is_fixed(day: Day, session: Session) -> Bool {
+  session.is_pinned or session.slot.span.from < day.schedule.now
+}
+
+// Whether all these players could be on a sheet that has these sessions. It tries every way.
+pub fn could_fit(day: Day, players: [Name], sessions: [Session]) -> Bool {
+  conditions = day.schedule.conditions
+  waiting = players.filter(name => not sessions.any(it => it.has(name)))
+  name = waiting.min_by(it => conditions.match_of(it)?.start else 0) else return true
+  for i, session in sessions {
+    if session.second is not none or is_fixed(day, session) { continue }
+    var joined: List<Session> = sessions
+    joined[i].second = name
+    if conditions.objection(joined[i]) is none and could_fit(day, waiting, joined) { return true }
+  }
+
+  for court in conditions.courts {
+    for from in court.hours.from..court.hours.until by 30 {
+      slot = Slot { court: court.name, span: Span { from, until: from + 30 } }
+      if from < day.schedule.now or sessions.any(it => it.slot.overlaps(slot)) { continue }
+      alone = Session { slot, first: name }
+      if conditions.objection(alone) is none and could_fit(day, waiting, sessions + [alone]) {
+        return true
+      }
+    }
+  }
+
+  false
+}
