@@ -105,7 +105,10 @@ pub fn Day.request_of(self, name: Str) -> Request? {
 fn Day.could_hit_in(self, name: Str, hours: Span) -> Bool {
   game = @match_for(name)
   var usable = hours
-  if game is some(it) { usable.until = min(hours.until, it.start - rest_before_match) }
+  if game is some(it) {
+    usable.until = min(hours.until, it.start - rest_before_match)
+  }
+
   has_slot_within(@schedule.courts_for(name), usable, session_length(game is not none))
 }
 

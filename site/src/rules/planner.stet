@@ -62,34 +62,37 @@ fn Planner.request(self, name: Str) -> read Request {
   @queue.first_where(it => it.name == name) else panic("everyone in a plan is in the queue")
 }
 
+type Turn { picker: Request, round: Round, open: List<Vacancy> }
+
 fn Planner.take_turn(edit self, picker: Request, round: Round) {
-  open = @vacancies_for(picker, round)
-  if round == :match_courts and open.is_empty() { return }
-  var pair = @best_pair(picker, open, round)
-  is_promised = not @pairing.is_free(picker.name)
-  if is_promised
-      and round == :match_courts
-      and pair is some(choice)
-      and @jumps_queue(choice.session) {
-    pair = none
-  }
-
-  // A player who is tied to their partner passes up a match court, and has another turn to come.
-  if pair is none and is_promised {
-    if round == :match_courts and @is_tied(picker, @first_to_end()) { return }
-    @pairing.release(picker.name)
-    pair = @best_pair(picker, open, round)
-  }
-
-  best = if pair is none { best_alone(picker, open) } else { pair }
-  may_join = round != :match_courts and @pairing.is_free(picker.name)
-  if may_join and @join_lone_player(picker, best) { return }
-  if best is some(choice) {
-    @add(choice.session, round)
-  } else if round == :warm_ups and @make_room_for(picker) {
+  turn = Turn { picker, round, open: @vacancies_for(picker, round) }
+  if @choose(turn) is some(session) { return @add(session, round) }
+  if round == :match_courts { return }
+  @pairing.release(picker.name)
+  if round == :warm_ups and @make_room_for(picker) {
     @take_turn(picker, round)
     @redeal_match_courts()
   }
+}
+
+// The picker's new session, or the one that she'd join, with her in it.
+fn Planner.choose(self, turn: Turn) -> Session? {
+  is_for_match_court = turn.round == :match_courts
+  if is_for_match_court and turn.open.is_empty() { return none }
+  if @pairing.partner_of(turn.picker.name) is some(promised) {
+    if @best_pair(turn, [@request(promised)]) is some(pair)
+        and not (is_for_match_court and @jumps_queue(pair.session)) {
+      return pair.session
+    }
+
+    // A player who is tied to their partner passes up a match court, and has another turn to come.
+    if is_for_match_court and @is_tied(turn.picker, @first_to_end()) { return none }
+  }
+
+  pair = @best_pair(turn, @free_partners(turn))
+  fresh = if pair is none { best_alone(turn) } else { pair }
+  if not is_for_match_court and @place_to_join(turn, fresh) is some(joined) { return joined }
+  fresh?.session
 }
 
 // In the round for match courts, a player only takes one that's all they asked for.
@@ -131,15 +134,14 @@ fn Planner.is_unreturned(self, wisher: Request, picker: Request) -> Bool {
 // A place beside someone who's alone is taken in the later rounds. If it's on a match court and
 // such a wish could win it there, it goes to its first claimant now.
 fn Planner.fill_sought_places(edit self) {
-  for position, session in copy @sessions {
+  for session in copy @sessions {
     if session.second is not none or @schedule.is_fixed(session) { continue }
     host = @request(session.first)
     is_sought =
       @queue.any(it => @is_unreturned(it, host) and @is_waiting(it.name) and @can_join(it, session))
 
     if is_sought and @claimants(session).first() is some(next) {
-      @pairing.release(next.name)
-      @sessions[position].second = next.name
+      @add(Session { ..session, second: next.name }, :match_courts)
     }
   }
 }
@@ -166,11 +168,8 @@ fn Planner.first_to_end(self) -> Slot? {
   earliest_free_slot(@schedule.conditions, @schedule.now, @sessions)
 }
 
-fn Planner.partners_for(self, picker: Request, round: Round) -> List<Request> {
-  if @pairing.partner_of(picker.name) is some(promised) {
-    return @queue.filter(it => it.name == promised)
-  }
-
+fn Planner.free_partners(self, turn: Turn) -> List<Request> {
+  (picker, round) = (turn.picker, turn.round)
   first_to_end = if round == :match_courts { @first_to_end() } else { none }
   @queue.filter(it => {
     may_leave = round == :match_courts and it.wish.wants_match_court
@@ -200,12 +199,13 @@ Score is Ordered
 
 type Choice { score: Score, session: Session }
 
-fn Planner.best_pair(self, picker: Request, open: [Vacancy], round: Round) -> Choice? {
+fn Planner.best_pair(self, turn: Turn, partners: [Request]) -> Choice? {
+  (picker, round) = (turn.picker, turn.round)
   var choices = List<Choice>()
-  for place, partner in @partners_for(picker, round) {
+  for place, partner in partners {
     // A player leaves the one who asked for them only for a match court that suits them.
-    is_sought = @pairing.is_free(picker.name) and not @pairing.is_free(partner.name)
-    usable = open.filter(
+    is_sought = @pairing.partner_of(partner.name) is some(seeker) and seeker != picker.name
+    usable = turn.open.filter(
       it => @schedule.conditions.is_in_time(partner.name, it.slot)
         and (not is_sought or is_as_asked(partner, it.slot, it.kind))
     )
@@ -232,8 +232,9 @@ fn Planner.best_pair(self, picker: Request, open: [Vacancy], round: Round) -> Ch
   choices.min_by(choice => choice.score)
 }
 
-fn best_alone(picker: Request, open: [Vacancy]) -> Choice? {
-  best = try open.min_by(vacancy => lone_score(picker, vacancy))
+fn best_alone(turn: Turn) -> Choice? {
+  picker = turn.picker
+  best = try turn.open.min_by(vacancy => lone_score(picker, vacancy))
   Choice {
     score: Score { ..lone_score(picker, best), wrong_company: lone_cost(picker) },
     session: Session { slot: best.slot, first: picker.name },
@@ -288,9 +289,10 @@ fn hours_cooling(request: Request, vacancy: Vacancy) -> Int {
   max(0, start - vacancy.slot.span.until - 2 * hour).ceil_div(hour)
 }
 
-// Takes the best place beside someone who would have hit alone, unless a new session is better. If
+// The best place beside someone who would have hit alone, unless a new session is better. If
 // they're level, a new pair wins, but a new court for one doesn't.
-fn Planner.join_lone_player(edit self, picker: Request, fresh: Choice?) -> Bool {
+fn Planner.place_to_join(self, turn: Turn, fresh: Choice?) -> Session? {
+  picker = turn.picker
   var places = List<(Int, Int, Int)>()
   for position, session in @sessions {
     if not @can_join(picker, session) { continue }
@@ -301,16 +303,15 @@ fn Planner.join_lone_player(edit self, picker: Request, fresh: Choice?) -> Bool 
     places.push((cost, hosts_change, position))
   }
 
-  (cost, _, position) = places.min() else return false
+  (cost, _, position) = try places.min()
   if fresh is some(choice) {
     fresh_cost = choice.score.own_hardship + choice.score.wrong_company
     if fresh_cost < cost or (fresh_cost == cost and choice.session.second is not none) {
-      return false
+      return none
     }
   }
 
-  @sessions[position].second = picker.name
-  true
+  Session { ..@sessions[position], second: picker.name }
 }
 
 fn Planner.can_join(self, picker: Request, session: Session) -> Bool {
@@ -343,9 +344,14 @@ fn Planner.can_give_way(self, session: Session, picker: Request) -> Bool {
 }
 
 fn Planner.add(edit self, session: Session, round: Round) {
-  // The partner may be leaving someone else for a match court.
-  if session.second is some(partner) and @pairing.is_free(session.first) {
-    @pairing.release(partner)
+  // Either player may be leaving someone else.
+  if @pairing.partner_of(session.first) != session.second {
+    for name in session.players() { @pairing.release(name) }
+  }
+
+  if @sessions.find_where(it => it.slot == session.slot) is some(joined) {
+    @sessions[joined] = session
+    return
   }
 
   turn = (@sessions.filter_map(it => it.turn()).max() else 0) + 1
