@@ -6,7 +6,7 @@ import ./evenings { Credit, Evening, Who }
 import ./fixtures { at, court, day_on, describe, game, hit, names, pinned, span }
 import ./requests { Request, Wish }
 import ./sessions { Match, Session }
-import ./vacancies { free_slots }
+import ./tight_days { could_fit, playing }
 
 fn on_center(day: Day) -> List<Session> {
   day.schedule.sessions.filter(it => it.slot.court == "Center")
@@ -87,14 +87,11 @@ test "credit wins the match courts, whoever wants a partner or a left-hander" (e
   expect_second_places_to_go_by_credit(day, true)
 }
 
-// Whether a warm-up came to the match court because the practice court was full until its match.
+// Whether the warm-ups on the sheet wouldn't all fit without the match court.
 fn has_forced_warm_up(day: Day) -> Bool {
-  free =
-    free_slots(day.schedule.conditions, 0, day.schedule.sessions).filter(it => it.court != "Center")
-  on_center(day).any(session => {
-    session.origin is :picked(picker, :warm_ups, _)
-      and not free.any(slot => day.schedule.conditions.is_in_time(picker, slot))
-  })
+  var without = day
+  without.schedule.set_courts(copy day.schedule.conditions.courts[1..])
+  not could_fit(without, playing(day).filter(it => day.schedule.is_placed(it)), [])
 }
 
 test "it does on a crowded day too, unless a warm-up has nowhere else to go" (evening: Evening) {
@@ -201,7 +198,7 @@ test "a warm-up that takes a match court costs those with the least credit their
     :wish("Hal", Wish {}),
   ])
   expect describe(on_center(day))
-    == ["Cat & Hal: Center, 09:00–09:30", "Ivy & Joy: Center, 09:30–10:30"]
+    == ["Ivy & Joy: Center, 10:00–11:00", "Cat & Hal: Center, 09:00–09:30"]
 }
 
 test "what the warm-ups leave of the match courts still goes by credit" (evening: Evening) {

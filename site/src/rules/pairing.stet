@@ -45,11 +45,6 @@ fn Pairing.may_face(self, a: Str, b: Str) -> Bool {
   @opponents.get(a) is some(next) and next.has(b)
 }
 
-// Takes in a player who has lost their session since the promises were made.
-pub fn Pairing.admit(edit self, name: Str, draw: Draw) {
-  @opponents[name] = draw.next_opponents(name)
-}
-
 pub fn Pairing.release(edit self, name: Str) {
   if @promises.swap_remove(name) is some(partner) { _ = @promises.swap_remove(partner) }
 }

@@ -1,13 +1,16 @@
 // Players take turns in queue order, and each takes the court, time and partner that are best for
 // them out of what's left. An optimizer could make the sum of everyone's hardships a little
 // smaller, but the desk couldn't explain it to a coach, and this it can: "she was ahead of you".
-import ./clock { half_hour, hour }
+// The one limit is that no choice may cost a warm-up.
+import ./clock { Span, hour }
 import ./credit { credit_for, partner_hardships, slot_hardships }
 import ./pairing { Pairing, were_pinned }
+import ./players { Name }
 import ./requests { Request }
 import ./schedule { Schedule }
 import ./sessions { CourtKind, Round, Session, Slot }
 import ./vacancies { Vacancy, earliest_free_slot, vacancies }
+import ./warm_ups { WarmUps }
 
 type Planner {
   // This gives the conditions and the clock. The plan so far is in `sessions`.
@@ -15,12 +18,16 @@ type Planner {
   queue: List<Request>,
   pairing: Pairing,
   sessions: List<Session>,
+  // It's none if nobody is waiting for one.
+  warm_ups: WarmUps? = none,
 }
 
 // Proposes a whole sheet, which adds to the sessions that the schedule already has.
 pub fn propose(schedule: Schedule, queue: [Request]) -> List<Session> {
-  pairing = Pairing(hopefuls(schedule, queue), schedule.conditions.draw, schedule.washouts)
+  pairing = Pairing([], schedule.conditions.draw, Map())
   var planner = Planner { schedule, queue, pairing, sessions: schedule.sessions }
+  planner.keep_room_for_warm_ups()
+  planner.pairing = Pairing(planner.hopefuls(), schedule.conditions.draw, schedule.washouts)
   planner.deal(:match_courts)
   planner.fill_sought_places()
   planner.deal(:warm_ups)
@@ -34,18 +41,42 @@ fn Planner.deal(edit self, round: Round) {
   }
 }
 
-// Those who are waiting, less any whose match leaves no time to hit. A promise would be wasted on
-// them.
-fn hopefuls(schedule: Schedule, queue: [Request]) -> List<Request> {
-  staying = schedule.sessions.filter(session => has_to_stay(session, schedule, queue))
-  slot = earliest_free_slot(schedule.conditions, schedule.now, staying) else return []
-  queue.filter(
-    it => not schedule.is_placed(it.name) and schedule.conditions.is_in_time(it.name, slot)
-  )
+// Settles who gets a warm-up, and takes off any session that's in the way of one.
+fn Planner.keep_room_for_warm_ups(edit self) {
+  if not @is_warm_up_waiting() { return }
+  var warm_ups = WarmUps(@schedule, @queue.map(it => it.name))
+  movable = @sessions.filter(it => not @schedule.is_fixed(it))
+  playing = @queue
+    .filter(it => it.is_warm_up())
+    .map(it => it.name)
+    .filter(name => @is_waiting(name) or movable.any(it => it.has(name)))
+  for name in playing.sorted_by(it => @is_waiting(it)) {
+    if not warm_ups.admit(name) { @queue.retain(it => it.name != name) }
+  }
+
+  if not @is_warm_up_waiting() { return }
+
+  // Practice gives way before a session with a warm-up in it, and the last to be booked goes first.
+  for session in movable.sorted_by(it => not playing.any(name => it.has(name))) {
+    if warm_ups.allows(session) {
+      warm_ups.book(session)
+    } else {
+      @sessions.retain(it => it != session)
+    }
+  }
+
+  @warm_ups = warm_ups
 }
 
-fn has_to_stay(session: Session, schedule: Schedule, queue: [Request]) -> Bool {
-  schedule.is_fixed(session) or queue.any(it => it.is_warm_up() and session.has(it.name))
+fn Planner.is_warm_up_waiting(self) -> Bool {
+  @queue.any(it => it.is_warm_up() and @is_waiting(it.name))
+}
+
+// Those who are waiting, less any whose match leaves no time to hit. A promise would be wasted on
+// them.
+fn Planner.hopefuls(self) -> List<Request> {
+  slot = @first_to_end() else return []
+  @queue.filter(it => @is_waiting(it.name) and @schedule.conditions.is_in_time(it.name, slot))
 }
 
 fn has_turn(request: Request, round: Round) -> Bool {
@@ -62,16 +93,32 @@ fn Planner.request(self, name: Str) -> read Request {
   @queue.first_where(it => it.name == name) else panic("everyone in a plan is in the queue")
 }
 
-type Turn { picker: Request, round: Round, open: List<Vacancy> }
+// With `warm_ups`, a turn leaves out the choices that would cost one.
+type Turn { picker: Request, round: Round, open: List<Vacancy>, warm_ups: WarmUps? = none }
+
+fn Turn.allows(self, session: Session) -> Bool { @warm_ups?.allows(session) else true }
+
+// Whom the picker may take, at each time at which it matters. The court makes no difference.
+fn Turn.limits(self) -> Map<Span, Set<Name>> {
+  var limits = Map<Span, Set<Name>>()
+  warm_ups = @warm_ups else return limits
+  for span in Set.of(@open.map(it => it.slot.span)) {
+    if warm_ups.company_for(@picker.name, span) is :only(names) { limits[span] = names }
+  }
+
+  limits
+}
 
 fn Planner.take_turn(edit self, picker: Request, round: Round) {
-  turn = Turn { picker, round, open: @vacancies_for(picker, round) }
-  if @choose(turn) is some(session) { return @add(session, round) }
-  if round == :match_courts { return }
-  @pairing.release(picker.name)
-  if round == :warm_ups and @make_room_for(picker) {
-    @take_turn(picker, round)
-    @redeal_match_courts()
+  var turn = Turn { picker, round, open: @vacancies_for(picker, round) }
+  var chosen = @choose(turn)
+  turn.warm_ups = @warm_ups
+  if chosen is some(wanted) and not turn.allows(wanted) { chosen = @choose(turn) }
+
+  if chosen is some(session) {
+    @add(session, round)
+  } else if round != :match_courts {
+    @pairing.release(picker.name)
   }
 }
 
@@ -81,7 +128,7 @@ fn Planner.choose(self, turn: Turn) -> Session? {
   if is_for_match_court and turn.open.is_empty() { return none }
   if @pairing.partner_of(turn.picker.name) is some(promised) {
     if @best_pair(turn, [@request(promised)]) is some(pair)
-        and not (is_for_match_court and @jumps_queue(pair.session)) {
+        and not (is_for_match_court and @jumps_queue(turn, pair.session)) {
       return pair.session
     }
 
@@ -107,24 +154,28 @@ fn is_as_asked(player: Request, slot: Slot, kind: CourtKind?) -> Bool {
   kind == :match_court and player.wish.allows(slot.span) and slot.span.length() >= player.length()
 }
 
-// Those who asked for a match court and could have this session's second place, in queue order.
-fn Planner.claimants(self, session: Session) -> List<Request> {
+// The session as it would be with each player who asked for a match court and whom its second place
+// suits, in queue order.
+fn Planner.claims_on(self, session: Session) -> List<Session> {
   (kind, first_to_end) = (@schedule.conditions.kind_of(session.slot.court), @first_to_end())
-  @queue.filter(it => {
+  claimants = @queue.filter(it => {
     it.wish.wants_match_court
       and is_as_asked(it, session.slot, kind)
       and @is_waiting(it.name)
       and (session.has(it.name) or not @is_tied(it, first_to_end))
-      and @schedule.conditions.objection(Session { ..session, second: it.name }) is none
   })
+
+  claimants
+    .map(it => Session { ..session, second: it.name })
+    .filter(it => @schedule.conditions.objection(it) is none)
 }
 
 // Whether a wish that the picker doesn't return would keep the place from a claimant.
-fn Planner.jumps_queue(self, session: Session) -> Bool {
+fn Planner.jumps_queue(self, turn: Turn, session: Session) -> Bool {
   guest = @request(session.second else return false)
-  @is_unreturned(guest, @request(session.first))
-    and @claimants(session).first() is some(next)
-    and next.name != guest.name
+  @is_unreturned(guest, turn.picker)
+    and @claims_on(session).first_where(it => turn.allows(it)) is some(claimed)
+    and claimed != session
 }
 
 fn Planner.is_unreturned(self, wisher: Request, picker: Request) -> Bool {
@@ -140,9 +191,9 @@ fn Planner.fill_sought_places(edit self) {
     is_sought =
       @queue.any(it => @is_unreturned(it, host) and @is_waiting(it.name) and @can_join(it, session))
 
-    if is_sought and @claimants(session).first() is some(next) {
-      @add(Session { ..session, second: next.name }, :match_courts)
-    }
+    if not is_sought { continue }
+    claimed = @claims_on(session).first_where(it => @warm_ups?.allows(it) else true) else continue
+    @add(claimed, :match_courts)
   }
 }
 
@@ -200,7 +251,7 @@ Score is Ordered
 type Choice { score: Score, session: Session }
 
 fn Planner.best_pair(self, turn: Turn, partners: [Request]) -> Choice? {
-  (picker, round) = (turn.picker, turn.round)
+  (picker, round, limits) = (turn.picker, turn.round, turn.limits())
   var choices = List<Choice>()
   for place, partner in partners {
     // A player leaves the one who asked for them only for a match court that suits them.
@@ -208,6 +259,7 @@ fn Planner.best_pair(self, turn: Turn, partners: [Request]) -> Choice? {
     usable = turn.open.filter(
       it => @schedule.conditions.is_in_time(partner.name, it.slot)
         and (not is_sought or is_as_asked(partner, it.slot, it.kind))
+        and limits.get(it.slot.span)?.has(partner.name) != false
     )
     floor = if round == :match_courts {
       0
@@ -234,7 +286,9 @@ fn Planner.best_pair(self, turn: Turn, partners: [Request]) -> Choice? {
 
 fn best_alone(turn: Turn) -> Choice? {
   picker = turn.picker
-  best = try turn.open.min_by(vacancy => lone_score(picker, vacancy))
+  best = try turn.open
+    .sorted_by(it => lone_score(picker, it))
+    .first_where(it => turn.allows(Session { slot: it.slot, first: picker.name }))
   Choice {
     score: Score { ..lone_score(picker, best), wrong_company: lone_cost(picker) },
     session: Session { slot: best.slot, first: picker.name },
@@ -296,6 +350,7 @@ fn Planner.place_to_join(self, turn: Turn, fresh: Choice?) -> Session? {
   var places = List<(Int, Int, Int)>()
   for position, session in @sessions {
     if not @can_join(picker, session) { continue }
+    if not turn.allows(Session { ..session, second: picker.name }) { continue }
     host = @request(session.first)
     kind = @schedule.conditions.kind_of(session.slot.court)
     cost = credit_for(slot_hardships(picker, session.slot.span, kind)) + company_cost(picker, host)
@@ -320,35 +375,10 @@ fn Planner.can_join(self, picker: Request, session: Session) -> Bool {
     and @schedule.conditions.objection(Session { ..session, second: picker.name }) is none
 }
 
-// A warm-up can't wait, so the last practice to be booked in a slot that it could use gives way.
-fn Planner.make_room_for(edit self, picker: Request) -> Bool {
-  found = @sessions.find_last_where(session => @can_give_way(session, picker))
-  bumped = @sessions.remove(found else return false)
-  for name in bumped.players() { @pairing.admit(name, @schedule.conditions.draw) }
-  true
-}
-
-// Those who gave way may have had the most credit, so the practice that this plan has put on the
-// match courts is dealt again. What was on the sheet before stays.
-fn Planner.redeal_match_courts(edit self) {
-  @sessions =
-    @sessions.filter(it => @schedule.sessions.has(it) or has_to_stay(it, @schedule, @queue))
-  @deal(:match_courts)
-}
-
-fn Planner.can_give_way(self, session: Session, picker: Request) -> Bool {
-  if has_to_stay(session, @schedule, @queue) { return false }
-  var first_half = session.slot
-  first_half.span.until = first_half.span.from + half_hour
-  @schedule.conditions.is_in_time(picker.name, first_half)
-}
-
 fn Planner.add(edit self, session: Session, round: Round) {
   // Either player may be leaving someone else.
-  if @pairing.partner_of(session.first) != session.second {
-    for name in session.players() { @pairing.release(name) }
-  }
-
+  for name in session.players() { @pairing.release(name) }
+  if edit @warm_ups is some(warm_ups) { warm_ups.book(session) }
   if @sessions.find_where(it => it.slot == session.slot) is some(joined) {
     @sessions[joined] = session
     return
