@@ -213,11 +213,12 @@ fn Day.outing_of(self, name: Str) -> Outing? {
   }
 }
 
-// Finds places for whoever has none. Nobody else is moved, except to make room for a warm-up.
-pub fn Day.fill_gaps(edit self) {
+// Finds places for whoever has none. Nobody else is moved, except to make room for a warm-up. After
+// a change that can take sessions off, `warmed_up` has those who had a warm-up before it.
+pub fn Day.fill_gaps(edit self, warmed_up: [Name] = []) {
   claim keeps_fixed(old @schedule, @schedule)
 
-  proposals = planner.propose(@schedule, @queue_for_planner())
+  proposals = planner.propose(@schedule, @queue_for_planner(), warmed_up)
   @schedule.adopt(proposals)
 }
 
@@ -269,7 +270,7 @@ spec fn Day.is_live_pin(self, session: Session) -> Bool {
 
 // The evening's sheet is a draft, so any change redoes it. Once the day has begun, people have
 // made plans by it.
-fn Day.settle(edit self) {
+fn Day.settle(edit self, warmed_up: [Name] = []) {
   claim identical(@wishes, old @wishes)
     and identical(@schedule.conditions, old @schedule.conditions)
   claim keeps_the_past(old @schedule, @schedule)
@@ -282,7 +283,7 @@ fn Day.settle(edit self) {
     @morning_draw = @schedule.conditions.draw
     @replan()
   } else {
-    @fill_gaps()
+    @fill_gaps(warmed_up)
   }
 }
 
@@ -309,8 +310,9 @@ pub fn Day.enter(edit self, entries: [Entry]) {
     if @is_live_pin(pin) and is_clear_of_listings(pin, entries) { @schedule.sessions.has(pin) }
   }
 
+  warmed_up = @schedule.warmed_up()
   note_entries(entries, edit @wishes, edit @schedule)
-  @settle()
+  @settle(warmed_up)
 }
 
 // Nothing that's entered is dropped. Each player is left with their latest wish.
@@ -419,8 +421,9 @@ pub fn Day.record_result(edit self, winner: Str, loser: Str) {
   }
 
   if not @schedule.conditions.draw.is_due(winner, loser) { return }
+  warmed_up = @schedule.warmed_up()
   note_result(edit @schedule, winner, loser)
-  @settle()
+  @settle(warmed_up)
 }
 
 // A result shows that its match has started, so the clock catches up. Otherwise a desk that hadn't
@@ -456,8 +459,9 @@ pub fn Day.take_back_result(edit self, loser: Str) {
     }
   }
 
+  warmed_up = @schedule.warmed_up()
   take_back(edit @schedule, loser)
-  @settle()
+  @settle(warmed_up)
 }
 
 fn take_back(edit schedule: Schedule, loser: Str) {
@@ -480,8 +484,9 @@ pub fn Day.set_courts(edit self, take courts: List<Court>) {
     if @is_live_pin(pin) and is_in_hours(pin, courts) { @schedule.sessions.has(pin) }
   }
 
+  warmed_up = @schedule.warmed_up()
   @schedule.set_courts(courts)
-  @settle()
+  @settle(warmed_up)
 }
 
 pub fn Day.set_pinned(edit self, name: Str, is_pinned: Bool) {
@@ -506,8 +511,9 @@ pub fn Day.close_courts(edit self, courts: [Text], until: Int) {
     not is_rained_on(session, courts, @schedule.now, until)
   }
 
+  warmed_up = @schedule.warmed_up()
   close_each(edit @schedule, courts, until)
-  @fill_gaps()
+  @fill_gaps(warmed_up)
 }
 
 spec fn is_rained_on(session: Session, courts: [Text], from: Int, until: Int) -> Bool {

@@ -186,3 +186,14 @@ test "a partner who's lost to one of the day's results still earns" {
   day.record_result("Ada", "Bea")
   expect day.statement_of("Cat").hardships.has(:wrong_partner)
 }
+
+test "a new wish on the day doesn't hand a warm-up to someone with more credit" {
+  var day = day_on([court("Near", :nearby, "9-9:30")])
+  day.opening_credit["Dee"] = 9
+  day.enter([:listing(game("Cat", "Dee", "11")), :wish("Dee", Wish { is_resting: true })])
+  day.schedule.advance(at("8"))
+  day.enter(any_time(["Dee"]) + [:wish("Cat", Wish { wants_left_hander: true })])
+  expect describe(day.schedule.sessions) == ["Cat: Near, 09:00–09:30"]
+  day.replan()
+  expect describe(day.schedule.sessions) == ["Dee: Near, 09:00–09:30"]
+}

@@ -22,11 +22,12 @@ type Planner {
   warm_ups: WarmUps? = none,
 }
 
-// Proposes a whole sheet, which adds to the sessions that the schedule already has.
-pub fn propose(schedule: Schedule, queue: [Request]) -> List<Session> {
+// Proposes a whole sheet, which adds to the sessions that the schedule already has. If the warm-ups
+// don't all fit, those in `warmed_up` come before the others who are waiting.
+pub fn propose(schedule: Schedule, queue: [Request], warmed_up: [Name] = []) -> List<Session> {
   pairing = Pairing([], schedule.conditions.draw, Map())
   var planner = Planner { schedule, queue, pairing, sessions: schedule.sessions }
-  planner.keep_room_for_warm_ups()
+  planner.keep_room_for_warm_ups(warmed_up)
   planner.pairing = Pairing(planner.hopefuls(), schedule.conditions.draw, schedule.washouts)
   planner.deal(:match_courts)
   planner.fill_sought_places()
@@ -42,7 +43,7 @@ fn Planner.deal(edit self, round: Round) {
 }
 
 // Settles who gets a warm-up, and takes off any session that's in the way of one.
-fn Planner.keep_room_for_warm_ups(edit self) {
+fn Planner.keep_room_for_warm_ups(edit self, warmed_up: [Name]) {
   if not @is_warm_up_waiting() { return }
   var warm_ups = WarmUps(@schedule, @queue.map(it => it.name))
   movable = @sessions.filter(it => not @schedule.is_fixed(it))
@@ -50,7 +51,7 @@ fn Planner.keep_room_for_warm_ups(edit self) {
     .filter(it => it.is_warm_up())
     .map(it => it.name)
     .filter(name => @is_waiting(name) or movable.any(it => it.has(name)))
-  for name in playing.sorted_by(it => @is_waiting(it)) {
+  for name in playing.sorted_by(it => (@is_waiting(it), not warmed_up.has(it))) {
     if not warm_ups.admit(name) { @queue.retain(it => it.name != name) }
   }
 

@@ -137,6 +137,11 @@ pub fn Schedule.session_of(self, name: Str) -> Session? {
   @sessions.first_where(session => session.has(name))
 }
 
+// Those who have both a match and a session.
+pub fn Schedule.warmed_up(self) -> List<Name> {
+  @sessions.flat_map(it => it.players()).filter(name => @conditions.match_of(name) is not none)
+}
+
 // A player's account goes by the matches and courts as they stood when her session began.
 pub fn Schedule.matches_for(self, name: Str) -> [Match] {
   if @bygone_for(name) is some(then) { then.matches } else { @conditions.matches }
