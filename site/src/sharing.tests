@@ -32,6 +32,17 @@ test "a warm-up with a player who has no match doesn't take the only hour" {
   paste(tab, ["11:00 Center: Coe v Day", "Jay"])
   expect seats(tab).size == 3
   expect_coe_and_day_to_split_center(tab)
+  tab.reload()
+  for (name, partner) in [("Day", "Jay"), ("Jay", "Day")] {
+    expect account(tab, name, ".sacrifice")
+      == ["Center, 09:00–10:00, with {partner}, was barred, because it would have cost a warm-up."]
+  }
+
+  expect account(tab, "Jay", ".rival .note")
+    == ["It holds a warm-up, and fitting those in comes before any wish."]
+  expect account(tab, "Coe", ".sacrifice").is_empty()
+  paste(tab, ["Coe: rest"])
+  expect account(tab, "Day", ".sacrifice").is_empty()
 }
 
 test "the afternoon's players leave room in the morning for those who play at 11" {
@@ -43,6 +54,9 @@ test "the afternoon's players leave room in the morning for those who play at 11
   expect_coe_and_day_to_split_center(tab)
   expect in_queue_order(tab, askers).map(name => slot_of(tab, name).starts_with("Center"))
     == [true, true, false, false]
+  for name in askers {
+    expect account(tab, name, ".sacrifice")[0].ends_with("cost a warm-up.")
+  }
 }
 
 fn before_the_rain() -> BrowserTab {
@@ -69,6 +83,10 @@ test "after rain, an hour is cut to half to fit in the warm-up that was lost" {
   for name in ["Coe", "Day", "Jay"] {
     expect account(tab, name, ".ledger li").has("Session lost to rain +5") == (name == "Day")
   }
+
+  paste(tab, ["Gow"])
+  expect account(tab, "Jay", ".sacrifice")
+    == ["Center, 09:00–10:00, with Coe, was given up to fit in another warm-up."]
 }
 
 test "a pinned hour isn't cut for it" {

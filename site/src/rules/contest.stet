@@ -12,6 +12,7 @@ pub type Verdict =
   | pinned_by_desk
   | own_session_pinned
   | stayed_dry
+  | needed_for_warm_up
   | booked_later
   | left_behind(Name)
   | asked_for_match_court(Name)
@@ -64,12 +65,24 @@ fn verdict(day: Day, queue: [Request], request: Request, session: Session) -> Ve
   if session.is_pinned { return :pinned_by_desk }
   own = day.schedule.session_of(request.name)
   if own is some(it) and (it.is_pinned or it.origin == :by_hand) { return :own_session_pinned }
-  if own?.turn() is some(own_turn) and own_turn < turn { return :booked_later }
+
+  // The player gave way to a warm-up, and this one has that slot, or was booked after her turn.
+  is_later = own?.turn() is some(own_turn) and own_turn < turn
+  if day.sacrifices.get(request.name) is some(lost)
+      and (is_later or lost.session.slot.overlaps(session.slot))
+      and queue.any(it => it.is_warm_up() and session.has(it.name)) {
+    return :needed_for_warm_up
+  }
+
+  if is_later { return :booked_later }
   if not session.has(picker) { return :left_behind(picker) }
 
   washouts = day.schedule.washouts
   if washouts.has(request.name) and not washouts.has(picker) { return :stayed_dry }
-  if round == :match_courts and not request.wish.wants_match_court {
+
+  // Asking for a match court wouldn't have won her a warm-up, since the queue decides those.
+  is_cold = request.is_warm_up() and own is none
+  if round == :match_courts and not request.wish.wants_match_court and not is_cold {
     return :asked_for_match_court(picker)
   }
 

@@ -8,7 +8,7 @@ import ./planner
 import ./players { Name, Player, is_left_handed, short_name }
 import ./requests { Request, Wish, in_queue_order, session_length }
 import ./schedule { Schedule, is_clear_of, is_in_hours, keeps_the_past, pairs_opponents }
-import ./sessions { Court, Match, Session, Slot }
+import ./sessions { Court, Match, Sacrifice, Session, Slot }
 import ./vacancies { has_slot_within }
 
 part seeding
@@ -23,11 +23,13 @@ pub data Day is Json {
   morning_draw: Draw,
   opening_credit: Map<Name, Int> = Map(),
   wishes: Map<Name, Wish> = Map(),
+  sacrifices: Sacrifices = Map(),
   // A session that began before this was played when every unmet wish earned credit, and keeps it.
   old_rules_until: Int = 0,
 }
 
 pub type Wishes = Map<Name, Wish>
+pub type Sacrifices = Map<Name, Sacrifice>
 
 // Something that the desk types or pastes.
 pub type Entry = listing(Match) | wish(Name, Wish)
@@ -218,8 +220,20 @@ fn Day.outing_of(self, name: Str) -> Outing? {
 pub fn Day.fill_gaps(edit self, warmed_up: [Name] = []) {
   claim keeps_fixed(old @schedule, @schedule)
 
-  proposals = planner.propose(@schedule, @queue_for_planner(), warmed_up)
-  @schedule.adopt(proposals)
+  plan = planner.propose(@schedule, @queue_for_planner(), warmed_up)
+  @sacrifices = sacrifices_after(plan, @schedule, @sacrifices)
+  @schedule.adopt(plan.sessions)
+}
+
+// An earlier sacrifice stays in a player's account until she is given a new session.
+fn sacrifices_after(plan: planner.Plan, schedule: Schedule, earlier: Sacrifices) -> Sacrifices {
+  var sacrifices = plan.sacrifices
+  for name, sacrifice in earlier {
+    is_newly_placed = not schedule.is_placed(name) and plan.sessions.any(it => it.has(name))
+    if not is_newly_placed and not sacrifices.has(name) { sacrifices[name] = sacrifice }
+  }
+
+  sacrifices
 }
 
 // A player whom today's results have left facing a left-hander is offered one too.
@@ -237,7 +251,13 @@ pub fn Day.replan(edit self) {
   claim keeps_fixed(old @schedule, @schedule)
 
   @schedule.adopt([])
+  @sacrifices = sacrifices_of_placed(@schedule, @sacrifices)
   @fill_gaps()
+}
+
+fn sacrifices_of_placed(schedule: Schedule, take sacrifices: Sacrifices) -> Sacrifices {
+  sacrifices.retain((name, _) => schedule.is_placed(name))
+  sacrifices
 }
 
 spec fn keeps_fixed(before: Schedule, after: Schedule) -> Bool {

@@ -23,6 +23,23 @@ test "the evening's warm-ups go to all who fit beside those ahead in the queue" 
   expect warmed_up(day) == expected
 }
 
+test "an account says that a choice was barred only if it would have cost a warm-up" (
+  tight: TightDay,
+) {
+  day = tight.planned()
+  for _, lost in day.sacrifices {
+    barred = lost.session
+
+    // Only its own players, and those in its slot, are free to move.
+    rest = day.schedule.sessions.filter(it => not it.slot.overlaps(barred.slot)).filter_map(it => {
+      staying = it.players().filter(name => not barred.has(name))
+      Session { slot: it.slot, first: try staying.first(), second: staying.get(1) }
+    })
+
+    expect not could_fit(day, warmed_up(day), rest + [barred])
+  }
+}
+
 type Steps = List<Step> where it.size <= 12
 
 test "whatever the desk does, nobody goes without a warm-up that could be fitted in" (

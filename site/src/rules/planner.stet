@@ -8,7 +8,7 @@ import ./pairing { Pairing, were_pinned }
 import ./players { Name }
 import ./requests { Request }
 import ./schedule { Schedule }
-import ./sessions { CourtKind, Round, Session, Slot }
+import ./sessions { CourtKind, Round, Sacrifice, Session, Slot }
 import ./vacancies { Vacancy, earliest_free_slot, vacancies }
 import ./warm_ups { WarmUps }
 
@@ -20,11 +20,14 @@ type Planner {
   sessions: List<Session>,
   // It's none if nobody is waiting for one.
   warm_ups: WarmUps? = none,
+  sacrifices: Map<Name, Sacrifice> = Map(),
 }
+
+pub data Plan { sessions: List<Session>, sacrifices: Map<Name, Sacrifice> }
 
 // Proposes a whole sheet, which adds to the sessions that the schedule already has. If the warm-ups
 // don't all fit, those in `warmed_up` come before the others who are waiting.
-pub fn propose(schedule: Schedule, queue: [Request], warmed_up: [Name] = []) -> List<Session> {
+pub fn propose(schedule: Schedule, queue: [Request], warmed_up: [Name] = []) -> Plan {
   pairing = Pairing([], schedule.conditions.draw, Map())
   var planner = Planner { schedule, queue, pairing, sessions: schedule.sessions }
   planner.keep_room_for_warm_ups(warmed_up)
@@ -33,7 +36,7 @@ pub fn propose(schedule: Schedule, queue: [Request], warmed_up: [Name] = []) -> 
   planner.fill_sought_places()
   planner.deal(:warm_ups)
   planner.deal(:practice)
-  planner.sessions
+  Plan { sessions: planner.sessions, sacrifices: planner.sacrifices }
 }
 
 fn Planner.deal(edit self, round: Round) {
@@ -63,6 +66,7 @@ fn Planner.keep_room_for_warm_ups(edit self, warmed_up: [Name]) {
       warm_ups.book(session)
     } else {
       @sessions.retain(it => it != session)
+      for name in session.players() { @sacrifices[name] = Sacrifice { session, was_booked: true } }
     }
   }
 
@@ -114,13 +118,38 @@ fn Planner.take_turn(edit self, picker: Request, round: Round) {
   var turn = Turn { picker, round, open: @vacancies_for(picker, round) }
   var chosen = @choose(turn)
   turn.warm_ups = @warm_ups
-  if chosen is some(wanted) and not turn.allows(wanted) { chosen = @choose(turn) }
+  if copy chosen is some(wanted) and not turn.allows(wanted) {
+    chosen = @choose(turn)
+    @note_bar(turn, wanted, chosen)
+  }
 
   if chosen is some(session) {
     @add(session, round)
   } else if round != :match_courts {
     @pairing.release(picker.name)
   }
+}
+
+// A bar is noted for the picker, for a partner who was promised to her or goes with her, and for
+// anyone whom it keeps from the place beside her on a match court.
+fn Planner.note_bar(edit self, turn: Turn, wanted: Session, chosen: Session?) {
+  picker = turn.picker.name
+  @note_barred(picker, wanted)
+  if wanted.partner_of(picker) is some(partner)
+      and (@pairing.partner_of(picker) == partner or chosen?.has(partner) == true) {
+    @note_barred(partner, wanted)
+  }
+
+  for claimed in @claims_on(chosen else return) {
+    if claimed.second is some(claimant) and not turn.allows(claimed) {
+      @note_barred(claimant, claimed)
+    }
+  }
+}
+
+// A player's first loss is the one that she cares about most.
+fn Planner.note_barred(edit self, name: Str, session: Session) {
+  if not @sacrifices.has(name) { @sacrifices[name] = Sacrifice { session } }
 }
 
 // The picker's new session, or the one that she'd join, with her in it.

@@ -131,7 +131,7 @@ test "the schedule never has to turn down what the planner proposes" (steps: Lis
   var day = crowded_day()
   for step in steps { day = after(day, step) }
   day.schedule.adopt([])
-  proposals = planner.propose(day.schedule, day.queue())
+  proposals = planner.propose(day.schedule, day.queue()).sessions
   day.schedule.adopt(proposals)
   expect day.schedule.sessions == proposals
 }

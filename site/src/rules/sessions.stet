@@ -46,6 +46,9 @@ pub fn Session.turn(self) -> Int? {
   if @origin is :picked(_, _, turn) { turn } else { none }
 }
 
+// A session that a player was barred from, or had and gave up, so that a warm-up would fit.
+pub data Sacrifice is Json { session: Session, was_booked: Bool = false }
+
 pub fn Slot.text(self) -> Text { "{@court}, {@span.text()}" }
 
 pub fn Slot.overlaps(self, other: Slot) -> Bool {

@@ -53,6 +53,7 @@ pub fn verdict_text(day: Day, name: Str, verdict: Verdict) -> Text {
     :pinned_by_desk => "The desk pinned them there."
     :own_session_pinned => "The desk fixed {player}’s session by hand."
     :stayed_dry => "It wasn't free when {player} was rained off."
+    :needed_for_warm_up => "It holds a warm-up, and fitting those in comes before any wish."
     :booked_later => "{player} had already been paired and placed when it was taken."
     :left_behind(picker) =>
       "{day.short_name(picker)} picked it and later dropped out, and a partner keeps the court."
@@ -125,6 +126,18 @@ pub fn missed_partner_text(day: Day, name: Str) -> Text? {
   other = session.partner_of(wanted) else return "{short} is hitting alone."
   why = company_text(day, session) else origin_text(day, session)
   "{short} is with {day.short_name(other)}. {why}"
+}
+
+pub fn sacrifice_text(day: Day, name: Str) -> Text? {
+  lost = try day.sacrifices.get(name)
+  company = lost.session.partner_of(name).map(it => "with {day.short_name(it)}") else "alone"
+  fate = if lost.was_booked {
+    "was given up to fit in another warm-up"
+  } else {
+    "was barred, because it would have cost a warm-up"
+  }
+
+  "{lost.session.slot.text()}, {company}, {fate}."
 }
 
 // Why each wish that couldn't be met earns nothing.

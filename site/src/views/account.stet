@@ -110,7 +110,10 @@ view Outcome(day: Day, request: Request) {
       <dd class="washout">{lost.slot.text()}</dd>
     }
     <dt>"Got"</dt>
-    <dd><Given day={day} name={name}/></dd>
+    <dd>
+      <Given day={day} name={name}/>
+      if wording.sacrifice_text(day, name) is some(text) { <p class="note sacrifice">{text}</p> }
+    </dd>
     if not @others.is_empty() {
       <dt>"Who got it"</dt>
       <dd><Rivals day={day} name={name} others={@others}/></dd>
