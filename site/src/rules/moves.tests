@@ -1,4 +1,4 @@
-import ./fixtures { any_time, at, court, day_on, day_with, describe, hit }
+import ./fixtures { any_time, at, court, day_on, day_with, describe, game, hit, pinned }
 import ./requests { Wish }
 
 fn two_pairs() -> Day {
@@ -48,4 +48,12 @@ test "a player who is resting can't be put on the sheet" {
   var day = two_pairs()
   day.enter([:wish("Ada", Wish { is_resting: true })])
   expect after_move(day, :swap_players("Cat", "Ada")) fails :not_asking("Ada")
+}
+
+test "a player who's moved out of a pin lands where she's put, though warm-ups are waiting" {
+  var day = day_on([court("Near", :nearby, "9-10:30"), court("Far", :distant, "12-13")])
+  day.schedule.book(pinned(hit("Joy", none, "Near", "9-10")))
+  day.enter(any_time(["Joy"]) + [:listing(game("Cat", "Dee", "10:30"))])
+  after = after_move(day, :move_player("Joy", "Near", at("9:30")))
+  expect after.schedule.session_of("Joy") == pinned(hit("Joy", none, "Near", "9:30-10:30"))
 }
