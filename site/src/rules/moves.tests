@@ -1,5 +1,8 @@
-import ./fixtures { any_time, at, court, day_on, day_with, describe, game, hit, pinned }
+import ./desk_steps { Who }
+import ./fixtures { any_time, at, court, day_on, day_with, describe, game, hit, names, pinned }
 import ./requests { Wish }
+import ./tight_days { TightDay }
+import ./vacancies { all_slots }
 
 fn two_pairs() -> Day {
   day_with([hit("Cat", "Eve", "Near", "7-8"), hit("Dee", "Gil", "Near", "9-10")])
@@ -56,4 +59,29 @@ test "a player who's moved out of a pin lands where she's put, though warm-ups a
   day.enter(any_time(["Joy"]) + [:listing(game("Cat", "Dee", "10:30"))])
   after = after_move(day, :move_player("Joy", "Near", at("9:30")))
   expect after.schedule.session_of("Joy") == pinned(hit("Joy", none, "Near", "9:30-10:30"))
+}
+
+test "whatever is moved out of a pin is pinned where it's put" (tight: TightDay, partner: Who?) {
+  set_time_limit(120s)
+  var day = tight.planned()
+  name = "Joy"
+  first_slot = all_slots(day.schedule.conditions.courts)[0]
+  day.schedule.adopt([
+    Session {
+      slot: first_slot,
+      first: name,
+      second: partner.map(it => names[it]),
+      is_pinned: true,
+    },
+  ])
+  day.replan()
+  if not day.schedule.is_placed(name) { return }
+  for slot in all_slots(day.schedule.conditions.courts) {
+    for held in [Held.player(name), :session(name)] {
+      after = after_move(day, held.onto_time(slot.court, slot.span.from)) catch _ { continue }
+      expect after.schedule.session_of(name) is some(moved)
+        and moved.is_pinned
+        and (moved.slot.court, moved.slot.span.from) == (slot.court, slot.span.from)
+    }
+  }
 }
