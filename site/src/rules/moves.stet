@@ -60,8 +60,11 @@ fn make(edit day: Day, move: Move) {
   rearrange(edit day.schedule, day.wishes, move)
 
   // A player's new session is pinned only after someone who's waiting has had the chance to join.
+  // If a warm-up would take its slot meanwhile, it's pinned at once.
   if move is :move_player(name, _, _) {
-    day.fill_gaps()
+    var offered = copy day
+    offered.fill_gaps()
+    if offered.schedule.session_of(name)?.origin == :by_hand { day = offered }
     day.set_pinned(name, true)
   }
 }
