@@ -249,3 +249,18 @@ test "no wish for the picker wins the place beside her, in the evening or on the
     expect_second_places_to_go_by_credit(day, true)
   }
 }
+
+test "a wish for the picker doesn't win the place by making it too short for anyone else" {
+  var day = day_on([court("Center", :match_court, "9-10"), court("Near", :nearby, "8-12")])
+  for place, name in ["Cat", "Joy"] {
+    day.opening_credit[name] = 9 - place
+    day.wishes[name] = Wish { wants_match_court: true }
+  }
+
+  day.enter([
+    plays("Cat", "Dee", "12"),
+    plays("Eve", "Fay", "12"),
+    :wish("Eve", Wish { partner: "Cat" }),
+  ])
+  expect describe(on_center(day)) == ["Cat & Joy: Center, 09:00–10:00"]
+}
