@@ -200,12 +200,18 @@ fn Planner.claims_on(self, session: Session) -> List<Session> {
     .filter(it => @schedule.conditions.objection(it) is none)
 }
 
-// Whether a wish that the picker doesn't return would keep the place from a claimant.
+// Whether a wish that the picker doesn't return would keep the place beside her from a claimant,
+// either in this slot or in the one that she'd pick without it.
 fn Planner.jumps_queue(self, turn: Turn, session: Session) -> Bool {
   guest = @request(session.second else return false)
-  @is_unreturned(guest, turn.picker)
-    and @claims_on(session).first_where(it => turn.allows(it)) is some(claimed)
-    and claimed != session
+  if not @is_unreturned(guest, turn.picker) { return false }
+  var claims = @claims_on(session)
+  if @best_pair(turn, @free_partners(turn)) is some(other) {
+    claims += @claims_on(other.session).filter(it => it == other.session)
+  }
+
+  next = @queue.first_where(player => claims.any(it => it.second == player.name and turn.allows(it)))
+  next is some(claimant) and claimant.name != guest.name
 }
 
 fn Planner.is_unreturned(self, wisher: Request, picker: Request) -> Bool {
