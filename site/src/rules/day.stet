@@ -1,16 +1,18 @@
 // One day at the desk: who wants what, the sheet, and the changes that call for a new plan.
 import json { Json }
-import ./clock { Span }
+import ./clock { Span, end_of_day, half_hour }
 import ./conditions { Conditions, Objection, rest_before_match }
 import ./credit { Outing, Statement, balance_due, statement }
 import ./draw { Draw }
 import ./planner
 import ./players { Name, Player, is_left_handed, short_name }
 import ./requests { Request, Wish, in_queue_order, session_length }
-import ./schedule { Schedule, is_clear_of, is_in_hours, keeps_the_past, pairs_opponents }
+import ./schedule {
+  Schedule, is_as_played, is_clear_of, is_in_hours, keeps_the_past, pairs_opponents,
+}
 import ./sessions { Court, Match, Sacrifice, Session, Slot }
-import ./vacancies { has_slot_within }
 
+part played
 part seeding
 
 pub data Day is Json {
@@ -83,6 +85,7 @@ pub fn Day.request_of(self, name: Str) -> Request? {
   claim (result is not none) == @is_in_queue(name)
   claim if result is some(request) { request.name == name and @is_as_asked(request) }
   claim if result is some(request) { request.faces_left_hander == @faces_left_hander(name) }
+  claim if result is some(request) { @knows_impossible_wishes(request) }
 
   if not has_request(name, @wishes, @schedule) { return none }
   wish = @wishes.get(name) else Wish {}
@@ -105,13 +108,25 @@ pub fn Day.request_of(self, name: Str) -> Request? {
 
 // It goes by the opening hours alone, so a slot that's taken, wet or kept for a match counts.
 fn Day.could_hit_in(self, name: Str, hours: Span) -> Bool {
-  game = @match_for(name)
-  var usable = hours
-  if game is some(it) {
-    usable.until = min(hours.until, it.start - rest_before_match)
+  claim result == any from in 0..24 * 60 {
+    until = from + if @match_for(name) is none { 60 } else { 30 }
+    from % 30 == 0
+      and hours.from <= from
+      and until <= hours.until
+      and (if @match_for(name) is some(game) { until + 30 <= game.start })
+      and any court in @schedule.courts_for(name) {
+        court.hours.from <= from and until <= court.hours.until
+      }
   }
 
-  has_slot_within(@schedule.courts_for(name), usable, session_length(game is not none))
+  (game, courts) = (@match_for(name), @schedule.courts_for(name))
+  for from in 0..end_of_day by half_hour {
+    span = Span { from, until: from + session_length(game is not none) }
+    if game is some(it) and span.until + rest_before_match > it.start { break }
+    if hours.covers(span) and courts.any(court => court.hours.covers(span)) { return true }
+  }
+
+  false
 }
 
 fn Day.are_left_handed(self, opponents: [Name]) -> Bool {
@@ -136,6 +151,21 @@ spec fn Day.is_as_asked(self, request: Request) -> Bool {
   request.wish == (@wishes.get(name) else Wish {})
     and request.credit == (@opening_credit.get(name) else 0)
     and request.match_start == @schedule.matches_for(name).first_where(it => it.has(name))?.start
+}
+
+spec fn Day.knows_impossible_wishes(self, request: Request) -> Bool {
+  (name, wish) = (request.name, request.wish)
+  is_under_old_rules = any session in @schedule.sessions {
+    session.has(name) and session.slot.span.from < @old_rules_until
+  }
+
+  if is_under_old_rules {
+    return not request.has_impossible_hours and not request.has_impossible_partner
+  }
+
+  request.has_impossible_hours == (wish.hours is some(hours) and not @could_hit_in(name, hours))
+    and request.has_impossible_partner
+      == (wish.partner is some(partner) and @morning_draw.may_meet_next(name, partner))
 }
 
 // Today's opponent is left-handed, or else all of those who could be next are.
@@ -219,6 +249,7 @@ fn Day.outing_of(self, name: Str) -> Outing? {
 // a change that can take sessions off, `warmed_up` has those who had a warm-up before it.
 pub fn Day.fill_gaps(edit self, warmed_up: [Name] = []) {
   claim keeps_fixed(old @schedule, @schedule)
+  claim keeps_what_was_played(old self, self)
 
   plan = planner.propose(@schedule, @queue_for_planner(), warmed_up)
   @sacrifices = sacrifices_after(plan, @schedule, @sacrifices)
@@ -249,6 +280,7 @@ fn Day.queue_for_planner(self) -> List<Request> {
 // Plans afresh, around the pins and the sessions that have begun.
 pub fn Day.replan(edit self) {
   claim keeps_fixed(old @schedule, @schedule)
+  claim keeps_what_was_played(old self, self)
 
   @schedule.adopt([])
   @sacrifices = sacrifices_of_placed(@schedule, @sacrifices)
@@ -293,7 +325,7 @@ spec fn Day.is_live_pin(self, session: Session) -> Bool {
 fn Day.settle(edit self, warmed_up: [Name] = []) {
   claim identical(@wishes, old @wishes)
     and identical(@schedule.conditions, old @schedule.conditions)
-  claim keeps_the_past(old @schedule, @schedule)
+  claim keeps_what_was_played(old self, self)
   claim every pin in old @schedule.sessions {
     if @is_live_pin(pin) { @schedule.sessions.has(pin) }
   }
@@ -325,7 +357,7 @@ fn vacate_unwanted(edit schedule: Schedule, wishes: Wishes) {
 pub fn Day.enter(edit self, entries: [Entry]) {
   claim if succeeds { has_wishes(entries, old @wishes, @wishes) }
   claim if succeeds { has_matches(entries, old @schedule, @schedule) }
-  claim keeps_the_past(old @schedule, @schedule)
+  claim keeps_what_was_played(old self, self)
   claim every pin in old @schedule.sessions {
     if @is_live_pin(pin) and is_clear_of_listings(pin, entries) { @schedule.sessions.has(pin) }
   }
@@ -407,7 +439,7 @@ fn set_wish(name: Str, wish: Wish, edit wishes: Wishes, edit schedule: Schedule)
 }
 
 pub fn Day.withdraw_wish(edit self, name: Str) {
-  claim keeps_the_past(old @schedule, @schedule)
+  claim keeps_what_was_played(old self, self)
   claim every pin in old @schedule.sessions {
     if @is_live_pin(pin) { @schedule.sessions.has(pin) }
   }
@@ -418,7 +450,7 @@ pub fn Day.withdraw_wish(edit self, name: Str) {
 }
 
 pub fn Day.unlist_match(edit self, a: Str, b: Str) {
-  claim keeps_the_past(old @schedule, @schedule)
+  claim keeps_what_was_played(old self, self)
   claim every pin in old @schedule.sessions {
     if @is_live_pin(pin) { @schedule.sessions.has(pin) }
   }
@@ -433,7 +465,7 @@ pub fn Day.record_result(edit self, winner: Str, loser: Str) {
     @schedule.conditions.draw == with_result(old @schedule.conditions.draw, winner, loser)
   }
 
-  claim keeps_the_past(old @schedule, @schedule)
+  claim keeps_what_was_played(old self, self)
   claim every pin in old @schedule.sessions {
     if @is_live_pin(pin) and not pairs_opponents(pin, @schedule.conditions.draw) {
       @schedule.sessions.has(pin)
@@ -472,7 +504,7 @@ fn with_result(take draw: Draw, winner: Str, loser: Str) -> Draw {
 
 // This also unlists a match that the result had led to.
 pub fn Day.take_back_result(edit self, loser: Str) {
-  claim keeps_the_past(old @schedule, @schedule)
+  claim keeps_what_was_played(old self, self)
   claim every pin in old @schedule.sessions {
     if @is_live_pin(pin) and not pairs_opponents(pin, @schedule.conditions.draw) {
       @schedule.sessions.has(pin)
@@ -499,7 +531,7 @@ fn take_back(edit schedule: Schedule, loser: Str) {
 }
 
 pub fn Day.set_courts(edit self, take courts: List<Court>) {
-  claim keeps_the_past(old @schedule, @schedule)
+  claim keeps_what_was_played(old self, self)
   claim every pin in old @schedule.sessions {
     if @is_live_pin(pin) and is_in_hours(pin, courts) { @schedule.sessions.has(pin) }
   }
@@ -510,7 +542,7 @@ pub fn Day.set_courts(edit self, take courts: List<Court>) {
 }
 
 pub fn Day.set_pinned(edit self, name: Str, is_pinned: Bool) {
-  claim keeps_the_past(old @schedule, @schedule)
+  claim keeps_what_was_played(old self, self)
   claim every pin in old @schedule.sessions {
     if pin.is_pinned and not pin.has(name) { @schedule.sessions.has(pin) }
   }
@@ -527,6 +559,13 @@ pub fn Day.close_courts(edit self, courts: [Text], until: Int) {
 
   claim keeps_dry_sessions(old @schedule, @schedule, courts, until)
   claim notes_washouts(old @schedule, @schedule, courts, until)
+  claim every session in old @schedule.sessions {
+    if old @schedule.has_begun(session)
+        and not is_rained_on(session, courts, @schedule.now, until) {
+      stands_as_played(session, old self, self)
+    }
+  }
+
   claim every session in @schedule.sessions {
     not is_rained_on(session, courts, @schedule.now, until)
   }
@@ -589,6 +628,7 @@ fn close_each(edit schedule: Schedule, courts: [Text], until: Int) {
 
 pub fn Day.reopen_court(edit self, court: Str) {
   claim keeps_fixed(old @schedule, @schedule)
+  claim keeps_what_was_played(old self, self)
 
   @schedule.reopen_court(court)
   @fill_gaps()

@@ -2,7 +2,7 @@
 // can see what it would do before she keeps it.
 import ./clock { Span, half_hour }
 import ./conditions { Objection }
-import ./day { Day, Wishes, has_request }
+import ./day { Day, Wishes, has_request, keeps_what_was_played }
 import ./players { Name }
 import ./requests { session_length }
 import ./schedule { Schedule, keeps_the_past }
@@ -29,6 +29,7 @@ pub fn Held.onto_time(self, court: Str, from: Int) -> Move {
 // Whatever was moved is pinned, or the next plan would move it back.
 pub fn after_move(take day: Day, move: Move) -> Day {
   claim if succeeds { moves_only(move, old day.schedule, result.schedule) }
+  claim if succeeds { keeps_what_was_played(old day, result) }
 
   make(edit day, move)
   day.fill_gaps()

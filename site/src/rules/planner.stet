@@ -210,7 +210,8 @@ fn Planner.jumps_queue(self, turn: Turn, session: Session) -> Bool {
     claims += @claims_on(other.session).filter(it => it == other.session)
   }
 
-  next = @queue.first_where(player => claims.any(it => it.second == player.name and turn.allows(it)))
+  next =
+    @queue.first_where(player => claims.any(it => it.second == player.name and turn.allows(it)))
   next is some(claimant) and claimant.name != guest.name
 }
 

@@ -68,8 +68,16 @@ pub spec fn keeps_the_past(before: Schedule, after: Schedule) -> Bool {
   after.now >= before.now
     and identical(after.washouts, before.washouts)
     and every session in before.sessions {
-      if session.slot.span.from < before.now { after.sessions.has(session) }
+      if session.slot.span.from < before.now { is_as_played(session, before, after) }
     }
+}
+
+// The session is still on the sheet, with the matches and courts that it began under.
+pub spec fn is_as_played(session: Session, before: Schedule, after: Schedule) -> Bool {
+  start = session.slot.span.from
+  after.sessions.has(session)
+    and after.matches_at(start) == before.matches_at(start)
+    and after.courts_at(start) == before.courts_at(start)
 }
 
 // This and the next three state the rules for the claims. The code has checks of its own.
@@ -144,15 +152,29 @@ pub fn Schedule.warmed_up(self) -> List<Name> {
 
 // A player's account goes by the matches and courts as they stood when her session began.
 pub fn Schedule.matches_for(self, name: Str) -> [Match] {
-  if @bygone_for(name) is some(then) { then.matches } else { @conditions.matches }
+  @matches_at(@start_for(name) else return @conditions.matches)
 }
 
 pub fn Schedule.courts_for(self, name: Str) -> [Court] {
-  if @bygone_for(name) is some(then) { then.courts } else { @conditions.courts }
+  @courts_at(@start_for(name) else return @conditions.courts)
 }
 
-fn Schedule.bygone_for(self, name: Str) -> read Bygone? {
-  @bygones.first_where(then => @sessions.any(it => it.has(name) and it.slot.span.from < then.until))
+fn Schedule.start_for(self, name: Str) -> Int? { @session_of(name)?.slot.span.from }
+
+fn Schedule.matches_at(self, time: Int) -> [Match] {
+  if @bygones.first_where(it => time < it.until) is some(then) {
+    then.matches
+  } else {
+    @conditions.matches
+  }
+}
+
+fn Schedule.courts_at(self, time: Int) -> [Court] {
+  if @bygones.first_where(it => time < it.until) is some(then) {
+    then.courts
+  } else {
+    @conditions.courts
+  }
 }
 
 // This comes before any change to the courts or the matches.

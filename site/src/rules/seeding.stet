@@ -147,6 +147,13 @@ pub fn Twins.replan(edit self) {
 
 pub fn Twins.make_move(edit self, move: Move) {
   proof queues_ignore_seeds()
+  proof {
+    unfold attempt
+    unfold after_move
+    unfold Day.set_pinned
+    unfold Day.fill_gaps
+  }
+
   @a_refusal = attempt(edit @a, move)
   @b_refusal = attempt(edit @b, move)
 }

@@ -11,7 +11,13 @@ import ./sessions { Match, Session, Slot }
 pub type Few = Int where 0 <= it < 4
 pub data Opening { from: Few, length: Few }
 pub data Asking { credit: Few, from: When?, partner: Who?, wants_match_court: Bool }
-pub data TightDay { openings: [Opening; 3], matches: [When; 4], unlisted: Who, players: [Asking; 10] }
+
+pub data TightDay {
+  openings: [Opening; 3],
+  matches: [When; 4],
+  unlisted: Who,
+  players: [Asking; 10],
+}
 
 pub fn TightDay.planned(self) -> Day {
   var open = courts

@@ -38,11 +38,6 @@ fn slots_of(court: Court, length: Int) -> List<Slot> {
   starts.map(from => Slot { court: court.name, span: Span { from, until: from + length } })
 }
 
-// Whether any court's opening hours have a slot of this length within `hours`.
-pub fn has_slot_within(courts: [Court], hours: Span, length: Int) -> Bool {
-  courts.any(court => slots_of(court, length).any(slot => hours.covers(slot.span)))
-}
-
 pub fn free_slots(conditions: Conditions, now: Int, sessions: [Session]) -> List<Slot> {
   all_slots(conditions.courts).filter(slot => is_free(slot, conditions, now, sessions))
 }
