@@ -23,6 +23,10 @@ view Method() {
       " is in order of the credit that players bring from earlier days. Ties go by a lot, which changes daily."
     </p>
     <p>
+      <b>"Warm-ups come before any wish."</b>
+      " The sheet holds as many as could fit around the pins and the sessions that have begun, two players to a half hour. A choice is barred only if it would cost one, and the account then says so. If they don’t all fit, the queue decides."
+    </p>
+    <p>
       <b>"Some pairs are settled first:"</b>
       " players who ask for each other, then a left-hander for anyone about to face one, then for anyone who asks for one, then other requests whose hours agree. Such a pair picks at the earlier of its two turns. A player passes up a match court only for a partner whom they want, or who is about to face a left-hander. A wish that the picker doesn’t return keeps nobody who asked for a match court from the place beside her."
     </p>
@@ -60,7 +64,10 @@ view Guarantees() {
     </p>
     <p>"A warm-up is booked to end at least half an hour before the match."</p>
     <p>
-      "Rain leaves finished sessions and dry pins alone. A lost session is credited once, however often it’s moved. Other practice moves only to make room for a warm-up."
+      "Rain leaves finished sessions and dry pins alone. A lost session is credited once, however often it’s moved."
+    </p>
+    <p>
+      "On the day, an unpinned session is moved or shortened only to fit in another warm-up, and whoever has a warm-up keeps one, unless the desk replans."
     </p>
     <p>
       "Once a session has begun, what it earns and costs is fixed. Only rain that cuts into it changes that."
