@@ -53,6 +53,8 @@ pub type Schedule {
       not pairs_opponents(session, @conditions.draw) and not @conditions.is_wet(session.slot)
     }
   }
+  // Only the past is bygone.
+  claim every then in @bygones { then.until <= @now }
   // Only rain can take a session that has begun, or note one as lost.
   claim every method except [close_court] { keeps_the_past(old self, self) }
   // A wet court stays closed until the desk reopens it.
@@ -152,10 +154,14 @@ pub fn Schedule.warmed_up(self) -> List<Name> {
 
 // A player's account goes by the matches and courts as they stood when her session began.
 pub fn Schedule.matches_for(self, name: Str) -> [Match] {
+  claim @has_hit(name) or result == @conditions.matches
+
   @matches_at(@start_for(name) else return @conditions.matches)
 }
 
 pub fn Schedule.courts_for(self, name: Str) -> [Court] {
+  claim @has_hit(name) or result == @conditions.courts
+
   @courts_at(@start_for(name) else return @conditions.courts)
 }
 
