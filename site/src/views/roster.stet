@@ -51,12 +51,12 @@ pub view Roster() {
   var editing: Name? = none
   live columns = [
     column("name", "Player"),
-    column("place", "Queue"),
-    column("credit", "Credit"),
-    column("wish", "Wish"),
-    column("session", "Session"),
-    column("change", "This day"),
-    column("closing", "Carried forward"),
+    column("place", "Queue", width: 96),
+    column("credit", "Credit", width: 96),
+    column("wish", "Wish", cell_class: "wrap"),
+    column("session", "Session", cell_class: "wrap"),
+    column("change", "This day", width: 104),
+    column("closing", "Carried forward", width: 152),
     data_table.actions_column("Edit"),
   ]
   live rows = rows_of(desk.day)

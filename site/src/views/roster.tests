@@ -1,5 +1,5 @@
-import test_tabs { BrowserTab, css }
-import ../club { open_on, two_pairs }
+import test_tabs { BrowserTab, css, open_tab }
+import ../club { open_on, paste, two_pairs }
 
 with test_tabs
 
@@ -40,4 +40,20 @@ test "hours that can't be read aren't saved, and a form that's abandoned leaves 
   expect tab.is_disabled("Undo")
   tab.click("Edit the wish of Cat")
   expect tab.value("Hours") == ""
+}
+
+test "on a laptop, no wish or session is cut off, however long" {
+  set_time_limit(120s)
+  tab = open_tab("/")
+  tab.resize(1366, 768)
+  paste(tab, ["Belkacem: 8:30-10:30, match court, with Esme Thackeray, left-hander"])
+  tab.click("Wishes and credit")
+  expect first_row(tab).contains("with Esme Thackeray, left-hander | Center Court, ")
+  for row in 1..=10 {
+    for column in [4, 5] {
+      expect not tab.overflows_horizontally(
+        css("tbody tr[aria-rowindex='{row + 1}'] td:nth-child({column})")
+      )
+    }
+  }
 }
