@@ -15,7 +15,7 @@ test "the page opens on the invented tournament's Tuesday, and can look back at 
 
 test "the sheet marks left-handers, match times and credit" {
   var day = two_pairs()
-  day.schedule.list_match(game("Ada", "Bea", "12"))
+  day.schedule.list_matches([game("Ada", "Bea", "12")])
   day.schedule.book(hit("Bea", none, "Far", "11-11:30"))
   tab = open_on(day)
   expect seats(tab) == ["Cat +3", "Eve +3", "Dee", "Gil", "Bea L 12:00 +3"]

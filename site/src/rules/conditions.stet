@@ -15,7 +15,7 @@ pub data Conditions is Json {
   closures: List<Slot> = [],
 }
 
-// Why a session can't go on the sheet, or be changed.
+// Why a session or a match can't go on the sheet, or be changed.
 pub type Objection =
   | outside_hours
   | wet
@@ -27,6 +27,8 @@ pub type Objection =
   | not_asking(Name)
   | too_near_match(Name)
   | opponents(Name, Name)
+  | out_of_order
+  | past_midnight(Match)
 
 pub fn Conditions.kind_of(self, court: Str) -> CourtKind? {
   @courts.first_where(it => it.name == court)?.kind
@@ -37,6 +39,10 @@ pub fn Conditions.match_of(self, name: Str) -> Match? { @matches.first_where(it 
 
 pub fn Conditions.match_between(self, a: Str, b: Str) -> Match? {
   @matches.first_where(it => it.is_between(a, b))
+}
+
+pub fn Conditions.has_result(self, game: Match) -> Bool {
+  @draw.winner_of(game.first, game.second) is not none
 }
 
 pub fn Conditions.is_wet(self, slot: Slot) -> Bool {

@@ -69,12 +69,9 @@ test "an unmet wish earns just if it could have been met on a dry and empty day"
   }))
 
   if match_start is some(start) {
-    day.schedule.list_match(Match {
-      first: "Cat",
-      second: "Dee",
-      court: "Arena",
-      start: 570 + 15 * start,
-    })
+    day.schedule.list_matches([
+      Match { first: "Cat", second: "Dee", court: "Arena", start: 570 + 15 * start },
+    ])
   } else if has_won {
     day.record_result("Cat", "Dee")
   }

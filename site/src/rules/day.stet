@@ -4,11 +4,12 @@ import ./clock { Span, end_of_day, half_hour }
 import ./conditions { Conditions, Objection, rest_before_match }
 import ./credit { Outing, Statement, balance_due, statement }
 import ./draw { Draw }
+import ./order_of_play { lists }
 import ./planner
 import ./players { Name, Player, is_left_handed, short_name }
 import ./requests { Request, Wish, in_queue_order, session_length }
 import ./schedule {
-  Schedule, is_as_played, is_clear_of, is_in_hours, keeps_the_past, pairs_opponents,
+  Schedule, is_as_played, is_clear_of_all, is_in_hours, keeps_the_past, pairs_opponents,
 }
 import ./sessions { Court, Match, Sacrifice, Session, Slot }
 
@@ -359,7 +360,9 @@ pub fn Day.enter(edit self, entries: [Entry]) {
   claim if succeeds { has_matches(entries, old @schedule, @schedule) }
   claim keeps_what_was_played(old self, self)
   claim every pin in old @schedule.sessions {
-    if @is_live_pin(pin) and is_clear_of_listings(pin, entries) { @schedule.sessions.has(pin) }
+    if @is_live_pin(pin) and is_clear_of_all(pin, @schedule.conditions.matches) {
+      @schedule.sessions.has(pin)
+    }
   }
 
   warmed_up = @schedule.warmed_up()
@@ -376,9 +379,9 @@ spec fn has_wishes(entries: [Entry], before: Wishes, after: Wishes) -> Bool {
 
 // Each match that's entered is listed, and so are those that were before.
 spec fn has_matches(entries: [Entry], before: Schedule, after: Schedule) -> Bool {
-  has_earlier = every game in before.conditions.matches { after.lists(game) }
+  has_earlier = every game in before.conditions.matches { lists(after.conditions.matches, game) }
   has_earlier and every entry in entries {
-    if entry is :listing(game) { after.lists(game) }
+    if entry is :listing(game) { lists(after.conditions.matches, game) }
   }
 }
 
@@ -387,47 +390,29 @@ fn note_entries(entries: [Entry], edit wishes: Wishes, edit schedule: Schedule) 
   claim if succeeds { has_matches(entries, old schedule, schedule) }
   claim keeps_the_past(old schedule, schedule)
   claim every pin in old schedule.sessions {
-    if pin.is_pinned and is_clear_of_listings(pin, entries) { schedule.sessions.has(pin) }
+    if pin.is_pinned and is_clear_of_all(pin, schedule.conditions.matches) {
+      schedule.sessions.has(pin)
+    }
   }
 
+  listings = listings_in(entries)
+  if not listings.is_empty() { schedule.list_matches(listings) }
   for index, entry in entries {
     invariant every name: Name {
       wishes.get(name) == (latest_wish(entries[..index], name) else (old wishes).get(name))
     }
 
-    invariant every game in old schedule.conditions.matches { schedule.lists(game) }
-    invariant every i in 0..index {
-      if entries[i] is :listing(game) {
-        schedule.lists(game) or any j in index..entries.size { corrects(entries[j], game) }
-      }
-    }
-
-    invariant every pin in old schedule.sessions {
-      if pin.is_pinned and is_clear_of_listings(pin, entries) { schedule.sessions.has(pin) }
-    }
-
-    match entry {
-      :listing(game) if entries[index + 1..].any(later => corrects(later, game)) => {}
-      :listing(game) => schedule.list_match(game)
-      :wish(name, wish) => set_wish(name, wish, edit wishes, edit schedule)
-    }
+    if entry is :wish(name, wish) { set_wish(name, wish, edit wishes, edit schedule) }
   }
 }
 
-// Only a match's last line counts, so that a time which is corrected further down breaks no pin.
-fn corrects(entry: Entry, game: Match) -> Bool {
-  entry is :listing(other) and other.is_between(game.first, game.second)
+pub fn listings_in(entries: [Entry]) -> List<Match> {
+  entries.filter_map(entry => if entry is :listing(game) { some(game) } else { none })
 }
 
 spec fn latest_wish(entries: [Entry], name: Str) -> Wish? {
   if (try entries.last()) is :wish(who, wish) and who == name { return wish }
   latest_wish(entries[..entries.size - 1], name)
-}
-
-spec fn is_clear_of_listings(session: Session, entries: [Entry]) -> Bool {
-  every entry in entries {
-    if entry is :listing(game) { is_clear_of(session, game) }
-  }
 }
 
 // A player whose wish changes goes back into the queue, unless they're pinned.

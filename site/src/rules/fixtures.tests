@@ -31,6 +31,10 @@ pub fn game(first: Str, second: Str, start: Str) -> Match {
   Match { first, second, court: "Center", start: at(start) }
 }
 
+pub fn behind(ahead: Match, first: Str, second: Str, not_before: Str = "") -> Match {
+  Match.after(ahead, first, second, read_time(not_before))
+}
+
 // Ada plays Bea, Cat plays Dee, and so on.
 pub fn small_conditions() -> Conditions {
   Conditions {

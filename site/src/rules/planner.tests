@@ -28,7 +28,7 @@ test "both places on a match court go to the first in the queue who asked" {
 
 test "a warm-up is half an hour, shortly before the match" {
   var schedule = on_courts([court("Near", :nearby, "8-16")])
-  for it in [game("Ada", "Bea", "15"), game("Cat", "Dee", "15")] { schedule.list_match(it) }
+  for it in [game("Ada", "Bea", "15"), game("Cat", "Dee", "15")] { schedule.list_matches([it]) }
   queue = [playing_at("Ada", "15"), playing_at("Cat", "15")]
   expect describe(propose(schedule, queue).sessions) == ["Ada & Cat: Near, 12:30–13:00"]
 }
@@ -44,7 +44,7 @@ test "a partner is someone whom the hour suits too" {
 test "practice gives way to a warm-up, unless it's pinned" {
   is_pinned = each(false, true)
   var schedule = on_courts([court("Near", :nearby, "9-10"), court("Far", :distant, "12-13")])
-  schedule.list_match(game("Ada", "Bea", "11"))
+  schedule.list_matches([game("Ada", "Bea", "11")])
   schedule.book(Session { ..hit("Eve", "Gil", "Near", "9-10"), is_pinned })
   plan = propose(schedule, [plain("Eve"), plain("Gil"), playing_at("Ada", "11")]).sessions
   if is_pinned {

@@ -1,9 +1,10 @@
 // One day's sheet. The planner and the desk only propose sessions, and this file decides. No other
 // can write a Schedule's fields, so its claims hold whatever they do.
 import json { Json }
-import ./clock { Span }
+import ./clock { Span, end_of_day }
 import ./conditions { Conditions, Objection }
 import ./draw { Draw }
+import ./order_of_play { is_in_order, is_unmoved, lists, order_with, order_without }
 import ./players { Name }
 import ./sessions { Court, Match, Session, Slot }
 
@@ -53,6 +54,13 @@ pub type Schedule {
       not pairs_opponents(session, @conditions.draw) and not @conditions.is_wet(session.slot)
     }
   }
+  // No match starts before the one that it follows ends.
+  // allow(slow-guard): A day has a few dozen matches.
+  claim every game in @conditions.matches {
+    every ahead in @conditions.matches {
+      if game.is_behind(ahead) { game.start >= kept_until(ahead) }
+    }
+  }
   // Only the past is bygone.
   claim every then in @bygones { then.until <= @now }
   // Only rain can take a session that has begun, or note one as lost.
@@ -82,7 +90,7 @@ pub spec fn is_as_played(session: Session, before: Schedule, after: Schedule) ->
     and after.courts_at(start) == before.courts_at(start)
 }
 
-// This and the next three state the rules for the claims. The code has checks of its own.
+// This and the next four state the rules for the claims. The code has checks of its own.
 fn are_apart(a: Session, b: Session) -> Bool {
   shares_player = b.has(a.first) or (a.second is some(second) and b.has(second))
   is_at_other_time = a.slot.span.until <= b.slot.span.from or b.slot.span.until <= a.slot.span.from
@@ -98,13 +106,15 @@ pub fn is_in_hours(session: Session, courts: [Court]) -> Bool {
   )
 }
 
-// The match's players get 30 minutes' rest before it, and its court is kept for 90.
+// The match's players get 30 minutes' rest before it, and its court is kept until it ends.
 pub fn is_clear_of(session: Session, game: Match) -> Bool {
   (span, start) = (session.slot.span, i128(game.start))
   has_player = session.has(game.first) or session.has(game.second)
   (not has_player or span.until <= start - 30)
-    and (session.slot.court != game.court or span.until <= start or span.from >= start + 90)
+    and (session.slot.court != game.court or span.until <= start or span.from >= kept_until(game))
 }
+
+fn kept_until(game: Match) -> i128 { i128(game.start) + 90 }
 
 pub fn pairs_opponents(session: Session, draw: Draw) -> Bool {
   second = session.second else return false
@@ -240,37 +250,65 @@ pub fn Schedule.adopt(edit self, proposals: [Session]) {
 // The clock never goes back.
 pub fn Schedule.advance(edit self, time: Int) { @now = max(@now, time) }
 
-// Whether these two have a match listed, at whatever time.
-pub spec fn Schedule.lists(self, game: Match) -> Bool {
-  any listed in @conditions.matches { listed.is_between(game.first, game.second) }
+// Lists matches, or moves those that are listed already, along with their followers. One can't be
+// listed in the past.
+pub fn Schedule.list_matches(edit self, listings: [Match]) {
+  spec order = order_with(old @conditions, listings)
+  spec is_too_late = any game in order { lists(listings, game) and game.start < old @now }
+
+  claim succeeds == (not is_too_late and (old self).can_take(order))
+  claim if succeeds { @conditions.matches == order } else { identical(self, old self) }
+  claim keeps_those_clear_of_matches(old self, self)
+
+  matches = order_with(@conditions, listings)
+  for game in matches {
+    if lists(listings, game) and game.start < @now { fail Objection.already_begun }
+  }
+
+  @set_matches(matches)
 }
 
-// Lists a match, or moves it if it's listed already. One can't be listed in the past, or while one
-// of its players or its court is busy with a session that has begun.
-pub fn Schedule.list_match(edit self, game: Match) {
-  spec is_held_up = any session in old @sessions {
-    is_involved =
-      session.has(game.first) or session.has(game.second) or session.slot.court == game.court
-    is_involved and session.slot.span.from < old @now and session.slot.span.until > game.start
-  }
+// No match can go ahead of the one that it follows, or be moved to midnight or later, or to a time
+// when one of its players or its court is busy with a session that has begun.
+fn Schedule.set_matches(edit self, matches: [Match]) {
+  claim succeeds == (old self).can_take(matches)
+  claim if succeeds { @conditions.matches == matches } else { identical(self, old self) }
+  claim keeps_those_clear_of_matches(old self, self)
 
-  claim succeeds == (game.start >= old @now and not is_held_up)
-  claim if succeeds { @conditions.matches.has(game) } else { identical(self, old self) }
-  claim every other in old @conditions.matches { @lists(other) }
-  claim every session in old @sessions {
-    if is_clear_of(session, game) { @sessions.has(session) }
-  }
-
-  if game.start < @now { fail Objection.already_begun }
-  if @sessions.first_where(it => @has_begun(it) and holds_up(it, game)) is some(session) {
-    fail Objection.under_way(session)
+  if not is_in_order(matches) { fail Objection.out_of_order }
+  for game in matches {
+    if is_unmoved(game, @conditions.matches) { continue }
+    if game.start >= end_of_day { fail Objection.past_midnight(game) }
+    if @sessions.first_where(it => @has_begun(it) and holds_up(it, game)) is some(session) {
+      fail Objection.under_way(session)
+    }
   }
 
   @keep_bygone()
-  var matches = @conditions.matches.filter(it => not it.is_between(game.first, game.second))
-  matches.push(game)
   @conditions.matches = matches
   @sessions = still_possible(@sessions, @conditions, @now)
+}
+
+spec fn Schedule.can_take(self, matches: [Match]) -> Bool {
+  is_in_order(matches) and every game in matches {
+    is_held_up = any session in @sessions {
+      is_involved =
+        session.has(game.first) or session.has(game.second) or session.slot.court == game.court
+      is_involved and session.slot.span.from < @now and session.slot.span.until > game.start
+    }
+
+    is_unmoved(game, @conditions.matches) or (game.start < 24 * 60 and not is_held_up)
+  }
+}
+
+pub spec fn is_clear_of_all(session: Session, matches: [Match]) -> Bool {
+  every game in matches { is_clear_of(session, game) }
+}
+
+spec fn keeps_those_clear_of_matches(before: Schedule, after: Schedule) -> Bool {
+  every session in before.sessions {
+    if is_clear_of_all(session, after.conditions.matches) { after.sessions.has(session) }
+  }
 }
 
 fn holds_up(session: Session, game: Match) -> Bool {
@@ -280,7 +318,7 @@ fn holds_up(session: Session, game: Match) -> Bool {
 
 pub fn Schedule.unlist_match(edit self, a: Str, b: Str) {
   @keep_bygone()
-  @conditions.matches.retain(game => not game.is_between(a, b))
+  @conditions.matches = order_without(@conditions.matches, a, b)
 }
 
 // A result can turn partners into opponents, and then their session goes, even if it was pinned.

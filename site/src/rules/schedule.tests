@@ -13,11 +13,11 @@ test "a player or a court can't be booked twice" {
 
 test "a warm-up ends half an hour before the match" {
   var schedule = Schedule(small_conditions())
-  schedule.list_match(game("Ada", "Bea", "11"))
+  schedule.list_matches([game("Ada", "Bea", "11")])
   expect schedule.book(hit("Cat", "Bea", "Near", "10:30-11")) fails :too_near_match("Bea")
   schedule.book(pinned(hit("Cat", "Bea", "Near", "10-10:30")))
 
-  schedule.list_match(game("Bea", "Ada", "9:30"))
+  schedule.list_matches([game("Bea", "Ada", "9:30")])
   expect schedule.sessions.is_empty() and schedule.conditions.matches.size == 1
   expect schedule.book(hit("Cat", "Eve", "Center", "9-10")) fails :match_on_court
 }
@@ -43,7 +43,7 @@ test "the past can't be changed" {
   schedule.advance(at("8"))
   expect schedule.cancel("Cat") fails :already_begun
   expect schedule.book(hit("Eve", "Gil", "Far", "9-10")) fails :already_begun
-  expect schedule.list_match(game("Ada", "Bea", "9")) fails :already_begun
+  expect schedule.list_matches([game("Ada", "Bea", "9")]) fails :already_begun
 }
 
 test "a new plan keeps the pins, and leaves out what clashes with them" {

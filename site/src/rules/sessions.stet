@@ -55,7 +55,33 @@ pub fn Slot.overlaps(self, other: Slot) -> Bool {
   @court == other.court and @span.overlaps(other.span)
 }
 
-pub data Match is Json { first: Name, second: Name, court: Text, start: Int }
+pub const match_length = 3 * half_hour
+
+// The match that another comes after, which is known by its players.
+pub data Following is Json { first: Name, second: Name, not_before: Int? = none }
+
+pub data Match is Json {
+  first: Name,
+  second: Name,
+  court: Text,
+  start: Int,
+  follows: Following? = none,
+}
+
+// The match between these two, as the one that comes after `ahead` on its court.
+pub fn Match.after(ahead: Match, first: Str, second: Str, not_before: Int?) -> Match {
+  Match {
+    first,
+    second,
+    court: ahead.court,
+    start: max(ahead.end(), not_before else 0),
+    follows: Following { first: ahead.first, second: ahead.second, not_before },
+  }
+}
+
+pub fn Match.is_behind(self, ahead: Match) -> Bool {
+  @follows is some(link) and ahead.is_between(link.first, link.second)
+}
 
 pub fn Match.has(self, name: Str) -> Bool { @first == name or @second == name }
 
@@ -68,6 +94,8 @@ pub fn Match.is_between(self, a: Str, b: Str) -> Bool {
 }
 
 // The desk keeps a court clear for an hour and a half from the start of a match.
+pub fn Match.end(self) -> Int { @start + match_length }
+
 pub fn Match.slot(self) -> Slot {
-  Slot { court: @court, span: Span { from: @start, until: @start + 3 * half_hour } }
+  Slot { court: @court, span: Span { from: @start, until: @end() } }
 }

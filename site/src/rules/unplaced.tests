@@ -51,7 +51,7 @@ test "some slots can be taken, and the rest wet" {
 
 test "a player whom the planner had missed wouldn't be told that the courts were full" {
   var day = day_on([court("Near", :nearby, "9-10")])
-  day.schedule.list_match(game("Cat", "Dee", "13"))
+  day.schedule.list_matches([game("Cat", "Dee", "13")])
   expect reasons(day) == [:still_free, :still_free]
 }
 

@@ -21,6 +21,8 @@ pub fn objection_text(objection: Objection) -> Text {
     :not_asking(name) => "{name} hasn't asked for a court."
     :too_near_match(name) => "{name} has to be off court half an hour before the match."
     :opponents(a, b) => "{a} and {b} could meet in their next match."
+    :out_of_order => "A match can't follow itself, or one that comes after it."
+    :past_midnight(game) => "{game.first} v {game.second} would start at midnight or later."
   }
 }
 

@@ -6,7 +6,7 @@ with test_tabs
 
 test "closing a day takes its results, carries its credit, and locks its sheet" {
   var day = two_pairs()
-  day.schedule.list_match(game("Cat", "Dee", "12"))
+  day.schedule.list_matches([game("Cat", "Dee", "12")])
   day.opening_credit["Joy"] = 4
   tab = open_on(day)
   for button in ["Close Monday", "Dee won"] { tab.click(button) }

@@ -52,7 +52,7 @@ test "a match's time shows in the draw, and its winner comes first on the sheet"
 
 test "a match can be brought forward to the end of a session under way, and no further" {
   var day = day_with([hit("Cat", "Joy", "Near", "10-11"), hit("Dee", "Eve", "Near", "9-10")])
-  day.schedule.list_match(game("Cat", "Dee", "12"))
+  day.schedule.list_matches([game("Cat", "Dee", "12")])
   tab = open_on(day)
   tab.type("Time now", "It’s 10:30")
   for button in ["Draw and results", "Cat v Dee"] { tab.click(button) }
@@ -69,7 +69,7 @@ test "a match can be brought forward to the end of a session under way, and no f
 
 test "the advice for a walkover fits the buttons, whoever has been on court" {
   var day = day_with([hit(each("Cat", "Dee", "Joy"), "Eve", "Near", "8-9")])
-  day.schedule.list_match(game("Cat", "Dee", "16"))
+  day.schedule.list_matches([game("Cat", "Dee", "16")])
   day.schedule.advance(each(0, at("8"), at("8:30"), at("9")))
   tab = open_on(day)
   tab.click(css(".match button"))

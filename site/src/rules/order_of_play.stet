@@ -1,0 +1,61 @@
+// Works out when the matches start. It only proposes an order of play, and the schedule decides.
+import ./conditions { Conditions }
+import ./sessions { Match }
+
+// The order of play once these are entered. Only a match's last line counts, so that a time which
+// is corrected further down moves nothing.
+pub fn order_with(conditions: Conditions, listings: [Match]) -> List<Match> {
+  claim every game in conditions.matches { lists(result, game) }
+  claim every game in listings { lists(result, game) }
+
+  var listed = conditions.matches
+  for game in listings {
+    listed.retain(it => not it.is_between(game.first, game.second))
+    listed.push(game)
+  }
+
+  change = Change { before: conditions, listings, listed }
+  listed.map(game => change.timed(game, listed.size))
+}
+
+// Whether these two have a match listed, at whatever time.
+pub fn lists(matches: [Match], game: Match) -> Bool {
+  matches.any(it => it.is_between(game.first, game.second))
+}
+
+// Whether a match is listed already, for the same court and time.
+pub fn is_unmoved(game: Match, before: [Match]) -> Bool {
+  before.any(it => it == Match { ..game, follows: it.follows })
+}
+
+// `listed` has every match, with the followers still to be timed.
+type Change { before: Conditions, listings: List<Match>, listed: List<Match> }
+
+// A follower is timed afresh only if it's entered or the match ahead moves, so one that rain has
+// put back stays back. The depth runs out only if matches follow each other in a ring.
+fn Change.timed(self, game: Match, depth: Int) -> Match {
+  claim result.first == game.first and result.second == game.second
+
+  link = game.follows else return game
+  if depth <= 0 { return game }
+  listed_ahead = @listed.first_where(it => game.is_behind(it) and it.court == game.court)
+    else return as_ordinary(game)
+  ahead = @timed(listed_ahead, depth - 1)
+  if is_unmoved(ahead, @before.matches) and not lists(@listings, game) { return game }
+  if @before.has_result(game) { return as_ordinary(game) }
+  Match.after(ahead, game.first, game.second, link.not_before)
+}
+
+fn as_ordinary(game: Match) -> Match { Match { ..game, follows: none } }
+
+// The order of play once a match is taken off. One that followed it keeps its time.
+pub fn order_without(matches: [Match], a: Str, b: Str) -> List<Match> {
+  matches.filter(game => not game.is_between(a, b)).map(game => {
+    is_left_behind = matches.any(ahead => ahead.is_between(a, b) and game.is_behind(ahead))
+    if is_left_behind { as_ordinary(game) } else { game }
+  })
+}
+
+pub fn is_in_order(matches: [Match]) -> Bool {
+  matches.all(game => matches.all(ahead => not game.is_behind(ahead) or ahead.end() <= game.start))
+}
