@@ -39,6 +39,11 @@ pub fn paste(tab: BrowserTab, lines: [Text]) {
   tab.click("Enter {lines.size.with_noun("line", "lines")}")
 }
 
+// Each match on the sheet with its marks, court by court and from the top down.
+pub fn matches(tab: BrowserTab) -> List<Text> {
+  tab.texts(css(".match button")).map(text => text.replace("Match, ", ""))
+}
+
 // Reads the parts of a player's account that a selector picks out.
 pub fn account(tab: BrowserTab, name: Str, selector: Str) -> List<Text> {
   tab.type("Open a player’s account", name)

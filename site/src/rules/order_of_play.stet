@@ -56,6 +56,20 @@ pub fn order_without(matches: [Match], a: Str, b: Str) -> List<Match> {
   })
 }
 
+// The matches that the one between these two could follow: all but itself and those behind it.
+pub fn could_follow(matches: [Match], a: Str, b: Str) -> List<Match> {
+  var choices = List<Match>(), ruled_out = List<Match>()
+  for game in matches.sorted_by(it => it.start) {
+    if game.is_between(a, b) or ruled_out.any(it => game.is_behind(it)) {
+      ruled_out.push(game)
+    } else {
+      choices.push(game)
+    }
+  }
+
+  choices
+}
+
 pub fn is_in_order(matches: [Match]) -> Bool {
   matches.all(game => matches.all(ahead => not game.is_behind(ahead) or ahead.end() <= game.start))
 }

@@ -1,14 +1,18 @@
 // Reads matches and wishes as the desk would jot them down, one to a line.
 //
 //     11:00 Center Court: Okafor v Lindqvist
+//     followed by Haddad v Calloway
+//     not before 15:00: Sato v Ferreira
 //     Brandt: 9-11, match court, with Sato
 import text_search { fold }
 import unicode
 import ./clock { Span, end_of_day, half_hour, hour, read_time, time_text }
-import ./day { Day, Entry }
+import ./day { Day, Entry, listings_in }
+import ./order_of_play { lists, order_with }
 import ./players { Name }
 import ./requests { Wish }
 import ./sessions { Match }
+import ./wording { objection_text }
 
 pub data Unreadable { why: Text }
 
@@ -19,15 +23,40 @@ pub fn Line.entry(self) -> Entry? {
   if @reading is :understood(entry) { entry } else { none }
 }
 
+// The matches that a follower would come after, or none if the nearest match line was refused.
+type Run = List<Match>?
+
 pub fn read_lines(day: Day, text: Str) -> List<Line> {
-  var lines = List<Line>()
+  var lines = List<Line>(), run: Run = List<Match>()
   for index, line in text.lines() {
     if line.is_blank() { continue }
-    reading = Reading.understood(read_entry(day, line)) catch problem {
+    reading = Reading.understood(read_entry(day, line, run)) catch problem {
       Reading.refused(problem.why)
     }
 
+    if reading is :understood(:listing(game)) {
+      run = if game.follows is none { [game] } else { (run else []) + [game] }
+    } else if reading is :refused(_) and is_meant_as_match(tidied(line)) {
+      run = none
+    }
+
     lines.push(Line { number: index + 1, text: line, reading })
+  }
+
+  with_final_times(day, lines)
+}
+
+// A follower moves if the match ahead is corrected further down.
+fn with_final_times(day: Day, take lines: List<Line>) -> List<Line> {
+  order = order_with(day.schedule.conditions, listings_in(lines.filter_map(line => line.entry())))
+  var later = List<Match>()
+  for index in reverse 0..lines.size {
+    :understood(:listing(game)) = copy lines[index].reading else continue
+    if lists(later, game) { continue }
+    timed = order.first_where(it => it.is_between(game.first, game.second))
+      else panic("each match that's entered is listed")
+    lines[index].reading = :understood(:listing(timed))
+    later.push(game)
   }
 
   lines
@@ -45,12 +74,36 @@ pub fn tidied(line: Str) -> Text {
   )
 }
 
-fn read_entry(day: Day, written: Str) -> Entry {
-  line = tidied(written)
+fn cut_at_versus(line: Str) -> (Text, Text)? {
   for versus in [" v ", " vs ", " vs. ", " v. ", " V ", " VS ", " v, "] {
-    if line.cut_text(versus) is (before, some(after)) {
-      return :listing(read_match(day, before, after))
+    if line.cut_text(versus) is (before, some(after)) { return (before, after) }
+  }
+
+  none
+}
+
+fn is_follower(line: Str) -> Bool {
+  ["followed by", "not before"].any(words => line.lower_ascii().starts_with(words))
+}
+
+// A match whose "v" was mistyped still isn't skipped by the line that follows it.
+fn is_meant_as_match(line: Str) -> Bool {
+  cut_at_versus(line) is not none
+    or is_follower(line)
+    or read_time(bare(line.cut(' ').0)) is not none
+}
+
+fn read_entry(day: Day, written: Str, run: Run = none) -> Entry {
+  line = tidied(written)
+  if cut_at_versus(line) is some((before, after)) {
+    game = if is_follower(line) {
+      read_follower(day, before, after, run)
+    } else {
+      read_match(day, before, after)
     }
+
+    check_match(day, game)
+    return :listing(game)
   }
 
   is_colon_first = line.cut(',').0.has(':')
@@ -75,8 +128,24 @@ fn read_match(day: Day, before: Str, after: Str) -> Match {
     else fail Unreadable { why: "Name one of the courts after the time." }
   first = find_player(day, place_and_name[fold(court.name).size..])
   second = find_player(day, after)
-  game = Match { first, second, court: court.name, start }
-  check_match(day, game)
+  Match { first, second, court: court.name, start }
+}
+
+fn read_follower(day: Day, before: Str, after: Str, run: Run) -> Match {
+  earlier = run else fail Unreadable { why: "The match that this follows was refused." }
+  ahead = earlier.last() else fail Unreadable { why: "There's no match above for this to follow." }
+  words = fold(before)
+  var rest = bare(words.strip_prefix("followed by") else words), not_before: Int? = none
+  if copy rest.strip_prefix("not before") is some(time_and_name) {
+    trimmed = bare(time_and_name)
+    (time, name) = trimmed.cut(' ')
+    not_before = read_time(bare(time))
+      else fail Unreadable { why: "Give a time after “not before”, such as 15:00." }
+    rest = name else ""
+  }
+
+  game = Match.after(ahead, find_player(day, rest), find_player(day, after), not_before)
+  if lists(earlier, game) { fail Unreadable { why: objection_text(:out_of_order) } }
   game
 }
 
@@ -87,6 +156,10 @@ pub fn check_match(day: Day, game: Match) {
 
   if game.start < day.schedule.now {
     fail Unreadable { why: "It's already {time_text(day.schedule.now)}." }
+  }
+
+  if game.start >= end_of_day {
+    fail Unreadable { why: objection_text(:past_midnight(game)) }
   }
 }
 
@@ -205,7 +278,10 @@ pub fn hours_text(hours: Span) -> Text {
 
 pub fn entry_text(entry: Entry) -> Text {
   match entry {
-    :listing(game) => "{time_text(game.start)} {game.court}: {game.first} v {game.second}"
+    :listing(game) => {
+      place = game.follows.map(it => ", after {it.first} v {it.second}") else ""
+      "{time_text(game.start)} {game.court}: {game.first} v {game.second}{place}"
+    }
     :wish(name, wish) => "{name}: {wish_text(wish)}"
   }
 }

@@ -89,3 +89,43 @@ test "a wish that's accepted keeps each of its parts" {
     expect whole.contains(read("Ada: {part}").replace("Ada: ", ""))
   }
 }
+
+fn read_all(lines: [Text]) -> List<Text> {
+  read_lines(small_day(), lines.join("\n")).map(line => match line.reading {
+    :understood(entry) => entry_text(entry)
+    :refused(why) => why
+  })
+}
+
+test "a follower is read with any punctuation, past the wishes between" {
+  line = each(
+    "not before 15:00: Eve v Fay",
+    "Not before 3pm Eve vs Fay",
+    "Followed by, not before 3 – Eve v Fay",
+    "not before\t15.00\tEve\tv\tFay",
+  )
+  expect read_all(["11 Far Cat v Dee", "Joy: 9-10", "Zed: 9-10", line])[3]
+    == "15:00 Far: Eve v Fay, after Cat v Dee"
+}
+
+test "a follower doesn't skip a refused match for one further up" {
+  refused =
+    each("13 Near Gil v Ada", "13:00 Near: Gil - Hal", "followed by Gil", "not before Gil v Hal")
+  expect read_all([
+    "11 Far Cat v Dee",
+    refused,
+    "followed by Eve v Fay",
+    "followed by Ada v Bea",
+  ])[2..]
+    == ["The match that this follows was refused.", "The match that this follows was refused."]
+}
+
+test "a match can't follow itself" {
+  expect read_all(["11 Far Cat v Dee", "followed by Eve v Fay", "followed by Dee v Cat"])[2]
+    == "A match can't follow itself, or one that comes after it."
+}
+
+test "a follower is read back at the time that a correction further down gives it" {
+  expect read_all(["11 Far Cat v Dee", "followed by Eve v Fay", "13 Far Cat v Dee"])
+    == ["11:00 Far: Cat v Dee", "14:30 Far: Eve v Fay, after Cat v Dee", "13:00 Far: Cat v Dee"]
+}

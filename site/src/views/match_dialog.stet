@@ -2,6 +2,7 @@
 import widgets/dialog
 import ../desk
 import ../rules/clock { read_time, time_text }
+import ../rules/order_of_play { could_follow }
 import ../rules/paste { check_match }
 import ../rules/players { Name }
 import ../rules/sessions { Match }
@@ -35,15 +36,25 @@ view Listing(a: Str, b: Str) {
 
   var court = @listed?.court else @conditions.courts.first()?.name else ""
   var start = @listed.map(game => time_text(game.start)) else "11:00"
+  var ahead_title = @conditions.matches.first_where(it => @listed?.is_behind(it) == true).map(title) else ""
+  var not_before = @listed?.follows?.not_before.map(time_text) else ""
   var problem = ""
 
+  live choices = could_follow(@conditions.matches, a, b)
+  live ahead = @choices.first_where(it => title(it) == @ahead_title)
+  live draft: Match? = if @ahead is some(ahead) {
+    time = read_time(@not_before)
+    if time is none and not @not_before.is_blank() { none } else { Match.after(ahead, a, b, time) }
+  } else {
+    read_time(@start).map(time => Match { first: a, second: b, court: @court, start: time })
+  }
+
   fn save() {
-    time = read_time(@start) else {
+    game = copy @draft else {
       @problem = "Write the time like 11:00."
       return
     }
 
-    game = Match { first: a, second: b, court: @court, start: time }
     check_match(desk.day, game) catch unreadable {
       @problem = unreadable.why
       return
@@ -54,15 +65,33 @@ view Listing(a: Str, b: Str) {
 
   <form on.submit={save()}>
     <h3 class="eyebrow">"{weekday(desk.day)}’s order of play"</h3>
-    <div class="pair">
+    if not @choices.is_empty() {
       <label>
-        "Court"
-        <select value={edit @court}>
-          for choice in @conditions.courts { <option value={choice.name}>{choice.name}</option> }
+        "Follows"
+        <select value={edit @ahead_title}>
+          <option value="">"No other match"</option>
+          for game in @choices key game {
+            <option value={title(game)}>"{title(game)}, {game.court}, {time_text(game.start)}"</option>
+          }
         </select>
       </label>
-      <label>"Not before" <input value={edit @start}/></label>
-    </div>
+    }
+    if @ahead is none {
+      <div class="pair">
+        <label>
+          "Court"
+          <select value={edit @court}>
+            for choice in @conditions.courts { <option value={choice.name}>{choice.name}</option> }
+          </select>
+        </label>
+        <label>"Not before" <input value={edit @start}/></label>
+      </div>
+    } else {
+      <label>"Not before" <input placeholder="As soon as that ends" value={edit @not_before}/></label>
+      if @draft is some(game) {
+        <p class="note" role="status">"That’s {time_text(game.start)}, on {game.court}."</p>
+      }
+    }
     if @problem != "" { <p class="alert warning" role="alert">{@problem}</p> }
     <div class="row">
       <button class="primary">
@@ -75,6 +104,10 @@ view Listing(a: Str, b: Str) {
       }
     </div>
   </form>
+}
+
+fn title(game: Match) -> Text {
+  "{desk.day.short_name(game.first)} v {desk.day.short_name(game.second)}"
 }
 
 view Result(a: Str, b: Str) {

@@ -40,6 +40,8 @@ pub view PasteDialog() {
         "Write one to a line. A wish can have "
         <i>"9–11, after 2, before 12, morning, match court, with someone, left-hander"</i>
         " or " <i>"rest"</i>", and replaces that player’s earlier wish."
+        " To put a match after the one above, begin it with " <i>"followed by"</i> " or "
+        <i>"not before 15:00"</i>"."
       </p>
       <div class="sides">
         <textarea

@@ -53,6 +53,7 @@ h3 { margin: 0; font-size: 1.02rem; font-weight: 700; line-height: 1.2; white-sp
   border-bottom: 1px solid var(--paper);
 }
 
+.match small { font: italic 0.72rem/1.2 var(--font-sans); white-space: normal; color: var(--faded); }
 .match button:focus-visible { outline-offset: -2px; }
 .match button:hover:enabled { background: var(--pale-ball); }
 

@@ -148,5 +148,11 @@ view MatchCard(day: Day, game: Match) {
       </i>
       {day.short_name(lower)}
     </span>
+    if game.follows is some(link) {
+      <small class="follows">
+        "Follows {day.short_name(link.first)} v {day.short_name(link.second)}"
+        if link.not_before is some(time) { ", not before {time_text(time)}" }
+      </small>
+    }
   </button>
 }
