@@ -49,6 +49,16 @@ pub fn Conditions.is_wet(self, slot: Slot) -> Bool {
   @closures.any(closure => closure.overlaps(slot))
 }
 
+pub fn Conditions.starts_wet(self, game: Match) -> Bool {
+  @closures.any(it => it.court == game.court and it.span.from <= game.start < it.span.until)
+}
+
+// The time for which a court is closed, if it is now. Closures that are in force all overlap.
+pub fn Conditions.wet_time(self, court: Str, now: Int) -> Span? {
+  spans = @closures.filter(it => it.court == court and it.span.until > now).map(it => it.span)
+  Span { from: try spans.map(it => it.from).min(), until: try spans.map(it => it.until).max() }
+}
+
 pub fn Conditions.has_match_in(self, slot: Slot) -> Bool {
   @matches.any(it => it.slot().overlaps(slot))
 }
@@ -85,7 +95,7 @@ pub fn Conditions.spells_on(self, court: Str) -> List<Spell> {
     span = game.slot().span
     if spells.last() is some(last) and span.from < last.span.until {
       edit spell = spells[spells.size - 1]
-      spell.span.until = span.until
+      spell.span.until = max(spell.span.until, span.until)
       spell.matches.push(game)
     } else {
       spells.push(Spell { span, matches: [game] })

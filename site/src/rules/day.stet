@@ -513,6 +513,8 @@ fn take_back(edit schedule: Schedule, loser: Str) {
   }
 
   schedule.set_draw(draw)
+  replayed = copy schedule.conditions.matches.last_where(it => it.has(loser)) else return
+  schedule.catch_up_with_rain(replayed.court)
 }
 
 pub fn Day.set_courts(edit self, take courts: List<Court>) {
@@ -538,7 +540,8 @@ pub fn Day.set_pinned(edit self, name: Str, is_pinned: Bool) {
   @fill_gaps()
 }
 
-// Closes courts from now until the given time, and finds what it can for those who lose out.
+// Closes courts from now until the given time, puts their matches back, and finds what it can for
+// those who lose out.
 pub fn Day.close_courts(edit self, courts: [Text], until: Int) {
   require until > @schedule.now
 
@@ -557,6 +560,8 @@ pub fn Day.close_courts(edit self, courts: [Text], until: Int) {
 
   warmed_up = @schedule.warmed_up()
   close_each(edit @schedule, courts, until)
+  for court in courts { @schedule.put_matches_back(court) }
+  vacate_unwanted(edit @schedule, @wishes)
   @fill_gaps(warmed_up)
 }
 

@@ -16,7 +16,7 @@ pub type Who = Int where 0 <= it < 10
 pub type Where = Int where 0 <= it < 3
 pub type When = Int where 0 <= it < 9
 
-pub data Listing { which: Who, place: Where, when: When, is_quarter_past: Bool }
+pub data Listing { which: Who, place: Where, when: When, is_quarter_past: Bool, follows: Who? }
 
 pub type Step =
   | wish(Who, from: When?, partner: Who?, wants_match_court: Bool, wants_left_hander: Bool)
@@ -43,17 +43,33 @@ pub fn time(when: When) -> Int { 420 + 30 * when }
 
 fn rain_ends(day: Day, when: When) -> Int { max(time(when), day.schedule.now + 30) }
 
-pub fn rains_on(step: Step, session: Session, day: Day) -> Bool {
+// The session is in the closed time, or in the way of a match that the rain has put back.
+pub fn rains_on(step: Step, session: Session, day: Day, then: Day) -> Bool {
   :rain(a, b, when) = step else return false
   span = session.slot.span
+  is_displaced = then.schedule.conditions.matches.any(
+    game => not day.schedule.conditions.matches.has(game) and is_in_way(session, game)
+  )
+
   [a, b].any(place => courts[place].name == session.slot.court)
-    and span.from < rain_ends(day, when)
+    and (span.from < rain_ends(day, when) or is_displaced)
     and span.until > day.schedule.now
+}
+
+pub fn is_in_way(session: Session, game: Match) -> Bool {
+  (span, lost) = (session.slot.span, game.suspension?.minutes_lost else 0)
+  game.court == session.slot.court
+    and game.start < span.until
+    and span.from < game.start + 90 + lost
 }
 
 fn entry_for(day: Day, listing: Listing) -> Entry? {
   (first, second) = try day.schedule.conditions.draw.due_matches().get(listing.which % 4)
   start = time(listing.when) + if listing.is_quarter_past { 15 } else { 0 }
+  if listing.follows is some(who) and day.schedule.conditions.match_of(names[who]) is some(ahead) {
+    return Entry.listing(Match.after(ahead, first, second, start))
+  }
+
   Entry.listing(Match { first, second, court: courts[listing.place].name, start })
 }
 

@@ -1,6 +1,7 @@
 // Works out when the matches start. It only proposes an order of play, and the schedule decides.
+import ./clock { Span }
 import ./conditions { Conditions }
-import ./sessions { Match }
+import ./sessions { Match, Suspension }
 
 // The order of play once these are entered. Only a match's last line counts, so that a time which
 // is corrected further down moves nothing.
@@ -56,6 +57,41 @@ pub fn order_without(matches: [Match], a: Str, b: Str) -> List<Match> {
   })
 }
 
+// The order of play once a court's matches have been put back for the time that it's closed.
+pub fn order_after_rain(conditions: Conditions, court: Str, now: Int) -> List<Match> {
+  var matches = conditions.matches
+  wet = conditions.wet_time(court, now) else return matches
+  var free_from = wet.until
+  for index in List.filled_by(matches.size, i => i).sorted_by(i => conditions.matches[i].start) {
+    game = conditions.matches[index]
+    if game.court != court or conditions.has_result(game) { continue }
+    matches[index] = if game.start < wet.from {
+      suspended(game, wet)
+    } else {
+      Match { ..game, start: max(game.start, free_from) }
+    }
+
+    if matches[index] != game { free_from = max(free_from, matches[index].end()) }
+  }
+
+  // A follower that has a result can't wait for the match ahead.
+  matches.map(game => {
+    if conditions.has_result(game) and not waits_its_turn(game, matches) {
+      as_ordinary(game)
+    } else {
+      game
+    }
+  })
+}
+
+// A match that has started loses the wet time in which it would have been played.
+fn suspended(game: Match, wet: Span) -> Match {
+  stopped = max(wet.from, game.suspension?.until else wet.from)
+  if stopped >= min(game.end(), wet.until) { return game }
+  minutes_lost = game.minutes_lost() + (wet.until - stopped)
+  Match { ..game, suspension: Suspension { until: wet.until, minutes_lost } }
+}
+
 // The matches that the one between these two could follow: all but itself and those behind it.
 pub fn could_follow(matches: [Match], a: Str, b: Str) -> List<Match> {
   var choices = List<Match>(), ruled_out = List<Match>()
@@ -70,6 +106,8 @@ pub fn could_follow(matches: [Match], a: Str, b: Str) -> List<Match> {
   choices
 }
 
-pub fn is_in_order(matches: [Match]) -> Bool {
-  matches.all(game => matches.all(ahead => not game.is_behind(ahead) or ahead.end() <= game.start))
+pub fn is_in_order(matches: [Match]) -> Bool { matches.all(game => waits_its_turn(game, matches)) }
+
+fn waits_its_turn(game: Match, matches: [Match]) -> Bool {
+  matches.all(ahead => not game.is_behind(ahead) or ahead.end() <= game.start)
 }

@@ -79,3 +79,65 @@ test "a follower that moves takes only the pins that are in its way" {
   expect day.schedule.sessions.filter(it => it.is_pinned) == [late]
   expect day.schedule.session_of("Eve") is some(own) and own.slot.span.until <= at("11:30")
 }
+
+fn rain(edit day: Day, from: Str, until: Str) {
+  day.schedule.advance(at(from))
+  day.close_courts(["Center"], at(until))
+}
+
+test "rain keeps matches in their order, with ties as entered, and moves no more than it must" {
+  var day = small_day()
+  list(edit day, [
+    game("Gil", "Hal", "14:15"), game("Eve", "Fay", "11"), game("Cat", "Dee", "11"),
+    game("Ada", "Bea", "16:30"),
+  ])
+  rain(edit day, "11", "12")
+  expect times(day) == ["Eve 12:00", "Cat 13:30", "Gil 15:00", "Ada 16:30"]
+}
+
+test "matches that overlap after the rain has passed are left to" {
+  var day = small_day()
+  list(edit day, [game("Cat", "Dee", "13"), game("Eve", "Fay", "13:30")])
+  rain(edit day, "11", "13")
+  expect times(day) == ["Cat 13:00", "Eve 13:30"]
+}
+
+test "a match gets its 90 minutes, however often it's stopped" {
+  var day = three_in_a_row()
+  rain(edit day, "11:30", "13")
+  rain(edit day, "12", "12:30")
+  expect times(day) == ["Cat 11:00", "Eve 14:00+", "Gil 15:30+"]
+  rain(edit day, "13:30", "15")
+  expect times(day) == ["Cat 11:00", "Eve 15:30+", "Gil 17:00+"]
+}
+
+test "a follower that rain has put back isn't brought forward by reopening, or by other changes" {
+  var day = three_in_a_row()
+  rain(edit day, "14", "17")
+  day.reopen_court("Center")
+  list(edit day, [game("Ada", "Bea", "20")])
+  expect times(day) == ["Cat 11:00", "Eve 12:30+", "Gil 17:00+", "Ada 20:00"]
+}
+
+test "rain leaves a match that has a result, until that's taken back" {
+  var day = three_in_a_row()
+  day.record_result("Cat", "Dee")
+  rain(edit day, "11", "12")
+  expect times(day) == ["Cat 11:00", "Eve 12:30+", "Gil 15:00+"]
+  day.take_back_result("Dee")
+  expect times(day) == ["Cat 12:00", "Eve 13:30+", "Gil 15:00+"]
+}
+
+test "a match that rain pushes to midnight is taken off, and its warm-ups go with it" {
+  var day = three_in_a_row()
+  rain(edit day, "7", "22:30")
+  expect times(day) == ["Cat 22:30"]
+  expect day.schedule.sessions.flat_map(it => it.players()).sorted() == ["Cat", "Dee"]
+}
+
+test "a match can't be entered to start on a wet court" {
+  var day = small_day()
+  rain(edit day, "10", "13")
+  expect list(edit day, [game("Cat", "Dee", each("10", "12:59"))]) fails :wet
+  list(edit day, [game("Cat", "Dee", "13")])
+}

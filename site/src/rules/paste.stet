@@ -158,6 +158,7 @@ pub fn check_match(day: Day, game: Match) {
     fail Unreadable { why: "It's already {time_text(day.schedule.now)}." }
   }
 
+  if day.schedule.conditions.starts_wet(game) { fail Unreadable { why: objection_text(:wet) } }
   if game.start >= end_of_day {
     fail Unreadable { why: objection_text(:past_midnight(game)) }
   }

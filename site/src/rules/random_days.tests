@@ -1,7 +1,7 @@
 // Plays generated days at the desk, and checks the brief's rules after every step. The checks are
 // written out here, and don't call the schedule's own.
 import ./day { Day }
-import ./desk_steps { Listing, Morning, Step, When, after, crowded_day, rains_on, time }
+import ./desk_steps { Listing, Morning, Step, When, after, crowded_day, is_in_way, rains_on, time }
 import ./fixtures { names }
 import ./moves { broken_pins }
 import ./planner
@@ -64,19 +64,25 @@ fn undoes_pin(step: Step, pin: Session, then: Day) -> Bool {
     :swap_players(a, b) | :swap_sessions(a, b) | :join(a, b) =>
       pin.has(names[a]) or pin.has(names[b])
     :withdraw(_) | :unlist(_) => has_lapsed(pin, then)
-    :list(_, _) => conditions.matches.any(game => {
-      is_too_late = (pin.has(game.first) or pin.has(game.second)) and span.until + 30 > game.start
-      is_too_late
-        or (game.court == pin.slot.court
-          and game.start < span.until
-          and span.from < game.start + 90)
-    })
-    :win(_) | :take_back(_) => has_lapsed(pin, then)
-      or (pin.second is some(second) and conditions.draw.may_meet_next(pin.first, second))
+    :list(_, _) => is_needed_by_match(pin, then)
+    :win(_) => has_lapsed(pin, then) or pairs_opponents(pin, then)
+    :take_back(_) =>
+      has_lapsed(pin, then) or pairs_opponents(pin, then) or is_needed_by_match(pin, then)
     :shorten_hours(_) =>
       conditions.courts.any(it => it.name == pin.slot.court and it.hours.until < span.until)
     else => false
   }
+}
+
+fn is_needed_by_match(pin: Session, day: Day) -> Bool {
+  day.schedule.conditions.matches.any(game => {
+    has_player = pin.has(game.first) or pin.has(game.second)
+    (has_player and pin.slot.span.until + 30 > game.start) or is_in_way(pin, game)
+  })
+}
+
+fn pairs_opponents(pin: Session, day: Day) -> Bool {
+  pin.second is some(second) and day.schedule.conditions.draw.may_meet_next(pin.first, second)
 }
 
 fn has_lapsed(pin: Session, day: Day) -> Bool {
@@ -94,7 +100,7 @@ test "only rain stops a session under way, and a pin goes only for a cause" (
   for step in steps {
     then = after(day, step)
     for session in day.schedule.sessions {
-      if step == :next_day or rains_on(step, session, day) { continue }
+      if step == :next_day or rains_on(step, session, day, then) { continue }
       if session.slot.span.from < day.schedule.now {
         expect then.schedule.sessions.has(session)
       } else if session.is_pinned {
@@ -159,7 +165,10 @@ test "only rain changes the account of a player whose session has begun" (
   for step in steps.filter(it => it != :next_day) {
     then = after(day, step)
     for session in day.schedule.sessions {
-      if session.slot.span.from >= day.schedule.now or rains_on(step, session, day) { continue }
+      if session.slot.span.from >= day.schedule.now or rains_on(step, session, day, then) {
+        continue
+      }
+
       for name in session.players() { expect then.statement_of(name) == day.statement_of(name) }
     }
 

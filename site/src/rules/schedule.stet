@@ -4,7 +4,9 @@ import json { Json }
 import ./clock { Span, end_of_day }
 import ./conditions { Conditions, Objection }
 import ./draw { Draw }
-import ./order_of_play { is_in_order, is_unmoved, lists, order_with, order_without }
+import ./order_of_play {
+  is_in_order, is_unmoved, lists, order_after_rain, order_with, order_without,
+}
 import ./players { Name }
 import ./sessions { Court, Match, Session, Slot }
 
@@ -64,7 +66,7 @@ pub type Schedule {
   // Only the past is bygone.
   claim every then in @bygones { then.until <= @now }
   // Only rain can take a session that has begun, or note one as lost.
-  claim every method except [close_court] { keeps_the_past(old self, self) }
+  claim every method except [close_court, put_matches_back] { keeps_the_past(old self, self) }
   // A wet court stays closed until the desk reopens it.
   claim every method except [reopen_court] {
     every closure in old @conditions.closures { @conditions.closures.has(closure) }
@@ -114,7 +116,9 @@ pub fn is_clear_of(session: Session, game: Match) -> Bool {
     and (session.slot.court != game.court or span.until <= start or span.from >= kept_until(game))
 }
 
-fn kept_until(game: Match) -> i128 { i128(game.start) + 90 }
+fn kept_until(game: Match) -> i128 {
+  i128(game.start) + 90 + (game.suspension?.minutes_lost else 0)
+}
 
 pub fn pairs_opponents(session: Session, draw: Draw) -> Bool {
   second = session.second else return false
@@ -251,18 +255,22 @@ pub fn Schedule.adopt(edit self, proposals: [Session]) {
 pub fn Schedule.advance(edit self, time: Int) { @now = max(@now, time) }
 
 // Lists matches, or moves those that are listed already, along with their followers. One can't be
-// listed in the past.
+// listed in the past, or to start on a wet court.
 pub fn Schedule.list_matches(edit self, listings: [Match]) {
   spec order = order_with(old @conditions, listings)
-  spec is_too_late = any game in order { lists(listings, game) and game.start < old @now }
+  spec has_bad_start = any game in order {
+    lists(listings, game) and (game.start < old @now or (old @conditions).starts_wet(game))
+  }
 
-  claim succeeds == (not is_too_late and (old self).can_take(order))
+  claim succeeds == (not has_bad_start and (old self).can_take(order))
   claim if succeeds { @conditions.matches == order } else { identical(self, old self) }
   claim keeps_those_clear_of_matches(old self, self)
 
   matches = order_with(@conditions, listings)
   for game in matches {
-    if lists(listings, game) and game.start < @now { fail Objection.already_begun }
+    if not lists(listings, game) { continue }
+    if game.start < @now { fail Objection.already_begun }
+    if @conditions.starts_wet(game) { fail Objection.wet }
   }
 
   @set_matches(matches)
@@ -374,14 +382,42 @@ pub fn Schedule.close_court(edit self, court: Str, until: Int) {
   claim @now == old @now and @conditions.closures == old @conditions.closures + [closed]
 
   closure = Slot { court, span: Span { from: @now, until } }
-  for session in @sessions {
-    if not session.slot.overlaps(closure) { continue }
-    if not @washouts.has(session.first) { @washouts[session.first] = session }
-    if session.second is some(second) and not @washouts.has(second) { @washouts[second] = session }
-  }
-
+  note_washouts(edit @washouts, @sessions.filter(session => session.slot.overlaps(closure)))
   @sessions.retain(session => not session.slot.overlaps(closure))
   @conditions.closures.push(closure)
+}
+
+fn note_washouts(edit washouts: Map<Name, Session>, lost: [Session]) {
+  for session in lost {
+    if not washouts.has(session.first) { washouts[session.first] = session }
+    if session.second is some(second) and not washouts.has(second) { washouts[second] = session }
+  }
+}
+
+// Puts back the matches on a court that has been closed, and takes off any that would then start at
+// midnight or later. The sessions in their way are lost to rain.
+pub fn Schedule.put_matches_back(edit self, court: Str) {
+  matches = order_after_rain(@conditions, court, @now).filter(game => game.start < end_of_day)
+  if matches == @conditions.matches { return }
+  if not is_in_order(matches) { panic("rain keeps the matches in their order") }
+
+  @keep_bygone()
+  @conditions.matches = matches
+  (conditions, now) = (@conditions, @now)
+  note_washouts(edit @washouts, @sessions.filter(it => is_displaced(it, conditions, now)))
+  @sessions.retain(it => not is_displaced(it, conditions, now))
+}
+
+pub fn is_displaced(session: Session, conditions: Conditions, now: Int) -> Bool {
+  session.slot.span.from >= now and conditions.has_match_in(session.slot)
+}
+
+// Rain passes over a match that has a result. If that's taken back while its court is still closed,
+// it's moved as if the desk had moved it.
+pub fn Schedule.catch_up_with_rain(edit self, court: Str) {
+  claim keeps_those_clear_of_matches(old self, self)
+
+  @set_matches(order_after_rain(@conditions, court, @now))
 }
 
 // Ends a court's closures now.

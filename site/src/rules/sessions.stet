@@ -60,12 +60,16 @@ pub const match_length = 3 * half_hour
 // The match that another comes after, which is known by its players.
 pub data Following is Json { first: Name, second: Name, not_before: Int? = none }
 
+// Rain stopped a match, which resumes at `until`. `minutes_lost` counts every stoppage so far.
+pub data Suspension is Json { until: Int, minutes_lost: Size }
+
 pub data Match is Json {
   first: Name,
   second: Name,
   court: Text,
   start: Int,
   follows: Following? = none,
+  suspension: Suspension? = none,
 }
 
 // The match between these two, as the one that comes after `ahead` on its court.
@@ -76,6 +80,7 @@ pub fn Match.after(ahead: Match, first: Str, second: Str, not_before: Int?) -> M
     court: ahead.court,
     start: max(ahead.end(), not_before else 0),
     follows: Following { first: ahead.first, second: ahead.second, not_before },
+    suspension: none,
   }
 }
 
@@ -93,8 +98,10 @@ pub fn Match.is_between(self, a: Str, b: Str) -> Bool {
   (@first == a and @second == b) or (@first == b and @second == a)
 }
 
-// The desk keeps a court clear for an hour and a half from the start of a match.
-pub fn Match.end(self) -> Int { @start + match_length }
+// The desk keeps a court clear for an hour and a half of play.
+pub fn Match.end(self) -> Int { @start + match_length + @minutes_lost() }
+
+pub fn Match.minutes_lost(self) -> Size { @suspension?.minutes_lost else 0 }
 
 pub fn Match.slot(self) -> Slot {
   Slot { court: @court, span: Span { from: @start, until: @end() } }

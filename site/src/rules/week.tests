@@ -129,14 +129,16 @@ test "every account agrees with a second set of books, through three wet days" (
     }
 
     for step in script.steps() {
-      for session in week.today.schedule.sessions.filter(it => rains_on(step, it, week.today)) {
+      then = after(week.today, step)
+      for session in week.today.schedule.sessions {
+        if not rains_on(step, session, week.today, then) { continue }
         for name in session.players() {
           books.rained_off.add(name)
           _ = books.inked.swap_remove(name)
         }
       }
 
-      week.today = after(week.today, step)
+      week.today = then
       if week.today.schedule.now == 0 { books.morning_draw = week.today.schedule.conditions.draw }
       books.ink(week.today)
       books.expect_to_match(week.today)
