@@ -39,6 +39,25 @@ pub fn paste(tab: BrowserTab, lines: [Text]) {
   tab.click("Enter {lines.size.with_noun("line", "lines")}")
 }
 
+// Fills in the form for rain, and returns its forecast.
+pub fn forecast(tab: BrowserTab, court: Str, from: Str, until: Str) -> List<Text> {
+  tab.click("Rain")
+  tab.click(css("dialog label", text: court))
+  tab.type("From", from)
+  tab.type("Until", until)
+  tab.texts(css(".forecast li, .forecast p"))
+}
+
+pub fn rain(tab: BrowserTab, court: Str, from: Str, until: Str) {
+  _ = forecast(tab, court, from, until)
+  tab.click("Close and replan")
+}
+
+pub fn pin(tab: BrowserTab, name: Str) {
+  tab.click(css(".booking", showing: name))
+  for button in ["Pin", "Deselect"] { tab.click(button) }
+}
+
 // Each match on the sheet with its marks, court by court and from the top down.
 pub fn matches(tab: BrowserTab) -> List<Text> {
   tab.texts(css(".match button")).map(text => text.replace("Match, ", ""))

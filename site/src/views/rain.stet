@@ -4,6 +4,9 @@ import ../desk
 import ../rules/clock { Span, end_of_day, half_hour, half_hours, hour, time_text }
 import ../rules/day { Day }
 import ../rules/moves { effects }
+import ../rules/order_of_play { lists }
+import ../rules/schedule { is_displaced }
+import ../rules/sessions { Match }
 
 pub view RainDialog(on.close) {
   live schedule = desk.week.today.schedule
@@ -21,7 +24,8 @@ pub view RainDialog(on.close) {
     before = copy desk.week.today
     after = after_rain(before, @courts, @span)
     desk.change(day => day = copy after)
-    toasts.show(forecast(before, after))
+    toasts.show(losses_text(before, after))
+    warn_of_matches_taken_off(before, after)
     on.close()
   }
 
@@ -40,15 +44,32 @@ pub view RainDialog(on.close) {
       <p class="note">
         "This sets the clock to {time_text(@span.from)}. Sessions that are over by then stay as they are, and so do pins on dry courts."
       </p>
-      <p class="alert forecast" role="status">
-        {@problem else forecast(desk.week.today, after_rain(desk.week.today, @courts, @span))}
-      </p>
+      <div class="alert forecast" role="status">
+        if @problem is some(problem) {
+          <p>{problem}</p>
+        } else {
+          <Forecast before={desk.week.today} after={after_rain(desk.week.today, @courts, @span)}/>
+        }
+      </div>
       <footer>
         <button type="button" on.click={on.close()}>"Cancel"</button>
         <button class="primary" disabled={@problem is not none}>"Close and replan"</button>
       </footer>
     </form>
   </dialog.Dialog>
+}
+
+view Forecast(before: Day, after: Day) {
+  live delays = before.schedule.conditions.matches
+    .sorted_by(game => (game.court[..], game.start))
+    .filter_map(game => delay_text(game, after))
+
+  if not @delays.is_empty() {
+    <ul>
+      for line in @delays { <li>{line}</li> }
+    </ul>
+  }
+  <p>{losses_text(before, after)}</p>
 }
 
 view CourtChoices(edit chosen: List<Text>) {
@@ -98,8 +119,32 @@ fn after_rain(take day: Day, courts: [Text], span: Span) -> Day {
   day
 }
 
-fn forecast(before: Day, after: Day) -> Text {
-  lost = before.schedule.sessions.filter(session => after.schedule.conditions.is_wet(session.slot))
+fn warn_of_matches_taken_off(before: Day, after: Day) {
+  gone = before.schedule.conditions.matches.filter(
+    it => not lists(after.schedule.conditions.matches, it)
+  )
+  if gone.is_empty() { return }
+  toasts.show(
+    gone.filter_map(game => delay_text(game, after)).join(" "),
+    kind: :warning,
+    duration: 15s,
+  )
+}
+
+fn delay_text(was: Match, day: Day) -> Text? {
+  title = "{was.court}: {day.short_name(was.first)} v {day.short_name(was.second)}"
+  game = day.schedule.conditions.match_between(was.first, was.second)
+    else return "{title} is taken off, since it couldn't start before midnight."
+  if game.start != was.start { return "{title} is put back to {time_text(game.start)}." }
+  if game.suspension == was.suspension { return none }
+  "{title} is suspended until {time_text((try game.suspension).until)}."
+}
+
+fn losses_text(before: Day, after: Day) -> Text {
+  (conditions, now) = (after.schedule.conditions, after.schedule.now)
+  lost = before.schedule.sessions.filter(
+    it => conditions.is_wet(it.slot) or is_displaced(it, conditions, now)
+  )
   if lost.is_empty() { return "No session is lost." }
   players = lost.flat_map(session => session.players())
   placed = players.count(name => after.schedule.is_placed(name))

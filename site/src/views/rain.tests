@@ -50,7 +50,10 @@ test "once the clock passes a session, it can't be moved, and Replan leaves it" 
 
 test "a warm-up that's rained off takes a dry practice slot, and she's told beforehand" {
   var day = day_with([hit("Cat", "Eve", "Near", "9-9:30"), hit("Gil", "Joy", "Center", "9-10")])
-  for it in [game("Cat", "Dee", "11"), game("Eve", "Fay", "12:30")] { day.schedule.list_matches([it]) }
+  for it in [game("Cat", "Dee", "11"), game("Eve", "Fay", "12:30")] {
+    day.schedule.list_matches([it])
+  }
+
   for name in ["Dee", "Fay"] { day.wishes[name] = Wish { is_resting: true } }
   tab = open_on(day)
   fill_in(tab, "Near", "09:00", "13:00")

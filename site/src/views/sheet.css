@@ -32,7 +32,9 @@ h3 { margin: 0; font-size: 1.02rem; font-weight: 700; line-height: 1.2; white-sp
   background: repeating-linear-gradient(115deg, #e8f0f5 0 7px, #d0e0eb 7px 8px);
 }
 
-.wet button { z-index: 1; font-size: inherit; color: inherit; text-decoration: underline; }
+/* A suspended match is drawn over the wet time. */
+.wet > * { z-index: 1; }
+.wet button { font-size: inherit; color: inherit; text-decoration: underline; }
 .past { border-bottom: 2px solid var(--clay); pointer-events: none; }
 
 .match { display: grid; grid-template-columns: 100%; overflow: hidden auto; }
@@ -54,6 +56,7 @@ h3 { margin: 0; font-size: 1.02rem; font-weight: 700; line-height: 1.2; white-sp
 }
 
 .match small { font: italic 0.72rem/1.2 var(--font-sans); white-space: normal; color: var(--faded); }
+.match .suspended { font-weight: 600; color: var(--rain); }
 .match button:focus-visible { outline-offset: -2px; }
 .match button:hover:enabled { background: var(--pale-ball); }
 

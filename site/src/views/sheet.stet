@@ -148,6 +148,12 @@ view MatchCard(day: Day, game: Match) {
       </i>
       {day.short_name(lower)}
     </span>
+    if @winner is none and game.suspension is some(suspension) {
+      <small class="suspended">
+        if day.schedule.now < suspension.until { "Suspended until " } else { "Suspended, and resumed at " }
+        {time_text(suspension.until)}
+      </small>
+    }
     if game.follows is some(link) {
       <small class="follows">
         "Follows {day.short_name(link.first)} v {day.short_name(link.second)}"
