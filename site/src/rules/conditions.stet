@@ -8,6 +8,9 @@ import ./sessions { Court, CourtKind, Match, Session, Slot }
 // A warm-up ends at least this long before the player's match.
 pub const rest_before_match = half_hour
 
+// A session that ends any longer than this before a delayed match no longer serves as a warm-up.
+pub const stays_warm_for = 3 * hour
+
 pub data Conditions is Json {
   courts: List<Court>,
   draw: Draw,

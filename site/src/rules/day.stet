@@ -3,6 +3,7 @@ import json { Json }
 import ./clock { Span, end_of_day, half_hour }
 import ./conditions { Conditions, Objection, rest_before_match }
 import ./credit { Outing, Statement, balance_due, statement }
+import ./delays { note_delays }
 import ./draw { Draw }
 import ./order_of_play { lists }
 import ./planner
@@ -395,8 +396,9 @@ fn note_entries(entries: [Entry], edit wishes: Wishes, edit schedule: Schedule) 
     }
   }
 
-  listings = listings_in(entries)
+  (listings, earlier) = (listings_in(entries), copy schedule.conditions.matches)
   if not listings.is_empty() { schedule.list_matches(listings) }
+  note_delays(edit schedule, earlier)
   for index, entry in entries {
     invariant every name: Name {
       wishes.get(name) == (latest_wish(entries[..index], name) else (old wishes).get(name))
@@ -420,7 +422,7 @@ fn set_wish(name: Str, wish: Wish, edit wishes: Wishes, edit schedule: Schedule)
   if wishes.get(name) == wish { return }
   if schedule.has_hit(name) { fail Objection.already_begun }
   wishes[name] = wish
-  if schedule.session_of(name)?.is_pinned == false { schedule.vacate(name) }
+  schedule.release(name)
 }
 
 pub fn Day.withdraw_wish(edit self, name: Str) {
@@ -513,8 +515,10 @@ fn take_back(edit schedule: Schedule, loser: Str) {
   }
 
   schedule.set_draw(draw)
-  replayed = copy schedule.conditions.matches.last_where(it => it.has(loser)) else return
+  earlier = copy schedule.conditions.matches
+  replayed = earlier.last_where(it => it.has(loser)) else return
   schedule.catch_up_with_rain(replayed.court)
+  note_delays(edit schedule, earlier)
 }
 
 pub fn Day.set_courts(edit self, take courts: List<Court>) {
@@ -558,9 +562,10 @@ pub fn Day.close_courts(edit self, courts: [Text], until: Int) {
     not is_rained_on(session, courts, @schedule.now, until)
   }
 
-  warmed_up = @schedule.warmed_up()
+  (warmed_up, earlier) = (@schedule.warmed_up(), copy @schedule.conditions.matches)
   close_each(edit @schedule, courts, until)
   for court in courts { @schedule.put_matches_back(court) }
+  note_delays(edit @schedule, earlier)
   vacate_unwanted(edit @schedule, @wishes)
   @fill_gaps(warmed_up)
 }

@@ -68,8 +68,16 @@ fn is_desks_own_plan(step: Step) -> Bool {
 // Whether the change itself left this session alone.
 fn could_stay(session: Session, before: Day, then: Day) -> Bool {
   then.schedule.conditions.objection(session) is none and session.players().all(name => {
-    then.request_of(name) is not none and then.wishes.get(name) == before.wishes.get(name)
+    then.request_of(name) is not none
+      and then.wishes.get(name) == before.wishes.get(name)
+      and (session.is_pinned or not is_put_back(name, session.slot.span.until + 180, before, then))
   })
+}
+
+fn is_put_back(name: Str, beyond: Int, before: Day, then: Day) -> Bool {
+  before.schedule.conditions.match_of(name) is some(was)
+    and then.schedule.conditions.match_of(name) is some(game)
+    and game.start > max(was.start, beyond)
 }
 
 // If the change took her slot, her warm-up still isn't given to someone who had none.

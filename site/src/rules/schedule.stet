@@ -236,6 +236,13 @@ pub fn Schedule.vacate(edit self, name: Str) {
   @book(Session { ..session, first: partner, second: none, is_pinned: false })
 }
 
+// Sends a player back to the queue to pick again, unless they're pinned.
+pub fn Schedule.release(edit self, name: Str) {
+  claim every pin in old @sessions { not pin.is_pinned or @sessions.has(pin) }
+
+  if @session_of(name)?.is_pinned == false { @vacate(name) }
+}
+
 // Puts a new plan in place of everything that isn't fixed. A proposal that breaks a rule is left
 // out.
 pub fn Schedule.adopt(edit self, proposals: [Session]) {
