@@ -3,7 +3,7 @@ import json { Json }
 import ./clock { Span, half_hour, hour }
 import ./draw { Draw }
 import ./players { Name }
-import ./sessions { Court, CourtKind, Match, Session, Slot }
+import ./sessions { Court, CourtKind, Match, SecondWarmUp, Session, Slot }
 
 // A warm-up ends at least this long before the player's match.
 pub const rest_before_match = half_hour
@@ -30,6 +30,8 @@ pub type Objection =
   | not_asking(Name)
   | too_near_match(Name)
   | opponents(Name, Name)
+  | no_second_warm_up(Name)
+  | unfit_for_second_warm_up(Name)
   | out_of_order
   | past_midnight(Match)
 
@@ -77,12 +79,30 @@ pub fn Conditions.is_in_time(self, name: Str, slot: Slot) -> Bool {
   @matches.all(it => not it.has(name) or slot.span.until + rest_before_match <= it.start)
 }
 
+fn Conditions.leaves_rest(self, name: Str, session: Session) -> Bool {
+  @matches.all(
+    it => not session.leads_to(name, it) or session.slot.span.until + rest_before_match <= it.start
+  )
+}
+
+pub fn Conditions.match_for(self, second: SecondWarmUp) -> Match? {
+  @match_between(second.name, second.opponent)
+}
+
+pub fn Conditions.suits_second(self, second: SecondWarmUp, span: Span) -> Bool {
+  @match_for(second) is some(game) and suits_second_for(game.start, span)
+}
+
+pub fn suits_second_for(match_start: Int, span: Span) -> Bool {
+  span.length() == half_hour and rest_before_match <= match_start - span.until <= stays_warm_for
+}
+
 // What's wrong with a session by itself, whatever else is on the sheet.
 pub fn Conditions.objection(self, session: Session) -> Objection? {
-  if not @is_in_time(session.first, session.slot) { return :too_near_match(session.first) }
+  if not @leaves_rest(session.first, session) { return :too_near_match(session.first) }
   if session.second is some(second) {
     if second == session.first { return :already_booked(second) }
-    if not @is_in_time(second, session.slot) { return :too_near_match(second) }
+    if not @leaves_rest(second, session) { return :too_near_match(second) }
     if @draw.may_meet_next(session.first, second) { return :opponents(session.first, second) }
   }
 

@@ -91,7 +91,8 @@ pub fn Day.request_of(self, name: Str) -> Request? {
 
   if not has_request(name, @wishes, @schedule) { return none }
   wish = @wishes.get(name) else Wish {}
-  is_exempt = @schedule.sessions.any(it => it.slot.span.from < @old_rules_until and it.has(name))
+  is_exempt =
+    @schedule.sessions.any(it => it.slot.span.from < @old_rules_until and it.counts_for(name))
   Request {
     name,
     wish,
@@ -158,7 +159,7 @@ spec fn Day.is_as_asked(self, request: Request) -> Bool {
 spec fn Day.knows_impossible_wishes(self, request: Request) -> Bool {
   (name, wish) = (request.name, request.wish)
   is_under_old_rules = any session in @schedule.sessions {
-    session.has(name) and session.slot.span.from < @old_rules_until
+    session.counts_for(name) and session.slot.span.from < @old_rules_until
   }
 
   if is_under_old_rules {
@@ -221,11 +222,15 @@ spec fn Day.balance_due(self, name: Str) -> Int {
 }
 
 fn Day.outing_of(self, name: Str) -> Outing? {
-  // It's the player's own session on the sheet, with that court's kind and that partner's hand.
-  claim (result is none) == @schedule.sessions.all(it => it.first != name and it.second != name)
+  // It's the player's own session on the sheet, and not a second warm-up, with that court's kind
+  // and that partner's hand.
+  claim (result is none) == @schedule.sessions.all(
+    it => (it.first != name and it.second != name) or it.is_second_for(name)
+  )
   claim if result is some(got) {
     any held in @schedule.sessions {
       (held.first == name or held.second == name)
+        and not held.is_second_for(name)
         and got.span == held.slot.span
         and got.court
           == @schedule.courts_for(name).first_where(it => it.name == held.slot.court)?.kind
@@ -538,7 +543,7 @@ pub fn Day.set_pinned(edit self, name: Str, is_pinned: Bool) {
     if pin.is_pinned and not pin.has(name) { @schedule.sessions.has(pin) }
   }
 
-  session = @schedule.session_of(name) else return
+  session = @schedule.current_session_of(name) else return
   @schedule.cancel(name)
   @schedule.book(Session { ..session, is_pinned })
   @fill_gaps()

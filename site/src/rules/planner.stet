@@ -387,7 +387,7 @@ fn Planner.place_to_join(self, turn: Turn, fresh: Choice?) -> Session? {
   var places = List<(Int, Int, Int)>()
   for position, session in @sessions {
     if not @can_join(picker, session) { continue }
-    if not turn.allows(Session { ..session, second: picker.name }) { continue }
+    if not turn.allows(Session { ..copy session, second: picker.name }) { continue }
     host = @request(session.first)
     kind = @schedule.conditions.kind_of(session.slot.court)
     cost = credit_for(slot_hardships(picker, session.slot.span, kind)) + company_cost(picker, host)

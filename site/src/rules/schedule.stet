@@ -1,14 +1,14 @@
 // One day's sheet. The planner and the desk only propose sessions, and this file decides. No other
 // can write a Schedule's fields, so its claims hold whatever they do.
 import json { Json }
-import ./clock { Span, end_of_day }
+import ./clock { Span, end_of_day, half_hour }
 import ./conditions { Conditions, Objection }
 import ./draw { Draw }
 import ./order_of_play {
   is_in_order, is_unmoved, lists, order_after_rain, order_with, order_without,
 }
 import ./players { Name }
-import ./sessions { Court, Match, Session, Slot }
+import ./sessions { Court, Match, SecondWarmUp, Session, Slot }
 
 // The courts and matches as they stood until the desk changed them.
 pub data Bygone is Json { until: Int, courts: List<Court>, matches: List<Match> }
@@ -18,13 +18,16 @@ pub type Schedule {
   pub readonly sessions: List<Session> = [],
   // The desk's clock, which stays at 0 through the evening before.
   pub readonly now: Int = 0,
-  // The session that each player lost to rain. They have one a day, so if the rain follows it to
+  // The session that each player lost to rain. Only one a day counts, so if the rain follows it to
   // another court, that's still the same loss.
   pub readonly washouts: Map<Name, Session> = Map(),
   // What the sessions that have begun were played under, oldest first.
   bygones: List<Bygone> = [],
+  // Those who are down for a second warm-up, whether or not it's booked or has been played.
+  pub readonly second_warm_ups: List<SecondWarmUp> = [],
 }
-  // Nobody is in two sessions, and no two sessions are on one court at once.
+  // A player has at most one first session and one second warm-up, and no player or court is in two
+  // sessions at once.
   // allow(slow-guard): A day has a few dozen sessions.
   claim every later in 0..@sessions.size {
     every earlier in 0..later { are_apart(@sessions[earlier], @sessions[later]) }
@@ -33,13 +36,16 @@ pub type Schedule {
   claim every session in @sessions {
     session.second != session.first and session.slot.span.from < session.slot.span.until
   }
+  // A second warm-up is half an hour.
+  claim every session in @sessions {
+    session.second_warm_ups.is_empty()
+      or session.slot.span.until == i128(session.slot.span.from) + 30
+  }
   // A player's session ends before their match starts.
   // allow(slow-guard): A day has a few dozen sessions.
   claim every session in @sessions {
     every game in @conditions.matches {
-      if session.has(game.first) or session.has(game.second) {
-        session.slot.span.until <= game.start
-      }
+      if is_before(session, game) { session.slot.span.until <= game.start }
     }
   }
   // One that's still to begin is within its court's hours, and clear of every match.
@@ -92,11 +98,22 @@ pub spec fn is_as_played(session: Session, before: Schedule, after: Schedule) ->
     and after.courts_at(start) == before.courts_at(start)
 }
 
-// This and the next four state the rules for the claims. The code has checks of its own.
+// This and the next six state the rules for the claims. The code has checks of its own.
 fn are_apart(a: Session, b: Session) -> Bool {
-  shares_player = b.has(a.first) or (a.second is some(second) and b.has(second))
+  (first, second) = (a.first, a.second else a.first)
+  is_booked_twice = (b.has(first) and a.is_second_for(first) == b.is_second_for(first))
+    or (b.has(second) and a.is_second_for(second) == b.is_second_for(second))
+  is_shared = b.has(first) or b.has(second) or a.slot.court == b.slot.court
   is_at_other_time = a.slot.span.until <= b.slot.span.from or b.slot.span.until <= a.slot.span.from
-  not shares_player and (a.slot.court != b.slot.court or is_at_other_time)
+  not is_booked_twice and (not is_shared or is_at_other_time)
+}
+
+// One of the match's players is in the session, and not to warm up for some other match.
+fn is_before(session: Session, game: Match) -> Bool {
+  (session.has(game.first)
+      and session.second_warm_ups.all(it => it.name != game.first or it.opponent == game.second))
+    or (session.has(game.second)
+      and session.second_warm_ups.all(it => it.name != game.second or it.opponent == game.first))
 }
 
 pub fn is_in_hours(session: Session, courts: [Court]) -> Bool {
@@ -111,8 +128,7 @@ pub fn is_in_hours(session: Session, courts: [Court]) -> Bool {
 // The match's players get 30 minutes' rest before it, and its court is kept until it ends.
 pub fn is_clear_of(session: Session, game: Match) -> Bool {
   (span, start) = (session.slot.span, i128(game.start))
-  has_player = session.has(game.first) or session.has(game.second)
-  (not has_player or span.until <= start - 30)
+  (not is_before(session, game) or span.until <= start - 30)
     and (session.slot.court != game.court or span.until <= start or span.from >= kept_until(game))
 }
 
@@ -151,19 +167,51 @@ pub fn Schedule.is_fixed(self, session: Session) -> Bool {
   session.is_pinned or @has_begun(session) or @is_finished(session)
 }
 
-pub fn Schedule.is_placed(self, name: Str) -> Bool { @sessions.any(session => session.has(name)) }
+pub fn Schedule.is_placed(self, name: Str) -> Bool {
+  @sessions.any(session => session.counts_for(name))
+}
 
 pub fn Schedule.has_hit(self, name: Str) -> Bool {
   @sessions.any(session => session.has(name) and @has_begun(session))
 }
 
+// A player's first session, which is the one that her account goes by.
 pub fn Schedule.session_of(self, name: Str) -> Session? {
-  @sessions.first_where(session => session.has(name))
+  @sessions.first_where(session => session.counts_for(name))
 }
 
-// Those who have both a match and a session.
+pub fn Schedule.second_session_of(self, name: Str) -> Session? {
+  @sessions.first_where(session => session.has(name) and session.is_second_for(name))
+}
+
+pub fn Schedule.second_of(self, name: Str) -> SecondWarmUp? {
+  @second_warm_ups.first_where(it => it.name == name)
+}
+
+pub fn Schedule.is_down_for_second(self, name: Str) -> Bool {
+  @second_warm_ups.any(it => it.name == name)
+}
+
+// A player is down for a second warm-up only once her first session has begun, so from then on
+// it's the second that's planned, moved or pinned.
+pub fn Schedule.is_current(self, session: Session, name: Str) -> Bool {
+  session.has(name) and session.is_second_for(name) == @is_down_for_second(name)
+}
+
+pub fn Schedule.current_session_of(self, name: Str) -> Session? {
+  @sessions.first_where(session => @is_current(session, name))
+}
+
+// A session that's about to be booked, as the second warm-up of whoever is down for one.
+pub fn Schedule.marked(self, session: Session) -> Session {
+  Session { ..session, second_warm_ups: @second_warm_ups.filter(it => session.has(it.name)) }
+}
+
+// Those who have both a match and a first session.
 pub fn Schedule.warmed_up(self) -> List<Name> {
-  @sessions.flat_map(it => it.players()).filter(name => @conditions.match_of(name) is not none)
+  @sessions
+    .flat_map(session => session.players().filter(name => session.counts_for(name)))
+    .filter(name => @conditions.match_of(name) is not none)
 }
 
 // A player's account goes by the matches and courts as they stood when her session began.
@@ -206,9 +254,25 @@ fn Schedule.keep_bygone(edit self) {
 pub fn Schedule.objection(self, session: Session) -> Objection? {
   if @has_begun(session) { return :already_begun }
   if @conditions.objection(session) is some(objection) { return objection }
-  if @is_placed(session.first) { return :already_booked(session.first) }
-  if session.second is some(second) and @is_placed(second) { return :already_booked(second) }
+  for second in session.second_warm_ups {
+    if not @second_warm_ups.has(second) { return :no_second_warm_up(second.name) }
+    if session.slot.span.length() != half_hour { return :unfit_for_second_warm_up(second.name) }
+  }
+
+  if @would_book_twice(session.first, session) { return :already_booked(session.first) }
+  if session.second is some(second) and @would_book_twice(second, session) {
+    return :already_booked(second)
+  }
+
   if @sessions.any(other => other.slot.overlaps(session.slot)) { :court_taken } else { none }
+}
+
+fn Schedule.would_book_twice(self, name: Str, session: Session) -> Bool {
+  @sessions.any(other => {
+    other.has(name)
+      and (other.is_second_for(name) == session.is_second_for(name)
+        or other.slot.span.overlaps(session.slot.span))
+  })
 }
 
 pub fn Schedule.book(edit self, session: Session) {
@@ -222,25 +286,39 @@ pub fn Schedule.book(edit self, session: Session) {
 
 // Takes a player's session off the sheet, unless it has begun.
 pub fn Schedule.cancel(edit self, name: Str) {
-  if @has_hit(name) { fail Objection.already_begun }
-  @sessions.retain(session => not session.has(name))
+  session = @current_session_of(name) else return
+  if @has_begun(session) { fail Objection.already_begun }
+  @sessions = @sessions.filter(it => not @is_current(it, name))
 }
 
 // Takes one player out of their session. Their partner keeps the court.
 pub fn Schedule.vacate(edit self, name: Str) {
-  claim every other in old @sessions { other.has(name) or @sessions.has(other) }
+  claim every other in old @sessions { (old self).is_current(other, name) or @sessions.has(other) }
 
-  session = @session_of(name) else return
+  session = @current_session_of(name) else return
   @cancel(name)
-  partner = session.partner_of(name) else return
-  @book(Session { ..session, first: partner, second: none, is_pinned: false })
+  @book(session.without(name) else return)
 }
 
 // Sends a player back to the queue to pick again, unless they're pinned.
 pub fn Schedule.release(edit self, name: Str) {
   claim every pin in old @sessions { not pin.is_pinned or @sessions.has(pin) }
 
-  if @session_of(name)?.is_pinned == false { @vacate(name) }
+  if @current_session_of(name)?.is_pinned == false { @vacate(name) }
+}
+
+// Puts a player down for a second warm-up, unless she has one on the sheet already.
+pub fn Schedule.put_down(edit self, second: SecondWarmUp) {
+  if @second_session_of(second.name) is not none { return }
+  @second_warm_ups.retain(it => it.name != second.name)
+  @second_warm_ups.push(second)
+}
+
+// Takes away a player's second warm-up, unless it has begun.
+pub fn Schedule.strike_off(edit self, name: Str) {
+  if not @is_down_for_second(name) { return }
+  @vacate(name)
+  @second_warm_ups.retain(it => it.name != name)
 }
 
 // Puts a new plan in place of everything that isn't fixed. A proposal that breaks a rule is left
@@ -379,10 +457,12 @@ pub fn Schedule.close_court(edit self, court: Str, until: Int) {
 
   spec closed = Slot { court, span: Span { from: old @now, until } }
 
-  // Just the sessions that the closure cuts into are lost, and just their players are noted.
+  // Just the sessions that the closure cuts into are lost, and just their players are noted, though
+  // not for a second warm-up.
   claim @sessions == (old @sessions).filter(session => not session.slot.overlaps(closed))
   claim every name: Name {
-    has_lost = (old @sessions).any(session => session.has(name) and session.slot.overlaps(closed))
+    has_lost =
+      (old @sessions).any(session => session.counts_for(name) and session.slot.overlaps(closed))
     @washouts.has(name) == ((old @washouts).has(name) or has_lost)
   }
 
@@ -396,8 +476,9 @@ pub fn Schedule.close_court(edit self, court: Str, until: Int) {
 
 fn note_washouts(edit washouts: Map<Name, Session>, lost: [Session]) {
   for session in lost {
-    if not washouts.has(session.first) { washouts[session.first] = session }
-    if session.second is some(second) and not washouts.has(second) { washouts[second] = session }
+    for name in session.players() {
+      if session.counts_for(name) and not washouts.has(name) { washouts[name] = session }
+    }
   }
 }
 

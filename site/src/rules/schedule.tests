@@ -71,3 +71,46 @@ test "rain takes a session under way, but not one that's finished or comes after
   schedule.close_court("Near", at("11"))
   expect schedule.washouts.get("Eve") == hit("Eve", "Gil", "Near", "9-10")
 }
+
+const for_ada = SecondWarmUp { name: "Ada", opponent: "Bea", first_ends: 8 * 60 }
+
+fn down_for_a_second() -> Schedule {
+  var schedule = Schedule(small_conditions())
+  schedule.list_matches([game("Ada", "Bea", "12:30")])
+  schedule.book(hit("Ada", "Cat", "Near", "7-8"))
+  schedule.advance(at("7:30"))
+  schedule.put_down(for_ada)
+  schedule
+}
+
+test "a second warm-up is half an hour, for a player who is down for one, and there's no third" {
+  var schedule = down_for_a_second()
+  expect schedule.book(hit("Ada", "Eve", "Near", "11-11:30")) fails :already_booked("Ada")
+  expect schedule.book(
+    schedule.marked(hit("Ada", "Eve", "Near", "11-12"))
+  ) fails :unfit_for_second_warm_up("Ada")
+  expect schedule.book(
+    schedule.marked(hit("Ada", "Eve", "Near", "12-12:30"))
+  ) fails :too_near_match("Ada")
+  expect schedule.book(schedule.marked(hit("Ada", "Bea", "Near", "11-11:30"))) fails :opponents(
+    "Ada",
+    "Bea",
+  )
+  second = schedule.marked(hit("Ada", "Eve", "Near", "11-11:30"))
+  schedule.book(second)
+  expect schedule.book(schedule.marked(hit("Ada", none, "Far", "10-10:30"))) fails :already_booked(
+    "Ada"
+  )
+
+  schedule.strike_off("Ada")
+  expect schedule.sessions
+    == [hit("Ada", "Cat", "Near", "7-8"), hit("Eve", none, "Near", "11-11:30")]
+  expect schedule.book(second) fails :no_second_warm_up("Ada")
+}
+
+test "rain on a second warm-up is a loss only for a partner whose first session it is" {
+  var schedule = down_for_a_second()
+  schedule.book(schedule.marked(hit("Ada", "Eve", "Far", "11-11:30")))
+  schedule.close_court("Far", at("12"))
+  expect schedule.washouts.keys() == ["Eve"] and schedule.second_warm_ups == [for_ada]
+}

@@ -24,15 +24,34 @@ Round is Json
 pub type Origin = by_hand | picked(by: Name, round: Round, turn: Int)
 Origin is Json
 
+// What a player is owed when her match with `opponent` is put back too far from her first session.
+pub data SecondWarmUp is Json { key name: Name, opponent: Name, first_ends: Int }
+
 pub data Session is Json {
   key slot: Slot,
   first: Name,
   second: Name? = none,
   origin: Origin = :by_hand,
   is_pinned: Bool = false,
+  // It may be one player's second warm-up, and her partner's only session.
+  second_warm_ups: List<SecondWarmUp> = [],
 }
 
 pub fn Session.has(self, name: Str) -> Bool { @first == name or @second == name }
+
+pub fn Session.is_second_for(self, name: Str) -> Bool {
+  @second_warm_ups.any(it => it.name == name)
+}
+
+// Whether it's the session that this player's account goes by.
+pub fn Session.counts_for(self, name: Str) -> Bool { @has(name) and not @is_second_for(name) }
+
+// A first session comes before all of a player's matches. A second warm-up comes before the one
+// that it's for, which may be her second of the day.
+pub fn Session.leads_to(self, name: Str, game: Match) -> Bool {
+  game.has(name)
+    and @second_warm_ups.all(it => it.name != name or game.is_between(name, it.opponent))
+}
 
 pub fn Session.players(self) -> List<Name> {
   if @second is some(second) { [@first, second] } else { [@first] }
@@ -40,6 +59,17 @@ pub fn Session.players(self) -> List<Name> {
 
 pub fn Session.partner_of(self, name: Str) -> Name? {
   if @first == name { @second } else { @first }
+}
+
+// What's left for the partner of a player who drops out.
+pub fn Session.without(self, name: Str) -> Session? {
+  Session {
+    ..self,
+    first: try @partner_of(name),
+    second: none,
+    is_pinned: false,
+    second_warm_ups: @second_warm_ups.filter(it => it.name != name),
+  }
 }
 
 pub fn Session.turn(self) -> Int? {

@@ -21,6 +21,9 @@ pub fn objection_text(objection: Objection) -> Text {
     :not_asking(name) => "{name} hasn't asked for a court."
     :too_near_match(name) => "{name} has to be off court half an hour before the match."
     :opponents(a, b) => "{a} and {b} could meet in their next match."
+    :no_second_warm_up(name) => "{name} is no longer down for a second warm-up."
+    :unfit_for_second_warm_up(name) =>
+      "A second warm-up for {name} has to be half an hour, and end within three hours of the match."
     :out_of_order => "A match can't follow itself, or one that comes after it."
     :past_midnight(game) => "{game.first} v {game.second} would start at midnight or later."
   }
