@@ -3,7 +3,7 @@ import json { Json }
 import ./clock { Span, end_of_day, half_hour }
 import ./conditions { Conditions, Objection, rest_before_match }
 import ./credit { Outing, Statement, balance_due, statement }
-import ./delays { note_delays }
+import ./delays { drop_lapsed_seconds, note_delays, restart_rained_off }
 import ./draw { Draw }
 import ./order_of_play { lists }
 import ./planner
@@ -279,8 +279,12 @@ fn Day.queue_for_planner(self) -> List<Request> {
   draw = @schedule.conditions.draw
   @queue().map(it => Request {
     ..it,
-    faces_left_hander: it.faces_left_hander
-      or (not it.is_warm_up() and @are_left_handed(draw.next_opponents(it.name))),
+    faces_left_hander: if @schedule.is_down_for_second(it.name) {
+      @are_left_handed(draw.next_opponents(it.name))
+    } else {
+      it.faces_left_hander
+        or (not it.is_warm_up() and @are_left_handed(draw.next_opponents(it.name)))
+    },
   })
 }
 
@@ -337,6 +341,7 @@ fn Day.settle(edit self, warmed_up: [Name] = []) {
     if @is_live_pin(pin) { @schedule.sessions.has(pin) }
   }
 
+  drop_lapsed_seconds(edit @schedule)
   vacate_unwanted(edit @schedule, @wishes)
   if @schedule.is_evening_before() {
     @morning_draw = @schedule.conditions.draw
@@ -571,6 +576,8 @@ pub fn Day.close_courts(edit self, courts: [Text], until: Int) {
   close_each(edit @schedule, courts, until)
   for court in courts { @schedule.put_matches_back(court) }
   note_delays(edit @schedule, earlier)
+  drop_lapsed_seconds(edit @schedule)
+  restart_rained_off(edit @schedule)
   vacate_unwanted(edit @schedule, @wishes)
   @fill_gaps(warmed_up)
 }

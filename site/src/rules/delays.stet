@@ -1,7 +1,7 @@
 // What a delay does for a match's players.
 import ./conditions { stays_warm_for }
 import ./schedule { Schedule }
-import ./sessions { Match }
+import ./sessions { Match, SecondWarmUp }
 
 // This comes after any change to the matches' times, and `earlier` has them as they were.
 pub fn note_delays(edit schedule: Schedule, earlier: [Match]) {
@@ -18,9 +18,48 @@ pub fn note_delays(edit schedule: Schedule, earlier: [Match]) {
 
 fn refresh(edit schedule: Schedule, name: Str, game: Match) {
   session = copy schedule.session_of(name) else return
-  if game.start <= session.slot.span.until + stays_warm_for or schedule.has_begun(session) {
-    return
+  first_ends = session.slot.span.until
+  if game.start <= first_ends + stays_warm_for { return }
+  if schedule.has_begun(session) {
+    schedule.put_down(SecondWarmUp { name, opponent: game.opponent_of(name), first_ends })
+  } else {
+    schedule.release(name) catch _ { panic("a session that hasn't begun can be left") }
   }
+}
 
-  schedule.release(name) catch _ { panic("a session that hasn't begun can be left") }
+// Until it begins, a second warm-up goes if its match is taken off, or is brought back to within
+// three hours of the first session.
+pub fn drop_lapsed_seconds(edit schedule: Schedule) {
+  for second in copy schedule.second_warm_ups {
+    has_begun = schedule.second_session_of(second.name) is some(it) and schedule.has_begun(it)
+    if has_begun or is_due(second, schedule.conditions.matches) { continue }
+    schedule.strike_off(second.name) catch _ { panic("a session that hasn't begun can be left") }
+  }
+}
+
+fn is_due(second: SecondWarmUp, matches: [Match]) -> Bool {
+  matches.any(
+    it => it.is_between(second.name, second.opponent)
+      and it.start > second.first_ends + stays_warm_for
+  )
+}
+
+// A player who loses her first session to rain needs another first, and no second. If her second
+// warm-up is pinned, it becomes her first.
+pub fn restart_rained_off(edit schedule: Schedule) {
+  for second in copy schedule.second_warm_ups {
+    if schedule.is_placed(second.name) { continue }
+    restart(edit schedule, second.name) catch _ { panic("a second warm-up comes after the first") }
+  }
+}
+
+fn restart(edit schedule: Schedule, name: Str) {
+  pin = copy schedule.second_session_of(name)
+  if pin is some(session) and session.is_pinned {
+    schedule.cancel(name)
+    schedule.strike_off(name)
+    schedule.book(schedule.marked(session))
+  } else {
+    schedule.strike_off(name)
+  }
 }

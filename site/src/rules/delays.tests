@@ -1,5 +1,5 @@
-import ./day { Day }
-import ./fixtures { at, court, day_on, describe, game, hit, pinned, span }
+import ./day { Day, Entry }
+import ./fixtures { any_time, at, court, day_on, describe, game, hit, pinned, span }
 import ./requests { Wish }
 import ./sessions { Session }
 
@@ -48,4 +48,97 @@ test "only a match that's put back is a delay" {
   day.unlist_match("Cat", "Dee")
   for start in ["17", "17", "16"] { move_to(edit day, start) }
   expect sheet(day) == ["Cat & Joy: Near, 09:00–10:00"]
+}
+
+// It's 09:30, and Cat is half way through her hour.
+fn delayed() -> Day {
+  var day = morning(hit("Cat", "Joy", "Center", "9-10"), "9:30")
+  move_to(edit day, "17")
+  day
+}
+
+fn second_of(day: Day) -> Text {
+  day.schedule.second_session_of("Cat")?.slot.span.text() else "none"
+}
+
+test "a second warm-up follows its match, and goes once that's within three hours of the first" {
+  var day = delayed()
+  expect sheet(day) == ["Cat & Joy: Center, 09:00–10:00", "Cat again: Near, 14:30–15:00"]
+  move_to(edit day, "18")
+  expect second_of(day) == "14:30–15:00"
+  move_to(edit day, "18:01")
+  expect second_of(day) == "16:30–17:00"
+  move_to(edit day, "13:01")
+  expect second_of(day) == "11:30–12:00"
+  if each(false, true) { move_to(edit day, "13") } else { day.unlist_match("Cat", "Dee") }
+  expect sheet(day) == ["Cat & Joy: Center, 09:00–10:00"]
+    and day.schedule.second_warm_ups.is_empty()
+}
+
+test "once a second warm-up has begun it stays, and there's no third" {
+  var day = delayed()
+  day.schedule.advance(at("14:45"))
+  move_to(edit day, "23")
+  day.unlist_match("Cat", "Dee")
+  day.replan()
+  expect day.schedule.sessions == delayed().schedule.sessions
+}
+
+test "a second warm-up that's rained off earns nothing, and she's down for it again" {
+  var day = delayed()
+  day.schedule.advance(at(each("14", "14:45")))
+  day.close_courts(["Near"], at("16"))
+  expect second_of(day) == "16:00–16:30"
+    and day.statement_of("Cat") == delayed().statement_of("Cat")
+}
+
+test "a pinned second warm-up stays through another delay, until it's unpinned" {
+  var day = delayed()
+  day.set_pinned("Cat", true)
+  move_to(edit day, "20")
+  expect second_of(day) == "14:30–15:00"
+  day.set_pinned("Cat", false)
+  expect second_of(day) == "17:30–18:00"
+}
+
+test "if rain then takes her first session, she has just one, which is her pin if she has one" {
+  var day = delayed()
+  is_pinned = each(false, true)
+  day.set_pinned("Cat", is_pinned)
+  day.close_courts(["Center"], at("10"))
+  [own] = day.schedule.sessions.filter(it => it.has("Cat")) else panic("she has one")
+  expect own.counts_for("Cat") and own.is_pinned == is_pinned and day.schedule.washouts.has("Cat")
+  expect not is_pinned or own.slot.span == span("14:30-15")
+}
+
+test "a winner gets a second warm-up when her second match is put back" {
+  var day = morning(hit("Cat", "Joy", "Center", "9-10"), "10")
+  for (winner, loser) in [("Ada", "Bea"), ("Cat", "Dee")] { day.record_result(winner, loser) }
+  for start in ["15", "17"] { day.enter([:listing(game("Ada", "Cat", start))]) }
+  expect second_of(day) == "15:00–15:30"
+}
+
+test "a second warm-up shares a half hour with a first, and leaves a practice its hour" {
+  var day = delayed()
+  day.set_courts([court("Center", :match_court, "9-10"), court("Near", :nearby, "15-16:30")])
+  day.enter(
+    any_time(["Gil"])
+      + [:listing(game("Eve", "Fay", "19")), :wish("Fay", Wish { is_resting: true })]
+  )
+  day.replan()
+  expect day.schedule.second_session_of("Cat") is not none and day.schedule.is_placed("Eve")
+  expect day.schedule.session_of("Gil")?.slot.span.length() == 60
+}
+
+test "of those who are down for one, a left-hander goes to the player who faces one" {
+  var day = day_on([court("Near", :nearby, "8-18")])
+  day.players[6].is_left_handed = true
+  for place, name in ["Gil", "Cat", "Dee", "Ada"] { day.opening_credit[name] = 9 - place }
+  pairs = [("Ada", "Bea"), ("Cat", "Dee"), ("Gil", "Hal")]
+  day.enter(pairs.map(((a, b)) => Entry.listing(game(a, b, "11"))))
+  day.schedule.advance(at("10:30"))
+  day.enter(pairs.map(((a, b)) => Entry.listing(game(a, b, "17"))))
+  for (name, left_hander) in [("Ada", "Gil"), ("Hal", "Bea")] {
+    expect day.schedule.second_session_of(name)?.partner_of(name) == left_hander
+  }
 }

@@ -5,7 +5,7 @@ import ./desk_steps { Step, When, Who, after, time }
 import ./fixtures { names }
 import ./players { Name }
 import ./sessions { Session }
-import ./tight_days { TightDay, could_fit, is_fixed, playing }
+import ./tight_days { TightDay, could_fit, is_fixed, is_timely, playing, warmed_up_again }
 
 fn warmed_up(day: Day) -> List<Name> { playing(day).filter(it => day.schedule.is_placed(it)) }
 
@@ -68,6 +68,10 @@ fn is_desks_own_plan(step: Step) -> Bool {
 // Whether the change itself left this session alone.
 fn could_stay(session: Session, before: Day, then: Day) -> Bool {
   then.schedule.conditions.objection(session) is none and session.players().all(name => {
+    if session.is_second_for(name) {
+      return warmed_up_again(then).has(name) and is_timely(then, name, session.slot.span)
+    }
+
     then.request_of(name) is not none
       and then.wishes.get(name) == before.wishes.get(name)
       and (session.is_pinned or not is_put_back(name, session.slot.span.until + 180, before, then))
@@ -100,13 +104,14 @@ fn expect_no_needless_move(before: Day, then: Day) {
       if still_there == session.players() { stayed.push(unpinned) } else { moved.push(unpinned) }
     } else {
       // One player may have left, and the other kept the court.
-      left_alone = still_there.map(name => Session { slot: session.slot, first: name })
+      left_alone =
+        still_there.map(name => then.schedule.marked(Session { slot: session.slot, first: name }))
       stayed += left_alone.filter(it => could_stay(it, before, then))
     }
   }
 
   for session in moved {
-    expect not could_fit(then, warmed_up(then), stayed + [session])
+    expect not could_fit(then, warmed_up(then), stayed + [session], again: warmed_up_again(then))
   }
 }
 

@@ -48,7 +48,11 @@ pub fn small_conditions() -> Conditions {
 }
 
 pub fn describe(sessions: [Session]) -> List<Text> {
-  sessions.map(session => "{session.players().join(" & ")}: {session.slot.text()}")
+  sessions.map(session => {
+    players =
+      session.players().map(name => if session.is_second_for(name) { "{name} again" } else { name })
+    "{players.join(" & ")}: {session.slot.text()}"
+  })
 }
 
 pub const names: List<Name> = ["Ada", "Bea", "Cat", "Dee", "Eve", "Fay", "Gil", "Hal", "Ivy", "Joy"]

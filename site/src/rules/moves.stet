@@ -188,14 +188,21 @@ pub fn effects(before: Day, after: Day) -> List<Effect> {
   found
 }
 
-// The pins that a change has lost to the rules, each with its cause.
+// The pins that a change has lost to the rules, each with its cause. A second warm-up that has
+// become its player's first isn't lost.
 pub fn broken_pins(before: Day, after: Day) -> List<(Session, Objection)> {
   before.schedule.sessions
     .filter(it => it.is_pinned and not after.schedule.sessions.has(it))
+    .filter(it => not after.schedule.sessions.has(after.schedule.marked(it)))
     .filter_map(pin => (pin, try objection_to_pin(after, pin)))
 }
 
 fn objection_to_pin(day: Day, pin: Session) -> Objection? {
   if day.schedule.conditions.objection(pin) is some(objection) { return objection }
+  if pin.second_warm_ups.first_where(it => not day.schedule.second_warm_ups.has(it))
+      is some(lapsed) {
+    return :no_second_warm_up(lapsed.name)
+  }
+
   :not_asking(try pin.players().first_where(it => not has_request(it, day.wishes, day.schedule)))
 }

@@ -3,6 +3,7 @@
 // smaller, but the desk couldn't explain it to a coach, and this it can: "she was ahead of you".
 // The one limit is that no choice may cost a warm-up.
 import ./clock { Span, hour }
+import ./conditions { suits_second_for }
 import ./credit { credit_for, partner_hardships, slot_hardships }
 import ./pairing { Pairing, were_pinned }
 import ./players { Name }
@@ -29,14 +30,56 @@ pub data Plan { sessions: List<Session>, sacrifices: Map<Name, Sacrifice> }
 // don't all fit, those in `warmed_up` come before the others who are waiting.
 pub fn propose(schedule: Schedule, queue: [Request], warmed_up: [Name] = []) -> Plan {
   pairing = Pairing([], schedule.conditions.draw, Map())
-  var planner = Planner { schedule, queue, pairing, sessions: schedule.sessions }
+  requests = queue.map(request => as_planned(request, schedule))
+  var planner = Planner { schedule, queue: requests, pairing, sessions: schedule.sessions }
+  planner.unseat_early_seconds()
   planner.keep_room_for_warm_ups(warmed_up)
   planner.pairing = Pairing(planner.hopefuls(), schedule.conditions.draw, schedule.washouts)
   planner.deal(:match_courts)
   planner.fill_sought_places()
   planner.deal(:warm_ups)
+  planner.deal_seconds()
   planner.deal(:practice)
+
+  // An account's sacrifice is about the player's first session.
+  planner.sacrifices.retain((name, _) => not schedule.is_down_for_second(name))
   Plan { sessions: planner.sessions, sacrifices: planner.sacrifices }
+}
+
+fn as_planned(request: Request, schedule: Schedule) -> Request {
+  second = schedule.second_of(request.name) else return request
+  request.for_second_warm_up(schedule.conditions.match_for(second)?.start)
+}
+
+// A second warm-up is picked again if another delay has left it too early, unless it's pinned.
+fn Planner.unseat_early_seconds(edit self) {
+  for session in copy @sessions {
+    for second in session.second_warm_ups {
+      if not @schedule.is_fixed(session)
+          and not @schedule.conditions.suits_second(second, session.slot.span) {
+        @unseat(second.name)
+      }
+    }
+  }
+}
+
+// Her partner keeps the court.
+fn Planner.unseat(edit self, name: Str) {
+  position = @sessions.find_where(it => @schedule.is_current(it, name)) else return
+  if @sessions[position].without(name) is some(rest) {
+    @sessions[position] = rest
+  } else {
+    _ = @sessions.remove(position)
+  }
+}
+
+// Second warm-ups pair off among themselves, or join someone who's alone. So nobody's first session
+// is drawn into their hours.
+fn Planner.deal_seconds(edit self) {
+  waiting = @queue.filter(it => it.is_second_warm_up and @is_waiting(it.name))
+  others = replace(edit @pairing, Pairing(waiting, @schedule.conditions.draw, Map()))
+  @deal(:second_warm_ups)
+  @pairing = others
 }
 
 fn Planner.deal(edit self, round: Round) {
@@ -49,19 +92,28 @@ fn Planner.deal(edit self, round: Round) {
 fn Planner.keep_room_for_warm_ups(edit self, warmed_up: [Name]) {
   if not @is_warm_up_waiting() { return }
   var warm_ups = WarmUps(@schedule, @queue.map(it => it.name))
-  movable = @sessions.filter(it => not @schedule.is_fixed(it))
-  playing = @queue
-    .filter(it => it.is_warm_up())
-    .map(it => it.name)
-    .filter(name => @is_waiting(name) or movable.any(it => it.has(name)))
-  for name in playing.sorted_by(it => (@is_waiting(it), not warmed_up.has(it))) {
-    if not warm_ups.admit(name) { @queue.retain(it => it.name != name) }
+  playing = @queue.filter(it => {
+    it.is_warm_up()
+      and not @sessions.any(
+        session => @schedule.is_current(session, it.name) and @schedule.is_fixed(session)
+      )
+  })
+
+  firsts = playing.filter(it => not it.is_second_warm_up).map(it => it.name)
+  seconds = playing.filter(it => it.is_second_warm_up).map(it => it.name)
+  for name in firsts.sorted_by(it => (@is_waiting(it), not warmed_up.has(it))) + seconds {
+    if warm_ups.admit(name) { continue }
+    @queue.retain(it => it.name != name)
+    @unseat(name)
   }
 
   if not @is_warm_up_waiting() { return }
 
-  // Practice gives way before a session with a warm-up in it, and the last to be booked goes first.
-  for session in movable.sorted_by(it => not playing.any(name => it.has(name))) {
+  // Practice gives way first, then a second warm-up, and of each kind the last to be booked.
+  movable = @sessions
+    .filter(it => not @schedule.is_fixed(it))
+    .sorted_by(it => (not firsts.any(name => it.has(name)), it.second_warm_ups.is_empty()))
+  for session in movable {
     if warm_ups.allows(session) {
       warm_ups.book(session)
     } else {
@@ -77,22 +129,30 @@ fn Planner.is_warm_up_waiting(self) -> Bool {
   @queue.any(it => it.is_warm_up() and @is_waiting(it.name))
 }
 
-// Those who are waiting, less any whose match leaves no time to hit. A promise would be wasted on
-// them.
+// Those who are waiting for a first session, less any whose match leaves no time to hit. A promise
+// would be wasted on them.
 fn Planner.hopefuls(self) -> List<Request> {
   slot = @first_to_end() else return []
-  @queue.filter(it => @is_waiting(it.name) and @schedule.conditions.is_in_time(it.name, slot))
+  @queue.filter(it => not it.is_second_warm_up and @is_waiting(it.name) and @is_in_time(it, slot))
 }
 
 fn has_turn(request: Request, round: Round) -> Bool {
   match round {
     :match_courts => request.wish.wants_match_court
-    :warm_ups => request.is_warm_up()
-    :practice => true
+    :warm_ups => request.is_warm_up() and not request.is_second_warm_up
+    :second_warm_ups => request.is_second_warm_up
+    :practice => not request.is_second_warm_up
   }
 }
 
-fn Planner.is_waiting(self, name: Str) -> Bool { not @sessions.any(session => session.has(name)) }
+fn Planner.is_waiting(self, name: Str) -> Bool {
+  not @sessions.any(session => @schedule.is_current(session, name))
+}
+
+fn Planner.is_in_time(self, player: Request, slot: Slot) -> Bool {
+  if not player.is_second_warm_up { return @schedule.conditions.is_in_time(player.name, slot) }
+  player.match_start is some(start) and suits_second_for(start, slot.span)
+}
 
 fn Planner.request(self, name: Str) -> read Request {
   @queue.first_where(it => it.name == name) else panic("everyone in a plan is in the queue")
@@ -176,7 +236,7 @@ fn Planner.choose(self, turn: Turn) -> Session? {
 fn Planner.vacancies_for(self, picker: Request, round: Round) -> List<Vacancy> {
   vacancies(@schedule.conditions, @schedule.now, @sessions).filter(vacancy => {
     (round != :match_courts or is_as_asked(picker, vacancy.slot, vacancy.kind))
-      and @schedule.conditions.is_in_time(picker.name, vacancy.slot)
+      and @is_in_time(picker, vacancy.slot)
   })
 }
 
@@ -261,7 +321,8 @@ fn Planner.free_partners(self, turn: Turn) -> List<Request> {
   first_to_end = if round == :match_courts { @first_to_end() } else { none }
   @queue.filter(it => {
     may_leave = round == :match_courts and it.wish.wants_match_court
-    @is_waiting(it.name)
+    it.is_second_warm_up == picker.is_second_warm_up
+      and @is_waiting(it.name)
       and (@pairing.is_free(it.name) or (may_leave and not @is_tied(it, first_to_end)))
       and @pairing.may_pair(picker.name, it.name)
   })
@@ -294,7 +355,7 @@ fn Planner.best_pair(self, turn: Turn, partners: [Request]) -> Choice? {
     // A player leaves the one who asked for them only for a match court that suits them.
     is_sought = @pairing.partner_of(partner.name) is some(seeker) and seeker != picker.name
     usable = turn.open.filter(
-      it => @schedule.conditions.is_in_time(partner.name, it.slot)
+      it => @is_in_time(partner, it.slot)
         and (not is_sought or is_as_asked(partner, it.slot, it.kind))
         and limits.get(it.slot.span)?.has(partner.name) != false
     )
@@ -409,7 +470,9 @@ fn Planner.place_to_join(self, turn: Turn, fresh: Choice?) -> Session? {
 fn Planner.can_join(self, picker: Request, session: Session) -> Bool {
   session.second is none
     and not @schedule.is_fixed(session)
-    and @schedule.conditions.objection(Session { ..session, second: picker.name }) is none
+    and @is_in_time(picker, session.slot)
+    and @schedule.conditions.objection(@schedule.marked(Session { ..session, second: picker.name }))
+      is none
 }
 
 fn Planner.add(edit self, session: Session, round: Round) {
@@ -417,10 +480,13 @@ fn Planner.add(edit self, session: Session, round: Round) {
   for name in session.players() { @pairing.release(name) }
   if edit @warm_ups is some(warm_ups) { warm_ups.book(session) }
   if @sessions.find_where(it => it.slot == session.slot) is some(joined) {
-    @sessions[joined] = session
+    @sessions[joined] = @schedule.marked(session)
     return
   }
 
   turn = (@sessions.filter_map(it => it.turn()).max() else 0) + 1
-  @sessions.push(Session { ..session, origin: :picked(session.first, round, turn) })
+  @sessions.push(Session {
+    ..@schedule.marked(session),
+    origin: :picked(session.first, round, turn),
+  })
 }

@@ -23,6 +23,12 @@ pub data Request {
   // A wish that can't be met is planned for like any other, but earns nothing.
   has_impossible_hours: Bool = false,
   has_impossible_partner: Bool = false,
+  is_second_warm_up: Bool = false,
+}
+
+// Her wishes don't apply to a second warm-up.
+pub fn Request.for_second_warm_up(self, match_start: Int?) -> Request {
+  Request { ..self, wish: Wish {}, match_start, is_second_warm_up: true }
 }
 
 pub fn Request.is_warm_up(self) -> Bool { @match_start is not none }

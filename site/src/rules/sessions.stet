@@ -16,8 +16,8 @@ pub data Court is Json { key name: Text, kind: CourtKind, hours: Span }
 
 pub data Slot is Json { court: Text, span: Span }
 
-// The planner goes down the queue three times, in this order.
-pub type Round = match_courts | warm_ups | practice
+// The planner goes down the queue once for each of these, in this order.
+pub type Round = match_courts | warm_ups | second_warm_ups | practice
 Round is Json
 
 // How a session got on the sheet. The day's turns are numbered in the order they were taken.

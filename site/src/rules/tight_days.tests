@@ -55,28 +55,49 @@ pub fn is_fixed(day: Day, session: Session) -> Bool {
   session.is_pinned or session.slot.span.from < day.schedule.now
 }
 
-// Whether all these players could be on a sheet that has these sessions. It tries every way.
-pub fn could_fit(day: Day, players: [Name], sessions: [Session]) -> Bool {
+// Those who have a second warm-up on the sheet, in queue order.
+pub fn warmed_up_again(day: Day) -> List<Name> {
+  day.queue()
+    .map(it => it.name)
+    .filter(name => day.schedule.sessions.any(it => it.is_second_for(name)))
+}
+
+// Whether a second warm-up at this time would be half an hour, and end between three hours and half
+// an hour before the match.
+pub fn is_timely(day: Day, name: Str, span: Span) -> Bool {
+  game = day.schedule.conditions.matches.last_where(it => it.has(name)) else return false
+  span.until - span.from == 30 and game.start - 180 <= span.until <= game.start - 30
+}
+
+// Whether all these players, and the second warm-ups of those in `again`, could be on a sheet that
+// has these sessions. It tries every way.
+pub fn could_fit(day: Day, players: [Name], sessions: [Session], again: List<Name> = []) -> Bool {
   conditions = day.schedule.conditions
   waiting = players.filter(name => not sessions.any(it => it.has(name)))
+    + again.filter(name => not sessions.any(it => it.is_second_for(name)))
   name = waiting.min_by(it => conditions.match_of(it)?.start else 0) else return true
   for i, session in sessions {
     if session.second is not none or is_fixed(day, session) { continue }
     var joined: List<Session> = sessions
-    joined[i].second = name
-    if conditions.objection(joined[i]) is none and could_fit(day, waiting, joined) { return true }
+    joined[i] = day.schedule.marked(Session { ..session, second: name })
+    if would_do(day, name, joined[i]) and could_fit(day, players, joined, again) { return true }
   }
 
   for court in conditions.courts {
     for from in court.hours.from..court.hours.until by 30 {
       slot = Slot { court: court.name, span: Span { from, until: from + 30 } }
       if from < day.schedule.now or sessions.any(it => it.slot.overlaps(slot)) { continue }
-      alone = Session { slot, first: name }
-      if conditions.objection(alone) is none and could_fit(day, waiting, sessions + [alone]) {
+      alone = day.schedule.marked(Session { slot, first: name })
+      if would_do(day, name, alone) and could_fit(day, players, sessions + [alone], again) {
         return true
       }
     }
   }
 
   false
+}
+
+fn would_do(day: Day, name: Str, session: Session) -> Bool {
+  day.schedule.conditions.objection(session) is none
+    and (not session.is_second_for(name) or is_timely(day, name, session.slot.span))
 }

@@ -87,9 +87,10 @@ pub fn origin_text(day: Day, session: Session) -> Text {
 }
 
 table round_text(round: Round) -> Str {
-  :match_courts => "in the round for match courts"
-  :warm_ups     => "in the round for warm-ups"
-  :practice     => "in the round for practice"
+  :match_courts    => "in the round for match courts"
+  :warm_ups        => "in the round for warm-ups"
+  :second_warm_ups => "in the round for second warm-ups"
+  :practice        => "in the round for practice"
 }
 
 // Why the player who didn't pick a session is in it.
