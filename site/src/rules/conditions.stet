@@ -32,6 +32,7 @@ pub type Objection =
   | opponents(Name, Name)
   | no_second_warm_up(Name)
   | unfit_for_second_warm_up(Name)
+  | costs_first_warm_up(Name)
   | out_of_order
   | past_midnight(Match)
 

@@ -554,6 +554,17 @@ pub fn Day.set_pinned(edit self, name: Str, is_pinned: Bool) {
   @fill_gaps()
 }
 
+// Takes a player off the list for a second warm-up, until her match is put back again.
+pub fn Day.decline_second(edit self, name: Str) {
+  claim keeps_what_was_played(old self, self)
+  claim every pin in old @schedule.sessions {
+    if pin.is_pinned and not pin.is_second_for(name) { @schedule.sessions.has(pin) }
+  }
+
+  @schedule.strike_off(name)
+  @fill_gaps()
+}
+
 // Closes courts from now until the given time, puts their matches back, and finds what it can for
 // those who lose out.
 pub fn Day.close_courts(edit self, courts: [Text], until: Int) {

@@ -1,7 +1,10 @@
+import ./clock { Span }
 import ./day { Day, Entry }
 import ./fixtures { any_time, at, court, day_on, describe, game, hit, pinned, span }
+import ./moves { Held, Move, after_move }
 import ./requests { Wish }
 import ./sessions { Session }
+import ./unplaced { Unplaced, without_second }
 
 // Cat plays at 11:00, and has this session. Her opponent is resting.
 fn morning(session: Session, now: Str) -> Day {
@@ -141,4 +144,52 @@ test "of those who are down for one, a left-hander goes to the player who faces 
   for (name, left_hander) in [("Ada", "Gil"), ("Hal", "Bea")] {
     expect day.schedule.second_session_of(name)?.partner_of(name) == left_hander
   }
+}
+
+test "the desk can move a second warm-up, but only within its hours" {
+  move = each(Held.player("Cat"), :session("Cat"))
+  for start in ["13:30", "16"] {
+    after = after_move(delayed(), move.onto_time("Near", at(start)))
+    expect sheet(after)[0] == "Cat & Joy: Center, 09:00–10:00"
+    expect after.schedule.second_session_of("Cat") is some(moved)
+      and moved.is_pinned
+      and moved.slot.span == Span { from: at(start), until: at(start) + 30 }
+  }
+
+  expect after_move(delayed(), move.onto_time("Near", at("13"))) fails :unfit_for_second_warm_up(
+    "Cat"
+  )
+  expect after_move(delayed(), move.onto_time("Near", at("16:30"))) fails :too_near_match("Cat")
+}
+
+test "the desk can't swap a second warm-up in for someone's first" {
+  var day = delayed()
+  day.set_courts([court("Center", :match_court, "9-10"), court("Near", :nearby, "15-15:30")])
+  day.enter([:listing(game("Eve", "Fay", "19")), :listing(game("Gil", "Hal", "21"))])
+  expect without_second(day.schedule) == [Unplaced { name: "Cat", reason: :all_taken }]
+  holder = day.schedule.sessions[1].first
+  expect after_move(
+    day,
+    each(Move.swap_players("Cat", holder), :swap_players(holder, "Cat")),
+  ) fails :costs_first_warm_up(_)
+}
+
+test "a second warm-up that's declined stays off the sheet, until another delay" {
+  var day = delayed()
+  day.set_pinned("Cat", each(false, true))
+  day.decline_second("Cat")
+  for start in ["17", "16"] { move_to(edit day, start) }
+  day.replan()
+  expect second_of(day) == "none" and without_second(day.schedule).is_empty()
+  move_to(edit day, "17")
+  expect second_of(day) == "14:30–15:00"
+  day.schedule.advance(at("14:45"))
+  expect day.decline_second("Cat") fails :already_begun
+}
+
+test "a second warm-up can find every court shut, though one is open earlier" {
+  var day = delayed()
+  move_to(edit day, "21:30")
+  expect without_second(day.schedule)
+    == [Unplaced { name: "Cat", reason: :nothing_open_near_match }]
 }

@@ -27,6 +27,7 @@ pub type Step =
   | win(Who)
   | take_back(Who)
   | pin(Who, Bool)
+  | decline(Who)
   | swap_players(Who, Who)
   | swap_sessions(Who, Who)
   | move_player(Who, Where, When)
@@ -98,6 +99,7 @@ fn play(edit day: Day, step: Step) {
     :win(who) => day.record_result(names[who], draw.next_opponents(names[who]).first() else return)
     :take_back(who) => day.take_back_result(names[who])
     :pin(who, is_pinned) => day.set_pinned(names[who], is_pinned)
+    :decline(who) => day.decline_second(names[who])
     :swap_players(a, b) => day = after_move(day, :swap_players(names[a], names[b]))
     :swap_sessions(a, b) => day = after_move(day, :swap_sessions(names[a], names[b]))
     :move_player(who, place, when) =>

@@ -8,7 +8,7 @@ import ./requests { session_length }
 import ./schedule { Schedule, keeps_the_past }
 import ./sessions { Session, Slot }
 
-// A session is named by either of its players.
+// A session is named by either of its players. For one who is down for a second warm-up, it's that.
 pub type Move =
   | move_session(Name, court: Text, from: Int)
   | swap_sessions(Name, Name)
@@ -65,7 +65,7 @@ fn make(edit day: Day, move: Move) {
   if move is :move_player(name, _, _) {
     var offered = copy day
     offered.fill_gaps()
-    if offered.schedule.session_of(name)?.origin == :by_hand { day = offered }
+    if offered.schedule.current_session_of(name)?.origin == :by_hand { day = offered }
     day.set_pinned(name, true)
   }
 }
@@ -94,13 +94,25 @@ fn players_named(move: Move) -> List<Name> {
 }
 
 fn lift(edit schedule: Schedule, name: Str) -> Session? {
-  session = copy schedule.session_of(name)
+  session = copy schedule.current_session_of(name)
   schedule.cancel(name)
   session
 }
 
 fn pin(edit schedule: Schedule, session: Session) {
-  schedule.book(Session { ..session, origin: :by_hand, is_pinned: true })
+  place(edit schedule, Session { ..session, origin: :by_hand, is_pinned: true })
+}
+
+fn place(edit schedule: Schedule, session: Session) {
+  marked = schedule.marked(session)
+  if schedule.objection(marked) is some(objection) { fail objection }
+  for second in marked.second_warm_ups {
+    if not schedule.conditions.suits_second(second, session.slot.span) {
+      fail Objection.unfit_for_second_warm_up(second.name)
+    }
+  }
+
+  schedule.book(marked)
 }
 
 fn move_session(edit schedule: Schedule, name: Str, court: Str, from: Int) {
@@ -114,8 +126,8 @@ fn move_session(edit schedule: Schedule, name: Str, court: Str, from: Int) {
 fn swap_sessions(edit schedule: Schedule, a: Str, b: Str) {
   claim moves_only(:swap_sessions(a, b), old schedule, schedule)
 
-  if schedule.session_of(a) == schedule.session_of(b) { return }
-  if not (schedule.is_placed(a) and schedule.is_placed(b)) { return }
+  if schedule.current_session_of(a) == schedule.current_session_of(b) { return }
+  if schedule.current_session_of(a) is none or schedule.current_session_of(b) is none { return }
   (some(first), some(second)) =
     (lift(edit schedule, a), lift(edit schedule, b)) else panic("both are placed")
   pin(edit schedule, Session { ..first, slot: second.slot })
@@ -127,17 +139,26 @@ fn move_player(edit schedule: Schedule, name: Str, court: Str, from: Int) {
 
   schedule.vacate(name)
   slot = longest_slot(schedule, [name], court, from)
-  schedule.book(Session { slot, first: name })
+  place(edit schedule, Session { slot, first: name })
 }
 
 // Either player may be without a court, and then the other gives theirs up.
 fn swap_players(edit schedule: Schedule, a: Str, b: Str) {
   claim moves_only(:swap_players(a, b), old schedule, schedule)
 
-  if schedule.session_of(a) == schedule.session_of(b) { return }
+  if schedule.current_session_of(a) == schedule.current_session_of(b) { return }
+  if would_cost_first(schedule, a, b) { fail Objection.costs_first_warm_up(b) }
+  if would_cost_first(schedule, b, a) { fail Objection.costs_first_warm_up(a) }
   (of_a, of_b) = (lift(edit schedule, a), lift(edit schedule, b))
   if of_a is some(session) { pin(edit schedule, with_stand_in(session, a, b)) }
   if of_b is some(session) { pin(edit schedule, with_stand_in(session, b, a)) }
+}
+
+fn would_cost_first(schedule: Schedule, coming: Str, leaving: Str) -> Bool {
+  schedule.is_down_for_second(coming)
+    and schedule.second_session_of(coming) is none
+    and schedule.conditions.match_of(leaving) is not none
+    and not schedule.has_hit(leaving)
 }
 
 fn with_stand_in(session: Session, leaving: Str, coming: Str) -> Session {
@@ -151,10 +172,8 @@ fn with_stand_in(session: Session, leaving: Str, coming: Str) -> Session {
 fn join(edit schedule: Schedule, name: Str, host: Str) {
   claim moves_only(:join(name, host), old schedule, schedule)
 
-  if name == host or not schedule.sessions.any(it => it.first == host and it.second is none) {
-    return
-  }
-
+  is_alone = schedule.current_session_of(host) is some(own) and own.second is none
+  if name == host or not is_alone { return }
   schedule.vacate(name)
   session = lift(edit schedule, host) else panic("the host is placed")
   pin(edit schedule, Session { ..session, second: name })
@@ -162,7 +181,9 @@ fn join(edit schedule: Schedule, name: Str, host: Str) {
 
 // As long as the players want, if that fits, and otherwise half an hour.
 fn longest_slot(schedule: Schedule, players: [Name], court: Str, from: Int) -> Slot {
-  wanted = session_length(players.all(name => schedule.conditions.match_of(name) is not none))
+  is_warm_up = players.all(name => schedule.conditions.match_of(name) is not none)
+    or players.any(name => schedule.is_down_for_second(name))
+  wanted = session_length(is_warm_up)
   slot = Slot { court, span: Span { from, until: from + wanted } }
   if players.all(name => schedule.objection(Session { slot, first: name }) is none) { return slot }
 
@@ -176,7 +197,8 @@ pub fn effects(before: Day, after: Day) -> List<Effect> {
   var found = List<Effect>()
   for player in after.players {
     name = player.name
-    (was, session) = (before.schedule.session_of(name), after.schedule.session_of(name))
+    (was, session) =
+      (before.schedule.current_session_of(name), after.schedule.current_session_of(name))
     if was?.slot == session?.slot and was?.partner_of(name) == session?.partner_of(name) {
       continue
     }

@@ -24,6 +24,7 @@ pub fn objection_text(objection: Objection) -> Text {
     :no_second_warm_up(name) => "{name} is no longer down for a second warm-up."
     :unfit_for_second_warm_up(name) =>
       "A second warm-up for {name} has to be half an hour, and end within three hours of the match."
+    :costs_first_warm_up(name) => "A second warm-up can't take the place of {name}’s first."
     :out_of_order => "A match can't follow itself, or one that comes after it."
     :past_midnight(game) => "{game.first} v {game.second} would start at midnight or later."
   }
@@ -40,15 +41,16 @@ fn on_court_text(session: Session) -> Text {
 }
 
 pub table reason_text(reason: Reason) -> Str {
-  :rained_off           => "Rained off, and no dry slot was left."
-  :nothing_open         => "No court is open for a whole slot."
-  :nothing_open_in_time => "No court is open early enough before the match."
-  :kept_for_matches     => "Every slot that would do is kept clear for a match."
-  :all_wet              => "Every court that would do is closed for rain."
-  :free_time_has_passed => "Every slot that would do has passed, or is taken or wet."
-  :taken_or_wet         => "Every slot that would do was taken or wet."
-  :all_taken            => "Every slot that would do was taken."
-  :still_free           => "A slot that would do is still free."
+  :rained_off              => "Rained off, and no dry slot was left."
+  :nothing_open            => "No court is open for a whole slot."
+  :nothing_open_in_time    => "No court is open early enough before the match."
+  :nothing_open_near_match => "No court is open between three hours and half an hour before the match."
+  :kept_for_matches        => "Every slot that would do is kept clear for a match."
+  :all_wet                 => "Every court that would do is closed for rain."
+  :free_time_has_passed    => "Every slot that would do has passed, or is taken or wet."
+  :taken_or_wet            => "Every slot that would do was taken or wet."
+  :all_taken               => "Every slot that would do was taken."
+  :still_free              => "A slot that would do is still free."
 }
 
 pub fn verdict_text(day: Day, name: Str, verdict: Verdict) -> Text {
