@@ -47,6 +47,7 @@ h2.eyebrow, h3.eyebrow { padding-bottom: 0.3rem; border-bottom: 1px solid var(--
 .link.player { font: 1.02rem/1.3 var(--font-heading); color: inherit; text-align: start; text-decoration: underline 1px #b5ad94; text-underline-offset: 0.18em; }
 .link.player:hover { text-decoration-color: currentColor; }
 .hand { margin-inline-start: 0.1rem; font: 700 0.62rem/1 var(--font-sans); color: var(--rain); text-decoration: none; }
+.again { font: 700 0.72rem/1 var(--font-sans); color: var(--rain); text-decoration: none; }
 .gain { color: var(--clay); }
 .spend { color: var(--green); }
 .nil { font-weight: 400; color: var(--faded); }

@@ -119,6 +119,9 @@ test "a match under way is suspended, and gets the rest of its time" {
     == ["11:00 Coe v Day Suspended until 15:00", "16:00 Elm v Fox Follows Coe v Day"]
   tab.type("Time now", "It’s 15:00")
   expect matches(tab)[0] == "11:00 Coe v Day Suspended, and resumed at 15:00"
+  for name in ["Coe", "Day", "Elm", "Fox"] {
+    expect account(tab, name, ".second").size == if name is "Coe" | "Day" { 0 } else { 1 }
+  }
 }
 
 test "a pin that a delayed match displaces is lost to rain" {

@@ -3,13 +3,20 @@ import ./desk
 import ./rules/day { Day }
 import ./rules/moves { Held, Move, after_move, objection_to }
 import ./rules/players { Name }
+import ./rules/sessions { Session }
 
 // A session is selected by one of its players, so the selection follows them through a replan.
 var player: Name? = none
+var is_second_warm_up = false
 pub var held: Held? = none
 var move: Move? = none
 
-pub live session = if @player is some(name) { desk.day.schedule.session_of(name) } else { none }
+pub live session = match @player {
+  some(name) if @is_second_warm_up => desk.day.schedule.second_session_of(name)
+  some(name) => desk.day.schedule.session_of(name)
+  none => none
+}
+
 pub live objection = if @move is some(move) { objection_to(desk.day, move) } else { none }
 
 // The day as it would be after the move. Nothing is saved until it's kept.
@@ -26,8 +33,9 @@ task drop_stale_move {
   put_down()
 }
 
-pub fn select(name: Name?) {
-  @player = name
+pub fn select(chosen: Session?) {
+  @player = chosen?.first
+  @is_second_warm_up = chosen is some(it) and it.is_second_for(it.first)
   put_down()
 }
 

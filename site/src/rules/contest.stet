@@ -70,7 +70,9 @@ fn verdict(day: Day, queue: [Request], request: Request, session: Session) -> Ve
   is_later = own?.turn() is some(own_turn) and own_turn < turn
   if day.sacrifices.get(request.name) is some(lost)
       and (is_later or lost.session.slot.overlaps(session.slot))
-      and queue.any(it => it.is_warm_up() and session.has(it.name)) {
+      and queue.any(
+        it => (it.is_warm_up() and session.has(it.name)) or session.is_second_for(it.name)
+      ) {
     return :needed_for_warm_up
   }
 
@@ -86,7 +88,10 @@ fn verdict(day: Day, queue: [Request], request: Request, session: Session) -> Ve
     return :asked_for_match_court(picker)
   }
 
-  if round == :warm_ups and not request.is_warm_up() { return :warming_up(picker) }
+  if round is (:warm_ups | :second_warm_ups) and not request.is_warm_up() {
+    return :warming_up(picker)
+  }
+
   if day.credit_of(picker) > request.credit { return :more_credit(picker) }
 
   is_ahead = queue.first_where(it => it.name == picker or it.name == request.name)?.name == picker

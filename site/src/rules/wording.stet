@@ -53,6 +53,9 @@ pub table reason_text(reason: Reason) -> Str {
   :still_free              => "A slot that would do is still free."
 }
 
+pub const second_warm_up_text =
+  "A second warm-up, since the match was put back. It earns and costs nothing."
+
 pub fn verdict_text(day: Day, name: Str, verdict: Verdict) -> Text {
   (player, credit) = (day.short_name(name), day.credit_of(name))
   match verdict {
@@ -99,7 +102,8 @@ table round_text(round: Round) -> Str {
 fn company_text(day: Day, session: Session) -> Text? {
   :picked(name, _, _) = session.origin else return none
   if not session.has(name) { return none }
-  (picker, guest) = (try day.request_of(name), try day.request_of(try session.partner_of(name)))
+  (picker, guest) =
+    (try request_in(day, session, name), try request_in(day, session, try session.partner_of(name)))
   (host, partner) = (day.short_name(name), day.short_name(guest.name))
   if picker.wish.partner == guest.name { return "{host} asked for {partner}." }
   if guest.wish.partner == name { return "{partner} asked for {host}." }
@@ -114,12 +118,21 @@ fn company_text(day: Day, session: Session) -> Text? {
   "{partner} was the best fit of those waiting."
 }
 
+fn request_in(day: Day, session: Session, name: Str) -> Request? {
+  request = try day.request_of(name)
+  if session.is_second_for(name) {
+    request.for_second_warm_up(request.match_start)
+  } else {
+    request
+  }
+}
+
 // What became of a player's wish for a particular partner, if it wasn't met.
 pub fn missed_partner_text(day: Day, name: Str) -> Text? {
   request = try day.request_of(name)
   wanted = try request.wish.partner
   (short, theirs) = (day.short_name(wanted), day.schedule.session_of(wanted))
-  if theirs?.has(name) == true { return none }
+  if day.schedule.session_of(name)?.has(wanted) == true { return none }
   if day.morning_draw.may_meet_next(name, wanted)
       or day.schedule.conditions.draw.may_meet_next(name, wanted) {
     return "{short} could be the next opponent, so they can't hit together."

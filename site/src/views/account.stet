@@ -11,7 +11,7 @@ import ../rules/day { Day }
 import ../rules/paste { wish_text }
 import ../rules/players { Name, Player }
 import ../rules/requests { Request }
-import ../rules/unplaced { unplaced }
+import ../rules/unplaced { unplaced, without_second }
 import ../rules/week { weekday }
 import ../rules/wording
 import ./marks { Change }
@@ -118,6 +118,10 @@ view Outcome(day: Day, request: Request) {
       <dt>"Who got it"</dt>
       <dd><Rivals day={day} name={name} others={@others}/></dd>
     }
+    if day.schedule.is_down_for_second(name) {
+      <dt>"Second warm-up"</dt>
+      <dd class="second"><SecondGiven day={day} name={name}/></dd>
+    }
   </dl>
 }
 
@@ -130,6 +134,17 @@ view Given(day: Day, name: Str) {
     "No court"
     <p class="note">{wording.reason_text(player.reason)}</p>
   }
+}
+
+view SecondGiven(day: Day, name: Str) {
+  if day.schedule.second_session_of(name) is some(session) {
+    {session.slot.text()}
+    if session.partner_of(name) is some(partner) { ", with {partner}" }
+  } else if without_second(day.schedule).first_where(it => it.name == name) is some(player) {
+    "No court"
+    <p class="note">{wording.reason_text(player.reason)}</p>
+  }
+  <p class="note">{wording.second_warm_up_text}</p>
 }
 
 view Rivals(day: Day, name: Str, others: [Rival]) {

@@ -6,7 +6,7 @@ import ../rules/clock { half_hour, time_text }
 import ../rules/day { Day }
 import ../rules/moves { Move, objection_to }
 import ../rules/sessions { Session }
-import ./marks { Change, Hand }
+import ./marks { Again, Change, Hand }
 
 pub view Booking(day: Day, session: Session) {
   if selection.trial is not none {
@@ -17,6 +17,10 @@ pub view Booking(day: Day, session: Session) {
     >
       <Seats day={day} session={session}/>
     </div>
+  } else if selection.held is not none
+      and session.players().any(it => not day.schedule.is_current(session, it)) {
+    // A move that named this player would be about her second warm-up.
+    <div class="booking barred"><Seats day={day} session={session}/></div>
   } else {
     match selection.held {
       none => <Selectable day={day} session={session}/>
@@ -35,7 +39,7 @@ view Selectable(day: Day, session: Session) {
     class.pinned={session.is_pinned}
     aria-label={label(session)}
     aria-pressed={@is_selected}
-    on.click={selection.select(if @is_selected { none } else { session.first })}
+    on.click={selection.select(if @is_selected { none } else { session })}
   >
     <Seats day={day} session={session}/>
   </button>
@@ -60,10 +64,12 @@ view PlayerTargets(day: Day, session: Session, held: Str) {
     <Times session={session}/>
     for name in session.players() {
       if session.has(held) {
-        <span class="seat" class.held={name == held}><Seat day={day} name={name}/></span>
+        <span class="seat" class.held={name == held}>
+          <Seat day={day} session={session} name={name}/>
+        </span>
       } else {
         <Target class="seat" move={:swap_players(held, name)} aria-label="Swap with {name}">
-          <Seat day={day} name={name}/>
+          <Seat day={day} session={session} name={name}/>
         </Target>
       }
     }
@@ -89,12 +95,15 @@ pub view Target(move: Move, children: view(), ...button) {
 
 view Seats(day: Day, session: Session) {
   <Times session={session}/>
-  for name in session.players() { <span class="seat"><Seat day={day} name={name}/></span> }
+  for name in session.players() {
+    <span class="seat"><Seat day={day} session={session} name={name}/></span>
+  }
 }
 
 fn label(session: Session) -> Text {
   pin = if session.is_pinned { ", pinned" } else { "" }
-  "{session.players().join(" and ")}, {session.slot.text()}{pin}"
+  again = session.second_warm_ups.map(it => ", second warm-up for {it.name}").join("")
+  "{session.players().join(" and ")}, {session.slot.text()}{again}{pin}"
 }
 
 // Half an hour has no room for its times, which the margin gives.
@@ -107,11 +116,17 @@ view Times(session: Session) {
   }
 }
 
-view Seat(day: Day, name: Str) {
+view Seat(day: Day, session: Session, name: Str) {
   live change = day.statement_of(name).change()
 
   <span class="name">{day.short_name(name)}</span>
   <Hand day={day} name={name}/>
-  if day.schedule.conditions.match_of(name) is some(game) { <i>" {time_text(game.start)}"</i> }
-  if @change != 0 { <span class="change">" "<Change credit={@change}/></span> }
+  if day.schedule.conditions.matches.first_where(it => session.leads_to(name, it)) is some(game) {
+    <i>" {time_text(game.start)}"</i>
+  }
+  if session.is_second_for(name) {
+    <span class="change">" "<Again/></span>
+  } else if @change != 0 {
+    <span class="change">" "<Change credit={@change}/></span>
+  }
 }

@@ -36,7 +36,8 @@ view Listing(a: Str, b: Str) {
 
   var court = @listed?.court else @conditions.courts.first()?.name else ""
   var start = @listed.map(game => time_text(game.start)) else "11:00"
-  var ahead_title = @conditions.matches.first_where(it => @listed?.is_behind(it) == true).map(title) else ""
+  var ahead_title =
+    @conditions.matches.first_where(it => @listed?.is_behind(it) == true).map(title) else ""
   var not_before = @listed?.follows?.not_before.map(time_text) else ""
   var problem = ""
 
@@ -71,7 +72,9 @@ view Listing(a: Str, b: Str) {
         <select value={edit @ahead_title}>
           <option value="">"No other match"</option>
           for game in @choices key game {
-            <option value={title(game)}>"{title(game)}, {game.court}, {time_text(game.start)}"</option>
+            <option value={title(game)}>
+              "{title(game)}, {game.court}, {time_text(game.start)}"
+            </option>
           }
         </select>
       </label>
@@ -87,7 +90,9 @@ view Listing(a: Str, b: Str) {
         <label>"Not before" <input value={edit @start}/></label>
       </div>
     } else {
-      <label>"Not before" <input placeholder="As soon as that ends" value={edit @not_before}/></label>
+      <label>
+        "Not before" <input placeholder="As soon as that ends" value={edit @not_before}/>
+      </label>
       if @draft is some(game) {
         <p class="note" role="status">"That’s {time_text(game.start)}, on {game.court}."</p>
       }

@@ -4,9 +4,9 @@ import ../desk
 import ../selection
 import ../rules/paste { wish_text }
 import ../rules/sessions { Session }
-import ../rules/wording { left_hander_text, origin_text }
+import ../rules/wording { left_hander_text, origin_text, second_warm_up_text }
 import ./account { PlayerLink }
-import ./marks { Change, Hand }
+import ./marks { Again, Change, Hand }
 import ./paste_dialog
 import ./trial { Trial }
 
@@ -43,7 +43,15 @@ view Details(session: Session) {
   </header>
   <p class="note">{origin_text(desk.day, session)}</p>
   <ul class="ruled">
-    for name in session.players() { <li><Hitter name={name}/></li> }
+    for name in session.players() {
+      <li>
+        if session.is_second_for(name) {
+          <SecondHitter name={name}/>
+        } else {
+          <Hitter name={name}/>
+        }
+      </li>
+    }
   </ul>
   if desk.day.schedule.has_begun(session) {
     <p class="note">"This session has begun, so it stays as it is."</p>
@@ -59,6 +67,11 @@ view Details(session: Session) {
       for name in session.players() {
         <button on.click={selection.pick_up(:player(name))}>
           "Swap {desk.day.short_name(name)}"
+        </button>
+      }
+      for second in session.second_warm_ups {
+        <button on.click={desk.change(day => day.decline_second(second.name))}>
+          "Decline for {desk.day.short_name(second.name)}"
         </button>
       }
     </div>
@@ -77,4 +90,12 @@ view Hitter(name: Str) {
     if left_hander_text(desk.day, name) is some(text) { "{text} " }
     for hardship in @statement.hardships { <span class="gain">"{hardship.label}. "</span> }
   </p>
+}
+
+view SecondHitter(name: Str) {
+  <div class="spread">
+    <span><PlayerLink name={name}/><Hand day={desk.day} name={name}/></span>
+    <Again/>
+  </div>
+  <p class="note">{second_warm_up_text}</p>
 }

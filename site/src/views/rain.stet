@@ -70,6 +70,7 @@ view Forecast(before: Day, after: Day) {
     </ul>
   }
   <p>{losses_text(before, after)}</p>
+  if seconds_text(before, after) is some(text) { <p>{text}</p> }
 }
 
 view CourtChoices(edit chosen: List<Text>) {
@@ -145,14 +146,28 @@ fn losses_text(before: Day, after: Day) -> Text {
   lost = before.schedule.sessions.filter(
     it => conditions.is_wet(it.slot) or is_displaced(it, conditions, now)
   )
-  if lost.is_empty() { return "No session is lost." }
   players = lost.flat_map(session => session.players())
-  placed = players.count(name => after.schedule.is_placed(name))
+  placed = players.count(name => after.schedule.current_session_of(name) is not none)
   losses = "{lost.size.with_noun("session is", "sessions are")} lost"
-  summary =
+  summary = if lost.is_empty() {
+    "No session is lost."
+  } else {
     "{losses}, with a new slot for {placed} of {players.size.with_noun("player", "players")}."
-  displaced = effects(before, after)
-    .count(it => before.schedule.is_placed(it.name) and not players.has(it.name))
+  }
+
+  displaced = effects(before, after).count(it => {
+    before.schedule.current_session_of(it.name) is some(was)
+      and not after.schedule.has_begun(was)
+      and not players.has(it.name)
+  })
+
   if displaced == 0 { return summary }
   "{summary} That changes the plans of {displaced.with_noun("other", "others")}."
+}
+
+fn seconds_text(before: Day, after: Day) -> Text? {
+  down = after.schedule.second_warm_ups.filter(it => not before.schedule.second_warm_ups.has(it))
+  if down.is_empty() { return none }
+  placed = down.count(it => after.schedule.second_session_of(it.name) is not none)
+  "{down.size.with_noun("player is", "players are")} down for a second warm-up, with a slot for {placed}."
 }

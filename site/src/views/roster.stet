@@ -32,12 +32,17 @@ fn rows_of(day: Day) -> List<Row> {
       name,
       credit: statement.opening,
       wish: asked_for(day, name),
-      session: day.schedule.session_of(name)?.slot.text()
-        else if position is none { "" } else { "No court" },
+      session: given(day, name) else if position is none { "" } else { "No court" },
       change: statement.change(),
       closing: statement.closing(),
     }
   })
+}
+
+fn given(day: Day, name: Str) -> Text? {
+  first = (try day.schedule.session_of(name)).slot.text()
+  second = day.schedule.second_session_of(name) else return first
+  "{first}, then {second.slot.text()}"
 }
 
 fn asked_for(day: Day, name: Str) -> Text {

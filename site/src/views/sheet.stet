@@ -7,13 +7,15 @@ import ../rules/sessions { Court, Match, Slot }
 import ../rules/vacancies { free_slots }
 import ../rules/week { weekday }
 import ./booking { Booking, Target }
+import ./marks { Again }
 import ./match_dialog
 
 const courts_across_a_page = 5
 
 pub view Sheet(day: Day) {
   live extent = day.schedule.conditions.extent()
-  live placed = day.schedule.sessions.sum(session => session.players().size)
+  live placed =
+    day.schedule.sessions.sum(session => session.players().count(it => session.counts_for(it)))
 
   <article class="sheet paper">
     <p class="eyebrow imprint">{desk.week.title}</p>
@@ -34,6 +36,7 @@ pub view Sheet(day: Day) {
     <footer>
       <span><b class="hand">"L"</b>" left-hander"</span>
       <span><i>"11:00"</i>" warming up for a match then"</span>
+      <span><Again/>" second warm-up"</span>
       <span><b class="gain">"+3"</b>" credit earned"</span>
       <span><b class="spend">"−4"</b>" credit spent"</span>
       <span class="pin-mark">"pinned"</span>
@@ -150,7 +153,11 @@ view MatchCard(day: Day, game: Match) {
     </span>
     if @winner is none and game.suspension is some(suspension) {
       <small class="suspended">
-        if day.schedule.now < suspension.until { "Suspended until " } else { "Suspended, and resumed at " }
+        if day.schedule.now < suspension.until {
+          "Suspended until "
+        } else {
+          "Suspended, and resumed at "
+        }
         {time_text(suspension.until)}
       </small>
     }
