@@ -145,3 +145,10 @@ test "the forecast says how many are down for a second warm-up" {
     "2 players are down for a second warm-up, with a slot for 0.",
   ]
 }
+
+test "the forecast says how many pick again, though no session is lost" {
+  tab = start_on(["Center, match, 8-8:30", "Near, practice, 9-18"])
+  paste(tab, ["11:00 Center: Coe v Day", "Coe: after 9", "Day: after 9"])
+  expect forecast(tab, "Center", "08:00", "15:00")[1]
+    == "No session is lost. The delay changes the plans of 2 players."
+}
