@@ -5,7 +5,9 @@ import ./desk_steps { Step, When, Who, after, time }
 import ./fixtures { names }
 import ./players { Name }
 import ./sessions { Session }
-import ./tight_days { TightDay, could_fit, is_fixed, is_timely, playing, warmed_up_again }
+import ./tight_days {
+  DelayedDay, TightDay, could_fit, is_fixed, is_timely, playing, warmed_up_again,
+}
 
 fn warmed_up(day: Day) -> List<Name> { playing(day).filter(it => day.schedule.is_placed(it)) }
 
@@ -134,5 +136,35 @@ test "on the day, warm-ups are kept, and a session moves only to fit in another"
     }
 
     day = then
+  }
+}
+
+test "second warm-ups cost nobody a first, and go in queue order to all who fit" (
+  delayed: DelayedDay,
+  steps: Steps,
+) {
+  set_time_limit(120s)
+  var day = delayed.planned()
+  for step in [Step.reopen(0)] + steps.filter(it => it != :next_day) {
+    then = after(day, step)
+    if not is_desks_own_plan(step) {
+      expect_warm_ups_to_be_kept(day, then)
+      expect_no_needless_move(day, then)
+    }
+
+    day = then
+    for name in playing(day) {
+      expect day.schedule.is_placed(name) or not could_add(day, name, warmed_up(day))
+    }
+
+    fixed = day.schedule.sessions.filter(it => is_fixed(day, it))
+    var expected = List<Name>()
+    for request in day.queue().filter(it => day.schedule.is_down_for_second(it.name)) {
+      if could_fit(day, warmed_up(day), fixed, again: expected + [request.name]) {
+        expected.push(request.name)
+      }
+    }
+
+    expect warmed_up_again(day) == expected
   }
 }

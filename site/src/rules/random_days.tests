@@ -1,12 +1,16 @@
 // Plays generated days at the desk, and checks the brief's rules after every step. The checks are
 // written out here, and don't call the schedule's own.
 import ./day { Day }
-import ./desk_steps { Listing, Morning, Step, When, after, crowded_day, is_in_way, rains_on, time }
+import ./desk_steps {
+  Listing, Morning, Step, When, Who, after, crowded_day, is_in_way, rains_on, time,
+}
 import ./fixtures { names }
 import ./moves { broken_pins }
 import ./planner
+import ./players { Name }
 import ./sessions { Session }
-import ./unplaced { unplaced }
+import ./tight_days { DelayedDay, is_timely }
+import ./unplaced { unplaced, without_second }
 import ./vacancies { free_slots }
 
 fn expect_a_sound_sheet(day: Day) {
@@ -22,7 +26,15 @@ fn expect_a_sound_sheet(day: Day) {
     }
 
     for game in conditions.matches {
-      if session.has(game.first) or session.has(game.second) { expect span.until <= game.start }
+      if session.counts_for(game.first) or session.counts_for(game.second) {
+        expect span.until <= game.start
+      }
+    }
+
+    for second in session.second_warm_ups {
+      if conditions.match_between(second.name, second.opponent) is some(game) {
+        expect span.until <= game.start
+      }
     }
 
     for (a, b) in conditions.draw.due_matches() {
@@ -36,6 +48,11 @@ fn expect_no_court_wasted(day: Day) {
   free = free_slots(conditions, day.schedule.now, day.schedule.sessions)
   for player in unplaced(day) {
     expect not free.any(slot => conditions.is_in_time(player.name, slot))
+    expect player.reason != :still_free
+  }
+
+  for player in without_second(day.schedule) {
+    expect not free.any(slot => is_timely(day, player.name, slot.span))
     expect player.reason != :still_free
   }
 }
@@ -58,6 +75,7 @@ test "whatever the desk does, the sheet is sound and the past stays put" (
 // Whether the desk asked for this session to change, or the step has made it break a rule.
 fn undoes_pin(step: Step, pin: Session, then: Day) -> Bool {
   (conditions, span) = (then.schedule.conditions, pin.slot.span)
+  if pin.second_warm_ups.any(it => not then.schedule.second_warm_ups.has(it)) { return true }
   match step {
     :rest(who) | :pin(who, _) | :move_player(who, _, _) | :move_session(who, _, _) =>
       pin.has(names[who])
@@ -76,7 +94,7 @@ fn undoes_pin(step: Step, pin: Session, then: Day) -> Bool {
 
 fn is_needed_by_match(pin: Session, day: Day) -> Bool {
   day.schedule.conditions.matches.any(game => {
-    has_player = pin.has(game.first) or pin.has(game.second)
+    has_player = pin.players().any(name => pin.leads_to(name, game))
     (has_player and pin.slot.span.until + 30 > game.start) or is_in_way(pin, game)
   })
 }
@@ -120,7 +138,12 @@ test "the desk is told of just the pins that she didn't move or unpin herself" (
   var day = morning.day()
   for step in steps.filter(it => it != :next_day) {
     then = after(day, step)
-    gone = day.schedule.sessions.filter(it => it.is_pinned and not then.schedule.sessions.has(it))
+    gone = day.schedule.sessions.filter(
+      pin => pin.is_pinned
+        and not then.schedule.sessions.any(
+          it => Session { ..it, second_warm_ups: pin.second_warm_ups } == pin
+        )
+    )
     told = broken_pins(day, then).map(it => it.0)
     match step {
       :pin(_, _) | :move_player(_, _, _) | :move_session(_, _, _) => expect told.is_empty()
@@ -170,6 +193,69 @@ test "only rain changes the account of a player whose session has begun" (
       }
 
       for name in session.players() { expect then.statement_of(name) == day.statement_of(name) }
+    }
+
+    day = then
+  }
+}
+
+// Who is down for a second warm-up after a step, and against whom, by the ticket's words.
+fn down_after(step: Step, day: Day, then: Day, take down: Map<Name, Name>) -> Map<Name, Name> {
+  for name in names {
+    begun = then.schedule.sessions
+      .filter(it => it.has(name) and it.slot.span.from < then.schedule.now)
+      .sorted_by(it => it.slot.span.from)
+    if begun.size == 2 { continue }
+    far_off = then.schedule.conditions.matches.filter(
+      game => game.has(name) and begun.any(first => game.start > first.slot.span.until + 180)
+    )
+
+    for game in far_off {
+      if day.schedule.conditions.match_between(game.first, game.second) is some(was)
+          and was.start < game.start {
+        down[name] = game.opponent_of(name)
+      }
+    }
+
+    is_declined = step is :decline(who) and names[who] == name
+    if is_declined or not far_off.any(game => game.opponent_of(name) == down.get(name)) {
+      _ = down.swap_remove(name)
+    }
+  }
+
+  down
+}
+
+test "through any delays, just those who are owed a second warm-up are down for one, at no cost" (
+  delayed: DelayedDay,
+  pinned: [Who; 2],
+  steps: List<Step>,
+) {
+  set_time_limit(120s)
+  var day = delayed.planned()
+  var down = Map.of(day.schedule.second_warm_ups, it => (it.name, it.opponent))
+  for step in pinned.map(who => Step.pin(who, true)) + steps.filter(it => it != :next_day) {
+    then = after(day, step)
+    down = down_after(step, day, then, down)
+    expect Map.of(then.schedule.second_warm_ups, it => (it.name, it.opponent)) == down
+    expect_a_sound_sheet(then)
+    expect_no_court_wasted(then)
+    for name in names {
+      own = then.schedule.sessions.filter(it => it.has(name)).sorted_by(it => it.slot.span.from)
+      expect own.map(it => it.is_second_for(name)) is [] | [false] | [false, true]
+      is_listed = without_second(then.schedule).any(it => it.name == name)
+      expect down.has(name) == (own.size == 2 or is_listed)
+      if own.get(1) is some(second) and not then.schedule.is_fixed(second) {
+        expect is_timely(then, name, second.slot.span)
+      }
+
+      if down.has(name) { expect then.statement_of(name) == day.statement_of(name) }
+    }
+
+    for session in day.schedule.sessions.filter(it => not rains_on(step, it, day, then)) {
+      if then.schedule.sessions.has(session) { continue }
+      expect not day.schedule.has_begun(session)
+      expect not session.is_pinned or undoes_pin(step, session, then)
     }
 
     day = then

@@ -6,7 +6,7 @@ import ./desk_steps { When, Who, courts, time }
 import ./fixtures { day_on, names }
 import ./players { Name }
 import ./requests { Wish }
-import ./sessions { Match, Session, Slot }
+import ./sessions { Court, Match, Session, Slot }
 
 pub type Few = Int where 0 <= it < 4
 pub data Opening { from: Few, length: Few }
@@ -43,6 +43,25 @@ pub fn TightDay.planned(self) -> Day {
   }
 
   day.enter(entries)
+  day
+}
+
+// The same day, but some matches were first down for 05:30, and were put back after their players
+// had warmed up on a court of their own. It's 06:30.
+pub data DelayedDay { tight: TightDay, is_delayed: [Bool; 3] }
+
+pub fn DelayedDay.planned(self) -> Day {
+  var day = @tight.planned()
+  conditions = copy day.schedule.conditions
+  delayed = List
+    .filled_by(conditions.matches.size, i => i)
+    .filter(i => @is_delayed.get(i) else true)
+    .map(i => conditions.matches[i])
+  day.enter(delayed.map(game => Entry.listing(Match { ..game, start: 330 })))
+  dawn = Court { name: "Dawn", kind: :distant, hours: Span { from: 150, until: 300 } }
+  day.set_courts(conditions.courts + [dawn])
+  day.schedule.advance(390)
+  day.enter(delayed.map(game => Entry.listing(game)))
   day
 }
 
