@@ -43,6 +43,10 @@ pub fn Conditions.kind_of(self, court: Str) -> CourtKind? {
 // A player's first match of the day. After rain, a winner may be given a second.
 pub fn Conditions.match_of(self, name: Str) -> Match? { @matches.first_where(it => it.has(name)) }
 
+pub fn Conditions.first_start(self, name: Str) -> Int? {
+  @matches.filter(it => it.has(name)).map(it => it.start).min()
+}
+
 pub fn Conditions.match_between(self, a: Str, b: Str) -> Match? {
   @matches.first_where(it => it.is_between(a, b))
 }

@@ -3,7 +3,7 @@
 // smaller, but the desk couldn't explain it to a coach, and this it can: "she was ahead of you".
 // The one limit is that no choice may cost a warm-up.
 import ./clock { Span, hour }
-import ./conditions { suits_second_for }
+import ./conditions { rest_before_match, suits_second_for }
 import ./credit { credit_for, partner_hardships, slot_hardships }
 import ./pairing { Pairing, were_pinned }
 import ./players { Name }
@@ -19,6 +19,8 @@ type Planner {
   queue: List<Request>,
   pairing: Pairing,
   sessions: List<Session>,
+  // When each player's first match starts, which is asked of every slot.
+  first_starts: Map<Name, Int?>,
   // It's none if nobody is waiting for one.
   warm_ups: WarmUps? = none,
   sacrifices: Map<Name, Sacrifice> = Map(),
@@ -31,7 +33,15 @@ pub data Plan { sessions: List<Session>, sacrifices: Map<Name, Sacrifice> }
 pub fn propose(schedule: Schedule, queue: [Request], warmed_up: [Name] = []) -> Plan {
   pairing = Pairing([], schedule.conditions.draw, Map())
   requests = queue.map(request => as_planned(request, schedule))
-  var planner = Planner { schedule, queue: requests, pairing, sessions: schedule.sessions }
+  first_starts = Map.of(queue, it => (it.name, schedule.conditions.first_start(it.name)))
+  var planner = Planner {
+    schedule,
+    queue: requests,
+    pairing,
+    sessions: schedule.sessions,
+    first_starts,
+  }
+
   planner.unseat_early_seconds()
   planner.keep_room_for_warm_ups(warmed_up)
   planner.pairing = Pairing(planner.hopefuls(), schedule.conditions.draw, schedule.washouts)
@@ -150,8 +160,12 @@ fn Planner.is_waiting(self, name: Str) -> Bool {
 }
 
 fn Planner.is_in_time(self, player: Request, slot: Slot) -> Bool {
-  if not player.is_second_warm_up { return @schedule.conditions.is_in_time(player.name, slot) }
-  player.match_start is some(start) and suits_second_for(start, slot.span)
+  if player.is_second_warm_up {
+    return player.match_start is some(start) and suits_second_for(start, slot.span)
+  }
+
+  start = @first_starts[player.name] else return true
+  slot.span.until + rest_before_match <= start
 }
 
 fn Planner.request(self, name: Str) -> read Request {

@@ -26,7 +26,7 @@ pub fn WarmUps.new(schedule: Schedule, names: [Name]) -> WarmUps {
     match_start: if schedule.second_of(name) is some(second) {
       conditions.match_for(second)?.start
     } else {
-      conditions.matches.filter(it => it.has(name)).map(it => it.start).min()
+      conditions.first_start(name)
     },
     is_second: schedule.is_down_for_second(name),
     opponents: conditions.draw.next_opponents(name),
