@@ -526,8 +526,7 @@ fn take_back(edit schedule: Schedule, loser: Str) {
 
   schedule.set_draw(draw)
   earlier = copy schedule.conditions.matches
-  replayed = earlier.last_where(it => it.has(loser)) else return
-  schedule.catch_up_with_rain(replayed.court)
+  schedule.catch_up_with_rain()
   note_delays(edit schedule, earlier)
 }
 
@@ -583,13 +582,8 @@ pub fn Day.close_courts(edit self, courts: [Text], until: Int) {
     not is_rained_on(session, courts, @schedule.now, until)
   }
 
-  (warmed_up, earlier) = (@schedule.warmed_up(), copy @schedule.conditions.matches)
-  close_each(edit @schedule, courts, until)
-  for court in courts { @schedule.put_matches_back(court) }
-  note_delays(edit @schedule, earlier)
-  drop_lapsed_seconds(edit @schedule)
-  restart_rained_off(edit @schedule)
-  vacate_unwanted(edit @schedule, @wishes)
+  warmed_up = @schedule.warmed_up()
+  rain_on(edit @schedule, @wishes, courts, until)
   @fill_gaps(warmed_up)
 }
 
@@ -620,6 +614,18 @@ spec fn notes_washouts(before: Schedule, after: Schedule, courts: [Text], until:
 
     after.washouts.has(name) == (before.washouts.has(name) or has_lost)
   }
+}
+
+fn rain_on(edit schedule: Schedule, wishes: Wishes, courts: [Text], until: Int) {
+  require until > schedule.now
+
+  earlier = copy schedule.conditions.matches
+  close_each(edit schedule, courts, until)
+  schedule.put_matches_back()
+  note_delays(edit schedule, earlier)
+  drop_lapsed_seconds(edit schedule)
+  restart_rained_off(edit schedule)
+  vacate_unwanted(edit schedule, wishes)
 }
 
 fn close_each(edit schedule: Schedule, courts: [Text], until: Int) {

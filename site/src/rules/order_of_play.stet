@@ -57,21 +57,26 @@ pub fn order_without(matches: [Match], a: Str, b: Str) -> List<Match> {
   })
 }
 
-// The order of play once a court's matches have been put back for the time that it's closed.
-pub fn order_after_rain(conditions: Conditions, court: Str, now: Int) -> List<Match> {
+// The order of play once the matches on every wet court have been put back.
+pub fn order_after_rain(conditions: Conditions, now: Int) -> List<Match> {
   var matches = conditions.matches
-  wet = conditions.wet_time(court, now) else return matches
-  var free_from = wet.until
+
+  // When the last of each court's delayed matches ends.
+  var busy_until = Map<Text, Int>()
   for index in List.filled_by(matches.size, i => i).sorted_by(i => conditions.matches[i].start) {
     game = conditions.matches[index]
-    if game.court != court or conditions.has_result(game) { continue }
+    if conditions.has_result(game) { continue }
+    wet = conditions.wet_time(game.court, now) else continue
+    free_from = max(wet.until, busy_until.get(game.court) else wet.until)
     matches[index] = if game.start < wet.from {
       suspended(game, wet)
     } else {
       Match { ..game, start: max(game.start, free_from) }
     }
 
-    if matches[index] != game { free_from = max(free_from, matches[index].end()) }
+    if matches[index] != game {
+      busy_until[game.court] = max(free_from, matches[index].end())
+    }
   }
 
   // A follower that has a result can't wait for the match ahead.

@@ -482,10 +482,10 @@ fn note_washouts(edit washouts: Map<Name, Session>, lost: [Session]) {
   }
 }
 
-// Puts back the matches on a court that has been closed, and takes off any that would then start at
+// Puts back the matches on the courts that are closed, and takes off any that would then start at
 // midnight or later. The sessions in their way are lost to rain.
-pub fn Schedule.put_matches_back(edit self, court: Str) {
-  matches = order_after_rain(@conditions, court, @now).filter(game => game.start < end_of_day)
+pub fn Schedule.put_matches_back(edit self) {
+  matches = order_after_rain(@conditions, @now).filter(game => game.start < end_of_day)
   if matches == @conditions.matches { return }
   if not is_in_order(matches) { panic("rain keeps the matches in their order") }
 
@@ -502,10 +502,10 @@ pub fn is_displaced(session: Session, conditions: Conditions, now: Int) -> Bool 
 
 // Rain passes over a match that has a result. If that's taken back while its court is still closed,
 // it's moved as if the desk had moved it.
-pub fn Schedule.catch_up_with_rain(edit self, court: Str) {
+pub fn Schedule.catch_up_with_rain(edit self) {
   claim keeps_those_clear_of_matches(old self, self)
 
-  @set_matches(order_after_rain(@conditions, court, @now))
+  @set_matches(order_after_rain(@conditions, @now))
 }
 
 // Ends a court's closures now.
