@@ -33,7 +33,7 @@ task drop_stale_move {
   put_down()
 }
 
-pub fn select(chosen: Session?) {
+pub fn select(chosen: read Session?) {
   @player = chosen?.first
   @is_second_warm_up = chosen is some(it) and it.is_second_for(it.first)
   put_down()

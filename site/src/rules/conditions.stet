@@ -65,6 +65,12 @@ pub fn Conditions.starts_wet(self, game: Match) -> Bool {
 
 // The time for which a court is closed, if it is now. Closures that are in force all overlap.
 pub fn Conditions.wet_time(self, court: Str, now: Int) -> Span? {
+  claim every closure in @closures {
+    if closure.court == court and closure.span.until > now {
+      result is some(wet) and wet.covers(closure.span)
+    }
+  }
+
   spans = @closures.filter(it => it.court == court and it.span.until > now).map(it => it.span)
   Span { from: try spans.map(it => it.from).min(), until: try spans.map(it => it.until).max() }
 }

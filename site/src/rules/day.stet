@@ -3,14 +3,17 @@ import json { Json }
 import ./clock { Span, end_of_day, half_hour }
 import ./conditions { Conditions, Objection, rest_before_match }
 import ./credit { Outing, Statement, balance_due, statement }
-import ./delays { drop_lapsed_seconds, note_delays, restart_rained_off }
+import ./delays {
+  drop_lapsed_seconds, is_still_owed, note_delays, only_rebooks, restart_rained_off,
+}
 import ./draw { Draw }
-import ./order_of_play { lists }
+import ./order_of_play { lists, starts_dry }
 import ./planner
 import ./players { Name, Player, is_left_handed, short_name }
 import ./requests { Request, Wish, in_queue_order, session_length }
 import ./schedule {
-  Schedule, is_as_played, is_clear_of_all, is_in_hours, keeps_the_past, pairs_opponents,
+  Schedule, is_as_played, is_clear_of_all, is_in_hours, is_in_way_of_match, keeps_the_past,
+  pairs_opponents,
 }
 import ./sessions { Court, Match, Sacrifice, Session, Slot }
 
@@ -326,9 +329,14 @@ spec fn is_wanted(session: Session, wishes: Wishes, matches: [Match]) -> Bool {
     and wants_court(session.second else session.first, wishes, matches)
 }
 
-// A pin lapses when one of its players no longer wants a court.
-spec fn Day.is_live_pin(self, session: Session) -> Bool {
-  session.is_pinned and is_wanted(session, @wishes, @schedule.conditions.matches)
+// A pin lapses when one of its players no longer wants a court, or is no longer down for the second
+// warm-up that it holds.
+spec fn Day.is_live_pin(self, session: Session) -> Bool { is_live_pin(session, @wishes, @schedule) }
+
+spec fn is_live_pin(session: Session, wishes: Wishes, schedule: Schedule) -> Bool {
+  session.is_pinned
+    and is_wanted(session, wishes, schedule.conditions.matches)
+    and is_still_owed(session, schedule)
 }
 
 // The evening's sheet is a draft, so any change redoes it. Once the day has begun, people have
@@ -353,6 +361,8 @@ fn Day.settle(edit self, warmed_up: [Name] = []) {
 
 fn vacate_unwanted(edit schedule: Schedule, wishes: Wishes) {
   claim identical(schedule.conditions, old schedule.conditions)
+  claim schedule.now == old schedule.now
+    and schedule.second_warm_ups == old schedule.second_warm_ups
   claim keeps_the_past(old schedule, schedule)
   claim every session in old schedule.sessions {
     if is_wanted(session, wishes, schedule.conditions.matches) { schedule.sessions.has(session) }
@@ -441,9 +451,13 @@ pub fn Day.withdraw_wish(edit self, name: Str) {
     if @is_live_pin(pin) { @schedule.sessions.has(pin) }
   }
 
-  if @has_hit(name) { fail Objection.already_begun }
-  @wishes.retain((other, _) => other != name)
+  forget_wish(name, edit @wishes, @schedule)
   @settle()
+}
+
+fn forget_wish(name: Str, edit wishes: Wishes, schedule: Schedule) {
+  if schedule.has_hit(name) { fail Objection.already_begun }
+  wishes.retain((other, _) => other != name)
 }
 
 pub fn Day.unlist_match(edit self, a: Str, b: Str) {
@@ -501,15 +515,22 @@ fn with_result(take draw: Draw, winner: Str, loser: Str) -> Draw {
 
 // This also unlists a match that the result had led to.
 pub fn Day.take_back_result(edit self, loser: Str) {
+  claim if succeeds {
+    starts_dry(@schedule.conditions.matches, @schedule.conditions, @schedule.now)
+  }
+
   claim keeps_what_was_played(old self, self)
   claim every pin in old @schedule.sessions {
-    if @is_live_pin(pin) and not pairs_opponents(pin, @schedule.conditions.draw) {
+    if @is_live_pin(pin)
+        and not pairs_opponents(pin, @schedule.conditions.draw)
+        and is_clear_of_all(pin, @schedule.conditions.matches) {
       @schedule.sessions.has(pin)
     }
   }
 
   warmed_up = @schedule.warmed_up()
   take_back(edit @schedule, loser)
+  catch_up_with_rain(edit @schedule)
   @settle(warmed_up)
 }
 
@@ -525,6 +546,21 @@ fn take_back(edit schedule: Schedule, loser: Str) {
   }
 
   schedule.set_draw(draw)
+}
+
+fn catch_up_with_rain(edit schedule: Schedule) {
+  claim if succeeds {
+    starts_dry(schedule.conditions.matches, schedule.conditions, schedule.now)
+  }
+
+  claim keeps_the_past(old schedule, schedule)
+    and schedule.conditions.draw == old schedule.conditions.draw
+  claim every pin in old schedule.sessions {
+    if pin.is_pinned and is_clear_of_all(pin, schedule.conditions.matches) {
+      schedule.sessions.has(pin)
+    }
+  }
+
   earlier = copy schedule.conditions.matches
   schedule.catch_up_with_rain()
   note_delays(edit schedule, earlier)
@@ -547,9 +583,7 @@ pub fn Day.set_pinned(edit self, name: Str, is_pinned: Bool) {
     if pin.is_pinned and not pin.has(name) { @schedule.sessions.has(pin) }
   }
 
-  session = @schedule.current_session_of(name) else return
-  @schedule.cancel(name)
-  @schedule.book(Session { ..session, is_pinned })
+  @schedule.set_pinned(name, is_pinned)
   @fill_gaps()
 }
 
@@ -569,7 +603,8 @@ pub fn Day.decline_second(edit self, name: Str) {
 pub fn Day.close_courts(edit self, courts: [Text], until: Int) {
   require until > @schedule.now
 
-  claim keeps_dry_sessions(old @schedule, @schedule, courts, until)
+  claim starts_dry(@schedule.conditions.matches, @schedule.conditions, @schedule.now)
+  claim keeps_dry_sessions(old @schedule, @schedule, @wishes, courts, until)
   claim notes_washouts(old @schedule, @schedule, courts, until)
   claim every session in old @schedule.sessions {
     if old @schedule.has_begun(session)
@@ -593,58 +628,113 @@ spec fn is_rained_on(session: Session, courts: [Text], from: Int, until: Int) ->
     and session.slot.span.until > from
 }
 
-// Pins and sessions that have begun are as they were, unless the rain cuts into them. It starts
-// now, so it can't cut into one that's finished.
-spec fn keeps_dry_sessions(before: Schedule, after: Schedule, courts: [Text], until: Int) -> Bool {
-  every session in before.sessions {
-    is_fixed = session.is_pinned or session.slot.span.from < before.now
+// The rain cuts into the session, or puts a match back into its time.
+spec fn is_lost(session: Session, after: Schedule, courts: [Text], until: Int) -> Bool {
+  is_rained_on(session, courts, after.now, until) or is_in_way_of_match(session, after)
+}
+
+// Pins and sessions that have begun are as they were, unless they're lost to the rain. It starts
+// now, so it can't take one that's finished.
+spec fn keeps_dry_sessions(
+  before: Schedule,
+  after: Schedule,
+  wishes: Wishes,
+  courts: [Text],
+  until: Int,
+) -> Bool {
+  after.now == before.now and every session in before.sessions {
+    is_fixed = is_live_pin(session, wishes, after) or session.slot.span.from < before.now
     is_finished = session.slot.span.until <= before.now
-    if is_finished or (is_fixed and not is_rained_on(session, courts, before.now, until)) {
+    if is_finished or (is_fixed and not is_lost(session, after, courts, until)) {
       after.sessions.has(session)
     }
   }
 }
 
-// Everyone in a session that the rain cuts into is noted as having lost it, and nobody else is.
+// Everyone whose first session is lost to the rain is noted as having lost it, and nobody else is.
 spec fn notes_washouts(before: Schedule, after: Schedule, courts: [Text], until: Int) -> Bool {
   every name: Name {
     has_lost = any session in before.sessions {
-      session.has(name) and is_rained_on(session, courts, before.now, until)
+      session.counts_for(name) and is_lost(session, after, courts, until)
     }
 
     after.washouts.has(name) == (before.washouts.has(name) or has_lost)
   }
 }
 
+spec fn keeps_dry_past(before: Schedule, after: Schedule, courts: [Text], until: Int) -> Bool {
+  every session in before.sessions {
+    if before.has_begun(session) and not is_rained_on(session, courts, before.now, until) {
+      is_as_played(session, before, after)
+    }
+  }
+}
+
+spec fn are_closed(courts: [Text], until: Int, schedule: Schedule) -> Bool {
+  every court in courts {
+    schedule.conditions.closures.has(Slot { court, span: Span { from: schedule.now, until } })
+  }
+}
+
 fn rain_on(edit schedule: Schedule, wishes: Wishes, courts: [Text], until: Int) {
   require until > schedule.now
+
+  claim starts_dry(schedule.conditions.matches, schedule.conditions, schedule.now)
+  claim keeps_dry_sessions(old schedule, schedule, wishes, courts, until)
+  claim notes_washouts(old schedule, schedule, courts, until)
+  claim keeps_dry_past(old schedule, schedule, courts, until)
+  claim are_closed(courts, until, schedule)
 
   earlier = copy schedule.conditions.matches
   close_each(edit schedule, courts, until)
   schedule.put_matches_back()
+  prove notes_washouts(old schedule, schedule, courts, until)
+  prove keeps_dry_past(old schedule, schedule, courts, until)
+  prove every session in old schedule.sessions {
+    is_lost(session, schedule, courts, until) or schedule.sessions.has(session)
+  }
+
+  rebook_after_rain(edit schedule, wishes, earlier)
+}
+
+fn rebook_after_rain(edit schedule: Schedule, wishes: Wishes, earlier: [Match]) {
+  claim only_rebooks(old schedule, schedule)
+  claim every pin in old schedule.sessions {
+    if is_live_pin(pin, wishes, schedule) { schedule.sessions.has(pin) }
+  }
+
   note_delays(edit schedule, earlier)
   drop_lapsed_seconds(edit schedule)
   restart_rained_off(edit schedule)
   vacate_unwanted(edit schedule, wishes)
 }
 
+// Just the sessions in the closed time have gone, and just their players are noted.
+spec fn closes_just(courts: [Text], until: Int, before: Schedule, after: Schedule) -> Bool {
+  are_gone = every session: Session {
+    after.sessions.has(session)
+      == (before.sessions.has(session) and not is_rained_on(session, courts, before.now, until))
+  }
+
+  are_gone and every name: Name {
+    has_lost = any session in before.sessions {
+      session.counts_for(name) and is_rained_on(session, courts, before.now, until)
+    }
+
+    after.washouts.has(name) == (before.washouts.has(name) or has_lost)
+  }
+}
+
 fn close_each(edit schedule: Schedule, courts: [Text], until: Int) {
   require until > schedule.now
 
   claim schedule.now == old schedule.now
-  claim keeps_dry_sessions(old schedule, schedule, courts, until)
-  claim notes_washouts(old schedule, schedule, courts, until)
-  claim every court in courts {
-    schedule.conditions.closures.has(Slot { court, span: Span { from: schedule.now, until } })
-  }
+  claim closes_just(courts, until, old schedule, schedule)
+  claim keeps_dry_past(old schedule, schedule, courts, until)
+  claim are_closed(courts, until, schedule)
 
   for done, court in courts {
-    invariant notes_washouts(old schedule, schedule, courts[..done], until)
-    invariant every session: Session {
-      schedule.sessions.has(session)
-        == ((old schedule).sessions.has(session)
-          and not is_rained_on(session, courts[..done], schedule.now, until))
-    }
+    invariant closes_just(courts[..done], until, old schedule, schedule)
 
     schedule.close_court(court, until)
   }

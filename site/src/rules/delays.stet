@@ -1,10 +1,20 @@
 // What a delay does for a match's players.
 import ./conditions { stays_warm_for }
-import ./schedule { Schedule }
-import ./sessions { Match, SecondWarmUp }
+import ./schedule { Schedule, keeps_the_past }
+import ./sessions { Match, SecondWarmUp, Session }
+
+// Only sessions that are still to begin, and the list of second warm-ups, have changed.
+pub spec fn only_rebooks(before: Schedule, after: Schedule) -> Bool {
+  identical(after.conditions, before.conditions)
+    and after.now == before.now
+    and keeps_the_past(before, after)
+}
 
 // This comes after any change to the matches' times, and `earlier` has them as they were.
 pub fn note_delays(edit schedule: Schedule, earlier: [Match]) {
+  claim only_rebooks(old schedule, schedule)
+  claim every pin in old schedule.sessions { not pin.is_pinned or schedule.sessions.has(pin) }
+
   if schedule.is_evening_before() { return }
   for game in copy schedule.conditions.matches {
     if not earlier.any(it => it.is_between(game.first, game.second) and it.start < game.start) {
@@ -17,6 +27,9 @@ pub fn note_delays(edit schedule: Schedule, earlier: [Match]) {
 }
 
 fn refresh(edit schedule: Schedule, name: Str, game: Match) {
+  claim only_rebooks(old schedule, schedule)
+  claim every pin in old schedule.sessions { not pin.is_pinned or schedule.sessions.has(pin) }
+
   session = copy schedule.session_of(name) else return
   first_ends = session.slot.span.until
   if game.start <= first_ends + stays_warm_for { return }
@@ -30,11 +43,27 @@ fn refresh(edit schedule: Schedule, name: Str, game: Match) {
 // Until it begins, a second warm-up goes if its match is taken off, or is brought back to within
 // three hours of the first session.
 pub fn drop_lapsed_seconds(edit schedule: Schedule) {
+  claim only_rebooks(old schedule, schedule)
+  claim keeps_those_still_owed(old schedule, schedule)
+
   for second in copy schedule.second_warm_ups {
     has_begun = schedule.second_session_of(second.name) is some(it) and schedule.has_begun(it)
     if has_begun or is_due(second, schedule.conditions.matches) { continue }
     schedule.strike_off(second.name) catch _ { panic("a session that hasn't begun can be left") }
   }
+}
+
+// Nobody new is down for a second warm-up, and a session has gone only if it held one that has.
+spec fn keeps_those_still_owed(before: Schedule, after: Schedule) -> Bool {
+  (every second in after.second_warm_ups { before.second_warm_ups.has(second) })
+    and every session in before.sessions {
+      if is_still_owed(session, after) { after.sessions.has(session) }
+    }
+}
+
+// Whoever has a second warm-up in this session is still down for it.
+pub spec fn is_still_owed(session: Session, schedule: Schedule) -> Bool {
+  every second in session.second_warm_ups { schedule.second_warm_ups.has(second) }
 }
 
 fn is_due(second: SecondWarmUp, matches: [Match]) -> Bool {
@@ -47,6 +76,9 @@ fn is_due(second: SecondWarmUp, matches: [Match]) -> Bool {
 // A player who loses her first session to rain needs another first, and no second. If her second
 // warm-up is pinned, it becomes her first.
 pub fn restart_rained_off(edit schedule: Schedule) {
+  claim only_rebooks(old schedule, schedule)
+  claim keeps_those_still_owed(old schedule, schedule)
+
   for second in copy schedule.second_warm_ups {
     if schedule.is_placed(second.name) { continue }
     restart(edit schedule, second.name) catch _ { panic("a second warm-up comes after the first") }
@@ -54,6 +86,10 @@ pub fn restart_rained_off(edit schedule: Schedule) {
 }
 
 fn restart(edit schedule: Schedule, name: Str) {
+  claim only_rebooks(old schedule, schedule)
+  claim if succeeds { keeps_those_still_owed(old schedule, schedule) }
+
+  if not schedule.is_down_for_second(name) { return }
   pin = copy schedule.second_session_of(name)
   if pin is some(session) and session.is_pinned {
     schedule.cancel(name)

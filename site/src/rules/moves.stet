@@ -66,7 +66,7 @@ fn make(edit day: Day, move: Move) {
     var offered = copy day
     offered.fill_gaps()
     if offered.schedule.current_session_of(name)?.origin == :by_hand { day = offered }
-    day.set_pinned(name, true)
+    day.schedule.set_pinned(name, true)
   }
 }
 

@@ -8,9 +8,18 @@ import ./sessions { Match, Suspension }
 pub fn order_with(conditions: Conditions, listings: [Match]) -> List<Match> {
   claim every game in conditions.matches { lists(result, game) }
   claim every game in listings { lists(result, game) }
+  claim if listings.last() is some(game) and game.follows is none { result.has(game) }
+
+  // Only a follower moves without being entered.
+  claim every game in result {
+    game.follows is not none or is_unmoved(game, conditions.matches) or is_unmoved(game, listings)
+  }
 
   var listed = conditions.matches
-  for game in listings {
+  for done, game in listings {
+    invariant every it in listed { conditions.matches.has(it) or listings.has(it) }
+    invariant done == 0 or listed.has(listings[done - 1])
+
     listed.retain(it => not it.is_between(game.first, game.second))
     listed.push(game)
   }
@@ -26,7 +35,13 @@ pub fn lists(matches: [Match], game: Match) -> Bool {
 
 // Whether a match is listed already, for the same court and time.
 pub fn is_unmoved(game: Match, before: [Match]) -> Bool {
-  before.any(it => it == Match { ..game, follows: it.follows })
+  before.any(it => {
+    it.first == game.first
+      and it.second == game.second
+      and it.court == game.court
+      and it.start == game.start
+      and it.suspension == game.suspension
+  })
 }
 
 // `listed` has every match, with the followers still to be timed.
@@ -36,6 +51,7 @@ type Change { before: Conditions, listings: List<Match>, listed: List<Match> }
 // put back stays back. The depth runs out only if matches follow each other in a ring.
 fn Change.timed(self, game: Match, depth: Int) -> Match {
   claim result.first == game.first and result.second == game.second
+  claim if game.follows is none or result.follows is none { result == as_ordinary(game) }
 
   link = game.follows else return game
   if depth <= 0 { return game }
@@ -59,11 +75,25 @@ pub fn order_without(matches: [Match], a: Str, b: Str) -> List<Match> {
 
 // The order of play once the matches on every wet court have been put back.
 pub fn order_after_rain(conditions: Conditions, now: Int) -> List<Match> {
+  claim result.size == conditions.matches.size
+  claim every i in 0..result.size { is_put_back(result[i], conditions.matches[i], conditions) }
+  claim starts_dry(result, conditions, now)
+
   var matches = conditions.matches
+  var order = List.filled_by(matches.size, i => i)
+  prove every i in 0..matches.size { order[i] == i and order.has(i) }
+  order.sort_by(i => conditions.matches[i].start)
+  prove every i in 0..matches.size { order.has(i) }
 
   // When the last of each court's delayed matches ends.
   var busy_until = Map<Text, Int>()
-  for index in List.filled_by(matches.size, i => i).sorted_by(i => conditions.matches[i].start) {
+  for done, index in order {
+    invariant every i in 0..matches.size {
+      is_put_back(matches[i], conditions.matches[i], conditions)
+    }
+
+    invariant every i in order[..done] { is_dry(matches[i], conditions, now) }
+
     game = conditions.matches[index]
     if conditions.has_result(game) { continue }
     wet = conditions.wet_time(game.court, now) else continue
@@ -79,6 +109,8 @@ pub fn order_after_rain(conditions: Conditions, now: Int) -> List<Match> {
     }
   }
 
+  prove every i in 0..matches.size { is_dry(matches[i], conditions, now) }
+
   // A follower that has a result can't wait for the match ahead.
   matches.map(game => {
     if conditions.has_result(game) and not waits_its_turn(game, matches) {
@@ -87,6 +119,30 @@ pub fn order_after_rain(conditions: Conditions, now: Int) -> List<Match> {
       game
     }
   })
+}
+
+// It's the same match on the same court, and no earlier. If it has a result, it hasn't moved.
+pub spec fn is_put_back(game: Match, was: Match, conditions: Conditions) -> Bool {
+  game.first == was.first
+    and game.second == was.second
+    and game.court == was.court
+    and game.start >= was.start
+    and if conditions.has_result(was) {
+      game.start == was.start and game.suspension == was.suspension
+    }
+}
+
+// No match without a result starts in a closure that's still in force.
+pub spec fn starts_dry(matches: [Match], conditions: Conditions, now: Int) -> Bool {
+  every game in matches { is_dry(game, conditions, now) }
+}
+
+spec fn is_dry(game: Match, conditions: Conditions, now: Int) -> Bool {
+  conditions.has_result(game) or every closure in conditions.closures {
+    if closure.court == game.court and closure.span.until > now {
+      game.start < closure.span.from or game.start >= closure.span.until
+    }
+  }
 }
 
 // A match that has started loses the wet time in which it would have been played.

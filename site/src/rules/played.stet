@@ -27,7 +27,7 @@ pub proof fn a_played_session_keeps_its_credit(
 ) {
   require before.schedule.now > 0 and before.schedule.now <= after.schedule.now
   require before.schedule.sessions.has(session) and before.schedule.has_begun(session)
-  require session.has(name) and stands_as_played(session, before, after)
+  require session.counts_for(name) and stands_as_played(session, before, after)
   require after.schedule.washouts.has(name) == before.schedule.washouts.has(name)
   claim after.statement_of(name) == before.statement_of(name)
 

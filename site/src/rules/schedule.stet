@@ -5,7 +5,7 @@ import ./clock { Span, end_of_day, half_hour }
 import ./conditions { Conditions, Objection }
 import ./draw { Draw }
 import ./order_of_play {
-  is_in_order, is_unmoved, lists, order_after_rain, order_with, order_without,
+  is_in_order, is_unmoved, lists, order_after_rain, order_with, order_without, starts_dry,
 }
 import ./players { Name }
 import ./sessions { Court, Match, SecondWarmUp, Session, Slot }
@@ -154,7 +154,11 @@ pub proof fn nobody_hits_with_a_next_opponent(schedule: Schedule, a: Name, b: Na
   }
 }
 
-pub fn Schedule.new(take conditions: Conditions) -> Schedule { Schedule { conditions } }
+pub fn Schedule.new(take conditions: Conditions) -> Schedule {
+  require is_in_order(conditions.matches)
+
+  Schedule { conditions }
+}
 
 pub fn Schedule.is_evening_before(self) -> Bool { @now == 0 }
 
@@ -300,6 +304,14 @@ pub fn Schedule.vacate(edit self, name: Str) {
   @book(session.without(name) else return)
 }
 
+pub fn Schedule.set_pinned(edit self, name: Str, is_pinned: Bool) {
+  claim every other in old @sessions { other.has(name) or @sessions.has(other) }
+
+  session = @current_session_of(name) else return
+  @cancel(name)
+  @book(Session { ..session, is_pinned })
+}
+
 // Sends a player back to the queue to pick again, unless they're pinned.
 pub fn Schedule.release(edit self, name: Str) {
   claim every pin in old @sessions { not pin.is_pinned or @sessions.has(pin) }
@@ -368,29 +380,43 @@ fn Schedule.set_matches(edit self, matches: [Match]) {
   claim if succeeds { @conditions.matches == matches } else { identical(self, old self) }
   claim keeps_those_clear_of_matches(old self, self)
 
-  if not is_in_order(matches) { fail Objection.out_of_order }
-  for game in matches {
-    if is_unmoved(game, @conditions.matches) { continue }
-    if game.start >= end_of_day { fail Objection.past_midnight(game) }
-    if @sessions.first_where(it => @has_begun(it) and holds_up(it, game)) is some(session) {
-      fail Objection.under_way(session)
-    }
-  }
-
+  @check_matches(matches)
   @keep_bygone()
   @conditions.matches = matches
   @sessions = still_possible(@sessions, @conditions, @now)
 }
 
+fn Schedule.check_matches(self, matches: [Match]) {
+  claim succeeds == @can_take(matches)
+
+  if not is_in_order(matches) { fail Objection.out_of_order }
+  for game in matches {
+    if not is_unmoved(game, @conditions.matches) { @check_move(game) }
+  }
+}
+
+fn Schedule.check_move(self, game: Match) {
+  claim succeeds == (game.start < 24 * 60 and not @is_held_up(game))
+
+  if game.start >= end_of_day { fail Objection.past_midnight(game) }
+  if @sessions.first_where(it => @has_begun(it) and holds_up(it, game)) is some(session) {
+    fail Objection.under_way(session)
+  }
+}
+
 spec fn Schedule.can_take(self, matches: [Match]) -> Bool {
   is_in_order(matches) and every game in matches {
-    is_held_up = any session in @sessions {
-      is_involved =
-        session.has(game.first) or session.has(game.second) or session.slot.court == game.court
-      is_involved and session.slot.span.from < @now and session.slot.span.until > game.start
-    }
+    is_unmoved(game, @conditions.matches) or (game.start < 24 * 60 and not @is_held_up(game))
+  }
+}
 
-    is_unmoved(game, @conditions.matches) or (game.start < 24 * 60 and not is_held_up)
+spec fn Schedule.is_held_up(self, game: Match) -> Bool {
+  any session in @sessions {
+    has_player = session.has(game.first) or session.has(game.second)
+    is_on_court = session.slot.court == game.court and session.slot.span.from < kept_until(game)
+    (has_player or is_on_court)
+      and session.slot.span.from < @now
+      and session.slot.span.until > game.start
   }
 }
 
@@ -475,6 +501,10 @@ pub fn Schedule.close_court(edit self, court: Str, until: Int) {
 }
 
 fn note_washouts(edit washouts: Map<Name, Session>, lost: [Session]) {
+  claim every name: Name {
+    washouts.has(name) == ((old washouts).has(name) or lost.any(it => it.counts_for(name)))
+  }
+
   for session in lost {
     for name in session.players() {
       if session.counts_for(name) and not washouts.has(name) { washouts[name] = session }
@@ -485,6 +515,25 @@ fn note_washouts(edit washouts: Map<Name, Session>, lost: [Session]) {
 // Puts back the matches on the courts that are closed, and takes off any that would then start at
 // midnight or later. The sessions in their way are lost to rain.
 pub fn Schedule.put_matches_back(edit self) {
+  claim starts_dry(@conditions.matches, @conditions, @now)
+  claim @now == old @now and @conditions.closures == old @conditions.closures
+  claim every session: Session {
+    @sessions.has(session)
+      == ((old @sessions).has(session) and not is_in_way_of_match(session, self))
+  }
+
+  claim every session in old @sessions {
+    if session.slot.span.from < @now { is_as_played(session, old self, self) }
+  }
+
+  claim every name: Name {
+    has_lost = any session in old @sessions {
+      session.counts_for(name) and is_in_way_of_match(session, self)
+    }
+
+    @washouts.has(name) == ((old @washouts).has(name) or has_lost)
+  }
+
   matches = order_after_rain(@conditions, @now).filter(game => game.start < end_of_day)
   if matches == @conditions.matches { return }
   if not is_in_order(matches) { panic("rain keeps the matches in their order") }
@@ -496,6 +545,13 @@ pub fn Schedule.put_matches_back(edit self) {
   @sessions.retain(it => not is_displaced(it, conditions, now))
 }
 
+pub spec fn is_in_way_of_match(session: Session, schedule: Schedule) -> Bool {
+  span = session.slot.span
+  span.from >= schedule.now and any game in schedule.conditions.matches {
+    game.court == session.slot.court and game.start < span.until and span.from < kept_until(game)
+  }
+}
+
 pub fn is_displaced(session: Session, conditions: Conditions, now: Int) -> Bool {
   session.slot.span.from >= now and conditions.has_match_in(session.slot)
 }
@@ -503,6 +559,7 @@ pub fn is_displaced(session: Session, conditions: Conditions, now: Int) -> Bool 
 // Rain passes over a match that has a result. If that's taken back while its court is still closed,
 // it's moved as if the desk had moved it.
 pub fn Schedule.catch_up_with_rain(edit self) {
+  claim if succeeds { starts_dry(@conditions.matches, @conditions, @now) }
   claim keeps_those_clear_of_matches(old self, self)
 
   @set_matches(order_after_rain(@conditions, @now))

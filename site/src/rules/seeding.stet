@@ -79,12 +79,26 @@ pub fn Twins.enter(edit self, entries: [Entry]) {
 
 pub fn Twins.withdraw_wish(edit self, name: Str) {
   proof queues_ignore_seeds()
+  proof {
+    unfold Day.withdraw_wish
+    unfold Day.settle
+    unfold Day.replan
+    unfold Day.fill_gaps
+  }
+
   @a.withdraw_wish(name) catch why { @a_refusal = why }
   @b.withdraw_wish(name) catch why { @b_refusal = why }
 }
 
 pub fn Twins.unlist_match(edit self, first: Str, second: Str) {
   proof queues_ignore_seeds()
+  proof {
+    unfold Day.unlist_match
+    unfold Day.settle
+    unfold Day.replan
+    unfold Day.fill_gaps
+  }
+
   @a.unlist_match(first, second)
   @b.unlist_match(first, second)
 }
@@ -147,6 +161,11 @@ pub fn Twins.reopen_court(edit self, court: Str) {
 
 pub fn Twins.replan(edit self) {
   proof queues_ignore_seeds()
+  proof {
+    unfold Day.replan
+    unfold Day.fill_gaps
+  }
+
   @a.replan()
   @b.replan()
 }
@@ -156,7 +175,6 @@ pub fn Twins.make_move(edit self, move: Move) {
   proof {
     unfold attempt
     unfold after_move
-    unfold Day.set_pinned
     unfold Day.fill_gaps
   }
 

@@ -162,7 +162,10 @@ fn losses_text(before: Day, after: Day) -> Text {
   })
 
   if displaced == 0 { return summary }
-  if lost.is_empty() { return "{summary} The delay changes the plans of {displaced.with_noun("player", "players")}." }
+  if lost.is_empty() {
+    return "{summary} The delay changes the plans of {displaced.with_noun("player", "players")}."
+  }
+
   "{summary} That changes the plans of {displaced.with_noun("other", "others")}."
 }
 
