@@ -5,5 +5,5 @@ p:not(.note), li { font: 1.05rem/1.45 var(--font-heading); }
 .ruled > li { padding: 0.3rem 0; }
 
 @media (min-width: 60rem) {
-  article { grid-template-columns: 1.2fr 1fr 1fr; }
+  article { grid-template-columns: 1fr 1fr; }
 }

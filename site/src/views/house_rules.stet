@@ -7,6 +7,7 @@ pub view HouseRules() {
   <article class="paper">
     <h2>"How the courts are shared"</h2>
     <Method/>
+    <Delays/>
     <Tariff/>
     <Guarantees/>
   </article>
@@ -16,7 +17,7 @@ view Method() {
   <section>
     <h3 class="eyebrow">"The method"</h3>
     <p>
-      "Each player gets one session a day: half an hour to warm up for a match, or else an hour of practice."
+      "Each player gets one session a day: half an hour to warm up for a match, or else an hour of practice. Only a delay brings a second."
     </p>
     <p>
       <b>"The queue"</b>
@@ -32,7 +33,29 @@ view Method() {
     </p>
     <p>
       <b>"Then there are three rounds,"</b>
-      " for match courts, warm-ups and practice. In each, players go in queue order, and take the best slot that’s left, with the partner whom it suits best."
+      " for match courts, warm-ups and practice. In each, players go in queue order, and take the best slot that’s left, with the partner whom it suits best. Any second warm-ups have a round of their own, before practice."
+    </p>
+  </section>
+}
+
+view Delays() {
+  <section>
+    <h3 class="eyebrow">"Rain and delays"</h3>
+    <p>
+      <b>"A match that follows another"</b>
+      " starts when that one ends, after 90 minutes, but no sooner than its “not before”. It moves with the match ahead."
+    </p>
+    <p>
+      <b>"Rain puts matches back."</b>
+      " One that’s due starts when the court reopens, and one that’s under way gets the rest of its time then. Later ones go back just enough, in order, and a session in their way is lost to rain. Reopening early brings none forward, and one that couldn’t start before midnight is taken off."
+    </p>
+    <p>
+      <b>"A delay brings a fresh warm-up,"</b>
+      " if on the day a match is put back to more than three hours after its player’s session ends. If that hasn’t begun, she picks again, unless it’s pinned. If it has, she’s down for a second warm-up. Nobody gets a third."
+    </p>
+    <p>
+      <b>"A second warm-up"</b>
+      " is half an hour, ending between three hours and half an hour before the match. Wishes don’t apply, and it earns and costs nothing, even if it’s missed or rained off. Each player in queue order gets one if it fits with all the first warm-ups and the second ones ahead of her, and unpinned practice gives way. It goes if the match is taken off, or is brought within three hours of her first session’s end."
     </p>
   </section>
 }
@@ -64,10 +87,10 @@ view Guarantees() {
     </p>
     <p>"A warm-up is booked to end at least half an hour before the match."</p>
     <p>
-      "Rain leaves finished sessions and dry pins alone. A lost session is credited once, however often it’s moved."
+      "Rain leaves finished sessions alone, and dry pins too, unless a delayed match needs the court. A lost session is credited once, however often it’s moved."
     </p>
     <p>
-      "On the day, an unpinned session is moved or shortened only to fit in another warm-up, and whoever has a warm-up keeps one, unless the desk replans."
+      "On the day, an unpinned session is moved or shortened only for a delay or to fit in another warm-up, and whoever has a first warm-up keeps one, unless the desk replans."
     </p>
     <p>
       "Once a session has begun, what it earns and costs is fixed. Only rain that cuts into it changes that."
