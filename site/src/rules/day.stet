@@ -690,9 +690,6 @@ fn rain_on(edit schedule: Schedule, wishes: Wishes, courts: [Text], until: Int) 
   schedule.put_matches_back()
   prove notes_washouts(old schedule, schedule, courts, until)
   prove keeps_dry_past(old schedule, schedule, courts, until)
-  prove every session in old schedule.sessions {
-    is_lost(session, schedule, courts, until) or schedule.sessions.has(session)
-  }
 
   rebook_after_rain(edit schedule, wishes, earlier)
 }

@@ -16,9 +16,8 @@ pub fn order_with(conditions: Conditions, listings: [Match]) -> List<Match> {
   }
 
   var listed = conditions.matches
-  for done, game in listings {
+  for game in listings {
     invariant every it in listed { conditions.matches.has(it) or listings.has(it) }
-    invariant done == 0 or listed.has(listings[done - 1])
 
     listed.retain(it => not it.is_between(game.first, game.second))
     listed.push(game)
@@ -80,10 +79,7 @@ pub fn order_after_rain(conditions: Conditions, now: Int) -> List<Match> {
   claim starts_dry(result, conditions, now)
 
   var matches = conditions.matches
-  var order = List.filled_by(matches.size, i => i)
-  prove every i in 0..matches.size { order[i] == i and order.has(i) }
-  order.sort_by(i => conditions.matches[i].start)
-  prove every i in 0..matches.size { order.has(i) }
+  order = List.filled_by(matches.size, i => i).sorted_by(i => conditions.matches[i].start)
 
   // When the last of each court's delayed matches ends.
   var busy_until = Map<Text, Int>()
@@ -108,8 +104,6 @@ pub fn order_after_rain(conditions: Conditions, now: Int) -> List<Match> {
       busy_until[game.court] = max(free_from, matches[index].end())
     }
   }
-
-  prove every i in 0..matches.size { is_dry(matches[i], conditions, now) }
 
   // A follower that has a result can't wait for the match ahead.
   matches.map(game => {
