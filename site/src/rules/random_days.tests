@@ -86,8 +86,11 @@ fn undoes_pin(step: Step, pin: Session, then: Day) -> Bool {
     :win(_) => has_lapsed(pin, then) or pairs_opponents(pin, then)
     :take_back(_) =>
       has_lapsed(pin, then) or pairs_opponents(pin, then) or is_needed_by_match(pin, then)
-    :shorten_hours(_) =>
-      conditions.courts.any(it => it.name == pin.slot.court and it.hours.until < span.until)
+    :shorten_hours(_) => not conditions.courts.any(
+      it => it.name == pin.slot.court
+        and it.hours.from <= span.from
+        and span.until <= it.hours.until
+    )
     else => false
   }
 }

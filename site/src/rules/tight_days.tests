@@ -82,9 +82,10 @@ pub fn warmed_up_again(day: Day) -> List<Name> {
 }
 
 // Whether a second warm-up at this time would be half an hour, and end between three hours and half
-// an hour before the match.
+// an hour before the match that was put back.
 pub fn is_timely(day: Day, name: Str, span: Span) -> Bool {
-  game = day.schedule.conditions.matches.last_where(it => it.has(name)) else return false
+  opponent = day.schedule.second_of(name)?.opponent else return false
+  game = day.schedule.conditions.match_between(name, opponent) else return false
   span.until - span.from == 30 and game.start - 180 <= span.until <= game.start - 30
 }
 

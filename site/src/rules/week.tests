@@ -18,11 +18,16 @@ type Books {
 
 fn is_left(name: Str) -> Bool { name is "Bea" | "Ivy" }
 
+// Any later session is a second warm-up, which earns and costs nothing.
+fn first_session(day: Day, name: Str) -> Session? {
+  day.schedule.sessions.filter(it => it.players().has(name)).min_by(it => it.slot.span.from)
+}
+
 // The lines of a player's account for the day, each with its credit.
 fn Books.lines(self, day: Day, name: Str) -> List<(Text, Int)> {
   var lines = List<(Text, Int)>()
   if @rained_off.has(name) { lines.push(("Session lost to rain", 5)) }
-  if day.schedule.sessions.first_where(it => it.players().has(name)) is some(session) {
+  if first_session(day, name) is some(session) {
     return lines + (@inked.get(name) else @session_lines(day, name, session))
   }
 
@@ -85,7 +90,9 @@ fn holds_a_session(day: Day, hours: Span, match_start: Int?) -> Bool {
 fn Books.ink(edit self, day: Day) {
   for session in day.schedule.sessions.filter(it => it.slot.span.from < day.schedule.now) {
     for name in session.players() {
-      if not @inked.has(name) { @inked[name] = @session_lines(day, name, session) }
+      if not @inked.has(name) and first_session(day, name) == session {
+        @inked[name] = @session_lines(day, name, session)
+      }
     }
   }
 }
@@ -133,6 +140,7 @@ test "every account agrees with a second set of books, through three wet days" (
       for session in week.today.schedule.sessions {
         if not rains_on(step, session, week.today, then) { continue }
         for name in session.players() {
+          if first_session(week.today, name) != session { continue }
           books.rained_off.add(name)
           _ = books.inked.swap_remove(name)
         }
