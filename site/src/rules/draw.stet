@@ -1,7 +1,7 @@
 // A knockout draw. It stores only each player's line and the round that they lost in. Who plays
 // whom follows from that: your next opponent is the nearest player in the bracket who is still in.
 import json { Json }
-import ./players { Name }
+import ./players { Name, replaced }
 
 // Lines count from 0 and rounds from 1. A line that nobody is on is a bye.
 pub data Entrant is Json { name: Name, line: u8, lost_in: Int? = none }
@@ -107,6 +107,16 @@ pub fn Draw.winner_of(self, a: Str, b: Str) -> Name? {
   round = try @round_between(a, b)
   if (try @entrant(a)).lost_in == round { return b }
   if (try @entrant(b)).lost_in == round { a } else { none }
+}
+
+// Whether a player who is still in has beaten anyone. A bye isn't a win.
+pub fn Draw.has_won(self, name: Str) -> Bool {
+  @entrants.any(other => other.name != name and @winner_of(name, other.name) == name)
+}
+
+// The same draw, with one player on another's line.
+pub fn Draw.with_replacement(self, leaving: Str, coming: Str) -> Draw {
+  Draw { entrants: @entrants.map(it => Entrant { ..it, name: replaced(it.name, leaving, coming) }) }
 }
 
 // A result can be taken back until its winner has played again.

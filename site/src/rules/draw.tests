@@ -35,6 +35,14 @@ test "a result can be taken back until its winner has played again" {
   expect draw == with_a_bye()
 }
 
+test "a newcomer takes one line, with its bye or its opponent, and no result changes" {
+  var draw = with_a_bye()
+  draw.record("Dee", "Eve")
+  var expected = Draw.of(["Ivy", none, "Bea", "Joy", "Dee", "Eve", "Fay", "Gil"])
+  expected.record("Dee", "Eve")
+  expect draw.with_replacement("Ada", "Ivy").with_replacement("Cat", "Joy") == expected
+}
+
 test "the matches that are due are those of a bracket played round by round" (upsets: u16) {
   var standing: List<Name> = List.filled_by(16, line => "Player {line}")
   var draw = Draw.of(standing.map(name => some(name))), coins = upsets
@@ -78,7 +86,7 @@ fn Paper.opponents(self, name: Str) -> List<Name> { @next_match(name).map(it => 
 type Line = Int where 0 <= it < 8
 type News = won(Line) | taken_back
 
-test "next opponents are those on paper, with any byes and results in any order" (
+test "next opponents and winners are those on paper, with any byes and results in any order" (
   byes: [Line?; 4],
   news: List<News>,
 ) {
@@ -101,6 +109,11 @@ test "next opponents are those on paper, with any byes and results in any order"
       }
     }
 
-    for name in names { expect draw.next_opponents(name) == paper.opponents(name) }
+    for name in names {
+      expect draw.next_opponents(name) == paper.opponents(name)
+      if not results.any(it => it.1 == name) {
+        expect draw.has_won(name) == paper.boxes[..8].has(name)
+      }
+    }
   }
 }

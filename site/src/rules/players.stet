@@ -10,6 +10,11 @@ pub fn is_left_handed(players: [Player], name: Str) -> Bool {
   players.any(player => player.name == name and player.is_left_handed)
 }
 
+// Who has this player's place once `coming` has replaced `leaving`.
+pub fn replaced(name: Str, leaving: Str, coming: Str) -> Name {
+  if name == leaving { coming } else { name }
+}
+
 // Everything after the first word, so that "Lotte van Dael" is "van Dael".
 pub fn surname(name: Str) -> Text { name.cut(' ').1 else name }
 
