@@ -18,7 +18,7 @@ pub data Conditions is Json {
   closures: List<Slot> = [],
 }
 
-// Why a session or a match can't go on the sheet, or be changed.
+// Why a session or a match can't go on the sheet, or why one of those or the draw can't be changed.
 pub type Objection =
   | outside_hours
   | wet
@@ -35,6 +35,13 @@ pub type Objection =
   | costs_first_warm_up(Name)
   | out_of_order
   | past_midnight(Match)
+  | week_over
+  | not_a_player(Name)
+  | not_in_draw(Name)
+  | already_in_draw(Name)
+  | has_won(Name)
+  | has_lost(Name)
+  | match_begun(Match)
 
 pub fn Conditions.kind_of(self, court: Str) -> CourtKind? {
   @courts.first_where(it => it.name == court)?.kind

@@ -18,6 +18,7 @@ import ./schedule {
 import ./sessions { Court, Match, Sacrifice, Session, Slot }
 
 part played
+part replacing
 part seeding
 
 pub data Day is Json {

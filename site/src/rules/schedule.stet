@@ -452,15 +452,49 @@ pub fn Schedule.set_draw(edit self, take draw: Draw) {
     if not pairs_opponents(session, @conditions.draw) { @sessions.has(session) }
   }
 
+  @check_draw(draw)
+  @conditions.draw = draw
+  @sessions = still_possible(@sessions, @conditions, @now)
+}
+
+fn Schedule.check_draw(self, draw: Draw) {
   for session in @sessions {
     if not @has_begun(session) or @is_finished(session) { continue }
     if session.second is some(second) and draw.may_meet_next(session.first, second) {
       fail Objection.under_way(session)
     }
   }
+}
 
-  @conditions.draw = draw
-  @sessions = still_possible(@sessions, @conditions, @now)
+// Gives one player's line and match to another. Like a result or a listing, it has to wait if the
+// newcomer is on court with a new opponent, or until after the match starts.
+pub fn Schedule.replace_player(edit self, leaving: Str, coming: Str) {
+  conditions = Conditions {
+    ..@conditions,
+    draw: @conditions.draw.with_replacement(leaving, coming),
+    matches: @conditions.matches.map(it => it.with_replacement(leaving, coming)),
+  }
+
+  @check_draw(conditions.draw)
+  @check_matches(conditions.matches)
+  @make_way(coming, conditions)
+  @keep_bygone()
+  @conditions = conditions
+  @second_warm_ups = @second_warm_ups.map(it => it.with_replacement(leaving, coming))
+  now = @now
+  renamed = @sessions.map(it => {
+    if it.slot.span.from < now { it } else { it.with_replacement(leaving, coming) }
+  })
+
+  @sessions = still_possible(renamed, @conditions, @now)
+}
+
+// Takes a player out of a session that these conditions would rule out. Her partner keeps the
+// court, which may be for a second warm-up.
+fn Schedule.make_way(edit self, name: Str, conditions: Conditions) {
+  session = @current_session_of(name) else return
+  if @has_begun(session) or conditions.objection(session) is none { return }
+  @vacate(name) catch _ { panic("a session that hasn't begun can be left") }
 }
 
 pub fn Schedule.set_courts(edit self, take courts: List<Court>) {

@@ -1,7 +1,7 @@
 // Courts, and the sessions and matches that take place on them.
 import json { Json }
 import ./clock { Span, half_hour }
-import ./players { Name }
+import ./players { Name, replaced }
 
 pub table CourtKind | label: Str       | word: Str {
   match_court       | "Match court"    | "match"
@@ -26,6 +26,10 @@ Origin is Json
 
 // What a player is owed when her match with `opponent` is put back too far from her first session.
 pub data SecondWarmUp is Json { key name: Name, opponent: Name, first_ends: Int }
+
+pub fn SecondWarmUp.with_replacement(self, leaving: Str, coming: Str) -> SecondWarmUp {
+  SecondWarmUp { ..self, opponent: replaced(@opponent, leaving, coming) }
+}
 
 pub data Session is Json {
   key slot: Slot,
@@ -72,6 +76,12 @@ pub fn Session.without(self, name: Str) -> Session? {
   }
 }
 
+// The same players keep the session. A second warm-up in it may be for a new opponent.
+pub fn Session.with_replacement(self, leaving: Str, coming: Str) -> Session {
+  second_warm_ups = @second_warm_ups.map(it => it.with_replacement(leaving, coming))
+  Session { ..self, second_warm_ups }
+}
+
 pub fn Session.turn(self) -> Int? {
   if @origin is :picked(_, _, turn) { turn } else { none }
 }
@@ -111,6 +121,20 @@ pub fn Match.after(ahead: Match, first: Str, second: Str, not_before: Int?) -> M
     start: max(ahead.end(), not_before else 0),
     follows: Following { first: ahead.first, second: ahead.second, not_before },
     suspension: none,
+  }
+}
+
+// The same match once a player is replaced, either in it or in the one that it follows.
+pub fn Match.with_replacement(self, leaving: Str, coming: Str) -> Match {
+  Match {
+    ..self,
+    first: replaced(@first, leaving, coming),
+    second: replaced(@second, leaving, coming),
+    follows: @follows.map(link => Following {
+      ..link,
+      first: replaced(link.first, leaving, coming),
+      second: replaced(link.second, leaving, coming),
+    }),
   }
 }
 

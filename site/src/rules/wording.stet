@@ -27,6 +27,14 @@ pub fn objection_text(objection: Objection) -> Text {
     :costs_first_warm_up(name) => "A second warm-up can't take the place of {name}’s first."
     :out_of_order => "A match can't follow itself, or one that comes after it."
     :past_midnight(game) => "{game.first} v {game.second} would start at midnight or later."
+    :week_over => "The week is over, so the draw stays as it is."
+    :not_a_player(name) => "No player is called “{name}”."
+    :not_in_draw(name) => "{name} isn't in the draw."
+    :already_in_draw(name) => "{name} is already in the draw."
+    :has_won(name) => "{name} has already won a match, so can't withdraw."
+    :has_lost(name) => "{name} has lost in this draw, so can neither withdraw nor come in."
+    :match_begun(game) =>
+      "{game.first} v {game.second} was due to start at {time_text(game.start)}, so it's too late to withdraw."
   }
 }
 
