@@ -27,14 +27,19 @@ pub data Day is Json {
   players: List<Player>,
   schedule: Schedule,
   // Credit for missing a left-hander or a partner goes by the draw as it stood when the day began,
-  // so that an afternoon's result can't change what the morning earned.
+  // so that an afternoon's result can't change what the morning earned. Only a replacement changes
+  // it, and then not for the sessions that have begun.
   morning_draw: Draw,
+  bygone_draws: List<BygoneDraw> = [],
   opening_credit: Map<Name, Int> = Map(),
   wishes: Map<Name, Wish> = Map(),
   sacrifices: Sacrifices = Map(),
   // A session that began before this was played when every unmet wish earned credit, and keeps it.
   old_rules_until: Int = 0,
 }
+
+// The morning's draw as it stood until a player was replaced.
+pub data BygoneDraw is Json { until: Int, draw: Draw }
 
 pub type Wishes = Map<Name, Wish>
 pub type Sacrifices = Map<Name, Sacrifice>
@@ -81,8 +86,21 @@ fn Day.match_for(self, name: Str) -> Match? {
   @schedule.matches_for(name).first_where(it => it.has(name))
 }
 
+// The morning's draw, with the replacements that came before a player's session began.
+pub fn Day.morning_draw_for(self, name: Str) -> read Draw {
+  @morning_draw_at(@schedule.start_for(name) else return @morning_draw)
+}
+
+fn Day.morning_draw_at(self, time: Int) -> read Draw {
+  if @bygone_draws.first_where(it => time < it.until) is some(then) {
+    then.draw
+  } else {
+    @morning_draw
+  }
+}
+
 pub fn Day.opponents_of(self, name: Str) -> List<Name> {
-  game = @match_for(name) else return @morning_draw.next_opponents(name)
+  game = @match_for(name) else return @morning_draw_for(name).next_opponents(name)
   [game.opponent_of(name)]
 }
 
@@ -109,7 +127,7 @@ pub fn Day.request_of(self, name: Str) -> Request? {
       and not @could_hit_in(name, hours),
     has_impossible_partner: not is_exempt
       and wish.partner is some(partner)
-      and @morning_draw.may_meet_next(name, partner),
+      and @morning_draw_for(name).may_meet_next(name, partner),
   }
 }
 
@@ -172,7 +190,7 @@ spec fn Day.knows_impossible_wishes(self, request: Request) -> Bool {
 
   request.has_impossible_hours == (wish.hours is some(hours) and not @could_hit_in(name, hours))
     and request.has_impossible_partner
-      == (wish.partner is some(partner) and @morning_draw.may_meet_next(name, partner))
+      == (wish.partner is some(partner) and @morning_draw_for(name).may_meet_next(name, partner))
 }
 
 // Today's opponent is left-handed, or else all of those who could be next are.
@@ -181,7 +199,7 @@ spec fn Day.faces_left_hander(self, name: Str) -> Bool {
     return is_left_handed(@players, if game.first == name { game.second } else { game.first })
   }
 
-  next = @morning_draw.next_opponents(name)
+  next = @morning_draw_for(name).next_opponents(name)
   next.size > 0 and every opponent in next { is_left_handed(@players, opponent) }
 }
 

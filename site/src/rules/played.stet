@@ -10,13 +10,14 @@ pub spec fn keeps_what_was_played(before: Day, after: Day) -> Bool {
 
 spec fn stands_as_played(session: Session, before: Day, after: Day) -> Bool {
   (first, second) = (session.first, session.second else session.first)
+  start = session.slot.span.from
   is_as_played(session, before.schedule, after.schedule)
     and after.wishes.get(first) == before.wishes.get(first)
     and after.wishes.get(second) == before.wishes.get(second)
     and identical(after.players, before.players)
     and identical(after.opening_credit, before.opening_credit)
     and after.old_rules_until == before.old_rules_until
-    and (before.schedule.now <= 0 or after.morning_draw == before.morning_draw)
+    and (before.schedule.now <= 0 or after.morning_draw_at(start) == before.morning_draw_at(start))
 }
 
 pub proof fn a_played_session_keeps_its_credit(

@@ -5,7 +5,15 @@ pub fn Day.replace_player(edit self, leaving: Str, coming: Str) {
   @check_replacement(leaving, coming)
   warmed_up = @schedule.warmed_up()
   @schedule.replace_player(leaving, coming)
+  @keep_bygone_draw()
+  @morning_draw = @morning_draw.with_replacement(leaving, coming)
   @settle(warmed_up)
+}
+
+fn Day.keep_bygone_draw(edit self) {
+  now = @schedule.now
+  if @schedule.is_evening_before() or @bygone_draws.any(it => it.until >= now) { return }
+  @bygone_draws.push(BygoneDraw { until: now, draw: @morning_draw })
 }
 
 fn Day.check_replacement(self, leaving: Str, coming: Str) {

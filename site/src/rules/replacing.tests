@@ -94,6 +94,47 @@ test "a withdrawn player keeps her session only if she asked for one" {
   expect day.schedule.session_of("Eve")?.slot.span.from == at("9")
 }
 
+fn misses_left_hander(day: Day, name: Str) -> Bool {
+  day.statement_of(name).hardships.has(:no_left_hander)
+}
+
+test "on the day, credit goes by the new line, except for a session that has begun" {
+  var day = day_with([
+    hit("Ada", "Gil", "Near", "8-9"), hit("Joy", "Eve", "Near", "9-10"),
+    hit("Dee", "Hal", "Near", "10-11"),
+  ])
+  day.wishes["Joy"] = Wish { partner: "Bea" }
+  now = at(each("8", "8:30", "9:30", "10:30"))
+  day.schedule.advance(now)
+  day.replace_player("Ada", "Joy")
+  day.replace_player("Cat", "Ivy")
+  expect misses_left_hander(day, "Ada") == (now > at("8"))
+  expect misses_left_hander(day, "Joy") == (now <= at("9"))
+  expect day.statement_of("Joy").hardships.has(:wrong_partner) == (now > at("9"))
+  expect misses_left_hander(day, "Dee") == (now <= at("10"))
+}
+
+test "each session keeps the draw that it began under, through several replacements" {
+  var day = day_with([hit("Dee", "Eve", "Near", "8-9"), hit("Gil", "Ada", "Near", "9-10")])
+  day.schedule.advance(at("7"))
+  day.replace_player("Cat", "Ivy")
+  day.schedule.advance(at("9"))
+  day.replace_player("Ivy", "Cat")
+  day.replace_player("Hal", "Ivy")
+  day.schedule.advance(at("10"))
+  day.replace_player("Ivy", "Hal")
+  expect misses_left_hander(day, "Dee") and misses_left_hander(day, "Gil")
+}
+
+test "a replacement doesn't bring the day's results into the morning's draw" {
+  var day = day_with([hit("Cat", "Eve", "Near", "12-13")])
+  day.schedule.advance(at("8"))
+  day.record_result("Bea", "Ada")
+  day.record_result("Cat", "Dee")
+  day.replace_player("Hal", "Joy")
+  expect not misses_left_hander(day, "Cat")
+}
+
 // It's 10:00. Cat and Dee have warmed up, and their match has been put back to 17:00.
 fn delayed(afternoon: Str) -> Day {
   var day = day_on([court("Center", :match_court, "9-10"), court("Near", :nearby, afternoon)])

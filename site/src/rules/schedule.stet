@@ -231,7 +231,7 @@ pub fn Schedule.courts_for(self, name: Str) -> [Court] {
   @courts_at(@start_for(name) else return @conditions.courts)
 }
 
-fn Schedule.start_for(self, name: Str) -> Int? { @session_of(name)?.slot.span.from }
+pub fn Schedule.start_for(self, name: Str) -> Int? { @session_of(name)?.slot.span.from }
 
 fn Schedule.matches_at(self, time: Int) -> [Match] {
   if @bygones.first_where(it => time < it.until) is some(then) {

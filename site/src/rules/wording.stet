@@ -141,7 +141,7 @@ pub fn missed_partner_text(day: Day, name: Str) -> Text? {
   wanted = try request.wish.partner
   (short, theirs) = (day.short_name(wanted), day.schedule.session_of(wanted))
   if day.schedule.session_of(name)?.has(wanted) == true { return none }
-  if day.morning_draw.may_meet_next(name, wanted)
+  if day.morning_draw_for(name).may_meet_next(name, wanted)
       or day.schedule.conditions.draw.may_meet_next(name, wanted) {
     return "{short} could be the next opponent, so they can't hit together."
   }
