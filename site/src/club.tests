@@ -19,13 +19,13 @@ pub fn two_pairs() -> Day {
 pub fn seats(tab: BrowserTab) -> List<Text> { tab.texts(css(".seat")) }
 
 // Starts a tournament on these courts, as the desk would. Ash plays Bly, Coe plays Day, and so on.
-pub fn start_on(courts: [Text]) -> BrowserTab {
+pub fn start_on(courts: [Text], first_lines: Str = "Ada Ash\nBea Bly, L") -> BrowserTab {
   tab = open_on(day_with([]))
   for button in ["Tournament", "Start your own tournament…"] { tab.click(button) }
   tab.type("Name", "Club Cup")
   tab.type(
     "The draw, from the top",
-    "Ada Ash\nBea Bly, L\nCat Coe\nDee Day\nEve Elm\nFay Fox\nGil Gow\nHal Hay",
+    "{first_lines}\nCat Coe\nDee Day\nEve Elm\nFay Fox\nGil Gow\nHal Hay",
   )
   tab.type("Other players", "Ivy Ince, L\nJoy Jay")
   tab.type("Courts", courts.join("\n"))

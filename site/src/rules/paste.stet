@@ -237,7 +237,7 @@ pub fn hours_between(from: Int, until: Int) -> Span? {
 }
 
 // Takes a full name or the end of one, with or without its accents. It never guesses between two.
-fn find_player(day: Day, written: Str) -> Name {
+pub fn find_player(day: Day, written: Str) -> Name {
   claim if succeeds { day.players.any(player => player.name == result) }
 
   wanted = fold(bare(written))

@@ -206,6 +206,13 @@ pub fn Schedule.current_session_of(self, name: Str) -> Session? {
   @sessions.first_where(session => @is_current(session, name))
 }
 
+// The match that a session warms this player up for. A second warm-up that has begun still names
+// the opponent that she had then, who may have been replaced.
+pub fn Schedule.match_after(self, session: Session, name: Str) -> Match? {
+  if not session.is_second_for(name) { return @conditions.match_of(name) }
+  @conditions.match_for(try @second_of(name))
+}
+
 // A session that's about to be booked, as the second warm-up of whoever is down for one.
 pub fn Schedule.marked(self, session: Session) -> Session {
   Session { ..session, second_warm_ups: @second_warm_ups.filter(it => session.has(it.name)) }

@@ -48,6 +48,15 @@ fn on_court_text(session: Session) -> Text {
   "{who} hitting on {session.slot.court} until {time_text(session.slot.span.until)}"
 }
 
+// What a replacement did, given the day as it left it.
+pub fn replacement_text(day: Day, leaving: Str, coming: Str) -> Text {
+  plays = day.schedule.conditions.match_of(coming).map(
+    it => ", and plays {it.opponent_of(coming)} on {it.court} at {time_text(it.start)}"
+  )
+
+  "{coming} takes {leaving}’s line in the draw{plays else ""}. {leaving} is now one of the other players."
+}
+
 pub table reason_text(reason: Reason) -> Str {
   :rained_off              => "Rained off, and no dry slot was left."
   :nothing_open            => "No court is open for a whole slot."

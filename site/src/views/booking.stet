@@ -121,7 +121,7 @@ view Seat(day: Day, session: Session, name: Str) {
 
   <span class="name">{day.short_name(name)}</span>
   <Hand day={day} name={name}/>
-  if day.schedule.conditions.matches.first_where(it => session.leads_to(name, it)) is some(game) {
+  if day.schedule.match_after(session, name) is some(game) {
     <i>" {time_text(game.start)}"</i>
   }
   if session.is_second_for(name) {

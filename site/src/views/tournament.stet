@@ -1,14 +1,18 @@
 // The menu for the tournament as a whole.
 import icons { Icon }
+import text_search
+import widgets/combobox
 import widgets/dialog
 import widgets/menus
 import widgets/toasts
 import ../desk
-import ../rules/paste { tidied }
+import ../rules/paste { Unreadable, find_player, tidied }
+import ../rules/players { Name }
 import ../rules/setup { Setup, add_player, change_courts, courts_text, read_week }
+import ../rules/wording { objection_text, replacement_text }
 import ../sample/sample { invented_setup, invented_week }
 
-type Form = new_tournament | late_player | courts
+type Form = new_tournament | late_player | replacement | courts
 
 var form: Form? = none
 var problem = ""
@@ -22,6 +26,7 @@ pub view TournamentMenu() {
   <menus.Menu class="icon ghost" aria-label="Tournament">
     view label() { <Icon name={icons.ellipsis}/> }
     <menus.MenuItem on.click={show(:late_player)}>"Add a player…"</menus.MenuItem>
+    <menus.MenuItem on.click={show(:replacement)}>"Replace a player…"</menus.MenuItem>
     <menus.MenuItem on.click={show(:courts)}>"Change the courts…"</menus.MenuItem>
     <menus.MenuItem on.click={show(:new_tournament)}>"Start your own tournament…"</menus.MenuItem>
     <menus.MenuItem on.click={restart()}>"Restart the invented one…"</menus.MenuItem>
@@ -45,6 +50,7 @@ pub view TournamentDialogs() {
   <dialog.ConfirmDialog/>
   if @form == :new_tournament { <NewTournament/> }
   if @form == :late_player { <LatePlayer/> }
+  if @form == :replacement { <Replacement/> }
   if @form == :courts { <CourtHours/> }
 }
 
@@ -134,6 +140,59 @@ view LatePlayer() {
       <Buttons action="Add"/>
     </form>
   </dialog.Dialog>
+}
+
+view Replacement() {
+  var withdraws = ""
+  var comes_in = ""
+  live draw = desk.week.today.schedule.conditions.draw
+  live in_draw = @draw.entrants.filter(it => it.lost_in is none).map(it => it.name)
+  live others = desk.week.today.names().filter(name => @draw.entrant(name) is none)
+
+  fn save() {
+    if @withdraws.is_blank() or @comes_in.is_blank() {
+      fail Unreadable { why: "Choose who withdraws, and who comes in." }
+    }
+
+    var today = copy desk.week.today
+    (leaving, coming) = (find_player(today, @withdraws), find_player(today, @comes_in))
+    today.replace_player(leaving, coming) catch objection {
+      fail Unreadable { why: objection_text(objection) }
+    }
+
+    desk.change(day => day = copy today)
+    toasts.show(replacement_text(today, leaving, coming), duration: 15s)
+    show(none)
+  }
+
+  <dialog.Dialog aria-label="Replace a player" on.close={show(none)}>
+    <form on.submit={save() catch unreadable { @problem = unreadable.why }}>
+      <h2>"Replace a player in the draw"</h2>
+      <PlayerField label="Who withdraws" names={@in_draw} text={edit @withdraws}/>
+      <PlayerField label="Who comes in" names={@others} text={edit @comes_in}/>
+      <p class="note">
+        "The newcomer takes the line, and any listed match. Each player keeps her own credit."
+      </p>
+      <Buttons action="Replace"/>
+    </form>
+  </dialog.Dialog>
+}
+
+// Any name can be typed, so that a refusal can say why she isn't on offer.
+view PlayerField(label: Str, names: [Name], edit text: Text) {
+  <label>
+    {label}
+    <combobox.Combobox
+      aria-label={label}
+      placeholder="Type or choose a name"
+      text={@text}
+      options={names.filter(name => text_search.contains(name, @text)).sorted()}
+      on.input={@text = value}
+      on.pick={@text = value}
+    >
+      view row(name) { {name} }
+    </combobox.Combobox>
+  </label>
 }
 
 view Buttons(action: Str) {
