@@ -3,6 +3,7 @@ import ./clock { Span }
 import ./day { Day, Entry }
 import ./fixtures { any_time, court, day_on, names }
 import ./moves { after_move }
+import ./players { Name }
 import ./requests { Wish }
 import ./sessions { Match, Session }
 import ./setup { change_courts, courts_text }
@@ -26,6 +27,7 @@ pub type Step =
   | unlist(Who)
   | win(Who)
   | take_back(Who)
+  | replace(Who, with_first_outsider: Bool)
   | pin(Who, Bool)
   | decline(Who)
   | swap_players(Who, Who)
@@ -74,6 +76,27 @@ fn entry_for(day: Day, listing: Listing) -> Entry? {
   Entry.listing(Match { first, second, court: courts[listing.place].name, start })
 }
 
+fn newcomer(day: Day, is_first: Bool) -> Name {
+  outsiders = names.filter(name => day.schedule.conditions.draw.entrant(name) is none)
+  outsiders[if is_first { 0 } else { 1 }]
+}
+
+// Who has this player's line after a step.
+pub fn successor(name: Str, day: Day, then: Day) -> Name {
+  line = day.schedule.conditions.draw.entrant(name)?.line else return name
+  then.schedule.conditions.draw.entrants.first_where(it => it.line == line)?.name
+    else panic("no line is left empty")
+}
+
+// A session as it should be after a step that leaves it alone. Until it begins, a second warm-up
+// is for the match against whoever has the opponent's line.
+pub fn as_kept(session: Session, day: Day, then: Day) -> Session {
+  if session.slot.span.from < day.schedule.now { return session }
+  var kept = copy session
+  for edit second in kept.second_warm_ups { second.opponent = successor(second.opponent, day, then) }
+  kept
+}
+
 fn play(edit day: Day, step: Step) {
   draw = copy day.schedule.conditions.draw
   match step {
@@ -98,6 +121,7 @@ fn play(edit day: Day, step: Step) {
     }
     :win(who) => day.record_result(names[who], draw.next_opponents(names[who]).first() else return)
     :take_back(who) => day.take_back_result(names[who])
+    :replace(who, is_first) => day.replace_player(names[who], newcomer(day, is_first))
     :pin(who, is_pinned) => day.set_pinned(names[who], is_pinned)
     :decline(who) => day.decline_second(names[who])
     :swap_players(a, b) => day = after_move(day, :swap_players(names[a], names[b]))

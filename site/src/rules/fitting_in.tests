@@ -1,7 +1,7 @@
 // The sheet holds every warm-up that could fit, on generated days. The checks read only the
 // finished sheet, as a coach would.
 import ./day { Day }
-import ./desk_steps { Step, When, Who, after, time }
+import ./desk_steps { Step, When, Who, after, as_kept, time }
 import ./fixtures { names }
 import ./players { Name }
 import ./sessions { Session }
@@ -97,7 +97,7 @@ fn expect_warm_ups_to_be_kept(before: Day, then: Day) {
 
 fn expect_no_needless_move(before: Day, then: Day) {
   var stayed = then.schedule.sessions.filter(it => is_fixed(then, it)), moved = List<Session>()
-  for session in before.schedule.sessions {
+  for session in before.schedule.sessions.map(it => as_kept(it, before, then)) {
     if stayed.any(it => it.slot == session.slot) { continue }
     unpinned = Session { ..session, is_pinned: false }
     now_there = then.schedule.sessions.first_where(it => it.slot == session.slot)

@@ -1,15 +1,17 @@
 // Plays generated days at the desk, and checks the brief's rules after every step. The checks are
 // written out here, and don't call the schedule's own.
+import json
 import ./day { Day }
 import ./desk_steps {
-  Listing, Morning, Step, When, Who, after, crowded_day, is_in_way, rains_on, time,
+  Listing, Morning, Step, When, Who, after, as_kept, crowded_day, is_in_way, rains_on, successor,
+  time,
 }
 import ./fixtures { names }
 import ./moves { broken_pins }
 import ./planner
 import ./players { Name }
 import ./sessions { Session }
-import ./tight_days { DelayedDay, is_timely }
+import ./tight_days { DelayedDay, TightDay, is_timely }
 import ./unplaced { unplaced, without_second }
 import ./vacancies { free_slots }
 
@@ -84,7 +86,7 @@ fn undoes_pin(step: Step, pin: Session, then: Day) -> Bool {
     :withdraw(_) | :unlist(_) => has_lapsed(pin, then)
     :list(_, _) => is_needed_by_match(pin, then)
     :win(_) => has_lapsed(pin, then) or pairs_opponents(pin, then)
-    :take_back(_) =>
+    :take_back(_) | :replace(_, _) =>
       has_lapsed(pin, then) or pairs_opponents(pin, then) or is_needed_by_match(pin, then)
     :shorten_hours(_) => not conditions.courts.any(
       it => it.name == pin.slot.court
@@ -125,7 +127,8 @@ test "only rain stops a session under way, and a pin goes only for a cause" (
       if session.slot.span.from < day.schedule.now {
         expect then.schedule.sessions.has(session)
       } else if session.is_pinned {
-        expect then.schedule.sessions.has(session) or undoes_pin(step, session, then)
+        kept = as_kept(session, day, then)
+        expect then.schedule.sessions.has(kept) or undoes_pin(step, kept, then)
       }
     }
 
@@ -205,6 +208,7 @@ test "only rain changes the account of a player whose session has begun" (
 // Who is down for a second warm-up after a step, and against whom, by the ticket's words.
 fn down_after(step: Step, day: Day, then: Day, take down: Map<Name, Name>) -> Map<Name, Name> {
   for name in names {
+    if copy down.get(name) is some(opponent) { down[name] = successor(opponent, day, then) }
     begun = then.schedule.sessions
       .filter(it => it.has(name) and it.slot.span.from < then.schedule.now)
       .sorted_by(it => it.slot.span.from)
@@ -256,11 +260,70 @@ test "through any delays, just those who are owed a second warm-up are down for 
     }
 
     for session in day.schedule.sessions.filter(it => not rains_on(step, it, day, then)) {
-      if then.schedule.sessions.has(session) { continue }
+      kept = as_kept(session, day, then)
+      if then.schedule.sessions.has(kept) { continue }
       expect not day.schedule.has_begun(session)
-      expect not session.is_pinned or undoes_pin(step, session, then)
+      expect not session.is_pinned or undoes_pin(step, kept, then)
     }
 
     day = then
+  }
+}
+
+data Win { name: Name, loser: Name }
+
+// The results are kept on paper. Each step is followed by a replacement that's tried on a copy.
+test "a replacement is refused just when the rules say, and changes one name and nothing else" (
+  tight: TightDay,
+  steps: List<(Step, Who, Who)>,
+) {
+  set_time_limit(120s)
+  var day = tight.planned(), results = List<Win>()
+  for (step, out, into) in steps {
+    then = after(day, step)
+    if step is :win(who) and then.schedule.conditions.draw != day.schedule.conditions.draw {
+      loser = day.schedule.conditions.draw.next_opponents(names[who])[0]
+      results.push(Win { name: names[who], loser })
+    }
+
+    day = then
+    results.retain(it => day.schedule.conditions.draw.entrant(it.loser)?.lost_in is not none)
+    (leaving, was, now) = (names[out], day.schedule.conditions, day.schedule.now)
+    in_draw = was.draw.entrants.map(it => it.name)
+    coming = if into < 7 {
+      names.filter(name => not in_draw.has(name))[into % 2]
+    } else {
+      in_draw[into - 7]
+    }
+
+    start = was.match_of(leaving)?.start else (24 * 60)
+    is_on_court = day.schedule.sessions.any(it => {
+      faces_partner = it.partner_of(coming) is some(other)
+        and other != leaving
+        and was.draw.may_meet_next(leaving, other)
+      it.has(coming)
+        and it.slot.span.from < now < it.slot.span.until
+        and (faces_partner or it.slot.span.until > start)
+    })
+
+    is_day_open = now < 24 * 60
+    is_allowed = is_day_open
+      and in_draw.has(leaving)
+      and not results.any(it => it.name == leaving or it.loser == leaving)
+      and start >= now
+      and not in_draw.has(coming)
+      and not is_on_court
+
+    var tried = copy day
+    tried.replace_player(leaving, coming) catch _ {
+      expect not is_allowed and tried == day
+      continue
+    }
+
+    expect is_allowed
+    expect json.encode(tried.schedule.conditions)
+      == json.encode(was).replace("\"{leaving}\"", "\"{coming}\"")
+    expect tried.opening_credit == day.opening_credit and tried.wishes == day.wishes
+    expect json.decode<Day>(json.encode(tried)) == tried
   }
 }

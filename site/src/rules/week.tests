@@ -1,7 +1,7 @@
 // Keeps a second set of books through generated weeks. They go by the house rules, and call nothing
 // in credit.stet, and they note who was rained off from the rain itself.
 import ./clock { Span }
-import ./desk_steps { Step, When, Where, after, crowded_day, rains_on }
+import ./desk_steps { Step, When, Where, after, crowded_day, rains_on, successor }
 import ./draw { Draw }
 import ./fixtures { any_time, names }
 import ./players { Name }
@@ -144,6 +144,10 @@ test "every account agrees with a second set of books, through three wet days" (
           books.rained_off.add(name)
           _ = books.inked.swap_remove(name)
         }
+      }
+
+      for edit entrant in books.morning_draw.entrants {
+        entrant.name = successor(entrant.name, week.today, then)
       }
 
       week.today = then
