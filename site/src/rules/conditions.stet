@@ -62,6 +62,15 @@ pub fn Conditions.has_result(self, game: Match) -> Bool {
   @draw.winner_of(game.first, game.second) is not none
 }
 
+// The same draw and order of play, with one player in another's place.
+pub fn Conditions.with_replacement(self, leaving: Str, coming: Str) -> Conditions {
+  Conditions {
+    ..self,
+    draw: @draw.with_replacement(leaving, coming),
+    matches: @matches.map(it => it.with_replacement(leaving, coming)),
+  }
+}
+
 pub fn Conditions.is_wet(self, slot: Slot) -> Bool {
   @closures.any(closure => closure.overlaps(slot))
 }

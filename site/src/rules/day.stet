@@ -6,14 +6,14 @@ import ./credit { Outing, Statement, balance_due, statement }
 import ./delays {
   drop_lapsed_seconds, is_still_owed, note_delays, only_rebooks, restart_rained_off,
 }
-import ./draw { Draw }
+import ./draw { Draw, Entrant }
 import ./order_of_play { lists, starts_dry }
 import ./planner
 import ./players { Name, Player, is_left_handed, short_name }
 import ./requests { Request, Wish, in_queue_order, session_length }
 import ./schedule {
   Schedule, is_as_played, is_clear_of_all, is_in_hours, is_in_way_of_match, keeps_the_past,
-  pairs_opponents,
+  pairs_opponents, suits,
 }
 import ./sessions { Court, Match, Sacrifice, Session, Slot }
 

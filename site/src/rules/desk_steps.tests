@@ -93,7 +93,10 @@ pub fn successor(name: Str, day: Day, then: Day) -> Name {
 pub fn as_kept(session: Session, day: Day, then: Day) -> Session {
   if session.slot.span.from < day.schedule.now { return session }
   var kept = copy session
-  for edit second in kept.second_warm_ups { second.opponent = successor(second.opponent, day, then) }
+  for edit second in kept.second_warm_ups {
+    second.opponent = successor(second.opponent, day, then)
+  }
+
   kept
 }
 

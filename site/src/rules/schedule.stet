@@ -464,7 +464,15 @@ pub fn Schedule.set_draw(edit self, take draw: Draw) {
   @sessions = still_possible(@sessions, @conditions, @now)
 }
 
+spec fn Schedule.has_opponents_on_court(self, draw: Draw) -> Bool {
+  any session in @sessions {
+    session.slot.span.from < @now < session.slot.span.until and pairs_opponents(session, draw)
+  }
+}
+
 fn Schedule.check_draw(self, draw: Draw) {
+  claim fails == @has_opponents_on_court(draw)
+
   for session in @sessions {
     if not @has_begun(session) or @is_finished(session) { continue }
     if session.second is some(second) and draw.may_meet_next(session.first, second) {
@@ -476,29 +484,104 @@ fn Schedule.check_draw(self, draw: Draw) {
 // Gives one player's line and match to another. Like a result or a listing, it has to wait if the
 // newcomer is on court with a new opponent, or until after the match starts.
 pub fn Schedule.replace_player(edit self, leaving: Str, coming: Str) {
-  conditions = Conditions {
-    ..@conditions,
-    draw: @conditions.draw.with_replacement(leaving, coming),
-    matches: @conditions.matches.map(it => it.with_replacement(leaving, coming)),
+  claim succeeds == (old self).can_replace(leaving, coming)
+  claim if fails { identical(self, old self) }
+  claim if succeeds {
+    @conditions == (old @conditions).with_replacement(leaving, coming)
   }
 
+  claim @now == old @now
+  claim if succeeds {
+    every session in old @sessions {
+      kept = session.with_replacement(leaving, coming)
+      if session.slot.span.from >= @now
+          and suits(session, @conditions)
+          and suits(kept, @conditions) {
+        @sessions.has(kept)
+      }
+    }
+  }
+
+  conditions = @conditions.with_replacement(leaving, coming)
   @check_draw(conditions.draw)
   @check_matches(conditions.matches)
   @make_way(coming, conditions)
+  @set_conditions(conditions)
+  @rename_opponent(leaving, coming)
+}
+
+fn Schedule.set_conditions(edit self, conditions: Conditions) {
+  proved require @can_take(conditions.matches) and not @has_opponents_on_court(conditions.draw)
+  proved require conditions.courts == @conditions.courts
+    and conditions.closures == @conditions.closures
+  claim @conditions == conditions and @now == old @now
+  claim every it in old @sessions { not suits(it, conditions) or @sessions.has(it) }
+
   @keep_bygone()
   @conditions = conditions
-  @second_warm_ups = @second_warm_ups.map(it => it.with_replacement(leaving, coming))
-  now = @now
-  renamed = @sessions.map(it => {
-    if it.slot.span.from < now { it } else { it.with_replacement(leaving, coming) }
-  })
+  @sessions = still_possible(@sessions, @conditions, @now)
+}
+
+// Whoever is down for a second warm-up before playing `leaving` keeps it for playing `coming`.
+fn Schedule.rename_opponent(edit self, leaving: Str, coming: Str) {
+  claim @conditions == old @conditions and @now == old @now
+  claim every session in old @sessions {
+    kept = session.with_replacement(leaving, coming)
+    if session.slot.span.from >= @now and suits(kept, @conditions) { @sessions.has(kept) }
+  }
+
+  renamed = with_new_opponent(@sessions, @now, leaving, coming)
+  prove every later in 0..renamed.size {
+    every earlier in 0..later { are_apart(renamed[earlier], renamed[later]) }
+  }
 
   @sessions = still_possible(renamed, @conditions, @now)
+  @second_warm_ups = @second_warm_ups.map(it => it.with_replacement(leaving, coming))
+}
+
+// A session that has begun is left just as it was.
+fn with_new_opponent(sessions: [Session], now: Int, leaving: Str, coming: Str) -> List<Session> {
+  claim result.size == sessions.size
+    and every i in 0..result.size { is_same_booking(result[i], sessions[i]) }
+
+  claim every it in sessions {
+    result.has(if it.slot.span.from < now { it } else { it.with_replacement(leaving, coming) })
+  }
+
+  claim every it in result { it.slot.span.from >= now or sessions.has(it) }
+
+  sessions.map(it => if it.slot.span.from < now {
+    it
+  } else {
+    it.with_replacement(leaving, coming)
+  })
+}
+
+spec fn is_same_booking(a: Session, b: Session) -> Bool {
+  a.slot == b.slot
+    and a.first == b.first
+    and a.second == b.second
+    and a.second_warm_ups.size == b.second_warm_ups.size
+    and every name: Name { a.is_second_for(name) == b.is_second_for(name) }
+}
+
+pub spec fn Schedule.can_replace(self, leaving: Str, coming: Str) -> Bool {
+  conditions = @conditions.with_replacement(leaving, coming)
+  @can_take(conditions.matches) and not @has_opponents_on_court(conditions.draw)
+}
+
+// No match needs the session's players or its court, and they aren't opponents.
+pub spec fn suits(session: Session, conditions: Conditions) -> Bool {
+  is_clear_of_all(session, conditions.matches) and not pairs_opponents(session, conditions.draw)
 }
 
 // Takes a player out of a session that these conditions would rule out. Her partner keeps the
 // court, which may be for a second warm-up.
 fn Schedule.make_way(edit self, name: Str, conditions: Conditions) {
+  claim identical(self, Schedule { ..old self, sessions: @sessions })
+  claim every it in @sessions { it.slot.span.from >= @now or old @sessions.has(it) }
+  claim every it in old @sessions { conditions.objection(it) is not none or @sessions.has(it) }
+
   session = @current_session_of(name) else return
   if @has_begun(session) or conditions.objection(session) is none { return }
   @vacate(name) catch _ { panic("a session that hasn't begun can be left") }

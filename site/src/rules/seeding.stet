@@ -129,6 +129,20 @@ pub fn Twins.take_back_result(edit self, loser: Str) {
   @b.take_back_result(loser) catch why { @b_refusal = why }
 }
 
+pub fn Twins.replace_player(edit self, leaving: Str, coming: Str) {
+  proof queues_ignore_seeds()
+  proof {
+    unfold Day.replace_player
+    unfold Day.settle
+    unfold Day.replan
+    unfold Day.fill_gaps
+  }
+
+  prove identical(@a.names(), @b.names())
+  @a.replace_player(leaving, coming) catch why { @a_refusal = why }
+  @b.replace_player(leaving, coming) catch why { @b_refusal = why }
+}
+
 pub fn Twins.set_courts(edit self, courts: [Court]) {
   proof queues_ignore_seeds()
   @a.set_courts(courts)

@@ -33,8 +33,7 @@ pub fn objection_text(objection: Objection) -> Text {
     :already_in_draw(name) => "{name} is already in the draw."
     :has_won(name) => "{name} has already won a match, so can't withdraw."
     :has_lost(name) => "{name} has lost in this draw, so can neither withdraw nor come in."
-    :match_begun(game) =>
-      "{game.first} v {game.second} was due to start at {time_text(game.start)}, so it's too late to withdraw."
+    :match_begun(game) => "{game.first} v {game.second} was due to start at {time_text(game.start)}, so it's too late to withdraw."
   }
 }
 
@@ -50,9 +49,8 @@ fn on_court_text(session: Session) -> Text {
 
 // What a replacement did, given the day as it left it.
 pub fn replacement_text(day: Day, leaving: Str, coming: Str) -> Text {
-  plays = day.schedule.conditions.match_of(coming).map(
-    it => ", and plays {it.opponent_of(coming)} on {it.court} at {time_text(it.start)}"
-  )
+  plays = day.schedule.conditions.match_of(coming)
+    .map(it => ", and plays {it.opponent_of(coming)} on {it.court} at {time_text(it.start)}")
 
   "{coming} takes {leaving}’s line in the draw{plays else ""}. {leaving} is now one of the other players."
 }
