@@ -8,6 +8,7 @@ pub view HouseRules() {
     <h2>"How the courts are shared"</h2>
     <Method/>
     <Delays/>
+    <Withdrawals/>
     <Tariff/>
     <Guarantees/>
   </article>
@@ -55,7 +56,25 @@ view Delays() {
     </p>
     <p>
       <b>"A second warm-up"</b>
-      " is half an hour, ending between three hours and half an hour before the match. Wishes don’t apply, and it earns and costs nothing, even if it’s missed or rained off. Each player in queue order gets one if it fits with all the first warm-ups and the second ones ahead of her, and unpinned practice gives way. It goes if the match is taken off, or is brought within three hours of her first session’s end."
+      " is half an hour, ending between three hours and half an hour before the match. Wishes don’t apply, and it earns and costs nothing, even if it’s missed or rained off. Each player in queue order gets one if it fits with all the first warm-ups and the second ones ahead of her, and unpinned practice gives way. One that’s pinned stays, even if a first warm-up then has no room. Pinned or not, it goes if the match is taken off, or is brought within three hours of her first session’s end."
+    </p>
+  </section>
+}
+
+view Withdrawals() {
+  <section>
+    <h3 class="eyebrow">"Withdrawals"</h3>
+    <p>
+      <b>"A player can withdraw"</b>
+      " if she has neither won nor lost a match, and isn’t listed for one whose start has passed. A bye isn’t a win. She becomes one of the other players, as if her match were taken off. She may still ask for a court, and may come in again."
+    </p>
+    <p>
+      <b>"The newcomer"</b>
+      " is one of the other players, and can’t be someone who has lost in this draw. She takes the line, and any listed match with its court and time. She’s down for a warm-up like anyone with a match, and her opponent keeps any second warm-up."
+    </p>
+    <p>
+      <b>"Each keeps her own"</b>
+      " credit, hand, seed and wish. Sessions that haven’t begun are credited as if the newcomer had been in the morning’s draw. Closed days still show the old one."
     </p>
   </section>
 }
@@ -94,6 +113,9 @@ view Guarantees() {
     </p>
     <p>
       "Once a session has begun, what it earns and costs is fixed. Only rain that cuts into it changes that."
+    </p>
+    <p>
+      "A replacement changes one line of the draw, and no result, and no match’s court or time. Nobody is in the draw twice, and nobody’s credit passes to someone else."
     </p>
     <p>"The desk can overrule the queue by hand, and the accounts then say so."</p>
   </section>
