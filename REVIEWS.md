@@ -7,7 +7,7 @@ rain, accounts read before and after a change, a closed Sunday, two tabs at once
 saved week cut short, and 600 random presses. With 192 players on 18 courts, a paste, a move, an
 account and rain each took a few seconds at most in Chromium. I also played 5,000 generated days of
 24 players and 90 steps through the rules. They had no panic, double booking, pair of opponents or
-late warm-up, and nothing but rain changed the credit for a session that had begun.
+late second warm-up, and nothing but rain changed the credit for a session that had begun.
 
 Unless a case says otherwise, it starts a new tournament. The draw is Ada Ash, Bea Bly (left-handed),
 Cat Coe, Dee Day, Eve Elm, Fay Fox, Gil Gow and Hal Hay. The others are Ivy Ince (left-handed) and
