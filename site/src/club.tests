@@ -18,15 +18,18 @@ pub fn two_pairs() -> Day {
 // Each player on the sheet with their marks, court by court and from the top down.
 pub fn seats(tab: BrowserTab) -> List<Text> { tab.texts(css(".seat")) }
 
+pub const usual_courts: List<Text> = ["Center, match, 9-10", "Near, practice, 8-18"]
+
 // Starts a tournament on these courts, as the desk would. Ash plays Bly, Coe plays Day, and so on.
 pub fn start_on(courts: [Text], first_lines: Str = "Ada Ash\nBea Bly, L") -> BrowserTab {
+  start_with_draw("{first_lines}\nCat Coe\nDee Day\nEve Elm\nFay Fox\nGil Gow\nHal Hay", courts)
+}
+
+pub fn start_with_draw(draw: Str, courts: [Text]) -> BrowserTab {
   tab = open_on(day_with([]))
   for button in ["Tournament", "Start your own tournament…"] { tab.click(button) }
   tab.type("Name", "Club Cup")
-  tab.type(
-    "The draw, from the top",
-    "{first_lines}\nCat Coe\nDee Day\nEve Elm\nFay Fox\nGil Gow\nHal Hay",
-  )
+  tab.type("The draw, from the top", draw)
   tab.type("Other players", "Ivy Ince, L\nJoy Jay")
   tab.type("Courts", courts.join("\n"))
   tab.click("Start the week")

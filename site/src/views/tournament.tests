@@ -1,5 +1,5 @@
 import test_tabs { css, open_tab }
-import ../club { open_on, seats, two_pairs }
+import ../club { open_on, paste, seats, start_with_draw, two_pairs, usual_courts }
 
 with test_tabs
 
@@ -42,4 +42,19 @@ test "courts can be changed, but not from under a session that has begun" {
   tab.type("Courts", "Near, practice, 7-8\nPark, distant, 14-15")
   tab.click("Save")
   expect seats(tab).sorted() == ["Cat +3", "Dee +2", "Eve +3", "Gil +2"]
+}
+
+test "a bye from a spreadsheet is a bye, so next opponents don't hit together" {
+  tab = start_with_draw("Ada Ash\t1\nBye\t\nCat Coe\t\nDee Day\t2", usual_courts)
+  paste(tab, ["Ash: with Coe", "Coe: with Ash"])
+  expect tab.count(css(".session")) == 2 and seats(tab).sorted() == ["Ash +1", "Coe +1"]
+  tab.click("Draw and results")
+  expect tab.texts(css(".lost")) == ["Bye"] and not tab.is_visible("Ada Ash v Bye")
+}
+
+test "two byes from a spreadsheet aren't one player who is listed twice" {
+  tab = start_with_draw("Ada Ash\nBYE\t\t\nBye,\nDee Day", usual_courts)
+  expect tab.count(css("dialog .alert")) == 0
+  tab.click("Draw and results")
+  expect tab.count(css("button.tie")) == 1 and tab.is_visible("Ada Ash v Dee Day")
 }
