@@ -51,3 +51,25 @@ test "a court can't be renamed from under a match or the rain" {
   day.schedule.advance(at("12"))
   expect change_courts(edit day, text.replace("Far", "Park")) succeeds
 }
+
+type Few = Int where 0 <= it < 4
+data DrawLine { is_bye: Bool, spelling: Few, is_comma: Bool, columns: [Few?; 3] }
+
+test "a draw has just its players, each on her line, whatever columns follow a name or a bye" (
+  lines: [DrawLine; 8],
+) {
+  var written = List<Text>(), meant = List<Name?>()
+  for i, line in lines {
+    name = ["Ada Bye{i}", "Bye Ash{i}", "Byers{i}", "Eve Elm{i}"][line.spelling]
+    var cells: List<Text> = [
+      if line.is_bye { ["Bye", "BYE", "bye", " Bye "][line.spelling] } else { name },
+    ]
+    for column in line.columns { cells.push(["", " ", "L", "7"][column else continue]) }
+    written.push(cells.join(if line.is_comma { "," } else { "\t" }))
+    meant.push(if line.is_bye { none } else { name })
+  }
+
+  day = read_week(Setup { ..club, draw: written.join("\n"), others: "" }).today
+  expect day.schedule.conditions.draw == Draw.of(meant)
+  expect day.names() == meant.filter_map(it => it)
+}
