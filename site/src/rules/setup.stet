@@ -31,7 +31,8 @@ fn lines_of(text: Str) -> List<Text> {
 fn read_draw(text: Str, edit players: List<Player>) -> Draw {
   var lines = List<Name?>()
   for line in lines_of(text) {
-    lines.push(if fold(line) == "bye" { none } else { add_player(edit players, line) })
+    is_bye = fold(line.cut(',').0.trim()) == "bye"
+    lines.push(if is_bye { none } else { add_player(edit players, line) })
   }
 
   if lines.size is not (2 | 4 | 8 | 16 | 32 | 64 | 128) {
