@@ -1,9 +1,11 @@
 // The sheet holds every warm-up that could fit, on generated days. The checks read only the
 // finished sheet, as a coach would.
-import ./day { Day }
+import ./clock { Span }
+import ./day { Day, Entry }
 import ./desk_steps { Step, When, Who, after, as_kept, time }
 import ./fixtures { names }
 import ./players { Name }
+import ./requests { Wish }
 import ./sessions { Session }
 import ./tight_days {
   DelayedDay, TightDay, could_fit, is_fixed, is_timely, playing, warmed_up_again,
@@ -74,10 +76,26 @@ fn could_stay(session: Session, before: Day, then: Day) -> Bool {
       return warmed_up_again(then).has(name) and is_timely(then, name, session.slot.span)
     }
 
-    then.request_of(name) is not none
-      and then.wishes.get(name) == before.wishes.get(name)
+    wish = then.request_of(name)?.wish else return false
+    (then.wishes.get(name) == before.wishes.get(name) or has_all_of(wish, name, before))
       and (session.is_pinned or not is_put_back(name, session.slot.span.until + 180, before, then))
   })
+}
+
+// Someone who has the partner that she names has turned down a left-hander.
+fn has_all_of(wish: Wish, name: Str, day: Day) -> Bool {
+  session = day.schedule.session_of(name) else return false
+  (span, partner) = (session.slot.span, session.partner_of(name))
+  has_company = if wish.partner is some(wanted) {
+    partner == wanted
+  } else {
+    not wish.wants_left_hander or partner == "Bea" or partner == "Ivy"
+  }
+
+  has_company
+    and (wish.hours?.from else 0) <= span.from
+    and span.until <= (wish.hours?.until else 1440)
+    and (not wish.wants_match_court or session.slot.court == "Center")
 }
 
 fn is_put_back(name: Str, beyond: Int, before: Day, then: Day) -> Bool {
@@ -95,6 +113,17 @@ fn expect_warm_ups_to_be_kept(before: Day, then: Day) {
   }
 }
 
+fn is_newcomer(name: Str, before: Day, then: Day) -> Bool {
+  before.schedule.conditions.draw.entrant(name) is none
+    and then.schedule.conditions.draw.entrant(name) is not none
+}
+
+fn is_parted_by_result(session: Session, before: Day, then: Day) -> Bool {
+  session.second is some(second)
+    and then.schedule.conditions.draw.may_meet_next(session.first, second)
+    and not session.players().any(name => is_newcomer(name, before, then))
+}
+
 fn expect_no_needless_move(before: Day, then: Day) {
   var stayed = then.schedule.sessions.filter(it => is_fixed(then, it)), moved = List<Session>()
   for session in before.schedule.sessions.map(it => as_kept(it, before, then)) {
@@ -105,10 +134,16 @@ fn expect_no_needless_move(before: Day, then: Day) {
     if could_stay(session, before, then) {
       if still_there == session.players() { stayed.push(unpinned) } else { moved.push(unpinned) }
     } else {
-      // One player may have left, and the other kept the court.
-      left_alone =
-        still_there.map(name => then.schedule.marked(Session { slot: session.slot, first: name }))
-      stayed += left_alone.filter(it => could_stay(it, before, then))
+      // If one player has to leave, the other keeps the court. A result that makes opponents of
+      // the two sends both back to pick again, and a replacement sends the newcomer.
+      alone = session.players()
+        .map(name => then.schedule.marked(Session { slot: session.slot, first: name }))
+        .filter(it => could_stay(it, before, then))
+      keepers = alone.filter(it => alone.size == 1 or not is_newcomer(it.first, before, then))
+      stayed += alone.filter(it => still_there.has(it.first))
+      if keepers.size == 1 and not is_parted_by_result(session, before, then) {
+        moved += keepers.filter(it => not still_there.has(it.first))
+      }
     }
   }
 
@@ -137,6 +172,36 @@ test "on the day, warm-ups are kept, and a session moves only to fit in another"
 
     day = then
   }
+}
+
+data Rewording { who: Who, margin: When?, names_partner: Bool, names_court: Bool }
+
+test "on the day, wishes that the sheet already meets move nobody" (
+  tight: TightDay,
+  steps: Steps,
+  rewordings: [Rewording; 3],
+) {
+  set_time_limit(120s)
+  var day = tight.planned()
+  day.schedule.advance(time(0) - 30)
+  for step in steps.filter(it => it != :next_day) { day = after(day, step) }
+
+  var entries = List<Entry>()
+  for new in rewordings {
+    session = day.schedule.session_of(names[new.who]) else continue
+    if day.schedule.has_begun(session) { continue }
+    (span, partner) = (session.slot.span, session.partner_of(names[new.who]))
+    entries.push(:wish(names[new.who], Wish {
+      hours: new.margin.map(it => Span { from: span.from - 15 * it, until: span.until + 15 * it }),
+      partner: if new.names_partner { partner } else { none },
+      wants_match_court: new.names_court and session.slot.court == "Center",
+      wants_left_hander: partner == "Bea" or partner == "Ivy",
+    }))
+  }
+
+  var reworded = copy day
+  reworded.enter(entries)
+  expect reworded.schedule.sessions == day.schedule.sessions
 }
 
 test "second warm-ups cost nobody a first, and go in queue order to all who fit" (
