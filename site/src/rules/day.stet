@@ -226,6 +226,8 @@ pub fn Day.short_name(self, name: Str) -> Text { short_name(@players, name) }
 
 pub fn Day.names(self) -> List<Name> { @players.map(player => player.name) }
 
+fn Day.left_handers(self) -> List<Name> { @names().filter(name => is_left_handed(@players, name)) }
+
 fn Day.requests_of(self, names: [Name]) -> List<Request> {
   names.filter_map(name => @request_of(name))
 }
@@ -406,7 +408,7 @@ pub fn Day.enter(edit self, entries: [Entry]) {
   }
 
   warmed_up = @schedule.warmed_up()
-  note_entries(entries, edit @wishes, edit @schedule)
+  note_entries(entries, @left_handers(), edit @wishes, edit @schedule)
   @settle(warmed_up)
 }
 
@@ -425,7 +427,12 @@ spec fn has_matches(entries: [Entry], before: Schedule, after: Schedule) -> Bool
   }
 }
 
-fn note_entries(entries: [Entry], edit wishes: Wishes, edit schedule: Schedule) {
+fn note_entries(
+  entries: [Entry],
+  left_handers: [Name],
+  edit wishes: Wishes,
+  edit schedule: Schedule,
+) {
   claim if succeeds { has_wishes(entries, old wishes, wishes) }
   claim if succeeds { has_matches(entries, old schedule, schedule) }
   claim keeps_the_past(old schedule, schedule)
@@ -435,15 +442,25 @@ fn note_entries(entries: [Entry], edit wishes: Wishes, edit schedule: Schedule) 
     }
   }
 
-  (listings, earlier) = (listings_in(entries), copy schedule.conditions.matches)
+  (listings, earlier, earlier_wishes) = (listings_in(entries), copy schedule, copy wishes)
   if not listings.is_empty() { schedule.list_matches(listings) }
-  note_delays(edit schedule, earlier)
+  note_delays(edit schedule, earlier.conditions.matches)
   for index, entry in entries {
     invariant every name: Name {
       wishes.get(name) == (latest_wish(entries[..index], name) else (old wishes).get(name))
     }
 
-    if entry is :wish(name, wish) { set_wish(name, wish, edit wishes, edit schedule) }
+    if entry is :wish(name, wish) { set_wish(name, wish, edit wishes, schedule) }
+  }
+
+  // A player with a new wish goes back into the queue, unless she's pinned or her session meets it.
+  // That goes by the sheet as it stood, so it's no matter if her partner has just left.
+  for entry in entries {
+    :wish(name, _) = entry else continue
+    wish = wishes[name]
+    if earlier_wishes.get(name) != wish and not is_met(name, wish, earlier, left_handers) {
+      schedule.release(name)
+    }
   }
 }
 
@@ -456,12 +473,27 @@ spec fn latest_wish(entries: [Entry], name: Str) -> Wish? {
   latest_wish(entries[..entries.size - 1], name)
 }
 
-// A player whose wish changes goes back into the queue, unless they're pinned.
-fn set_wish(name: Str, wish: Wish, edit wishes: Wishes, edit schedule: Schedule) {
+fn set_wish(name: Str, wish: Wish, edit wishes: Wishes, schedule: Schedule) {
   if wishes.get(name) == wish { return }
   if schedule.has_hit(name) { fail Objection.already_begun }
   wishes[name] = wish
-  schedule.release(name)
+}
+
+// As for credit, someone who has the partner that she names has turned down a left-hander.
+fn is_met(name: Str, wish: Wish, schedule: Schedule, left_handers: [Name]) -> Bool {
+  session = schedule.session_of(name) else return false
+  partner = session.partner_of(name)
+  has_company = if wish.partner is some(wanted) {
+    partner == wanted
+  } else {
+    not wish.wants_left_hander or left_handers.any(it => partner == it)
+  }
+
+  not wish.is_resting
+    and has_company
+    and wish.allows(session.slot.span)
+    and (not wish.wants_match_court
+      or schedule.conditions.kind_of(session.slot.court) == :match_court)
 }
 
 pub fn Day.withdraw_wish(edit self, name: Str) {

@@ -172,3 +172,20 @@ pub fn Morning.day(self) -> Day {
   if @now is some(when) { day.schedule.advance(time(when % 6)) }
   day
 }
+
+// Whether a player's session meets a wish. If she has the partner that she names, she has turned
+// down a left-hander.
+pub fn has_all_of(wish: Wish, name: Str, day: Day) -> Bool {
+  session = day.schedule.session_of(name) else return false
+  (span, partner) = (session.slot.span, session.partner_of(name))
+  has_company = if wish.partner is some(wanted) {
+    partner == wanted
+  } else {
+    not wish.wants_left_hander or partner == "Bea" or partner == "Ivy"
+  }
+
+  has_company
+    and (wish.hours?.from else 0) <= span.from
+    and span.until <= (wish.hours?.until else 1440)
+    and (not wish.wants_match_court or session.slot.court == "Center")
+}

@@ -2,7 +2,7 @@
 // finished sheet, as a coach would.
 import ./clock { Span }
 import ./day { Day, Entry }
-import ./desk_steps { Step, When, Who, after, as_kept, time }
+import ./desk_steps { Step, When, Who, after, as_kept, has_all_of, time }
 import ./fixtures { names }
 import ./players { Name }
 import ./requests { Wish }
@@ -82,22 +82,6 @@ fn could_stay(session: Session, before: Day, then: Day) -> Bool {
   })
 }
 
-// Someone who has the partner that she names has turned down a left-hander.
-fn has_all_of(wish: Wish, name: Str, day: Day) -> Bool {
-  session = day.schedule.session_of(name) else return false
-  (span, partner) = (session.slot.span, session.partner_of(name))
-  has_company = if wish.partner is some(wanted) {
-    partner == wanted
-  } else {
-    not wish.wants_left_hander or partner == "Bea" or partner == "Ivy"
-  }
-
-  has_company
-    and (wish.hours?.from else 0) <= span.from
-    and span.until <= (wish.hours?.until else 1440)
-    and (not wish.wants_match_court or session.slot.court == "Center")
-}
-
 fn is_put_back(name: Str, beyond: Int, before: Day, then: Day) -> Bool {
   before.schedule.conditions.match_of(name) is some(was)
     and then.schedule.conditions.match_of(name) is some(game)
@@ -134,13 +118,20 @@ fn expect_no_needless_move(before: Day, then: Day) {
     if could_stay(session, before, then) {
       if still_there == session.players() { stayed.push(unpinned) } else { moved.push(unpinned) }
     } else {
+      left_alone =
+        still_there.map(name => then.schedule.marked(Session { slot: session.slot, first: name }))
+      stayed += left_alone.filter(it => could_stay(it, before, then))
+
       // If one player has to leave, the other keeps the court. A result that makes opponents of
       // the two sends both back to pick again, and a replacement sends the newcomer.
       alone = session.players()
-        .map(name => then.schedule.marked(Session { slot: session.slot, first: name }))
+        .map(first => Session {
+          slot: session.slot,
+          first,
+          second_warm_ups: session.second_warm_ups.filter(it => it.name == first),
+        })
         .filter(it => could_stay(it, before, then))
       keepers = alone.filter(it => alone.size == 1 or not is_newcomer(it.first, before, then))
-      stayed += alone.filter(it => still_there.has(it.first))
       if keepers.size == 1 and not is_parted_by_result(session, before, then) {
         moved += keepers.filter(it => not still_there.has(it.first))
       }
@@ -201,7 +192,7 @@ test "on the day, wishes that the sheet already meets move nobody" (
 
   var reworded = copy day
   reworded.enter(entries)
-  expect reworded.schedule.sessions == day.schedule.sessions
+  expect Set.of(reworded.schedule.sessions) == Set.of(day.schedule.sessions)
 }
 
 test "second warm-ups cost nobody a first, and go in queue order to all who fit" (

@@ -1,7 +1,7 @@
 // A wish that's made on the day gets the best place that's left, on generated sheets.
 import ./clock { Span }
 import ./day { Day }
-import ./desk_steps { When, Where, Who, time }
+import ./desk_steps { When, Where, Who, has_all_of, time }
 import ./fixtures { names, small_day }
 import ./requests { Wish }
 import ./sessions { Session, Slot }
@@ -63,7 +63,12 @@ test "no free slot or empty place would have suited a latecomer better" (
   }
 
   if day.wishes.get(name) == wish { return }
+  (booked, is_met) = (copy day.schedule.session_of(name), has_all_of(wish, name, day))
   day.enter([:wish(name, wish)])
+  if is_met {
+    expect day.schedule.session_of(name) == booked
+    return
+  }
 
   // Match courts are dealt first, and one that's asked for is taken whoever is there to hit with.
   if day.schedule.session_of(name)?.origin is some(:picked(_, :match_courts, _)) { return }

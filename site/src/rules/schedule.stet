@@ -390,7 +390,18 @@ fn Schedule.set_matches(edit self, matches: [Match]) {
   @check_matches(matches)
   @keep_bygone()
   @conditions.matches = matches
-  @sessions = still_possible(@sessions, @conditions, @now)
+  @sessions = still_possible(without_those_called(@sessions, @conditions, @now), @conditions, @now)
+}
+
+// A player leaves a session that's too near her match, and her partner keeps the court.
+fn without_those_called(sessions: [Session], conditions: Conditions, now: Int) -> List<Session> {
+  sessions.map(it => {
+    if it.slot.span.from >= now and conditions.objection(it) is some(:too_near_match(name)) {
+      it.without(name) else it
+    } else {
+      it
+    }
+  })
 }
 
 fn Schedule.check_matches(self, matches: [Match]) {

@@ -18,7 +18,8 @@ test "a warm-up ends half an hour before the match" {
   schedule.book(pinned(hit("Cat", "Bea", "Near", "10-10:30")))
 
   schedule.list_matches([game("Bea", "Ada", "9:30")])
-  expect schedule.sessions.is_empty() and schedule.conditions.matches.size == 1
+  expect schedule.sessions == [hit("Cat", none, "Near", "10-10:30")]
+  expect schedule.conditions.matches.size == 1
   expect schedule.book(hit("Cat", "Eve", "Center", "9-10")) fails :match_on_court
 }
 

@@ -109,7 +109,7 @@ view Guarantees() {
       "Rain leaves finished sessions alone, and dry pins too, unless a delayed match needs the court. A lost session is credited once, however often it’s moved."
     </p>
     <p>
-      "On the day, an unpinned session is moved or shortened only for a delay or to fit in another warm-up, and whoever has a first warm-up keeps one, unless the desk replans."
+      "On the day, a player keeps her court and time if her partner leaves, even for a match, or if her session meets her new wish. Unless the desk replans, she picks again only for a wish that it doesn’t meet, a delay, a change to the draw, her match or her court, or to fit in another warm-up. Whoever has a first warm-up keeps one."
     </p>
     <p>
       "Once a session has begun, what it earns and costs is fixed. Only rain that cuts into it changes that."
