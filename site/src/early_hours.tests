@@ -47,6 +47,6 @@ test "nobody is taken to dawn or from it just for company, whoever picks first" 
 test "a player who misses the dawn that she asked for is told who got it" {
   tab = start()
   paste(tab, ["Jay: 7-8, with Ince", "Ince: 7-8, with Jay", "Ash: 7-8"])
-  expect booking(tab, "Ash") == "Ada Ash, Center, 09:00–10:00"
+  expect booking(tab, "Ash") == "Ada Ash, Near, 08:00–09:00"
   expect account(tab, "Ash", ".rival small") == ["Near, 07:00–08:00"]
 }

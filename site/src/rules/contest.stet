@@ -1,5 +1,5 @@
 // Answers the coach's question: who got the slot that my player wanted, and why?
-import ./credit { credit_for, slot_hardships }
+import ./credit { dislike }
 import ./day { Day }
 import ./players { Name }
 import ./requests { Request }
@@ -44,7 +44,7 @@ pub fn rivals(day: Day, name: Str) -> List<Rival> {
 }
 
 fn cost(day: Day, request: Request, slot: Slot) -> Int {
-  credit_for(slot_hardships(request, slot.span, day.schedule.conditions.kind_of(slot.court)))
+  dislike(request, slot.span, day.schedule.conditions.kind_of(slot.court))
 }
 
 fn verdict(day: Day, queue: [Request], request: Request, session: Session) -> Verdict {

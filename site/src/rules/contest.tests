@@ -1,3 +1,4 @@
+import ./credit { credit_for, slot_hardships }
 import ./evenings { Evening }
 import ./fixtures { any_time, at, court, day_on, game, small_day }
 import ./moves { after_move }

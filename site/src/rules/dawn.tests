@@ -2,7 +2,7 @@
 // by what a slot earns.
 import ./clock { Span }
 import ./day { Entry }
-import ./fixtures { court, day_on, names }
+import ./fixtures { court, day_on, describe, names, span }
 import ./requests { Wish }
 import ./sessions { Match }
 
@@ -49,4 +49,13 @@ test "with courts to spare, just those whose hours hold only dawn hit then, and 
     expect not has_only_dawn or hours.covers(got)
     expect day.statement_of(name).hardships.has(:dawn) == has_only_dawn
   }
+}
+
+test "asking for dawn doesn't win the place on a match court from someone with more credit" {
+  var day = day_on([court("Center", :match_court, "7-8"), court("Near", :nearby, "8-12")])
+  for place, name in ["Cat", "Eve", "Gil"] { day.opening_credit[name] = 9 - place }
+  any_time = Wish { wants_match_court: true }
+  early = Wish { ..any_time, hours: span("7-8") }
+  day.enter([:wish("Cat", early), :wish("Eve", any_time), :wish("Gil", early)])
+  expect describe(day.schedule.sessions)[0] == "Cat & Eve: Center, 07:00–08:00"
 }

@@ -2,7 +2,7 @@
 import json { Json }
 import ./clock { Span, end_of_day, half_hour }
 import ./conditions { Conditions, Objection, rest_before_match }
-import ./credit { Outing, Statement, balance_due, statement }
+import ./credit { Outing, Statement, balance_due, dawn_ends, statement }
 import ./delays {
   drop_lapsed_seconds, is_still_owed, note_delays, only_rebooks, restart_rained_off,
 }
@@ -122,6 +122,7 @@ pub fn Day.request_of(self, name: Str) -> Request? {
     is_left_handed: is_left_handed(@players, name),
     faces_left_hander: @are_left_handed(@opponents_of(name)),
     match_start: @match_for(name)?.start,
+    wants_dawn: wish.hours is some(hours) and @holds_only_dawn(name, hours),
     has_impossible_hours: not is_exempt
       and wish.hours is some(hours)
       and not @could_hit_in(name, hours),
@@ -152,6 +153,12 @@ fn Day.could_hit_in(self, name: Str, hours: Span) -> Bool {
   }
 
   false
+}
+
+fn Day.holds_only_dawn(self, name: Str, hours: Span) -> Bool {
+  hours.from < dawn_ends
+    and @could_hit_in(name, hours)
+    and not @could_hit_in(name, Span { ..hours, from: dawn_ends })
 }
 
 fn Day.are_left_handed(self, opponents: [Name]) -> Bool {

@@ -28,7 +28,16 @@ fn morning_with(bookings: [Booking]) -> Day {
   day
 }
 
-fn hardship(day: Day, name: Str) -> Int { day.statement_of(name).hardships.sum(it => it.credit) }
+// She doesn't mind dawn in her hours if they end before 09:00, and so hold no later hour.
+fn hardship(day: Day, name: Str) -> Int {
+  is_asked_for = day.wishes.get(name)?.hours is some(hours)
+    and hours.until < 540
+    and day.schedule.session_of(name) is some(own)
+    and hours.covers(own.slot.span)
+  day.statement_of(name).hardships
+    .filter(it => it != :dawn or not is_asked_for)
+    .sum(it => it.credit)
+}
 
 // Every other sheet on which only this player has moved.
 fn alternatives(take day: Day, name: Str) -> List<Day> {

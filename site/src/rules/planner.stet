@@ -4,7 +4,7 @@
 // The one limit is that no choice may cost a warm-up.
 import ./clock { Span, hour }
 import ./conditions { rest_before_match, suits_second_for }
-import ./credit { credit_for, partner_hardships, slot_hardships }
+import ./credit { credit_for, dislike, is_chosen_dawn, partner_hardships, slot_hardships }
 import ./pairing { Pairing, were_pinned }
 import ./players { Name }
 import ./requests { Request }
@@ -231,7 +231,7 @@ fn Planner.choose(self, turn: Turn) -> Session? {
   is_for_match_court = turn.round == :match_courts
   if is_for_match_court and turn.open.is_empty() { return none }
   if @pairing.partner_of(turn.picker.name) is some(promised) {
-    if @best_pair(turn, [@request(promised)]) is some(pair)
+    if @best_pair(turn, [@request(promised)], is_promised: true) is some(pair)
         and not (is_for_match_court and @jumps_queue(turn, pair.session)) {
       return pair.session
     }
@@ -362,9 +362,12 @@ Score is Ordered
 
 type Choice { score: Score, session: Session }
 
-fn Planner.best_pair(self, turn: Turn, partners: [Request]) -> Choice? {
-  (picker, round, limits) = (turn.picker, turn.round, turn.limits())
-  var choices = List<Choice>()
+fn Planner.best_pair(self, turn: Turn, partners: [Request], is_promised: Bool = false) -> Choice? {
+  (round, limits) = (turn.round, turn.limits())
+
+  // Two who are promised to each other go at dawn if either wants to.
+  var picker = copy turn.picker, choices = List<Choice>()
+  if is_promised and partners.any(it => it.wants_dawn) { picker.wants_dawn = true }
   for place, partner in partners {
     // A player leaves the one who asked for them only for a match court that suits them.
     is_sought = @pairing.partner_of(partner.name) is some(seeker) and seeker != picker.name
@@ -386,14 +389,26 @@ fn Planner.best_pair(self, turn: Turn, partners: [Request]) -> Choice? {
       partners_place: place,
     }
 
+    if not is_promised and score.partners_loss > 0 and differ_on_dawn(turn, partner, vacancy) {
+      continue
+    }
+
     session = Session { slot: vacancy.slot, first: picker.name, second: partner.name }
     choices.push(Choice {
-      score: if round == :match_courts { by_credit(score) } else { score },
+      score: if round == :match_courts { by_credit(score, partner, vacancy) } else { score },
       session,
     })
   }
 
   choices.min_by(choice => choice.score)
+}
+
+// Nobody is taken from a dawn that she asked for, or to the picker's, just to be company. The place
+// beside the picker on a match court still goes by credit.
+fn differ_on_dawn(turn: Turn, partner: Request, vacancy: Vacancy) -> Bool {
+  span = vacancy.slot.span
+  if partner.wants_dawn { return not is_chosen_dawn(partner, span) }
+  turn.round != :match_courts and is_chosen_dawn(turn.picker, span)
 }
 
 fn best_alone(turn: Turn) -> Choice? {
@@ -408,8 +423,11 @@ fn best_alone(turn: Turn) -> Choice? {
 }
 
 // The other place on a match court goes to the next in the queue who wants it and whom it suits,
-// however long before their match that is.
-fn by_credit(score: Score) -> Score { Score { ..score, hours_cooling: 0 } }
+// however long before their match that is, and whether or not they asked for dawn.
+fn by_credit(score: Score, partner: Request, vacancy: Vacancy) -> Score {
+  partners_loss = credit_for(slot_hardships(partner, vacancy.slot.span, vacancy.kind))
+  Score { ..score, partners_loss, hours_cooling: 0 }
+}
 
 fn is_odd_couple(picker: Request, partner: Request, round: Round) -> Bool {
   if round == :match_courts {
@@ -440,7 +458,7 @@ fn lone_score(picker: Request, vacancy: Vacancy) -> Score {
 }
 
 fn slot_cost(request: Request, vacancy: Vacancy) -> Int {
-  credit_for(slot_hardships(request, vacancy.slot.span, vacancy.kind))
+  dislike(request, vacancy.slot.span, vacancy.kind)
 }
 
 fn company_cost(request: Request, partner: Request) -> Int {
@@ -465,7 +483,7 @@ fn Planner.place_to_join(self, turn: Turn, fresh: Choice?) -> Session? {
     if not turn.allows(Session { ..copy session, second: picker.name }) { continue }
     host = @request(session.first)
     kind = @schedule.conditions.kind_of(session.slot.court)
-    cost = credit_for(slot_hardships(picker, session.slot.span, kind)) + company_cost(picker, host)
+    cost = dislike(picker, session.slot.span, kind) + company_cost(picker, host)
     hosts_change = company_cost(host, picker) - lone_cost(host)
     places.push((cost, hosts_change, position))
   }

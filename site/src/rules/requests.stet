@@ -20,6 +20,8 @@ pub data Request {
   is_left_handed: Bool = false,
   faces_left_hander: Bool = false,
   match_start: Int? = none,
+  // Her hours hold a session at dawn, and none later.
+  wants_dawn: Bool = false,
   // A wish that can't be met is planned for like any other, but earns nothing.
   has_impossible_hours: Bool = false,
   has_impossible_partner: Bool = false,
@@ -28,7 +30,7 @@ pub data Request {
 
 // Her wishes don't apply to a second warm-up.
 pub fn Request.for_second_warm_up(self, match_start: Int?) -> Request {
-  Request { ..self, wish: Wish {}, match_start, is_second_warm_up: true }
+  Request { ..self, wish: Wish {}, match_start, wants_dawn: false, is_second_warm_up: true }
 }
 
 pub fn Request.is_warm_up(self) -> Bool { @match_start is not none }

@@ -36,6 +36,10 @@ view Method() {
       <b>"Then there are three rounds,"</b>
       " for match courts, warm-ups and practice. In each, players go in queue order, and take the best slot that’s left, with the partner whom it suits best. Any second warm-ups have a round of their own, before practice."
     </p>
+    <p>
+      <b>"Dawn is the last choice,"</b>
+      " unless the courts have no later slot in a player’s hours. Then she gets it as she would any other hour, and it earns as ever. A pair that’s settled first goes at dawn if one asks for it and the other’s hours allow."
+    </p>
   </section>
 }
 
