@@ -77,6 +77,20 @@ test "a range reads the same on either clock" {
   }
 }
 
+test "a range within one half of the day is read, or else it asks for am or pm, which mends it" {
+  (minutes, dash) = (each("", ":30"), each("-", " – ", " to "))
+  for from in 1..11 {
+    for until in from + 1..12 {
+      range = "{from}{minutes}{dash}{until}"
+      is_read = read("Ada: {range}").starts_with("Ada: ")
+      expect is_read == (from >= 7 or until < 7)
+      expect is_read or read("Ada: {range}").ends_with("Add am or pm.")
+      expect read("Ada: {range}am").ends_with("{until.zero_pad(2)}:00")
+      expect read("Ada: {range}pm").ends_with("{until + 12}:00")
+    }
+  }
+}
+
 test "a second range of hours doesn't quietly replace the first" {
   expect read("Ada: 9-10, 2-3") == "A wish can have only one range of hours."
 }
