@@ -177,8 +177,10 @@ fn read_wish(day: Day, name: Str, details: Str) -> Wish {
         if wish.partner is not none { fail Unreadable { why: "A wish can name only one partner." } }
         wish.partner = find_player(day, partner)
       } else {
-        hours = read_hours(words)
-          else fail Unreadable { why: "“{detail.trim()}” isn't a wish that the desk knows." }
+        hours = read_hours(words) else fail Unreadable {
+          why: ask_for_am_or_pm(words) else "“{detail.trim()}” isn't a wish that the desk knows.",
+        }
+
         if wish.hours is not none {
           fail Unreadable { why: "A wish can have only one range of hours." }
         }
@@ -229,6 +231,16 @@ fn read_range(from: Str, until: Str) -> Span? {
   }
 
   hours_between(try read_time(from), end)
+}
+
+// By themselves, 6 is in the evening and 8 is in the morning, so "6-8" could be either.
+pub fn ask_for_am_or_pm(range: Str) -> Text? {
+  words = range.trim().lower_ascii()
+  if read_hours(words) is not none { return none }
+  (from, some(until)) = words.replace(" to ", "-").cut('-') else return none
+  morning = try read_range("{from.trim().trim_suffix("pm")}am", until.trim())
+  if morning.until >= 13 * hour { return none }
+  "“{range.trim()}” could be morning or evening. Add am or pm."
 }
 
 // It's none unless there's room for a session.

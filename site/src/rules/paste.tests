@@ -30,6 +30,8 @@ test "a line that can't be used says why" {
   expect read("Ruiz: 9-11") == "That could be Ana Ruiz or Eva Ruiz."
   expect read("Zed: 9-11") == "No player is called “Zed”."
   expect read("Ada: 11-9") == "“11-9” isn't a wish that the desk knows."
+  expect read("Ada: 2-2:15") == "“2-2:15” isn't a wish that the desk knows."
+  expect read("Ada: 5pm-7") == "“5pm-7” could be morning or evening. Add am or pm."
   expect read("Ada: with Ada") == "Ada can't be their own partner."
   expect read("Ada v Bea") == "Begin a match with its time, such as 11:00."
   expect read("11 Ada v Bea") == "Name one of the courts after the time."

@@ -2,7 +2,7 @@
 import text_search { fold }
 import ./day { Day }
 import ./draw { Draw }
-import ./paste { Unreadable, read_hours, tidied }
+import ./paste { Unreadable, ask_for_am_or_pm, read_hours, tidied }
 import ./players { Name, Player }
 import ./sessions { Court, CourtKind }
 import ./week { Week }
@@ -75,8 +75,11 @@ pub fn add_player(edit players: List<Player>, line: Str) -> Name {
 fn read_courts(text: Str) -> List<Court> {
   var courts = List<Court>()
   for line in lines_of(text) {
-    court = read_court(line)
-      else fail Unreadable { why: "Write “{line}” like “Court 3, practice, 7:00-16:00”." }
+    court = read_court(line) else fail Unreadable {
+      why: ask_for_am_or_pm(line.cut_last(',').1 else "")
+        else "Write “{line}” like “Court 3, practice, 7:00-16:00”.",
+    }
+
     if courts.any(other => fold(other.name) == fold(court.name)) {
       fail Unreadable { why: "{court.name} is listed twice." }
     }

@@ -1,6 +1,6 @@
 import widgets/dialog
 import ../desk
-import ../rules/paste { hours_text, read_hours, tidied }
+import ../rules/paste { ask_for_am_or_pm, hours_text, read_hours, tidied }
 import ../rules/requests { Wish }
 import ../rules/week { weekday }
 
@@ -33,7 +33,9 @@ pub view WishDialog(name: Str, on.close) {
           aria-invalid={@has_bad_hours}
           value={edit @hours}
         />
-        <small class.gain={@has_bad_hours}>"Write it like 9–11, after 2 or morning."</small>
+        <small class.gain={@has_bad_hours}>
+          {ask_for_am_or_pm(tidied(@hours)) else "Write it like 9–11, after 2 or morning."}
+        </small>
       </label>
       <PartnerChoice name={name} partner={edit @partner}/>
       <label>
