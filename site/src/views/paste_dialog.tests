@@ -1,5 +1,5 @@
-import test_tabs { css }
-import ../club { open_on, seats }
+import test_tabs { BrowserTab, css }
+import ../club { matches, open_on, seats, start_on, usual_courts }
 import ../rules/fixtures { day_with, hit, pinned, small_day }
 
 with test_tabs
@@ -33,4 +33,49 @@ test "she's told when a pasted rest day undoes a pin" {
   tab.type("Matches and wishes", "Cat: rest")
   tab.click("Enter 1 line")
   expect tab.is_visible("The pin for Cat and Eve is gone. Cat hasn't asked for a court.")
+}
+
+fn with_typos_left(first_line: Str = "") -> BrowserTab {
+  tab = start_on(usual_courts)
+  tab.click("Paste")
+  tab.type("Matches and wishes", "{first_line}\n14:00 Near: Coe v Day\nfollowed by Elm v Foxx")
+  tab.click("Enter 1 line")
+  tab
+}
+
+fn correct_typos(tab: BrowserTab) {
+  corrected = tab.value("Matches and wishes").replace("Blyy", "Bly").replace("Foxx", "Fox")
+  tab.type("Matches and wishes", corrected)
+}
+
+test "a corrected follower follows the match that it was written under" {
+  tab = with_typos_left(first_line: "11:00 Center: Ash v Blyy")
+  correct_typos(tab)
+  tab.click("Enter 2 lines")
+  expect matches(tab) == ["11:00 Ash v Bly", "14:00 Coe v Day", "15:30 Elm v Fox Follows Coe v Day"]
+  expect tab.count(css("[aria-label=Near] .match button")) == 2
+}
+
+test "it does so with no match above it in the box, and wherever that match has gone" {
+  tab = with_typos_left()
+  correct_typos(tab)
+  expect tab.texts(css(".readings li"))
+    == ["15:30 Near: Eve Elm v Fay Fox, after Cat Coe v Dee Day"]
+  tab.click("Close")
+  tab.click(css(".match button"))
+  tab.type("Not before", "12:00")
+  for button in ["Move the match", "Paste", "Enter 1 line"] { tab.click(button) }
+  expect matches(tab) == ["12:00 Coe v Day", "13:30 Elm v Fox Follows Coe v Day"]
+}
+
+test "it's refused if that match is no longer listed" {
+  tab = with_typos_left(first_line: "11:00 Center: Ash v Blyy")
+  tab.click("Close")
+  tab.click(css(".match button"))
+  for button in ["Take it off", "Paste"] { tab.click(button) }
+  correct_typos(tab)
+  expect tab.texts(css(".readings li")) == [
+    "Line 2: This follows Cat Coe v Dee Day, which is no longer listed.",
+    "11:00 Center: Ada Ash v Bea Bly",
+  ]
 }
