@@ -62,6 +62,11 @@ fn with_final_times(day: Day, take lines: List<Line>) -> List<Line> {
   lines
 }
 
+// What's left to correct once the good lines are entered.
+pub fn left_in_box(lines: [Line]) -> Text {
+  lines.filter(line => line.entry() is none).map(line => line.text).join("\n")
+}
+
 // Cells from a spreadsheet come with tabs between them, and an email may have any kind of dash.
 pub fn tidied(line: Str) -> Text {
   unicode.trim(

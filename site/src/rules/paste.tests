@@ -1,4 +1,4 @@
-import ./fixtures { at, small_day }
+import ./fixtures { at, names, small_day }
 import ./players { Player }
 
 fn read(line: Str, now: Int = 0) -> Text {
@@ -144,4 +144,44 @@ test "a match can't follow itself" {
 test "a follower is read back at the time that a correction further down gives it" {
   expect read_all(["11 Far Cat v Dee", "followed by Eve v Fay", "13 Far Cat v Dee"])
     == ["11:00 Far: Cat v Dee", "14:30 Far: Eve v Fay, after Cat v Dee", "13:00 Far: Cat v Dee"]
+}
+
+fn enter_good_lines(edit day: Day, text: Str) -> Text {
+  lines = read_lines(day, text)
+  day.enter(lines.filter_map(line => line.entry()))
+  left_in_box(lines)
+}
+
+type Few = Int where 0 <= it < 4
+
+// A typo is the mark "#1", "#2" or "#3", which is corrected in that round.
+data Jotting { kind: Few, typo: Few, is_in_first_word: Bool, has_wish_above: Bool }
+
+test "however its typos are corrected, a paste ends as the one that was meant" (
+  jottings: [Jotting; 4],
+) {
+  var written = List<Text>()
+  for i, jotting in jottings {
+    typo = if jotting.typo == 0 { "" } else { "#{jotting.typo}" }
+    (early, late) = if jotting.is_in_first_word { (typo, "") } else { ("", typo) }
+    opening = [
+      "{9 + i}:00{early} Center:",
+      "{9 + i}:30{early} Near",
+      "followed{early} by",
+      "Not{early} before 15:00\t",
+    ][if i == 0 { jotting.kind % 2 } else { jotting.kind }]
+
+    if jotting.has_wish_above { written.push("Joy{typo}: after 2") }
+    written.push("{opening} {names[2 * i]} v {names[2 * i + 1]}{late}")
+  }
+
+  var text = written.join("\n"), corrected = small_day(), meant = small_day()
+  expect enter_good_lines(edit meant, text.replace("#1", "").replace("#2", "").replace("#3", ""))
+    == ""
+  for round in 0..4 {
+    text = enter_good_lines(edit corrected, text.replace("#{round}", ""))
+  }
+
+  expect text == "" and corrected.wishes == meant.wishes
+  expect Set.of(corrected.schedule.conditions.matches) == Set.of(meant.schedule.conditions.matches)
 }

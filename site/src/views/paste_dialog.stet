@@ -2,7 +2,7 @@ import widgets/dialog
 import widgets/toasts
 import ../desk
 import ../rules/day { Day }
-import ../rules/paste { Line, entry_text, read_lines }
+import ../rules/paste { Line, entry_text, left_in_box, read_lines }
 import ../rules/week { weekday }
 import ../sample/sample { invented_entries }
 
@@ -18,11 +18,10 @@ pub fn open() { @is_open = true }
 
 // The lines that couldn't be read stay in the box, to be corrected.
 fn enter() {
-  read = copy @entries
-  unread = @lines.filter(line => line.entry() is none).map(line => line.text)
+  (read, unread) = (copy @entries, left_in_box(@lines))
   if read.is_empty() or not desk.change(day => day.enter(read)) { return }
   toasts.show("{read.size.with_noun("line", "lines")} entered.")
-  @text = unread.join("\n")
+  @text = unread
   @is_open = not unread.is_empty()
 }
 
