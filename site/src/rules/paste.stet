@@ -3,6 +3,7 @@
 //     11:00 Center Court: Okafor v Lindqvist
 //     followed by Haddad v Calloway
 //     not before 15:00: Sato v Ferreira
+//     followed by Novotna v Teixeira (after Garnier v Zelenko)
 //     Brandt: 9-11, match court, with Sato
 import text_search { fold }
 import unicode
@@ -17,7 +18,9 @@ import ./wording { objection_text }
 pub data Unreadable { why: Text }
 
 pub type Reading = understood(Entry) | refused(Text)
-pub data Line { key number: Int, text: Text, reading: Reading }
+
+// `above` is what the nearest match line above was read as, unless that was refused.
+pub data Line { key number: Int, text: Text, reading: Reading, above: Match? }
 
 pub fn Line.entry(self) -> Entry? {
   if @reading is :understood(entry) { entry } else { none }
@@ -27,20 +30,22 @@ pub fn Line.entry(self) -> Entry? {
 type Run = List<Match>?
 
 pub fn read_lines(day: Day, text: Str) -> List<Line> {
-  var lines = List<Line>(), run: Run = List<Match>()
+  var lines = List<Line>(), listings = List<Match>(), run: Run = List<Match>()
   for index, line in text.lines() {
     if line.is_blank() { continue }
-    reading = Reading.understood(read_entry(day, line, run)) catch problem {
+    reading = Reading.understood(read_entry(day, line, run, listings)) catch problem {
       Reading.refused(problem.why)
     }
 
+    above = copy run?.last()
     if reading is :understood(:listing(game)) {
-      run = if game.follows is none { [game] } else { (run else []) + [game] }
+      run = if above is some(it) and game.is_behind(it) { (run else []) + [game] } else { [game] }
+      listings.push(game)
     } else if reading is :refused(_) and is_meant_as_match(tidied(line)) {
       run = none
     }
 
-    lines.push(Line { number: index + 1, text: line, reading })
+    lines.push(Line { number: index + 1, text: line, reading, above })
   }
 
   with_final_times(day, lines)
@@ -64,7 +69,28 @@ fn with_final_times(day: Day, take lines: List<Line>) -> List<Line> {
 
 // What's left to correct once the good lines are entered.
 pub fn left_in_box(lines: [Line]) -> Text {
-  lines.filter(line => line.entry() is none).map(line => line.text).join("\n")
+  lines.filter(line => line.entry() is none).map(line => with_match_above(line)).join("\n")
+}
+
+// The good line above is about to leave the box, so one that may be meant to follow it names it.
+// That's any match that doesn't begin with a digit, since "followed by" can be mistyped too.
+fn with_match_above(line: Line) -> Text {
+  above = line.above else return line.text
+  (words, named) = cut_match_ahead(tidied(line.text))
+  is_timed = words.get(0)?.is_digit() == true
+  if is_timed or named is not none or not is_meant_as_match(words) { return line.text }
+  "{line.text} (after {above.first} v {above.second})"
+}
+
+// Takes "(after Garnier v Zelenko)" off the end of a line.
+fn cut_match_ahead(line: Str) -> (Text, (Text, Text)?) {
+  if line.cut_last_text("(after ") is (words, some(rest))
+      and rest.strip_suffix(")") is some(title)
+      and cut_at_versus(title) is some(players) {
+    return (words.trim(), players)
+  }
+
+  (line, none)
 }
 
 // Cells from a spreadsheet come with tabs between them, and an email may have any kind of dash.
@@ -98,13 +124,16 @@ fn is_meant_as_match(line: Str) -> Bool {
     or read_time(bare(line.cut(' ').0)) is not none
 }
 
-fn read_entry(day: Day, written: Str, run: Run = none) -> Entry {
-  line = tidied(written)
+// `listings` has the matches on the good lines above.
+fn read_entry(day: Day, written: Str, run: Run = none, listings: [Match] = []) -> Entry {
+  (line, named) = cut_match_ahead(tidied(written))
   if cut_at_versus(line) is some((before, after)) {
-    game = if is_follower(line) {
-      read_follower(day, before, after, run)
-    } else {
+    game = if not is_follower(line) {
       read_match(day, before, after)
+    } else if named is some((first, second)) {
+      read_follower(day, before, after, [find_match_ahead(day, listings, first, second)])
+    } else {
+      read_follower(day, before, after, run)
     }
 
     check_match(day, game)
@@ -152,6 +181,12 @@ fn read_follower(day: Day, before: Str, after: Str, run: Run) -> Match {
   game = Match.after(ahead, find_player(day, rest), find_player(day, after), not_before)
   if lists(earlier, game) { fail Unreadable { why: objection_text(:out_of_order) } }
   game
+}
+
+fn find_match_ahead(day: Day, listings: [Match], first: Str, second: Str) -> Match {
+  (a, b) = (find_player(day, first), find_player(day, second))
+  order_with(day.schedule.conditions, listings).first_where(it => it.is_between(a, b))
+    else fail Unreadable { why: "This follows {a} v {b}, which is no longer listed." }
 }
 
 pub fn check_match(day: Day, game: Match) {

@@ -185,3 +185,12 @@ test "however its typos are corrected, a paste ends as the one that was meant" (
   expect text == "" and corrected.wishes == meant.wishes
   expect Set.of(corrected.schedule.conditions.matches) == Set.of(meant.schedule.conditions.matches)
 }
+
+test "a line in the box names the match above only if it could be a follower, and only once" {
+  var day = small_day()
+  pasted = "11 Far Cat v Dee\nZed: 9-10\nf0llowed by Eve v Fay\n12 Near Ada v Bea\n13 Near Gil v Hall"
+  for text in [pasted, pasted.replace("Fay", "Fay (after Cat v Dee)")] {
+    expect enter_good_lines(edit day, text)
+      == "Zed: 9-10\nf0llowed by Eve v Fay (after Cat v Dee)\n13 Near Gil v Hall"
+  }
+}

@@ -50,6 +50,8 @@ fn correct_typos(tab: BrowserTab) {
 
 test "a corrected follower follows the match that it was written under" {
   tab = with_typos_left(first_line: "11:00 Center: Ash v Blyy")
+  expect tab.value("Matches and wishes")
+    == "11:00 Center: Ash v Blyy\nfollowed by Elm v Foxx (after Cat Coe v Dee Day)"
   correct_typos(tab)
   tab.click("Enter 2 lines")
   expect matches(tab) == ["11:00 Ash v Bly", "14:00 Coe v Day", "15:30 Elm v Fox Follows Coe v Day"]
