@@ -51,10 +51,14 @@ test "the preview refuses a follower with no match above, and one at midnight" {
 test "a move that a follower can't make is refused, with the reason" {
   tab = start()
   paste(tab, ["11:00 Center: Coe v Day", "followed by Elm v Fox"])
-  paste(tab, ["22:30 Center: Coe v Day", "12:00 Near: Ash v Bly"])
-  expect tab.is_visible("Eve Elm v Fay Fox would start at midnight or later.")
-  tab.click("Close")
-  expect matches(tab) == ["11:00 Coe v Day", "12:30 Elm v Fox Follows Coe v Day"]
+  tab.click("Paste")
+  tab.type("Matches and wishes", "22:30 Center: Coe v Day\n12:00 Near: Ash v Bly")
+  expect tab.texts(css(".readings li")) == [
+    "Line 1: Eve Elm v Fay Fox would start at midnight or later.",
+    "12:00 Near: Ada Ash v Bea Bly",
+  ]
+  for button in ["Enter 1 line", "Close"] { tab.click(button) }
+  expect matches(tab) == ["11:00 Coe v Day", "12:30 Elm v Fox Follows Coe v Day", "12:00 Ash v Bly"]
 }
 
 test "a match's form makes it a follower, and an ordinary match again" {

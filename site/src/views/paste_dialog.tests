@@ -1,5 +1,5 @@
 import test_tabs { BrowserTab, css }
-import ../club { matches, open_on, seats, start_on, usual_courts }
+import ../club { booking, matches, open_on, paste, seats, start_on, usual_courts }
 import ../rules/fixtures { day_with, hit, pinned, small_day }
 
 with test_tabs
@@ -80,4 +80,20 @@ test "it's refused if that match is no longer listed" {
     "Line 2: This follows Cat Coe v Dee Day, which is no longer listed.",
     "11:00 Center: Ada Ash v Bea Bly",
   ]
+}
+
+test "a match whose player is on court is marked and left in the box, and the rest is entered" {
+  tab = start_on(usual_courts)
+  paste(tab, ["12:00 Center: Coe v Day", "Coe: 10-11, with Jay", "Jay: 10-11, with Coe"])
+  tab.type("Time now", "It’s 10:30")
+  tab.click("Paste")
+  tab.type("Matches and wishes", "10:45 Center: Coe v Day\nElm: 14-15")
+  expect tab.texts(css(".readings li")) == [
+    "Line 1: Cat Coe and Joy Jay are hitting on Near until 11:00, so that has to wait until then.",
+    "Eve Elm: 14:00–15:00",
+  ]
+  tab.click("Enter 1 line")
+  expect tab.value("Matches and wishes") == "10:45 Center: Coe v Day"
+  tab.click("Close")
+  expect booking(tab, "Elm") == "Eve Elm, Near, 14:00–15:00" and matches(tab) == ["12:00 Coe v Day"]
 }
