@@ -29,11 +29,35 @@ pub fn Line.entry(self) -> Entry? {
 // The matches that a follower would come after, or none if the nearest match line was refused.
 type Run = List<Match>?
 
+// The good lines can be entered together. One match can move others, and a later line may set that
+// right, so each is held to the order of play so far only if the paste as a whole would be refused.
 pub fn read_lines(day: Day, text: Str) -> List<Line> {
+  lines = read_each(day, text, checks_order: false)
+  check_order(day, listings_in(lines.filter_map(line => line.entry()))) catch _ {
+    return read_each(day, text, checks_order: true)
+  }
+
+  lines
+}
+
+// The schedule itself is asked, so that nothing it would refuse is left out.
+fn check_order(day: Day, listings: [Match]) {
+  if listings.is_empty() { return }
+  var trial = copy day.schedule
+  trial.list_matches(listings) catch objection {
+    fail Unreadable { why: objection_text(objection) }
+  }
+}
+
+fn read_each(day: Day, text: Str, checks_order: Bool) -> List<Line> {
   var lines = List<Line>(), listings = List<Match>(), run: Run = List<Match>()
   for index, line in text.lines() {
     if line.is_blank() { continue }
-    reading = Reading.understood(read_entry(day, line, run, listings)) catch problem {
+    reading = {
+      entry = read_entry(day, line, run, listings)
+      if checks_order and entry is :listing(game) { check_order(day, copy listings + [game]) }
+      Reading.understood(entry)
+    } catch problem {
       Reading.refused(problem.why)
     }
 
@@ -199,8 +223,8 @@ pub fn check_match(day: Day, game: Match) {
   }
 
   if day.schedule.conditions.starts_wet(game) { fail Unreadable { why: objection_text(:wet) } }
-  if game.start >= end_of_day {
-    fail Unreadable { why: objection_text(:past_midnight(game)) }
+  day.schedule.check_move(game) catch objection {
+    fail Unreadable { why: objection_text(objection) }
   }
 }
 

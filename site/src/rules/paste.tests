@@ -188,9 +188,18 @@ test "however its typos are corrected, a paste ends as the one that was meant" (
 
 test "a line in the box names the match above only if it could be a follower, and only once" {
   var day = small_day()
-  pasted = "11 Far Cat v Dee\nZed: 9-10\nf0llowed by Eve v Fay\n12 Near Ada v Bea\n13 Near Gil v Hall"
+  pasted =
+    "11 Far Cat v Dee\nZed: 9-10\nf0llowed by Eve v Fay\n12 Near Ada v Bea\n13 Near Gil v Hall"
   for text in [pasted, pasted.replace("Fay", "Fay (after Cat v Dee)")] {
     expect enter_good_lines(edit day, text)
       == "Zed: 9-10\nf0llowed by Eve v Fay (after Cat v Dee)\n13 Near Gil v Hall"
   }
+}
+
+test "a match may push its follower too far, if a later line moves that follower" {
+  var day = small_day()
+  expect enter_good_lines(edit day, "11 Far Cat v Dee\nfollowed by Eve v Fay") == ""
+  expect enter_good_lines(edit day, "22:30 Far Cat v Dee\nfollowed by Gil v Hal\nJoy")
+    == "22:30 Far Cat v Dee\nfollowed by Gil v Hal"
+  expect enter_good_lines(edit day, "22:30 Far Cat v Dee\n13 Near Eve v Fay") == ""
 }

@@ -413,7 +413,7 @@ fn Schedule.check_matches(self, matches: [Match]) {
   }
 }
 
-fn Schedule.check_move(self, game: Match) {
+pub fn Schedule.check_move(self, game: Match) {
   claim succeeds == (game.start < 24 * 60 and not @is_held_up(game))
 
   if game.start >= end_of_day { fail Objection.past_midnight(game) }
