@@ -1,4 +1,5 @@
 // Answers the coach's question: who got the slot that my player wanted, and why?
+import ./conditions { Conditions }
 import ./credit { dislike }
 import ./day { Day }
 import ./players { Name }
@@ -27,24 +28,24 @@ pub data Rival { session: Session, verdict: Verdict }
 // worse. The desk's decisions come first, and then the narrowest misses.
 pub fn rivals(day: Day, name: Str) -> List<Rival> {
   request = day.request_of(name) else return []
-  (conditions, others) =
-    (day.schedule.conditions, day.schedule.sessions.filter(it => not it.has(name)))
+  conditions = day.conditions_for(name)
+  others = day.schedule.sessions.filter(it => not it.has(name))
   taken = free_slots(conditions, 0, [])
     .filter(slot => conditions.is_in_time(name, slot) and others.any(it => it.slot.overlaps(slot)))
-  best = taken.map(slot => cost(day, request, slot)).min() else return []
-  if day.schedule.session_of(name) is some(own) and cost(day, request, own.slot) <= best {
+  best = taken.map(slot => cost(conditions, request, slot)).min() else return []
+  if day.schedule.session_of(name) is some(own) and cost(conditions, request, own.slot) <= best {
     return []
   }
 
-  (queue, wanted) = (day.queue(), taken.filter(slot => cost(day, request, slot) == best))
+  (queue, wanted) = (day.queue(), taken.filter(slot => cost(conditions, request, slot) == best))
   others
     .filter(session => wanted.any(slot => slot.overlaps(session.slot)))
     .sorted_by(session => (not session.is_pinned, -(session.turn() else Int.max_value())))
     .map(session => Rival { session, verdict: verdict(day, queue, request, session) })
 }
 
-fn cost(day: Day, request: Request, slot: Slot) -> Int {
-  dislike(request, slot.span, day.schedule.conditions.kind_of(slot.court))
+fn cost(conditions: Conditions, request: Request, slot: Slot) -> Int {
+  dislike(request, slot.span, conditions.kind_of(slot.court))
 }
 
 fn verdict(day: Day, queue: [Request], request: Request, session: Session) -> Verdict {
@@ -70,8 +71,9 @@ fn verdict(day: Day, queue: [Request], request: Request, session: Session) -> Ve
   is_later = own?.turn() is some(own_turn) and own_turn < turn
   if day.sacrifices.get(request.name) is some(lost)
       and (is_later or lost.session.slot.overlaps(session.slot))
-      and queue.any(
-        it => (it.is_warm_up() and session.has(it.name)) or session.is_second_for(it.name)
+      and session.players().any(
+        it => session.is_second_for(it)
+          or day.request_seen_by(request.name, it)?.is_warm_up() == true
       ) {
     return :needed_for_warm_up
   }

@@ -99,6 +99,33 @@ fn Day.morning_draw_at(self, time: Int) -> read Draw {
   }
 }
 
+// What a player's explanation goes by: everything as it stood when her session began, if it has.
+pub fn Day.conditions_for(self, name: Str) -> Conditions {
+  start = @schedule.start_for(name) else return @schedule.conditions
+  if start >= @schedule.now { return @schedule.conditions }
+  outlook = @schedule.outlook_at(start)
+  Conditions {
+    courts: @schedule.courts_for(name),
+    matches: @schedule.matches_for(name),
+    draw: outlook?.draw else @morning_draw_at(start),
+    closures: outlook?.closures
+      else @schedule.conditions.closures.filter(it => it.span.from <= start),
+  }
+}
+
+// Another player's wish and match time, as this one's explanation has them. That's by the matches
+// as they stood when the first of their two sessions began.
+pub fn Day.request_seen_by(self, name: Str, other: Str) -> Request? {
+  start = @schedule.start_for(name) else return @request_of(other)
+  if start >= @schedule.now or (@schedule.start_for(other) is some(theirs) and theirs <= start) {
+    return @request_of(other)
+  }
+
+  (wish, game) = (@wishes.get(other), @schedule.matches_for(name).first_where(it => it.has(other)))
+  if wish?.is_resting == true or (wish is none and game is none) { return none }
+  Request { name: other, wish: wish else Wish {}, match_start: game?.start }
+}
+
 pub fn Day.opponents_of(self, name: Str) -> List<Name> {
   game = @match_for(name) else return @morning_draw_for(name).next_opponents(name)
   [game.opponent_of(name)]

@@ -13,6 +13,9 @@ import ./sessions { Court, Match, SecondWarmUp, Session, Slot }
 // The courts and matches as they stood until the desk changed them.
 pub data Bygone is Json { until: Int, courts: List<Court>, matches: List<Match> }
 
+// The draw and the closures as a change left them. A day has none before its first such change.
+pub data Outlook is Json { from: Int, draw: Draw, closures: List<Slot> }
+
 pub type Schedule {
   pub readonly conditions: Conditions,
   pub readonly sessions: List<Session> = [],
@@ -23,6 +26,7 @@ pub type Schedule {
   pub readonly washouts: Map<Name, Session> = Map(),
   // What the sessions that have begun were played under, oldest first.
   bygones: List<Bygone> = [],
+  outlooks: List<Outlook> = [],
   // Those who are down for a second warm-up, whether or not it's booked or has been played.
   pub readonly second_warm_ups: List<SecondWarmUp> = [],
 }
@@ -262,6 +266,16 @@ fn Schedule.keep_bygone(edit self) {
   @bygones.push(Bygone { until: @now, courts: @conditions.courts, matches: @conditions.matches })
 }
 
+pub fn Schedule.outlook_at(self, time: Int) -> Outlook? {
+  @outlooks.last_where(it => it.from <= time)
+}
+
+// This comes after any change to the draw or the closures.
+fn Schedule.note_outlook(edit self) {
+  if @outlooks.last()?.from == @now { _ = @outlooks.pop() }
+  @outlooks.push(Outlook { from: @now, draw: @conditions.draw, closures: @conditions.closures })
+}
+
 pub fn Schedule.objection(self, session: Session) -> Objection? {
   if @has_begun(session) { return :already_begun }
   if @conditions.objection(session) is some(objection) { return objection }
@@ -473,6 +487,7 @@ pub fn Schedule.set_draw(edit self, take draw: Draw) {
   @check_draw(draw)
   @conditions.draw = draw
   @sessions = still_possible(@sessions, @conditions, @now)
+  @note_outlook()
 }
 
 spec fn Schedule.has_opponents_on_court(self, draw: Draw) -> Bool {
@@ -531,6 +546,7 @@ fn Schedule.set_conditions(edit self, conditions: Conditions) {
   @keep_bygone()
   @conditions = conditions
   @sessions = still_possible(@sessions, @conditions, @now)
+  @note_outlook()
 }
 
 // Whoever is down for a second warm-up before playing `leaving` keeps it for playing `coming`.
@@ -633,6 +649,7 @@ pub fn Schedule.close_court(edit self, court: Str, until: Int) {
   note_washouts(edit @washouts, @sessions.filter(session => session.slot.overlaps(closure)))
   @sessions.retain(session => not session.slot.overlaps(closure))
   @conditions.closures.push(closure)
+  @note_outlook()
 }
 
 fn note_washouts(edit washouts: Map<Name, Session>, lost: [Session]) {
@@ -713,6 +730,7 @@ pub fn Schedule.reopen_court(edit self, court: Str) {
 
   @conditions.closures = @conditions.closures.filter_map(it => cut_short(it, court, @now))
   @sessions = still_possible(@sessions, @conditions, @now)
+  @note_outlook()
 }
 
 fn cut_short(closure: Slot, court: Str, now: Int) -> Slot? {

@@ -149,11 +149,11 @@ pub fn missed_partner_text(day: Day, name: Str) -> Text? {
   (short, theirs) = (day.short_name(wanted), day.schedule.session_of(wanted))
   if day.schedule.session_of(name)?.has(wanted) == true { return none }
   if day.morning_draw_for(name).may_meet_next(name, wanted)
-      or day.schedule.conditions.draw.may_meet_next(name, wanted) {
+      or day.conditions_for(name).draw.may_meet_next(name, wanted) {
     return "{short} could be the next opponent, so they can't hit together."
   }
 
-  their_request = day.request_of(wanted) else return "{short} didn't ask for a court."
+  their_request = day.request_seen_by(name, wanted) else return "{short} didn't ask for a court."
   if their_request.wish.partner != name and not hours_agree(request, their_request) {
     return "{short} isn't free in those hours."
   }

@@ -1,4 +1,4 @@
-import test_tabs { css }
+import test_tabs { css, open_tab }
 import ../club { account, open_on, paste, start_on, two_pairs, usual_courts }
 import ../rules/day { Entry }
 import ../rules/fixtures { at, game, small_day }
@@ -103,10 +103,23 @@ test "a delay doesn't say that others got a slot which was too late for her matc
 
 test "a result that came before her session still explains it, whatever comes after" {
   tab = start_on(usual_courts)
-  paste(tab, ["9:00 Center: Coe v Day", "Ash: 2-3, with Coe"])
+  paste(tab, ["9:00 Center: Coe v Day"])
   for button in ["Draw and results", "Cat Coe v Dee Day", "Coe won"] { tab.click(button) }
+  paste(tab, ["Ash: 2-3, with Coe"])
   tab.type("Time now", "It’s 15:00")
+  expect account(tab, "Ash", "dd")[1].starts_with("Near, 14:00–15:00")
   for button in ["Ada Ash v Bea Bly", "Bly won"] { tab.click(button) }
   expect account(tab, "Ash", "dd")[0]
     .ends_with("Coe could be the next opponent, so they can't hit together.")
+}
+
+// The Monday on which Ash asked for Coe and then won, saved before the day's draws were kept.
+const week_before_outlooks: Str = embed "../week_before_outlooks.json"
+
+test "an older saved week opens as it was, and explains by the morning's draw" {
+  tab = open_tab("/")
+  tab.store(:local, "week", week_before_outlooks)
+  tab.reload()
+  expect account(tab, "Ash", ".total") == ["Carried forward 4", "Carried forward 4"]
+  expect account(tab, "Ash", "dd")[0].ends_with("Coe is with Elm. Coe asked for Elm.")
 }

@@ -116,7 +116,7 @@ view Guarantees() {
       "On the day, a player keeps her court and time if her partner leaves, even for a match, or if her session meets her new wish. Unless the desk replans, she picks again only for a wish that it doesn’t meet, a delay, a change to the draw, her match or her court, or to fit in another warm-up. Whoever has a first warm-up keeps one."
     </p>
     <p>
-      "Once a session has begun, what it earns and costs is fixed. Only rain that cuts into it changes that."
+      "Once a session has begun, what it earns and costs is fixed. Only rain that cuts into it changes that. Its account goes by the draw, matches and courts as they stood then."
     </p>
     <p>
       "A replacement changes one line of the draw, and no result, and no match’s court or time. Nobody is in the draw twice, and nobody’s credit passes to someone else."
