@@ -260,7 +260,9 @@ pub fn Day.short_name(self, name: Str) -> Text { short_name(@players, name) }
 
 pub fn Day.names(self) -> List<Name> { @players.map(player => player.name) }
 
-fn Day.left_handers(self) -> List<Name> { @names().filter(name => is_left_handed(@players, name)) }
+fn Day.left_handers_of(self, names: [Name]) -> List<Name> {
+  names.filter(name => is_left_handed(@players, name))
+}
 
 fn Day.requests_of(self, names: [Name]) -> List<Request> {
   names.filter_map(name => @request_of(name))
@@ -442,7 +444,7 @@ pub fn Day.enter(edit self, entries: [Entry]) {
   }
 
   warmed_up = @schedule.warmed_up()
-  note_entries(entries, @left_handers(), edit @wishes, edit @schedule)
+  note_entries(entries, @left_handers_of(@names()), edit @wishes, edit @schedule)
   @settle(warmed_up)
 }
 

@@ -1,5 +1,6 @@
-// Proves that only rain changes the credit for a session that has begun. Each of the desk's changes
-// claims to leave such a session standing as it was played, and then its accounts are as they were.
+// Proves that only rain changes the credit for a session that has begun, or what its explanation
+// goes by. Each of the desk's changes claims to leave such a session standing as it was played, and
+// then its accounts are as they were.
 part of day
 
 pub spec fn keeps_what_was_played(before: Day, after: Day) -> Bool {
@@ -36,4 +37,21 @@ pub proof fn a_played_session_keeps_its_credit(
   prove after.schedule.session_of(name) == session
   prove after.request_of(name) == before.request_of(name)
   prove after.outing_of(name) == before.outing_of(name)
+}
+
+pub proof fn a_played_session_keeps_its_conditions(
+  session: Session,
+  before: Day,
+  after: Day,
+  name: Name,
+) {
+  require before.schedule.now > 0 and before.schedule.now <= after.schedule.now
+  require before.schedule.sessions.has(session) and before.schedule.has_begun(session)
+  require session.counts_for(name) and stands_as_played(session, before, after)
+
+  spec (was, still) = (before.conditions_for(name), after.conditions_for(name))
+  claim still.draw == was.draw and still.matches == was.matches and still.courts == was.courts
+
+  prove before.schedule.session_of(name) == session
+  prove after.schedule.session_of(name) == session
 }

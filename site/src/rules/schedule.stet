@@ -94,12 +94,13 @@ pub spec fn keeps_the_past(before: Schedule, after: Schedule) -> Bool {
     }
 }
 
-// The session is still on the sheet, with the matches and courts that it began under.
+// The session is still on the sheet, with the matches, courts and draw that it began under.
 pub spec fn is_as_played(session: Session, before: Schedule, after: Schedule) -> Bool {
   start = session.slot.span.from
   after.sessions.has(session)
     and after.matches_at(start) == before.matches_at(start)
     and after.courts_at(start) == before.courts_at(start)
+    and after.outlook_at(start) == before.outlook_at(start)
 }
 
 // This and the next six state the rules for the claims. The code has checks of its own.
@@ -383,6 +384,7 @@ pub fn Schedule.list_matches(edit self, listings: [Match]) {
   claim succeeds == (not has_bad_start and (old self).can_take(order))
   claim if succeeds { @conditions.matches == order } else { identical(self, old self) }
   claim keeps_those_clear_of_matches(old self, self)
+  claim keeps_partners(old self, self)
 
   matches = order_with(@conditions, listings)
   for game in matches {
@@ -400,15 +402,90 @@ fn Schedule.set_matches(edit self, matches: [Match]) {
   claim succeeds == (old self).can_take(matches)
   claim if succeeds { @conditions.matches == matches } else { identical(self, old self) }
   claim keeps_those_clear_of_matches(old self, self)
+  claim keeps_partners(old self, self)
 
   @check_matches(matches)
-  @keep_bygone()
-  @conditions.matches = matches
-  @sessions = still_possible(without_those_called(@sessions, @conditions, @now), @conditions, @now)
+  conditions = Conditions { ..@conditions, matches }
+  @call_away(conditions)
+  @set_conditions(conditions)
 }
 
-// A player leaves a session that's too near her match, and her partner keeps the court.
+// Takes each player out of a session that's too near her match. Her partner keeps the court.
+fn Schedule.call_away(edit self, conditions: Conditions) {
+  proved require conditions == Conditions { ..@conditions, matches: conditions.matches }
+  claim identical(self, Schedule { ..old self, sessions: @sessions })
+  claim every it in @sessions { it.slot.span.from >= @now or old @sessions.has(it) }
+  claim every it in old @sessions {
+    if it.slot.span.from < @now or conditions.objection(it) is none { @sessions.has(it) }
+  }
+
+  claim every it in old @sessions {
+    it.slot.span.from < @now
+      or (leaves_partner(it, it.first, conditions, @sessions)
+        and leaves_partner(it, it.second else it.first, conditions, @sessions))
+  }
+
+  left = without_those_called(@sessions, conditions, @now)
+  prove every later in 0..left.size {
+    every earlier in 0..later { are_apart(left[earlier], left[later]) }
+  }
+
+  prove every it in @sessions {
+    it.slot.span.from < @now
+      or (leaves_partner(it, it.first, conditions, left)
+        and leaves_partner(it, it.second else it.first, conditions, left))
+  } by {
+    only_the_match_objects(it, it.first, conditions)
+    only_the_match_objects(it, it.second else it.first, conditions)
+  }
+
+  @sessions = left
+}
+
+spec fn leaves_partner(
+  session: Session,
+  other: Name,
+  conditions: Conditions,
+  left: [Session],
+) -> Bool {
+  alone = session.without(other) else return true
+  not is_clear_of_all(alone, conditions.matches)
+    or (left.has(session) and conditions.objection(session) is none)
+    or (left.has(alone) and conditions.objection(alone) is none)
+}
+
+proof fn only_the_match_objects(session: Session, other: Name, conditions: Conditions) {
+  claim if session.has(other)
+      and session.second != session.first
+      and session.slot.span.from < session.slot.span.until
+      and is_in_hours(session, conditions.courts)
+      and not conditions.is_wet(session.slot)
+      and not pairs_opponents(session, conditions.draw)
+      and session.without(other) is some(alone)
+      and is_clear_of_all(alone, conditions.matches) {
+    conditions.objection(alone) is none
+      and (conditions.objection(session) is none
+        or conditions.objection(session) == :too_near_match(other))
+  }
+}
+
 fn without_those_called(sessions: [Session], conditions: Conditions, now: Int) -> List<Session> {
+  claim result.size == sessions.size
+    and every i in 0..result.size { is_part_of(result[i], sessions[i]) }
+
+  claim every it in sessions {
+    if it.slot.span.from < now or conditions.objection(it) is none { result.has(it) }
+  }
+
+  claim every it in result { it.slot.span.from >= now or sessions.has(it) }
+  claim every it in sessions {
+    if it.slot.span.from >= now
+        and conditions.objection(it) is some(:too_near_match(name))
+        and it.without(name) is some(alone) {
+      result.has(alone)
+    }
+  }
+
   sessions.map(it => {
     if it.slot.span.from >= now and conditions.objection(it) is some(:too_near_match(name)) {
       it.without(name) else it
@@ -416,6 +493,16 @@ fn without_those_called(sessions: [Session], conditions: Conditions, now: Int) -
       it
     }
   })
+}
+
+spec fn is_part_of(part: Session, whole: Session) -> Bool {
+  part == whole
+    or (part.slot == whole.slot
+      and part.second is none
+      and whole.has(part.first)
+      and (whole.second == whole.first
+        or part.is_second_for(part.first) == whole.is_second_for(part.first))
+      and part.second_warm_ups.size <= whole.second_warm_ups.size)
 }
 
 fn Schedule.check_matches(self, matches: [Match]) {
@@ -460,6 +547,21 @@ spec fn keeps_those_clear_of_matches(before: Schedule, after: Schedule) -> Bool 
   every session in before.sessions {
     if is_clear_of_all(session, after.conditions.matches) { after.sessions.has(session) }
   }
+}
+
+spec fn keeps_partners(before: Schedule, after: Schedule) -> Bool {
+  every session in before.sessions {
+    keeps_court(session, session.first, after)
+      and keeps_court(session, session.second else session.first, after)
+  }
+}
+
+// If the matches would let the partner of `other` hit alone in their slot, she still has it.
+spec fn keeps_court(session: Session, other: Name, after: Schedule) -> Bool {
+  alone = session.without(other) else return true
+  not is_clear_of_all(alone, after.conditions.matches)
+    or after.sessions.has(session)
+    or after.sessions.has(alone)
 }
 
 fn holds_up(session: Session, game: Match) -> Bool {
@@ -534,6 +636,7 @@ pub fn Schedule.replace_player(edit self, leaving: Str, coming: Str) {
   @make_way(coming, conditions)
   @set_conditions(conditions)
   @rename_opponent(leaving, coming)
+  @note_outlook()
 }
 
 fn Schedule.set_conditions(edit self, conditions: Conditions) {
@@ -546,7 +649,6 @@ fn Schedule.set_conditions(edit self, conditions: Conditions) {
   @keep_bygone()
   @conditions = conditions
   @sessions = still_possible(@sessions, @conditions, @now)
-  @note_outlook()
 }
 
 // Whoever is down for a second warm-up before playing `leaving` keeps it for playing `coming`.

@@ -56,6 +56,17 @@ pub proof fn seeding_never_affects_a_reason(a: Day, b: Day) {
   seeding_never_affects_the_queue(a, b)
 }
 
+proof fn same_left_handers(a: Day, b: Day, names: [Name]) {
+  require differ_only_in_seeds(a, b)
+  claim identical(a.left_handers_of(names), b.left_handers_of(names))
+
+  prove every name: Name {
+    is_left_handed(a.players, name) == is_left_handed(b.players, name)
+  }
+
+  if names.size > 0 { same_left_handers(a, b, names[..names.size - 1]) }
+}
+
 proof fn queues_ignore_seeds() {
   claim every a: Day {
     every b: Day {
@@ -73,6 +84,15 @@ pub type Twins { a: Day, b: Day, a_refusal: Objection?, b_refusal: Objection? }
 
 pub fn Twins.enter(edit self, entries: [Entry]) {
   proof queues_ignore_seeds()
+  proof same_left_handers(@a, @b, @a.names())
+  proof {
+    unfold Day.enter
+    unfold Day.settle
+    unfold Day.replan
+    unfold Day.fill_gaps
+  }
+
+  prove identical(@a.left_handers_of(@a.names()), @b.left_handers_of(@b.names()))
   @a.enter(entries) catch why { @a_refusal = why }
   @b.enter(entries) catch why { @b_refusal = why }
 }
