@@ -43,8 +43,7 @@ pub fn read_lines(day: Day, text: Str) -> List<Line> {
 // The schedule itself is asked, so that nothing it would refuse is left out.
 fn check_order(day: Day, listings: [Match]) {
   if listings.is_empty() { return }
-  var trial = copy day.schedule
-  trial.list_matches(listings) catch objection {
+  day.schedule.check_listings(listings) catch objection {
     fail Unreadable { why: objection_text(objection) }
   }
 }

@@ -377,14 +377,18 @@ pub fn Schedule.advance(edit self, time: Int) { @now = max(@now, time) }
 // listed in the past, or to start on a wet court.
 pub fn Schedule.list_matches(edit self, listings: [Match]) {
   spec order = order_with(old @conditions, listings)
-  spec has_bad_start = any game in order {
-    lists(listings, game) and (game.start < old @now or (old @conditions).starts_wet(game))
-  }
 
-  claim succeeds == (not has_bad_start and (old self).can_take(order))
+  claim succeeds == (old self).can_list(listings)
   claim if succeeds { @conditions.matches == order } else { identical(self, old self) }
   claim keeps_those_clear_of_matches(old self, self)
   claim keeps_partners(old self, self)
+
+  @check_listings(listings)
+  @set_matches(order_with(@conditions, listings))
+}
+
+pub fn Schedule.check_listings(self, listings: [Match]) {
+  claim succeeds == @can_list(listings)
 
   matches = order_with(@conditions, listings)
   for game in matches {
@@ -393,7 +397,16 @@ pub fn Schedule.list_matches(edit self, listings: [Match]) {
     if @conditions.starts_wet(game) { fail Objection.wet }
   }
 
-  @set_matches(matches)
+  @check_matches(matches)
+}
+
+spec fn Schedule.can_list(self, listings: [Match]) -> Bool {
+  order = order_with(@conditions, listings)
+  has_bad_start = any game in order {
+    lists(listings, game) and (game.start < @now or @conditions.starts_wet(game))
+  }
+
+  not has_bad_start and @can_take(order)
 }
 
 // No match can go ahead of the one that it follows, or be moved to midnight or later, or to a time
@@ -442,6 +455,7 @@ fn Schedule.call_away(edit self, conditions: Conditions) {
   @sessions = left
 }
 
+// If the partner of `other` could hit alone, she is left in a session that nothing objects to.
 spec fn leaves_partner(
   session: Session,
   other: Name,
@@ -495,6 +509,7 @@ fn without_those_called(sessions: [Session], conditions: Conditions, now: Int) -
   })
 }
 
+// It's the same session, or the same slot for just one of its players.
 spec fn is_part_of(part: Session, whole: Session) -> Bool {
   part == whole
     or (part.slot == whole.slot
