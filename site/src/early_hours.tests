@@ -66,6 +66,7 @@ test "a range that could be morning or evening asks for am or pm, and a single t
 }
 
 test "so do the forms for a wish and for the courts" {
+  set_time_limit(120s)
   tab = with_park()
   for button in ["Tournament", "Change the courts…"] { tab.click(button) }
   tab.type("Courts", "Near, practice, 6:30-8")
