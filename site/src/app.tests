@@ -1,6 +1,6 @@
 import test_tabs { css, open_tab }
-import ./club { open_on, seats, two_pairs }
-import ./rules/fixtures { any_time, court, day_on, game, hit }
+import ./club { open_on, seats }
+import ./rules/fixtures { any_time, court, day_on, game, hit, two_pairs }
 import ./rules/players { Player }
 
 with test_tabs

@@ -4,14 +4,14 @@ import ./club { account, booking, paste, pin, start_on }
 
 with test_tabs
 
-fn waiting(tab: BrowserTab) -> List<Text> { tab.texts(css(".waiting .player")).sorted() }
+fn names_waiting(tab: BrowserTab) -> List<Text> { tab.texts(css(".waiting .player")).sorted() }
 
 fn with_two_waiting() -> BrowserTab {
   tab = start_on(["Center, match, 9-10", "Near, practice, 14-15"])
   paste(tab, ["Jay: 2-3, with Coe", "Coe: 2-3, with Jay"])
   tab.type("Time now", "It’s 10:00")
   paste(tab, ["Elm", "Gow"])
-  expect waiting(tab) == ["Eve Elm", "Gil Gow"]
+  expect names_waiting(tab) == ["Eve Elm", "Gil Gow"]
   tab
 }
 
@@ -20,7 +20,7 @@ test "a player keeps her court when a match takes her partner, even from a pin" 
   if is_pinned { pin(tab, "Jay") }
   paste(tab, ["12:00 Center: Coe v Day"])
   expect booking(tab, "Jay") == "Gil Gow and Joy Jay, Near, 14:00–15:00"
-  expect waiting(tab) == ["Cat Coe", "Dee Day", "Eve Elm"]
+  expect names_waiting(tab) == ["Cat Coe", "Dee Day", "Eve Elm"]
   expect tab.has_text(css("body"), "is gone. Cat Coe has to be off court") == is_pinned
 }
 
@@ -36,7 +36,7 @@ test "a new wish that her session meets moves nobody" {
   tab = with_two_waiting()
   paste(tab, each(["Jay: afternoon, with Coe"], ["Jay"], ["Jay: 9-10", "Jay: after 1", "Coe"]))
   expect booking(tab, "Jay") == "Cat Coe and Joy Jay, Near, 14:00–15:00"
-  expect waiting(tab) == ["Eve Elm", "Gil Gow"]
+  expect names_waiting(tab) == ["Eve Elm", "Gil Gow"]
 }
 
 test "nor does it cost her the court if her partner leaves in the same paste" {

@@ -2,17 +2,17 @@
 import json
 import test_tabs { BrowserTab, css, open_tab }
 import ./rules/day { Day }
-import ./rules/fixtures { day_with, hit }
+import ./rules/fixtures { day_with }
 import ./rules/week { Week }
 
 pub fn open_on(today: Day, past: List<Day> = []) -> BrowserTab {
-  tab = open_tab("/")
-  tab.store(:local, "week", json.encode(Week { title: "Club Cup", past, today }))
-  tab
+  open_saved(json.encode(Week { title: "Club Cup", past, today }))
 }
 
-pub fn two_pairs() -> Day {
-  day_with([hit("Cat", "Eve", "Near", "7-8"), hit("Dee", "Gil", "Near", "9-10")])
+pub fn open_saved(week: Str) -> BrowserTab {
+  tab = open_tab("/")
+  tab.store(:local, "week", week)
+  tab
 }
 
 // Each player on the sheet with their marks, court by court and from the top down.
@@ -59,6 +59,17 @@ pub fn rain(tab: BrowserTab, court: Str, from: Str, until: Str) {
 pub fn pin(tab: BrowserTab, name: Str) {
   tab.click(css(".booking", showing: name))
   for button in ["Pin", "Deselect"] { tab.click(button) }
+}
+
+pub fn replace_player(tab: BrowserTab, leaving: Str, coming: Str) {
+  for button in ["Tournament", "Replace a player…"] { tab.click(button) }
+  tab.type("Who withdraws", leaving)
+  tab.type("Who comes in", coming)
+  tab.press("enter")
+}
+
+pub fn close_monday(tab: BrowserTab) {
+  for button in ["Close Monday", "Plan Tuesday"] { tab.click(button) }
 }
 
 // Each match on the sheet with its marks, court by court and from the top down.

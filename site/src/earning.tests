@@ -1,6 +1,6 @@
 // What earns credit, on days that are entered and read back through the page.
-import test_tabs { open_tab }
-import ./club { account, booking, carried, paste, seats, start_on }
+import test_tabs
+import ./club { account, booking, carried, open_saved, paste, seats, start_on }
 
 with test_tabs
 
@@ -53,8 +53,7 @@ test "opening a court for those hours earns nothing once the session has begun" 
 const first_version_week: Str = embed "first_version_week.json"
 
 test "a week from before that rule keeps what was earned, and follows it from now on" {
-  tab = open_tab("/")
-  tab.store(:local, "week", first_version_week)
+  tab = open_saved(first_version_week)
   for time in ["It’s 09:00", "It’s 09:30", "It’s 10:00"] {
     tab.reload()
     expect account(tab, "Coe", ".total") == ["Carried forward 6", "Carried forward 3"]

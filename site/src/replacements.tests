@@ -1,17 +1,11 @@
 // Replacing a withdrawn player, on days that are entered and read back through the page.
-import test_tabs { BrowserTab, css, open_tab }
-import ./club { account, booking, carried, matches, paste, pin, seats, start_on }
+import test_tabs { BrowserTab, css }
+import ./club {
+  account, booking, carried, close_monday, matches, open_saved, paste, pin, replace_player, seats,
+  start_on, usual_courts,
+}
 
 with test_tabs
-
-const courts: List<Text> = ["Center, match, 9-10", "Near, practice, 8-18"]
-
-fn replace_player(tab: BrowserTab, leaving: Str, coming: Str) {
-  for button in ["Tournament", "Replace a player…"] { tab.click(button) }
-  tab.type("Who withdraws", leaving)
-  tab.type("Who comes in", coming)
-  tab.press("enter")
-}
 
 fn refusal(tab: BrowserTab, leaving: Str, coming: Str) -> Text {
   replace_player(tab, leaving, coming)
@@ -28,12 +22,8 @@ fn lines(tab: BrowserTab, round: Str = "Quarterfinals") -> List<Text> {
   names
 }
 
-fn close_monday(tab: BrowserTab) {
-  for button in ["Close Monday", "Plan Tuesday"] { tab.click(button) }
-}
-
 test "the newcomer takes the line and the match, whose follower still follows it" {
-  tab = start_on(courts)
+  tab = start_on(usual_courts)
   paste(tab, ["11:00 Center: Coe v Day", "followed by Elm v Fox"])
   replace_player(tab, "Coe", "Jay")
   expect tab.is_visible(
@@ -55,7 +45,7 @@ test "the newcomer takes the line and the match, whose follower still follows it
 }
 
 test "a replacement in a follower is one step for Undo, and is saved" {
-  tab = start_on(courts)
+  tab = start_on(usual_courts)
   paste(tab, ["11:00 Center: Coe v Day", "followed by Elm v Fox"])
   before = (lines(tab), tab.texts(css(".sheet")))
   replace_player(tab, "Fox", "Jay")
@@ -69,7 +59,7 @@ test "a replacement in a follower is one step for Undo, and is saved" {
 }
 
 test "a left-handed newcomer's opponent is offered a left-hander" {
-  tab = start_on(courts)
+  tab = start_on(usual_courts)
   paste(tab, ["11:00 Center: Coe v Day", "Bly"])
   replace_player(tab, "Day", "Ince")
   expect account(tab, "Coe", ".note").has("Faces a left-hander next (Ince), and hits with one.")
@@ -96,7 +86,7 @@ test "each keeps her own credit, and a closed day keeps the old draw" {
 
 test "a refusal gives its reason, and changes nothing" {
   set_time_limit(120s)
-  tab = start_on(courts)
+  tab = start_on(usual_courts)
   for button in ["Draw and results", "Ada Ash v Bea Bly", "Ash won", "Day sheet"] {
     tab.click(button)
   }
@@ -121,7 +111,7 @@ test "a refusal gives its reason, and changes nothing" {
 }
 
 fn after_a_delay() -> BrowserTab {
-  tab = start_on(courts)
+  tab = start_on(usual_courts)
   paste(tab, ["11:00 Center: Coe v Day"])
   tab.type("Time now", "It’s 10:00")
   paste(tab, ["17:00 Center: Coe v Day"])
@@ -150,7 +140,7 @@ test "a second warm-up that has been played still shows its match" {
 }
 
 test "the page says so when a pin goes with its player" {
-  tab = start_on(courts)
+  tab = start_on(usual_courts)
   paste(tab, ["11:00 Center: Coe v Day"])
   pin(tab, "Coe")
   replace_player(tab, "Coe", "Jay")
@@ -158,7 +148,7 @@ test "the page says so when a pin goes with its player" {
 }
 
 test "a bye isn't a win, and a withdrawn player can come in again, with her own seed" {
-  tab = start_on(courts, first_lines: "Ada Ash, 1\nBye")
+  tab = start_on(usual_courts, first_lines: "Ada Ash, 1\nBye")
   replace_player(tab, "Ash", "Jay")
   expect tab.is_visible(
     "Joy Jay takes Ada Ash’s line in the draw. Ada Ash is now one of the other players."
@@ -169,7 +159,7 @@ test "a bye isn't a win, and a withdrawn player can come in again, with her own 
 }
 
 test "the form offers those in the draw to withdraw, and the other players to come in" {
-  tab = start_on(courts)
+  tab = start_on(usual_courts)
   for button in ["Tournament", "Replace a player…"] { tab.click(button) }
   tab.type("Who withdraws", "ay")
   expect tab.texts(css("[role=option]")) == ["Dee Day", "Fay Fox", "Hal Hay"]
@@ -185,8 +175,7 @@ test "the form offers those in the draw to withdraw, and the other players to co
 const older_week: Str = embed "week_before_delays.json"
 
 test "a player is replaced in a week that an earlier release saved" {
-  tab = open_tab("/")
-  tab.store(:local, "week", older_week)
+  tab = open_saved(older_week)
   tab.reload()
   replace_player(tab, "Cat", "Ivy")
   tab.reload()

@@ -1,6 +1,8 @@
 // Warm-ups after a delay, on days that are entered and read back through the page.
-import test_tabs { BrowserTab, css, open_tab }
-import ./club { account, booking, carried, forecast, matches, paste, pin, rain, seats, start_on }
+import test_tabs { BrowserTab, css }
+import ./club {
+  account, booking, carried, forecast, matches, open_saved, paste, pin, rain, seats, start_on,
+}
 
 with test_tabs
 
@@ -158,8 +160,7 @@ test "the forecast says how many pick again, though no session is lost" {
 const week_before_delays: Str = embed "week_before_delays.json"
 
 test "a week from before these rules opens as it was, and the next rain follows them" {
-  tab = open_tab("/")
-  tab.store(:local, "week", week_before_delays)
+  tab = open_saved(week_before_delays)
   tab.reload()
   expect matches(tab) == ["14:00 Cat v Dee"] and waiting(tab).is_empty()
   expect seats(tab) == ["Dee 14:00 +1", "Cat 14:00 +1"]

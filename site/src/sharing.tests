@@ -1,13 +1,13 @@
 // Who gets which court, on days that are entered and read back through the page.
 import test_tabs { BrowserTab, css }
-import ./club { account, booking, carried, paste, seats, start_on }
+import ./club { account, booking, carried, close_monday, paste, rain, seats, start_on }
 
 with test_tabs
 
 test "naming the picker doesn't win the place that someone else saved for" {
   tab = start_on(["Center, match, 9-10", "Near, practice, 7-8"])
   paste(tab, ["Coe: 7-8, with Elm", "Elm: 7-8, with Coe", "Jay: match court", "Ince: match court"])
-  for button in ["Close Monday", "Plan Tuesday"] { tab.click(button) }
+  close_monday(tab)
   expect carried(tab, ["Coe", "Elm"]) == [3, 3]
   paste(tab, ["Coe: match court", "Elm: match court", "Jay: with Coe", "Gow: with Elm"])
   expect booking(tab, "Coe") == "Cat Coe and Eve Elm, Center, 09:00–10:00"
@@ -67,17 +67,9 @@ fn before_the_rain() -> BrowserTab {
   tab
 }
 
-fn rain_on_near(tab: BrowserTab) {
-  tab.click("Rain")
-  tab.click(css("dialog label", text: "Near"))
-  tab.type("From", "08:00")
-  tab.type("Until", "09:00")
-  tab.click("Close and replan")
-}
-
 test "after rain, an hour is cut to half to fit in the warm-up that was lost" {
   tab = before_the_rain()
-  rain_on_near(tab)
+  rain(tab, "Near", "08:00", "09:00")
   expect seats(tab).size == 3
   expect_coe_and_day_to_split_center(tab)
   for name in ["Coe", "Day", "Jay"] {
@@ -93,7 +85,7 @@ test "a pinned hour isn't cut for it" {
   tab = before_the_rain()
   tab.click(css(".booking", showing: "Coe"))
   tab.click("Pin")
-  rain_on_near(tab)
+  rain(tab, "Near", "08:00", "09:00")
   expect booking(tab, "Coe") == "Cat Coe and Joy Jay, Center, 09:00–10:00, pinned"
   expect tab.texts(css(".waiting p")) == ["Rained off, and no dry slot was left. Plays at 11:00."]
 }

@@ -2,6 +2,7 @@ import ./day { Day }
 import ./fixtures { any_time, day_on, names, span }
 import ./requests { Wish }
 import ./sessions { Court, Match, Session, Slot }
+import ./ranges { Who }
 
 fn outing(times: Str, court: CourtKind) -> Outing {
   Outing { span: span(times), court, partner: "Cat" }
@@ -34,7 +35,6 @@ test "a match court costs four credit, or all there is, and only if it was asked
 
 // Times go in quarters of an hour, so that some fall between the sheet's lines.
 type Quarter = Int where 0 <= it < 10
-type Who = Int where 0 <= it < 10
 data Hours { from: Quarter, length: Quarter }
 
 fn Hours.span(self) -> Span {

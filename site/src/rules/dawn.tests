@@ -5,9 +5,7 @@ import ./day { Entry }
 import ./fixtures { court, day_on, describe, names, span }
 import ./requests { Wish }
 import ./sessions { Match }
-
-type Few = Int where 0 <= it < 4
-type When = Int where 0 <= it < 8
+import ./ranges { Few, When }
 
 data Hours { from: When, length: When }
 data Asking { credit: Few, hours: Hours? }

@@ -1,6 +1,6 @@
 import ./clock { Span }
 import ./day { Day, Entry }
-import ./fixtures { any_time, at, court, day_on, describe, game, hit, pinned, span }
+import ./fixtures { any_time, at, court, day_on, game, hit, pinned, sheet, span }
 import ./moves { Held, Move, after_move }
 import ./requests { Wish }
 import ./sessions { Session }
@@ -18,10 +18,6 @@ fn morning(session: Session, now: Str) -> Day {
 }
 
 fn move_to(edit day: Day, start: Str) { day.enter([:listing(game("Cat", "Dee", start))]) }
-
-fn sheet(day: Day) -> List<Text> {
-  describe(day.schedule.sessions.sorted_by(it => it.slot.span.from))
-}
 
 test "a player picks again once her match is over three hours off, and her partner keeps the court" {
   var day = morning(hit("Cat", "Joy", "Near", "9-10"), "9")

@@ -7,15 +7,12 @@ import ./players { Name }
 import ./requests { Wish }
 import ./sessions { Match, Session }
 import ./setup { change_courts, courts_text }
+import ./ranges { When, Where, Who }
 
 pub const courts = [
   court("Center", :match_court, "8-9"), court("Near", :nearby, "7-9:30"),
   court("Far", :distant, "9-10:30"),
 ]
-
-pub type Who = Int where 0 <= it < 10
-pub type Where = Int where 0 <= it < 3
-pub type When = Int where 0 <= it < 9
 
 pub data Listing { which: Who, place: Where, when: When, is_quarter_past: Bool, follows: Who? }
 

@@ -4,9 +4,8 @@ import ./day { Day, Entry }
 import ./fixtures { court, day_on, names }
 import ./requests { Wish }
 import ./sessions { Match }
+import ./ranges { When, Who }
 
-pub type Who = Int where 0 <= it < 10
-pub type When = Int where 0 <= it < 8
 pub type Credit = Int where 0 <= it < 12
 
 pub data Profile {
@@ -20,7 +19,7 @@ pub data Profile {
 
 pub data Evening { players: [Profile; 10], matches: [When?; 4], last_on_center: When }
 
-fn time(when: Int) -> Int { 480 + 30 * when }
+fn after_eight(when: Int) -> Int { 480 + 30 * when }
 
 pub fn Evening.planned(self, practice_courts: Int) -> Day {
   var center = court("Center", :match_court, "8-9")
@@ -32,7 +31,10 @@ pub fn Evening.planned(self, practice_courts: Int) -> Day {
     day.opening_credit[names[i]] = player.credit
     day.players[i].is_left_handed = player.is_left_handed
     entries.push(:wish(names[i], Wish {
-      hours: player.from.map(when => Span { from: time(when), until: time(when) + 120 }),
+      hours: player.from.map(when => Span {
+        from: after_eight(when),
+        until: after_eight(when) + 120,
+      }),
       partner: player.partner.map(who => names[(i + 1 + who % 9) % 10]),
       wants_match_court: not player.is_happy_anywhere,
       wants_left_hander: player.wants_left_hander,
@@ -40,7 +42,7 @@ pub fn Evening.planned(self, practice_courts: Int) -> Day {
   }
 
   for i, when in @matches {
-    start = time(when else continue) + 30
+    start = after_eight(when else continue) + 30
     entries.push(:listing(Match {
       first: names[2 * i],
       second: names[2 * i + 1],

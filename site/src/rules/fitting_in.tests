@@ -2,7 +2,7 @@
 // finished sheet, as a coach would.
 import ./clock { Span }
 import ./day { Day, Entry }
-import ./desk_steps { Step, When, Who, after, as_kept, has_all_of, time }
+import ./desk_steps { Step, after, as_kept, has_all_of, time }
 import ./fixtures { names }
 import ./players { Name }
 import ./requests { Wish }
@@ -10,6 +10,7 @@ import ./sessions { Session }
 import ./tight_days {
   DelayedDay, TightDay, could_fit, is_fixed, is_timely, playing, warmed_up_again,
 }
+import ./ranges { When, Who }
 
 fn warmed_up(day: Day) -> List<Name> { playing(day).filter(it => day.schedule.is_placed(it)) }
 

@@ -55,6 +55,11 @@ pub fn describe(sessions: [Session]) -> List<Text> {
   })
 }
 
+// The day's sessions, with the earliest first.
+pub fn sheet(day: Day) -> List<Text> {
+  describe(day.schedule.sessions.sorted_by(it => it.slot.span.from))
+}
+
 pub const names: List<Name> = ["Ada", "Bea", "Cat", "Dee", "Eve", "Fay", "Gil", "Hal", "Ivy", "Joy"]
 
 // Bea and Ivy are left-handed. Ivy and Joy aren't in the draw.
@@ -76,4 +81,8 @@ pub fn day_with(sessions: [Session]) -> Day {
   }
 
   day
+}
+
+pub fn two_pairs() -> Day {
+  day_with([hit("Cat", "Eve", "Near", "7-8"), hit("Dee", "Gil", "Near", "9-10")])
 }

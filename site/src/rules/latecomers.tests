@@ -1,11 +1,12 @@
 // A wish that's made on the day gets the best place that's left, on generated sheets.
 import ./clock { Span }
 import ./day { Day }
-import ./desk_steps { When, Where, Who, has_all_of, time }
+import ./desk_steps { has_all_of, time }
 import ./fixtures { names, small_day }
 import ./requests { Wish }
 import ./sessions { Session, Slot }
 import ./vacancies { all_slots }
+import ./ranges { When, Where, Who }
 
 data Booking { first: Who, second: Who?, place: Where, when: When }
 

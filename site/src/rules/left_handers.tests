@@ -1,10 +1,11 @@
 // Who gets the left-handers, on generated evenings with courts to spare. The checks read only the
 // finished sheet, as a coach would.
 import ./day { Day }
-import ./evenings { Evening, Who }
+import ./evenings { Evening }
 import ./fixtures { at, names }
 import ./players { is_left_handed }
 import ./requests { Request }
+import ./ranges { Who }
 
 fn partner_of(day: Day, player: Request) -> Request? {
   day.request_of(try day.schedule.session_of(player.name)?.partner_of(player.name))

@@ -2,11 +2,12 @@
 // read only the finished sheet, as a coach would.
 import ./clock { Span }
 import ./day { Day, Entry }
-import ./evenings { Credit, Evening, Who }
+import ./evenings { Credit, Evening }
 import ./fixtures { at, court, day_on, describe, game, hit, names, pinned, span }
 import ./requests { Request, Wish }
 import ./sessions { Match, Session }
 import ./tight_days { could_fit, playing }
+import ./ranges { Who }
 
 fn on_center(day: Day) -> List<Session> {
   day.schedule.sessions.filter(it => it.slot.court == "Center")

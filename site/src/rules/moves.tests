@@ -1,12 +1,10 @@
-import ./desk_steps { Who }
-import ./fixtures { any_time, at, court, day_on, day_with, describe, game, hit, names, pinned }
+import ./fixtures {
+  any_time, at, court, day_on, day_with, describe, game, hit, names, pinned, two_pairs,
+}
 import ./requests { Wish }
 import ./tight_days { TightDay }
 import ./vacancies { all_slots }
-
-fn two_pairs() -> Day {
-  day_with([hit("Cat", "Eve", "Near", "7-8"), hit("Dee", "Gil", "Near", "9-10")])
-}
+import ./ranges { Who }
 
 fn sheet_after(move: Move) -> List<Text> {
   describe(after_move(two_pairs(), move).schedule.sessions)

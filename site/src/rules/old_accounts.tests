@@ -58,11 +58,11 @@ fn expect_true_rivals(then: Day, now: Day, name: Str) {
   }
 }
 
-type Steps = List<(Step, Bool)> where it.size <= 12
+type StepsAndWaits = List<(Step, Bool)> where it.size <= 12
 
 test "nothing that comes later makes a begun session's explanation false" (
   tight: TightDay,
-  steps: Steps,
+  steps: StepsAndWaits,
 ) {
   set_time_limit(120s)
   var day = tight.planned(), as_it_began = Map<Name, Day>()

@@ -1,5 +1,6 @@
 import ./fixtures { at, names, small_day }
 import ./players { Player }
+import ./ranges { Few }
 
 fn read(line: Str, now: Int = 0) -> Text {
   var day = small_day()
@@ -151,8 +152,6 @@ fn enter_good_lines(edit day: Day, text: Str) -> Text {
   day.enter(lines.filter_map(line => line.entry()))
   left_in_box(lines)
 }
-
-type Few = Int where 0 <= it < 4
 
 // A typo is the mark "#1", "#2" or "#3", which is corrected in that round.
 data Jotting { kind: Few, typo: Few, is_in_first_word: Bool, has_wish_above: Bool }

@@ -3,8 +3,7 @@
 import json
 import ./day { Day }
 import ./desk_steps {
-  Listing, Morning, Step, When, Who, after, as_kept, crowded_day, is_in_way, rains_on, successor,
-  time,
+  Listing, Morning, Step, after, as_kept, crowded_day, is_in_way, rains_on, successor, time,
 }
 import ./fixtures { names }
 import ./moves { broken_pins }
@@ -14,6 +13,7 @@ import ./sessions { Session }
 import ./tight_days { DelayedDay, TightDay, is_timely }
 import ./unplaced { unplaced, without_second }
 import ./vacancies { free_slots }
+import ./ranges { When, Who }
 
 fn expect_a_sound_sheet(day: Day) {
   (sessions, conditions) = (day.schedule.sessions, day.schedule.conditions)

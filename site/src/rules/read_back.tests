@@ -1,13 +1,12 @@
 // Enter does what the read-back says, for generated pastes on generated days.
 import ./clock { time_text }
 import ./day { Day, listings_in }
-import ./desk_steps { Listing, Morning, Step, When, Where, Who, after, courts, time }
+import ./desk_steps { Listing, Morning, Step, after, courts, time }
 import ./fixtures { names }
 import ./order_of_play { lists }
 import ./paste { read_lines }
 import ./sessions { Match }
-
-type Which = Int where 0 <= it < 4
+import ./ranges { When, Where, Which, Who }
 
 type Scribble =
   | timed(Which, Where, When, is_at_night: Bool)
@@ -15,7 +14,7 @@ type Scribble =
   | left_over(Which, ahead: Which)
   | wish(Who, When)
 
-type Steps = List<Step> where it.size <= 6
+type UpToSixSteps = List<Step> where it.size <= 6
 type Scribbles = List<Scribble> where it.size <= 8
 
 fn title(which: Which) -> Text { "{names[2 * which]} v {names[2 * which + 1]}" }
@@ -47,7 +46,7 @@ fn day_after(morning: Morning, ahead: Listing, steps: [Step]) -> Day {
 test "Enter enters just the lines that are read back as good, as they're read back" (
   morning: Morning,
   ahead: Listing,
-  steps: Steps,
+  steps: UpToSixSteps,
   scribbles: Scribbles,
 ) {
   set_time_limit(120s)
@@ -76,7 +75,7 @@ test "Enter enters just the lines that are read back as good, as they're read ba
 test "a match line is marked only if it couldn't be entered" (
   morning: Morning,
   ahead: Listing,
-  steps: Steps,
+  steps: UpToSixSteps,
   line: (Which, Where, When, Bool),
 ) {
   set_time_limit(120s)

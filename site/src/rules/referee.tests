@@ -3,8 +3,8 @@
 import ./day { Day }
 import ./fixtures { day_on, names }
 import ./sessions { Match }
+import ./ranges { Which }
 
-type Which = Int where 0 <= it < 4
 type Quarters = Int where 0 <= it < 24
 
 type Step =

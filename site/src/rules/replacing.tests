@@ -1,17 +1,13 @@
 import ./conditions { Objection }
 import ./day { Day }
 import ./fixtures {
-  any_time, at, behind, court, day_on, day_with, describe, game, hit, pinned, small_day,
+  any_time, at, behind, court, day_on, day_with, game, hit, pinned, sheet, small_day,
 }
 import ./moves { broken_pins }
 import ./requests { Wish }
 import ./sessions { Session }
 import ./unplaced { without_second }
 import ./week { Week }
-
-fn sheet(day: Day) -> List<Text> {
-  describe(day.schedule.sessions.sorted_by(it => it.slot.span.from))
-}
 
 fn refusal(day: Day, leaving: Str, coming: Str) -> Objection? {
   var tried = copy day

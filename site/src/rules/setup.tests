@@ -1,4 +1,5 @@
 import ./fixtures { at, court, game, small_day }
+import ./ranges { Few }
 
 const club = Setup {
   title: "Club Cup",
@@ -52,7 +53,6 @@ test "a court can't be renamed from under a match or the rain" {
   expect change_courts(edit day, text.replace("Far", "Park")) succeeds
 }
 
-type Few = Int where 0 <= it < 4
 data DrawLine { is_bye: Bool, spelling: Few, is_comma: Bool, columns: [Few?; 3] }
 
 test "a draw has just its players, each on her line, whatever columns follow a name or a bye" (

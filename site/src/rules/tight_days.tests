@@ -2,13 +2,13 @@
 // fit on them, which shares nothing with the planner.
 import ./clock { Span }
 import ./day { Day, Entry }
-import ./desk_steps { When, Who, courts, time }
+import ./desk_steps { courts, time }
 import ./fixtures { day_on, names }
 import ./players { Name }
 import ./requests { Wish }
 import ./sessions { Court, Match, Session, Slot }
+import ./ranges { Few, When, Who }
 
-pub type Few = Int where 0 <= it < 4
 pub data Opening { from: Few, length: Few }
 pub data Asking { credit: Few, from: When?, partner: Who?, wants_match_court: Bool }
 

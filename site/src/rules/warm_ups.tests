@@ -1,7 +1,7 @@
 import ./day { Day }
-import ./desk_steps { Who }
 import ./fixtures { names }
 import ./tight_days { TightDay, could_fit, playing }
+import ./ranges { Who }
 
 // Every session that could be booked next, or made by joining someone who's alone.
 fn choices(day: Day, picker: Name) -> List<Session> {

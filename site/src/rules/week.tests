@@ -1,12 +1,13 @@
 // Keeps a second set of books through generated weeks. They go by the house rules, and call nothing
 // in credit.stet, and they note who was rained off from the rain itself.
 import ./clock { Span }
-import ./desk_steps { Step, When, Where, after, crowded_day, rains_on, successor }
+import ./desk_steps { Step, after, crowded_day, rains_on, successor }
 import ./draw { Draw }
 import ./fixtures { any_time, names }
 import ./players { Name }
 import ./requests { Wish }
 import ./sessions { Session }
+import ./ranges { When, Where }
 
 type Books {
   brought_forward: Map<Name, Int>,
@@ -111,10 +112,10 @@ fn Books.expect_to_match(self, day: Day) {
   }
 }
 
-type Steps = List<Step> where it.size <= 8
+type UpToEightSteps = List<Step> where it.size <= 8
 
 // Every day has two showers, since the second is the one that could credit a session again.
-data Script { evening: Steps, showers: [(Where, When); 2], daytime: Steps }
+data Script { evening: UpToEightSteps, showers: [(Where, When); 2], daytime: UpToEightSteps }
 
 fn Script.steps(self) -> List<Step> {
   rain = @showers.map(((place, until)) => Step.rain(place, place, until))

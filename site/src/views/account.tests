@@ -1,7 +1,7 @@
-import test_tabs { css, open_tab }
-import ../club { account, open_on, paste, start_on, two_pairs, usual_courts }
+import test_tabs { css }
+import ../club { account, open_on, open_saved, paste, start_on, usual_courts }
 import ../rules/day { Entry }
-import ../rules/fixtures { at, game, small_day }
+import ../rules/fixtures { at, game, small_day, two_pairs }
 import ../rules/requests { Wish }
 
 with test_tabs
@@ -117,8 +117,7 @@ test "a result that came before her session still explains it, whatever comes af
 const week_before_outlooks: Str = embed "../week_before_outlooks.json"
 
 test "an older saved week opens as it was, and explains by the morning's draw" {
-  tab = open_tab("/")
-  tab.store(:local, "week", week_before_outlooks)
+  tab = open_saved(week_before_outlooks)
   tab.reload()
   expect account(tab, "Ash", ".total") == ["Carried forward 4", "Carried forward 4"]
   expect account(tab, "Ash", "dd")[0].ends_with("Coe is with Elm. Coe asked for Elm.")

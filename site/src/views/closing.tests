@@ -1,6 +1,6 @@
 import test_tabs { css, open_tab }
-import ../club { open_on, seats, two_pairs }
-import ../rules/fixtures { game }
+import ../club { open_on, seats }
+import ../rules/fixtures { game, two_pairs }
 
 with test_tabs
 

@@ -1,26 +1,18 @@
-import test_tabs { BrowserTab, css }
-import ../club { open_on, seats, two_pairs }
-import ../rules/fixtures { day_with, game, hit }
+import test_tabs { css }
+import ../club { forecast, open_on, rain, seats }
+import ../rules/fixtures { day_with, game, hit, two_pairs }
 import ../rules/requests { Wish }
 
 with test_tabs
 
-fn fill_in(tab: BrowserTab, court: Str, from: Str, until: Str) {
-  tab.click("Rain")
-  tab.click(css("dialog label", text: court))
-  tab.type("From", from)
-  tab.type("Until", until)
-}
-
 test "two showers leave the finished session, and credit the lost one once" {
   tab = open_on(two_pairs())
-  fill_in(tab, "Near", "08:30", "13:00")
-  expect tab.texts(css(".forecast")) == ["1 session is lost, with a new slot for 2 of 2 players."]
+  expect forecast(tab, "Near", "08:30", "13:00")
+    == ["1 session is lost, with a new slot for 2 of 2 players."]
   tab.click("Close and replan")
   expect seats(tab).sorted() == ["Cat +3", "Dee +5", "Eve +3", "Gil +5"]  // Center was free.
 
-  fill_in(tab, "Every court", "08:30", "13:00")
-  tab.click("Close and replan")
+  rain(tab, "Every court", "08:30", "13:00")
   tab.click("Replan")
   expect seats(tab) == ["Cat +3", "Eve +3"]
   expect tab.texts(css(".waiting b")) == ["+5", "+5"]
@@ -32,7 +24,7 @@ test "two showers leave the finished session, and credit the lost one once" {
 
 test "rain that ends before it starts isn't accepted" {
   tab = open_on(two_pairs())
-  fill_in(tab, "Near", "11:00", "10:00")
+  _ = forecast(tab, "Near", "11:00", "10:00")
   expect tab.is_disabled("Close and replan")
   tab.click("Cancel")
   expect tab.is_disabled("Undo")
@@ -56,7 +48,7 @@ test "a warm-up that's rained off takes a dry practice slot, and she's told befo
 
   for name in ["Dee", "Fay"] { day.wishes[name] = Wish { is_resting: true } }
   tab = open_on(day)
-  fill_in(tab, "Near", "09:00", "13:00")
+  _ = forecast(tab, "Near", "09:00", "13:00")
   tab.click(css("dialog label", text: "Far"))
   expect tab.has_text(css(".forecast"), "That changes the plans of 2 others.")
   tab.click("Close and replan")
@@ -69,8 +61,7 @@ test "a warm-up that's rained off takes a dry practice slot, and she's told befo
 test "a closure is drawn over its own hours, and leaves a later pin on that court" {
   tab = open_on(two_pairs())
   for button in ["Dee and Gil, Near, 09:00–10:00", "Pin"] { tab.click(button) }
-  fill_in(tab, "Near", "08:00", "09:00")
-  tab.click("Close and replan")
+  rain(tab, "Near", "08:00", "09:00")
   expect tab.is_visible("Dee and Gil, Near, 09:00–10:00, pinned")
   (wet, eight) = (tab.bounding_box(css(".wet")), tab.bounding_box(css(".hours div", text: "08:00")))
   expect (wet.y - eight.y).abs() < 1.0 and (wet.height - eight.height).abs() < 1.0

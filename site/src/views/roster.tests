@@ -1,5 +1,6 @@
 import test_tabs { BrowserTab, css, open_tab }
-import ../club { open_on, paste, two_pairs }
+import ../club { open_on, paste }
+import ../rules/fixtures { two_pairs }
 
 with test_tabs
 

@@ -1,5 +1,6 @@
 import test_tabs { css, open_tab }
-import ../club { open_on, paste, seats, start_with_draw, two_pairs, usual_courts }
+import ../club { open_on, paste, seats, start_with_draw, usual_courts }
+import ../rules/fixtures { two_pairs }
 
 with test_tabs
 

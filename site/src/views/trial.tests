@@ -1,6 +1,6 @@
 import test_tabs { BrowserTab, css, open_tab }
-import ../club { open_on, seats, two_pairs }
-import ../rules/fixtures { any_time, court, day_on }
+import ../club { open_on, seats }
+import ../rules/fixtures { any_time, court, day_on, two_pairs }
 
 with test_tabs
 
