@@ -1,6 +1,4 @@
-import ./fixtures {
-  any_time, at, court, day_on, day_with, describe, game, hit, names, pinned, two_pairs,
-}
+import ./fixtures { any_time, at, court, day_on, describe, game, hit, names, pinned, two_pairs }
 import ./requests { Wish }
 import ./tight_days { TightDay }
 import ./vacancies { all_slots }

@@ -1,5 +1,5 @@
 import ./conditions { Conditions }
-import ./fixtures { at, court, describe, game, hit, pinned, small_conditions, span }
+import ./fixtures { at, court, describe, game, hit, small_conditions, span }
 import ./requests { Wish }
 import ./sessions { Court }
 

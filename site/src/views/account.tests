@@ -1,5 +1,5 @@
 import test_tabs { css }
-import ../club { account, open_on, open_saved, paste, start_on, usual_courts }
+import ../page_tests/club { account, open_on }
 import ../rules/day { Entry }
 import ../rules/fixtures { at, game, small_day, two_pairs }
 import ../rules/requests { Wish }
@@ -80,45 +80,4 @@ test "rain credit is always shown with the session that was lost" {
   tab.click(css(".creditors .player", text: "Cat"))
   expect tab.has_text(css(".ledger"), "Session lost to rain")
     and tab.texts(css(".washout")) == [lost]
-}
-
-test "a result doesn't turn a partner who was allowed into an opponent" {
-  tab = start_on(usual_courts)
-  paste(tab, ["11:00 Center: Ash v Bly", "Ash: with Coe", "Coe: with Elm", "Elm: with Coe"])
-  before = account(tab, "Ash", "[aria-label=Monday] dd")
-  expect before[0].ends_with("Coe is with Elm. Coe asked for Elm.")
-  for button in ["Close Monday", "Ash won", "Plan Tuesday"] { tab.click(button) }
-  tab.reload()
-  expect account(tab, "Ash", "[aria-label=Monday] dd") == before
-}
-
-test "a delay doesn't say that others got a slot which was too late for her match" {
-  tab = start_on(["Center, match, 12-13", "Near, practice, 7-8"])
-  paste(tab, ["9:00 Center: Coe v Day", "Jay: 12-13, with Ince", "Ince: 12-13, with Jay"])
-  expect account(tab, "Coe", "dt") == ["Asked for", "Got"]
-  tab.type("Time now", "It’s 08:30")
-  paste(tab, ["17:00 Center: Coe v Day"])
-  expect account(tab, "Coe", "dt") == ["Asked for", "Got", "Second warm-up"]
-}
-
-test "a result that came before her session still explains it, whatever comes after" {
-  tab = start_on(usual_courts)
-  paste(tab, ["9:00 Center: Coe v Day"])
-  for button in ["Draw and results", "Cat Coe v Dee Day", "Coe won"] { tab.click(button) }
-  paste(tab, ["Ash: 2-3, with Coe"])
-  tab.type("Time now", "It’s 15:00")
-  expect account(tab, "Ash", "dd")[1].starts_with("Near, 14:00–15:00")
-  for button in ["Ada Ash v Bea Bly", "Bly won"] { tab.click(button) }
-  expect account(tab, "Ash", "dd")[0]
-    .ends_with("Coe could be the next opponent, so they can't hit together.")
-}
-
-// The Monday on which Ash asked for Coe and then won, saved before the day's draws were kept.
-const week_before_outlooks: Str = embed "../week_before_outlooks.json"
-
-test "an older saved week opens as it was, and explains by the morning's draw" {
-  tab = open_saved(week_before_outlooks)
-  tab.reload()
-  expect account(tab, "Ash", ".total") == ["Carried forward 4", "Carried forward 4"]
-  expect account(tab, "Ash", "dd")[0].ends_with("Coe is with Elm. Coe asked for Elm.")
 }

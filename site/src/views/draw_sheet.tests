@@ -1,5 +1,5 @@
 import test_tabs { BrowserTab, css }
-import ../club { carried, open_on, paste, seats, start_on }
+import ../page_tests/club { carried, open_on, paste, seats, start_on }
 import ../rules/fixtures { at, day_with, game, hit, pinned, small_day }
 
 with test_tabs

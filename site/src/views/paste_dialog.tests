@@ -1,5 +1,5 @@
 import test_tabs { BrowserTab, css }
-import ../club { booking, matches, open_on, paste, seats, start_on, usual_courts }
+import ../page_tests/club { booking, matches, open_on, paste, seats, start_on, usual_courts }
 import ../rules/fixtures { day_with, hit, pinned, small_day }
 
 with test_tabs

@@ -1,5 +1,5 @@
 import test_tabs { BrowserTab, css, open_tab }
-import ../club { open_on, paste }
+import ../page_tests/club { open_on, paste }
 import ../rules/fixtures { two_pairs }
 
 with test_tabs

@@ -1,5 +1,5 @@
 import test_tabs { css, open_tab }
-import ../club { open_on, paste, seats, start_with_draw, usual_courts }
+import ../page_tests/club { open_on, paste, seats, start_with_draw, usual_courts }
 import ../rules/fixtures { two_pairs }
 
 with test_tabs

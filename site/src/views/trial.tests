@@ -1,5 +1,5 @@
 import test_tabs { BrowserTab, css, open_tab }
-import ../club { open_on, seats }
+import ../page_tests/club { open_on, seats }
 import ../rules/fixtures { any_time, court, day_on, two_pairs }
 
 with test_tabs

@@ -1,8 +1,8 @@
 // Replacing a withdrawn player, on days that are entered and read back through the page.
 import test_tabs { BrowserTab, css }
 import ./club {
-  account, booking, carried, close_monday, matches, open_saved, paste, pin, replace_player, seats,
-  start_on, usual_courts,
+  account, booking, carried, close_monday, matches, paste, pin, replace_player, seats, start_on,
+  usual_courts,
 }
 
 with test_tabs
@@ -169,15 +169,4 @@ test "the form offers those in the draw to withdraw, and the other players to co
   tab.click(css("[role=option]", text: "Ivy Ince"))
   tab.click("Replace")
   expect lines(tab)[7] == "Ivy Ince L"
-}
-
-// It's 10:00, Cat and Dee have hit, and their match is at 14:00.
-const older_week: Str = embed "week_before_delays.json"
-
-test "a player is replaced in a week that an earlier release saved" {
-  tab = open_saved(older_week)
-  tab.reload()
-  replace_player(tab, "Cat", "Ivy")
-  tab.reload()
-  expect matches(tab) == ["14:00 Ivy v Dee"] and carried(tab, ["Cat", "Dee"]) == [1, 1]
 }

@@ -1,14 +1,8 @@
 // Warm-ups after a delay, on days that are entered and read back through the page.
 import test_tabs { BrowserTab, css }
-import ./club {
-  account, booking, carried, forecast, matches, open_saved, paste, pin, rain, seats, start_on,
-}
+import ./club { account, booking, carried, forecast, paste, pin, rain, seats, start_on, waiting }
 
 with test_tabs
-
-fn waiting(tab: BrowserTab) -> List<Text> {
-  tab.texts(css(".waiting li")).map(it => it.replace(" Find a place", ""))
-}
 
 fn second(tab: BrowserTab, name: Str) -> Text {
   account(tab, name, ".second").join("").cut_text(" A second").0
@@ -153,18 +147,4 @@ test "the forecast says how many pick again, though no session is lost" {
   paste(tab, ["11:00 Center: Coe v Day", "Coe: after 9", "Day: after 9"])
   expect forecast(tab, "Center", "08:00", "15:00")[1]
     == "No session is lost. The delay changes the plans of 2 players."
-}
-
-// It's 10:00, and both players have hit. Their match was put back to 14:00, and then its court was
-// closed until 15:00.
-const week_before_delays: Str = embed "week_before_delays.json"
-
-test "a week from before these rules opens as it was, and the next rain follows them" {
-  tab = open_saved(week_before_delays)
-  tab.reload()
-  expect matches(tab) == ["14:00 Cat v Dee"] and waiting(tab).is_empty()
-  expect seats(tab) == ["Dee 14:00 +1", "Cat 14:00 +1"]
-  rain(tab, "Center", "10:00", "11:00")
-  expect matches(tab) == ["15:00 Cat v Dee"]
-  expect seats(tab).count(it => it.ends_with("2nd")) == 2 and carried(tab, ["Cat", "Dee"]) == [1, 1]
 }

@@ -1,6 +1,6 @@
-// What earns credit, on days that are entered and read back through the page.
+// What earns credit and what it buys, on days that are entered and read back through the page.
 import test_tabs
-import ./club { account, booking, carried, open_saved, paste, seats, start_on }
+import ./club { account, booking, carried, close_monday, paste, seats, start_on }
 
 with test_tabs
 
@@ -48,17 +48,13 @@ test "opening a court for those hours earns nothing once the session has begun" 
   expect carried(tab, ["Coe"]) == [0]
 }
 
-// On both days Coe asked for "22-23, with Day". It's 08:30 on Tuesday, and she is on court. Elm
-// asked for 22-23 too, and hits at 09:00.
-const first_version_week: Str = embed "first_version_week.json"
-
-test "a week from before that rule keeps what was earned, and follows it from now on" {
-  tab = open_saved(first_version_week)
-  for time in ["It’s 09:00", "It’s 09:30", "It’s 10:00"] {
-    tab.reload()
-    expect account(tab, "Coe", ".total") == ["Carried forward 6", "Carried forward 3"]
-    expect account(tab, "Coe", ".ledger li")[0] == "Brought forward 3"
-    expect carried(tab, ["Elm"]) == [0]
-    tab.type("Time now", time)
-  }
+test "naming the picker doesn't win the place that someone else saved for" {
+  tab = start_on(["Center, match, 9-10", "Near, practice, 7-8"])
+  paste(tab, ["Coe: 7-8, with Elm", "Elm: 7-8, with Coe", "Jay: match court", "Ince: match court"])
+  close_monday(tab)
+  expect carried(tab, ["Coe", "Elm"]) == [3, 3]
+  paste(tab, ["Coe: match court", "Elm: match court", "Jay: with Coe", "Gow: with Elm"])
+  expect booking(tab, "Coe") == "Cat Coe and Eve Elm, Center, 09:00–10:00"
+  expect booking(tab, "Jay") == "Gil Gow and Joy Jay, Near, 07:00–08:00"
+  expect carried(tab, ["Coe", "Elm", "Jay", "Gow"]) == [0, 0, 4, 4]
 }

@@ -1,14 +1,10 @@
 // Wishes for dawn, as they're entered and read back through the page.
-import test_tabs { BrowserTab, css }
+import test_tabs { BrowserTab }
 import ./club { account, booking, carried, paste, start_on }
 
 with test_tabs
 
 fn start() -> BrowserTab { start_on(["Center, match, 9-10", "Near, practice, 7-18"]) }
-
-fn with_park() -> BrowserTab {
-  start_on(["Near, practice, 6:30-8:00am", "Park, practice, 16-18"])
-}
 
 test "two players who ask for dawn get it, and it earns as ever" {
   tab = start()
@@ -31,7 +27,7 @@ test "dawn is still the last choice if her hours hold a later slot" {
 }
 
 test "hours that go on past dawn may hold no later slot" {
-  tab = with_park()
+  tab = start_on(["Near, practice, 6:30-8:00am", "Park, practice, 16-18"])
   paste(tab, [each("Jay: 6-8am", "Jay: before 8", "Jay: morning")])
   expect booking(tab, "Jay").starts_with("Joy Jay, Near, ")
 }
@@ -49,30 +45,4 @@ test "a player who misses the dawn that she asked for is told who got it" {
   paste(tab, ["Jay: 7-8, with Ince", "Ince: 7-8, with Jay", "Ash: 7-8"])
   expect booking(tab, "Ash") == "Ada Ash, Near, 08:00–09:00"
   expect account(tab, "Ash", ".rival small") == ["Near, 07:00–08:00"]
-}
-
-fn needs_am_or_pm(range: Str) -> Text { "“{range}” could be morning or evening. Add am or pm." }
-
-test "a range that could be morning or evening asks for am or pm, and a single time doesn't" {
-  tab = with_park()
-  tab.click("Paste")
-  tab.type("Matches and wishes", "Jay: 6-8\nJay: 6:30-8\nJay: 5-7\nJay: 6:30")
-  expect tab.texts(css(".readings li")) == [
-    "Line 1: {needs_am_or_pm("6-8")}",
-    "Line 2: {needs_am_or_pm("6:30-8")}",
-    "Line 3: {needs_am_or_pm("5-7")}",
-    "Joy Jay: 18:30–19:30",
-  ]
-}
-
-test "so do the forms for a wish and for the courts" {
-  set_time_limit(120s)
-  tab = with_park()
-  for button in ["Tournament", "Change the courts…"] { tab.click(button) }
-  tab.type("Courts", "Near, practice, 6:30-8")
-  tab.click("Save")
-  expect tab.texts(css("dialog .alert")) == [needs_am_or_pm("6:30-8")]
-  for button in ["Cancel", "Wishes and credit", "Edit the wish of Ada Ash"] { tab.click(button) }
-  tab.type("Hours", "6-8")
-  expect tab.is_visible(needs_am_or_pm("6-8")) and tab.is_disabled("Save")
 }

@@ -1,9 +1,9 @@
 // Opens the page on a week that's small enough to work out by hand.
 import json
 import test_tabs { BrowserTab, css, open_tab }
-import ./rules/day { Day }
-import ./rules/fixtures { day_with }
-import ./rules/week { Week }
+import ../rules/day { Day }
+import ../rules/fixtures { day_with }
+import ../rules/week { Week }
 
 pub fn open_on(today: Day, past: List<Day> = []) -> BrowserTab {
   open_saved(json.encode(Week { title: "Club Cup", past, today }))
@@ -19,6 +19,7 @@ pub fn open_saved(week: Str) -> BrowserTab {
 pub fn seats(tab: BrowserTab) -> List<Text> { tab.texts(css(".seat")) }
 
 pub const usual_courts: List<Text> = ["Center, match, 9-10", "Near, practice, 8-18"]
+pub const late_courts: List<Text> = ["Center, match, 9-10", "Near, practice, 8-20"]
 
 // Starts a tournament on these courts, as the desk would. Ash plays Bly, Coe plays Day, and so on.
 pub fn start_on(courts: [Text], first_lines: Str = "Ada Ash\nBea Bly, L") -> BrowserTab {
@@ -75,6 +76,11 @@ pub fn close_monday(tab: BrowserTab) {
 // Each match on the sheet with its marks, court by court and from the top down.
 pub fn matches(tab: BrowserTab) -> List<Text> {
   tab.texts(css(".match button")).map(text => text.replace("Match, ", ""))
+}
+
+// The list of those without a court.
+pub fn waiting(tab: BrowserTab) -> List<Text> {
+  tab.texts(css(".waiting li")).map(it => it.replace(" Find a place", ""))
 }
 
 // Reads the parts of a player's account that a selector picks out.
