@@ -69,6 +69,12 @@ pub fn replace_player(tab: BrowserTab, leaving: Str, coming: Str) {
   tab.press("enter")
 }
 
+pub fn change_courts(tab: BrowserTab, courts: [Text]) {
+  for button in ["Tournament", "Change the courts…"] { tab.click(button) }
+  tab.type("Courts", courts.join("\n"))
+  tab.click("Save")
+}
+
 pub fn close_monday(tab: BrowserTab) {
   for button in ["Close Monday", "Plan Tuesday"] { tab.click(button) }
 }

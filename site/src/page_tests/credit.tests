@@ -1,6 +1,10 @@
 // What earns credit and what it buys, on days that are entered and read back through the page.
 import test_tabs
-import ./club { account, booking, carried, close_monday, paste, seats, start_on }
+import ./club {
+  account, booking, carried, change_courts, close_monday, open_on, paste, seats, start_on,
+}
+import ../rules/fixtures { at, court, day_on }
+import ../rules/requests { Wish }
 
 with test_tabs
 
@@ -42,9 +46,7 @@ test "opening a court for those hours earns nothing once the session has begun" 
   tab = start_on(["Near, practice, 8-18"])
   paste(tab, ["Coe: 22-23", "Jay"])
   tab.type("Time now", "It’s 08:30")
-  for button in ["Tournament", "Change the courts…"] { tab.click(button) }
-  tab.type("Courts", "Near, practice, 8-23")
-  tab.click("Save")
+  change_courts(tab, ["Near, practice, 8-23"])
   expect carried(tab, ["Coe"]) == [0]
 }
 
@@ -57,4 +59,19 @@ test "naming the picker doesn't win the place that someone else saved for" {
   expect booking(tab, "Coe") == "Cat Coe and Eve Elm, Center, 09:00–10:00"
   expect booking(tab, "Jay") == "Gil Gow and Joy Jay, Near, 07:00–08:00"
   expect carried(tab, ["Coe", "Elm", "Jay", "Gow"]) == [0, 0, 4, 4]
+}
+
+// The clock's list begins when the first court opens, so it's set here before the page opens.
+test "a left-hander who is added on the day joins the player who asked for one" {
+  var day = day_on([court("Near", :nearby, "14-15")])
+  day.enter([:wish("Joy", Wish { wants_left_hander: true })])
+  day.schedule.advance(at("10"))
+  tab = open_on(day)
+  for button in ["Tournament", "Add a player…"] { tab.click(button) }
+  tab.type("Name", "Kim Kay, L, 1")
+  tab.click("Add")
+  expect booking(tab, "Joy") == "Joy, Near, 14:00–15:00" and carried(tab, ["Joy"]) == [3]
+  paste(tab, ["Kay"])
+  expect booking(tab, "Joy") == "Joy and Kim Kay, Near, 14:00–15:00"
+  expect carried(tab, ["Joy", "Kay"]) == [0, 0]
 }

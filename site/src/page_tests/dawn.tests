@@ -1,6 +1,6 @@
 // Wishes for dawn, as they're entered and read back through the page.
 import test_tabs { BrowserTab }
-import ./club { account, booking, carried, paste, start_on }
+import ./club { account, booking, carried, paste, rain, start_on }
 
 with test_tabs
 
@@ -45,4 +45,25 @@ test "a player who misses the dawn that she asked for is told who got it" {
   paste(tab, ["Jay: 7-8, with Ince", "Ince: 7-8, with Jay", "Ash: 7-8"])
   expect booking(tab, "Ash") == "Ada Ash, Near, 08:00–09:00"
   expect account(tab, "Ash", ".rival small") == ["Near, 07:00–08:00"]
+}
+
+test "a wish for dawn doesn't apply to a second warm-up" {
+  tab = start()
+  paste(tab, ["11:00 Center: Coe v Day", "Coe: 7-8"])
+  tab.type("Time now", "It’s 10:00")
+  paste(tab, ["17:00 Center: Coe v Day"])
+  [_, got, again] = account(tab, "Coe", "dd") else panic("it has three parts")
+  expect got.starts_with("Near, 07:30–08:00") and again.starts_with("Near, 15:00–15:30")
+  expect account(tab, "Coe", ".ledger li")[1..]
+    == ["Dawn slot +3", "No hitting partner +1", "Carried forward 4"]
+}
+
+test "a pair that's rained off at dawn moves to another court at dawn" {
+  tab = start_on(["Near, practice, 7-18", "Park, distant, 7-8"])
+  paste(tab, ["Jay: 7-8, with Ince", "Ince: 7-8, with Jay"])
+  expect booking(tab, "Jay") == "Ivy Ince and Joy Jay, Near, 07:00–08:00"
+  rain(tab, "Near", "07:00", "09:00")
+  expect booking(tab, "Jay") == "Ivy Ince and Joy Jay, Park, 07:00–08:00"
+  expect account(tab, each("Jay", "Ince"), ".ledger li")[1..]
+    == ["Session lost to rain +5", "Dawn slot +3", "Distant court +2", "Carried forward 10"]
 }

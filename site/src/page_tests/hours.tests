@@ -1,6 +1,6 @@
 // Hours that could be morning or evening, in each place where they can be typed.
 import test_tabs { css }
-import ./club { start_on }
+import ./club { change_courts, start_on }
 
 with test_tabs
 
@@ -21,9 +21,7 @@ test "a range that could be morning or evening asks for am or pm, and a single t
 test "so do the forms for a wish and for the courts" {
   set_time_limit(120s)
   tab = start_on(["Near, practice, 6:30-8:00am", "Park, practice, 16-18"])
-  for button in ["Tournament", "Change the courts…"] { tab.click(button) }
-  tab.type("Courts", "Near, practice, 6:30-8")
-  tab.click("Save")
+  change_courts(tab, ["Near, practice, 6:30-8"])
   expect tab.texts(css("dialog .alert")) == [needs_am_or_pm("6:30-8")]
   for button in ["Cancel", "Wishes and credit", "Edit the wish of Ada Ash"] { tab.click(button) }
   tab.type("Hours", "6-8")

@@ -50,3 +50,43 @@ test "an older saved week opens as it was, and explains by the morning's draw" {
   expect account(tab, "Ash", ".total") == ["Carried forward 4", "Carried forward 4"]
   expect account(tab, "Ash", "dd")[0].ends_with("Coe is with Elm. Coe asked for Elm.")
 }
+
+// It's 11:00, and Elm has beaten Fox. Gow has asked for Elm, and hits at 12:00.
+const open_before_draws_were_kept: Str = embed "saved_weeks/before_draws_were_kept_mid_day.json"
+
+test "a day that was open then goes on by the morning's draw, until its draw changes again" {
+  tab = open_saved(open_before_draws_were_kept)
+  tab.reload()
+  has_new_result = each(false, true)
+  if has_new_result {
+    for button in ["Draw and results", "Cat Coe v Ivy Ince", "Coe won"] { tab.click(button) }
+  }
+
+  for time in ["It’s 11:30", "It’s 12:30"] { tab.type("Time now", time) }
+  tab.reload()
+  expect account(tab, "Gow", "dd .note")[0]
+    == if has_new_result {
+      "Elm could be the next opponent, so they can't hit together."
+    } else {
+      "Elm didn't ask for a court."
+    }
+}
+
+// It's 13:30 on the same day. Since Ash and Coe hit, Ash's match has been put back, Ince has
+// replaced Coe's opponent, and Near's hours have grown to 23:00. Since Gow hit, Elm's win has been
+// taken back.
+const before_snapshots: Str = embed "saved_weeks/before_snapshots.json"
+
+test "each session in a week from before the snapshots is explained as things stood then" {
+  tab = open_saved(before_snapshots)
+  for time in ["It’s 14:00", "It’s 14:30"] {
+    tab.reload()
+    expect account(tab, "Ash", "dd")[0].starts_with("Warm-up for 11:00")
+    expect account(tab, "Coe", "dd")[0]
+      == "Practice, 22:00–23:00 Those hours earn nothing, since no court is open in them for a whole hour’s slot."
+    expect account(tab, "Gow", "dd .note")[0]
+      == "Elm could be the next opponent, so they can't hit together."
+    expect carried(tab, ["Ash", "Coe", "Gow"]) == [3, 0, 2]
+    tab.type("Time now", time)
+  }
+}

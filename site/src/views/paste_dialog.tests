@@ -1,5 +1,7 @@
 import test_tabs { BrowserTab, css }
-import ../page_tests/club { booking, matches, open_on, paste, seats, start_on, usual_courts }
+import ../page_tests/club {
+  booking, matches, open_on, paste, rain, replace_player, seats, start_on, usual_courts,
+}
 import ../rules/fixtures { day_with, hit, pinned, small_day }
 
 with test_tabs
@@ -35,10 +37,10 @@ test "she's told when a pasted rest day undoes a pin" {
   expect tab.is_visible("The pin for Cat and Eve is gone. Cat hasn't asked for a court.")
 }
 
-fn with_typos_left(first_line: Str = "") -> BrowserTab {
+fn with_typos_left(first_line: Str = "", follower: Str = "followed by") -> BrowserTab {
   tab = start_on(usual_courts)
   tab.click("Paste")
-  tab.type("Matches and wishes", "{first_line}\n14:00 Near: Coe v Day\nfollowed by Elm v Foxx")
+  tab.type("Matches and wishes", "{first_line}\n14:00 Near: Coe v Day\n{follower} Elm v Foxx")
   tab.click("Enter 1 line")
   tab
 }
@@ -80,6 +82,30 @@ test "it's refused if that match is no longer listed" {
     "Line 2: This follows Cat Coe v Dee Day, which is no longer listed.",
     "11:00 Center: Ada Ash v Bea Bly",
   ]
+}
+
+test "it follows that match once rain has put it back" {
+  tab = with_typos_left(follower: "not before 16:00:")
+  tab.click("Close")
+  rain(tab, "Near", "13:00", "15:00")
+  tab.click("Paste")
+  correct_typos(tab)
+  tab.click("Enter 1 line")
+  expect matches(tab) == ["15:00 Coe v Day", "16:30 Elm v Fox Follows Coe v Day, not before 16:00"]
+  expect tab.count(css("[aria-label=Near] .match button")) == 2
+}
+
+test "after a replacement, it's refused until it names the newcomer" {
+  tab = with_typos_left()
+  tab.click("Close")
+  replace_player(tab, "Coe", "Jay")
+  tab.click("Paste")
+  correct_typos(tab)
+  expect tab.texts(css(".readings li"))
+    == ["Line 1: This follows Cat Coe v Dee Day, which is no longer listed."]
+  tab.type("Matches and wishes", tab.value("Matches and wishes").replace("Cat Coe", "Jay"))
+  expect tab.texts(css(".readings li"))
+    == ["15:30 Near: Eve Elm v Fay Fox, after Joy Jay v Dee Day"]
 }
 
 test "a match whose player is on court is marked and left in the box, and the rest is entered" {
