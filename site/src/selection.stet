@@ -34,8 +34,8 @@ task drop_stale_move {
 }
 
 pub fn select(chosen: read Session?) {
-  @player = chosen?.first
-  @is_second_warm_up = chosen is some(it) and it.is_second_for(it.first)
+  @player = chosen?.host
+  @is_second_warm_up = chosen is some(it) and it.is_second_warm_up_for(it.host)
   put_down()
 }
 

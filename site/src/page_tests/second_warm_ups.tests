@@ -4,7 +4,7 @@ import ./club { account, booking, carried, forecast, paste, pin, rain, seats, st
 
 with test_tabs
 
-fn second(tab: BrowserTab, name: Str) -> Text {
+fn second_warm_up(tab: BrowserTab, name: Str) -> Text {
   account(tab, name, ".second").join("").cut_text(" A second").0
 }
 
@@ -24,7 +24,8 @@ test "a delay of over three hours brings a second warm-up, which earns nothing" 
   paste(tab, ["17:00 Near: Coe v Day"])
   for _ in 0..2 {
     expect seats(tab) == ["Day 17:00 +1", "Coe 17:00 +1", "Day 17:00 2nd", "Coe 17:00 2nd"]
-    expect [second(tab, "Day"), second(tab, "Coe")] == ["Near, 14:30–15:00", "Near, 15:00–15:30"]
+    expect [second_warm_up(tab, "Day"), second_warm_up(tab, "Coe")]
+      == ["Near, 14:30–15:00", "Near, 15:00–15:30"]
     expect account(tab, "Coe", "dd")[1].starts_with("Near, 09:30–10:00")
     expect carried(tab, ["Coe", "Day"]) == [1, 1] and tab.is_visible("2 of 2 requests placed")
     tab.reload()
@@ -58,8 +59,8 @@ fn expect_coe_and_day_to_wait(tab: BrowserTab, reason: Str) {
 test "practice gives way to second warm-ups, and rain on those earns nothing" {
   tab = with_one_afternoon_hour()
   paste(tab, ["17:00 Center: Coe v Day"])
-  expect second(tab, "Day").starts_with("Near, 15:00–15:30")
-    and second(tab, "Coe").starts_with("Near, 15:30–16:00")
+  expect second_warm_up(tab, "Day").starts_with("Near, 15:00–15:30")
+    and second_warm_up(tab, "Coe").starts_with("Near, 15:30–16:00")
   expect account(tab, "Gow", ".sacrifice")
     == ["Near, 15:00–16:00, with Jay, was given up to fit in another warm-up."]
   rain(tab, "Near", "15:00", "16:00")
@@ -82,7 +83,7 @@ test "the queue decides between second warm-ups, and first ones come before both
   paste(tab, ["11:00 Center: Coe v Day"])
   tab.type("Time now", "It’s 10:00")
   paste(tab, ["17:00 Center: Coe v Day"])
-  expect [second(tab, "Day"), second(tab, "Coe")]
+  expect [second_warm_up(tab, "Day"), second_warm_up(tab, "Coe")]
     == ["Near, 15:00–15:30", "No court Every slot that would do was taken."]
   paste(tab, ["18:30 Center: Elm v Fox", "20:00 Center: Gow v Hay"])
   expect tab.texts(css("[aria-label=Near] .seat i")).sorted() == ["18:30", "20:00"]

@@ -112,25 +112,26 @@ fn Conditions.leaves_rest(self, name: Str, session: Session) -> Bool {
   )
 }
 
-pub fn Conditions.match_for(self, second: SecondWarmUp) -> Match? {
-  @match_between(second.name, second.opponent)
+// The match that a second warm-up is for.
+pub fn Conditions.delayed_match(self, owed: SecondWarmUp) -> Match? {
+  @match_between(owed.name, owed.opponent)
 }
 
-pub fn Conditions.suits_second(self, second: SecondWarmUp, span: Span) -> Bool {
-  @match_for(second) is some(game) and suits_second_for(game.start, span)
+pub fn Conditions.suits_second_warm_up(self, owed: SecondWarmUp, span: Span) -> Bool {
+  @delayed_match(owed) is some(game) and is_second_warm_up_time(game.start, span)
 }
 
-pub fn suits_second_for(match_start: Int, span: Span) -> Bool {
+pub fn is_second_warm_up_time(match_start: Int, span: Span) -> Bool {
   span.length() == half_hour and rest_before_match <= match_start - span.until <= stays_warm_for
 }
 
 // What's wrong with a session by itself, whatever else is on the sheet.
 pub fn Conditions.objection(self, session: Session) -> Objection? {
-  if not @leaves_rest(session.first, session) { return :too_near_match(session.first) }
-  if session.second is some(second) {
-    if second == session.first { return :already_booked(second) }
-    if not @leaves_rest(second, session) { return :too_near_match(second) }
-    if @draw.may_meet_next(session.first, second) { return :opponents(session.first, second) }
+  if not @leaves_rest(session.host, session) { return :too_near_match(session.host) }
+  if session.guest is some(guest) {
+    if guest == session.host { return :already_booked(guest) }
+    if not @leaves_rest(guest, session) { return :too_near_match(guest) }
+    if @draw.may_meet_next(session.host, guest) { return :opponents(session.host, guest) }
   }
 
   @slot_objection(session.slot)

@@ -72,7 +72,7 @@ fn verdict(day: Day, queue: [Request], request: Request, session: Session) -> Ve
   if day.sacrifices.get(request.name) is some(lost)
       and (is_later or lost.session.slot.overlaps(session.slot))
       and session.players().any(
-        it => session.is_second_for(it)
+        it => session.is_second_warm_up_for(it)
           or day.request_seen_by(request.name, it)?.is_warm_up() == true
       ) {
     return :needed_for_warm_up

@@ -46,7 +46,7 @@ fn could_book(empty: Day, hours: Span, length: Int) -> Bool {
   for from in 0..1440 by 30 {
     span = Span { from, until: from + length }
     for court in empty.schedule.conditions.courts {
-      session = Session { slot: Slot { court: court.name, span }, first: "Cat" }
+      session = Session { slot: Slot { court: court.name, span }, host: "Cat" }
       if hours.covers(span) and empty.schedule.objection(session) is none { return true }
     }
   }

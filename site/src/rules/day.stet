@@ -4,7 +4,7 @@ import ./clock { Span, end_of_day, half_hour }
 import ./conditions { Conditions, Objection, rest_before_match }
 import ./credit { Outing, Statement, balance_due, dawn_ends, statement }
 import ./delays {
-  drop_lapsed_seconds, is_still_owed, note_delays, only_rebooks, restart_rained_off,
+  drop_lapsed_second_warm_ups, is_still_owed, note_delays, only_rebooks, restart_rained_off,
 }
 import ./draw { Draw, Entrant }
 import ./order_of_play { lists, starts_dry }
@@ -82,7 +82,7 @@ pub fn Day.next(self) -> Day {
 pub fn Day.credit_of(self, name: Str) -> Int { @opening_credit.get(name) else 0 }
 
 // The match that a player's session is a warm-up for, or was when it began.
-fn Day.match_for(self, name: Str) -> Match? {
+fn Day.first_match_of(self, name: Str) -> Match? {
   @schedule.matches_for(name).first_where(it => it.has(name))
 }
 
@@ -127,7 +127,7 @@ pub fn Day.request_seen_by(self, name: Str, other: Str) -> Request? {
 }
 
 pub fn Day.opponents_of(self, name: Str) -> List<Name> {
-  game = @match_for(name) else return @morning_draw_for(name).next_opponents(name)
+  game = @first_match_of(name) else return @morning_draw_for(name).next_opponents(name)
   [game.opponent_of(name)]
 }
 
@@ -148,7 +148,7 @@ pub fn Day.request_of(self, name: Str) -> Request? {
     credit: @credit_of(name),
     is_left_handed: is_left_handed(@players, name),
     faces_left_hander: @are_left_handed(@opponents_of(name)),
-    match_start: @match_for(name)?.start,
+    match_start: @first_match_of(name)?.start,
     wants_dawn: wish.hours is some(hours) and @holds_only_dawn(name, hours),
     has_impossible_hours: not is_exempt
       and wish.hours is some(hours)
@@ -162,17 +162,17 @@ pub fn Day.request_of(self, name: Str) -> Request? {
 // It goes by the opening hours alone, so a slot that's taken, wet or kept for a match counts.
 fn Day.could_hit_in(self, name: Str, hours: Span) -> Bool {
   claim result == any from in 0..24 * 60 {
-    until = from + if @match_for(name) is none { 60 } else { 30 }
+    until = from + if @first_match_of(name) is none { 60 } else { 30 }
     from % 30 == 0
       and hours.from <= from
       and until <= hours.until
-      and (if @match_for(name) is some(game) { until + 30 <= game.start })
+      and (if @first_match_of(name) is some(game) { until + 30 <= game.start })
       and any court in @schedule.courts_for(name) {
         court.hours.from <= from and until <= court.hours.until
       }
   }
 
-  (game, courts) = (@match_for(name), @schedule.courts_for(name))
+  (game, courts) = (@first_match_of(name), @schedule.courts_for(name))
   for from in 0..end_of_day by half_hour {
     span = Span { from, until: from + session_length(game is not none) }
     if game is some(it) and span.until + rest_before_match > it.start { break }
@@ -285,16 +285,16 @@ fn Day.outing_of(self, name: Str) -> Outing? {
   // It's the player's own session on the sheet, and not a second warm-up, with that court's kind
   // and that partner's hand.
   claim (result is none) == @schedule.sessions.all(
-    it => (it.first != name and it.second != name) or it.is_second_for(name)
+    it => (it.host != name and it.guest != name) or it.is_second_warm_up_for(name)
   )
   claim if result is some(got) {
     any held in @schedule.sessions {
-      (held.first == name or held.second == name)
-        and not held.is_second_for(name)
+      (held.host == name or held.guest == name)
+        and not held.is_second_warm_up_for(name)
         and got.span == held.slot.span
         and got.court
           == @schedule.courts_for(name).first_where(it => it.name == held.slot.court)?.kind
-        and got.partner == if held.first == name { held.second } else { some(held.first) }
+        and got.partner == if held.host == name { held.guest } else { some(held.host) }
     }
   }
 
@@ -313,12 +313,12 @@ fn Day.outing_of(self, name: Str) -> Outing? {
 }
 
 // Finds places for whoever has none. Nobody else is moved, except to make room for a warm-up. After
-// a change that can take sessions off, `warmed_up` has those who had a warm-up before it.
-pub fn Day.fill_gaps(edit self, warmed_up: [Name] = []) {
+// a change that can take sessions off, `holders` has those who had a warm-up before it.
+pub fn Day.fill_gaps(edit self, holders: [Name] = []) {
   claim keeps_fixed(old @schedule, @schedule)
   claim keeps_what_was_played(old self, self)
 
-  plan = planner.propose(@schedule, @queue_for_planner(), warmed_up)
+  plan = planner.propose(@schedule, @queue_for_planner(), holders)
   @sacrifices = sacrifices_after(plan, @schedule, @sacrifices)
   @schedule.adopt(plan.sessions)
 }
@@ -339,7 +339,7 @@ fn Day.queue_for_planner(self) -> List<Request> {
   draw = @schedule.conditions.draw
   @queue().map(it => Request {
     ..it,
-    faces_left_hander: if @schedule.is_down_for_second(it.name) {
+    faces_left_hander: if @schedule.is_down_for_second_warm_up(it.name) {
       @are_left_handed(draw.next_opponents(it.name))
     } else {
       it.faces_left_hander
@@ -382,8 +382,8 @@ pub spec fn wants_court(name: Str, wishes: Wishes, matches: [Match]) -> Bool {
 }
 
 spec fn is_wanted(session: Session, wishes: Wishes, matches: [Match]) -> Bool {
-  wants_court(session.first, wishes, matches)
-    and wants_court(session.second else session.first, wishes, matches)
+  wants_court(session.host, wishes, matches)
+    and wants_court(session.guest else session.host, wishes, matches)
 }
 
 // A pin lapses when one of its players no longer wants a court, or is no longer down for the second
@@ -398,7 +398,7 @@ spec fn is_live_pin(session: Session, wishes: Wishes, schedule: Schedule) -> Boo
 
 // The evening's sheet is a draft, so any change redoes it. Once the day has begun, people have
 // made plans by it.
-fn Day.settle(edit self, warmed_up: [Name] = []) {
+fn Day.settle(edit self, holders: [Name] = []) {
   claim identical(@wishes, old @wishes)
     and identical(@schedule.conditions, old @schedule.conditions)
   claim keeps_what_was_played(old self, self)
@@ -406,13 +406,13 @@ fn Day.settle(edit self, warmed_up: [Name] = []) {
     if @is_live_pin(pin) { @schedule.sessions.has(pin) }
   }
 
-  drop_lapsed_seconds(edit @schedule)
+  drop_lapsed_second_warm_ups(edit @schedule)
   vacate_unwanted(edit @schedule, @wishes)
   if @schedule.is_evening_before() {
     @morning_draw = @schedule.conditions.draw
     @replan()
   } else {
-    @fill_gaps(warmed_up)
+    @fill_gaps(holders)
   }
 }
 
@@ -443,9 +443,9 @@ pub fn Day.enter(edit self, entries: [Entry]) {
     }
   }
 
-  warmed_up = @schedule.warmed_up()
+  holders = @schedule.warm_up_holders()
   note_entries(entries, @left_handers_of(@names()), edit @wishes, edit @schedule)
-  @settle(warmed_up)
+  @settle(holders)
 }
 
 // Nothing that's entered is dropped. Each player is left with their latest wish.
@@ -571,9 +571,9 @@ pub fn Day.record_result(edit self, winner: Str, loser: Str) {
   }
 
   if not @schedule.conditions.draw.is_due(winner, loser) { return }
-  warmed_up = @schedule.warmed_up()
+  holders = @schedule.warm_up_holders()
   note_result(edit @schedule, winner, loser)
-  @settle(warmed_up)
+  @settle(holders)
 }
 
 // A result shows that its match has started, so the clock catches up. Otherwise a desk that hadn't
@@ -615,10 +615,10 @@ pub fn Day.take_back_result(edit self, loser: Str) {
     }
   }
 
-  warmed_up = @schedule.warmed_up()
+  holders = @schedule.warm_up_holders()
   take_back(edit @schedule, loser)
   catch_up_with_rain(edit @schedule)
-  @settle(warmed_up)
+  @settle(holders)
 }
 
 fn take_back(edit schedule: Schedule, loser: Str) {
@@ -659,9 +659,9 @@ pub fn Day.set_courts(edit self, take courts: List<Court>) {
     if @is_live_pin(pin) and is_in_hours(pin, courts) { @schedule.sessions.has(pin) }
   }
 
-  warmed_up = @schedule.warmed_up()
+  holders = @schedule.warm_up_holders()
   @schedule.set_courts(courts)
-  @settle(warmed_up)
+  @settle(holders)
 }
 
 pub fn Day.set_pinned(edit self, name: Str, is_pinned: Bool) {
@@ -675,10 +675,10 @@ pub fn Day.set_pinned(edit self, name: Str, is_pinned: Bool) {
 }
 
 // Takes a player off the list for a second warm-up, until her match is put back again.
-pub fn Day.decline_second(edit self, name: Str) {
+pub fn Day.decline_second_warm_up(edit self, name: Str) {
   claim keeps_what_was_played(old self, self)
   claim every pin in old @schedule.sessions {
-    if pin.is_pinned and not pin.is_second_for(name) { @schedule.sessions.has(pin) }
+    if pin.is_pinned and not pin.is_second_warm_up_for(name) { @schedule.sessions.has(pin) }
   }
 
   @schedule.strike_off(name)
@@ -704,9 +704,9 @@ pub fn Day.close_courts(edit self, courts: [Text], until: Int) {
     not is_rained_on(session, courts, @schedule.now, until)
   }
 
-  warmed_up = @schedule.warmed_up()
+  holders = @schedule.warm_up_holders()
   rain_on(edit @schedule, @wishes, courts, until)
-  @fill_gaps(warmed_up)
+  @fill_gaps(holders)
 }
 
 spec fn is_rained_on(session: Session, courts: [Text], from: Int, until: Int) -> Bool {
@@ -788,7 +788,7 @@ fn rebook_after_rain(edit schedule: Schedule, wishes: Wishes, earlier: [Match]) 
   }
 
   note_delays(edit schedule, earlier)
-  drop_lapsed_seconds(edit schedule)
+  drop_lapsed_second_warm_ups(edit schedule)
   restart_rained_off(edit schedule)
   vacate_unwanted(edit schedule, wishes)
 }

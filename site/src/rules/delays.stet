@@ -42,20 +42,20 @@ fn refresh(edit schedule: Schedule, name: Str, game: Match) {
 
 // Until it begins, a second warm-up goes if its match is taken off, or is brought back to within
 // three hours of the first session.
-pub fn drop_lapsed_seconds(edit schedule: Schedule) {
+pub fn drop_lapsed_second_warm_ups(edit schedule: Schedule) {
   claim only_rebooks(old schedule, schedule)
   claim keeps_those_still_owed(old schedule, schedule)
 
-  for second in copy schedule.second_warm_ups {
-    has_begun = schedule.second_session_of(second.name) is some(it) and schedule.has_begun(it)
-    if has_begun or is_due(second, schedule.conditions.matches) { continue }
-    schedule.strike_off(second.name) catch _ { panic("a session that hasn't begun can be left") }
+  for owed in copy schedule.second_warm_ups {
+    has_begun = schedule.second_session_of(owed.name) is some(it) and schedule.has_begun(it)
+    if has_begun or is_due(owed, schedule.conditions.matches) { continue }
+    schedule.strike_off(owed.name) catch _ { panic("a session that hasn't begun can be left") }
   }
 }
 
 // Nobody new is down for a second warm-up, and a session has gone only if it held one that has.
 spec fn keeps_those_still_owed(before: Schedule, after: Schedule) -> Bool {
-  (every second in after.second_warm_ups { before.second_warm_ups.has(second) })
+  (every owed in after.second_warm_ups { before.second_warm_ups.has(owed) })
     and every session in before.sessions {
       if is_still_owed(session, after) { after.sessions.has(session) }
     }
@@ -63,13 +63,12 @@ spec fn keeps_those_still_owed(before: Schedule, after: Schedule) -> Bool {
 
 // Whoever has a second warm-up in this session is still down for it.
 pub spec fn is_still_owed(session: Session, schedule: Schedule) -> Bool {
-  every second in session.second_warm_ups { schedule.second_warm_ups.has(second) }
+  every owed in session.second_warm_ups { schedule.second_warm_ups.has(owed) }
 }
 
-fn is_due(second: SecondWarmUp, matches: [Match]) -> Bool {
+fn is_due(owed: SecondWarmUp, matches: [Match]) -> Bool {
   matches.any(
-    it => it.is_between(second.name, second.opponent)
-      and it.start > second.first_ends + stays_warm_for
+    it => it.is_between(owed.name, owed.opponent) and it.start > owed.first_ends + stays_warm_for
   )
 }
 
@@ -79,9 +78,9 @@ pub fn restart_rained_off(edit schedule: Schedule) {
   claim only_rebooks(old schedule, schedule)
   claim keeps_those_still_owed(old schedule, schedule)
 
-  for second in copy schedule.second_warm_ups {
-    if schedule.is_placed(second.name) { continue }
-    restart(edit schedule, second.name) catch _ { panic("a second warm-up comes after the first") }
+  for owed in copy schedule.second_warm_ups {
+    if schedule.is_placed(owed.name) { continue }
+    restart(edit schedule, owed.name) catch _ { panic("a second warm-up comes after the first") }
   }
 }
 
@@ -89,7 +88,7 @@ fn restart(edit schedule: Schedule, name: Str) {
   claim only_rebooks(old schedule, schedule)
   claim if succeeds { keeps_those_still_owed(old schedule, schedule) }
 
-  if not schedule.is_down_for_second(name) { return }
+  if not schedule.is_down_for_second_warm_up(name) { return }
   pin = copy schedule.second_session_of(name)
   if pin is some(session) and session.is_pinned {
     schedule.cancel(name)

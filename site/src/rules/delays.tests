@@ -4,7 +4,7 @@ import ./fixtures { any_time, at, court, day_on, game, hit, pinned, sheet, span 
 import ./moves { Held, Move, after_move }
 import ./requests { Wish }
 import ./sessions { Session }
-import ./unplaced { Unplaced, without_second }
+import ./unplaced { Unplaced, without_second_warm_up }
 
 // Cat plays at 11:00, and has this session. Her opponent is resting.
 fn morning(session: Session, now: Str) -> Day {
@@ -56,7 +56,7 @@ fn delayed() -> Day {
   day
 }
 
-fn second_of(day: Day) -> Text {
+fn second_warm_up_time(day: Day) -> Text {
   day.schedule.second_session_of("Cat")?.slot.span.text() else "none"
 }
 
@@ -64,11 +64,11 @@ test "a second warm-up follows its match, and goes once that's within three hour
   var day = delayed()
   expect sheet(day) == ["Cat & Joy: Center, 09:00–10:00", "Cat again: Near, 14:30–15:00"]
   move_to(edit day, "18")
-  expect second_of(day) == "14:30–15:00"
+  expect second_warm_up_time(day) == "14:30–15:00"
   move_to(edit day, "18:01")
-  expect second_of(day) == "16:30–17:00"
+  expect second_warm_up_time(day) == "16:30–17:00"
   move_to(edit day, "13:01")
-  expect second_of(day) == "11:30–12:00"
+  expect second_warm_up_time(day) == "11:30–12:00"
   if each(false, true) { move_to(edit day, "13") } else { day.unlist_match("Cat", "Dee") }
   expect sheet(day) == ["Cat & Joy: Center, 09:00–10:00"]
     and day.schedule.second_warm_ups.is_empty()
@@ -87,7 +87,7 @@ test "a second warm-up that's rained off earns nothing, and she's down for it ag
   var day = delayed()
   day.schedule.advance(at(each("14", "14:45")))
   day.close_courts(["Near"], at("16"))
-  expect second_of(day) == "16:00–16:30"
+  expect second_warm_up_time(day) == "16:00–16:30"
     and day.statement_of("Cat") == delayed().statement_of("Cat")
 }
 
@@ -95,9 +95,9 @@ test "a pinned second warm-up stays through another delay, until it's unpinned" 
   var day = delayed()
   day.set_pinned("Cat", true)
   move_to(edit day, "20")
-  expect second_of(day) == "14:30–15:00"
+  expect second_warm_up_time(day) == "14:30–15:00"
   day.set_pinned("Cat", false)
-  expect second_of(day) == "17:30–18:00"
+  expect second_warm_up_time(day) == "17:30–18:00"
 }
 
 test "if rain then takes her first session, she has just one, which is her pin if she has one" {
@@ -114,7 +114,7 @@ test "a winner gets a second warm-up when her second match is put back" {
   var day = morning(hit("Cat", "Joy", "Center", "9-10"), "10")
   for (winner, loser) in [("Ada", "Bea"), ("Cat", "Dee")] { day.record_result(winner, loser) }
   for start in ["15", "17"] { day.enter([:listing(game("Ada", "Cat", start))]) }
-  expect second_of(day) == "15:00–15:30"
+  expect second_warm_up_time(day) == "15:00–15:30"
 }
 
 test "a second warm-up shares a half hour with a first, and leaves a practice its hour" {
@@ -162,8 +162,8 @@ test "the desk can't swap a second warm-up in for someone's first" {
   var day = delayed()
   day.set_courts([court("Center", :match_court, "9-10"), court("Near", :nearby, "15-15:30")])
   day.enter([:listing(game("Eve", "Fay", "19")), :listing(game("Gil", "Hal", "21"))])
-  expect without_second(day.schedule) == [Unplaced { name: "Cat", reason: :all_taken }]
-  holder = day.schedule.sessions[1].first
+  expect without_second_warm_up(day.schedule) == [Unplaced { name: "Cat", reason: :all_taken }]
+  holder = day.schedule.sessions[1].host
   expect after_move(
     day,
     each(Move.swap_players("Cat", holder), :swap_players(holder, "Cat")),
@@ -173,19 +173,19 @@ test "the desk can't swap a second warm-up in for someone's first" {
 test "a second warm-up that's declined stays off the sheet, until another delay" {
   var day = delayed()
   day.set_pinned("Cat", each(false, true))
-  day.decline_second("Cat")
+  day.decline_second_warm_up("Cat")
   for start in ["17", "16"] { move_to(edit day, start) }
   day.replan()
-  expect second_of(day) == "none" and without_second(day.schedule).is_empty()
+  expect second_warm_up_time(day) == "none" and without_second_warm_up(day.schedule).is_empty()
   move_to(edit day, "17")
-  expect second_of(day) == "14:30–15:00"
+  expect second_warm_up_time(day) == "14:30–15:00"
   day.schedule.advance(at("14:45"))
-  expect day.decline_second("Cat") fails :already_begun
+  expect day.decline_second_warm_up("Cat") fails :already_begun
 }
 
 test "a second warm-up can find every court shut, though one is open earlier" {
   var day = delayed()
   move_to(edit day, "21:30")
-  expect without_second(day.schedule)
+  expect without_second_warm_up(day.schedule)
     == [Unplaced { name: "Cat", reason: :nothing_open_near_match }]
 }

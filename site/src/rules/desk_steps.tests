@@ -90,9 +90,7 @@ pub fn successor(name: Str, day: Day, then: Day) -> Name {
 pub fn as_kept(session: Session, day: Day, then: Day) -> Session {
   if session.slot.span.from < day.schedule.now { return session }
   var kept = copy session
-  for edit second in kept.second_warm_ups {
-    second.opponent = successor(second.opponent, day, then)
-  }
+  for edit owed in kept.second_warm_ups { owed.opponent = successor(owed.opponent, day, then) }
 
   kept
 }
@@ -123,7 +121,7 @@ fn play(edit day: Day, step: Step) {
     :take_back(who) => day.take_back_result(names[who])
     :replace(who, is_first) => day.replace_player(names[who], newcomer(day, is_first))
     :pin(who, is_pinned) => day.set_pinned(names[who], is_pinned)
-    :decline(who) => day.decline_second(names[who])
+    :decline(who) => day.decline_second_warm_up(names[who])
     :swap_players(a, b) => day = after_move(day, :swap_players(names[a], names[b]))
     :swap_sessions(a, b) => day = after_move(day, :swap_sessions(names[a], names[b]))
     :move_player(who, place, when) =>

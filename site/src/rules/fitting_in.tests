@@ -8,11 +8,13 @@ import ./players { Name }
 import ./requests { Wish }
 import ./sessions { Session }
 import ./tight_days {
-  DelayedDay, TightDay, could_fit, is_fixed, is_timely, playing, warmed_up_again,
+  DelayedDay, TightDay, could_fit, is_fixed, is_timely, playing, with_second_warm_up,
 }
 import ./ranges { When, Who }
 
-fn warmed_up(day: Day) -> List<Name> { playing(day).filter(it => day.schedule.is_placed(it)) }
+fn with_first_warm_up(day: Day) -> List<Name> {
+  playing(day).filter(it => day.schedule.is_placed(it))
+}
 
 fn could_add(day: Day, name: Name, others: [Name]) -> Bool {
   could_fit(day, others + [name], day.schedule.sessions.filter(it => is_fixed(day, it)))
@@ -25,7 +27,7 @@ test "the evening's warm-ups go to all who fit beside those ahead in the queue" 
     if could_add(day, name, expected) { expected.push(name) }
   }
 
-  expect warmed_up(day) == expected
+  expect with_first_warm_up(day) == expected
 }
 
 test "an account says that a choice was barred only if it would have cost a warm-up" (
@@ -38,10 +40,10 @@ test "an account says that a choice was barred only if it would have cost a warm
     // Only its own players, and those in its slot, are free to move.
     rest = day.schedule.sessions.filter(it => not it.slot.overlaps(barred.slot)).filter_map(it => {
       staying = it.players().filter(name => not barred.has(name))
-      Session { slot: it.slot, first: try staying.first(), second: staying.get(1) }
+      Session { slot: it.slot, host: try staying.first(), guest: staying.get(1) }
     })
 
-    expect not could_fit(day, warmed_up(day), rest + [barred])
+    expect not could_fit(day, with_first_warm_up(day), rest + [barred])
   }
 }
 
@@ -57,7 +59,7 @@ test "whatever the desk does, nobody goes without a warm-up that could be fitted
   for step in [Step.pin(pinned, true)] + steps {
     day = after(day, step)
     for name in playing(day) {
-      expect day.schedule.is_placed(name) or not could_add(day, name, warmed_up(day))
+      expect day.schedule.is_placed(name) or not could_add(day, name, with_first_warm_up(day))
     }
   }
 }
@@ -73,8 +75,8 @@ fn is_desks_own_plan(step: Step) -> Bool {
 // Whether the change itself left this session alone.
 fn could_stay(session: Session, before: Day, then: Day) -> Bool {
   then.schedule.conditions.objection(session) is none and session.players().all(name => {
-    if session.is_second_for(name) {
-      return warmed_up_again(then).has(name) and is_timely(then, name, session.slot.span)
+    if session.is_second_warm_up_for(name) {
+      return with_second_warm_up(then).has(name) and is_timely(then, name, session.slot.span)
     }
 
     wish = then.request_of(name)?.wish else return false
@@ -91,8 +93,9 @@ fn is_put_back(name: Str, beyond: Int, before: Day, then: Day) -> Bool {
 
 // If the change took her slot, her warm-up still isn't given to someone who had none.
 fn expect_warm_ups_to_be_kept(before: Day, then: Day) {
-  others = warmed_up(then).filter(it => before.schedule.is_placed(it))
-  for name in warmed_up(before).filter(it => playing(then).has(it) and not others.has(it)) {
+  others = with_first_warm_up(then).filter(it => before.schedule.is_placed(it))
+  for name in with_first_warm_up(before)
+      .filter(it => playing(then).has(it) and not others.has(it)) {
     expect before.schedule.session_of(name) is some(lost) and not could_stay(lost, before, then)
     expect not could_add(then, name, others)
   }
@@ -104,8 +107,8 @@ fn is_newcomer(name: Str, before: Day, then: Day) -> Bool {
 }
 
 fn is_parted_by_result(session: Session, before: Day, then: Day) -> Bool {
-  session.second is some(second)
-    and then.schedule.conditions.draw.may_meet_next(session.first, second)
+  session.guest is some(guest)
+    and then.schedule.conditions.draw.may_meet_next(session.host, guest)
     and not session.players().any(name => is_newcomer(name, before, then))
 }
 
@@ -120,7 +123,7 @@ fn expect_no_needless_move(before: Day, then: Day) {
       if still_there == session.players() { stayed.push(unpinned) } else { moved.push(unpinned) }
     } else {
       left_alone =
-        still_there.map(name => then.schedule.marked(Session { slot: session.slot, first: name }))
+        still_there.map(name => then.schedule.marked(Session { slot: session.slot, host: name }))
       stayed += left_alone.filter(it => could_stay(it, before, then))
 
       // If one player has to leave, the other keeps the court. A result that makes opponents of
@@ -128,19 +131,24 @@ fn expect_no_needless_move(before: Day, then: Day) {
       alone = session.players()
         .map(first => Session {
           slot: session.slot,
-          first,
+          host: first,
           second_warm_ups: session.second_warm_ups.filter(it => it.name == first),
         })
         .filter(it => could_stay(it, before, then))
-      keepers = alone.filter(it => alone.size == 1 or not is_newcomer(it.first, before, then))
+      keepers = alone.filter(it => alone.size == 1 or not is_newcomer(it.host, before, then))
       if keepers.size == 1 and not is_parted_by_result(session, before, then) {
-        moved += keepers.filter(it => not still_there.has(it.first))
+        moved += keepers.filter(it => not still_there.has(it.host))
       }
     }
   }
 
   for session in moved {
-    expect not could_fit(then, warmed_up(then), stayed + [session], again: warmed_up_again(then))
+    expect not could_fit(
+      then,
+      with_first_warm_up(then),
+      stayed + [session],
+      again: with_second_warm_up(then),
+    )
   }
 }
 
@@ -211,17 +219,17 @@ test "second warm-ups cost nobody a first, and go in queue order to all who fit"
 
     day = then
     for name in playing(day) {
-      expect day.schedule.is_placed(name) or not could_add(day, name, warmed_up(day))
+      expect day.schedule.is_placed(name) or not could_add(day, name, with_first_warm_up(day))
     }
 
     fixed = day.schedule.sessions.filter(it => is_fixed(day, it))
     var expected = List<Name>()
-    for request in day.queue().filter(it => day.schedule.is_down_for_second(it.name)) {
-      if could_fit(day, warmed_up(day), fixed, again: expected + [request.name]) {
+    for request in day.queue().filter(it => day.schedule.is_down_for_second_warm_up(it.name)) {
+      if could_fit(day, with_first_warm_up(day), fixed, again: expected + [request.name]) {
         expected.push(request.name)
       }
     }
 
-    expect warmed_up_again(day) == expected
+    expect with_second_warm_up(day) == expected
   }
 }

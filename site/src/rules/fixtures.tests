@@ -21,8 +21,8 @@ pub fn court(name: Str, kind: CourtKind, times: Str) -> Court {
   Court { name, kind, hours: span(times) }
 }
 
-pub fn hit(first: Str, second: Name?, court: Str, times: Str) -> Session {
-  Session { slot: slot(court, times), first, second }
+pub fn hit(host: Str, guest: Name?, court: Str, times: Str) -> Session {
+  Session { slot: slot(court, times), host, guest }
 }
 
 pub fn pinned(session: Session) -> Session { Session { ..session, is_pinned: true } }
@@ -49,8 +49,8 @@ pub fn small_conditions() -> Conditions {
 
 pub fn describe(sessions: [Session]) -> List<Text> {
   sessions.map(session => {
-    players =
-      session.players().map(name => if session.is_second_for(name) { "{name} again" } else { name })
+    players = session.players()
+      .map(name => if session.is_second_warm_up_for(name) { "{name} again" } else { name })
     "{players.join(" & ")}: {session.slot.text()}"
   })
 }

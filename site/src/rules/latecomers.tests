@@ -8,18 +8,14 @@ import ./sessions { Session, Slot }
 import ./vacancies { all_slots }
 import ./ranges { When, Where, Who }
 
-data Booking { first: Who, second: Who?, place: Where, when: When }
+data Booking { host: Who, guest: Who?, place: Where, when: When }
 
 fn morning_with(bookings: [Booking]) -> Day {
   var day = small_day()
   for booking in bookings {
     span = Span { from: time(booking.when), until: time(booking.when) + 60 }
     slot = Slot { court: day.schedule.conditions.courts[booking.place].name, span }
-    session = Session {
-      slot,
-      first: names[booking.first],
-      second: booking.second.map(it => names[it]),
-    }
+    session = Session { slot, host: names[booking.host], guest: booking.guest.map(it => names[it]) }
 
     day.schedule.book(session) catch _ { continue }
     for name in session.players() { day.wishes[name] = Wish {} }
@@ -43,13 +39,13 @@ fn hardship(day: Day, name: Str) -> Int {
 // Every other sheet on which only this player has moved.
 fn alternatives(take day: Day, name: Str) -> List<Day> {
   day.schedule.vacate(name)
-  alone = all_slots(day.schedule.conditions.courts).map(slot => Session { slot, first: name })
+  alone = all_slots(day.schedule.conditions.courts).map(slot => Session { slot, host: name })
   beside =
-    day.schedule.sessions.filter(it => it.second is none).map(it => Session { ..it, second: name })
+    day.schedule.sessions.filter(it => it.guest is none).map(it => Session { ..it, guest: name })
   var found = List<Day>()
   for session in alone + beside {
     var other = day
-    other.schedule.cancel(session.first)
+    other.schedule.cancel(session.host)
     other.schedule.book(session) catch _ { continue }
     found.push(other)
   }

@@ -106,9 +106,9 @@ fn pin(edit schedule: Schedule, session: Session) {
 fn place(edit schedule: Schedule, session: Session) {
   marked = schedule.marked(session)
   if schedule.objection(marked) is some(objection) { fail objection }
-  for second in marked.second_warm_ups {
-    if not schedule.conditions.suits_second(second, session.slot.span) {
-      fail Objection.unfit_for_second_warm_up(second.name)
+  for owed in marked.second_warm_ups {
+    if not schedule.conditions.suits_second_warm_up(owed, session.slot.span) {
+      fail Objection.unfit_for_second_warm_up(owed.name)
     }
   }
 
@@ -128,10 +128,10 @@ fn swap_sessions(edit schedule: Schedule, a: Str, b: Str) {
 
   if schedule.current_session_of(a) == schedule.current_session_of(b) { return }
   if schedule.current_session_of(a) is none or schedule.current_session_of(b) is none { return }
-  (some(first), some(second)) =
+  (some(of_a), some(of_b)) =
     (lift(edit schedule, a), lift(edit schedule, b)) else panic("both are placed")
-  pin(edit schedule, Session { ..first, slot: second.slot })
-  pin(edit schedule, Session { ..second, slot: first.slot })
+  pin(edit schedule, Session { ..of_a, slot: of_b.slot })
+  pin(edit schedule, Session { ..of_b, slot: of_a.slot })
 }
 
 fn move_player(edit schedule: Schedule, name: Str, court: Str, from: Int) {
@@ -139,7 +139,7 @@ fn move_player(edit schedule: Schedule, name: Str, court: Str, from: Int) {
 
   schedule.vacate(name)
   slot = longest_slot(schedule, [name], court, from)
-  place(edit schedule, Session { slot, first: name })
+  place(edit schedule, Session { slot, host: name })
 }
 
 // Either player may be without a court, and then the other gives theirs up.
@@ -155,37 +155,37 @@ fn swap_players(edit schedule: Schedule, a: Str, b: Str) {
 }
 
 fn would_cost_first(schedule: Schedule, coming: Str, leaving: Str) -> Bool {
-  schedule.is_down_for_second(coming)
+  schedule.is_down_for_second_warm_up(coming)
     and schedule.second_session_of(coming) is none
     and schedule.conditions.match_of(leaving) is not none
     and not schedule.has_hit(leaving)
 }
 
 fn with_stand_in(session: Session, leaving: Str, coming: Str) -> Session {
-  if session.first == leaving {
-    Session { ..session, first: coming }
+  if session.host == leaving {
+    Session { ..session, host: coming }
   } else {
-    Session { ..session, second: coming }
+    Session { ..session, guest: coming }
   }
 }
 
 fn join(edit schedule: Schedule, name: Str, host: Str) {
   claim moves_only(:join(name, host), old schedule, schedule)
 
-  is_alone = schedule.current_session_of(host) is some(own) and own.second is none
+  is_alone = schedule.current_session_of(host) is some(own) and own.guest is none
   if name == host or not is_alone { return }
   schedule.vacate(name)
   session = lift(edit schedule, host) else panic("the host is placed")
-  pin(edit schedule, Session { ..session, second: name })
+  pin(edit schedule, Session { ..session, guest: name })
 }
 
 // As long as the players want, if that fits, and otherwise half an hour.
 fn longest_slot(schedule: Schedule, players: [Name], court: Str, from: Int) -> Slot {
   is_warm_up = players.all(name => schedule.conditions.match_of(name) is not none)
-    or players.any(name => schedule.is_down_for_second(name))
+    or players.any(name => schedule.is_down_for_second_warm_up(name))
   wanted = session_length(is_warm_up)
   slot = Slot { court, span: Span { from, until: from + wanted } }
-  if players.all(name => schedule.objection(Session { slot, first: name }) is none) { return slot }
+  if players.all(name => schedule.objection(Session { slot, host: name }) is none) { return slot }
 
   Slot { court, span: Span { from, until: from + half_hour } }
 }

@@ -63,12 +63,7 @@ test "whatever is moved out of a pin is pinned where it's put" (tight: TightDay,
   name = "Joy"
   first_slot = all_slots(day.schedule.conditions.courts)[0]
   day.schedule.adopt([
-    Session {
-      slot: first_slot,
-      first: name,
-      second: partner.map(it => names[it]),
-      is_pinned: true,
-    },
+    Session { slot: first_slot, host: name, guest: partner.map(it => names[it]), is_pinned: true },
   ])
   day.replan()
   if not day.schedule.is_placed(name) { return }

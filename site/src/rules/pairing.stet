@@ -119,8 +119,8 @@ fn misfit(seeker: Request, left_hander: Request) -> (Bool, Bool, Bool, Bool) {
 }
 
 pub fn hours_agree(a: Request, b: Request) -> Bool {
-  (first, second) = (free_hours(a), free_hours(b))
-  min(first.until, second.until) - max(first.from, second.from) >= max(a.length(), b.length())
+  (of_a, of_b) = (free_hours(a), free_hours(b))
+  min(of_a.until, of_b.until) - max(of_a.from, of_b.from) >= max(a.length(), b.length())
 }
 
 fn free_hours(request: Request) -> Span {

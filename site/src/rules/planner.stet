@@ -3,7 +3,7 @@
 // smaller, but the desk couldn't explain it to a coach, and this it can: "she was ahead of you".
 // The one limit is that no choice may cost a warm-up.
 import ./clock { Span, hour }
-import ./conditions { rest_before_match, suits_second_for }
+import ./conditions { rest_before_match, is_second_warm_up_time }
 import ./credit { credit_for, dislike, is_chosen_dawn, partner_hardships, slot_hardships }
 import ./pairing { Pairing, were_pinned }
 import ./players { Name }
@@ -29,8 +29,8 @@ type Planner {
 pub data Plan { sessions: List<Session>, sacrifices: Map<Name, Sacrifice> }
 
 // Proposes a whole sheet, which adds to the sessions that the schedule already has. If the warm-ups
-// don't all fit, those in `warmed_up` come before the others who are waiting.
-pub fn propose(schedule: Schedule, queue: [Request], warmed_up: [Name] = []) -> Plan {
+// don't all fit, those in `holders` come before the others who are waiting.
+pub fn propose(schedule: Schedule, queue: [Request], holders: [Name] = []) -> Plan {
   pairing = Pairing([], schedule.conditions.draw, Map())
   requests = queue.map(request => as_planned(request, schedule))
   first_starts = Map.of(queue, it => (it.name, schedule.conditions.first_start(it.name)))
@@ -42,32 +42,32 @@ pub fn propose(schedule: Schedule, queue: [Request], warmed_up: [Name] = []) -> 
     first_starts,
   }
 
-  planner.unseat_early_seconds()
-  planner.keep_room_for_warm_ups(warmed_up)
+  planner.unseat_early_second_warm_ups()
+  planner.keep_room_for_warm_ups(holders)
   planner.pairing = Pairing(planner.hopefuls(), schedule.conditions.draw, schedule.washouts)
   planner.deal(:match_courts)
   planner.fill_sought_places()
   planner.deal(:warm_ups)
-  planner.deal_seconds()
+  planner.deal_second_warm_ups()
   planner.deal(:practice)
 
   // An account's sacrifice is about the player's first session.
-  planner.sacrifices.retain((name, _) => not schedule.is_down_for_second(name))
+  planner.sacrifices.retain((name, _) => not schedule.is_down_for_second_warm_up(name))
   Plan { sessions: planner.sessions, sacrifices: planner.sacrifices }
 }
 
 fn as_planned(request: Request, schedule: Schedule) -> Request {
-  second = schedule.second_of(request.name) else return request
-  request.for_second_warm_up(schedule.conditions.match_for(second)?.start)
+  owed = schedule.second_warm_up_of(request.name) else return request
+  request.for_second_warm_up(schedule.conditions.delayed_match(owed)?.start)
 }
 
 // A second warm-up is picked again if another delay has left it too early, unless it's pinned.
-fn Planner.unseat_early_seconds(edit self) {
+fn Planner.unseat_early_second_warm_ups(edit self) {
   for session in copy @sessions {
-    for second in session.second_warm_ups {
+    for owed in session.second_warm_ups {
       if not @schedule.is_fixed(session)
-          and not @schedule.conditions.suits_second(second, session.slot.span) {
-        @unseat(second.name)
+          and not @schedule.conditions.suits_second_warm_up(owed, session.slot.span) {
+        @unseat(owed.name)
       }
     }
   }
@@ -85,7 +85,7 @@ fn Planner.unseat(edit self, name: Str) {
 
 // Second warm-ups pair off among themselves, or join someone who's alone. So nobody's first session
 // is drawn into their hours.
-fn Planner.deal_seconds(edit self) {
+fn Planner.deal_second_warm_ups(edit self) {
   waiting = @queue.filter(it => it.is_second_warm_up and @is_waiting(it.name))
   others = replace(edit @pairing, Pairing(waiting, @schedule.conditions.draw, Map()))
   @deal(:second_warm_ups)
@@ -99,7 +99,7 @@ fn Planner.deal(edit self, round: Round) {
 }
 
 // Settles who gets a warm-up, and takes off any session that's in the way of one.
-fn Planner.keep_room_for_warm_ups(edit self, warmed_up: [Name]) {
+fn Planner.keep_room_for_warm_ups(edit self, holders: [Name]) {
   if not @is_warm_up_waiting() { return }
   var warm_ups = WarmUps(@schedule, @queue.map(it => it.name))
   playing = @queue.filter(it => {
@@ -111,7 +111,7 @@ fn Planner.keep_room_for_warm_ups(edit self, warmed_up: [Name]) {
 
   firsts = playing.filter(it => not it.is_second_warm_up).map(it => it.name)
   seconds = playing.filter(it => it.is_second_warm_up).map(it => it.name)
-  for name in firsts.sorted_by(it => (@is_waiting(it), not warmed_up.has(it))) + seconds {
+  for name in firsts.sorted_by(it => (@is_waiting(it), not holders.has(it))) + seconds {
     if warm_ups.admit(name) { continue }
     @queue.retain(it => it.name != name)
     @unseat(name)
@@ -161,7 +161,7 @@ fn Planner.is_waiting(self, name: Str) -> Bool {
 
 fn Planner.is_in_time(self, player: Request, slot: Slot) -> Bool {
   if player.is_second_warm_up {
-    return player.match_start is some(start) and suits_second_for(start, slot.span)
+    return player.match_start is some(start) and is_second_warm_up_time(start, slot.span)
   }
 
   start = @first_starts[player.name] else return true
@@ -215,7 +215,7 @@ fn Planner.note_bar(edit self, turn: Turn, wanted: Session, chosen: Session?) {
   }
 
   for claimed in @claims_on(chosen else return) {
-    if claimed.second is some(claimant) and not turn.allows(claimed) {
+    if claimed.guest is some(claimant) and not turn.allows(claimed) {
       @note_barred(claimant, claimed)
     }
   }
@@ -270,22 +270,21 @@ fn Planner.claims_on(self, session: Session) -> List<Session> {
   })
 
   claimants
-    .map(it => Session { ..session, second: it.name })
+    .map(it => Session { ..session, guest: it.name })
     .filter(it => @schedule.conditions.objection(it) is none)
 }
 
 // Whether a wish that the picker doesn't return would keep the place beside her from a claimant,
 // either in this slot or in the one that she'd pick without it.
 fn Planner.jumps_queue(self, turn: Turn, session: Session) -> Bool {
-  guest = @request(session.second else return false)
+  guest = @request(session.guest else return false)
   if not @is_unreturned(guest, turn.picker) { return false }
   var claims = @claims_on(session)
   if @best_pair(turn, @free_partners(turn)) is some(other) {
     claims += @claims_on(other.session).filter(it => it == other.session)
   }
 
-  next =
-    @queue.first_where(player => claims.any(it => it.second == player.name and turn.allows(it)))
+  next = @queue.first_where(player => claims.any(it => it.guest == player.name and turn.allows(it)))
   next is some(claimant) and claimant.name != guest.name
 }
 
@@ -297,8 +296,8 @@ fn Planner.is_unreturned(self, wisher: Request, picker: Request) -> Bool {
 // such a wish could win it there, it goes to its first claimant now.
 fn Planner.fill_sought_places(edit self) {
   for session in copy @sessions {
-    if session.second is not none or @schedule.is_fixed(session) { continue }
-    host = @request(session.first)
+    if session.guest is not none or @schedule.is_fixed(session) { continue }
+    host = @request(session.host)
     is_sought =
       @queue.any(it => @is_unreturned(it, host) and @is_waiting(it.name) and @can_join(it, session))
 
@@ -393,7 +392,7 @@ fn Planner.best_pair(self, turn: Turn, partners: [Request], is_promised: Bool = 
       continue
     }
 
-    session = Session { slot: vacancy.slot, first: picker.name, second: partner.name }
+    session = Session { slot: vacancy.slot, host: picker.name, guest: partner.name }
     choices.push(Choice {
       score: if round == :match_courts { by_credit(score, partner, vacancy) } else { score },
       session,
@@ -415,10 +414,10 @@ fn best_alone(turn: Turn) -> Choice? {
   picker = turn.picker
   best = try turn.open
     .sorted_by(it => lone_score(picker, it))
-    .first_where(it => turn.allows(Session { slot: it.slot, first: picker.name }))
+    .first_where(it => turn.allows(Session { slot: it.slot, host: picker.name }))
   Choice {
     score: Score { ..lone_score(picker, best), wrong_company: lone_cost(picker) },
-    session: Session { slot: best.slot, first: picker.name },
+    session: Session { slot: best.slot, host: picker.name },
   }
 }
 
@@ -480,8 +479,8 @@ fn Planner.place_to_join(self, turn: Turn, fresh: Choice?) -> Session? {
   var places = List<(Int, Int, Int)>()
   for position, session in @sessions {
     if not @can_join(picker, session) { continue }
-    if not turn.allows(Session { ..copy session, second: picker.name }) { continue }
-    host = @request(session.first)
+    if not turn.allows(Session { ..copy session, guest: picker.name }) { continue }
+    host = @request(session.host)
     kind = @schedule.conditions.kind_of(session.slot.court)
     cost = dislike(picker, session.slot.span, kind) + company_cost(picker, host)
     hosts_change = company_cost(host, picker) - lone_cost(host)
@@ -491,19 +490,19 @@ fn Planner.place_to_join(self, turn: Turn, fresh: Choice?) -> Session? {
   (cost, _, position) = try places.min()
   if fresh is some(choice) {
     fresh_cost = choice.score.own_hardship + choice.score.wrong_company
-    if fresh_cost < cost or (fresh_cost == cost and choice.session.second is not none) {
+    if fresh_cost < cost or (fresh_cost == cost and choice.session.guest is not none) {
       return none
     }
   }
 
-  Session { ..@sessions[position], second: picker.name }
+  Session { ..@sessions[position], guest: picker.name }
 }
 
 fn Planner.can_join(self, picker: Request, session: Session) -> Bool {
-  session.second is none
+  session.guest is none
     and not @schedule.is_fixed(session)
     and @is_in_time(picker, session.slot)
-    and @schedule.conditions.objection(@schedule.marked(Session { ..session, second: picker.name }))
+    and @schedule.conditions.objection(@schedule.marked(Session { ..session, guest: picker.name }))
       is none
 }
 
@@ -519,6 +518,6 @@ fn Planner.add(edit self, session: Session, round: Round) {
   turn = (@sessions.filter_map(it => it.turn()).max() else 0) + 1
   @sessions.push(Session {
     ..@schedule.marked(session),
-    origin: :picked(session.first, round, turn),
+    origin: :picked(session.host, round, turn),
   })
 }

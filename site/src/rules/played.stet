@@ -10,11 +10,11 @@ pub spec fn keeps_what_was_played(before: Day, after: Day) -> Bool {
 }
 
 spec fn stands_as_played(session: Session, before: Day, after: Day) -> Bool {
-  (first, second) = (session.first, session.second else session.first)
+  (host, guest) = (session.host, session.guest else session.host)
   start = session.slot.span.from
   is_as_played(session, before.schedule, after.schedule)
-    and after.wishes.get(first) == before.wishes.get(first)
-    and after.wishes.get(second) == before.wishes.get(second)
+    and after.wishes.get(host) == before.wishes.get(host)
+    and after.wishes.get(guest) == before.wishes.get(guest)
     and identical(after.players, before.players)
     and identical(after.opening_credit, before.opening_credit)
     and after.old_rules_until == before.old_rules_until

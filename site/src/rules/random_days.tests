@@ -11,7 +11,7 @@ import ./planner
 import ./players { Name }
 import ./sessions { Session }
 import ./tight_days { DelayedDay, TightDay, is_timely }
-import ./unplaced { unplaced, without_second }
+import ./unplaced { unplaced, without_second_warm_up }
 import ./vacancies { free_slots }
 import ./ranges { When, Who }
 
@@ -33,8 +33,8 @@ fn expect_a_sound_sheet(day: Day) {
       }
     }
 
-    for second in session.second_warm_ups {
-      if conditions.match_between(second.name, second.opponent) is some(game) {
+    for owed in session.second_warm_ups {
+      if conditions.match_between(owed.name, owed.opponent) is some(game) {
         expect span.until <= game.start
       }
     }
@@ -53,7 +53,7 @@ fn expect_no_court_wasted(day: Day) {
     expect player.reason != :still_free
   }
 
-  for player in without_second(day.schedule) {
+  for player in without_second_warm_up(day.schedule) {
     expect not free.any(slot => is_timely(day, player.name, slot.span))
     expect player.reason != :still_free
   }
@@ -105,7 +105,7 @@ fn is_needed_by_match(pin: Session, day: Day) -> Bool {
 }
 
 fn pairs_opponents(pin: Session, day: Day) -> Bool {
-  pin.second is some(second) and day.schedule.conditions.draw.may_meet_next(pin.first, second)
+  pin.guest is some(guest) and day.schedule.conditions.draw.may_meet_next(pin.host, guest)
 }
 
 fn has_lapsed(pin: Session, day: Day) -> Bool {
@@ -205,7 +205,7 @@ test "only rain changes the account of a player whose session has begun" (
   }
 }
 
-// Who is down for a second warm-up after a step, and against whom, by the ticket's words.
+// Who is down for a second warm-up after a step, and against whom, by the house rules.
 fn down_after(step: Step, day: Day, then: Day, take down: Map<Name, Name>) -> Map<Name, Name> {
   for name in names {
     if copy down.get(name) is some(opponent) { down[name] = successor(opponent, day, then) }
@@ -249,11 +249,11 @@ test "through any delays, just those who are owed a second warm-up are down for 
     expect_no_court_wasted(then)
     for name in names {
       own = then.schedule.sessions.filter(it => it.has(name)).sorted_by(it => it.slot.span.from)
-      expect own.map(it => it.is_second_for(name)) is [] | [false] | [false, true]
-      is_listed = without_second(then.schedule).any(it => it.name == name)
+      expect own.map(it => it.is_second_warm_up_for(name)) is [] | [false] | [false, true]
+      is_listed = without_second_warm_up(then.schedule).any(it => it.name == name)
       expect down.has(name) == (own.size == 2 or is_listed)
-      if own.get(1) is some(second) and not then.schedule.is_fixed(second) {
-        expect is_timely(then, name, second.slot.span)
+      if own.get(1) is some(later) and not then.schedule.is_fixed(later) {
+        expect is_timely(then, name, later.slot.span)
       }
 
       if down.has(name) { expect then.statement_of(name) == day.statement_of(name) }

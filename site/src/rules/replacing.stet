@@ -29,11 +29,11 @@ pub fn Day.replace_player(edit self, leaving: Str, coming: Str) {
   }
 
   check_replacement(@schedule, @names(), leaving, coming)
-  warmed_up = @schedule.warmed_up()
+  holders = @schedule.warm_up_holders()
   @schedule.replace_player(leaving, coming)
   keep_bygone_draw(edit @bygone_draws, @morning_draw, @schedule)
   @morning_draw = @morning_draw.with_replacement(leaving, coming)
-  @settle(warmed_up)
+  @settle(holders)
 }
 
 // The sessions that have begun keep the morning's draw as it is now.

@@ -6,7 +6,7 @@ import ./fixtures {
 import ./moves { broken_pins }
 import ./requests { Wish }
 import ./sessions { Session }
-import ./unplaced { without_second }
+import ./unplaced { without_second_warm_up }
 import ./week { Week }
 
 fn refusal(day: Day, leaving: Str, coming: Str) -> Objection? {
@@ -73,7 +73,7 @@ test "a newcomer leaves a session that no longer suits, and her partner keeps th
   day.schedule.advance(at("8"))
   before = copy day
   day.replace_player("Cat", "Joy")
-  expect day.schedule.session_of(pin.second else "")?.slot == pin.slot
+  expect day.schedule.session_of(pin.guest else "")?.slot == pin.slot
   expect day.schedule.session_of("Joy") is some(own) and own.slot.span.until <= at("10:30")
   why: Objection = if pin.has("Dee") { :opponents("Joy", "Dee") } else { :too_near_match("Joy") }
   expect broken_pins(before, day) == [(pin, why)]
@@ -140,7 +140,7 @@ fn delayed(afternoon: Str) -> Day {
   day
 }
 
-fn second(day: Day, name: Str) -> Session {
+fn second_session(day: Day, name: Str) -> Session {
   day.schedule.second_session_of(name) else panic("she has a second warm-up")
 }
 
@@ -149,37 +149,39 @@ test "the opponent's second warm-up stays pinned, and goes by the new match" {
   day.set_pinned("Dee", true)
   before = copy day
   day.replace_player("Cat", "Joy")
-  expect second(day, "Dee").slot == second(before, "Dee").slot and second(day, "Dee").is_pinned
-  expect broken_pins(before, day).is_empty() and not day.schedule.is_down_for_second("Cat")
+  expect second_session(day, "Dee").slot == second_session(before, "Dee").slot
+    and second_session(day, "Dee").is_pinned
+  expect broken_pins(before, day).is_empty() and not day.schedule.is_down_for_second_warm_up("Cat")
   day.enter([:listing(game("Joy", "Dee", "12"))])
   expect day.schedule.second_warm_ups.is_empty()
 }
 
 test "the opponent keeps a second warm-up that she was to share with the newcomer" {
   var day = delayed("14-15")
-  day.decline_second("Cat")
+  day.decline_second_warm_up("Cat")
   day.enter(any_time(["Joy"]))
   before = copy day
-  expect second(before, "Dee").has("Joy")
+  expect second_session(before, "Dee").has("Joy")
   day.replace_player("Cat", "Joy")
-  expect second(day, "Dee").slot == second(before, "Dee").slot and not second(day, "Dee").has("Joy")
+  expect second_session(day, "Dee").slot == second_session(before, "Dee").slot
+    and not second_session(day, "Dee").has("Joy")
   expect day.schedule.is_placed("Joy")
 }
 
 test "a second warm-up that has begun stays, and is owed again after rain" {
   var day = delayed("14-17")
-  session = second(day, "Dee")
+  session = second_session(day, "Dee")
   day.schedule.advance(session.slot.span.from + 15)
   day.replace_player("Cat", "Joy")
-  expect second(day, "Dee") == session
+  expect second_session(day, "Dee") == session
   day.close_courts(["Near"], session.slot.span.until)
-  expect second(day, "Dee").slot.span.from >= session.slot.span.until
+  expect second_session(day, "Dee").slot.span.from >= session.slot.span.until
 }
 
 test "the newcomer's first warm-up comes before her opponent's second, who is still down for it" {
   var day = delayed("15-15:30")
-  day.decline_second("Cat")
+  day.decline_second_warm_up("Cat")
   day.replace_player("Cat", "Joy")
   expect sheet(day).last() == "Joy: Near, 15:00–15:30"
-  expect without_second(day.schedule).map(it => it.name) == ["Dee"]
+  expect without_second_warm_up(day.schedule).map(it => it.name) == ["Dee"]
 }

@@ -38,7 +38,7 @@ pub type Schedule {
   }
   // Nobody is their own partner, and a session takes some time, so one that's finished has begun.
   claim every session in @sessions {
-    session.second != session.first and session.slot.span.from < session.slot.span.until
+    session.guest != session.host and session.slot.span.from < session.slot.span.until
   }
   // A second warm-up is half an hour.
   claim every session in @sessions {
@@ -105,10 +105,10 @@ pub spec fn is_as_played(session: Session, before: Schedule, after: Schedule) ->
 
 // This and the next six state the rules for the claims. The code has checks of its own.
 fn are_apart(a: Session, b: Session) -> Bool {
-  (first, second) = (a.first, a.second else a.first)
-  is_booked_twice = (b.has(first) and a.is_second_for(first) == b.is_second_for(first))
-    or (b.has(second) and a.is_second_for(second) == b.is_second_for(second))
-  is_shared = b.has(first) or b.has(second) or a.slot.court == b.slot.court
+  (host, guest) = (a.host, a.guest else a.host)
+  is_booked_twice = (b.has(host) and a.is_second_warm_up_for(host) == b.is_second_warm_up_for(host))
+    or (b.has(guest) and a.is_second_warm_up_for(guest) == b.is_second_warm_up_for(guest))
+  is_shared = b.has(host) or b.has(guest) or a.slot.court == b.slot.court
   is_at_other_time = a.slot.span.until <= b.slot.span.from or b.slot.span.until <= a.slot.span.from
   not is_booked_twice and (not is_shared or is_at_other_time)
 }
@@ -142,8 +142,8 @@ fn kept_until(game: Match) -> i128 {
 }
 
 pub fn pairs_opponents(session: Session, draw: Draw) -> Bool {
-  second = session.second else return false
-  draw.next_opponents(session.first).has(second) or draw.next_opponents(second).has(session.first)
+  guest = session.guest else return false
+  draw.next_opponents(session.host).has(guest) or draw.next_opponents(guest).has(session.host)
 }
 
 // The same rule, read straight off the bracket. It would be false if `next_opponents` missed
@@ -190,21 +190,21 @@ pub fn Schedule.session_of(self, name: Str) -> Session? {
 }
 
 pub fn Schedule.second_session_of(self, name: Str) -> Session? {
-  @sessions.first_where(session => session.has(name) and session.is_second_for(name))
+  @sessions.first_where(session => session.has(name) and session.is_second_warm_up_for(name))
 }
 
-pub fn Schedule.second_of(self, name: Str) -> SecondWarmUp? {
+pub fn Schedule.second_warm_up_of(self, name: Str) -> SecondWarmUp? {
   @second_warm_ups.first_where(it => it.name == name)
 }
 
-pub fn Schedule.is_down_for_second(self, name: Str) -> Bool {
+pub fn Schedule.is_down_for_second_warm_up(self, name: Str) -> Bool {
   @second_warm_ups.any(it => it.name == name)
 }
 
 // A player is down for a second warm-up only once her first session has begun, so from then on
 // it's the second that's planned, moved or pinned.
 pub fn Schedule.is_current(self, session: Session, name: Str) -> Bool {
-  session.has(name) and session.is_second_for(name) == @is_down_for_second(name)
+  session.has(name) and session.is_second_warm_up_for(name) == @is_down_for_second_warm_up(name)
 }
 
 pub fn Schedule.current_session_of(self, name: Str) -> Session? {
@@ -214,8 +214,8 @@ pub fn Schedule.current_session_of(self, name: Str) -> Session? {
 // The match that a session warms this player up for. A second warm-up that has begun still names
 // the opponent that she had then, who may have been replaced.
 pub fn Schedule.match_after(self, session: Session, name: Str) -> Match? {
-  if not session.is_second_for(name) { return @conditions.match_of(name) }
-  @conditions.match_for(try @second_of(name))
+  if not session.is_second_warm_up_for(name) { return @conditions.match_of(name) }
+  @conditions.delayed_match(try @second_warm_up_of(name))
 }
 
 // A session that's about to be booked, as the second warm-up of whoever is down for one.
@@ -223,8 +223,8 @@ pub fn Schedule.marked(self, session: Session) -> Session {
   Session { ..session, second_warm_ups: @second_warm_ups.filter(it => session.has(it.name)) }
 }
 
-// Those who have both a match and a first session.
-pub fn Schedule.warmed_up(self) -> List<Name> {
+// Those who have a match and a first session on the sheet, whether or not it has been played.
+pub fn Schedule.warm_up_holders(self) -> List<Name> {
   @sessions
     .flat_map(session => session.players().filter(name => session.counts_for(name)))
     .filter(name => @conditions.match_of(name) is not none)
@@ -280,14 +280,14 @@ fn Schedule.note_outlook(edit self) {
 pub fn Schedule.objection(self, session: Session) -> Objection? {
   if @has_begun(session) { return :already_begun }
   if @conditions.objection(session) is some(objection) { return objection }
-  for second in session.second_warm_ups {
-    if not @second_warm_ups.has(second) { return :no_second_warm_up(second.name) }
-    if session.slot.span.length() != half_hour { return :unfit_for_second_warm_up(second.name) }
+  for owed in session.second_warm_ups {
+    if not @second_warm_ups.has(owed) { return :no_second_warm_up(owed.name) }
+    if session.slot.span.length() != half_hour { return :unfit_for_second_warm_up(owed.name) }
   }
 
-  if @would_book_twice(session.first, session) { return :already_booked(session.first) }
-  if session.second is some(second) and @would_book_twice(second, session) {
-    return :already_booked(second)
+  if @would_book_twice(session.host, session) { return :already_booked(session.host) }
+  if session.guest is some(guest) and @would_book_twice(guest, session) {
+    return :already_booked(guest)
   }
 
   if @sessions.any(other => other.slot.overlaps(session.slot)) { :court_taken } else { none }
@@ -296,7 +296,7 @@ pub fn Schedule.objection(self, session: Session) -> Objection? {
 fn Schedule.would_book_twice(self, name: Str, session: Session) -> Bool {
   @sessions.any(other => {
     other.has(name)
-      and (other.is_second_for(name) == session.is_second_for(name)
+      and (other.is_second_warm_up_for(name) == session.is_second_warm_up_for(name)
         or other.slot.span.overlaps(session.slot.span))
   })
 }
@@ -342,15 +342,15 @@ pub fn Schedule.release(edit self, name: Str) {
 }
 
 // Puts a player down for a second warm-up, unless she has one on the sheet already.
-pub fn Schedule.put_down(edit self, second: SecondWarmUp) {
-  if @second_session_of(second.name) is not none { return }
-  @second_warm_ups.retain(it => it.name != second.name)
-  @second_warm_ups.push(second)
+pub fn Schedule.put_down(edit self, owed: SecondWarmUp) {
+  if @second_session_of(owed.name) is not none { return }
+  @second_warm_ups.retain(it => it.name != owed.name)
+  @second_warm_ups.push(owed)
 }
 
 // Takes away a player's second warm-up, unless it has begun.
 pub fn Schedule.strike_off(edit self, name: Str) {
-  if not @is_down_for_second(name) { return }
+  if not @is_down_for_second_warm_up(name) { return }
   @vacate(name)
   @second_warm_ups.retain(it => it.name != name)
 }
@@ -434,8 +434,8 @@ fn Schedule.call_away(edit self, conditions: Conditions) {
 
   claim every it in old @sessions {
     it.slot.span.from < @now
-      or (leaves_partner(it, it.first, conditions, @sessions)
-        and leaves_partner(it, it.second else it.first, conditions, @sessions))
+      or (leaves_partner(it, it.host, conditions, @sessions)
+        and leaves_partner(it, it.guest else it.host, conditions, @sessions))
   }
 
   left = without_those_called(@sessions, conditions, @now)
@@ -445,11 +445,11 @@ fn Schedule.call_away(edit self, conditions: Conditions) {
 
   prove every it in @sessions {
     it.slot.span.from < @now
-      or (leaves_partner(it, it.first, conditions, left)
-        and leaves_partner(it, it.second else it.first, conditions, left))
+      or (leaves_partner(it, it.host, conditions, left)
+        and leaves_partner(it, it.guest else it.host, conditions, left))
   } by {
-    only_the_match_objects(it, it.first, conditions)
-    only_the_match_objects(it, it.second else it.first, conditions)
+    only_the_match_objects(it, it.host, conditions)
+    only_the_match_objects(it, it.guest else it.host, conditions)
   }
 
   @sessions = left
@@ -470,7 +470,7 @@ spec fn leaves_partner(
 
 proof fn only_the_match_objects(session: Session, other: Name, conditions: Conditions) {
   claim if session.has(other)
-      and session.second != session.first
+      and session.guest != session.host
       and session.slot.span.from < session.slot.span.until
       and is_in_hours(session, conditions.courts)
       and not conditions.is_wet(session.slot)
@@ -513,10 +513,10 @@ fn without_those_called(sessions: [Session], conditions: Conditions, now: Int) -
 spec fn is_part_of(part: Session, whole: Session) -> Bool {
   part == whole
     or (part.slot == whole.slot
-      and part.second is none
-      and whole.has(part.first)
-      and (whole.second == whole.first
-        or part.is_second_for(part.first) == whole.is_second_for(part.first))
+      and part.guest is none
+      and whole.has(part.host)
+      and (whole.guest == whole.host
+        or part.is_second_warm_up_for(part.host) == whole.is_second_warm_up_for(part.host))
       and part.second_warm_ups.size <= whole.second_warm_ups.size)
 }
 
@@ -566,8 +566,8 @@ spec fn keeps_those_clear_of_matches(before: Schedule, after: Schedule) -> Bool 
 
 spec fn keeps_partners(before: Schedule, after: Schedule) -> Bool {
   every session in before.sessions {
-    keeps_court(session, session.first, after)
-      and keeps_court(session, session.second else session.first, after)
+    keeps_court(session, session.host, after)
+      and keeps_court(session, session.guest else session.host, after)
   }
 }
 
@@ -618,7 +618,7 @@ fn Schedule.check_draw(self, draw: Draw) {
 
   for session in @sessions {
     if not @has_begun(session) or @is_finished(session) { continue }
-    if session.second is some(second) and draw.may_meet_next(session.first, second) {
+    if session.guest is some(guest) and draw.may_meet_next(session.host, guest) {
       fail Objection.under_way(session)
     }
   }
@@ -703,10 +703,12 @@ fn with_new_opponent(sessions: [Session], now: Int, leaving: Str, coming: Str) -
 
 spec fn is_same_booking(a: Session, b: Session) -> Bool {
   a.slot == b.slot
-    and a.first == b.first
-    and a.second == b.second
+    and a.host == b.host
+    and a.guest == b.guest
     and a.second_warm_ups.size == b.second_warm_ups.size
-    and every name: Name { a.is_second_for(name) == b.is_second_for(name) }
+    and every name: Name {
+      a.is_second_warm_up_for(name) == b.is_second_warm_up_for(name)
+    }
 }
 
 pub spec fn Schedule.can_replace(self, leaving: Str, coming: Str) -> Bool {

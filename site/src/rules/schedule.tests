@@ -97,8 +97,8 @@ test "a second warm-up is half an hour, for a player who is down for one, and th
     "Ada",
     "Bea",
   )
-  second = schedule.marked(hit("Ada", "Eve", "Near", "11-11:30"))
-  schedule.book(second)
+  warm_up = schedule.marked(hit("Ada", "Eve", "Near", "11-11:30"))
+  schedule.book(warm_up)
   expect schedule.book(schedule.marked(hit("Ada", none, "Far", "10-10:30"))) fails :already_booked(
     "Ada"
   )
@@ -106,7 +106,7 @@ test "a second warm-up is half an hour, for a player who is down for one, and th
   schedule.strike_off("Ada")
   expect schedule.sessions
     == [hit("Ada", "Cat", "Near", "7-8"), hit("Eve", none, "Near", "11-11:30")]
-  expect schedule.book(second) fails :no_second_warm_up("Ada")
+  expect schedule.book(warm_up) fails :no_second_warm_up("Ada")
 }
 
 test "rain on a second warm-up is a loss only for a partner whose first session it is" {

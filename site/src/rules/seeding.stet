@@ -175,10 +175,10 @@ pub fn Twins.set_pinned(edit self, name: Str, is_pinned: Bool) {
   @b.set_pinned(name, is_pinned) catch why { @b_refusal = why }
 }
 
-pub fn Twins.decline_second(edit self, name: Str) {
+pub fn Twins.decline_second_warm_up(edit self, name: Str) {
   proof queues_ignore_seeds()
-  @a.decline_second(name) catch why { @a_refusal = why }
-  @b.decline_second(name) catch why { @b_refusal = why }
+  @a.decline_second_warm_up(name) catch why { @a_refusal = why }
+  @b.decline_second_warm_up(name) catch why { @b_refusal = why }
 }
 
 pub fn Twins.close_courts(edit self, courts: [Text], until: Int) {

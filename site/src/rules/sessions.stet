@@ -31,24 +31,32 @@ pub fn SecondWarmUp.with_replacement(self, leaving: Str, coming: Str) -> SecondW
   SecondWarmUp { ..self, opponent: replaced(@opponent, leaving, coming) }
 }
 
-pub data Session is Json {
+// Only a session that has two players has a guest. If the host leaves, the guest becomes the host.
+pub data Session {
   key slot: Slot,
-  first: Name,
-  second: Name? = none,
+  host: Name,
+  guest: Name? = none,
   origin: Origin = :by_hand,
   is_pinned: Bool = false,
   // It may be one player's second warm-up, and her partner's only session.
   second_warm_ups: List<SecondWarmUp> = [],
 }
 
-pub fn Session.has(self, name: Str) -> Bool { @first == name or @second == name }
+pub Session is Json {
+  host as "first"
+  guest as "second"
+}
 
-pub fn Session.is_second_for(self, name: Str) -> Bool {
+pub fn Session.has(self, name: Str) -> Bool { @host == name or @guest == name }
+
+pub fn Session.is_second_warm_up_for(self, name: Str) -> Bool {
   @second_warm_ups.any(it => it.name == name)
 }
 
 // Whether it's the session that this player's account goes by.
-pub fn Session.counts_for(self, name: Str) -> Bool { @has(name) and not @is_second_for(name) }
+pub fn Session.counts_for(self, name: Str) -> Bool {
+  @has(name) and not @is_second_warm_up_for(name)
+}
 
 // A first session comes before all of a player's matches. A second warm-up comes before the one
 // that it's for, which may be her second of the day.
@@ -58,19 +66,19 @@ pub fn Session.leads_to(self, name: Str, game: Match) -> Bool {
 }
 
 pub fn Session.players(self) -> List<Name> {
-  if @second is some(second) { [@first, second] } else { [@first] }
+  if @guest is some(guest) { [@host, guest] } else { [@host] }
 }
 
 pub fn Session.partner_of(self, name: Str) -> Name? {
-  if @first == name { @second } else { @first }
+  if @host == name { @guest } else { @host }
 }
 
 // What's left for the partner of a player who drops out.
 pub fn Session.without(self, name: Str) -> Session? {
   Session {
     ..self,
-    first: try @partner_of(name),
-    second: none,
+    host: try @partner_of(name),
+    guest: none,
     is_pinned: false,
     second_warm_ups: @second_warm_ups.filter(it => it.name != name),
   }

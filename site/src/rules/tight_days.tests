@@ -75,16 +75,16 @@ pub fn is_fixed(day: Day, session: Session) -> Bool {
 }
 
 // Those who have a second warm-up on the sheet, in queue order.
-pub fn warmed_up_again(day: Day) -> List<Name> {
+pub fn with_second_warm_up(day: Day) -> List<Name> {
   day.queue()
     .map(it => it.name)
-    .filter(name => day.schedule.sessions.any(it => it.is_second_for(name)))
+    .filter(name => day.schedule.sessions.any(it => it.is_second_warm_up_for(name)))
 }
 
 // Whether a second warm-up at this time would be half an hour, and end between three hours and half
 // an hour before the match that was put back.
 pub fn is_timely(day: Day, name: Str, span: Span) -> Bool {
-  opponent = day.schedule.second_of(name)?.opponent else return false
+  opponent = day.schedule.second_warm_up_of(name)?.opponent else return false
   game = day.schedule.conditions.match_between(name, opponent) else return false
   span.until - span.from == 30 and game.start - 180 <= span.until <= game.start - 30
 }
@@ -94,12 +94,12 @@ pub fn is_timely(day: Day, name: Str, span: Span) -> Bool {
 pub fn could_fit(day: Day, players: [Name], sessions: [Session], again: List<Name> = []) -> Bool {
   conditions = day.schedule.conditions
   waiting = players.filter(name => not sessions.any(it => it.has(name)))
-    + again.filter(name => not sessions.any(it => it.is_second_for(name)))
+    + again.filter(name => not sessions.any(it => it.is_second_warm_up_for(name)))
   name = waiting.min_by(it => conditions.match_of(it)?.start else 0) else return true
   for i, session in sessions {
-    if session.second is not none or is_fixed(day, session) { continue }
+    if session.guest is not none or is_fixed(day, session) { continue }
     var joined: List<Session> = sessions
-    joined[i] = day.schedule.marked(Session { ..session, second: name })
+    joined[i] = day.schedule.marked(Session { ..session, guest: name })
     if would_do(day, name, joined[i]) and could_fit(day, players, joined, again) { return true }
   }
 
@@ -107,7 +107,7 @@ pub fn could_fit(day: Day, players: [Name], sessions: [Session], again: List<Nam
     for from in court.hours.from..court.hours.until by 30 {
       slot = Slot { court: court.name, span: Span { from, until: from + 30 } }
       if from < day.schedule.now or sessions.any(it => it.slot.overlaps(slot)) { continue }
-      alone = day.schedule.marked(Session { slot, first: name })
+      alone = day.schedule.marked(Session { slot, host: name })
       if would_do(day, name, alone) and could_fit(day, players, sessions + [alone], again) {
         return true
       }
@@ -119,5 +119,5 @@ pub fn could_fit(day: Day, players: [Name], sessions: [Session], again: List<Nam
 
 fn would_do(day: Day, name: Str, session: Session) -> Bool {
   day.schedule.conditions.objection(session) is none
-    and (not session.is_second_for(name) or is_timely(day, name, session.slot.span))
+    and (not session.is_second_warm_up_for(name) or is_timely(day, name, session.slot.span))
 }

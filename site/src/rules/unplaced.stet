@@ -31,40 +31,42 @@ pub fn unplaced(day: Day) -> List<Unplaced> {
   claim every player in day.players {
     if wants_court(player.name, day.wishes, day.schedule.conditions.matches) {
       day.schedule.sessions.any(
-        it => (it.first == player.name or it.second == player.name)
-          and not it.is_second_for(player.name)
+        it => (it.host == player.name or it.guest == player.name)
+          and not it.is_second_warm_up_for(player.name)
       ) != result.any(it => it.name == player.name)
     }
   }
 
-  claim every player in result { is_true(player.reason, day.schedule, :first(player.name)) }
+  claim every player in result {
+    is_true(player.reason, day.schedule, :first_session(player.name))
+  }
 
   day.queue().filter(request => not day.schedule.is_placed(request.name)).map(request => Unplaced {
     name: request.name,
-    reason: reason_for(day.schedule, :first(request.name)),
+    reason: reason_for(day.schedule, :first_session(request.name)),
   })
 }
 
 // Those who are down for a second warm-up and have none.
-pub fn without_second(schedule: Schedule) -> List<Unplaced> {
-  claim every second in schedule.second_warm_ups {
-    schedule.sessions.any(it => it.has(second.name) and it.is_second_for(second.name))
-      != result.any(it => it.name == second.name)
+pub fn without_second_warm_up(schedule: Schedule) -> List<Unplaced> {
+  claim every owed in schedule.second_warm_ups {
+    schedule.sessions.any(it => it.has(owed.name) and it.is_second_warm_up_for(owed.name))
+      != result.any(it => it.name == owed.name)
   }
 
   claim every player in result {
-    any second in schedule.second_warm_ups {
-      second.name == player.name and is_true(player.reason, schedule, :second(second))
+    any owed in schedule.second_warm_ups {
+      owed.name == player.name and is_true(player.reason, schedule, :second_warm_up(owed))
     }
   }
 
   schedule.second_warm_ups
-    .filter(second => schedule.second_session_of(second.name) is none)
-    .map(second => Unplaced { name: second.name, reason: reason_for(schedule, :second(second)) })
+    .filter(owed => schedule.second_session_of(owed.name) is none)
+    .map(owed => Unplaced { name: owed.name, reason: reason_for(schedule, :second_warm_up(owed)) })
 }
 
 // The session that a player is waiting for.
-type Need = first(Name) | second(SecondWarmUp)
+type Need = first_session(Name) | second_warm_up(SecondWarmUp)
 
 fn reason_for(schedule: Schedule, need: Need) -> Reason {
   claim is_true(result, schedule, need)
@@ -72,8 +74,8 @@ fn reason_for(schedule: Schedule, need: Need) -> Reason {
   conditions = schedule.conditions
   open = all_slots(conditions.courts)
   in_time = open.filter(slot => match need {
-    :first(name) => conditions.is_in_time(name, slot)
-    :second(second) => conditions.suits_second(second, slot.span)
+    :first_session(name) => conditions.is_in_time(name, slot)
+    :second_warm_up(owed) => conditions.suits_second_warm_up(owed, slot.span)
   })
 
   usable = in_time.filter(slot => not conditions.has_match_in(slot))
@@ -91,10 +93,10 @@ fn reason_for(schedule: Schedule, need: Need) -> Reason {
   }
 
   if free.any(slot => slot.span.from >= schedule.now) { return :still_free }
-  if need is :first(name) and schedule.washouts.has(name) { return :rained_off }
+  if need is :first_session(name) and schedule.washouts.has(name) { return :rained_off }
   if open.is_empty() { return :nothing_open }
   if in_time.is_empty() {
-    return if need is :first(_) { :nothing_open_in_time } else { :nothing_open_near_match }
+    return if need is :first_session(_) { :nothing_open_in_time } else { :nothing_open_near_match }
   }
 
   if usable.is_empty() { return :kept_for_matches }
@@ -105,7 +107,7 @@ fn reason_for(schedule: Schedule, need: Need) -> Reason {
 
 // What each reason tells a coach, in the words of `wording.reason_text`.
 spec fn is_true(reason: Reason, schedule: Schedule, need: Need) -> Bool {
-  has_match = need is :first(name)
+  has_match = need is :first_session(name)
     and any game in schedule.conditions.matches { game.first == name or game.second == name }
   mistimed = any slot: Slot { state_of(slot, schedule, need) == :mistimed }
   match_on = any slot: Slot { state_of(slot, schedule, need) == :match_on }
@@ -114,12 +116,12 @@ spec fn is_true(reason: Reason, schedule: Schedule, need: Need) -> Bool {
   passed = any slot: Slot { state_of(slot, schedule, need) == :passed }
   free = any slot: Slot { state_of(slot, schedule, need) == :free }
   match reason {
-    :rained_off => need is :first(name) and schedule.washouts.has(name) and not free
+    :rained_off => need is :first_session(name) and schedule.washouts.has(name) and not free
     :nothing_open => not (mistimed or match_on or wet or taken or passed or free)
     :nothing_open_in_time =>
       has_match and mistimed and not (match_on or wet or taken or passed or free)
     :nothing_open_near_match =>
-      need is :second(_) and not (match_on or wet or taken or passed or free)
+      need is :second_warm_up(_) and not (match_on or wet or taken or passed or free)
     :kept_for_matches => match_on and not (wet or taken or passed or free)
     :all_wet => wet and not (taken or passed or free)
     :free_time_has_passed => passed and not free
@@ -153,10 +155,10 @@ spec fn state_of(slot: Slot, schedule: Schedule, need: Need) -> SlotState {
 
 spec fn is_mistimed(span: Span, schedule: Schedule, need: Need) -> Bool {
   match need {
-    :first(name) => any game in schedule.conditions.matches {
+    :first_session(name) => any game in schedule.conditions.matches {
       game.has(name) and span.until + 30 > game.start
     }
-    :second(second) => not (schedule.conditions.match_between(second.name, second.opponent)
+    :second_warm_up(owed) => not (schedule.conditions.match_between(owed.name, owed.opponent)
         is some(game)
       and span.until == span.from + 30
       and game.start - 180 <= span.until <= game.start - 30)

@@ -2,7 +2,7 @@
 // moved about as sessions are booked. That only shows that they all still fit. They pick their own
 // slots when their turns come.
 import ./clock { Span, half_hour }
-import ./conditions { rest_before_match, suits_second_for }
+import ./conditions { rest_before_match, is_second_warm_up_time }
 import ./players { Name }
 import ./schedule { Schedule }
 import ./sessions { Session }
@@ -11,7 +11,7 @@ import ./vacancies { free_slots }
 // A position in the list of hitters.
 type Id = Int
 
-type Hitter { name: Name, match_start: Int?, is_second: Bool, opponents: List<Name> }
+type Hitter { name: Name, match_start: Int?, is_second_warm_up: Bool, opponents: List<Name> }
 
 // A free half hour on any one court, or else the session of a host who's alone. Either holds two.
 type Spot { span: Span, host: Id? = none, penciled: List<Id> = [] }
@@ -23,12 +23,12 @@ pub fn WarmUps.new(schedule: Schedule, names: [Name]) -> WarmUps {
   conditions = schedule.conditions
   hitters = names.map(name => Hitter {
     name,
-    match_start: if schedule.second_of(name) is some(second) {
-      conditions.match_for(second)?.start
+    match_start: if schedule.second_warm_up_of(name) is some(owed) {
+      conditions.delayed_match(owed)?.start
     } else {
       conditions.first_start(name)
     },
-    is_second: schedule.is_down_for_second(name),
+    is_second_warm_up: schedule.is_down_for_second_warm_up(name),
     opponents: conditions.draw.next_opponents(name),
   })
 
@@ -75,14 +75,14 @@ pub fn WarmUps.company_for(self, name: Str, span: Span) -> Company {
 type Crowd = Set<Name>
 
 fn WarmUps.give_up_room(edit self, session: Session) -> List<Crowd> {
-  first = @id_of(session.first)
+  first = @id_of(session.host)
   evicted = if @spots.find_where(it => it.host == first) is some(joined) {
     @spots.remove(joined).penciled
   } else {
     @clear(session.slot.span)
   }
 
-  if session.second is none { @spots.push(Spot { span: session.slot.span, host: first }) }
+  if session.guest is none { @spots.push(Spot { span: session.slot.span, host: first }) }
   @pencil_in_again(evicted, session.players().map(name => @id_of(name)))
 }
 
@@ -138,7 +138,10 @@ fn WarmUps.pencil_in(edit self, player: Id, edit asked: Set<Id>) -> Bool {
 fn WarmUps.has_room(self, spot: Spot, player: Id, leaving: Id? = none) -> Bool {
   start = @hitters.value[player].match_start else panic("a warm-up is for a match")
   if spot.span.until + rest_before_match > start { return false }
-  if @hitters.value[player].is_second and not suits_second_for(start, spot.span) { return false }
+  if @hitters.value[player].is_second_warm_up and not is_second_warm_up_time(start, spot.span) {
+    return false
+  }
+
   var partner = spot.host
   for other in spot.penciled {
     if other == leaving { continue }

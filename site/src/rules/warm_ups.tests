@@ -7,11 +7,11 @@ import ./ranges { Who }
 fn choices(day: Day, picker: Name) -> List<Session> {
   schedule = day.schedule
   var found =
-    schedule.sessions.filter(it => it.second is none).map(it => Session { ..it, second: picker })
+    schedule.sessions.filter(it => it.guest is none).map(it => Session { ..it, guest: picker })
   for slot in free_slots(schedule.conditions, 0, schedule.sessions) {
-    found.push(Session { slot, first: picker })
-    for second in names.filter(it => not schedule.is_placed(it)) {
-      found.push(Session { slot, first: picker, second })
+    found.push(Session { slot, host: picker })
+    for guest in names.filter(it => not schedule.is_placed(it)) {
+      found.push(Session { slot, host: picker, guest })
     }
   }
 
@@ -46,8 +46,8 @@ test "a session is barred just if it would cost a warm-up" (
         could_fit(day, owed, day.schedule.sessions.filter(it => it.slot != choice.slot) + [choice])
       expect warm_ups.allows(choice) == fits
       if fits { allowed.push(choice) }
-      if choice.first == names[who] and choice.second is some(partner) {
-        company = warm_ups.company_for(choice.first, choice.slot.span)
+      if choice.host == names[who] and choice.guest is some(partner) {
+        company = warm_ups.company_for(choice.host, choice.slot.span)
         expect fits == if company is :only(partners) { partners.has(partner) } else { true }
       }
     }
@@ -55,7 +55,7 @@ test "a session is barred just if it would cost a warm-up" (
     if allowed.is_empty() { continue }
     session = allowed[which % allowed.size]
     warm_ups.book(session)
-    day.schedule.cancel(session.first)
+    day.schedule.cancel(session.host)
     day.schedule.book(session)
   }
 }

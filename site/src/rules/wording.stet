@@ -38,10 +38,10 @@ pub fn objection_text(objection: Objection) -> Text {
 }
 
 fn on_court_text(session: Session) -> Text {
-  who = if session.second is some(second) {
-    "{session.first} and {second} are"
+  who = if session.guest is some(guest) {
+    "{session.host} and {guest} are"
   } else {
-    "{session.first} is"
+    "{session.host} is"
   }
 
   "{who} hitting on {session.slot.court} until {time_text(session.slot.span.until)}"
@@ -135,7 +135,7 @@ fn company_text(day: Day, session: Session) -> Text? {
 
 fn request_in(day: Day, session: Session, name: Str) -> Request? {
   request = try day.request_of(name)
-  if session.is_second_for(name) {
+  if session.is_second_warm_up_for(name) {
     request.for_second_warm_up(request.match_start)
   } else {
     request

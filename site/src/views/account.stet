@@ -11,7 +11,7 @@ import ../rules/day { Day }
 import ../rules/paste { wish_text }
 import ../rules/players { Name, Player }
 import ../rules/requests { Request }
-import ../rules/unplaced { unplaced, without_second }
+import ../rules/unplaced { unplaced, without_second_warm_up }
 import ../rules/week { weekday }
 import ../rules/wording
 import ./marks { Change }
@@ -118,9 +118,9 @@ view Outcome(day: Day, request: Request) {
       <dt>"Who got it"</dt>
       <dd><Rivals day={day} name={name} others={@others}/></dd>
     }
-    if day.schedule.is_down_for_second(name) {
+    if day.schedule.is_down_for_second_warm_up(name) {
       <dt>"Second warm-up"</dt>
-      <dd class="second"><SecondGiven day={day} name={name}/></dd>
+      <dd class="second"><SecondWarmUpGiven day={day} name={name}/></dd>
     }
   </dl>
 }
@@ -136,11 +136,12 @@ view Given(day: Day, name: Str) {
   }
 }
 
-view SecondGiven(day: Day, name: Str) {
+view SecondWarmUpGiven(day: Day, name: Str) {
   if day.schedule.second_session_of(name) is some(session) {
     {session.slot.text()}
     if session.partner_of(name) is some(partner) { ", with {partner}" }
-  } else if without_second(day.schedule).first_where(it => it.name == name) is some(player) {
+  } else if without_second_warm_up(day.schedule).first_where(it => it.name == name)
+      is some(player) {
     "No court"
     <p class="note">{wording.reason_text(player.reason)}</p>
   }

@@ -51,7 +51,7 @@ view SessionTarget(day: Day, session: Session, held: Str) {
   } else {
     <Target
       class="booking"
-      move={:swap_sessions(held, session.first)}
+      move={:swap_sessions(held, session.host)}
       aria-label="Swap with {session.players().join(" and ")}"
     >
       <Seats day={day} session={session}/>
@@ -73,9 +73,9 @@ view PlayerTargets(day: Day, session: Session, held: Str) {
         </Target>
       }
     }
-    if session.second is none and session.first != held {
-      <Target class="empty-seat" move={:join(held, session.first)}>
-        "Join {day.short_name(session.first)}"
+    if session.guest is none and session.host != held {
+      <Target class="empty-seat" move={:join(held, session.host)}>
+        "Join {day.short_name(session.host)}"
       </Target>
     }
   </div>
@@ -124,7 +124,7 @@ view Seat(day: Day, session: Session, name: Str) {
   if day.schedule.match_after(session, name) is some(game) {
     <i>" {time_text(game.start)}"</i>
   }
-  if session.is_second_for(name) {
+  if session.is_second_warm_up_for(name) {
     <span class="change">" "<Again/></span>
   } else if @change != 0 {
     <span class="change">" "<Change credit={@change}/></span>

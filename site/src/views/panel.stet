@@ -45,8 +45,8 @@ view Details(session: Session) {
   <ul class="ruled">
     for name in session.players() {
       <li>
-        if session.is_second_for(name) {
-          <SecondHitter name={name}/>
+        if session.is_second_warm_up_for(name) {
+          <HitterAgain name={name}/>
         } else {
           <Hitter name={name}/>
         }
@@ -57,11 +57,11 @@ view Details(session: Session) {
     <p class="note">"This session has begun, so it stays as it is."</p>
   } else {
     <div class="row">
-      <button on.click={desk.change(day => day.set_pinned(session.first, not session.is_pinned))}>
+      <button on.click={desk.change(day => day.set_pinned(session.host, not session.is_pinned))}>
         <Icon name={icons.pin}/>
         if session.is_pinned { "Unpin" } else { "Pin" }
       </button>
-      <button on.click={selection.pick_up(:session(session.first))}>
+      <button on.click={selection.pick_up(:session(session.host))}>
         <Icon name={icons.arrow_left_right}/>"Move or swap"
       </button>
       for name in session.players() {
@@ -69,9 +69,9 @@ view Details(session: Session) {
           "Swap {desk.day.short_name(name)}"
         </button>
       }
-      for second in session.second_warm_ups {
-        <button on.click={desk.change(day => day.decline_second(second.name))}>
-          "Decline for {desk.day.short_name(second.name)}"
+      for owed in session.second_warm_ups {
+        <button on.click={desk.change(day => day.decline_second_warm_up(owed.name))}>
+          "Decline for {desk.day.short_name(owed.name)}"
         </button>
       }
     </div>
@@ -92,7 +92,7 @@ view Hitter(name: Str) {
   </p>
 }
 
-view SecondHitter(name: Str) {
+view HitterAgain(name: Str) {
   <div class="spread">
     <span><PlayerLink name={name}/><Hand day={desk.day} name={name}/></span>
     <Again/>

@@ -70,7 +70,7 @@ view Forecast(before: Day, after: Day) {
     </ul>
   }
   <p>{losses_text(before, after)}</p>
-  if seconds_text(before, after) is some(text) { <p>{text}</p> }
+  if second_warm_ups_text(before, after) is some(text) { <p>{text}</p> }
 }
 
 view CourtChoices(edit chosen: List<Text>) {
@@ -169,7 +169,7 @@ fn losses_text(before: Day, after: Day) -> Text {
   "{summary} That changes the plans of {displaced.with_noun("other", "others")}."
 }
 
-fn seconds_text(before: Day, after: Day) -> Text? {
+fn second_warm_ups_text(before: Day, after: Day) -> Text? {
   down = after.schedule.second_warm_ups.filter(it => not before.schedule.second_warm_ups.has(it))
   if down.is_empty() { return none }
   placed = down.count(it => after.schedule.second_session_of(it.name) is not none)

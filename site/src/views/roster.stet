@@ -41,8 +41,8 @@ fn rows_of(day: Day) -> List<Row> {
 
 fn given(day: Day, name: Str) -> Text? {
   first = (try day.schedule.session_of(name)).slot.text()
-  second = day.schedule.second_session_of(name) else return first
-  "{first}, then {second.slot.text()}"
+  later = day.schedule.second_session_of(name) else return first
+  "{first}, then {later.slot.text()}"
 }
 
 fn asked_for(day: Day, name: Str) -> Text {

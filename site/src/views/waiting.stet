@@ -2,7 +2,7 @@ import ../desk
 import ../selection
 import ../rules/clock { time_text }
 import ../rules/day { Day }
-import ../rules/unplaced { Unplaced, unplaced, without_second }
+import ../rules/unplaced { Unplaced, unplaced, without_second_warm_up }
 import ../rules/wording { ordinal, reason_text }
 import ./account { PlayerLink }
 import ./marks { Again, Change }
@@ -10,15 +10,16 @@ import ./marks { Again, Change }
 // The players who have no court, each with the reason.
 pub view Waiting(day: Day) {
   live players = unplaced(day)
-  live seconds = without_second(day.schedule).sorted_by(it => day.place_of(it.name) else 0)
+  live still_owed =
+    without_second_warm_up(day.schedule).sorted_by(it => day.place_of(it.name) else 0)
 
   <section class="waiting">
     <h2 class="eyebrow">"Without a court"</h2>
-    if @players.is_empty() and @seconds.is_empty() {
+    if @players.is_empty() and @still_owed.is_empty() {
       <p class="note">"Nobody who asked is without a court."</p>
     }
     <ul class="ruled">
-      for player in @seconds { <WithoutSecond day={day} player={player}/> }
+      for player in @still_owed { <WithoutSecondWarmUp day={day} player={player}/> }
       for player in @players {
         <li>
           <div class="spread">
@@ -33,7 +34,7 @@ pub view Waiting(day: Day) {
   </section>
 }
 
-view WithoutSecond(day: Day, player: Unplaced) {
+view WithoutSecondWarmUp(day: Day, player: Unplaced) {
   <li>
     <div class="spread"><PlayerLink name={player.name}/><Again/></div>
     <p class="note">
@@ -45,7 +46,7 @@ view WithoutSecond(day: Day, player: Unplaced) {
         <button
           class="link note"
           aria-label="Decline for {player.name}"
-          on.click={desk.change(today => today.decline_second(player.name))}
+          on.click={desk.change(today => today.decline_second_warm_up(player.name))}
         >
           "Decline"
         </button>
@@ -66,8 +67,8 @@ view FindPlace(name: Str) {
 
 fn standing(day: Day, name: Str) -> Text {
   conditions = day.schedule.conditions
-  next = if day.schedule.second_of(name) is some(second) {
-    conditions.match_for(second)
+  next = if day.schedule.second_warm_up_of(name) is some(owed) {
+    conditions.delayed_match(owed)
   } else {
     conditions.match_of(name)
   }
