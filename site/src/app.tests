@@ -1,7 +1,7 @@
 import test_tabs { css, open_tab }
 import ./page_tests/club { open_on, seats }
-import ./rules/fixtures { any_time, court, day_on, game, hit, two_pairs }
 import ./rules/players { Player }
+import ./rules/testing/fixtures { any_time, court, day_on, game, hit, two_pairs }
 
 with test_tabs
 

@@ -5,10 +5,10 @@ import widgets/toasts
 import ./rules/clock { end_of_day }
 import ./rules/conditions { Objection }
 import ./rules/day { Day }
-import ./rules/moves { broken_pins }
 import ./rules/week { Week }
 import ./rules/wording { objection_text }
 import ./sample/sample { invented_week }
+import ./rules/booking/moves { broken_pins }
 
 var history = History<Week>.new(max_steps: 100)
 

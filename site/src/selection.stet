@@ -1,9 +1,9 @@
 // What the desk is pointing at on the day sheet, and the move that she's trying out.
 import ./desk
 import ./rules/day { Day }
-import ./rules/moves { Held, Move, after_move, objection_to }
 import ./rules/players { Name }
 import ./rules/sessions { Session }
+import ./rules/booking/moves { Held, Move, after_move, objection_to }
 
 // A session is selected by one of its players, so the selection follows them through a replan.
 var player: Name? = none

@@ -2,8 +2,8 @@
 import json
 import test_tabs { BrowserTab, css, open_tab }
 import ../rules/day { Day }
-import ../rules/fixtures { day_with }
 import ../rules/week { Week }
+import ../rules/testing/fixtures { day_with }
 
 pub fn open_on(today: Day, past: List<Day> = []) -> BrowserTab {
   open_saved(json.encode(Week { title: "Club Cup", past, today }))

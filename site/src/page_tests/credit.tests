@@ -1,10 +1,10 @@
 // What earns credit and what it buys, on days that are entered and read back through the page.
 import test_tabs
+import ../rules/requests/requests { Wish }
+import ../rules/testing/fixtures { at, court, day_on }
 import ./club {
   account, booking, carried, change_courts, close_monday, open_on, paste, seats, start_on,
 }
-import ../rules/fixtures { at, court, day_on }
-import ../rules/requests { Wish }
 
 with test_tabs
 

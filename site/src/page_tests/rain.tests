@@ -1,11 +1,11 @@
 // Closing wet courts, and what that does to the sessions and the matches.
 import test_tabs { css, open_tab }
+import ../rules/requests/requests { Wish }
+import ../rules/testing/fixtures { day_with, game, hit, two_pairs }
 import ./club {
   account, booking, carried, forecast, late_courts, matches, open_on, paste, pin, rain, seats,
   start_on,
 }
-import ../rules/fixtures { day_with, game, hit, two_pairs }
-import ../rules/requests { Wish }
 
 with test_tabs
 

@@ -1,9 +1,9 @@
 // Everything about a day that the desk has to plan around, and what that forbids.
 import json { Json }
 import ./clock { Span, half_hour, hour }
-import ./draw { Draw }
 import ./players { Name }
 import ./sessions { Court, CourtKind, Match, SecondWarmUp, Session, Slot }
+import ./draw/draw { Draw }
 
 // A warm-up ends at least this long before the player's match.
 pub const rest_before_match = half_hour

@@ -2,23 +2,23 @@
 import json { Json }
 import ./clock { Span, end_of_day, half_hour }
 import ./conditions { Conditions, Objection, rest_before_match }
-import ./credit { Outing, Statement, balance_due, dawn_ends, statement }
-import ./delays {
-  drop_lapsed_second_warm_ups, is_still_owed, note_delays, only_rebooks, restart_rained_off,
-}
-import ./draw { Draw, Entrant }
-import ./order_of_play { lists, starts_dry }
-import ./planner
 import ./players { Name, Player, is_left_handed, short_name }
-import ./requests { Request, Wish, in_queue_order, session_length }
 import ./schedule {
   Schedule, is_as_played, is_clear_of_all, is_in_hours, is_in_way_of_match, keeps_the_past,
   pairs_opponents, suits,
 }
 import ./sessions { Court, Match, Sacrifice, Session, Slot }
+import ./accounts/credit { Outing, Statement, balance_due, dawn_ends, statement }
+import ./delays/delays {
+  drop_lapsed_second_warm_ups, is_still_owed, note_delays, only_rebooks, restart_rained_off,
+}
+import ./draw/draw { Draw, Entrant }
+import ./matches/order_of_play { lists, starts_dry }
+import ./planning/planner
+import ./requests/requests { Request, Wish, in_queue_order, session_length }
 
-part played
-part replacing
+part history/played
+part replacing/replacing
 part seeding
 
 pub data Day is Json {

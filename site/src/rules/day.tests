@@ -1,4 +1,4 @@
-import ./fixtures {
+import ./testing/fixtures {
   any_time, at, court, day_on, day_with, describe, game, hit, names, pinned, small_day, span,
 }
 

@@ -2,18 +2,18 @@
 // written out here, and don't call the schedule's own.
 import json
 import ./day { Day }
-import ./desk_steps {
-  Listing, Morning, Step, after, as_kept, crowded_day, is_in_way, rains_on, successor, time,
-}
-import ./fixtures { names }
-import ./moves { broken_pins }
-import ./planner
 import ./players { Name }
 import ./sessions { Session }
-import ./tight_days { DelayedDay, TightDay, is_timely }
-import ./unplaced { unplaced, without_second_warm_up }
-import ./vacancies { free_slots }
-import ./ranges { When, Who }
+import ./booking/moves { broken_pins }
+import ./planning/planner
+import ./planning/unplaced { unplaced, without_second_warm_up }
+import ./planning/vacancies { free_slots }
+import ./testing/desk_steps {
+  Listing, Morning, Step, after, as_kept, crowded_day, is_in_way, rains_on, successor, time,
+}
+import ./testing/fixtures { names }
+import ./testing/ranges { When, Who }
+import ./testing/tight_days { DelayedDay, TightDay, is_timely }
 
 fn expect_a_sound_sheet(day: Day) {
   (sessions, conditions) = (day.schedule.sessions, day.schedule.conditions)

@@ -3,12 +3,12 @@
 import json { Json }
 import ./clock { Span, end_of_day, half_hour }
 import ./conditions { Conditions, Objection }
-import ./draw { Draw }
-import ./order_of_play {
-  is_in_order, is_unmoved, lists, order_after_rain, order_with, order_without, starts_dry,
-}
 import ./players { Name }
 import ./sessions { Court, Match, SecondWarmUp, Session, Slot }
+import ./draw/draw { Draw }
+import ./matches/order_of_play {
+  is_in_order, is_unmoved, lists, order_after_rain, order_with, order_without, starts_dry,
+}
 
 // The courts and matches as they stood until the desk changed them.
 pub data Bygone is Json { until: Int, courts: List<Court>, matches: List<Match> }

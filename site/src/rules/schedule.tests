@@ -1,4 +1,4 @@
-import ./fixtures { at, game, hit, pinned, small_conditions }
+import ./testing/fixtures { at, game, hit, pinned, small_conditions }
 
 test "a player or a court can't be booked twice" {
   var schedule = Schedule(small_conditions())

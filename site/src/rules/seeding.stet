@@ -2,8 +2,8 @@
 // queue and accounts, and after any of the desk's changes they still differ in nothing else.
 part of day
 
-import ./moves { Move, after_move }
-import ./unplaced { unplaced }
+import ./booking/moves { Move, after_move }
+import ./planning/unplaced { unplaced }
 
 pub spec fn differ_only_in_seeds(a: Day, b: Day) -> Bool {
   identical(b, Day { ..a, players: b.players, opening_credit: b.opening_credit })

@@ -1,13 +1,13 @@
 // Keeps a second set of books through generated weeks. They go by the house rules, and call nothing
 // in credit.stet, and they note who was rained off from the rain itself.
 import ./clock { Span }
-import ./desk_steps { Step, after, crowded_day, rains_on, successor }
-import ./draw { Draw }
-import ./fixtures { any_time, names }
 import ./players { Name }
-import ./requests { Wish }
 import ./sessions { Session }
-import ./ranges { When, Where }
+import ./draw/draw { Draw }
+import ./requests/requests { Wish }
+import ./testing/desk_steps { Step, after, crowded_day, rains_on, successor }
+import ./testing/fixtures { any_time, names }
+import ./testing/ranges { When, Where }
 
 type Books {
   brought_forward: Map<Name, Int>,

@@ -1,13 +1,13 @@
 // The desk's reasons, in sentences that she can read out to a coach.
 import ./clock { time_text }
 import ./conditions { Objection }
-import ./contest { Verdict }
 import ./day { Day }
-import ./pairing { hours_agree }
 import ./players { is_left_handed }
-import ./requests { Request }
 import ./sessions { Round, Session }
-import ./unplaced { Reason }
+import ./accounts/contest { Verdict }
+import ./planning/pairing { hours_agree }
+import ./planning/unplaced { Reason }
+import ./requests/requests { Request }
 
 pub fn objection_text(objection: Objection) -> Text {
   match objection {

@@ -1,5 +1,5 @@
-import ./fixtures { any_time, small_day, span }
-import ./requests { Wish }
+import ./requests/requests { Wish }
+import ./testing/fixtures { any_time, small_day, span }
 
 fn cat_asking_for(partner: Str) -> Text? {
   var day = small_day()

@@ -4,10 +4,10 @@ import random
 import ../rules/clock { Span, half_hour, hour }
 import ../rules/day { Day, Entry }
 import ../rules/players { Name }
-import ../rules/requests { Wish }
 import ../rules/sessions { Match }
-import ../rules/setup { Setup, read_week }
 import ../rules/week { Week }
+import ../rules/reading/setup { Setup, read_week }
+import ../rules/requests/requests { Wish }
 
 const draw_file: Str = embed "draw.txt"
 const others_file: Str = embed "others.txt"

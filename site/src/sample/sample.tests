@@ -1,6 +1,6 @@
 import json
-import ../rules/setup { change_courts }
-import ../rules/unplaced { unplaced }
+import ../rules/planning/unplaced { unplaced }
+import ../rules/reading/setup { change_courts }
 
 test "the page opens on a day with more requests than courts" {
   week = invented_week()

@@ -5,15 +5,15 @@ import widgets/combobox
 import widgets/dialog
 import ../desk
 import ../rules/clock { time_text }
-import ../rules/contest { Rival, rivals }
-import ../rules/credit { Statement }
 import ../rules/day { Day }
-import ../rules/paste { wish_text }
 import ../rules/players { Name, Player }
-import ../rules/requests { Request }
-import ../rules/unplaced { unplaced, without_second_warm_up }
 import ../rules/week { weekday }
 import ../rules/wording
+import ../rules/accounts/contest { Rival, rivals }
+import ../rules/accounts/credit { Statement }
+import ../rules/planning/unplaced { unplaced, without_second_warm_up }
+import ../rules/reading/paste { wish_text }
+import ../rules/requests/requests { Request }
 import ./marks { Change }
 
 const rivals_shown = 2

@@ -1,8 +1,8 @@
 import test_tabs { css }
 import ../page_tests/club { account, open_on }
 import ../rules/day { Entry }
-import ../rules/fixtures { at, game, small_day, two_pairs }
-import ../rules/requests { Wish }
+import ../rules/requests/requests { Wish }
+import ../rules/testing/fixtures { at, game, small_day, two_pairs }
 
 with test_tabs
 

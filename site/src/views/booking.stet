@@ -4,8 +4,8 @@ import ../desk
 import ../selection
 import ../rules/clock { half_hour, time_text }
 import ../rules/day { Day }
-import ../rules/moves { Move, objection_to }
 import ../rules/sessions { Session }
+import ../rules/booking/moves { Move, objection_to }
 import ./marks { Again, Change, Hand }
 
 pub view Booking(day: Day, session: Session) {

@@ -1,6 +1,6 @@
 import test_tabs { css, open_tab }
 import ../page_tests/club { open_on, seats }
-import ../rules/fixtures { game, two_pairs }
+import ../rules/testing/fixtures { game, two_pairs }
 
 with test_tabs
 

@@ -1,7 +1,7 @@
 import ../desk
-import ../rules/bracket { Side, Tie, stages }
 import ../rules/clock { time_text }
 import ../rules/players { Name }
+import ../rules/draw/bracket { Side, Tie, stages }
 import ./marks { Hand }
 import ./match_dialog
 

@@ -1,6 +1,6 @@
 import test_tabs { BrowserTab, css }
 import ../page_tests/club { carried, open_on, paste, seats, start_on }
-import ../rules/fixtures { at, day_with, game, hit, pinned, small_day }
+import ../rules/testing/fixtures { at, day_with, game, hit, pinned, small_day }
 
 with test_tabs
 

@@ -1,6 +1,6 @@
 // The notice that the desk prints for the coaches.
 import ../rules/clock { time_text }
-import ../rules/credit { Hardship, dawn_ends, match_court_price }
+import ../rules/accounts/credit { Hardship, dawn_ends, match_court_price }
 import ./marks { Change }
 
 pub view HouseRules() {

@@ -2,11 +2,11 @@
 import widgets/dialog
 import ../desk
 import ../rules/clock { read_time, time_text }
-import ../rules/order_of_play { could_follow }
-import ../rules/paste { check_match }
 import ../rules/players { Name }
 import ../rules/sessions { Match }
 import ../rules/week { weekday }
+import ../rules/matches/order_of_play { could_follow }
+import ../rules/reading/paste { check_match }
 
 var opened: (Name, Name)? = none
 

@@ -2,9 +2,9 @@ import widgets/dialog
 import widgets/toasts
 import ../desk
 import ../rules/day { Day }
-import ../rules/paste { Line, entry_text, left_in_box, read_lines }
 import ../rules/week { weekday }
 import ../sample/sample { invented_entries }
+import ../rules/reading/paste { Line, entry_text, left_in_box, read_lines }
 
 var is_open = false
 

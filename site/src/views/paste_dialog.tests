@@ -2,7 +2,7 @@ import test_tabs { BrowserTab, css }
 import ../page_tests/club {
   booking, matches, open_on, paste, rain, replace_player, seats, start_on, usual_courts,
 }
-import ../rules/fixtures { day_with, hit, pinned, small_day }
+import ../rules/testing/fixtures { day_with, hit, pinned, small_day }
 
 with test_tabs
 

@@ -3,10 +3,10 @@ import widgets/toasts
 import ../desk
 import ../rules/clock { Span, end_of_day, half_hour, half_hours, hour, time_text }
 import ../rules/day { Day }
-import ../rules/moves { effects }
-import ../rules/order_of_play { lists }
 import ../rules/schedule { is_displaced }
 import ../rules/sessions { Match }
+import ../rules/booking/moves { effects }
+import ../rules/matches/order_of_play { lists }
 
 pub view RainDialog(on.close) {
   live schedule = desk.week.today.schedule

@@ -4,9 +4,9 @@ import icons { Icon }
 import extra/data_table { column }
 import ../desk
 import ../rules/day { Day }
-import ../rules/paste { wish_text }
 import ../rules/players { Name }
 import ../rules/week { weekday }
+import ../rules/reading/paste { wish_text }
 import ./account { PlayerLink }
 import ./marks { Change, Hand }
 import ./wish_dialog { WishDialog }

@@ -1,6 +1,6 @@
 import test_tabs { BrowserTab, css, open_tab }
 import ../page_tests/club { open_on, paste }
-import ../rules/fixtures { two_pairs }
+import ../rules/testing/fixtures { two_pairs }
 
 with test_tabs
 

@@ -4,8 +4,8 @@ import ../selection
 import ../rules/clock { Span, half_hour, hour, time_text }
 import ../rules/day { Day }
 import ../rules/sessions { Court, Match, Slot }
-import ../rules/vacancies { free_slots }
 import ../rules/week { weekday }
+import ../rules/planning/vacancies { free_slots }
 import ./booking { Booking, Target }
 import ./marks { Again }
 import ./match_dialog

@@ -3,8 +3,8 @@ import icons { Icon }
 import widgets/toasts
 import ../desk
 import ../rules/clock { end_of_day, half_hours, time_text }
-import ../rules/moves { effects }
 import ../rules/week { weekday }
+import ../rules/booking/moves { effects }
 import ./closing { ClosingDialog }
 import ./paste_dialog
 import ./rain { RainDialog }

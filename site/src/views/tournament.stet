@@ -6,11 +6,11 @@ import widgets/dialog
 import widgets/menus
 import widgets/toasts
 import ../desk
-import ../rules/paste { Unreadable, find_player, tidied }
 import ../rules/players { Name }
-import ../rules/setup { Setup, add_player, change_courts, courts_text, read_week }
 import ../rules/wording { objection_text, replacement_text }
 import ../sample/sample { invented_setup, invented_week }
+import ../rules/reading/paste { Unreadable, find_player, tidied }
+import ../rules/reading/setup { Setup, add_player, change_courts, courts_text, read_week }
 
 type Form = new_tournament | late_player | replacement | courts
 

@@ -1,6 +1,6 @@
 import test_tabs { css, open_tab }
 import ../page_tests/club { open_on, paste, seats, start_with_draw, usual_courts }
-import ../rules/fixtures { two_pairs }
+import ../rules/testing/fixtures { two_pairs }
 
 with test_tabs
 

@@ -2,8 +2,8 @@
 import ../desk
 import ../selection
 import ../rules/day { Day }
-import ../rules/moves { Effect, Held, effects }
 import ../rules/wording { objection_text }
+import ../rules/booking/moves { Effect, Held, effects }
 import ./marks { Change }
 
 pub view Trial(held: Held) {

@@ -2,8 +2,8 @@ import ../desk
 import ../selection
 import ../rules/clock { time_text }
 import ../rules/day { Day }
-import ../rules/unplaced { Unplaced, unplaced, without_second_warm_up }
 import ../rules/wording { ordinal, reason_text }
+import ../rules/planning/unplaced { Unplaced, unplaced, without_second_warm_up }
 import ./account { PlayerLink }
 import ./marks { Again, Change }
 

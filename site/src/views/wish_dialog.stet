@@ -1,8 +1,8 @@
 import widgets/dialog
 import ../desk
-import ../rules/paste { ask_for_am_or_pm, hours_text, read_hours, tidied }
-import ../rules/requests { Wish }
 import ../rules/week { weekday }
+import ../rules/reading/paste { ask_for_am_or_pm, hours_text, read_hours, tidied }
+import ../rules/requests/requests { Wish }
 
 pub view WishDialog(name: Str, on.close) {
   var draft = desk.day.wishes.get(name) else Wish {}
