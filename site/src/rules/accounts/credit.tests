@@ -1,7 +1,7 @@
-import ../day { Day }
+import ../day { Day, Entry }
 import ../sessions { Court, Match, Session, Slot }
 import ../requests/requests { Wish }
-import ../testing/fixtures { any_time, day_on, names, span }
+import ../testing/fixtures { any_time, at, court, day_on, day_with, hit, names, small_day, span }
 import ../testing/ranges { Who }
 
 fn outing(times: Str, court: CourtKind) -> Outing {
@@ -88,4 +88,23 @@ test "an unmet wish earns just if it could have been met on a dry and empty day"
     == (could_have_hours and not wanted.span().covers(session.slot.span))
   expect hardships.has(:wrong_partner)
     == (could_have_partner and session.partner_of("Cat") != names[partner])
+}
+
+test "today's dawn slot buys tomorrow's match court" {
+  var day = day_with([hit("Cat", "Eve", "Near", "7-8"), hit("Gil", "Joy", "Near", "9-10")]).next()
+  expect day.credit_of("Cat") == 3 and day.credit_of("Gil") == 0
+  day.enter(["Gil", "Joy", "Cat", "Eve"].map(name => Entry.wish(name, Wish {
+    wants_match_court: true,
+  })))
+
+  for name in ["Cat", "Eve"] { expect day.schedule.session_of(name)?.slot.court == "Center" }
+  expect day.next().credit_of("Cat") == 0 and day.next().credit_of("Gil") == 1
+}
+
+test "a partner who's lost to one of the day's results still earns" {
+  var day = small_day()
+  day.enter(any_time(["Ada", "Gil"]) + [:wish("Cat", Wish { partner: "Ada" })])
+  day.schedule.advance(at("7"))
+  day.record_result("Ada", "Bea")
+  expect day.statement_of("Cat").hardships.has(:wrong_partner)
 }

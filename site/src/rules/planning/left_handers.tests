@@ -2,9 +2,9 @@
 // finished sheet, as a coach would.
 import ../day { Day }
 import ../players { is_left_handed }
-import ../requests/requests { Request }
+import ../requests/requests { Request, Wish }
 import ../testing/evenings { Evening }
-import ../testing/fixtures { at, names }
+import ../testing/fixtures { any_time, at, day_with, game, hit, names, small_day }
 import ../testing/ranges { Who }
 
 fn partner_of(day: Day, player: Request) -> Request? {
@@ -75,4 +75,43 @@ test "that's still so when the day is replanned after some results" (
 
   day.replan()
   expect_no_left_hander_to_spare(day)
+}
+
+test "someone about to face a left-hander warms up with another" {
+  var day = small_day()
+  day.enter(any_time(names) + [:listing(game("Ada", "Bea", "12"))])
+  expect day.schedule.session_of("Ada")?.partner_of("Ada") == "Ivy"
+}
+
+test "a wish for a left-hander doesn't take the only one from a player who is about to face one" {
+  var day = small_day()
+  day.opening_credit["Gil"] = 1
+  day.enter(any_time(["Ada", "Ivy", "Joy"]) + [:wish("Gil", Wish { wants_left_hander: true })])
+  expect day.schedule.session_of("Ada")?.partner_of("Ada") == "Ivy"
+}
+
+test "a left-hander isn't kept for a player whose match is too early for any warm-up" {
+  var day = small_day()
+  day.players[3].is_left_handed = true  // Cat faces Dee.
+  for place, name in ["Ada", "Ivy", "Joy"] { day.opening_credit[name] = 9 - place }
+  day.enter(any_time(["Cat", "Ivy", "Joy"]) + [:listing(game("Ada", "Bea", "7:30"))])
+  expect day.schedule.session_of("Cat")?.partner_of("Cat") == "Ivy"
+}
+
+test "a latecomer who faces a left-hander joins the one who is hitting alone" {
+  var day = day_with([hit("Gil", none, "Near", "9-10"), hit("Ivy", none, "Near", "10-11")])
+  day.schedule.advance(at("8"))
+  day.opening_credit["Ada"] = 1
+  day.enter(any_time(if each(false, true) { ["Ada", "Cat"] } else { ["Ada"] }))
+  expect day.schedule.session_of("Ada")?.partner_of("Ada") == "Ivy"
+}
+
+test "a result during the day gets a left-hander for the player who now faces one" {
+  var day = small_day()
+  day.record_result("Cat", "Dee")
+  day.enter([:listing(game("Ada", "Bea", "8"))])
+  day.record_result("Bea", "Ada")
+  for place, name in ["Cat", "Joy"] { day.opening_credit[name] = 9 - place }
+  day.enter(any_time(["Cat", "Gil", "Ivy", "Joy"]))
+  expect day.schedule.session_of("Cat")?.partner_of("Cat") == "Ivy"
 }

@@ -5,7 +5,9 @@ import ../day { Day, Entry }
 import ../sessions { Match, Session }
 import ../requests/requests { Request, Wish }
 import ../testing/evenings { Credit, Evening }
-import ../testing/fixtures { at, court, day_on, describe, game, hit, names, pinned, span }
+import ../testing/fixtures {
+  at, court, day_on, describe, game, hit, names, pinned, small_day, span,
+}
 import ../testing/ranges { Who }
 import ../testing/tight_days { could_fit, playing }
 
@@ -264,4 +266,18 @@ test "a wish for the picker doesn't win the place by making it too short for any
     :wish("Eve", Wish { partner: "Cat" }),
   ])
   expect describe(on_center(day)) == ["Cat & Joy: Center, 09:00–10:00"]
+}
+
+test "nobody gets a match court over someone with more credit and the same wish" (
+  credits: [u8; 6],
+) {
+  askers = ["Bea", "Cat", "Eve", "Gil", "Ivy", "Joy"]
+  var day = small_day()
+  for i, name in askers { day.opening_credit[name] = credits[i] }
+  day.enter(askers.map(name => Entry.wish(name, Wish { wants_match_court: true })))
+  winners = askers.filter(name => day.schedule.session_of(name)?.slot.court == "Center")
+  expect winners.size == 2
+  for loser in askers.filter(name => not winners.has(name)) {
+    expect winners.all(winner => day.credit_of(winner) >= day.credit_of(loser))
+  }
 }
