@@ -14,6 +14,10 @@ pub const stays_warm_for = 3 * hour
 pub data Conditions is Json {
   courts: List<Court>,
   draw: Draw,
+  // Credit for missing a left-hander or a partner goes by the draw as it stood when the day began,
+  // so that an afternoon's result can't change what the morning earned. Only a replacement changes
+  // it.
+  morning_draw: Draw,
   matches: List<Match> = [],
   closures: List<Slot> = [],
 }
@@ -43,12 +47,23 @@ pub type Objection =
   | has_lost(Name)
   | match_begun(Match)
 
+// A day with no matches or closures yet.
+pub fn Conditions.new(take courts: List<Court>, draw: Draw) -> Conditions {
+  Conditions { courts, draw, morning_draw: draw }
+}
+
 pub fn Conditions.kind_of(self, court: Str) -> CourtKind? {
   @courts.first_where(it => it.name == court)?.kind
 }
 
 // A player's first match of the day. After rain, a winner may be given a second.
 pub fn Conditions.match_of(self, name: Str) -> Match? { @matches.first_where(it => it.has(name)) }
+
+// Whom a player's credit takes her to face: today's opponent, or else all who could be next.
+pub fn Conditions.opponents_of(self, name: Str) -> List<Name> {
+  game = @match_of(name) else return @morning_draw.next_opponents(name)
+  [game.opponent_of(name)]
+}
 
 pub fn Conditions.first_start(self, name: Str) -> Int? {
   @matches.filter(it => it.has(name)).map(it => it.start).min()
@@ -62,11 +77,12 @@ pub fn Conditions.has_result(self, game: Match) -> Bool {
   @draw.winner_of(game.first, game.second) is not none
 }
 
-// The same draw and order of play, with one player in another's place.
+// The same draws and order of play, with one player in another's place.
 pub fn Conditions.with_replacement(self, leaving: Str, coming: Str) -> Conditions {
   Conditions {
     ..self,
     draw: @draw.with_replacement(leaving, coming),
+    morning_draw: @morning_draw.with_replacement(leaving, coming),
     matches: @matches.map(it => it.with_replacement(leaving, coming)),
   }
 }

@@ -5,8 +5,8 @@ import ./clock { Span, end_of_day, half_hour }
 import ./conditions { Conditions, Objection, rest_before_match }
 import ./players { Name, Player, is_left_handed, short_name }
 import ./schedule {
-  Schedule, is_as_played, is_clear_of_all, is_in_hours, is_in_way_of_match, keeps_the_past,
-  pairs_opponents, suits,
+  BygoneDraw, Schedule, ScheduleV1, is_as_played, is_clear_of_all, is_in_hours, is_in_way_of_match,
+  keeps_the_past, pairs_opponents, suits,
 }
 import ./sessions { Court, Match, Sacrifice, Session, Slot }
 import ./accounts/credit { Outing, Statement, balance_due, dawn_ends, statement }
@@ -22,6 +22,7 @@ part accounts/statements
 part booking/pins
 part delays/declining
 part draw/results
+part history/older_days
 part history/played
 part planning/settling
 part rain/replanning
@@ -30,16 +31,11 @@ part requests/entries
 part requests/queue
 part seeding
 
-pub data Day is Json {
+pub data Day {
   // Monday is 0.
   key number: Size,
   players: List<Player>,
   schedule: Schedule,
-  // Credit for missing a left-hander or a partner goes by the draw as it stood when the day began,
-  // so that an afternoon's result can't change what the morning earned. Only a replacement changes
-  // it, and then not for the sessions that have begun.
-  morning_draw: Draw,
-  bygone_draws: List<BygoneDraw> = [],
   opening_credit: Map<Name, Int> = Map(),
   wishes: Map<Name, Wish> = Map(),
   sacrifices: Sacrifices = Map(),
@@ -47,14 +43,11 @@ pub data Day is Json {
   old_rules_until: Int = 0,
 }
 
-// The morning's draw as it stood until a player was replaced.
-pub data BygoneDraw is Json { until: Int, draw: Draw }
-
 pub type Wishes = Map<Name, Wish>
 pub type Sacrifices = Map<Name, Sacrifice>
 
 pub fn Day.first(take players: List<Player>, take courts: List<Court>, draw: Draw) -> Day {
-  Day { number: 0, players, schedule: Schedule(Conditions { courts, draw }), morning_draw: draw }
+  Day { number: 0, players, schedule: Schedule(Conditions(courts, draw)) }
 }
 
 // A blank sheet for the day after this one.
@@ -83,33 +76,6 @@ pub fn Day.next(self) -> Day {
   }
 
   next
-}
-
-// The morning's draw, with the replacements that came before a player's session began.
-pub fn Day.morning_draw_for(self, name: Str) -> read Draw {
-  @morning_draw_at(@schedule.start_for(name) else return @morning_draw)
-}
-
-fn Day.morning_draw_at(self, time: Int) -> read Draw {
-  if @bygone_draws.first_where(it => time < it.until) is some(then) {
-    then.draw
-  } else {
-    @morning_draw
-  }
-}
-
-// What a player's explanation goes by: everything as it stood when her session began, if it has.
-pub fn Day.conditions_for(self, name: Str) -> Conditions {
-  start = @schedule.start_for(name) else return @schedule.conditions
-  if start >= @schedule.now { return @schedule.conditions }
-  outlook = @schedule.outlook_at(start)
-  Conditions {
-    courts: @schedule.courts_for(name),
-    matches: @schedule.matches_for(name),
-    draw: outlook?.draw else @morning_draw_at(start),
-    closures: outlook?.closures
-      else @schedule.conditions.closures.filter(it => it.span.from <= start),
-  }
 }
 
 pub fn Day.has_hit(self, name: Str) -> Bool { @schedule.has_hit(name) }

@@ -7,6 +7,7 @@ import ./conditions { Conditions, Objection }
 import ./players { Name }
 import ./sessions { Court, Match, SecondWarmUp, Session, Slot }
 import ./draw/draw { Draw }
+import ./history/history { History, Snapshot }
 import ./matches/order_of_play {
   is_in_order, is_unmoved, lists, order_after_rain, order_with, order_without, starts_dry,
 }
@@ -15,15 +16,11 @@ part booking/booking
 part booking/making_way
 part delays/second_warm_ups
 part draw/redrawing
+part history/looking_back
+part history/older_schedules
 part matches/listing
 part rain/closures
 part replacing/handover
-
-// The courts and matches as they stood until the desk changed them.
-pub data Bygone is Json { until: Int, courts: List<Court>, matches: List<Match> }
-
-// The draw and the closures as a change left them. A day has none before its first such change.
-pub data Outlook is Json { from: Int, draw: Draw, closures: List<Slot> }
 
 pub type Schedule {
   pub readonly conditions: Conditions,
@@ -33,9 +30,8 @@ pub type Schedule {
   // The session that each player lost to rain. Only one a day counts, so if the rain follows it to
   // another court, that's still the same loss.
   pub readonly washouts: Map<Name, Session> = Map(),
-  // What the sessions that have begun were played under, oldest first.
-  bygones: List<Bygone> = [],
-  outlooks: List<Outlook> = [],
+  // What the sessions that have begun were played under.
+  history: History = History {},
   // Those who are down for a second warm-up, whether or not it's booked or has been played.
   pub readonly second_warm_ups: List<SecondWarmUp> = [],
 }
@@ -82,8 +78,9 @@ pub type Schedule {
       if game.is_behind(ahead) { game.start >= kept_until(ahead) }
     }
   }
-  // Only the past is bygone.
-  claim every then in @bygones { then.until <= @now }
+  // The history begins once the day has, and says nothing of what's to come.
+  claim @now <= 0 or not @history.snapshots.is_empty()
+  claim every then in @history.snapshots { then.from <= @now }
   // Only rain can take a session that has begun, or note one as lost.
   claim every method except [close_court, put_matches_back] { keeps_the_past(old self, self) }
   // A wet court stays closed until the desk reopens it.
@@ -103,13 +100,12 @@ pub spec fn keeps_the_past(before: Schedule, after: Schedule) -> Bool {
     }
 }
 
-// The session is still on the sheet, with the matches, courts and draw that it began under.
+// The session is still on the sheet, with the conditions that it began under. Nothing has begun on
+// the evening before.
 pub spec fn is_as_played(session: Session, before: Schedule, after: Schedule) -> Bool {
   start = session.slot.span.from
   after.sessions.has(session)
-    and after.matches_at(start) == before.matches_at(start)
-    and after.courts_at(start) == before.courts_at(start)
-    and after.outlook_at(start) == before.outlook_at(start)
+    and (before.now <= 0 or after.history.at(start) == before.history.at(start))
 }
 
 // This and the next six state the rules for the claims. The code has checks of its own.
@@ -204,53 +200,3 @@ pub fn Schedule.warm_up_holders(self) -> List<Name> {
     .flat_map(session => session.players().filter(name => session.counts_for(name)))
     .filter(name => @conditions.match_of(name) is not none)
 }
-
-// A player's account goes by the matches and courts as they stood when her session began.
-pub fn Schedule.matches_for(self, name: Str) -> [Match] {
-  claim @has_hit(name) or result == @conditions.matches
-
-  @matches_at(@start_for(name) else return @conditions.matches)
-}
-
-pub fn Schedule.courts_for(self, name: Str) -> [Court] {
-  claim @has_hit(name) or result == @conditions.courts
-
-  @courts_at(@start_for(name) else return @conditions.courts)
-}
-
-pub fn Schedule.start_for(self, name: Str) -> Int? { @session_of(name)?.slot.span.from }
-
-fn Schedule.matches_at(self, time: Int) -> [Match] {
-  if @bygones.first_where(it => time < it.until) is some(then) {
-    then.matches
-  } else {
-    @conditions.matches
-  }
-}
-
-fn Schedule.courts_at(self, time: Int) -> [Court] {
-  if @bygones.first_where(it => time < it.until) is some(then) {
-    then.courts
-  } else {
-    @conditions.courts
-  }
-}
-
-// This comes before any change to the courts or the matches.
-fn Schedule.keep_bygone(edit self) {
-  if not @sessions.any(it => @has_begun(it)) or @bygones.any(it => it.until >= @now) { return }
-  @bygones.push(Bygone { until: @now, courts: @conditions.courts, matches: @conditions.matches })
-}
-
-pub fn Schedule.outlook_at(self, time: Int) -> Outlook? {
-  @outlooks.last_where(it => it.from <= time)
-}
-
-// This comes after any change to the draw or the closures.
-fn Schedule.note_outlook(edit self) {
-  if @outlooks.last()?.from == @now { _ = @outlooks.pop() }
-  @outlooks.push(Outlook { from: @now, draw: @conditions.draw, closures: @conditions.closures })
-}
-
-// The clock never goes back.
-pub fn Schedule.advance(edit self, time: Int) { @now = max(@now, time) }

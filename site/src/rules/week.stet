@@ -73,8 +73,7 @@ spec fn is_blank_day_after(next: Day, day: Day) -> Bool {
   (courts, draw) = (day.schedule.conditions.courts, day.schedule.conditions.draw)
   next.number == day.number + 1
     and next.players == day.players
-    and next.schedule.conditions == Conditions { courts, draw }
-    and next.morning_draw == draw
+    and next.schedule.conditions == Conditions { courts, draw, morning_draw: draw }
     and next.schedule.now == 0
     and next.schedule.sessions.is_empty()
     and next.schedule.washouts.size == 0

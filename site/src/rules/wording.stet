@@ -148,8 +148,8 @@ pub fn missed_partner_text(day: Day, name: Str) -> Text? {
   wanted = try request.wish.partner
   (short, theirs) = (day.short_name(wanted), day.schedule.session_of(wanted))
   if day.schedule.session_of(name)?.has(wanted) == true { return none }
-  if day.morning_draw_for(name).may_meet_next(name, wanted)
-      or day.conditions_for(name).draw.may_meet_next(name, wanted) {
+  then = day.schedule.conditions_told_to(name)
+  if then.morning_draw.may_meet_next(name, wanted) or then.draw.may_meet_next(name, wanted) {
     return "{short} could be the next opponent, so they can't hit together."
   }
 
@@ -197,7 +197,8 @@ pub fn impossible_wish_texts(day: Day, request: Request) -> List<Text> {
 
 pub fn left_hander_text(day: Day, name: Str) -> Text? {
   if day.request_of(name)?.faces_left_hander != true { return none }
-  opponents = day.opponents_of(name).map(it => day.short_name(it)).join(" or ")
+  opponents =
+    day.schedule.conditions_for(name).opponents_of(name).map(it => day.short_name(it)).join(" or ")
   partner = day.schedule.session_of(name)?.partner_of(name)
   has_one = partner is some(other) and is_left_handed(day.players, other)
   outcome = if has_one { "and hits with one" } else { "but isn't hitting with one" }

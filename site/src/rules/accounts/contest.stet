@@ -28,7 +28,7 @@ pub data Rival { session: Session, verdict: Verdict }
 // worse. The desk's decisions come first, and then the narrowest misses.
 pub fn rivals(day: Day, name: Str) -> List<Rival> {
   request = day.request_of(name) else return []
-  conditions = day.conditions_for(name)
+  conditions = day.schedule.conditions_told_to(name)
   others = day.schedule.sessions.filter(it => not it.has(name))
   taken = free_slots(conditions, 0, [])
     .filter(slot => conditions.is_in_time(name, slot) and others.any(it => it.slot.overlaps(slot)))

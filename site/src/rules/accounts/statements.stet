@@ -28,7 +28,8 @@ fn Day.outing_of(self, name: Str) -> Outing? {
         and not held.is_second_warm_up_for(name)
         and got.span == held.slot.span
         and got.court
-          == @schedule.courts_for(name).first_where(it => it.name == held.slot.court)?.kind
+          == @schedule.conditions_for(name).courts
+            .first_where(it => it.name == held.slot.court)?.kind
         and got.partner == if held.host == name { held.guest } else { some(held.host) }
     }
   }
@@ -41,7 +42,7 @@ fn Day.outing_of(self, name: Str) -> Outing? {
   partner = session.partner_of(name)
   Outing {
     span: session.slot.span,
-    court: @schedule.courts_for(name).first_where(it => it.name == session.slot.court)?.kind,
+    court: @schedule.conditions_for(name).kind_of(session.slot.court),
     partner,
     has_left_hander: partner is some(other) and is_left_handed(@players, other),
   }

@@ -8,7 +8,6 @@ fn Schedule.set_conditions(edit self, conditions: Conditions) {
   claim @conditions == conditions and @now == old @now
   claim every it in old @sessions { not suits(it, conditions) or @sessions.has(it) }
 
-  @keep_bygone()
   @conditions = conditions
   @sessions = still_possible(@sessions, @conditions, @now)
 }
@@ -18,7 +17,6 @@ pub fn Schedule.set_courts(edit self, take courts: List<Court>) {
     if is_in_hours(session, courts) { @sessions.has(session) }
   }
 
-  @keep_bygone()
   @conditions.courts = courts
   @sessions = still_possible(@sessions, @conditions, @now)
 }

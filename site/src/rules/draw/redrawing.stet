@@ -14,9 +14,9 @@ pub fn Schedule.set_draw(edit self, take draw: Draw) {
   }
 
   @check_draw(draw)
+  if @is_evening_before() { @conditions.morning_draw = draw }
   @conditions.draw = draw
   @sessions = still_possible(@sessions, @conditions, @now)
-  @note_outlook()
 }
 
 fn Schedule.check_draw(self, draw: Draw) {

@@ -30,7 +30,7 @@ fn expect_the_same_bar_to_her_partner(then: Day, now: Day, name: Str) {
   (said, says) = (missed_partner_text(then, name) else "", missed_partner_text(now, name) else "")
   expect says.contains("next opponent") == said.contains("next opponent")
   has_lost_session = then.schedule.session_of(wanted) is some(own)
-    and own.slot.span.from <= (then.schedule.start_for(name) else 0)
+    and own.slot.span.from <= (then.schedule.session_of(name)?.slot.span.from else 0)
     and now.schedule.session_of(wanted) != own
   if now.wishes.get(wanted) != then.wishes.get(wanted) or has_lost_session { return }
   for bar in ["isn't free", "didn't ask"] { expect says.contains(bar) == said.contains(bar) }

@@ -11,14 +11,12 @@ pub spec fn keeps_what_was_played(before: Day, after: Day) -> Bool {
 
 spec fn stands_as_played(session: Session, before: Day, after: Day) -> Bool {
   (host, guest) = (session.host, session.guest else session.host)
-  start = session.slot.span.from
   is_as_played(session, before.schedule, after.schedule)
     and after.wishes.get(host) == before.wishes.get(host)
     and after.wishes.get(guest) == before.wishes.get(guest)
     and identical(after.players, before.players)
     and identical(after.opening_credit, before.opening_credit)
     and after.old_rules_until == before.old_rules_until
-    and (before.schedule.now <= 0 or after.morning_draw_at(start) == before.morning_draw_at(start))
 }
 
 pub proof fn a_played_session_keeps_its_credit(
@@ -48,8 +46,10 @@ pub proof fn a_played_session_keeps_its_conditions(
   require before.schedule.now > 0 and before.schedule.now <= after.schedule.now
   require before.schedule.sessions.has(session) and before.schedule.has_begun(session)
   require session.counts_for(name) and stands_as_played(session, before, after)
+  claim after.schedule.conditions_for(name) == before.schedule.conditions_for(name)
 
-  spec (was, still) = (before.conditions_for(name), after.conditions_for(name))
+  spec (was, still) =
+    (before.schedule.conditions_told_to(name), after.schedule.conditions_told_to(name))
   claim still.draw == was.draw and still.matches == was.matches and still.courts == was.courts
 
   prove before.schedule.session_of(name) == session

@@ -17,7 +17,6 @@ pub fn Schedule.list_matches(edit self, listings: [Match]) {
 }
 
 pub fn Schedule.unlist_match(edit self, a: Str, b: Str) {
-  @keep_bygone()
   @conditions.matches = order_without(@conditions.matches, a, b)
 }
 

@@ -32,7 +32,7 @@ fn faces_one(day: Day, player: Request) -> Bool {
     return is_left_handed(day.players, game.opponent_of(player.name))
   }
 
-  [day.schedule.conditions.draw, day.morning_draw].any(draw => {
+  [day.schedule.conditions.draw, day.schedule.conditions.morning_draw].any(draw => {
     opponents = draw.next_opponents(player.name)
     opponents.size > 0 and opponents.all(it => is_left_handed(day.players, it))
   })

@@ -13,12 +13,7 @@ fn Day.settle(edit self, holders: [Name] = []) {
 
   drop_lapsed_second_warm_ups(edit @schedule)
   vacate_unwanted(edit @schedule, @wishes)
-  if @schedule.is_evening_before() {
-    @morning_draw = @schedule.conditions.draw
-    @replan()
-  } else {
-    @fill_gaps(holders)
-  }
+  if @schedule.is_evening_before() { @replan() } else { @fill_gaps(holders) }
 }
 
 fn vacate_unwanted(edit schedule: Schedule, wishes: Wishes) {

@@ -22,7 +22,6 @@ pub fn Schedule.close_court(edit self, court: Str, until: Int) {
   note_washouts(edit @washouts, @sessions.filter(session => session.slot.overlaps(closure)))
   @sessions.retain(session => not session.slot.overlaps(closure))
   @conditions.closures.push(closure)
-  @note_outlook()
 }
 
 fn note_washouts(edit washouts: Map<Name, Session>, lost: [Session]) {
@@ -63,7 +62,6 @@ pub fn Schedule.put_matches_back(edit self) {
   if matches == @conditions.matches { return }
   if not is_in_order(matches) { panic("rain keeps the matches in their order") }
 
-  @keep_bygone()
   @conditions.matches = matches
   (conditions, now) = (@conditions, @now)
   note_washouts(edit @washouts, @sessions.filter(it => is_displaced(it, conditions, now)))
@@ -103,7 +101,6 @@ pub fn Schedule.reopen_court(edit self, court: Str) {
 
   @conditions.closures = @conditions.closures.filter_map(it => cut_short(it, court, @now))
   @sessions = still_possible(@sessions, @conditions, @now)
-  @note_outlook()
 }
 
 fn cut_short(closure: Slot, court: Str, now: Int) -> Slot? {

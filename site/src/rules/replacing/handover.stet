@@ -28,7 +28,6 @@ pub fn Schedule.replace_player(edit self, leaving: Str, coming: Str) {
   @make_way(coming, conditions)
   @set_conditions(conditions)
   @rename_opponent(leaving, coming)
-  @note_outlook()
 }
 
 pub spec fn Schedule.can_replace(self, leaving: Str, coming: Str) -> Bool {

@@ -31,15 +31,7 @@ pub fn Day.replace_player(edit self, leaving: Str, coming: Str) {
   check_replacement(@schedule, @names(), leaving, coming)
   holders = @schedule.warm_up_holders()
   @schedule.replace_player(leaving, coming)
-  keep_bygone_draw(edit @bygone_draws, @morning_draw, @schedule)
-  @morning_draw = @morning_draw.with_replacement(leaving, coming)
   @settle(holders)
-}
-
-// The sessions that have begun keep the morning's draw as it is now.
-fn keep_bygone_draw(edit bygones: List<BygoneDraw>, draw: Draw, schedule: Schedule) {
-  if schedule.is_evening_before() or bygones.any(it => it.until >= schedule.now) { return }
-  bygones.push(BygoneDraw { until: schedule.now, draw })
 }
 
 spec fn allows_replacement(schedule: Schedule, players: [Name], leaving: Str, coming: Str) -> Bool {

@@ -23,8 +23,13 @@ fn Day.requests_of(self, names: [Name]) -> List<Request> {
 }
 
 pub fn has_request(name: Str, wishes: Wishes, schedule: Schedule) -> Bool {
+  asks_for_court(name, wishes, schedule.conditions)
+    or (not wishes.has(name) and schedule.has_hit(name))
+}
+
+fn asks_for_court(name: Str, wishes: Wishes, conditions: Conditions) -> Bool {
   if wishes.get(name) is some(wish) { return not wish.is_resting }
-  schedule.conditions.match_of(name) is not none or schedule.has_hit(name)
+  conditions.match_of(name) is not none
 }
 
 // A player with a match is down for a warm-up without having to ask.
@@ -35,6 +40,18 @@ pub fn Day.request_of(self, name: Str) -> Request? {
   claim if result is some(request) { @knows_impossible_wishes(request) }
 
   if not has_request(name, @wishes, @schedule) { return none }
+  @request_under(name, @schedule.conditions_for(name))
+}
+
+// Another player's request, as this one's account has it. That's as things stood when the first of
+// their two sessions began.
+pub fn Day.request_seen_by(self, name: Str, other: Str) -> Request? {
+  if @schedule.start_for(other) <= @schedule.start_for(name) { return @request_of(other) }
+  then = @schedule.conditions_for(name)
+  if asks_for_court(other, @wishes, then) { @request_under(other, then) } else { none }
+}
+
+fn Day.request_under(self, name: Str, conditions: Conditions) -> Request {
   wish = @wishes.get(name) else Wish {}
   is_exempt =
     @schedule.sessions.any(it => it.slot.span.from < @old_rules_until and it.counts_for(name))
@@ -43,39 +60,16 @@ pub fn Day.request_of(self, name: Str) -> Request? {
     wish,
     credit: @credit_of(name),
     is_left_handed: is_left_handed(@players, name),
-    faces_left_hander: @are_left_handed(@opponents_of(name)),
-    match_start: @first_match_of(name)?.start,
-    wants_dawn: wish.hours is some(hours) and @holds_only_dawn(name, hours),
+    faces_left_hander: @are_left_handed(conditions.opponents_of(name)),
+    match_start: conditions.match_of(name)?.start,
+    wants_dawn: wish.hours is some(hours) and holds_only_dawn(name, hours, conditions),
     has_impossible_hours: not is_exempt
       and wish.hours is some(hours)
-      and not @could_hit_in(name, hours),
+      and not could_hit_in(name, hours, conditions),
     has_impossible_partner: not is_exempt
       and wish.partner is some(partner)
-      and @morning_draw_for(name).may_meet_next(name, partner),
+      and conditions.morning_draw.may_meet_next(name, partner),
   }
-}
-
-// Another player's wish and match time, as this one's explanation has them. That's by the matches
-// as they stood when the first of their two sessions began.
-pub fn Day.request_seen_by(self, name: Str, other: Str) -> Request? {
-  start = @schedule.start_for(name) else return @request_of(other)
-  if start >= @schedule.now or (@schedule.start_for(other) is some(theirs) and theirs <= start) {
-    return @request_of(other)
-  }
-
-  (wish, game) = (@wishes.get(other), @schedule.matches_for(name).first_where(it => it.has(other)))
-  if wish?.is_resting == true or (wish is none and game is none) { return none }
-  Request { name: other, wish: wish else Wish {}, match_start: game?.start }
-}
-
-// The match that a player's session is a warm-up for, or was when it began.
-fn Day.first_match_of(self, name: Str) -> Match? {
-  @schedule.matches_for(name).first_where(it => it.has(name))
-}
-
-pub fn Day.opponents_of(self, name: Str) -> List<Name> {
-  game = @first_match_of(name) else return @morning_draw_for(name).next_opponents(name)
-  [game.opponent_of(name)]
 }
 
 fn Day.are_left_handed(self, opponents: [Name]) -> Bool {
@@ -83,19 +77,17 @@ fn Day.are_left_handed(self, opponents: [Name]) -> Bool {
 }
 
 // It goes by the opening hours alone, so a slot that's taken, wet or kept for a match counts.
-fn Day.could_hit_in(self, name: Str, hours: Span) -> Bool {
+fn could_hit_in(name: Str, hours: Span, conditions: Conditions) -> Bool {
   claim result == any from in 0..24 * 60 {
-    until = from + if @first_match_of(name) is none { 60 } else { 30 }
+    until = from + if conditions.match_of(name) is none { 60 } else { 30 }
     from % 30 == 0
       and hours.from <= from
       and until <= hours.until
-      and (if @first_match_of(name) is some(game) { until + 30 <= game.start })
-      and any court in @schedule.courts_for(name) {
-        court.hours.from <= from and until <= court.hours.until
-      }
+      and (if conditions.match_of(name) is some(game) { until + 30 <= game.start })
+      and any court in conditions.courts { court.hours.from <= from and until <= court.hours.until }
   }
 
-  (game, courts) = (@first_match_of(name), @schedule.courts_for(name))
+  (game, courts) = (conditions.match_of(name), conditions.courts)
   for from in 0..end_of_day by half_hour {
     span = Span { from, until: from + session_length(game is not none) }
     if game is some(it) and span.until + rest_before_match > it.start { break }
@@ -105,10 +97,10 @@ fn Day.could_hit_in(self, name: Str, hours: Span) -> Bool {
   false
 }
 
-fn Day.holds_only_dawn(self, name: Str, hours: Span) -> Bool {
+fn holds_only_dawn(name: Str, hours: Span, conditions: Conditions) -> Bool {
   hours.from < dawn_ends
-    and @could_hit_in(name, hours)
-    and not @could_hit_in(name, Span { ..hours, from: dawn_ends })
+    and could_hit_in(name, hours, conditions)
+    and not could_hit_in(name, Span { ..hours, from: dawn_ends }, conditions)
 }
 
 // A player wants a court if they have a wish or a match, unless the wish is to rest.
@@ -129,11 +121,13 @@ spec fn Day.is_as_asked(self, request: Request) -> Bool {
   name = request.name
   request.wish == (@wishes.get(name) else Wish {})
     and request.credit == (@opening_credit.get(name) else 0)
-    and request.match_start == @schedule.matches_for(name).first_where(it => it.has(name))?.start
+    and request.match_start
+      == @schedule.conditions_for(name).matches.first_where(it => it.has(name))?.start
 }
 
 spec fn Day.knows_impossible_wishes(self, request: Request) -> Bool {
   (name, wish) = (request.name, request.wish)
+  then = @schedule.conditions_for(name)
   is_under_old_rules = any session in @schedule.sessions {
     session.counts_for(name) and session.slot.span.from < @old_rules_until
   }
@@ -142,17 +136,18 @@ spec fn Day.knows_impossible_wishes(self, request: Request) -> Bool {
     return not request.has_impossible_hours and not request.has_impossible_partner
   }
 
-  request.has_impossible_hours == (wish.hours is some(hours) and not @could_hit_in(name, hours))
+  request.has_impossible_hours
+      == (wish.hours is some(hours) and not could_hit_in(name, hours, then))
     and request.has_impossible_partner
-      == (wish.partner is some(partner) and @morning_draw_for(name).may_meet_next(name, partner))
+      == (wish.partner is some(partner) and then.morning_draw.may_meet_next(name, partner))
 }
 
 // Today's opponent is left-handed, or else all of those who could be next are.
 spec fn Day.faces_left_hander(self, name: Str) -> Bool {
-  if @schedule.matches_for(name).first_where(it => it.has(name)) is some(game) {
+  if @schedule.conditions_for(name).matches.first_where(it => it.has(name)) is some(game) {
     return is_left_handed(@players, if game.first == name { game.second } else { game.first })
   }
 
-  next = @morning_draw_for(name).next_opponents(name)
+  next = @schedule.conditions_for(name).morning_draw.next_opponents(name)
   next.size > 0 and every opponent in next { is_left_handed(@players, opponent) }
 }

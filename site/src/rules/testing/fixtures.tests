@@ -37,14 +37,13 @@ pub fn behind(ahead: Match, first: Str, second: Str, not_before: Str = "") -> Ma
 
 // Ada plays Bea, Cat plays Dee, and so on.
 pub fn small_conditions() -> Conditions {
-  Conditions {
-    courts: [
-      court("Center", :match_court, "9-10"),
-      court("Near", :nearby, "7-13"),
-      court("Far", :distant, "9-13"),
-    ],
-    draw: Draw.of(["Ada", "Bea", "Cat", "Dee", "Eve", "Fay", "Gil", "Hal"]),
-  }
+  courts: List<Court> = [
+    court("Center", :match_court, "9-10"),
+    court("Near", :nearby, "7-13"),
+    court("Far", :distant, "9-13"),
+  ]
+
+  Conditions(courts, Draw.of(["Ada", "Bea", "Cat", "Dee", "Eve", "Fay", "Gil", "Hal"]))
 }
 
 pub fn describe(sessions: [Session]) -> List<Text> {
