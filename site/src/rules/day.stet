@@ -90,7 +90,7 @@ pub fn Day.set_courts(edit self, take courts: List<Court>) {
     if @is_live_pin(pin) and is_in_hours(pin, courts) { @schedule.sessions.has(pin) }
   }
 
-  holders = @schedule.warm_up_holders()
-  @schedule.set_courts(courts)
-  @settle(holders)
+  var changed = @schedule
+  changed.set_courts(courts)
+  @settle(changed)
 }

@@ -89,6 +89,7 @@ pub fn Twins.enter(edit self, entries: [Entry]) {
     unfold Day.enter
     unfold Day.settle
     unfold Day.replan
+    unfold Day.fill_gaps_in
     unfold Day.fill_gaps
   }
 
@@ -103,6 +104,7 @@ pub fn Twins.withdraw_wish(edit self, name: Str) {
     unfold Day.withdraw_wish
     unfold Day.settle
     unfold Day.replan
+    unfold Day.fill_gaps_in
     unfold Day.fill_gaps
   }
 
@@ -116,6 +118,7 @@ pub fn Twins.unlist_match(edit self, first: Str, second: Str) {
     unfold Day.unlist_match
     unfold Day.settle
     unfold Day.replan
+    unfold Day.fill_gaps_in
     unfold Day.fill_gaps
   }
 
@@ -129,6 +132,7 @@ pub fn Twins.record_result(edit self, winner: Str, loser: Str) {
     unfold Day.record_result
     unfold Day.settle
     unfold Day.replan
+    unfold Day.fill_gaps_in
     unfold Day.fill_gaps
   }
 
@@ -142,6 +146,7 @@ pub fn Twins.take_back_result(edit self, loser: Str) {
     unfold Day.take_back_result
     unfold Day.settle
     unfold Day.replan
+    unfold Day.fill_gaps_in
     unfold Day.fill_gaps
   }
 
@@ -155,6 +160,7 @@ pub fn Twins.replace_player(edit self, leaving: Str, coming: Str) {
     unfold Day.replace_player
     unfold Day.settle
     unfold Day.replan
+    unfold Day.fill_gaps_in
     unfold Day.fill_gaps
   }
 

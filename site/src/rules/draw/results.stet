@@ -15,9 +15,9 @@ pub fn Day.record_result(edit self, winner: Str, loser: Str) {
   }
 
   if not @schedule.conditions.draw.is_due(winner, loser) { return }
-  holders = @schedule.warm_up_holders()
-  note_result(edit @schedule, winner, loser)
-  @settle(holders)
+  var changed = @schedule
+  note_result(edit changed, winner, loser)
+  @settle(changed)
 }
 
 // A result shows that its match has started, so the clock catches up. Otherwise a desk that hadn't
@@ -59,10 +59,10 @@ pub fn Day.take_back_result(edit self, loser: Str) {
     }
   }
 
-  holders = @schedule.warm_up_holders()
-  take_back(edit @schedule, loser)
-  catch_up_with_rain(edit @schedule)
-  @settle(holders)
+  var changed = @schedule
+  take_back(edit changed, loser)
+  catch_up_with_rain(edit changed)
+  @settle(changed)
 }
 
 fn take_back(edit schedule: Schedule, loser: Str) {

@@ -1,19 +1,23 @@
 // When the sheet is planned again, and how much of it.
 part of day
 
-// The evening's sheet is a draft, so any change redoes it. Once the day has begun, people have
-// made plans by it.
-fn Day.settle(edit self, holders: [Name] = []) {
-  claim identical(@wishes, old @wishes)
-    and identical(@schedule.conditions, old @schedule.conditions)
-  claim keeps_what_was_played(old self, self)
-  claim every pin in old @schedule.sessions {
+// A change is made to a copy of the schedule, which is then handed in here. The evening's sheet is
+// a draft, so any change redoes it. Once the day has begun, people have made plans by it.
+fn Day.settle(edit self, take changed: Schedule) {
+  claim identical(@wishes, old @wishes) and identical(@schedule.conditions, old changed.conditions)
+  claim keeps_what_was_played(Day { ..old self, schedule: old changed }, self)
+  claim every pin in old changed.sessions {
     if @is_live_pin(pin) { @schedule.sessions.has(pin) }
   }
 
-  drop_lapsed_second_warm_ups(edit @schedule)
-  vacate_unwanted(edit @schedule, @wishes)
-  if @schedule.is_evening_before() { @replan() } else { @fill_gaps(holders) }
+  drop_lapsed_second_warm_ups(edit changed)
+  vacate_unwanted(edit changed, @wishes)
+  if changed.is_evening_before() {
+    @schedule = changed
+    @replan()
+  } else {
+    @fill_gaps_in(changed)
+  }
 }
 
 fn vacate_unwanted(edit schedule: Schedule, wishes: Wishes) {
@@ -48,8 +52,18 @@ fn sacrifices_of_placed(schedule: Schedule, take sacrifices: Sacrifices) -> Sacr
   sacrifices
 }
 
-// Finds places for whoever has none. Nobody else is moved, except to make room for a warm-up. After
-// a change that can take sessions off, `holders` has those who had a warm-up before it.
+// Takes a changed schedule in place of the day's. If the change cost anyone her warm-up, she comes
+// before those who had none.
+fn Day.fill_gaps_in(edit self, take changed: Schedule) {
+  claim keeps_fixed(old changed, @schedule)
+  claim keeps_what_was_played(Day { ..old self, schedule: old changed }, self)
+
+  holders = @schedule.warm_up_holders()
+  @schedule = changed
+  @fill_gaps(holders)
+}
+
+// Finds places for whoever has none. Nobody else is moved, except to make room for a warm-up.
 pub fn Day.fill_gaps(edit self, holders: [Name] = []) {
   claim keeps_fixed(old @schedule, @schedule)
   claim keeps_what_was_played(old self, self)

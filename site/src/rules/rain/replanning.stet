@@ -20,9 +20,9 @@ pub fn Day.close_courts(edit self, courts: [Text], until: Int) {
     not is_rained_on(session, courts, @schedule.now, until)
   }
 
-  holders = @schedule.warm_up_holders()
-  rain_on(edit @schedule, @wishes, courts, until)
-  @fill_gaps(holders)
+  var changed = @schedule
+  rain_on(edit changed, @wishes, courts, until)
+  @fill_gaps_in(changed)
 }
 
 fn rain_on(edit schedule: Schedule, wishes: Wishes, courts: [Text], until: Int) {

@@ -29,9 +29,9 @@ pub fn Day.replace_player(edit self, leaving: Str, coming: Str) {
   }
 
   check_replacement(@schedule, @names(), leaving, coming)
-  holders = @schedule.warm_up_holders()
-  @schedule.replace_player(leaving, coming)
-  @settle(holders)
+  var changed = @schedule
+  changed.replace_player(leaving, coming)
+  @settle(changed)
 }
 
 spec fn allows_replacement(schedule: Schedule, players: [Name], leaving: Str, coming: Str) -> Bool {

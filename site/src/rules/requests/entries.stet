@@ -18,9 +18,9 @@ pub fn Day.enter(edit self, entries: [Entry]) {
     }
   }
 
-  holders = @schedule.warm_up_holders()
-  note_entries(entries, @left_handers_of(@names()), edit @wishes, edit @schedule)
-  @settle(holders)
+  var changed = @schedule
+  note_entries(entries, @left_handers_of(@names()), edit @wishes, edit changed)
+  @settle(changed)
 }
 
 fn note_entries(
@@ -114,7 +114,7 @@ pub fn Day.withdraw_wish(edit self, name: Str) {
   }
 
   forget_wish(name, edit @wishes, @schedule)
-  @settle()
+  @settle(copy @schedule)
 }
 
 fn forget_wish(name: Str, edit wishes: Wishes, schedule: Schedule) {
@@ -128,6 +128,7 @@ pub fn Day.unlist_match(edit self, a: Str, b: Str) {
     if @is_live_pin(pin) { @schedule.sessions.has(pin) }
   }
 
-  @schedule.unlist_match(a, b)
-  @settle()
+  var changed = @schedule
+  changed.unlist_match(a, b)
+  @settle(changed)
 }
