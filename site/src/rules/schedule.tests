@@ -115,3 +115,18 @@ test "rain on a second warm-up is a loss only for a partner whose first session 
   schedule.close_court("Far", at("12"))
   expect schedule.washouts.keys() == ["Eve"] and schedule.second_warm_ups == [for_ada]
 }
+
+test "a partner who's left by a match keeps her place on the sheet, and any other goes last" {
+  var schedule = Schedule(small_conditions())
+  for it in [
+    hit("Joy", "Eve", "Near", "11-12"), hit("Cat", "Gil", "Far", "11-12"),
+    hit("Ivy", none, "Near", "9-10"),
+  ] {
+    schedule.book(it)
+  }
+
+  schedule.list_matches([game("Ada", "Bea", "11"), game("Cat", "Dee", "12")])
+  expect schedule.sessions.map(it => it.host) == ["Joy", "Gil", "Ivy"]
+  if each(false, true) { schedule.replace_player("Ada", "Joy") } else { schedule.vacate("Joy") }
+  expect schedule.sessions.map(it => it.players()) == [["Gil"], ["Ivy"], ["Eve"]]
+}

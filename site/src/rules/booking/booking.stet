@@ -41,13 +41,28 @@ pub fn Schedule.cancel(edit self, name: Str) {
   @sessions = @sessions.filter(it => not @is_current(it, name))
 }
 
-// Takes one player out of their session. Their partner keeps the court.
+// Takes a player out of her session, unless it has begun.
 pub fn Schedule.vacate(edit self, name: Str) {
   claim every other in old @sessions { (old self).is_current(other, name) or @sessions.has(other) }
 
-  session = @current_session_of(name) else return
-  @cancel(name)
-  @book(session.without(name) else return)
+  session = copy @current_session_of(name) else return
+  if @has_begun(session) { fail Objection.already_begun }
+  @take_out(session, name)
+}
+
+// This is how anyone leaves a session, and her partner keeps the court. What's left counts as the
+// last to be booked, which settles the planner's ties, unless it keeps its place on the sheet.
+fn Schedule.take_out(edit self, session: Session, name: Str, keeps_place: Bool = false) {
+  proved require @sessions.has(session) and session.has(name) and not @has_begun(session)
+  claim identical(self, Schedule { ..old self, sessions: @sessions })
+  claim every it in old @sessions { it == session or @sessions.has(it) }
+  claim every it in @sessions { old @sessions.has(it) or it == session.without(name) }
+  claim if session.without(name) is some(alone) { @sessions.has(alone) }
+
+  position = @sessions.find(session) else panic("it's on the sheet")
+  _ = @sessions.remove(position)
+  alone = session.without(name) else return
+  @sessions.insert(if keeps_place { position } else { @sessions.size }, alone)
 }
 
 pub fn Schedule.set_pinned(edit self, name: Str, is_pinned: Bool) {

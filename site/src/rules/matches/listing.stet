@@ -30,7 +30,16 @@ fn Schedule.set_matches(edit self, matches: [Match]) {
 
   @check_matches(matches)
   conditions = Conditions { ..@conditions, matches }
-  @call_away(conditions)
+  @make_way(conditions)
+  prove every it in old @sessions {
+    it.slot.span.from < @now
+      or (may_stay(it, it.host, conditions, @sessions)
+        and may_stay(it, it.guest else it.host, conditions, @sessions))
+  } by {
+    only_the_match_objects(it, it.host, conditions)
+    only_the_match_objects(it, it.guest else it.host, conditions)
+  }
+
   @set_conditions(conditions)
 }
 
@@ -114,4 +123,27 @@ spec fn keeps_court(session: Session, other: Name, after: Schedule) -> Bool {
   not is_clear_of_all(alone, after.conditions.matches)
     or after.sessions.has(session)
     or after.sessions.has(alone)
+}
+
+// If the partner of `other` could hit alone, she is left in a session that nothing objects to.
+spec fn may_stay(session: Session, other: Name, conditions: Conditions, left: [Session]) -> Bool {
+  alone = session.without(other) else return true
+  not is_clear_of_all(alone, conditions.matches)
+    or (left.has(session) and conditions.objection(session) is none)
+    or (left.has(alone) and conditions.objection(alone) is none)
+}
+
+proof fn only_the_match_objects(session: Session, other: Name, conditions: Conditions) {
+  claim if session.has(other)
+      and session.guest != session.host
+      and session.slot.span.from < session.slot.span.until
+      and is_in_hours(session, conditions.courts)
+      and not conditions.is_wet(session.slot)
+      and not pairs_opponents(session, conditions.draw)
+      and session.without(other) is some(alone)
+      and is_clear_of_all(alone, conditions.matches) {
+    conditions.objection(alone) is none
+      and (conditions.objection(session) is none
+        or conditions.objection(session) == :too_near_match(other))
+  }
 }

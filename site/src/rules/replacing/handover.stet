@@ -25,7 +25,7 @@ pub fn Schedule.replace_player(edit self, leaving: Str, coming: Str) {
   conditions = @conditions.with_replacement(leaving, coming)
   @check_draw(conditions.draw)
   @check_matches(conditions.matches)
-  @make_way(coming, conditions)
+  @make_way(conditions, newcomer: coming)
   @set_conditions(conditions)
   @rename_opponent(leaving, coming)
 }
