@@ -1,11 +1,10 @@
 // Answers the coach's question: who got the slot that my player wanted, and why?
-import ../conditions { Conditions }
 import ../day { Day }
 import ../players { Name }
 import ../sessions { Session, Slot }
+import ../planning/dislike { dislike }
 import ../planning/vacancies { free_slots }
 import ../requests/requests { Request }
-import ./credit { dislike }
 
 // Why someone else has the slot. Each name is that of the player who picked it.
 pub type Verdict =
@@ -28,24 +27,22 @@ pub data Rival { session: Session, verdict: Verdict }
 // worse. The desk's decisions come first, and then the narrowest misses.
 pub fn rivals(day: Day, name: Str) -> List<Rival> {
   request = day.request_of(name) else return []
-  conditions = day.schedule.conditions_told_to(name)
+  then = day.schedule.conditions_told_to(name)
   others = day.schedule.sessions.filter(it => not it.has(name))
-  taken = free_slots(conditions, 0, [])
-    .filter(slot => conditions.is_in_time(name, slot) and others.any(it => it.slot.overlaps(slot)))
-  best = taken.map(slot => cost(conditions, request, slot)).min() else return []
-  if day.schedule.session_of(name) is some(own) and cost(conditions, request, own.slot) <= best {
+  taken = free_slots(then, 0, [])
+    .filter(slot => then.is_in_time(name, slot) and others.any(it => it.slot.overlaps(slot)))
+  least = taken.map(it => dislike(request, it.span, then.kind_of(it.court))).min() else return []
+  if day.schedule.session_of(name)?.slot is some(own)
+      and dislike(request, own.span, then.kind_of(own.court)) <= least {
     return []
   }
 
-  (queue, wanted) = (day.queue(), taken.filter(slot => cost(conditions, request, slot) == best))
+  wanted = taken.filter(it => dislike(request, it.span, then.kind_of(it.court)) == least)
+  queue = day.queue()
   others
     .filter(session => wanted.any(slot => slot.overlaps(session.slot)))
     .sorted_by(session => (not session.is_pinned, -(session.turn() else Int.max_value())))
     .map(session => Rival { session, verdict: verdict(day, queue, request, session) })
-}
-
-fn cost(conditions: Conditions, request: Request, slot: Slot) -> Int {
-  dislike(request, slot.span, conditions.kind_of(slot.court))
 }
 
 fn verdict(day: Day, queue: [Request], request: Request, session: Session) -> Verdict {

@@ -92,16 +92,6 @@ pub fn slot_hardships(request: Request, span: Span, court: CourtKind?) -> List<H
   found
 }
 
-pub fn is_chosen_dawn(request: Request, span: Span) -> Bool {
-  request.wants_dawn and span.from < dawn_ends and request.wish.allows(span)
-}
-
-// How much a player would mind a slot. That's what it earns, except for a dawn that she asked for.
-pub fn dislike(request: Request, span: Span, court: CourtKind?) -> Int {
-  slot_hardships(request, span, court)
-    .sum(it => if it == :dawn and is_chosen_dawn(request, span) { 0 } else { it.credit })
-}
-
 // Someone who got the partner they asked for has turned down the offer of a left-hander.
 pub fn partner_hardships(request: Request, partner: Name?, is_left_handed: Bool) -> List<Hardship> {
   if partner is not none and partner == request.wish.partner { return [] }

@@ -6,7 +6,7 @@ import ../wording {
   impossible_wish_texts, left_hander_text, missed_partner_text, origin_text, sacrifice_text,
 }
 import ../accounts/contest { rivals }
-import ../accounts/credit { dislike }
+import ../planning/dislike { dislike }
 import ../planning/vacancies { free_slots }
 import ../testing/desk_steps { Step, after, time }
 import ../testing/fixtures { names }
