@@ -37,6 +37,7 @@ pub type Objection =
   | no_second_warm_up(Name)
   | unfit_for_second_warm_up(Name)
   | costs_first_warm_up(Name)
+  | not_due(Match)
   | out_of_order
   | past_midnight(Match)
   | week_over

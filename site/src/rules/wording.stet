@@ -1,13 +1,14 @@
-// The desk's reasons, in sentences that she can read out to a coach.
-import ./clock { time_text }
+// What the page says: the desk's reasons, in sentences that she can read out to a coach, her
+// entries as they're read back, and the forecast for rain.
+import ./clock { Span, end_of_day, time_text }
 import ./conditions { Objection }
-import ./day { Day }
+import ./day { Day, Entry }
 import ./players { is_left_handed }
 import ./sessions { Round, Session }
 import ./accounts/contest { Verdict }
 import ./planning/pairing { hours_agree }
 import ./planning/unplaced { Reason }
-import ./requests/requests { Request }
+import ./requests/requests { Request, Wish }
 
 pub fn objection_text(objection: Objection) -> Text {
   match objection {
@@ -25,6 +26,7 @@ pub fn objection_text(objection: Objection) -> Text {
     :unfit_for_second_warm_up(name) =>
       "A second warm-up for {name} has to be half an hour, and end within three hours of the match."
     :costs_first_warm_up(name) => "A second warm-up can't take the place of {name}’s first."
+    :not_due(game) => "The draw doesn't have {game.first} playing {game.second} next."
     :out_of_order => "A match can't follow itself, or one that comes after it."
     :past_midnight(game) => "{game.first} v {game.second} would start at midnight or later."
     :week_over => "The week is over, so the draw stays as it is."
@@ -37,6 +39,12 @@ pub fn objection_text(objection: Objection) -> Text {
   }
 }
 
+// A match that's entered for a time that has passed is told the time.
+pub fn listing_objection_text(objection: Objection, day: Day) -> Text {
+  if objection == :already_begun { return "It's already {time_text(day.schedule.now)}." }
+  objection_text(objection)
+}
+
 fn on_court_text(session: Session) -> Text {
   who = if session.guest is some(guest) {
     "{session.host} and {guest} are"
@@ -45,6 +53,32 @@ fn on_court_text(session: Session) -> Text {
   }
 
   "{who} hitting on {session.slot.court} until {time_text(session.slot.span.until)}"
+}
+
+// This is how the page shows a wish, and it reads back as the same wish.
+pub fn wish_text(wish: Wish) -> Text {
+  var details = List<Text>()
+  if wish.hours is some(hours) { details.push(hours_text(hours)) }
+  if wish.wants_match_court { details.push("match court") }
+  if wish.partner is some(partner) { details.push("with {partner}") }
+  if wish.wants_left_hander { details.push("left-hander") }
+  if wish.is_resting { details.push("resting") }
+  if details.is_empty() { "any time" } else { details.join(", ") }
+}
+
+pub fn hours_text(hours: Span) -> Text {
+  if hours.until == end_of_day { return "after {time_text(hours.from)}" }
+  if hours.from == 0 { "before {time_text(hours.until)}" } else { hours.text() }
+}
+
+pub fn entry_text(entry: Entry) -> Text {
+  match entry {
+    :listing(game) => {
+      place = game.follows.map(it => ", after {it.first} v {it.second}") else ""
+      "{time_text(game.start)} {game.court}: {game.first} v {game.second}{place}"
+    }
+    :wish(name, wish) => "{name}: {wish_text(wish)}"
+  }
 }
 
 // What a replacement did, given the day as it left it.

@@ -12,7 +12,6 @@ import ../rules/wording
 import ../rules/accounts/contest { Rival, rivals }
 import ../rules/accounts/credit { Statement }
 import ../rules/planning/unplaced { unplaced, without_second_warm_up }
-import ../rules/reading/paste { wish_text }
 import ../rules/requests/requests { Request }
 import ./marks { Change }
 
@@ -100,7 +99,7 @@ view Outcome(day: Day, request: Request) {
     <dt>"Asked for"</dt>
     <dd>
       if request.match_start is some(start) { "Warm-up for {time_text(start)}" } else { "Practice" }
-      ", {wish_text(request.wish)}"
+      ", {wording.wish_text(request.wish)}"
       if wording.left_hander_text(day, name) is some(text) { <p class="note">{text}</p> }
       if wording.missed_partner_text(day, name) is some(text) { <p class="note">{text}</p> }
       for text in wording.impossible_wish_texts(day, request) { <p class="note">{text}</p> }

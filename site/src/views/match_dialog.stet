@@ -5,8 +5,8 @@ import ../rules/clock { read_time, time_text }
 import ../rules/players { Name }
 import ../rules/sessions { Match }
 import ../rules/week { weekday }
+import ../rules/wording { listing_objection_text }
 import ../rules/matches/order_of_play { could_follow }
-import ../rules/reading/paste { check_match }
 
 var opened: (Name, Name)? = none
 
@@ -56,8 +56,8 @@ view Listing(a: Str, b: Str) {
       return
     }
 
-    check_match(desk.day, game) catch unreadable {
-      @problem = unreadable.why
+    desk.day.schedule.check_listing(game) catch objection {
+      @problem = listing_objection_text(objection, desk.day)
       return
     }
 

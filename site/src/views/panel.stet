@@ -3,8 +3,7 @@ import icons { Icon }
 import ../desk
 import ../selection
 import ../rules/sessions { Session }
-import ../rules/wording { left_hander_text, origin_text, second_warm_up_text }
-import ../rules/reading/paste { wish_text }
+import ../rules/wording { left_hander_text, origin_text, second_warm_up_text, wish_text }
 import ./account { PlayerLink }
 import ./marks { Again, Change, Hand }
 import ./paste_dialog

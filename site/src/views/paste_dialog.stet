@@ -3,8 +3,9 @@ import widgets/toasts
 import ../desk
 import ../rules/day { Day }
 import ../rules/week { weekday }
+import ../rules/wording { entry_text }
 import ../sample/sample { invented_entries }
-import ../rules/reading/paste { Line, entry_text, left_in_box, read_lines }
+import ../rules/reading/paste { Line, left_in_box, read_lines }
 
 var is_open = false
 

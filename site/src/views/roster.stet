@@ -6,7 +6,7 @@ import ../desk
 import ../rules/day { Day }
 import ../rules/players { Name }
 import ../rules/week { weekday }
-import ../rules/reading/paste { wish_text }
+import ../rules/wording { wish_text }
 import ./account { PlayerLink }
 import ./marks { Change, Hand }
 import ./wish_dialog { WishDialog }

@@ -9,8 +9,8 @@ import ../desk
 import ../rules/players { Name }
 import ../rules/wording { objection_text, replacement_text }
 import ../sample/sample { invented_setup, invented_week }
-import ../rules/reading/paste { Unreadable, find_player, tidied }
 import ../rules/reading/setup { Setup, add_player, change_courts, courts_text, read_week }
+import ../rules/reading/typed { Unreadable, find_player, tidied }
 
 type Form = new_tournament | late_player | replacement | courts
 

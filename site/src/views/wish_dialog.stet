@@ -1,7 +1,9 @@
 import widgets/dialog
 import ../desk
 import ../rules/week { weekday }
-import ../rules/reading/paste { ask_for_am_or_pm, hours_text, read_hours, tidied }
+import ../rules/wording { hours_text }
+import ../rules/reading/hours { ask_for_am_or_pm, read_hours }
+import ../rules/reading/typed { tidied }
 import ../rules/requests/requests { Wish }
 
 pub view WishDialog(name: Str, on.close) {

@@ -48,12 +48,22 @@ pub fn Schedule.check_listings(self, listings: [Match]) {
 
   matches = order_with(@conditions, listings)
   for game in matches {
-    if not lists(listings, game) { continue }
-    if game.start < @now { fail Objection.already_begun }
-    if @conditions.starts_wet(game) { fail Objection.wet }
+    if lists(listings, game) { @check_start(game) }
   }
 
   @check_matches(matches)
+}
+
+// What's wrong with one match as it's entered, whatever else is entered with it.
+pub fn Schedule.check_listing(self, game: Match) {
+  if not @conditions.draw.is_due(game.first, game.second) { fail Objection.not_due(game) }
+  @check_start(game)
+  @check_move(game)
+}
+
+fn Schedule.check_start(self, game: Match) {
+  if game.start < @now { fail Objection.already_begun }
+  if @conditions.starts_wet(game) { fail Objection.wet }
 }
 
 fn Schedule.check_matches(self, matches: [Match]) {
@@ -65,7 +75,7 @@ fn Schedule.check_matches(self, matches: [Match]) {
   }
 }
 
-pub fn Schedule.check_move(self, game: Match) {
+fn Schedule.check_move(self, game: Match) {
   claim succeeds == (game.start < 24 * 60 and not @is_held_up(game))
 
   if game.start >= end_of_day { fail Objection.past_midnight(game) }

@@ -6,16 +6,14 @@
 //     followed by Novotna v Teixeira (after Garnier v Zelenko)
 //     Brandt: 9-11, match court, with Sato
 import text_search { fold }
-import unicode
-import ../clock { Span, end_of_day, half_hour, hour, read_time, time_text }
+import ../clock { read_time }
 import ../day { Day, Entry, listings_in }
-import ../players { Name }
 import ../sessions { Match }
-import ../wording { objection_text }
+import ../wording { listing_objection_text, objection_text }
 import ../matches/order_of_play { lists, order_with }
 import ../requests/requests { Wish }
-
-pub data Unreadable { why: Text }
+import ./hours { ask_for_am_or_pm, read_hours }
+import ./typed { Unreadable, bare, find_player, tidied }
 
 pub type Reading = understood(Entry) | refused(Text)
 
@@ -116,18 +114,6 @@ fn cut_match_ahead(line: Str) -> (Text, (Text, Text)?) {
   (line, none)
 }
 
-// Cells from a spreadsheet come with tabs between them, and an email may have any kind of dash.
-pub fn tidied(line: Str) -> Text {
-  unicode.trim(
-    line
-      .replace("\t", ", ")
-      .replace(";", ",")
-      .replace("–", "-")
-      .replace("—", "-")
-      .replace("\u{a0}", " ")
-  )
-}
-
 fn cut_at_versus(line: Str) -> (Text, Text)? {
   for versus in [" v ", " vs ", " vs. ", " v. ", " V ", " VS ", " v, "] {
     if line.cut_text(versus) is (before, some(after)) { return (before, after) }
@@ -159,7 +145,10 @@ fn read_entry(day: Day, written: Str, run: Run = none, listings: [Match] = []) -
       read_follower(day, before, after, run)
     }
 
-    check_match(day, game)
+    day.schedule.check_listing(game) catch objection {
+      fail Unreadable { why: listing_objection_text(objection, day) }
+    }
+
     return :listing(game)
   }
 
@@ -212,21 +201,6 @@ fn find_match_ahead(day: Day, listings: [Match], first: Str, second: Str) -> Mat
     else fail Unreadable { why: "This follows {a} v {b}, which is no longer listed." }
 }
 
-pub fn check_match(day: Day, game: Match) {
-  if not day.schedule.conditions.draw.is_due(game.first, game.second) {
-    fail Unreadable { why: "The draw doesn't have {game.first} playing {game.second} next." }
-  }
-
-  if game.start < day.schedule.now {
-    fail Unreadable { why: "It's already {time_text(day.schedule.now)}." }
-  }
-
-  if day.schedule.conditions.starts_wet(game) { fail Unreadable { why: objection_text(:wet) } }
-  day.schedule.check_move(game) catch objection {
-    fail Unreadable { why: objection_text(objection) }
-  }
-}
-
 fn read_wish(day: Day, name: Str, details: Str) -> Wish {
   var wish = Wish {}
   for detail in details.split(',') {
@@ -258,106 +232,4 @@ fn read_wish(day: Day, name: Str, details: Str) -> Wish {
   }
 
   wish
-}
-
-pub fn read_hours(words: Str) -> Span? {
-  if words == "morning" { return Span { from: 0, until: 12 * hour } }
-  if words == "afternoon" { return Span { from: 12 * hour, until: end_of_day } }
-  if words.strip_prefix("after ") is some(time) {
-    return hours_between(try read_time(time), end_of_day)
-  }
-
-  if words.strip_prefix("before ") is some(time) { return hours_between(0, try read_time(time)) }
-  if words.replace(" to ", "-").cut('-') is (from, some(until)) {
-    return read_range(from.trim(), until.trim().lower_ascii())
-  }
-
-  start = try read_time(words.strip_prefix("at ") else words)
-  hours_between(start, min(start + hour, end_of_day))
-}
-
-// The end can settle the start: "7-9pm" is in the evening, and "6-20" begins at dawn.
-fn read_range(from: Str, until: Str) -> Span? {
-  end = try read_time(until)
-  if from.starts_with("0") { return hours_between(try read_time(from), end) }
-  for half in ["am", "pm"] {
-    if until.ends_with(half) and read_time("{from}{half}") is some(start) and start < end {
-      return hours_between(start, end)
-    }
-  }
-
-  // A leading zero makes `read_time` take a time as it's written.
-  is_on_24_hour_clock =
-    end >= 13 * hour and read_time("0{until}") == end and not until.ends_with("pm")
-  if is_on_24_hour_clock and read_time("0{from}") is some(start) and start >= 5 * hour {
-    return hours_between(start, end)
-  }
-
-  hours_between(try read_time(from), end)
-}
-
-// By themselves, 6 is in the evening and 8 is in the morning, so "6-8" could be either.
-pub fn ask_for_am_or_pm(range: Str) -> Text? {
-  words = range.trim().lower_ascii()
-  if read_hours(words) is not none { return none }
-  (from, some(until)) = words.replace(" to ", "-").cut('-') else return none
-  morning = try read_range("{from.trim().trim_suffix("pm")}am", until.trim())
-  if morning.until >= 13 * hour { return none }
-  "“{range.trim()}” could be morning or evening. Add am or pm."
-}
-
-// It's none unless there's room for a session.
-pub fn hours_between(from: Int, until: Int) -> Span? {
-  if until - from >= half_hour { Span { from, until } } else { none }
-}
-
-// Takes a full name or the end of one, with or without its accents. It never guesses between two.
-pub fn find_player(day: Day, written: Str) -> Name {
-  claim if succeeds { day.players.any(player => player.name == result) }
-
-  wanted = fold(bare(written))
-  if day.names().first_where(name => fold(name) == wanted) is some(name) { return name }
-  found = day.names().filter(name => fold(name).ends_with(" {wanted}"))
-  if found.size > 1 {
-    fail Unreadable { why: "That could be {found.join(" or ")}." }
-  }
-
-  found.first() else fail Unreadable { why: "No player is called “{bare(written)}”." }
-}
-
-// Strips the punctuation that may stand between a line's parts.
-fn bare(text: Str) -> Text {
-  var rest = text.trim()
-  for mark in [",", ":", "-"] {
-    rest = (rest.strip_prefix(mark) else rest).trim()
-    rest = (rest.strip_suffix(mark) else rest).trim()
-  }
-
-  rest
-}
-
-// This is how the page shows a wish, and it reads back as the same wish.
-pub fn wish_text(wish: Wish) -> Text {
-  var details = List<Text>()
-  if wish.hours is some(hours) { details.push(hours_text(hours)) }
-  if wish.wants_match_court { details.push("match court") }
-  if wish.partner is some(partner) { details.push("with {partner}") }
-  if wish.wants_left_hander { details.push("left-hander") }
-  if wish.is_resting { details.push("resting") }
-  if details.is_empty() { "any time" } else { details.join(", ") }
-}
-
-pub fn hours_text(hours: Span) -> Text {
-  if hours.until == end_of_day { return "after {time_text(hours.from)}" }
-  if hours.from == 0 { "before {time_text(hours.until)}" } else { hours.text() }
-}
-
-pub fn entry_text(entry: Entry) -> Text {
-  match entry {
-    :listing(game) => {
-      place = game.follows.map(it => ", after {it.first} v {it.second}") else ""
-      "{time_text(game.start)} {game.court}: {game.first} v {game.second}{place}"
-    }
-    :wish(name, wish) => "{name}: {wish_text(wish)}"
-  }
 }

@@ -1,6 +1,8 @@
 import ../players { Player }
+import ../wording { entry_text }
 import ../testing/fixtures { at, names, small_day }
 import ../testing/ranges { Few }
+import ./hours { hours_between }
 
 fn read(line: Str, now: Int = 0) -> Text {
   var day = small_day()
@@ -63,21 +65,6 @@ test "the end of a range settles which half of the day it starts in" {
   expect read("Ada: 6:30-19:00") == "Ada: 06:30–19:00"
   expect read("Ada: 07:00-9pm") == "Ada: 07:00–21:00"
   expect read("Ada: 2-16") == "Ada: 14:00–16:00"
-}
-
-test "a range reads the same on either clock" {
-  for from in 5..23 {
-    for until in from + 1..24 {
-      (meant, half) =
-        (Span { from: from * hour, until: until * hour }, if until < 12 { "am" } else { "pm" })
-      (start, end) = ((from - 1) % 12 + 1, (until - 1) % 12 + 1)
-      expect read_hours("{start}{if from < 12 { "am" } else { "pm" }} to {end}{half}") == meant
-      if (from < 12) == (until < 12) { expect read_hours("{start} - {end}{half}") == meant }
-      if until > 12 {
-        expect read_hours("{from}-{until}") == meant and read_hours("{from}:00-{until}:00") == meant
-      }
-    }
-  }
 }
 
 test "a range within one half of the day is read, or else it asks for am or pm, which mends it" {

@@ -5,7 +5,8 @@ import ../players { Name, Player }
 import ../sessions { Court, CourtKind }
 import ../week { Week }
 import ../draw/draw { Draw }
-import ./paste { Unreadable, ask_for_am_or_pm, read_hours, tidied }
+import ./hours { ask_for_am_or_pm, read_hours }
+import ./typed { Unreadable, tidied }
 
 pub data Setup { title: Text = "", draw: Text = "", others: Text = "", courts: Text = "" }
 
