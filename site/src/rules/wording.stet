@@ -4,8 +4,11 @@ import ./clock { Span, end_of_day, time_text }
 import ./conditions { Objection }
 import ./day { Day, Entry }
 import ./players { is_left_handed }
-import ./sessions { Round, Session }
+import ./schedule { is_displaced }
+import ./sessions { Match, Round, Session }
 import ./accounts/contest { Verdict }
+import ./booking/moves { effects }
+import ./matches/order_of_play { lists }
 import ./planning/pairing { hours_agree }
 import ./planning/unplaced { Reason }
 import ./requests/requests { Request, Wish }
@@ -237,6 +240,65 @@ pub fn left_hander_text(day: Day, name: Str) -> Text? {
   has_one = partner is some(other) and is_left_handed(day.players, other)
   outcome = if has_one { "and hits with one" } else { "but isn't hitting with one" }
   "Faces a left-hander next ({opponents}), {outcome}."
+}
+
+// Why these courts can't be closed for this time.
+pub fn rain_problem_text(courts: [Text], span: Span, now: Int) -> Text? {
+  if courts.is_empty() { return "Tick the courts that are wet." }
+  if span.from < now { return "It's already {time_text(now)}." }
+  if span.length() <= 0 { "The courts have to reopen after they close." } else { none }
+}
+
+// What rain has done to a match, given the day as it left it.
+pub fn delay_text(was: Match, day: Day) -> Text? {
+  title = "{was.court}: {day.short_name(was.first)} v {day.short_name(was.second)}"
+  game = day.schedule.conditions.match_between(was.first, was.second)
+    else return "{title} is taken off, since it couldn't start before midnight."
+  if game.start != was.start { return "{title} is put back to {time_text(game.start)}." }
+  if game.suspension == was.suspension { return none }
+  "{title} is suspended until {time_text((try game.suspension).until)}."
+}
+
+pub fn matches_taken_off_text(before: Day, after: Day) -> Text? {
+  gone = before.schedule.conditions.matches.filter(
+    it => not lists(after.schedule.conditions.matches, it)
+  )
+  if gone.is_empty() { none } else { gone.filter_map(game => delay_text(game, after)).join(" ") }
+}
+
+pub fn losses_text(before: Day, after: Day) -> Text {
+  (conditions, now) = (after.schedule.conditions, after.schedule.now)
+  lost = before.schedule.sessions.filter(
+    it => conditions.is_wet(it.slot) or is_displaced(it, conditions, now)
+  )
+  players = lost.flat_map(session => session.players())
+  placed = players.count(name => after.schedule.current_session_of(name) is not none)
+  losses = "{lost.size.with_noun("session is", "sessions are")} lost"
+  summary = if lost.is_empty() {
+    "No session is lost."
+  } else {
+    "{losses}, with a new slot for {placed} of {players.size.with_noun("player", "players")}."
+  }
+
+  displaced = effects(before, after).count(it => {
+    before.schedule.current_session_of(it.name) is some(was)
+      and not after.schedule.has_begun(was)
+      and not players.has(it.name)
+  })
+
+  if displaced == 0 { return summary }
+  if lost.is_empty() {
+    return "{summary} The delay changes the plans of {displaced.with_noun("player", "players")}."
+  }
+
+  "{summary} That changes the plans of {displaced.with_noun("other", "others")}."
+}
+
+pub fn second_warm_ups_text(before: Day, after: Day) -> Text? {
+  down = after.schedule.second_warm_ups.filter(it => not before.schedule.second_warm_ups.has(it))
+  if down.is_empty() { return none }
+  placed = down.count(it => after.schedule.second_session_of(it.name) is not none)
+  "{down.size.with_noun("player is", "players are")} down for a second warm-up, with a slot for {placed}."
 }
 
 // A change in credit, with a true minus sign.

@@ -2,11 +2,10 @@ import widgets/dialog
 import widgets/toasts
 import ../desk
 import ../rules/clock { Span, end_of_day, half_hour, half_hours, hour, time_text }
-import ../rules/day { Day }
-import ../rules/schedule { is_displaced }
-import ../rules/sessions { Match }
-import ../rules/booking/moves { effects }
-import ../rules/matches/order_of_play { lists }
+import ../rules/day { Day, after_rain }
+import ../rules/wording {
+  delay_text, losses_text, matches_taken_off_text, rain_problem_text, second_warm_ups_text,
+}
 
 pub view RainDialog(on.close) {
   live schedule = desk.week.today.schedule
@@ -17,7 +16,7 @@ pub view RainDialog(on.close) {
   var courts = List<Text>()
   var span = Span { from: @earliest, until: (@earliest / hour + 2) * hour }
 
-  live problem = problem_with(@courts, @span, @schedule.now)
+  live problem = rain_problem_text(@courts, @span, @schedule.now)
 
   fn close_courts() {
     if @problem is not none { return }
@@ -25,7 +24,10 @@ pub view RainDialog(on.close) {
     after = after_rain(before, @courts, @span)
     desk.change(day => day = copy after)
     toasts.show(losses_text(before, after))
-    warn_of_matches_taken_off(before, after)
+    if matches_taken_off_text(before, after) is some(text) {
+      toasts.show(text, kind: :warning, duration: 15s)
+    }
+
     on.close()
   }
 
@@ -106,72 +108,4 @@ view TimeChoice(label: Str, times: [Int], edit time: Int) {
       for choice in times { <option value="{choice}">{time_text(choice)}</option> }
     </select>
   </label>
-}
-
-fn problem_with(courts: [Text], span: Span, now: Int) -> Text? {
-  if courts.is_empty() { return "Tick the courts that are wet." }
-  if span.from < now { return "It's already {time_text(now)}." }
-  if span.length() <= 0 { "The courts have to reopen after they close." } else { none }
-}
-
-fn after_rain(take day: Day, courts: [Text], span: Span) -> Day {
-  day.schedule.advance(span.from)
-  day.close_courts(courts, span.until)
-  day
-}
-
-fn warn_of_matches_taken_off(before: Day, after: Day) {
-  gone = before.schedule.conditions.matches.filter(
-    it => not lists(after.schedule.conditions.matches, it)
-  )
-  if gone.is_empty() { return }
-  toasts.show(
-    gone.filter_map(game => delay_text(game, after)).join(" "),
-    kind: :warning,
-    duration: 15s,
-  )
-}
-
-fn delay_text(was: Match, day: Day) -> Text? {
-  title = "{was.court}: {day.short_name(was.first)} v {day.short_name(was.second)}"
-  game = day.schedule.conditions.match_between(was.first, was.second)
-    else return "{title} is taken off, since it couldn't start before midnight."
-  if game.start != was.start { return "{title} is put back to {time_text(game.start)}." }
-  if game.suspension == was.suspension { return none }
-  "{title} is suspended until {time_text((try game.suspension).until)}."
-}
-
-fn losses_text(before: Day, after: Day) -> Text {
-  (conditions, now) = (after.schedule.conditions, after.schedule.now)
-  lost = before.schedule.sessions.filter(
-    it => conditions.is_wet(it.slot) or is_displaced(it, conditions, now)
-  )
-  players = lost.flat_map(session => session.players())
-  placed = players.count(name => after.schedule.current_session_of(name) is not none)
-  losses = "{lost.size.with_noun("session is", "sessions are")} lost"
-  summary = if lost.is_empty() {
-    "No session is lost."
-  } else {
-    "{losses}, with a new slot for {placed} of {players.size.with_noun("player", "players")}."
-  }
-
-  displaced = effects(before, after).count(it => {
-    before.schedule.current_session_of(it.name) is some(was)
-      and not after.schedule.has_begun(was)
-      and not players.has(it.name)
-  })
-
-  if displaced == 0 { return summary }
-  if lost.is_empty() {
-    return "{summary} The delay changes the plans of {displaced.with_noun("player", "players")}."
-  }
-
-  "{summary} That changes the plans of {displaced.with_noun("other", "others")}."
-}
-
-fn second_warm_ups_text(before: Day, after: Day) -> Text? {
-  down = after.schedule.second_warm_ups.filter(it => not before.schedule.second_warm_ups.has(it))
-  if down.is_empty() { return none }
-  placed = down.count(it => after.schedule.second_session_of(it.name) is not none)
-  "{down.size.with_noun("player is", "players are")} down for a second warm-up, with a slot for {placed}."
 }

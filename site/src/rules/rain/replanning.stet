@@ -1,6 +1,13 @@
 // Planning the day again when courts close for rain, or reopen.
 part of day
 
+// The day once its clock has been set to when the rain begins, and these courts are closed.
+pub fn after_rain(take day: Day, courts: [Text], span: Span) -> Day {
+  day.schedule.advance(span.from)
+  day.close_courts(courts, span.until)
+  day
+}
+
 // Closes courts from now until the given time, puts their matches back, and finds what it can for
 // those who lose out.
 pub fn Day.close_courts(edit self, courts: [Text], until: Int) {
