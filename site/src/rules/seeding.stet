@@ -171,6 +171,14 @@ pub fn Twins.replace_player(edit self, leaving: Str, coming: Str) {
 
 pub fn Twins.set_courts(edit self, courts: [Court]) {
   proof queues_ignore_seeds()
+  proof {
+    unfold Day.set_courts
+    unfold Day.settle
+    unfold Day.replan
+    unfold Day.fill_gaps_in
+    unfold Day.fill_gaps
+  }
+
   @a.set_courts(courts)
   @b.set_courts(courts)
 }
