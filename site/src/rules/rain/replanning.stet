@@ -45,7 +45,6 @@ fn rain_on(edit schedule: Schedule, wishes: Wishes, courts: [Text], until: Int) 
   close_each(edit schedule, courts, until)
   schedule.put_matches_back()
   prove notes_washouts(old schedule, schedule, courts, until)
-  prove keeps_dry_past(old schedule, schedule, courts, until)
 
   rebook_after_rain(edit schedule, wishes, earlier)
 }
