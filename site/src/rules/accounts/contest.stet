@@ -1,7 +1,7 @@
 // Answers the coach's question: who got the slot that my player wanted, and why?
 import ../day { Day }
 import ../players { Name }
-import ../sessions { Session, Slot }
+import ../sessions { Session }
 import ../planning/dislike { dislike }
 import ../planning/vacancies { free_slots }
 import ../requests/requests { Request }

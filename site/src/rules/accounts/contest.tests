@@ -1,3 +1,4 @@
+import ../sessions { Slot }
 import ../wording { verdict_text }
 import ../booking/moves { after_move }
 import ../requests/requests { Wish }

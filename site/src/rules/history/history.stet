@@ -25,6 +25,7 @@ pub fn History.at(self, time: Int) -> read Snapshot? {
   @snapshots.last_where(it => it.from <= time) else @snapshots.first()
 }
 
+// Adds a snapshot, unless nothing has changed since the last.
 pub fn History.record(edit self, from: Int, conditions: Conditions) {
   last = @snapshots.last()
   if last?.conditions.value == conditions { return }

@@ -1,4 +1,4 @@
-// The one place where the schedule's history is written, and the one where it's read.
+// Setting the clock, which writes the schedule's history, and reading that history for an account.
 part of schedule
 
 pub fn Schedule.advance(edit self, time: Int) {
